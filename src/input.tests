@@ -1,0 +1,30 @@
+fn constant(name: Str, digits: Str) -> Constant {
+  Constant { name, value: interval.parse(digits) else panic("not a decimal") }
+}
+
+test "names, comments, groups of digits and continued lines" {
+  text = "\u{feff}# Constants\r\npi = 3.14159 26535 # grouped\n\n2.718\\\n281\n ln 2=.693\n1"
+  expect parse(text) == [
+    constant("pi", "3.1415926535"),
+    constant("x2", "2.718281"),
+    constant("ln 2", "0.693"),
+    constant("x4", "1"),
+  ]
+}
+
+test "a mistake is reported at the line where its number starts" {
+  expect parse("1\n\n2.5\\\n5x") fails BadLine { line_number: 3, problem: :not_a_decimal }
+  expect parse(each("2 3.5", "2 3", "2.5 3.5", "a =", "a = b = 1")) fails BadLine {
+    line_number: 1,
+    problem: :not_a_decimal,
+  }
+
+  expect parse(each("= 1.5", "a\u{1b}b = 1.5")) fails BadLine { line_number: 1, problem: :bad_name }
+  expect parse("x2 = 1.5\n2.5") fails BadLine { line_number: 2, problem: :repeated_name }
+  expect parse(each("0", "-0.000", "0.001")) fails BadLine { line_number: 1, problem: :may_be_zero }
+  expect parse("1\n2.5\\\n") fails BadLine { line_number: 2, problem: :unfinished }
+}
+
+test "any text is read or refused" (text: Text) {
+  _ = parse(text) catch _ { [] }
+}
