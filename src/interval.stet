@@ -53,3 +53,13 @@ pub fn Interval.without_last_digits(self, count: Size) -> Interval {
     places: @places,
   }
 }
+
+// Returns the log2 of the radius, in units of the last place.
+pub fn Interval.radius_log2(self) -> F64 { log2(@radius) }
+
+// Returns a number's log2, which is minus infinity for zero.
+pub fn log2(number: Nat) -> F64 {
+  dropped = max(number.bit_length() - 64, 0)
+  leading = number.shr(dropped).to_u64() else panic("only 64 bits are left")
+  F64(leading).log2() + F64(dropped)
+}

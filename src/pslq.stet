@@ -1,0 +1,240 @@
+// The PSLQ algorithm of Ferguson and Bailey, in multiword fixed point. Nothing here is trusted: it
+// only proposes coefficients, which the confirm module checks.
+//
+// It keeps n whole-number combinations of the n inputs, and their values y. The matrix H is
+// n by n - 1 and lower trapezoidal, and its columns are orthogonal to y. Swapping and reducing H's
+// rows shrinks its diagonal, and the matching changes to the combinations shrink y, until one
+// value is lost in the inputs' uncertainty.
+import big { Integer }
+import ./interval { Interval, power_of_ten }
+import ./multiword { Number, word_bits }
+
+// H has this many bits more than the inputs need, to absorb the rounding of every step.
+const guard_bits = 128
+
+// PSLQ swaps the row j for which gamma^j * |H[j][j]| is largest. Gamma has to exceed sqrt(4/3).
+const log2_gamma = F64(1.16).log2()
+
+pub data Candidate {
+  // These cancel within the inputs' uncertainty. If there's no true relation, they're the first
+  // coincidence that the search came upon.
+  coefficients: List<Integer>,
+  // The log10 of the Euclidean norm below which the search saw no relation. It's an estimate.
+  reach: F64,
+}
+
+type Row = List<Number>
+
+type Search {
+  h: List<Row>,
+  // Each row has a combination's n coefficients, and then its exact value y.
+  combinations: List<Row>,
+  fraction_words: Size,
+  // The log2 of each input's uncertainty, in the units of y.
+  input_noise: List<F64>,
+  // The log2 of each |H[j][j]|, as it was before the latest swap.
+  diagonal: List<F64>,
+  rotation: Rotation,
+}
+
+// Room for a rotation's cosine and sine, and for the two entries that it's working out.
+type Rotation { cos: Number, sin: Number, left: Number, right: Number }
+
+// All the values have to have the same number of places.
+pub fn search(values: [Interval]) -> Candidate {
+  require values.size >= 2, values.all(value => value.places == values[0].places)
+
+  // With the largest value last, no column of the first H is scaled by anything small.
+  var order = List.filled_by(values.size, i => i)
+  order.sort_with((a, b) => values[a].center.magnitude.compare(values[b].center.magnitude) < 0)
+  var state = Search.new(order.map(i => values[i]))
+  state.run()
+  found = List
+      .filled_by(values.size, row => row)
+      .filter(row => state.cancels(row))
+      .min_by(row => state.height(row))
+    else panic("the last row cancels")
+
+  var coefficients = List.filled(values.size, Integer.from_int(0))
+  for position, i in order {
+    coefficients[i] = state.combinations[found][position].to_integer()
+  }
+
+  largest_diagonal = state.diagonal.max() else panic("there are at least two values")
+  Candidate { coefficients, reach: -largest_diagonal * F64(2).log10() }
+}
+
+// Allocates all the words that the search will use. The values are in order of magnitude.
+fn Search.new(values: [Interval]) -> Search {
+  n = values.size
+  value_bits = values[n - 1].center.magnitude.bit_length()
+  finest = resolution(values, value_bits)
+  fraction_words = (max(value_bits - finest, 0) + guard_bits).ceil_div(word_bits)
+
+  // A multiplier can be as large as the reciprocal of the smallest fraction.
+  width = fraction_words + max(fraction_words, value_bits.ceil_div(word_bits)) + 2
+  zero = Number.zero(width)
+  Search {
+    h: first_h(values.map(value => value.center), fraction_words, width),
+    combinations: List.filled_by(n, row => List.filled_by(n + 1, column => {
+      entry = if column == n { values[row].center } else { Integer.from_int(Int(column == row)) }
+      Number.from_integer(entry, width)
+    })),
+    fraction_words,
+    input_noise: values.map(value => if value.is_exact() {
+      F64(finest)
+    } else {
+      value.radius_log2()
+    }),
+    diagonal: List.filled(n - 1, 0.0),
+    rotation: Rotation { cos: zero, sin: zero, left: zero, right: zero },
+  }
+}
+
+// Returns the log2 of the least change to an input that H has to be able to show. An exact input is
+// treated as that uncertain, so the search always stops with the guard bits to spare. It's small
+// enough that a coefficient as large as the largest input doesn't raise it to any other
+// uncertainty, or to 1.
+fn resolution(values: [Interval], value_bits: Int) -> Int {
+  finest_radius =
+    values.filter(value => not value.is_exact()).map(value => value.radius.bit_length() - 1).min()
+  if not values.any(value => value.is_exact()) { return finest_radius else panic("no values") }
+
+  one = power_of_ten(values[0].places).magnitude.bit_length()
+  min(finest_radius else one, one) - (value_bits - one) - values.size - 16
+}
+
+// Column j is (0, …, 0, s, -x[j] x[j + 1], …, -x[j] x[n - 1]) scaled to length one, where s is the
+// sum of the squares after x[j].
+fn first_h(x: [Integer], fraction_words: Size, width: Size) -> List<Row> {
+  var h = List.filled(x.size, List.filled(x.size - 1, Number.zero(width)))
+  var later_squares = x[x.size - 1].mul(x[x.size - 1])
+  for j in reverse 0..x.size - 1 {
+    squares = later_squares.add(x[j].mul(x[j]))
+    length = squares.mul(later_squares).magnitude.sqrt().to_integer()
+    h[j][j] = fixed_point_ratio(later_squares, length, fraction_words, width)
+    for i in j + 1..x.size {
+      h[i][j] = fixed_point_ratio(x[j].mul(x[i]).neg(), length, fraction_words, width)
+    }
+
+    later_squares = squares
+  }
+
+  h
+}
+
+fn fixed_point_ratio(top: Integer, bottom: Integer, fraction_words: Size, width: Size) -> Number {
+  ratio = top.shl(fraction_words * word_bits).div_rounded(bottom, :half_even)
+  Number.from_integer(ratio else panic("the largest value isn't zero"), width)
+}
+
+// Iterates until the last combination cancels within the uncertainty. Only the last is kept short
+// by the choice of swaps. If the inputs differ greatly in size, another can have such long
+// coefficients that it cancels by chance, with most of the digits still unused.
+fn Search.run(edit self) {
+  claim never allocates
+
+  while not @cancels(@combinations.size - 1) {
+    @reduce()
+    @measure_diagonal()
+    @swap_rows()
+  }
+}
+
+// The margin covers the rounding of the logarithms.
+fn Search.cancels(self, row: Int) -> Bool { @y(row).log2() <= @noise(row) + 0.01 }
+
+fn Search.y(self, row: Int) -> read Number { @combinations[row][@combinations.size] }
+
+// Returns the log2 of a combination's largest coefficient.
+fn Search.height(self, row: Int) -> F64 {
+  var largest = 0.0
+  for coefficient in @combinations[row][..@combinations.size] {
+    largest = max(largest, coefficient.log2())
+  }
+
+  largest
+}
+
+// Returns the log2 of how far the inputs' uncertainty could move a combination's value.
+fn Search.noise(self, row: Int) -> F64 {
+  var largest = -F64.infinity(), relative_sum = 0.0
+  for i, input_noise in @input_noise {
+    if @combinations[row][i].size == 0 { continue }
+    term = @combinations[row][i].log2() + input_noise
+    if term > largest {
+      relative_sum = relative_sum * (largest - term).exp2() + 1.0
+      largest = term
+    } else {
+      relative_sum += (term - largest).exp2()
+    }
+  }
+
+  largest + relative_sum.log2()
+}
+
+// Swaps the two rows that PSLQ's rule picks, and makes H trapezoidal again.
+fn Search.swap_rows(edit self) {
+  row = row_to_swap(@diagonal)
+  @h.swap(row, row + 1)
+  @combinations.swap(row, row + 1)
+  if row + 1 < @diagonal.size { @rotate(row, row + 1) }
+}
+
+fn row_to_swap(diagonal: [F64]) -> Int {
+  var best = 0
+  for j in 1..diagonal.size {
+    if diagonal[j] + F64(j - best) * log2_gamma > diagonal[best] { best = j }
+  }
+
+  best
+}
+
+fn Search.measure_diagonal(edit self) {
+  for j in 0..@diagonal.size {
+    @diagonal[j] = @h[j][j].log2() - F64(@fraction_words * word_bits)
+  }
+}
+
+// Rotates columns `row` and `column` so as to clear H[row][column]. The rows above are already zero
+// in both.
+fn Search.rotate(edit self, row: Int, column: Int) {
+  if @h[row][column].size == 0 { return }
+  edit cos = @rotation.cos
+  edit sin = @rotation.sin
+  edit left = @rotation.left
+  edit right = @rotation.right
+  multiword.set_direction(@h[row][row], @h[row][column], @fraction_words, edit cos, edit sin)
+  for edit entries in @h[row..] {
+    left.clear()
+    left.add_product(entries[row].digits(), cos.digits(), -@fraction_words)
+    left.add_product(entries[column].digits(), sin.digits(), -@fraction_words)
+    right.clear()
+    right.add_product(entries[row].digits(), sin.digits(), -@fraction_words)
+    right.negate()
+    right.add_product(entries[column].digits(), cos.digits(), -@fraction_words)
+    swap(edit entries[row], edit left)
+    swap(edit entries[column], edit right)
+  }
+
+  @h[row][column].clear()
+}
+
+// Hermite reduction: makes each entry of H no more than about half of the diagonal one above it.
+fn Search.reduce(edit self) {
+  for i in 1..@h.size {
+    for j in reverse 0..i {
+      while @h[i][j].rough_quotient(@h[j][j]) is some(multiplier) {
+        add_row(edit @h, i, j, -multiplier.factor, multiplier.shift)
+        add_row(edit @combinations, j, i, multiplier.factor, multiplier.shift)
+      }
+    }
+  }
+}
+
+// Adds factor * radix^shift times one row to another.
+fn add_row(edit rows: [Row], target: Int, source: Int, factor: Int, shift: Size) {
+  rows.edit_two(target, source, (to, from) => {
+    for column, entry in from { to[column].add_product(entry.digits(), [factor], shift) }
+  })
+}

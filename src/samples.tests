@@ -1,0 +1,51 @@
+// Numbers for tests to search among.
+import big { Integer, Nat }
+import random
+import ./interval { Interval, power_of_ten }
+
+pub fn decimal(units: Integer, places: Size) -> Interval {
+  Interval { center: units, radius: Nat.from_u64(1), places }
+}
+
+pub fn exact(value: Int, places: Size) -> Interval {
+  Interval { center: power_of_ten(places).mul_int(value), radius: Nat.zero(), places }
+}
+
+// Returns a whole number of exactly this many random digits, and either sign.
+pub fn random_integer(edit rng: random.Rng, digits: Int) -> Integer {
+  var value = Integer.from_int(1 + rng.below(9))
+  for _ in 1..digits { value = value.mul_int(10).add_int(rng.below(10)) }
+  if rng.below(2) == 0 { value } else { value.neg() }
+}
+
+pub data Planted { values: List<Interval>, coefficients: List<Integer> }
+
+// Returns `count` random decimals whose true values have just one small relation. Its last
+// coefficient is 1, and the others have `coefficient_digits` digits. Each of those others' values
+// has up to `spread` digits before its point.
+pub fn plant(
+  seed: u64,
+  count: Int,
+  coefficient_digits: Int,
+  places: Size,
+  spread: Int = 0,
+) -> Planted {
+  var rng = random.new(seed)
+  hidden = coefficient_digits + 10
+  var truths = List.filled_by(count - 1, _ => {
+    random_integer(edit rng, places + hidden + rng.below(spread + 1))
+  })
+
+  var coefficients = List.filled_by(count - 1, _ => random_integer(edit rng, coefficient_digits))
+  var last = Integer.from_int(0)
+  for i, truth in truths { last = last.sub(truth.mul(coefficients[i])) }
+  truths.push(last)
+  coefficients.push(Integer.from_int(1))
+  values = truths.map(truth => {
+    decimal(truth.div_rounded(power_of_ten(hidden), :half_even) else panic("not zero"), places)
+  })
+
+  Planted { values, coefficients }
+}
+
+pub fn is_same_relation(a: [Integer], b: [Integer]) -> Bool { a == b or a == b.map(c => c.neg()) }
