@@ -1,10 +1,8 @@
 import random
-import ./samples { decimal, exact, is_same_relation, plant, random_integer }
+import ./samples { decimal, exact, integers, is_same_relation, plant, random_integer }
 
 type Count = Int where 2 <= it <= 7
 type Digits = Int where 1 <= it <= 12
-
-fn integers(numbers: [Int]) -> List<Integer> { numbers.map(n => Integer.from_int(n)) }
 
 fn cancels(coefficients: [Integer], values: [Interval]) -> Bool {
   var sum = Integer.from_int(0), slack = Integer.from_int(0)

@@ -3,6 +3,10 @@ import big { Integer, Nat }
 import random
 import ./interval { Interval, power_of_ten }
 
+pub fn integers(numbers: [Int]) -> List<Integer> { numbers.map(n => Integer.from_int(n)) }
+
+pub fn parsed(digits: Str) -> Interval { interval.parse(digits) else panic("not a decimal") }
+
 pub fn decimal(units: Integer, places: Size) -> Interval {
   Interval { center: units, radius: Nat.from_u64(1), places }
 }

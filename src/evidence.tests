@@ -1,0 +1,29 @@
+import ./samples { exact, integers, parsed }
+
+test "support counts the digits that cancel, and those that were withheld" {
+  third = parsed("0.33333333333333333333")
+  supplied = [third, exact(1, 20)]
+  seen = [third.without_last_digits(4), exact(1, 20)]
+
+  // The largest term is 1, and the uncertainty is 3e-20.
+  expect support(integers([3, -1]), supplied, seen) == :digits(19, 4)
+  expect striking_fit(integers([3, -1]), seen) == 15
+}
+
+test "only the numbers that take part count" {
+  values = [exact(2, 3), exact(3, 3), parsed("0.123")]
+  expect support(integers([3, -2, 0]), values, values) == :exact
+}
+
+test "a short number limits the support of a relation with long ones" {
+  supplied = [parsed("3.14159265358979").rescaled(14), parsed("3.141").rescaled(14)]
+  expect support(integers([1, -1]), supplied, supplied) == :digits(3, 0)
+}
+
+test "a relation convinces by its withheld digits, or by being short" {
+  expect not Support.digits(8, 2).is_convincing(integers([113, -355]))
+  expect not Support.digits(11, 5).is_convincing(integers([113, -355]))
+  expect Support.digits(11, 6).is_convincing(integers([113, -355]))
+  expect Support.digits(12, 2).is_convincing(integers([113, -355]))
+  expect Support.digits(8, 2).is_convincing(integers([1, 0, -2]))
+}
