@@ -1,0 +1,102 @@
+// Withholds digits, runs the search on the rest, and checks what it proposes against all of them.
+import big { Integer }
+import ./confirm { LinearRelation, Term }
+import ./evidence { Support }
+import ./input { Constant }
+import ./interval { Interval }
+import ./pslq
+
+pub type Finding =
+  | linear(LinearRelation, Support)
+  // A candidate fitted this many searched digits, and the withheld ones refuted it.
+  | near_miss(names: List<Text>, digits: Int)
+  // The digits ran out when the search had covered coefficients of about this many digits.
+  | no_relation(names: List<Text>, reach: Int)
+
+// A number as it was supplied, and as the search sees it.
+pub type Subject { constant: Constant, seen: Interval }
+
+pub data NothingLeftToSearch { name: Text, digits: Size }
+
+// Withholds the last `count` digits of a decimal, or by default a fifth of them.
+pub fn withhold(constant: Constant, count: Size?) -> Subject {
+  value = constant.value
+  if value.is_exact() { return Subject { constant, seen: value } }
+  digits = value.significant_digits()
+  withheld = count else (if digits == 1 { 0 } else { max(digits / 5, 1) })
+  if withheld >= digits { fail NothingLeftToSearch { name: constant.name, digits } }
+  Subject { constant, seen: value.without_last_digits(withheld) }
+}
+
+// Looks for independent relations among the numbers. After each, one of its numbers is set aside,
+// since the others account for it, and the search starts again.
+pub fn linear_relations(take subjects: List<Subject>) -> List<Finding> {
+  var findings = List<Finding>()
+  while subjects.size >= 2 {
+    seen = at_common_scale(subjects.map(subject => subject.seen))
+    candidate = pslq.search(seen)
+    coefficients = with_first_positive(candidate.coefficients)
+    involved = List.filled_by(subjects.size, i => i).filter(i => not coefficients[i].is_zero())
+    short = much_shorter(subjects, involved)
+
+    if judge_linear(coefficients, subjects, seen) is some(finding) {
+      findings.push(finding)
+    } else if evidence.striking_fit(coefficients, seen) is some(digits) {
+      findings.push(:near_miss(involved.map(i => subjects[i].constant.name), digits))
+    } else {
+      names = subjects.map(subject => subject.constant.name)
+      findings.push(:no_relation(names, digits_covered(candidate)))
+
+      // If one short number stopped the search, the long ones can go further without it.
+      if short is none { break }
+    }
+
+    _ = subjects.remove(short else simplest(subjects, involved, coefficients))
+  }
+
+  findings
+}
+
+fn judge_linear(coefficients: [Integer], subjects: [Subject], seen: [Interval]) -> Finding? {
+  terms = List
+    .filled_by(subjects.size, i => Term {
+      coefficient: coefficients[i],
+      constant: subjects[i].constant,
+    })
+    .filter(term => not term.coefficient.is_zero())
+  relation = try confirm.linear(terms)
+  supplied = at_common_scale(subjects.map(subject => subject.constant.value))
+  support = evidence.support(coefficients, supplied, seen)
+  if support.is_convincing(coefficients) { :linear(relation, support) } else { none }
+}
+
+// Returns the shortest of the involved decimals, if it has under half as many digits as another.
+fn much_shorter(subjects: [Subject], involved: [Int]) -> Int? {
+  digits = subjects.map(subject => subject.constant.value.significant_digits())
+  shortest = try involved.filter(i => not subjects[i].seen.is_exact()).min_by(i => digits[i])
+  if digits.any(other => other > 2 * digits[shortest]) { shortest } else { none }
+}
+
+// Setting aside the number with the smallest coefficient keeps the other relations small. Whole
+// numbers are kept if possible, as they cost no precision.
+fn simplest(subjects: [Subject], involved: [Int], coefficients: [Integer]) -> Int {
+  involved.min_by(i => (subjects[i].seen.is_exact(), interval.log2(coefficients[i].magnitude)))
+    else panic("a candidate has a term")
+}
+
+fn at_common_scale(values: [Interval]) -> List<Interval> {
+  places = values.map(value => value.places).max() else return []
+  values.map(value => value.rescaled(places))
+}
+
+fn with_first_positive(coefficients: [Integer]) -> List<Integer> {
+  first = coefficients.first_where(each => not each.is_zero()) else panic("a candidate has a term")
+  coefficients.map(coefficient => coefficient.mul_int(first.sign()))
+}
+
+// The search's reach limits a relation's norm, which is up to sqrt(n) times its largest
+// coefficient.
+fn digits_covered(candidate: pslq.Candidate) -> Int {
+  digits = candidate.reach - F64(candidate.coefficients.size).sqrt().log10()
+  max(digits, 0.0).to_int() else panic("the reach is finite")
+}
