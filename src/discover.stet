@@ -13,6 +13,8 @@ pub type Finding =
   // The digits ran out when the search had covered coefficients of about this many digits.
   | no_relation(names: List<Text>, reach: Int)
 
+pub fn Finding.is_relation(self) -> Bool { self is :linear(..) }
+
 // A number as it was supplied, and as the search sees it.
 pub type Subject { constant: Constant, seen: Interval }
 
