@@ -1,6 +1,6 @@
 // Withholds digits, runs the search on the rest, and checks what it proposes against all of them.
 import big { Integer }
-import ./confirm { LinearRelation, Term }
+import ./confirm { LinearRelation, PolynomialRelation, Term }
 import ./evidence { Support }
 import ./input { Constant }
 import ./interval { Interval }
@@ -8,12 +8,15 @@ import ./pslq
 
 pub type Finding =
   | linear(LinearRelation, Support)
+  | polynomial(PolynomialRelation, Support)
   // A candidate fitted this many searched digits, and the withheld ones refuted it.
   | near_miss(names: List<Text>, digits: Int)
   // The digits ran out when the search had covered coefficients of about this many digits.
   | no_relation(names: List<Text>, reach: Int)
+  // The same, for the highest degree that was tried.
+  | no_polynomial(name: Text, degree: Int, reach: Int)
 
-pub fn Finding.is_relation(self) -> Bool { self is :linear(..) }
+pub fn Finding.is_relation(self) -> Bool { self is :linear(..) | :polynomial(..) }
 
 // A number as it was supplied, and as the search sees it.
 pub type Subject { constant: Constant, seen: Interval }
@@ -70,6 +73,39 @@ fn judge_linear(coefficients: [Integer], subjects: [Subject], seen: [Interval]) 
   supplied = at_common_scale(subjects.map(subject => subject.constant.value))
   support = evidence.support(coefficients, supplied, seen)
   if support.is_convincing(coefficients) { :linear(relation, support) } else { none }
+}
+
+// Looks for a polynomial that the number satisfies. Each degree is tried in turn, so that the
+// first one found isn't a multiple of a simpler one.
+pub fn polynomial_relation(subject: Subject, max_degree: Int) -> Finding {
+  require max_degree >= 1
+
+  name = subject.constant.name
+  var degree = 1
+  loop {
+    seen = subject.seen.powers(degree)
+    candidate = pslq.search(seen)
+    coefficients = with_first_positive(candidate.coefficients)
+    if judge_polynomial(coefficients, subject.constant, seen) is some(finding) { return finding }
+
+    // At a higher degree, the search would only find multiples of a near miss.
+    if evidence.striking_fit(coefficients, seen) is some(digits) {
+      return :near_miss([name], digits)
+    }
+
+    // With less than a digit for each coefficient, there's nothing more to learn.
+    if degree == max_degree or degree >= subject.constant.value.significant_digits() {
+      return :no_polynomial(name, degree, digits_covered(candidate))
+    }
+
+    degree += 1
+  }
+}
+
+fn judge_polynomial(coefficients: [Integer], root: Constant, seen: [Interval]) -> Finding? {
+  relation = try confirm.polynomial(coefficients, root)
+  support = evidence.support(coefficients, root.value.powers(seen.size - 1), seen)
+  if support.is_convincing(coefficients) { :polynomial(relation, support) } else { none }
 }
 
 // Returns the shortest of the involved decimals, if it has under half as many digits as another.

@@ -14,6 +14,7 @@ fn outline(values: [Interval]) -> List<Text> {
   linear_relations(subjects(values)).map(finding => match finding {
     :linear(relation, _) =>
       relation.terms.map(term => "{term.coefficient} {term.constant.name}").join(", ")
+    :polynomial(..) | :no_polynomial(..) => panic("the search was linear")
     :near_miss(names, _) => "near miss: {names.join(" ")}"
     :no_relation(names, _) => "none: {names.join(" ")}"
   })
@@ -24,7 +25,7 @@ fn unrelated(seed: u64, count: Int, places: Size) -> List<Interval> {
   List.filled_by(count, _ => decimal(random_integer(edit rng, places), places))
 }
 
-fn Interval.times(self, n: Int) -> Interval { Interval { ..self, center: @center.mul_int(n) } }
+fn Interval.scaled(self, n: Int) -> Interval { Interval { ..self, center: @center.mul_int(n) } }
 
 test "a fifth of the digits are withheld, unless the user says how many" {
   constant = Constant { name: "x", value: parsed("0.001234567891") }
@@ -51,14 +52,14 @@ test "a wrong digit among those withheld refutes the relation" (seed: u64, count
 
 test "several relations are each found" {
   [a, b, c] = unrelated(1, 3, 50) else panic("three numbers")
-  expect outline([a, b, c, a.times(-3), b.times(20)])
+  expect outline([a, b, c, a.scaled(-3), b.scaled(20)])
     == ["3 x1, 1 x4", "20 x2, -1 x5", "none: x1 x2 x3"]
   expect outline([parsed("6"), parsed("10"), a]) == ["5 x1, -3 x2", "none: x1 x3"]
 }
 
 test "a short number doesn't hide a relation among long ones" {
   [a, b] = unrelated(1, 2, 50) else panic("two numbers")
-  found = outline([parsed(each("0.5", "0.15", "3.14", "0.731842")), a, b, a.times(98_765)])
+  found = outline([parsed(each("0.5", "0.15", "3.14", "0.731842")), a, b, a.scaled(98_765)])
   expect found == ["none: x1 x2 x3 x4", "98765 x2, -1 x4", "none: x2 x3"]
 }
 
@@ -73,4 +74,51 @@ test "unrelated numbers show no relation, however few their digits" {
 test "a missed relation is beyond the reach reported" (seed: u64, count: Count, places: Places) {
   values = plant(seed, count, 5, places).values
   if linear_relations(subjects(values)) is [:no_relation(_, reach), ..] { expect reach < 5 }
+}
+
+fn find_polynomial(x: Interval, max_degree: Int) -> Finding {
+  polynomial_relation(withhold(Constant { name: "x", value: x }, none), max_degree)
+}
+
+// Returns sqrt(n) / 10^shift, with this many places.
+fn root(n: Int, shift: Int, places: Size) -> Interval {
+  decimal(power_of_ten(2 * (places - shift)).mul_int(n).magnitude.sqrt().to_integer(), places)
+}
+
+fn coefficients_of(finding: Finding) -> List<Integer>? {
+  if finding is :polynomial(relation, _) { relation.coefficients } else { none }
+}
+
+test "the polynomial of lowest degree is found" {
+  expect coefficients_of(find_polynomial(root(2, 0, 50), 8)) == integers([1, 0, -2])
+  expect coefficients_of(find_polynomial(parsed("-1.618033988749895"), 8)) == integers([1, 1, -1])
+  expect coefficients_of(find_polynomial(parsed("0.375000000000000"), 8)) == integers([8, -3])
+  expect coefficients_of(find_polynomial(parsed("-17"), 8)) == integers([1, 17])
+
+  sum = decimal(root(2, 0, 60).center.add(root(3, 0, 60).center).add_int(1), 60)
+  expect coefficients_of(find_polynomial(sum, 8)) == integers([1, 0, -10, 0, 1])
+  expect find_polynomial(sum, 3) is :no_polynomial("x", 3, _)
+}
+
+test "very large and very small roots" {
+  [one, zero, two] = integers([1, 0, 2]) else panic("three numbers")
+  huge = power_of_ten(40)
+  expect coefficients_of(find_polynomial(root(2, 20, 170), 3)) == [huge.shr(1), zero, one.neg()]
+  expect coefficients_of(find_polynomial(root(2, -20, 130), 3)) == [one, zero, huge.mul(two).neg()]
+}
+
+test "a wrong withheld digit refutes a polynomial" {
+  x = root(2, 0, 50)
+  expect find_polynomial(decimal(x.center.add_int(each(-1, 2, 100_000)), 50), 8) is :near_miss(..)
+}
+
+test "a random number shows no polynomial, however few its digits" {
+  for seed in 0..300 {
+    x = Interval { ..unrelated(u64(seed), 1, 2 + seed / 10)[0], places: seed % 35 }
+    expect find_polynomial(x, 4) is :no_polynomial(..)
+  }
+}
+
+test "the degree stops rising when the digits can't support it" {
+  expect find_polynomial(parsed("3.14159265"), 1_000_000) is :no_polynomial("x", 9, 0)
 }

@@ -54,6 +54,29 @@ pub fn Interval.without_last_digits(self, count: Size) -> Interval {
   }
 }
 
+// Returns intervals that hold x^degree, …, x^2, x and 1, all with the same number of places.
+pub fn Interval.powers(self, degree: Size) -> List<Interval> {
+  // The powers of a small number need more places, or rounding would swamp their uncertainty.
+  leading_zeros = max(@places - @significant_digits() + 1, 0)
+  places = @places + leading_zeros * degree + 6
+  x = @rescaled(places)
+  one = power_of_ten(places)
+
+  var powers: List<Interval> = [Interval { center: one, radius: Nat.zero(), places }, x]
+  for k in 1..degree { powers.push(powers[k].times(x, one)) }
+  powers[..degree + 1].reversed()
+}
+
+// Multiplies two intervals of the same scale, in which `one` stands for 1.
+fn Interval.times(self, other: Interval, one: Integer) -> Interval {
+  reach = @center.magnitude.add(@radius).mul(other.radius).add(other.center.magnitude.mul(@radius))
+  center = @center.mul(other.center).div_rounded(one, :half_even) else panic("one isn't zero")
+  radius = reach.div_rem(one.magnitude) else panic("one isn't zero")
+
+  // Each of the two divisions may be off by a unit.
+  Interval { center, radius: radius.quotient.add(Nat.from_u64(2)), places: @places }
+}
+
 // Returns the log2 of the radius, in units of the last place.
 pub fn Interval.radius_log2(self) -> F64 { log2(@radius) }
 

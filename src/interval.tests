@@ -25,3 +25,16 @@ test "withheld digits leave no trace" (kept: u32, first: u8, second: u8, is_nega
   expect seen == interval(sign * (Int(kept) * 1000 + second), 1, 5).without_last_digits(3)
   expect seen == interval(sign * Int(kept) * 1000, 1000, 5)
 }
+
+test "powers hold the exact powers of both ends" (center: i32, radius: u8, scale: u8) {
+  x = interval(center, radius, Int(scale) % 12)
+  for at, power in x.powers(5) {
+    k = 5 - at
+    for end in [Int(center) - radius, Int(center) + radius] {
+      exact = Integer.from_int(end).pow(k).mul(power_of_ten(power.places))
+      unit = power_of_ten(x.places * k)
+      error = exact.sub(power.center.mul(unit))
+      expect error.magnitude.compare(power.radius.mul(unit.magnitude)) <= 0
+    }
+  }
+}

@@ -9,16 +9,22 @@ import ./report
 // Looks for small whole-number relations among long decimals. FILE, or else standard input, has a
 // number on each line, as NAME = DECIMAL or just DECIMAL. A number with no point is exact.
 data Options {
-  withhold: Withheld?,  // how many of each decimal's last digits to keep from the search (a fifth)
+  withhold: Count?,  // how many of each decimal's last digits to keep from the search (a fifth)
   command: Command,
 }
 
 type Command =
-  | linear(file: cli.FileOrDash?)  // find combinations of the numbers that cancel
+  | linear(file: cli.FileOrDash?)                  // find combinations of the numbers that cancel
+  | polynomial(file: cli.FileOrDash?, Polynomial)  // find a polynomial that each number satisfies
 
-type Withheld = Int where 1 <= it <= 1 << 56, "has to be at least 1"
+data Polynomial {
+  degree: Count = 12,  // the highest degree to try
+}
+
+type Count = Int where 1 <= it <= 1 << 56, "has to be at least 1"
 
 Options is cli.Cli { withhold as "-w --withhold N", command as "COMMAND" }
+Polynomial is cli.Cli { degree as "-d --degree N" }
 
 type Refusal { message: Text }
 
@@ -45,6 +51,11 @@ fn run(options: Options) -> List<Finding> {
       }
 
       discover.linear_relations(subjects)
+    }
+    :polynomial(file, polynomial) => {
+      subjects = read_subjects(file, options.withhold)
+      if subjects.is_empty() { fail Refusal { message: "polynomial needs a number" } }
+      subjects.map(subject => discover.polynomial_relation(subject, polynomial.degree))
     }
   }
 }

@@ -2,6 +2,7 @@
 import server/scenarios { CommandResult, run_command, write_file }
 
 const trilogarithm: [u8] = embed "../examples/trilogarithm.txt"
+const roots: [u8] = embed "../examples/roots.txt"
 const caveat = "This is not proof that no relation exists. More digits may reveal one.\n"
 
 fn with_tool(scene: fn()) { scenarios.run(main, autostart: false, scene) }
@@ -26,6 +27,26 @@ test "a constant known to 200 places is identified" with scenarios {
   })
 }
 
+test "each number is tried for a polynomial" with scenarios {
+  with_tool(() => {
+    write_file("in", roots)
+    expect run_command("polynomial in") == CommandResult {
+      stdout: """
+        a^6 - 9*a^4 - 4*a^3 + 27*a^2 - 36*a - 23 = 0
+          Candidate supported by 199 digits, 40 of them withheld from the search.
+
+        No convincing polynomial found for pi, up to degree 12.
+          The digits ran out at coefficients of about 11 digits.
+          {caveat}
+        """,
+    }
+
+    expect run_command("polynomial --degree 5 in").exit_code == 1
+    expect run_command("polynomial", input: "sqrt2/2 = 0.70710678118654752440").stdout
+      .starts_with("2*(sqrt2/2)^2 - 1 = 0\n")
+  })
+}
+
 test "a wrong last digit keeps the relation from being shown" with scenarios {
   with_tool(() => {
     expect run_command("linear", input: "x = 0.142857142857142857142\n1 = 1").stdout
@@ -33,7 +54,7 @@ test "a wrong last digit keeps the relation from being shown" with scenarios {
     expect run_command("linear -", input: "x = 0.142857142857142857144\n1 = 1") == CommandResult {
       exit_code: 1,
       stdout: """
-        No relation confirmed among x, 1.
+        No relation confirmed for x, 1.
           A candidate fits 16 searched digits, but the withheld digits refute it.
           Check that the last digits supplied are right.
           {caveat}
@@ -79,6 +100,8 @@ test "bad input is refused" with scenarios {
     expect run_command("linear", input: "1.5") == refusal("linear needs at least two numbers")
     expect run_command("linear", input: "1\n1e5")
       == refusal("line 2: expected a decimal such as -3.14159, with no exponent")
+    expect run_command("polynomial", input: "# nothing") == refusal("polynomial needs a number")
+    expect run_command("polynomial -d 0", input: "1.5").exit_code == 2
     write_file("binary", [0xff, 0xfe])
     expect run_command("linear binary") == refusal("the input isn't UTF-8")
   })

@@ -14,12 +14,39 @@ pub fn describe(finding: Finding) -> Text {
       terms = relation.terms.map(term => (term.coefficient, as_factor(term.constant.name)))
       "{equation(terms)}\n  {describe_support(support)}"
     }
-    :near_miss(names, digits) => "No relation confirmed among {names.join(", ")}.\n"
+    :polynomial(relation, support) => {
+      terms = powers_of(as_base(relation.root.name), relation.coefficients)
+      "{equation(terms)}\n  {describe_support(support)}"
+    }
+    :near_miss(names, digits) => "No relation confirmed for {names.join(", ")}.\n"
       + "  A candidate fits {digits} searched digits, but the withheld digits refute it.\n"
       + "  Check that the last digits supplied are right.\n  {caveat}"
     :no_relation(names, reach) => "No convincing relation found among {names.join(", ")}.\n"
       + "  {describe_reach(reach)}\n  {caveat}"
+    :no_polynomial(name, degree, reach) =>
+      "No convincing polynomial found for {name}, up to degree {degree}.\n"
+        + "  {describe_reach(reach)}\n  {caveat}"
   }
+}
+
+// Pairs each coefficient that isn't zero with its power, highest first.
+fn powers_of(base: Str, coefficients: [Integer]) -> List<(Integer, Text)> {
+  var terms = List<(Integer, Text)>()
+  for at, coefficient in coefficients {
+    if coefficient.is_zero() { continue }
+    terms.push(
+      (
+        coefficient,
+        match coefficients.size - 1 - at {
+          0 => "1"
+          1 => base
+          exponent => "{base}^{exponent}"
+        },
+      )
+    )
+  }
+
+  terms
 }
 
 fn describe_support(support: Support) -> Text {
@@ -57,4 +84,9 @@ fn equation(terms: [(Integer, Text)]) -> Text {
 // A name such as "1+pi" needs parentheses to be multiplied or subtracted.
 fn as_factor(name: Str) -> Text {
   if name.has('+') or name.has('-') or name.has(' ') { "({name})" } else { name }
+}
+
+// A name such as "pi/4" needs parentheses to be raised to a power.
+fn as_base(name: Str) -> Text {
+  if name.has('*') or name.has('/') or name.has('^') { "({name})" } else { as_factor(name) }
 }
