@@ -150,3 +150,56 @@ pub fn Number.negate(edit self) {
 
   @trim(at)
 }
+
+// Multiplies a matrix of numbers, in place, by a square one of words that's stored row by row. A
+// weight has at most 53 bits. The lowest `dropped` words of each number are taken as zero.
+// `scratch` needs room for a whole column.
+pub fn multiply_matrix(
+  weights: [Int],
+  edit rows: [List<Number>],
+  dropped: Size,
+  edit scratch: [Int],
+) {
+  require rows.size > 0, weights.size == rows.size * rows.size
+  claim never allocates
+
+  n = rows.size
+  for column in 0..rows[0].size {
+    var size = dropped
+    for row in rows { size = max(size, row[column].size) }
+
+    // Words of the same place go side by side, so that each word of a result is one dot product.
+    for k, row in rows {
+      for at, word in row[column].words[dropped..size] { scratch[at * n + k] = word }
+    }
+
+    for i, edit row in rows {
+      row[column].set_combination(weights[i * n..(i + 1) * n], scratch, dropped, size)
+    }
+  }
+}
+
+// Sets the words from `start` to `end`, and any that they carry into, to weighted sums of `places`.
+fn Number.set_combination(edit self, weights: [Int], places: [Int], start: Size, end: Size) {
+  n = weights.size
+  var carry = i128(0), at = start
+  @words[..start].fill(0)
+  while at < end or carry != 0 {
+    if at < end {
+      carry += dot(weights, places[(at - start) * n..(at - start + 1) * n])
+    }
+
+    @words[at] = take_word(edit carry)
+    at += 1
+  }
+
+  @trim(at)
+}
+
+inline fn dot(a: [Int], b: [Int]) -> i128 {
+  require a.size == b.size
+
+  var sum = i128(0)
+  for k in 0..a.size { sum += i128(a[k]) * b[k] }
+  sum
+}

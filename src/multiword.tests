@@ -89,3 +89,26 @@ test "a number that outgrows its array panics, and doesn't wrap" {
   expect tasks.isolated(() => Number.from_integer(integer([:highest, :one]), 2).size) returns 2
   expect tasks.isolated(() => Number.from_integer(integer([:one, :one, :one]), 2).size) fails _
 }
+
+test "a matrix product agrees with big integers" (entries: [[List<Word>; 2]; 3], seeds: [Int; 9]) {
+  weights = seeds.map(seed => if seed.floor_mod(3) == 0 { seed >> 10 } else { seed % 5 })
+  var rows = entries.map(row => row.map(words => number(words))), scratch = List.filled(90, 7)
+  multiply_matrix(weights, edit rows, 0, edit scratch)
+  for i in 0..3 {
+    for column in 0..2 {
+      var sum = Integer.from_int(0)
+      for k in 0..3 {
+        sum = sum.add(integer(entries[k][column]).mul_int(weights[i * 3 + k]))
+      }
+
+      expect rows[i][column].is_well_formed() and rows[i][column].to_integer() == sum
+    }
+  }
+}
+
+test "dropped words count as zero" {
+  var rows: List<List<Number>> = [[number([:one, :highest])], [number([:lowest])]]
+  var scratch = List.filled(60, 7)
+  multiply_matrix([2, 1, 0, 1], edit rows, 1, edit scratch)
+  expect rows[0][0].digits() == [0, 2] and rows[1][0].size == 0
+}

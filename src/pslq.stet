@@ -5,7 +5,11 @@
 // n by n - 1 and lower trapezoidal, and its columns are orthogonal to y. Swapping and reducing H's
 // rows shrinks its diagonal, and the matching changes to the combinations shrink y, until one
 // value is lost in the inputs' uncertainty.
+//
+// Most iterations are planned in floats, and applied to the word arrays a batch at a time. Where
+// floats can't tell what to do, an iteration runs at full precision.
 import big { Integer }
+import ./batch { Batch }
 import ./interval { Interval, power_of_ten }
 import ./multiword { Number, word_bits }
 
@@ -32,7 +36,16 @@ type Search {
   fraction_words: Size,
   // The log2 of each input's uncertainty, in the units of y.
   input_noise: List<F64>,
-  // The log2 of each |H[j][j]|, as it was before the latest swap.
+  // The log2 of the largest input.
+  largest_input: F64,
+  // A batch leaves out the rotations, since they don't change which rows to combine.
+  is_trapezoidal: Bool = true,
+  // The log2 of the largest |H[j][j]| before the latest swap. PSLQ's bound is its reciprocal.
+  largest_diagonal: F64 = 0.0,
+  // The rest is working space.
+  batch: Batch,
+  weights: List<Int>,
+  column: List<Int>,
   diagonal: List<F64>,
   rotation: Rotation,
 }
@@ -60,8 +73,7 @@ pub fn search(values: [Interval]) -> Candidate {
     coefficients[i] = state.combinations[found][position].to_integer()
   }
 
-  largest_diagonal = state.diagonal.max() else panic("there are at least two values")
-  Candidate { coefficients, reach: -largest_diagonal * F64(2).log10() }
+  Candidate { coefficients, reach: -state.largest_diagonal * F64(2).log10() }
 }
 
 // Allocates all the words that the search will use. The values are in order of magnitude.
@@ -86,6 +98,10 @@ fn Search.new(values: [Interval]) -> Search {
     } else {
       value.radius_log2()
     }),
+    largest_input: F64(value_bits),
+    batch: Batch.new(n),
+    weights: List.filled(n * n, 0),
+    column: List.filled(n * width, 0),
     diagonal: List.filled(n - 1, 0.0),
     rotation: Rotation { cos: zero, sin: zero, left: zero, right: zero },
   }
@@ -135,10 +151,68 @@ fn Search.run(edit self) {
   claim never allocates
 
   while not @cancels(@combinations.size - 1) {
-    @reduce()
-    @measure_diagonal()
-    @swap_rows()
+    if @plan_batch() { @apply_batch() } else { @iterate() }
   }
+}
+
+// Returns false if floats are too coarse for even one iteration.
+fn Search.plan_batch(edit self) -> Bool {
+  var unit = 0
+  for row in @h {
+    for entry in row { unit = max(unit, entry.size) }
+  }
+
+  last_y = @y(@h.size - 1).log2()
+  for row in 0..@h.size {
+    noise = (@noise(row) - last_y).exp2()
+    @batch.load_row(row, noise, column => @h[row][column].to_float(unit))
+  }
+
+  if not @batch.run() { return false }
+  @largest_diagonal = @batch.largest_diagonal.log2() + F64((unit - @fraction_words) * word_bits)
+  true
+}
+
+fn Search.apply_batch(edit self) {
+  dropped = @spent_words()
+  @batch.write_h_weights(edit @weights)
+  multiword.multiply_matrix(@weights, edit @h, dropped, edit @column)
+  @batch.write_combination_weights(edit @weights)
+  multiword.multiply_matrix(@weights, edit @combinations, 0, edit @column)
+  @is_trapezoidal = false
+}
+
+// Returns how many of H's low words hold only rounding error, which grows as fast as y shrinks.
+// The guard bits below the diagonal are always kept.
+fn Search.spent_words(self) -> Size {
+  var largest_y = 0.0
+  for row in 0..@h.size { largest_y = max(largest_y, @y(row).log2()) }
+  below_guard = F64(@fraction_words * word_bits - guard_bits) + @largest_diagonal
+  spent_bits = max(min(@largest_input - largest_y, below_guard), 0.0)
+  (spent_bits / F64(word_bits)).to_int() else panic("the sizes are finite")
+}
+
+// One iteration of PSLQ, at full precision.
+fn Search.iterate(edit self) {
+  if not @is_trapezoidal {
+    for row in 0..@diagonal.size {
+      for column in row + 1..@diagonal.size { @rotate(row, column) }
+    }
+
+    @is_trapezoidal = true
+  }
+
+  @reduce()
+  for j in 0..@diagonal.size {
+    @diagonal[j] = @h[j][j].log2() - F64(@fraction_words * word_bits)
+  }
+
+  @largest_diagonal = @diagonal.max() else panic("there are at least two values")
+
+  row = row_to_swap(@diagonal)
+  @h.swap(row, row + 1)
+  @combinations.swap(row, row + 1)
+  if row + 1 < @diagonal.size { @rotate(row, row + 1) }
 }
 
 // The margin covers the rounding of the logarithms.
@@ -173,14 +247,6 @@ fn Search.noise(self, row: Int) -> F64 {
   largest + relative_sum.log2()
 }
 
-// Swaps the two rows that PSLQ's rule picks, and makes H trapezoidal again.
-fn Search.swap_rows(edit self) {
-  row = row_to_swap(@diagonal)
-  @h.swap(row, row + 1)
-  @combinations.swap(row, row + 1)
-  if row + 1 < @diagonal.size { @rotate(row, row + 1) }
-}
-
 fn row_to_swap(diagonal: [F64]) -> Int {
   var best = 0
   for j in 1..diagonal.size {
@@ -188,12 +254,6 @@ fn row_to_swap(diagonal: [F64]) -> Int {
   }
 
   best
-}
-
-fn Search.measure_diagonal(edit self) {
-  for j in 0..@diagonal.size {
-    @diagonal[j] = @h[j][j].log2() - F64(@fraction_words * word_bits)
-  }
 }
 
 // Rotates columns `row` and `column` so as to clear H[row][column]. The rows above are already zero

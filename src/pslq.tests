@@ -57,3 +57,68 @@ test "a relation that's plain from the start" {
   faint = decimal(Integer.from_int(0), 3)
   expect is_same_relation(search([exact(1, 3), faint]).coefficients, integers([0, 1]))
 }
+
+fn start(values: [Interval]) -> Search {
+  Search.new(values.sorted_by(value => interval.log2(value.center.magnitude)))
+}
+
+fn Search.coefficients(self, row: Int) -> List<Integer> {
+  @combinations[row][..@h.size].map(entry => entry.to_integer())
+}
+
+test "batches find what plain iterations do" (seed: u64, count: Count, digits: Digits) {
+  var batched = start(plant(seed, count, digits, count * digits + 12).values)
+  var plain = copy batched
+  batched.run()
+  while not plain.cancels(count - 1) { plain.iterate() }
+  expect is_same_relation(batched.coefficients(count - 1), plain.coefficients(count - 1))
+}
+
+test "the words outlast the digits" (seed: u64, count: Count, spread: u8, has_exact: Bool) {
+  var rng = random.new(seed)
+  var values =
+    List.filled_by(count, _ => decimal(random_integer(edit rng, 150 + rng.below(1 + spread)), 150))
+  if has_exact { values[0] = exact(1, 150) }
+  values.sort_by(value => interval.log2(value.center.magnitude))
+  var state = Search.new(values)
+  state.run()
+
+  for row in 0..count {
+    expect dot(state.coefficients(row), values.map(value => value.center))
+      == state.y(row).to_integer()
+  }
+
+  // H's columns start out orthogonal to y. Their error has to stay 64 bits below what the smallest
+  // change to an input would cause.
+  y = List.filled_by(count, row => state.y(row).to_integer())
+  allowed = F64(state.fraction_words * word_bits - 64) + (state.input_noise.min() else 0.0)
+  for column in 0..count - 1 {
+    expect interval.log2(dot(y, state.h.map(row => row[column].to_integer())).magnitude) < allowed
+  }
+}
+
+fn dot(a: [Integer], b: [Integer]) -> Integer {
+  var sum = Integer.from_int(0)
+  for i, each in a { sum = sum.add(each.mul(b[i])) }
+  sum
+}
+
+// The plain version tries every relation among three whole numbers whose first two coefficients
+// are at most 12.
+test "the reach never passes the shortest relation" (a: u8, b: u8, c: u16) {
+  x = [Int(a) + 1, Int(b) + 1, Int(c) % 300 + 1]
+  found = search(x.map(value => exact(value, 0)))
+  for p in 0..=12 {
+    for q in -12..=12 {
+      sum = p * x[0] + q * x[1]
+      if (p, q) == (0, 0) or sum % x[2] != 0 { continue }
+      r = sum / x[2]
+      expect found.reach <= F64(p * p + q * q + r * r).sqrt().log10() + 1e-9
+    }
+  }
+}
+
+test "a relation among thirty numbers, from 160 places" {
+  planted = plant(7, 30, 4, 160)
+  expect is_same_relation(search(planted.values).coefficients, planted.coefficients)
+}
