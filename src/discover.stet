@@ -4,7 +4,7 @@ import ./confirm { LinearRelation, PolynomialRelation, Term }
 import ./evidence { Support }
 import ./input { Constant }
 import ./interval { Interval }
-import ./pslq
+import ./pslq { Candidate }
 
 pub type Finding =
   | linear(LinearRelation, Support)
@@ -39,14 +39,14 @@ pub fn linear_relations(take subjects: List<Subject>) -> List<Finding> {
   var findings = List<Finding>()
   while subjects.size >= 2 {
     seen = at_common_scale(subjects.map(subject => subject.seen))
-    candidate = pslq.search(seen)
-    coefficients = with_first_positive(candidate.coefficients)
+    candidate = propose(seen)
+    coefficients = candidate.coefficients
     involved = List.filled_by(subjects.size, i => i).filter(i => not coefficients[i].is_zero())
-    short = much_shorter(subjects, involved)
+    short = much_shorter(subjects, coefficients, seen)
 
-    if judge_linear(coefficients, subjects, seen) is some(finding) {
+    if judge_linear(candidate, subjects, seen) is some(finding) {
       findings.push(finding)
-    } else if evidence.striking_fit(coefficients, seen) is some(digits) {
+    } else if evidence.striking_fit(coefficients, candidate.drop, seen) is some(digits) {
       findings.push(:near_miss(involved.map(i => subjects[i].constant.name), digits))
     } else {
       names = subjects.map(subject => subject.constant.name)
@@ -62,7 +62,8 @@ pub fn linear_relations(take subjects: List<Subject>) -> List<Finding> {
   findings
 }
 
-fn judge_linear(coefficients: [Integer], subjects: [Subject], seen: [Interval]) -> Finding? {
+fn judge_linear(candidate: Candidate, subjects: [Subject], seen: [Interval]) -> Finding? {
+  coefficients = candidate.coefficients
   terms = List
     .filled_by(subjects.size, i => Term {
       coefficient: coefficients[i],
@@ -72,7 +73,7 @@ fn judge_linear(coefficients: [Integer], subjects: [Subject], seen: [Interval]) 
   relation = try confirm.linear(terms)
   supplied = at_common_scale(subjects.map(subject => subject.constant.value))
   support = evidence.support(coefficients, supplied, seen)
-  if support.is_convincing(coefficients) { :linear(relation, support) } else { none }
+  if support.is_convincing(candidate.drop) { :linear(relation, support) } else { none }
 }
 
 // Looks for a polynomial that the number satisfies. Each degree is tried in turn, so that the
@@ -84,12 +85,12 @@ pub fn polynomial_relation(subject: Subject, max_degree: Int) -> Finding {
   var degree = 1
   loop {
     seen = subject.seen.powers(degree)
-    candidate = pslq.search(seen)
-    coefficients = with_first_positive(candidate.coefficients)
-    if judge_polynomial(coefficients, subject.constant, seen) is some(finding) { return finding }
+    candidate = propose(seen)
+    coefficients = candidate.coefficients
+    if judge_polynomial(candidate, subject.constant, seen) is some(finding) { return finding }
 
     // At a higher degree, the search would only find multiples of a near miss.
-    if evidence.striking_fit(coefficients, seen) is some(digits) {
+    if evidence.striking_fit(coefficients, candidate.drop, seen) is some(digits) {
       return :near_miss([name], digits)
     }
 
@@ -102,17 +103,25 @@ pub fn polynomial_relation(subject: Subject, max_degree: Int) -> Finding {
   }
 }
 
-fn judge_polynomial(coefficients: [Integer], root: Constant, seen: [Interval]) -> Finding? {
+fn judge_polynomial(candidate: Candidate, root: Constant, seen: [Interval]) -> Finding? {
+  coefficients = candidate.coefficients
   relation = try confirm.polynomial(coefficients, root)
   support = evidence.support(coefficients, root.value.powers(seen.size - 1), seen)
-  if support.is_convincing(coefficients) { :polynomial(relation, support) } else { none }
+  if support.is_convincing(candidate.drop) { :polynomial(relation, support) } else { none }
 }
 
-// Returns the shortest of the involved decimals, if it has under half as many digits as another.
-fn much_shorter(subjects: [Subject], involved: [Int]) -> Int? {
-  digits = subjects.map(subject => subject.constant.value.significant_digits())
-  shortest = try involved.filter(i => not subjects[i].seen.is_exact()).min_by(i => digits[i])
-  if digits.any(other => other > 2 * digits[shortest]) { shortest } else { none }
+// Returns the number that adds most to a candidate's uncertainty, if it has under half as many
+// digits as another decimal.
+fn much_shorter(subjects: [Subject], coefficients: [Integer], seen: [Interval]) -> Int? {
+  digits = subjects.map(subject => {
+    if subject.seen.is_exact() { 0 } else { subject.constant.value.significant_digits() }
+  })
+
+  noisiest = try List
+    .filled_by(seen.size, i => i)
+    .filter(i => digits[i] > 0 and not coefficients[i].is_zero())
+    .max_by(i => interval.log2(coefficients[i].magnitude) + seen[i].radius_log2())
+  if digits.any(other => other > 2 * digits[noisiest]) { noisiest } else { none }
 }
 
 // Setting aside the number with the smallest coefficient keeps the other relations small. Whole
@@ -127,14 +136,18 @@ fn at_common_scale(values: [Interval]) -> List<Interval> {
   values.map(value => value.rescaled(places))
 }
 
-fn with_first_positive(coefficients: [Integer]) -> List<Integer> {
-  first = coefficients.first_where(each => not each.is_zero()) else panic("a candidate has a term")
-  coefficients.map(coefficient => coefficient.mul_int(first.sign()))
+// Runs the search, and makes the first coefficient that isn't zero positive.
+fn propose(seen: [Interval]) -> Candidate {
+  var candidate = pslq.search(seen)
+  first = candidate.coefficients.find_where(each => not each.is_zero())
+  sign = candidate.coefficients[first else panic("a candidate has a term")].sign()
+  for edit coefficient in candidate.coefficients { coefficient = coefficient.mul_int(sign) }
+  candidate
 }
 
 // The search's reach limits a relation's norm, which is up to sqrt(n) times its largest
 // coefficient.
-fn digits_covered(candidate: pslq.Candidate) -> Int {
+fn digits_covered(candidate: Candidate) -> Int {
   digits = candidate.reach - F64(candidate.coefficients.size).sqrt().log10()
   max(digits, 0.0).to_int() else panic("the reach is finite")
 }

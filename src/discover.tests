@@ -63,6 +63,14 @@ test "a short number doesn't hide a relation among long ones" {
   expect found == ["none: x1 x2 x3 x4", "98765 x2, -1 x4", "none: x2 x3"]
 }
 
+test "two huge numbers that nearly cancel don't make a coincidence look like a near miss" {
+  [a, b, c] = unrelated(1, 3, 40) else panic("three numbers")
+  huge = power_of_ten(100).add_int(12_345)
+  whole = Interval { ..exact(1, 0), center: huge }
+  expect outline([decimal(huge.mul(power_of_ten(40)).add(a.center), 40), whole, b, c])
+    == ["none: x1 x2 x3 x4"]
+}
+
 test "unrelated numbers show no relation, however few their digits" {
   for seed in 0..400 {
     values = unrelated(u64(seed), 2 + seed % 4, 2 + seed / 10)

@@ -1,9 +1,9 @@
 // How many digits support a relation, and whether they're enough to set it apart from chance.
 import big { Integer, Nat }
-import ./interval { Interval, log2 }
+import ./interval { Interval, digits_per_bit, log2 }
 
 // A coincidence has about one chance in a million of matching this many digits.
-const convincing_digits = 6
+const convincing_digits = 6.0
 
 pub type Support =
   | exact  // Only whole numbers take part.
@@ -18,33 +18,20 @@ pub fn support(coefficients: [Integer], supplied: [Interval], seen: [Interval]) 
   :digits(total, min(total, digits_between(noise, uncertainty(coefficients, seen))))
 }
 
-// Says whether a confirmed relation is unlikely to be chance. Either it predicted enough withheld
-// digits, or it's much shorter than the digits that it explains.
-pub fn Support.is_convincing(self, coefficients: [Integer]) -> Bool {
+// Says whether a confirmed relation is unlikely to be chance. A coincidence would have had to make
+// the search's last drop, and then match the withheld digits too. A drop counts only as far as
+// the digits that cancel, since a tiny input makes a large drop by itself.
+pub fn Support.is_convincing(self, drop: F64) -> Bool {
   match self {
     :exact => true
-    :digits(total, withheld) => withheld >= convincing_digits or is_striking(coefficients, total)
+    :digits(total, withheld) => min(drop + F64(withheld), F64(total)) >= convincing_digits
   }
 }
 
-// Returns how many of the searched digits a candidate fits, if they're too many to be chance.
-pub fn striking_fit(coefficients: [Integer], seen: [Interval]) -> Int? {
+// Returns how many of the searched digits a candidate fits, if its drop is too large to be chance.
+pub fn striking_fit(coefficients: [Integer], drop: F64, seen: [Interval]) -> Int? {
   :digits(total, _) = support(coefficients, seen, seen) else return none
-  if is_striking(coefficients, total) { total } else { none }
-}
-
-// Among 10^k candidates, one can be expected to cancel k digits by chance. This counts those with
-// as many terms as this one, and no larger coefficient.
-fn is_striking(coefficients: [Integer], cancelled_digits: Int) -> Bool {
-  var height = 0.0
-  for coefficient in coefficients { height = max(height, log2(coefficient.magnitude)) }
-
-  var candidates_log2 = 0.0
-  for term in 0..coefficients.count(coefficient => not coefficient.is_zero()) {
-    candidates_log2 += 1.0 + height + (F64(coefficients.size - term) / F64(term + 1)).log2()
-  }
-
-  F64(cancelled_digits - convincing_digits) >= candidates_log2 * F64(2).log10()
+  if min(drop, F64(total)) >= convincing_digits { total } else { none }
 }
 
 fn uncertainty(coefficients: [Integer], values: [Interval]) -> Nat {
@@ -66,7 +53,7 @@ fn largest_term(coefficients: [Integer], values: [Interval]) -> Nat {
 // Returns the whole powers of ten from one size up to another. It forgives a ratio that falls
 // short of a power of ten only by rounding.
 fn digits_between(small: Nat, large: Nat) -> Int {
-  digits = (log2(large) - log2(small)) * F64(2).log10() + 0.001
+  digits = (log2(large) - log2(small)) * digits_per_bit + 0.001
   if digits < 0.0 { return 0 }
   digits.to_int() else panic("the smaller size isn't zero")
 }

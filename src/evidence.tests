@@ -7,7 +7,8 @@ test "support counts the digits that cancel, and those that were withheld" {
 
   // The largest term is 1, and the uncertainty is 3e-20.
   expect support(integers([3, -1]), supplied, seen) == :digits(19, 4)
-  expect striking_fit(integers([3, -1]), seen) == 15
+  expect striking_fit(integers([3, -1]), 15.0, seen) == 15
+  expect striking_fit(integers([3, -1]), 5.9, seen) is none
 }
 
 test "only the numbers that take part count" {
@@ -20,10 +21,11 @@ test "a short number limits the support of a relation with long ones" {
   expect support(integers([1, -1]), supplied, supplied) == :digits(3, 0)
 }
 
-test "a relation convinces by its withheld digits, or by being short" {
-  expect not Support.digits(8, 2).is_convincing(integers([113, -355]))
-  expect not Support.digits(11, 5).is_convincing(integers([113, -355]))
-  expect Support.digits(11, 6).is_convincing(integers([113, -355]))
-  expect Support.digits(12, 2).is_convincing(integers([113, -355]))
-  expect Support.digits(8, 2).is_convincing(integers([1, 0, -2]))
+test "the search's drop and the withheld digits convince together" {
+  expect not Support.digits(8, 2).is_convincing(3.9)
+  expect Support.digits(8, 2).is_convincing(4.0)
+  expect not Support.digits(30, 5).is_convincing(0.0)
+  expect Support.digits(30, 6).is_convincing(0.0)
+  expect not Support.digits(5, 1).is_convincing(20.0)
+  expect Support.exact.is_convincing(0.0)
 }

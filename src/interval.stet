@@ -2,6 +2,8 @@
 import big { Integer, Nat }
 import system
 
+pub const digits_per_bit = F64(2).log10()
+
 // Every real number from (center - radius) / 10^places to (center + radius) / 10^places.
 pub data Interval { center: Integer, radius: Nat, places: Size }
 

@@ -10,7 +10,7 @@
 // floats can't tell what to do, an iteration runs at full precision.
 import big { Integer }
 import ./batch { Batch }
-import ./interval { Interval, power_of_ten }
+import ./interval { Interval, digits_per_bit, power_of_ten }
 import ./multiword { Number, word_bits }
 
 // H has this many bits more than the inputs need, to absorb the rounding of every step.
@@ -25,6 +25,9 @@ pub data Candidate {
   coefficients: List<Integer>,
   // The log10 of the Euclidean norm below which the search saw no relation. It's an estimate.
   reach: F64,
+  // How many digits the last swap fell, to land within the uncertainty. A coincidence falls k
+  // digits about once in 10^k searches.
+  drop: F64,
 }
 
 type Row = List<Number>
@@ -62,18 +65,18 @@ pub fn search(values: [Interval]) -> Candidate {
   order.sort_with((a, b) => values[a].center.magnitude.compare(values[b].center.magnitude) < 0)
   var state = Search.new(order.map(i => values[i]))
   state.run()
-  found = List
-      .filled_by(values.size, row => row)
-      .filter(row => state.cancels(row))
-      .min_by(row => state.height(row))
-    else panic("the last row cancels")
+  last = values.size - 1
 
   var coefficients = List.filled(values.size, Integer.from_int(0))
   for position, i in order {
-    coefficients[i] = state.combinations[found][position].to_integer()
+    coefficients[i] = state.combinations[last][position].to_integer()
   }
 
-  Candidate { coefficients, reach: -state.largest_diagonal * F64(2).log10() }
+  Candidate {
+    coefficients,
+    reach: -state.largest_diagonal * digits_per_bit,
+    drop: max(state.y(last - 1).log2() - state.noise(last), 0.0) * digits_per_bit,
+  }
 }
 
 // Allocates all the words that the search will use. The values are in order of magnitude.
@@ -219,16 +222,6 @@ fn Search.iterate(edit self) {
 fn Search.cancels(self, row: Int) -> Bool { @y(row).log2() <= @noise(row) + 0.01 }
 
 fn Search.y(self, row: Int) -> read Number { @combinations[row][@combinations.size] }
-
-// Returns the log2 of a combination's largest coefficient.
-fn Search.height(self, row: Int) -> F64 {
-  var largest = 0.0
-  for coefficient in @combinations[row][..@combinations.size] {
-    largest = max(largest, coefficient.log2())
-  }
-
-  largest
-}
 
 // Returns the log2 of how far the inputs' uncertainty could move a combination's value.
 fn Search.noise(self, row: Int) -> F64 {
