@@ -37,10 +37,11 @@ pub fn parse(text: Str) -> List<Constant> {
   constants
 }
 
+// A bare 1 stands for a relation's constant term, so it's its own name.
 fn parse_entry(entry: Str, default_name: Str) -> Constant {
   (name, digits) = match entry.cut('=') {
     (before, some(after)) => (before.trim(), after)
-    (whole, none) => (default_name, whole)
+    (whole, none) => (if whole == "1" { whole } else { default_name }, whole)
   }
 
   if name.is_empty() or name.chars.any(c => c.is_unsafe_to_print()) { fail Problem.bad_name }

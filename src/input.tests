@@ -8,7 +8,7 @@ test "names, comments, groups of digits and continued lines" {
     constant("pi", "3.1415926535"),
     constant("x2", "2.718281"),
     constant("ln 2", "0.693"),
-    constant("x4", "1"),
+    constant("1", "1"),
   ]
 }
 

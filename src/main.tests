@@ -44,14 +44,16 @@ test "each number is tried for a polynomial" with scenarios {
     expect run_command("polynomial --degree 5 in").exit_code == 1
     expect run_command("polynomial", input: "sqrt2/2 = 0.70710678118654752440").stdout
       .starts_with("2*(sqrt2/2)^2 - 1 = 0\n")
+    expect run_command("polynomial", input: "2r = 2.82842712474619009760").stdout
+      .starts_with("(2r)^2 - 8 = 0\n")
   })
 }
 
 test "a wrong last digit keeps the relation from being shown" with scenarios {
   with_tool(() => {
-    expect run_command("linear", input: "x = 0.142857142857142857142\n1 = 1").stdout
+    expect run_command("linear", input: "x = 0.142857142857142857142\n1").stdout
       == "7*x - 1 = 0\n  Candidate supported by 20 digits, 4 of them withheld from the search.\n"
-    expect run_command("linear -", input: "x = 0.142857142857142857144\n1 = 1") == CommandResult {
+    expect run_command("linear -", input: "x = 0.142857142857142857144\n1") == CommandResult {
       exit_code: 1,
       stdout: """
         No relation confirmed for x, 1.
@@ -68,7 +70,7 @@ test "too few digits find nothing, and prove nothing" with scenarios {
     expect run_command("linear", input: "3.14\n2.72\n1") == CommandResult {
       exit_code: 1,
       stdout: """
-        No convincing relation found among x1, x2, x3.
+        No convincing relation found among x1, x2, 1.
           The digits ran out before even the smallest coefficients were covered.
           {caveat}
         """,

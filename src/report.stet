@@ -86,7 +86,8 @@ fn as_factor(name: Str) -> Text {
   if name.has('+') or name.has('-') or name.has(' ') { "({name})" } else { name }
 }
 
-// A name such as "pi/4" needs parentheses to be raised to a power.
+// A name such as "pi/4" or "2pi" needs parentheses to be raised to a power.
 fn as_base(name: Str) -> Text {
-  if name.has('*') or name.has('/') or name.has('^') { "({name})" } else { as_factor(name) }
+  is_product = name.has('*') or name.has('/') or name.has('^') or name.bytes[0].is_digit()
+  if is_product { "({name})" } else { as_factor(name) }
 }
