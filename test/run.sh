@@ -18,7 +18,7 @@ expect_text() {
   grep -qF -- "$2" "$1" || { echo "expected '$2' in $1, but got: $(cat "$1")"; exit 1; }
 }
 
-printf 'x = 0.142857142857142857142\n1 = 1\n' > seventh
+printf 'x = 0.142857142857142857142\n1\n' > seventh
 expect_exit 0 "$PROGRAM" linear seventh
 expect_text out '7*x - 1 = 0'
 

@@ -1,0 +1,68 @@
+#!/usr/bin/env python3
+# Runs the built program, $PROGRAM, at the spec's 200 places and well beyond. Every answer is
+# compared with one that's known in advance.
+import math
+import os
+import random
+import subprocess
+import sys
+from decimal import Decimal, getcontext
+
+sys.set_int_max_str_digits(0)
+getcontext().prec = 6100
+random.seed(1)
+
+
+def run(arguments, values, places):
+    text = "".join(f"{value:.{places}f}\n" for value in values)
+    done = subprocess.run(
+        [os.environ["PROGRAM"], *arguments], input=text, text=True, capture_output=True, timeout=120
+    )
+    assert done.stderr == "", done.stderr
+    return done.returncode, [line for line in done.stdout.splitlines() if line.endswith(" = 0")]
+
+
+def coefficients_of(equation):
+    """Turns "3*a - b + 2 = 0" into {"a": 3, "b": -1, "1": 2}."""
+    words = ["+"] + equation.removesuffix(" = 0").split()
+    found = {}
+    for sign, term in zip(words[::2], words[1::2]):
+        size, _, name = (term + "*1" if term.isdigit() else term).rpartition("*")
+        found[name] = int(sign + (size or "1"))
+    return found
+
+
+def random_value():
+    return Decimal(random.randrange(10**6049, 10**6050)).scaleb(-6050)
+
+
+def check_planted(count, places, coefficient_digits):
+    top = 10**coefficient_digits
+    wanted = [random.randrange(1, top)]
+    wanted += [random.choice([-1, 1]) * random.randrange(1, top) for _ in range(count - 1)]
+    values = [random_value() for _ in range(count - 1)]
+    values.append(-sum(c * value for c, value in zip(wanted, values)) / wanted[-1])
+
+    code, equations = run(["linear"], values, places)
+    expected = {f"x{i + 1}": c // math.gcd(*wanted) for i, c in enumerate(wanted)}
+    assert code == 0 and [coefficients_of(each) for each in equations] == [expected], equations
+
+    # The same numbers, with a mistake near the end of one.
+    values[0] += Decimal(1).scaleb(coefficient_digits + 5 - places)
+    assert run(["linear"], values, places) == (1, [])
+
+
+check_planted(count=5, places=200, coefficient_digits=28)
+check_planted(count=20, places=200, coefficient_digits=6)
+check_planted(count=50, places=200, coefficient_digits=2)
+check_planted(count=10, places=6000, coefficient_digits=450)
+
+assert run(["linear"], [random_value() for _ in range(100)], 200) == (1, [])
+assert run(["polynomial", "--degree", "30"], [random_value()], 200) == (1, [])
+
+# The minimal polynomial of 3^(1/5) - 2^(1/5) has degree 25, and only every fifth power.
+root = Decimal(3) ** Decimal("0.2") - Decimal(2) ** Decimal("0.2")
+assert run(["polynomial", "--degree", "30"], [root], 200) == (
+    0,
+    ["x1^25 - 5*x1^20 + 3760*x1^15 + 11240*x1^10 + 116255*x1^5 - 1 = 0"],
+)
