@@ -89,8 +89,10 @@ pub fn polynomial_relation(subject: Subject, max_degree: Int) -> Finding {
     coefficients = candidate.coefficients
     if judge_polynomial(candidate, subject.constant, seen) is some(finding) { return finding }
 
-    // At a higher degree, the search would only find multiples of a near miss.
-    if evidence.striking_fit(coefficients, candidate.drop, seen) is some(digits) {
+    // At a higher degree, the search would only find multiples of a near miss. Its terms can
+    // also cancel with no root among the searched digits, and that isn't one.
+    if evidence.striking_fit(coefficients, candidate.drop, seen) is some(digits)
+        and confirm.polynomial(coefficients, Constant { name, value: subject.seen }) is not none {
       return :near_miss([name], digits)
     }
 

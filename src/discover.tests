@@ -130,3 +130,9 @@ test "a random number shows no polynomial, however few its digits" {
 test "the degree stops rising when the digits can't support it" {
   expect find_polynomial(parsed("3.14159265"), 1_000_000) is :no_polynomial("x", 9, 0)
 }
+
+test "a power of a polynomial that's merely small isn't a near miss" {
+  // (x - 1)^2 cancels to the last digit, but the searched digits already show that x isn't 1.
+  x = decimal(power_of_ten(60).add(unrelated(1, 1, 30)[0].center), 60)
+  expect find_polynomial(x, 4) is :no_polynomial("x", 4, _)
+}
