@@ -24,7 +24,7 @@ pub type Subject { constant: Constant, seen: Interval }
 pub data NothingLeftToSearch { name: Text, digits: Size }
 
 // Withholds the last `count` digits of a decimal, or by default a fifth of them.
-pub fn withhold(constant: Constant, count: Size?) -> Subject {
+pub fn withhold(constant: Constant, count: Int?) -> Subject {
   value = constant.value
   if value.is_exact() { return Subject { constant, seen: value } }
   digits = value.significant_digits()

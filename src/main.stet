@@ -21,14 +21,14 @@ data Polynomial {
   degree: Count = 12,  // the highest degree to try
 }
 
-type Count = Int where 1 <= it <= 1 << 56, "has to be at least 1"
+type Count = Int where it >= 1, "has to be at least 1"
 
 Options is cli.Cli { withhold as "-w --withhold N", command as "COMMAND" }
 Polynomial is cli.Cli { degree as "-d --degree N" }
 
 type Refusal { message: Text }
 
-fn read_subjects(file: cli.FileOrDash?, withheld: Size?) -> List<discover.Subject> {
+fn read_subjects(file: cli.FileOrDash?, withheld: Count?) -> List<discover.Subject> {
   bytes = io.reader_or_stdin(file?.path()).read_all() catch e { fail Refusal { message: "{e}" } }
   text = bytes.utf8() else fail Refusal { message: "the input isn't UTF-8" }
   constants = input.parse(text) catch e {

@@ -93,6 +93,7 @@ test "--withhold sets how many digits are kept back" with scenarios {
     expect run_command("linear -w 21", input: numbers)
       == refusal("x has only 21 digits, so --withhold leaves none to search")
     expect run_command("linear -w 0", input: numbers).exit_code == 2
+    expect run_command("linear -w {Int.max_value()}", input: numbers).stderr.contains("only 21")
   })
 }
 
