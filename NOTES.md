@@ -11,3 +11,15 @@
 4. Finding nothing is never presented as proof that no relation exists.
 5. The search works in place on word arrays of fixed length, and stops before their precision is exhausted.
 6. If I supply plenty of digits, a small relation among my numbers is found.
+
+## Other rules
+- A relation's supporting digits are the powers of ten between its largest term and its total uncertainty, so its least precise number limits them.
+- A confirmed relation is left out if chance could explain it. The digits that the search's last step fell, plus the withheld digits that it matches, have to come to six. So a decimal of under about eight digits shows nothing.
+- A relation among whole numbers alone is exact, and is always shown if it's found.
+- A candidate that fits the searched digits far better than chance, and that the withheld digits refute, is reported as such, without its coefficients. For a polynomial, no higher degree is then tried.
+- By default a fifth of a decimal's significant digits are withheld, and at least one if it has two. A `--withhold` that would leave a decimal none is refused.
+- Digits are withheld from a huge number's places too, which can hide its relation with much smaller numbers. A smaller `--withhold` helps there.
+- The relations shown are independent, but needn't be the smallest such set. A relation's first coefficient is positive.
+- If a decimal with under half the digits of another stops the search, it's set aside and the search goes on without it.
+- Degrees are tried from 1 up, and never beyond the number's count of significant digits.
+- A number that can't be told from zero, such as 0 or 0.001, is refused, and so is a repeated name. A number with no name is x1, x2 and so on by its position, except that a bare 1 is called 1.
