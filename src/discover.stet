@@ -82,6 +82,7 @@ pub fn polynomial_relation(subject: Subject, max_degree: Int) -> Finding {
   require max_degree >= 1
 
   name = subject.constant.name
+  searched = Constant { name, value: subject.seen }
   var degree = 1
   loop {
     seen = subject.seen.powers(degree)
@@ -92,7 +93,7 @@ pub fn polynomial_relation(subject: Subject, max_degree: Int) -> Finding {
     // At a higher degree, the search would only find multiples of a near miss. Its terms can
     // also cancel with no root among the searched digits, and that isn't one.
     if evidence.striking_fit(coefficients, candidate.drop, seen) is some(digits)
-        and confirm.polynomial(coefficients, Constant { name, value: subject.seen }) is not none {
+        and confirm.polynomial(coefficients, searched) is not none {
       return :near_miss([name], digits)
     }
 
