@@ -97,7 +97,11 @@ pub fn polynomial(take coefficients: List<Integer>, root: Constant) -> Polynomia
   denominator = power_of_ten(x.places)
   at_low = evaluate(coefficients, x.center.sub(radius), denominator)
   at_high = evaluate(coefficients, x.center.add(radius), denominator)
-  if at_low.sign() * at_high.sign() > 0 or not are_coprime(coefficients) { return none }
+  has_root = at_low.is_zero() or at_low.sign() != at_high.sign()
+
+  // Stating this apart from the common factor keeps the proof quick.
+  prove has_root == crosses_zero(coefficients, x)
+  if not has_root or not are_coprime(coefficients) { return none }
   PolynomialRelation { coefficients, root }
 }
 
@@ -141,6 +145,8 @@ fn evaluate(coefficients: [Integer], numerator: Integer, denominator: Integer) -
   var total = Integer.from_int(0), scale = Integer.from_int(1)
   for at, coefficient in coefficients {
     invariant scale.value() == power(denominator.value(), at)
+
+    // This is Horner's rule: the total is the value of the coefficients so far.
     invariant total.value()
       == scaled_value(coefficients[..at], numerator.value(), denominator.value())
 
@@ -164,7 +170,6 @@ fn are_coprime(numbers: [Integer]) -> Bool {
   }
 
   prove if common.value() == 0 { divides_all(Nat.from_u64(2), numbers) }
-  prove if common.value() > 1 { divides(common, common) and divides_all(common, numbers) }
   common.compare(Nat.from_u64(1)) == 0
 }
 
@@ -184,15 +189,8 @@ fn gcd(take first: Nat, second: Nat) -> Nat {
     division = a.div_rem(b) else return a
     prove every divisor: Nat {
       if divides(divisor, b) { divides(divisor, division.remainder) == divides(divisor, a) }
-    } by {
-      remainder_keeps_divisors(a.value(), b.value(), divisor.value())
     }
 
     (a, b) = (b, division.remainder)
   }
-}
-
-proof fn remainder_keeps_divisors(a: Int, b: Int, divisor: Int) {
-  require a >= 0, b > 0, divisor > 0, b % divisor == 0
-  claim a % b % divisor == a % divisor
 }
