@@ -28,9 +28,16 @@ pub fn withhold(constant: Constant, count: Int?) -> Subject {
   value = constant.value
   if value.is_exact() { return Subject { constant, seen: value } }
   digits = value.significant_digits()
-  withheld = count else (if digits == 1 { 0 } else { max(digits / 5, 1) })
+  withheld = count else default_withheld(digits, value.places)
   if withheld >= digits { fail NothingLeftToSearch { name: constant.name, digits } }
   Subject { constant, seen: value.without_last_digits(withheld) }
+}
+
+// A fifth of a huge number's digits could be most of its places, and would hide its relation with
+// smaller numbers. So it gives up only a fifth of its places, as long as that's a fair test.
+fn default_withheld(digits: Size, places: Size) -> Int {
+  if digits == 1 { return 0 }
+  max(min(digits / 5, max(places / 5, 8)), 1)
 }
 
 // Looks for independent relations among the numbers. After each, one of its numbers is set aside,
@@ -42,7 +49,7 @@ pub fn linear_relations(take subjects: List<Subject>) -> List<Finding> {
     candidate = propose(seen)
     coefficients = candidate.coefficients
     involved = List.filled_by(subjects.size, i => i).filter(i => not coefficients[i].is_zero())
-    short = much_shorter(subjects, coefficients, seen)
+    short = much_shorter(subjects, involved)
 
     if judge_linear(candidate, subjects, seen) is some(finding) {
       findings.push(finding)
@@ -113,18 +120,16 @@ fn judge_polynomial(candidate: Candidate, root: Constant, seen: [Interval]) -> F
   if support.is_convincing(candidate.drop) { :polynomial(relation, support) } else { none }
 }
 
-// Returns the number that adds most to a candidate's uncertainty, if it has under half as many
-// digits as another decimal.
-fn much_shorter(subjects: [Subject], coefficients: [Integer], seen: [Interval]) -> Int? {
-  digits = subjects.map(subject => {
-    if subject.seen.is_exact() { 0 } else { subject.constant.value.significant_digits() }
-  })
+// Returns the shortest of the involved decimals, if another has over twice as many digits. Only
+// those after its point count, since a huge number is no more precise for its whole part.
+fn much_shorter(subjects: [Subject], involved: [Int]) -> Int? {
+  digits = subjects.map(subject => subject.constant.value.significant_digits())
+  shortest = try involved.filter(i => not subjects[i].seen.is_exact()).min_by(i => digits[i])
+  for i, other in subjects {
+    if min(digits[i], other.seen.places) > 2 * digits[shortest] { return shortest }
+  }
 
-  noisiest = try List
-    .filled_by(seen.size, i => i)
-    .filter(i => digits[i] > 0 and not coefficients[i].is_zero())
-    .max_by(i => interval.log2(coefficients[i].magnitude) + seen[i].radius_log2())
-  if digits.any(other => other > 2 * digits[noisiest]) { noisiest } else { none }
+  none
 }
 
 // Setting aside the number with the smallest coefficient keeps the other relations small. Whole

@@ -43,6 +43,11 @@ test "a planted relation is confirmed" (seed: u64, count: Count) {
   expect 58 <= total <= 60 and withheld == 12
 }
 
+test "a huge number keeps enough places for a relation with small ones" (seed: u64) {
+  found = linear_relations(subjects(plant(seed, 5, 2, 60, spread: 300).values))
+  expect found is [:linear(_, :digits(_, 12)), ..]
+}
+
 test "a wrong digit among those withheld refutes the relation" (seed: u64, count: Count) {
   var values = plant(seed, count, 2, 60).values
   values[0].center = values[0].center.add(power_of_ten(3))
@@ -61,6 +66,12 @@ test "a short number doesn't hide a relation among long ones" {
   [a, b] = unrelated(1, 2, 50) else panic("two numbers")
   found = outline([parsed(each("0.5", "0.15", "3.14", "0.731842")), a, b, a.scaled(98_765)])
   expect found == ["none: x1 x2 x3 x4", "98765 x2, -1 x4", "none: x2 x3"]
+}
+
+test "nor does a coincidence between two tiny numbers" {
+  [a, b] = unrelated(1, 2, 50) else panic("two numbers")
+  [c, d] = unrelated(2, 2, 6).map(x => Interval { ..x, places: 50 }) else panic("two numbers")
+  expect outline([c, d, a, b, a.scaled(98_765)]).has("98765 x3, -1 x5")
 }
 
 test "two huge numbers that nearly cancel don't make a coincidence look like a near miss" {
