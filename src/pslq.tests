@@ -1,7 +1,9 @@
 import random
+import ./plain_pslq
 import ./samples { decimal, exact, integers, is_same_relation, plant, random_integer }
 
 type Count = Int where 2 <= it <= 7
+type LargeCount = Int where 2 <= it <= 20
 type Digits = Int where 1 <= it <= 12
 
 fn cancels(coefficients: [Integer], values: [Interval]) -> Bool {
@@ -121,4 +123,21 @@ test "the reach never passes the shortest relation" (a: u8, b: u8, c: u16) {
 test "a relation among thirty numbers, from 160 places" {
   planted = plant(7, 30, 4, 160)
   expect is_same_relation(search(planted.values).coefficients, planted.coefficients)
+}
+
+// The reach and the drop are floats from the last swap, so they only agree if every step did.
+test "each step is the plain search's" (seed: u64, count: LargeCount, spread: u8, has_exact: Bool) {
+  var values = plant(seed, count, 1 + Int(seed % 3), 30, spread: Int(spread) % 40).values
+  if has_exact { values[0] = exact(1, 30) }
+  expect search(values) == plain_pslq.search(values)
+}
+
+test "the same, for whole numbers, whose entries of H often tie" (numbers: [i8; 11], count: u8) {
+  values = numbers[..2 + Int(count) % 10].map(number => exact(Int(number) / 8 * 2 + 1, 0))
+  expect search(values) == plain_pslq.search(values)
+}
+
+test "the same, for numbers of very different sizes" (seed: u64, count: Count) {
+  values = plant(seed, count, 3, 40, spread: 400).values
+  expect search(values) == plain_pslq.search(values)
 }
