@@ -1,6 +1,7 @@
 // The command: reads the numbers, runs the search that was asked for, and prints what it finds.
 import cli
 import io
+import parallel
 import system
 import ./discover { Finding }
 import ./input
@@ -55,7 +56,7 @@ fn run(options: Options) -> List<Finding> {
     :polynomial(file, polynomial) => {
       subjects = read_subjects(file, options.withhold)
       if subjects.is_empty() { fail Refusal { message: "polynomial needs a number" } }
-      subjects.map(subject => discover.polynomial_relation(subject, polynomial.degree))
+      parallel.map(subjects, subject => discover.polynomial_relation(subject, polynomial.degree))
     }
   }
 }
