@@ -1,0 +1,107 @@
+// Floats in blocks of eight, which a `simd fn` keeps in vector registers, and matrices of them.
+pub type Block = [F64; 8]
+
+pub const zeros: Block = [0.0; 8]
+
+// Adding this and taking it away rounds a float below 2^51 to a whole number, and is quicker than
+// the instruction for that.
+const rounder = F64(3 << 51)
+
+pub fn blocks_for(count: Size) -> Size { count.ceil_div(8) }
+
+pub inline fn make(lane: fn(Int) -> F64) -> Block {
+  var block = zeros
+  for k in 0..8 { block[k] = lane(k) }
+  block
+}
+
+// Returns a + factor * b, rounded once.
+pub inline fn add_multiple(a: Block, factor: F64, b: Block) -> Block {
+  make(k => b[k].mul_add(factor, a[k]))
+}
+
+pub inline fn nearest(x: F64) -> F64 { (x + rounder) - rounder }
+
+pub inline fn all(test: fn(Int) -> Bool) -> Bool {
+  var failed: u8 = 0
+  for k in 0..8 {
+    failed |= if test(k) { 0 } else { u8(1) << k }
+  }
+
+  failed == 0
+}
+
+inline fn larger(a: F64, b: F64) -> F64 {
+  if a > b { a } else { b }
+}
+
+pub inline fn larger_magnitudes(largest: Block, block: Block) -> Block {
+  make(k => larger(block[k].abs(), largest[k]))
+}
+
+pub inline fn largest_lane(block: Block) -> F64 {
+  fours = make(k => larger(block[k], block[k ^ 4]))
+  twos = make(k => larger(fours[k], fours[k ^ 2]))
+  larger(twos[0], twos[1])
+}
+
+pub inline fn largest_magnitude(blocks: [Block]) -> F64 {
+  var largest = zeros
+  for block in blocks { largest = larger_magnitudes(largest, block) }
+  largest_lane(largest)
+}
+
+pub inline fn at(blocks: [Block], index: Int) -> edit F64 { blocks[index >> 3][index & 7] }
+
+// A square matrix, stored by rows, and padded with zeros to whole blocks both ways.
+pub data Matrix { blocks: List<Block>, width: Width }
+
+// The blocks in a row. A wider matrix wouldn't fit in a 64-bit address space.
+pub type Width = Int where 0 <= it <= 1 << 28
+
+pub fn Matrix.new(size: Size) -> Matrix {
+  width = blocks_for(size)
+  Matrix { blocks: List.filled(8 * width * width, zeros), width }
+}
+
+pub inline fn Matrix.row(self, row: Int) -> edit [Block] {
+  @blocks[row * @width..(row + 1) * @width]
+}
+
+pub inline fn Matrix.at(self, row: Int, column: Int) -> edit F64 {
+  @blocks[row * @width + (column >> 3)][column & 7]
+}
+
+pub inline fn Matrix.set_identity(edit self, size: Size) {
+  @blocks.fill(zeros)
+  for i in 0..size { @at(i, i) = 1.0 }
+}
+
+// Swaps a row with the next, as far as this many blocks.
+pub inline fn Matrix.swap_rows(edit self, row: Int, blocks: Int) {
+  for b in row * @width..row * @width + blocks { @blocks.swap(b, b + @width) }
+}
+
+// Subtracts multiples of the eight rows from 8 * group on from the target.
+pub inline fn Matrix.subtract_rows(edit self, target: Int, group: Int, factors: Block) {
+  for c in 0..@width {
+    var sum = @blocks[target * @width + c]
+    for j in 0..8 {
+      sum = add_multiple(sum, -factors[j], @blocks[(8 * group + j) * @width + c])
+    }
+
+    @blocks[target * @width + c] = sum
+  }
+}
+
+// Adds multiples of the source to the eight rows from 8 * group on.
+pub inline fn Matrix.add_to_rows(edit self, group: Int, factors: Block, source: Int) {
+  for c in 0..@width {
+    block = @blocks[source * @width + c]
+    if all(k => block[k] == 0.0) { continue }
+    for j in 0..8 {
+      edit sum = @blocks[(8 * group + j) * @width + c]
+      sum = add_multiple(sum, factors[j], block)
+    }
+  }
+}
