@@ -5,6 +5,7 @@
 // Where there are several relations, the rounding of H can decide which comes first. So each entry
 // of H is rounded just as in plain_batch.tests, which is the short way to write all this.
 import arrays
+import big { Integer }
 import hint
 import math
 import ./lanes { Block, Matrix }
@@ -63,7 +64,7 @@ pub fn Batch.new(n: Size) -> Batch {
 }
 
 // Every row has to be loaded before each run. H needn't be trapezoidal.
-pub fn Batch.load_row(edit self, index: Int, noise: F64, entry: fn(Int) -> F64) {
+pub inline fn Batch.load_row(edit self, index: Int, noise: F64, entry: fn(Int) -> F64) {
   for column, edit value in @loaded[index] { value = entry(column) }
   @noise[index] = noise
 }
@@ -104,6 +105,11 @@ pub fn Batch.write_h_weights(self, edit matrix: [Int]) { @h_weights.write(@size,
 
 pub fn Batch.write_combination_weights(self, edit matrix: [Int]) {
   @combination_weights.write(@size, edit matrix)
+}
+
+// Returns a combination's coefficients, in terms of those that the batch began with.
+pub fn Batch.combination(self, row: Int) -> List<Integer> {
+  List.filled_by(@size, k => Integer.from_int(@combination_weights.whole(row, k)))
 }
 
 inline fn Batch.start(edit self) {
@@ -354,11 +360,13 @@ inline fn Weights.has_room(edit self, target: Int, source: Int, factor: F64) -> 
     or @tighten(target) + factor.abs() * @tighten(source) <= largest_weight
 }
 
+fn Weights.whole(self, row: Int, column: Int) -> Int {
+  @matrix.at(row, column).to_int() else panic("a weight has at most 53 bits")
+}
+
 fn Weights.write(self, size: Size, edit out: [Int]) {
   for i in 0..size {
-    for k in 0..size {
-      out[i * size + k] = @matrix.at(i, k).to_int() else panic("a weight has at most 53 bits")
-    }
+    for k in 0..size { out[i * size + k] = @whole(i, k) }
   }
 }
 

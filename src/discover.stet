@@ -146,7 +146,7 @@ fn at_common_scale(values: [Interval]) -> List<Interval> {
 
 // Runs the search, and makes the first coefficient that isn't zero positive.
 fn propose(seen: [Interval]) -> Candidate {
-  var candidate = pslq.search(seen)
+  var candidate = pslq.search_briefly(seen) else pslq.search(seen)
   first = candidate.coefficients.find_where(each => not each.is_zero())
   sign = candidate.coefficients[first else panic("a candidate has a term")].sign()
   for edit coefficient in candidate.coefficients { coefficient = coefficient.mul_int(sign) }

@@ -8,6 +8,8 @@
 //
 // Most iterations are planned in floats, and applied to the word arrays a batch at a time. Where
 // floats can't tell what to do, an iteration runs at full precision.
+part opening
+
 import big { Integer }
 import ./batch { Batch }
 import ./interval { Interval, digits_per_bit, power_of_ten }
@@ -60,22 +62,31 @@ type Rotation { cos: Number, sin: Number, left: Number, right: Number }
 pub fn search(values: [Interval]) -> Candidate {
   require values.size >= 2, values.all(value => value.places == values[0].places)
 
-  // With the largest value last, no column of the first H is scaled by anything small.
-  var order = List.filled_by(values.size, i => i)
-  order.sort_with((a, b) => values[a].center.magnitude.compare(values[b].center.magnitude) < 0)
+  order = by_magnitude(values)
   var state = Search.new(order.map(i => values[i]))
   state.run()
+
   last = values.size - 1
+  coefficients = state.combinations[last][..values.size].map(each => each.to_integer())
+  drop = state.y(last - 1).log2() - state.noise(last)
+  Candidate.new(coefficients, order, state.largest_diagonal, drop)
+}
 
-  var coefficients = List.filled(values.size, Integer.from_int(0))
-  for position, i in order {
-    coefficients[i] = state.combinations[last][position].to_integer()
-  }
+// With the largest value last, no column of the first H is scaled by anything small.
+fn by_magnitude(values: [Interval]) -> List<Int> {
+  var order = List.filled_by(values.size, i => i)
+  order.sort_with((a, b) => values[a].center.magnitude.compare(values[b].center.magnitude) < 0)
+  order
+}
 
+// Puts the coefficients back in the caller's order. The other two numbers are in bits.
+fn Candidate.new(sorted: [Integer], order: [Int], largest_diagonal: F64, drop: F64) -> Candidate {
+  var coefficients = List.filled(order.size, Integer.from_int(0))
+  for position, i in order { coefficients[i] = sorted[position] }
   Candidate {
     coefficients,
-    reach: -state.largest_diagonal * digits_per_bit,
-    drop: max(state.y(last - 1).log2() - state.noise(last), 0.0) * digits_per_bit,
+    reach: -largest_diagonal * digits_per_bit,
+    drop: max(drop, 0.0) * digits_per_bit,
   }
 }
 
@@ -96,11 +107,7 @@ fn Search.new(values: [Interval]) -> Search {
       Number.from_integer(entry, width)
     })),
     fraction_words,
-    input_noise: values.map(value => if value.is_exact() {
-      F64(finest)
-    } else {
-      value.radius_log2()
-    }),
+    input_noise: values.map(value => noise_of_input(value, finest)),
     largest_input: F64(value_bits),
     batch: Batch.new(n),
     weights: List.filled(n * n, 0),
@@ -121,6 +128,10 @@ fn resolution(values: [Interval], value_bits: Int) -> Int {
 
   one = power_of_ten(values[0].places).magnitude.bit_length()
   min(finest_radius else one, one) - (value_bits - one) - values.size - 16
+}
+
+fn noise_of_input(value: Interval, finest: Int) -> F64 {
+  if value.is_exact() { F64(finest) } else { value.radius_log2() }
 }
 
 // Column j is (0, …, 0, s, -x[j] x[j + 1], …, -x[j] x[n - 1]) scaled to length one, where s is the
@@ -218,17 +229,23 @@ fn Search.iterate(edit self) {
   if row + 1 < @diagonal.size { @rotate(row, row + 1) }
 }
 
+fn Search.cancels(self, row: Int) -> Bool { is_within(@y(row).log2(), @noise(row)) }
+
 // The margin covers the rounding of the logarithms.
-fn Search.cancels(self, row: Int) -> Bool { @y(row).log2() <= @noise(row) + 0.01 }
+fn is_within(value_log2: F64, noise: F64) -> Bool { value_log2 <= noise + 0.01 }
 
 fn Search.y(self, row: Int) -> read Number { @combinations[row][@combinations.size] }
 
-// Returns the log2 of how far the inputs' uncertainty could move a combination's value.
 fn Search.noise(self, row: Int) -> F64 {
+  noise_of_sum(@input_noise, i => @combinations[row][i].log2())
+}
+
+// Returns the log2 of how far the inputs' uncertainty could move a combination's value.
+fn noise_of_sum(input_noise: [F64], coefficient_log2: fn(Int) -> F64) -> F64 {
   var largest = -F64.infinity(), relative_sum = 0.0
-  for i, input_noise in @input_noise {
-    if @combinations[row][i].size == 0 { continue }
-    term = @combinations[row][i].log2() + input_noise
+  for i, noise in input_noise {
+    term = coefficient_log2(i) + noise
+    if term == -F64.infinity() { continue }
     if term > largest {
       relative_sum = relative_sum * (largest - term).exp2() + 1.0
       largest = term

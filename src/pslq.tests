@@ -141,3 +141,35 @@ test "the same, for numbers of very different sizes" (seed: u64, count: Count) {
   values = plant(seed, count, 3, 40, spread: 400).values
   expect search(values) == plain_pslq.search(values)
 }
+
+test "a brief search finds just what the plain one does" (
+  seed: u64,
+  count: LargeCount,
+  has_exact: Bool,
+) {
+  var rng = random.new(seed)
+  var values = List.filled_by(count, _ => decimal(random_integer(edit rng, 25 + rng.below(8)), 30))
+  if has_exact { values[0] = exact(1, 30) }
+
+  // Several small relations compete to be first.
+  for i in 1..count {
+    sum = values[rng.below(i)].center.add(values[rng.below(i)].center.mul_int(1 + rng.below(3)))
+    if rng.below(3) == 0 and not sum.is_zero() { values[i].center = sum }
+  }
+
+  if search_briefly(values) is some(found) { expect found == plain_pslq.search(values) }
+}
+
+test "a brief search finds a small relation, and gives up on a large one" (seed: u64) {
+  small = plant(seed, 4, 1, 40)
+  expect search_briefly(small.values) == plain_pslq.search(small.values)
+  expect search_briefly(plant(seed, 4, 8, 40).values) is none
+}
+
+test "the opening rounds H as its words do" (seed: u64, bits: u8) {
+  var rng = random.new(seed)
+  entry = random_integer(edit rng, 70).shr(Int(bits) % 100)
+  unit = 5 * word_bits - 47
+  words = Number.from_integer(entry.shl(47), 8).to_float(6)
+  expect as_loaded(Wide.from_integer(entry, unit)) == words
+}
