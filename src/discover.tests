@@ -1,6 +1,5 @@
-import random
 import ./interval { power_of_ten }
-import ./samples { decimal, exact, integers, is_same_relation, parsed, plant, random_integer }
+import ./samples { decimal, exact, integers, is_same_relation, parsed, plant, unrelated }
 
 type Count = Int where 2 <= it <= 6
 type Places = Int where 2 <= it <= 40
@@ -18,11 +17,6 @@ fn outline(values: [Interval]) -> List<Text> {
     :near_miss(names, _) => "near miss: {names.join(" ")}"
     :no_relation(names, _) => "none: {names.join(" ")}"
   })
-}
-
-fn unrelated(seed: u64, count: Int, places: Size) -> List<Interval> {
-  var rng = random.new(seed)
-  List.filled_by(count, _ => decimal(random_integer(edit rng, places), places))
 }
 
 fn Interval.scaled(self, n: Int) -> Interval { Interval { ..self, center: @center.mul_int(n) } }

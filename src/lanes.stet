@@ -105,3 +105,33 @@ pub inline fn Matrix.add_to_rows(edit self, group: Int, factors: Block, source: 
     }
   }
 }
+
+pub inline fn Matrix.transpose_from(edit self, other: Matrix) {
+  require @width == other.width
+
+  for group in 0..@width {
+    for b in 0..@width {
+      var tile = [zeros; 8]
+      for j in 0..8 { tile[j] = other.blocks[(8 * b + j) * @width + group] }
+      for j in 0..8 {
+        @blocks[(8 * group + j) * @width + b] = make(k => tile[k][j])
+      }
+    }
+  }
+}
+
+// Returns the largest sum of the magnitudes in a column. It's infinite if any entry isn't finite.
+pub inline fn Matrix.largest_column_sum(self) -> F64 {
+  var largest = zeros
+  for b in 0..@width {
+    var sums = zeros
+    for row in 0..8 * @width {
+      sums = make(k => sums[k] + @blocks[row * @width + b][k].abs())
+    }
+
+    if not all(k => sums[k] < F64.infinity()) { return F64.infinity() }
+    largest = larger_magnitudes(largest, sums)
+  }
+
+  largest_lane(largest)
+}

@@ -22,6 +22,11 @@ pub fn random_integer(edit rng: random.Rng, digits: Int) -> Integer {
   if rng.below(2) == 0 { value } else { value.neg() }
 }
 
+pub fn unrelated(seed: u64, count: Int, places: Size) -> List<Interval> {
+  var rng = random.new(seed)
+  List.filled_by(count, _ => decimal(random_integer(edit rng, places), places))
+}
+
 pub data Planted { values: List<Interval>, coefficients: List<Integer> }
 
 // Returns `count` random decimals whose true values have just one small relation. Its last
