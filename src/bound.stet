@@ -58,6 +58,10 @@ pub fn Bound.new(precision: Size) -> Bound {
 // How many bits after the point `add` needs.
 pub fn Bound.ratio_bits(self) -> Size { @ratio_places * word_bits }
 
+pub fn Bound.ratio(self, top: Integer, bottom: Integer) -> Integer {
+  top.shl(@ratio_bits()).div_rounded(bottom, :half_even) else panic("the largest isn't zero")
+}
+
 // Adds a number, given as its ratio to the first, which is at most one. It takes longer to leave
 // the bound tight. Returns false, and is of no more use, on finding a second relation or losing
 // precision.
@@ -97,7 +101,8 @@ simd fn Bound.absorb(edit self, start: Int, fraction_bits: Int, is_tight: Bool) 
     has_started = true
 
     @h.reset_weights()
-    while @h.sweep(@h.size) > if is_tight and scale == 0 { 0 } else { @h.few_swaps() } {}
+    gain = if is_tight and scale == 0 { triangle.thorough_gain } else { triangle.quick_gain }
+    while @h.sweep(@h.size, gain) > if is_tight and scale == 0 { 0 } else { @h.few_swaps() } {}
     @h.reduce()
     @transposed.transpose_from(@h.weights)
     if not @q.multiply(@transposed) or not @newest.multiply(@transposed) { return false }
@@ -152,10 +157,11 @@ fn Bound.norm_from(self, squares: [F64]) -> F64 {
   -0.5 * (squares.max() else panic("there are two numbers")).log2() - F64(@unit) - 0.5
 }
 
-// Returns how many bits the largest diagonal entry is above their mean. It's small unless some
-// combination is shorter than chance would make it.
-pub fn Bound.unevenness(self) -> F64 {
-  if @dropped > 0 { return F64.infinity() }
-  largest = @h.squares.max() else panic("H has a row")
-  -0.5 * @h.squares.sum(square => (square / largest).log2()) / F64(@h.size)
+// Returns how many bits the largest diagonal entry and the last are above the mean, or none if a
+// row has been dropped.
+pub fn Bound.unevenness(self) -> (F64, F64)? {
+  if @dropped > 0 { return none }
+  bits = @h.squares.map(square => 0.5 * square.log2())
+  mean = bits.sum() / F64(bits.size)
+  ((bits.max() else panic("H has a row")) - mean, bits[bits.size - 1] - mean)
 }

@@ -10,8 +10,7 @@ fn bound_for(values: [Interval]) -> Bound? {
   first = sorted[0].center
   var bound = Bound(first.magnitude.bit_length() - 1 - (values.size.isqrt() + 1).bit_width())
   for value in sorted[1..] {
-    ratio = value.center.shl(bound.ratio_bits()).div_rounded(first, :half_even)
-    if not bound.add(ratio else panic("the largest isn't zero"), true) { return none }
+    if not bound.add(bound.ratio(value.center, first), true) { return none }
   }
 
   bound
@@ -27,7 +26,7 @@ test "the bound is just below the coincidence that a search ends with" (seed: u6
   found = norm(plain_pslq.search(values).coefficients)
   expect found - 12.0 / F64(count) - 3.0 < bound.least_norm() <= found
   expect bound.least_norm() <= bound.least_norm_but_one()
-  expect 0.0 <= bound.unevenness() < 1.0 + 24.0 / F64(count)
+  expect bound.unevenness() is some((largest, last)) and last <= largest < 1.0 + 24.0 / F64(count)
 }
 
 test "the bound never passes a relation" (seed: u64, count: Count, places: u8) {
@@ -41,7 +40,7 @@ test "one relation is set aside, and the rest are bounded" (seed: u64, count: Co
   planted = plant(seed, count, 2, 8 * count + 20)
   bound = bound_for(planted.values + unrelated(seed +% 1, 2, 8 * count + 20))
     else panic("there's only one relation")
-  expect bound.least_norm() == 0.0 and bound.unevenness() == F64.infinity()
+  expect bound.least_norm() == 0.0 and bound.unevenness() is none
   expect bound.least_norm_but_one() > 15.0
 }
 

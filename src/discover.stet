@@ -5,6 +5,7 @@ import ./evidence { Support }
 import ./input { Constant }
 import ./interval { Interval }
 import ./pslq { Candidate }
+import ./shortcut { Degrees }
 
 pub type Finding =
   | linear(LinearRelation, Support)
@@ -88,29 +89,33 @@ fn judge_linear(candidate: Candidate, subjects: [Subject], seen: [Interval]) -> 
 pub fn polynomial_relation(subject: Subject, max_degree: Int) -> Finding {
   require max_degree >= 1
 
-  name = subject.constant.name
-  searched = Constant { name, value: subject.seen }
-  var degree = 1
-  loop {
-    seen = subject.seen.powers(degree)
-    candidate = propose(seen)
-    coefficients = candidate.coefficients
-    if judge_polynomial(candidate, subject.constant, seen) is some(finding) { return finding }
-
-    // At a higher degree, the search would only find multiples of a near miss. Its terms can
-    // also cancel with no root among the searched digits, and that isn't one.
-    if evidence.striking_fit(coefficients, candidate.drop, seen) is some(digits)
-        and confirm.polynomial(coefficients, searched) is not none {
-      return :near_miss([name], digits)
-    }
-
-    // With less than a digit for each coefficient, there's nothing more to learn.
-    if degree == max_degree or degree >= subject.constant.value.significant_digits() {
-      return :no_polynomial(name, degree, digits_covered(candidate))
-    }
-
-    degree += 1
+  // With less than a digit for each coefficient, there's nothing more to learn.
+  highest = min(max_degree, subject.constant.value.significant_digits())
+  var degrees = Degrees(subject.seen, subject.constant.value, highest)
+  for degree in 1..highest {
+    if degrees.next() is :nothing { continue }
+    finding = search_degree(subject, degree)
+    if finding is not :no_polynomial(..) { return finding }
   }
+
+  search_degree(subject, highest)
+}
+
+fn search_degree(subject: Subject, degree: Size) -> Finding {
+  name = subject.constant.name
+  seen = subject.seen.powers(degree)
+  candidate = propose(seen)
+  coefficients = candidate.coefficients
+  if judge_polynomial(candidate, subject.constant, seen) is some(finding) { return finding }
+
+  // At a higher degree, the search would only find multiples of a near miss. Its terms can also
+  // cancel with no root among the searched digits, and that isn't one.
+  if evidence.striking_fit(coefficients, candidate.drop, seen) is some(digits)
+      and confirm.polynomial(coefficients, Constant { name, value: subject.seen }) is not none {
+    return :near_miss([name], digits)
+  }
+
+  :no_polynomial(name, degree, digits_covered(candidate))
 }
 
 fn judge_polynomial(candidate: Candidate, root: Constant, seen: [Interval]) -> Finding? {

@@ -1,5 +1,9 @@
+import random
 import ./interval { power_of_ten }
-import ./samples { decimal, exact, integers, is_same_relation, parsed, plant, unrelated }
+import ./plain_pslq
+import ./samples {
+  decimal, exact, integers, is_same_relation, parsed, plant, random_integer, unrelated,
+}
 
 type Count = Int where 2 <= it <= 6
 type Places = Int where 2 <= it <= 40
@@ -140,4 +144,69 @@ test "a power of a polynomial that's merely small isn't a near miss" {
   // (x - 1)^2 cancels to the last digit, but the searched digits already show that x isn't 1.
   x = decimal(power_of_ten(60).add(unrelated(1, 1, 30)[0].center), 60)
   expect find_polynomial(x, 4) is :no_polynomial("x", 4, _)
+}
+
+fn plain_propose(seen: [Interval]) -> Candidate {
+  found = plain_pslq.search(seen)
+  first = found.coefficients.first_where(each => not each.is_zero()) else panic("no terms")
+  Candidate { ..found, coefficients: found.coefficients.map(each => each.mul_int(first.sign())) }
+}
+
+// This is `polynomial_relation` as it was before it was tuned: it searches every degree in full.
+fn plain_polynomial(subject: Subject, max_degree: Int) -> Finding {
+  name = subject.constant.name
+  var degree = 1
+  loop {
+    seen = subject.seen.powers(degree)
+    candidate = plain_propose(seen)
+    coefficients = candidate.coefficients
+    if judge_polynomial(candidate, subject.constant, seen) is some(finding) { return finding }
+    if evidence.striking_fit(coefficients, candidate.drop, seen) is some(digits)
+        and confirm.polynomial(coefficients, Constant { name, value: subject.seen }) is not none {
+      return :near_miss([name], digits)
+    }
+
+    if degree == max_degree or degree >= subject.constant.value.significant_digits() {
+      return :no_polynomial(name, degree, digits_covered(candidate))
+    }
+
+    degree += 1
+  }
+}
+
+// Returns a root of a random polynomial, by bisection. Its coefficients have `digits` digits.
+fn random_root(edit rng: random.Rng, degree: Int, digits: Int, places: Size) -> Interval {
+  var coefficients = List.filled_by(degree + 1, _ => random_integer(edit rng, digits).abs())
+  coefficients[degree] = coefficients[degree].neg()
+  one = power_of_ten(places)
+  var low = Integer.from_int(0)
+  for bit in reverse 0..one.magnitude.bit_length() + 4 {
+    middle = low.add(Integer.from_int(1).shl(bit))
+    var total = Integer.from_int(0), scale = Integer.from_int(1)
+    for each in coefficients {
+      (total, scale) = (total.mul(middle).add(each.mul(scale)), scale.mul(one))
+    }
+
+    if total.negative { low = middle }
+  }
+
+  decimal(low.mul_int(1 - 2 * rng.below(2)), places)
+}
+
+// The sizes run from far too few digits to plenty, and some have a wrong withheld digit. The seeds
+// are fixed, because chance makes the plain search see a near miss about once in a million degrees.
+test "shortcuts don't change what's said of a polynomial" {
+  set_time_limit(120s)
+  for seed in 0..150 {
+    var rng = random.new(u64(seed))
+    (degree, places) = (1 + rng.below(7), 30 + rng.below(60))
+    var x = random_root(edit rng, degree, 1 + rng.below(places / (degree + 1)), places)
+    if seed % 4 == 0 {
+      x.center = x.center.add(power_of_ten(1 + rng.below(places / 5)))
+    }
+
+    if seed % 7 == 0 { x.places += rng.below(7) - 3 }
+    subject = withhold(Constant { name: "x", value: x }, none)
+    expect polynomial_relation(subject, 6) == plain_polynomial(subject, 6)
+  }
 }

@@ -5,8 +5,10 @@
 // measuring the coefficients with a slightly different norm.
 import ./lanes { Block, Matrix }
 
-// Neighboring rows are swapped if that shrinks the square of the upper one's diagonal to this.
-const worthwhile_gain = 0.8
+// Neighboring rows are swapped if that shrinks the square of the upper one's diagonal to this. The
+// first moves the most for each swap, and the second reduces H as well as the plain search does.
+pub const quick_gain = 0.8
+pub const thorough_gain = 0.99
 
 // Entries grow faster than exponentially until they're reduced, by about ten bits in this many
 // sweeps.
@@ -91,7 +93,7 @@ pub inline fn Triangle.add_column(edit self, edit entries: [Block], weight: F64)
 
 // Swaps the pairs among the first `count` rows that gain by it, odd ones and then even, as
 // multipair PSLQ does. Returns how many there were.
-pub inline fn Triangle.sweep(edit self, count: Int) -> Int {
+pub inline fn Triangle.sweep(edit self, count: Int, gain: F64) -> Int {
   var swaps = 0
   for parity in 0..2 {
     for j in parity..count - 1 by 2 {
@@ -99,7 +101,7 @@ pub inline fn Triangle.sweep(edit self, count: Int) -> Int {
       factor = ratio.round_half_even()
       (rest, upper) = (ratio - factor, @squares[j])
       square = (rest * rest).mul_add(upper, @squares[j + 1])
-      if square < worthwhile_gain * upper {
+      if square < gain * upper {
         @swap(j, factor, rest, square)
         swaps += 1
       }

@@ -1,0 +1,93 @@
+// Tells what a long search would report, for a small part of its cost, when that's beyond doubt.
+// Anything that's close or unusual is left to the search.
+//
+// Two bounds decide. One has only the searched digits, and shows whether any combination fits them
+// better than chance would. The other has withheld digits too, and shows that the exact check would
+// refuse any candidate. Neither can propose a relation.
+import big { Integer }
+import parallel
+import ./bound { Bound }
+import ./forecast { Forecast }
+import ./interval { Interval, power_of_ten }
+
+// With less precision than this, in bits, a search is quick and the forecasts are rough.
+const least_precision = 64.0
+
+// Two bounds of this many rows are worth a core each.
+const parallel_rows = 16
+
+pub type Outlook =
+  | nothing  // The search would end in a coincidence, which wouldn't be reported.
+  | unknown
+
+fn outlook(seen: Bound, supplied: Bound, expected: Forecast) -> Outlook {
+  if is_ordinary(seen, expected) and supplied.least_norm() > expected.longest_candidate() {
+    return :nothing
+  }
+
+  :unknown
+}
+
+// Says whether H's diagonal looks like that of random numbers. A combination that's short enough to
+// be a near miss would raise its last entry.
+fn is_ordinary(seen: Bound, expected: Forecast) -> Bool {
+  (largest, last) = seen.unevenness() else return false
+  largest < expected.tilt() + 0.2 + expected.scatter(7.0)
+    and last < 0.2 - expected.tilt() + expected.scatter(9.0)
+}
+
+// Returns the precisions for the two bounds. The second takes only the withheld digits that it
+// needs to rise past the longest candidate.
+fn precisions(seen: Forecast, supplied: Forecast) -> (Size, Size)? {
+  if not (least_precision <= seen.precision < F64.infinity()) { return none }
+  needed = seen.precision + F64(seen.count) * (2.0 * seen.tilt() + 2.5) + 30.0
+  (whole_bits(seen.precision), whole_bits(min(supplied.precision, needed)))
+}
+
+// The margin covers the rounding of the logarithms.
+fn whole_bits(bits: F64) -> Size { (bits - 0.01).to_int() else panic("the precision is finite") }
+
+// The bounds for the powers of a number, which rise a degree at a time.
+pub type Degrees { x: Interval, degree: Size = 0, bounds: (Powers, Powers)? }
+
+// If the number is above one, the powers are those of its reciprocal, which has the same
+// polynomials written backward.
+type Powers { bound: Bound, base: Integer, power: Integer }
+
+pub fn Degrees.new(seen: Interval, supplied: Interval, highest: Size) -> Degrees {
+  bits = precisions(forecast.of_powers(seen, highest), forecast.of_powers(supplied, highest))
+  Degrees { x: seen, bounds: bits.map(each => (Powers(seen, each.0), Powers(supplied, each.1))) }
+}
+
+// Moves on to the next degree, and says what a search of it would find.
+pub fn Degrees.next(edit self) -> Outlook {
+  @degree += 1
+  edit bounds = @bounds else return :unknown
+  edit seen = bounds.0
+  edit supplied = bounds.1
+  (has_seen, has_supplied) = if @degree < parallel_rows {
+    (seen.raise(), supplied.raise())
+  } else {
+    parallel.both_complete(() => seen.raise(), () => supplied.raise())
+  }
+
+  if has_seen and has_supplied {
+    return outlook(seen.bound, supplied.bound, forecast.of_powers(@x, @degree))
+  }
+
+  @bounds = none
+  :unknown
+}
+
+fn Powers.new(x: Interval, precision: Size) -> Powers {
+  bound = Bound(precision)
+  one = power_of_ten(x.places)
+  is_small = x.center.magnitude.compare(one.magnitude) <= 0
+  base = if is_small { bound.ratio(x.center, one) } else { bound.ratio(one, x.center) }
+  Powers { power: bound.ratio(one, one), base, bound }
+}
+
+fn Powers.raise(edit self) -> Bool {
+  @power = @power.mul(@base).shr(@bound.ratio_bits())
+  @bound.add(@power, true)
+}
