@@ -3,9 +3,9 @@ import big { Integer }
 import ./confirm { LinearRelation, PolynomialRelation, Term }
 import ./evidence { Support }
 import ./input { Constant }
-import ./interval { Interval }
+import ./interval { Interval, digits_per_bit }
 import ./pslq { Candidate }
-import ./shortcut { Degrees }
+import ./shortcut { Degrees, Outlook }
 
 pub type Finding =
   | linear(LinearRelation, Support)
@@ -93,12 +93,13 @@ pub fn polynomial_relation(subject: Subject, max_degree: Int) -> Finding {
   highest = min(max_degree, subject.constant.value.significant_digits())
   var degrees = Degrees(subject.seen, subject.constant.value, highest)
   for degree in 1..highest {
-    if degrees.next() is :nothing { continue }
+    if degrees.next() is :nothing(_) { continue }
     finding = search_degree(subject, degree)
     if finding is not :no_polynomial(..) { return finding }
   }
 
-  search_degree(subject, highest)
+  reach = certain_reach(degrees.next()) else return search_degree(subject, highest)
+  :no_polynomial(subject.constant.name, highest, reach)
 }
 
 fn search_degree(subject: Subject, degree: Size) -> Finding {
@@ -158,9 +159,20 @@ fn propose(seen: [Interval]) -> Candidate {
   candidate
 }
 
+fn digits_covered(candidate: Candidate) -> Int {
+  coefficient_digits(candidate.reach, candidate.coefficients.size)
+}
+
+// Returns the digits that a fruitless search would cover, unless that's too close to call.
+fn certain_reach(outlook: Outlook) -> Int? {
+  :nothing(expected) = outlook else return none
+  (least, most) = try expected.reach()
+  digits = coefficient_digits(least * digits_per_bit, expected.count)
+  if digits == coefficient_digits(most * digits_per_bit, expected.count) { digits } else { none }
+}
+
 // The search's reach limits a relation's norm, which is up to sqrt(n) times its largest
 // coefficient.
-fn digits_covered(candidate: Candidate) -> Int {
-  digits = candidate.reach - F64(candidate.coefficients.size).sqrt().log10()
-  max(digits, 0.0).to_int() else panic("the reach is finite")
+fn coefficient_digits(reach: F64, count: Size) -> Int {
+  max(reach - F64(count).sqrt().log10(), 0.0).to_int() else panic("the reach is finite")
 }

@@ -210,3 +210,10 @@ test "shortcuts don't change what's said of a polynomial" {
     expect polynomial_relation(subject, 6) == plain_polynomial(subject, 6)
   }
 }
+
+test "nor the reach, wherever it falls between two counts of digits" {
+  for places in 100..140 {
+    subject = withhold(Constant { name: "x", value: unrelated(1, 1, places)[0] }, none)
+    expect polynomial_relation(subject, 9) == plain_polynomial(subject, 9)
+  }
+}

@@ -17,12 +17,12 @@ const least_precision = 64.0
 const parallel_rows = 16
 
 pub type Outlook =
-  | nothing  // The search would end in a coincidence, which wouldn't be reported.
+  | nothing(Forecast)  // The search would end in a coincidence, which wouldn't be reported.
   | unknown
 
 fn outlook(seen: Bound, supplied: Bound, expected: Forecast) -> Outlook {
   if is_ordinary(seen, expected) and supplied.least_norm() > expected.longest_candidate() {
-    return :nothing
+    return :nothing(expected)
   }
 
   :unknown
