@@ -4,6 +4,7 @@ import ./confirm { LinearRelation, PolynomialRelation, Term }
 import ./evidence { Support }
 import ./input { Constant }
 import ./interval { Interval, digits_per_bit }
+import ./lean
 import ./pslq { Candidate }
 import ./shortcut { Degrees, Outlook }
 
@@ -93,30 +94,39 @@ pub fn polynomial_relation(subject: Subject, max_degree: Int) -> Finding {
   highest = min(max_degree, subject.constant.value.significant_digits())
   var degrees = Degrees(subject.seen, subject.constant.value, highest)
   for degree in 1..highest {
-    if degrees.next() is :nothing(_) { continue }
-    finding = search_degree(subject, degree)
+    outlook = degrees.next()
+    if outlook is :nothing(_) { continue }
+    finding = search_degree(subject, degree, outlook)
     if finding is not :no_polynomial(..) { return finding }
   }
 
-  reach = certain_reach(degrees.next()) else return search_degree(subject, highest)
+  outlook = degrees.next()
+  reach = certain_reach(outlook) else return search_degree(subject, highest, outlook)
   :no_polynomial(subject.constant.name, highest, reach)
 }
 
-fn search_degree(subject: Subject, degree: Size) -> Finding {
-  name = subject.constant.name
+fn search_degree(subject: Subject, degree: Size, outlook: Outlook) -> Finding {
   seen = subject.seen.powers(degree)
+  if outlook.confirmed(() => lean.search(seen)) is some(candidate)
+      and report_polynomial(first_positive(candidate), subject, seen) is some(finding) {
+    return finding
+  }
+
   candidate = propose(seen)
-  coefficients = candidate.coefficients
+  report_polynomial(candidate, subject, seen)
+    else :no_polynomial(subject.constant.name, degree, digits_covered(candidate))
+}
+
+// Returns the polynomial or the near miss that a candidate amounts to, if either.
+fn report_polynomial(candidate: Candidate, subject: Subject, seen: [Interval]) -> Finding? {
   if judge_polynomial(candidate, subject.constant, seen) is some(finding) { return finding }
 
   // At a higher degree, the search would only find multiples of a near miss. Its terms can also
   // cancel with no root among the searched digits, and that isn't one.
-  if evidence.striking_fit(coefficients, candidate.drop, seen) is some(digits)
-      and confirm.polynomial(coefficients, Constant { name, value: subject.seen }) is not none {
-    return :near_miss([name], digits)
-  }
-
-  :no_polynomial(name, degree, digits_covered(candidate))
+  name = subject.constant.name
+  digits = try evidence.striking_fit(candidate.coefficients, candidate.drop, seen)
+  _ = try confirm.polynomial(candidate.coefficients, Constant { name, value: subject.seen })
+  :near_miss([name], digits)
 }
 
 fn judge_polynomial(candidate: Candidate, root: Constant, seen: [Interval]) -> Finding? {
@@ -150,9 +160,12 @@ fn at_common_scale(values: [Interval]) -> List<Interval> {
   values.map(value => value.rescaled(places))
 }
 
-// Runs the search, and makes the first coefficient that isn't zero positive.
 fn propose(seen: [Interval]) -> Candidate {
-  var candidate = pslq.search_briefly(seen) else pslq.search(seen)
+  first_positive(pslq.search_briefly(seen) else pslq.search(seen))
+}
+
+// Makes the first coefficient that isn't zero positive.
+fn first_positive(take candidate: Candidate) -> Candidate {
   first = candidate.coefficients.find_where(each => not each.is_zero())
   sign = candidate.coefficients[first else panic("a candidate has a term")].sign()
   for edit coefficient in candidate.coefficients { coefficient = coefficient.mul_int(sign) }

@@ -73,14 +73,19 @@ pub fn search(values: [Interval]) -> Candidate {
 }
 
 // With the largest value last, no column of the first H is scaled by anything small.
-fn by_magnitude(values: [Interval]) -> List<Int> {
+pub fn by_magnitude(values: [Interval]) -> List<Int> {
   var order = List.filled_by(values.size, i => i)
   order.sort_with((a, b) => values[a].center.magnitude.compare(values[b].center.magnitude) < 0)
   order
 }
 
 // Puts the coefficients back in the caller's order. The other two numbers are in bits.
-fn Candidate.new(sorted: [Integer], order: [Int], largest_diagonal: F64, drop: F64) -> Candidate {
+pub fn Candidate.new(
+  sorted: [Integer],
+  order: [Int],
+  largest_diagonal: F64,
+  drop: F64,
+) -> Candidate {
   var coefficients = List.filled(order.size, Integer.from_int(0))
   for position, i in order { coefficients[i] = sorted[position] }
   Candidate {

@@ -4,20 +4,25 @@
 // Two bounds decide. One has only the searched digits, and shows whether any combination fits them
 // better than chance would. The other has withheld digits too, and shows that the exact check would
 // refuse any candidate. Neither can propose a relation.
-import big { Integer }
+import big { Integer, Nat }
 import parallel
 import ./bound { Bound }
 import ./forecast { Forecast }
-import ./interval { Interval, power_of_ten }
+import ./interval { Interval, log2, power_of_ten }
+import ./pslq { Candidate }
 
 // With less precision than this, in bits, a search is quick and the forecasts are rough.
 const least_precision = 64.0
+
+// A drop of this many digits is well past those that convince.
+const least_drop = 8.0
 
 // Two bounds of this many rows are worth a core each.
 const parallel_rows = 16
 
 pub type Outlook =
-  | nothing(Forecast)  // The search would end in a coincidence, which wouldn't be reported.
+  | nothing(Forecast)   // The search would end in a coincidence, which wouldn't be reported.
+  | lone(longest: F64)  // The search would end in any relation whose norm has at most these bits.
   | unknown
 
 fn outlook(seen: Bound, supplied: Bound, expected: Forecast) -> Outlook {
@@ -25,7 +30,19 @@ fn outlook(seen: Bound, supplied: Bound, expected: Forecast) -> Outlook {
     return :nothing(expected)
   }
 
-  :unknown
+  // The search meets a relation by the time that its own bound reaches it, and its combinations are
+  // then longer by twice the tilt. None of those may cancel, and there has to be a drop to spare.
+  others = min(seen.least_norm_but_one(), expected.norm - expected.tilt())
+  :lone(others - 2.0 * max(expected.tilt(), 0.0) - expected.scatter(50.0))
+}
+
+// Returns the lean search's candidate, if the plain search would have ended in it too.
+pub fn Outlook.confirmed(self, lean: fn() -> Candidate?) -> Candidate? {
+  :lone(longest) = self else return none
+  found = try lean()
+  var squares = Nat.zero()
+  for each in found.coefficients { squares = squares.add(each.magnitude.mul(each.magnitude)) }
+  if 0.5 * log2(squares) <= longest and found.drop >= least_drop { found } else { none }
 }
 
 // Says whether H's diagonal looks like that of random numbers. A combination that's short enough to

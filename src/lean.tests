@@ -1,0 +1,21 @@
+import ./plain_pslq
+import ./samples { exact, is_same_relation, plant, unrelated }
+
+type Count = Int where 2 <= it <= 18
+type Digits = Int where 1 <= it <= 5
+
+test "it finds the plain search's relation" (seed: u64, count: Count, digits: Digits) {
+  values = plant(seed, count, digits, count * (digits + 2) + 20).values
+  found = search(values) else panic("no relation")
+  plain = plain_pslq.search(values)
+  expect is_same_relation(found.coefficients, plain.coefficients)
+  expect found.drop > 6.0 and plain.drop > 6.0
+}
+
+test "unrelated numbers give nothing" (seed: u64, count: Count) {
+  expect search(unrelated(seed, count, 60)) is none
+}
+
+test "nor do whole numbers alone, which have no uncertainty to stop at" {
+  expect search([exact(6, 0), exact(10, 0)]) is none
+}
