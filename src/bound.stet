@@ -11,7 +11,7 @@
 import big { Integer }
 import ./column { Column, word_bits }
 import ./lanes { Block, Matrix }
-import ./triangle { Triangle }
+import ./triangle { Effort, Triangle }
 
 // A new column starts out scaled down, and grows by this many bits in each round.
 const bits_per_round = 24
@@ -30,8 +30,8 @@ pub type Bound {
   q: Column,
   // The words after the point in a ratio that's added.
   ratio_places: Size,
-  // How many rows have been dropped. Each stood for a relation, or something close to one.
-  dropped: Int = 0,
+  // Whether a row has been dropped. It stood for a relation, or something close to one.
+  has_dropped: Bool = false,
   // The rest is working space.
   newest: Column,
   floats: List<Block>,
@@ -101,18 +101,20 @@ simd fn Bound.absorb(edit self, start: Int, fraction_bits: Int, is_tight: Bool) 
     has_started = true
 
     @h.reset_weights()
-    gain = if is_tight and scale == 0 { triangle.thorough_gain } else { triangle.quick_gain }
-    while @h.sweep(@h.size, gain) > if is_tight and scale == 0 { 0 } else { @h.few_swaps() } {}
+    effort: Effort = if is_tight and scale == 0 { :thorough } else { :quick }
+    while @h.sweep(@h.size, effort) {}
     @h.reduce()
-    @transposed.transpose_from(@h.weights)
-    if not @q.multiply(@transposed) or not @newest.multiply(@transposed) { return false }
     if not @h.squares.all(square => square.is_finite() and square > 0.0) { return false }
 
+    // The rows that are left bound every vector but the multiples of one.
     if @outlier() > 8 and @outlier() * (@h.size - 1) > outlier_bits {
-      if @dropped > 0 { return false }
-      @drop_last_row()
+      if @has_dropped { return false }
+      @h.pop_row()
+      @has_dropped = true
     }
 
+    @transposed.transpose_from(@h.weights)
+    if not @q.multiply(@transposed) or not @newest.multiply(@transposed) { return false }
     @rescale()
   }
 
@@ -124,14 +126,6 @@ inline fn Bound.outlier(self) -> Int {
   last = @h.size - 1
   others = @h.squares[..last].max() else return 0
   if @h.squares[last] > others { bits_of(@h.squares[last] / others) } else { 0 }
-}
-
-// The rows that are left bound every vector but the multiples of one.
-inline fn Bound.drop_last_row(edit self) {
-  @h.pop_row()
-  @q.set(@h.size, [])
-  @newest.set(@h.size, [])
-  @dropped += 1
 }
 
 inline fn Bound.rescale(edit self) {
@@ -146,11 +140,13 @@ inline fn bits_of(square: F64) -> Int { square.frexp().1 >> 1 }
 
 // Returns the log2 of a norm that every relation's coefficients reach.
 pub fn Bound.least_norm(self) -> F64 {
-  if @dropped > 0 { 0.0 } else { @norm_from(@h.squares) }
+  if @has_dropped { 0.0 } else { @norm_from(@h.squares) }
 }
 
 // The same, apart from one relation and its multiples.
-pub fn Bound.least_norm_but_one(self) -> F64 { @norm_from(@h.squares[..@h.size - 1 + @dropped]) }
+pub fn Bound.least_norm_but_one(self) -> F64 {
+  @norm_from(@h.squares[..@h.size - 1 + Int(@has_dropped)])
+}
 
 // Half a bit allows for the relation's sum, which is part of its vector.
 fn Bound.norm_from(self, squares: [F64]) -> F64 {
@@ -160,7 +156,7 @@ fn Bound.norm_from(self, squares: [F64]) -> F64 {
 // Returns how many bits the largest diagonal entry and the last are above the mean, or none if a
 // row has been dropped.
 pub fn Bound.unevenness(self) -> (F64, F64)? {
-  if @dropped > 0 { return none }
+  if @has_dropped { return none }
   bits = @h.squares.map(square => 0.5 * square.log2())
   mean = bits.sum() / F64(bits.size)
   ((bits.max() else panic("H has a row")) - mean, bits[bits.size - 1] - mean)

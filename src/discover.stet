@@ -1,5 +1,6 @@
 // Withholds digits, runs the search on the rest, and checks what it proposes against all of them.
 import big { Integer }
+import parallel
 import ./confirm { LinearRelation, PolynomialRelation, Term }
 import ./evidence { Support }
 import ./input { Constant }
@@ -20,19 +21,19 @@ pub type Finding =
 
 pub fn Finding.is_relation(self) -> Bool { self is :linear(..) | :polynomial(..) }
 
-// A number as it was supplied, and as the search sees it.
-pub type Subject { constant: Constant, seen: Interval }
+// A number as it was supplied, as the search sees it, and how many significant digits it has.
+pub type Subject { constant: Constant, seen: Interval, digits: Size }
 
 pub data NothingLeftToSearch { name: Text, digits: Size }
 
 // Withholds the last `count` digits of a decimal, or by default a fifth of them.
 pub fn withhold(constant: Constant, count: Int?) -> Subject {
   value = constant.value
-  if value.is_exact() { return Subject { constant, seen: value } }
   digits = value.significant_digits()
+  if value.is_exact() { return Subject { constant, seen: value, digits } }
   withheld = count else default_withheld(digits, value.places)
   if withheld >= digits { fail NothingLeftToSearch { name: constant.name, digits } }
-  Subject { constant, seen: value.without_last_digits(withheld) }
+  Subject { constant, seen: value.without_last_digits(withheld), digits }
 }
 
 // A fifth of a huge number's digits could be most of its places, and would hide its relation with
@@ -45,30 +46,66 @@ fn default_withheld(digits: Size, places: Size) -> Int {
 // Looks for independent relations among the numbers. After each, one of its numbers is set aside,
 // since the others account for it, and the search starts again.
 pub fn linear_relations(take subjects: List<Subject>) -> List<Finding> {
-  var findings = List<Finding>()
+  var findings = List<Finding>(), has_many = false
   while subjects.size >= 2 {
     seen = at_common_scale(subjects.map(subject => subject.seen))
-    candidate = propose(seen)
-    coefficients = candidate.coefficients
-    involved = List.filled_by(subjects.size, i => i).filter(i => not coefficients[i].is_zero())
-    short = much_shorter(subjects, involved)
 
-    if judge_linear(candidate, subjects, seen) is some(finding) {
-      findings.push(finding)
-    } else if evidence.striking_fit(coefficients, candidate.drop, seen) is some(digits) {
-      findings.push(:near_miss(involved.map(i => subjects[i].constant.name), digits))
+    // Where one shortcut has failed, there are usually many small relations, and it's quickest to
+    // look for the next one briefly. The order makes no difference to what's found.
+    brief = if has_many { pslq.search_briefly(seen) } else { none }
+    step = if brief is some(candidate) {
+      step_from(candidate, subjects, seen)
+    } else if step_by_shortcut(subjects, seen) is some(quick) {
+      has_many = false
+      quick
     } else {
-      names = subjects.map(subject => subject.constant.name)
-      findings.push(:no_relation(names, digits_covered(candidate)))
-
-      // If one short number stopped the search, the long ones can go further without it.
-      if short is none { break }
+      candidate = if has_many { pslq.search(seen) } else { propose(seen) }
+      has_many = true
+      step_from(candidate, subjects, seen)
     }
 
-    _ = subjects.remove(short else simplest(subjects, involved, coefficients))
+    findings.push(step.finding)
+    _ = subjects.remove(step.set_aside else break)
   }
 
   findings
+}
+
+// What one search found, and which number the next should leave out, if there's to be another.
+type Step { finding: Finding, set_aside: Int? }
+
+fn step_from(found: Candidate, subjects: [Subject], seen: [Interval]) -> Step {
+  candidate = first_positive(found)
+  coefficients = candidate.coefficients
+  involved = List.filled_by(subjects.size, i => i).filter(i => not coefficients[i].is_zero())
+  short = much_shorter(subjects, involved)
+  set_aside = short else simplest(subjects, involved, coefficients)
+  if judge_linear(candidate, subjects, seen) is some(finding) { return Step { finding, set_aside } }
+  if evidence.striking_fit(coefficients, candidate.drop, seen) is some(digits) {
+    names = involved.map(i => subjects[i].constant.name)
+    return Step { finding: :near_miss(names, digits), set_aside }
+  }
+
+  // If one short number stopped the search, the long ones can go further without it.
+  Step { finding: no_relation(subjects, digits_covered(candidate)), set_aside: short }
+}
+
+fn step_by_shortcut(subjects: [Subject], seen: [Interval]) -> Step? {
+  supplied = at_common_scale(subjects.map(subject => subject.constant.value))
+  (outlook, guess) =
+    parallel.both_complete(() => shortcut.linear(seen, supplied), () => lean.search(seen))
+  if outlook.confirmed(() => guess) is some(candidate) {
+    step = step_from(candidate, subjects, seen)
+    return if step.finding is :no_relation(..) { none } else { step }
+  }
+
+  // Which short number is set aside would depend on the coincidence that the search ends in.
+  if much_shorter(subjects, List.filled_by(subjects.size, i => i)) is not none { return none }
+  Step { finding: no_relation(subjects, try certain_reach(outlook)), set_aside: none }
+}
+
+fn no_relation(subjects: [Subject], reach: Int) -> Finding {
+  :no_relation(subjects.map(subject => subject.constant.name), reach)
 }
 
 fn judge_linear(candidate: Candidate, subjects: [Subject], seen: [Interval]) -> Finding? {
@@ -91,7 +128,7 @@ pub fn polynomial_relation(subject: Subject, max_degree: Int) -> Finding {
   require max_degree >= 1
 
   // With less than a digit for each coefficient, there's nothing more to learn.
-  highest = min(max_degree, subject.constant.value.significant_digits())
+  highest = min(max_degree, subject.digits)
   var degrees = Degrees(subject.seen, subject.constant.value, highest)
   for degree in 1..highest {
     outlook = degrees.next()
@@ -112,7 +149,7 @@ fn search_degree(subject: Subject, degree: Size, outlook: Outlook) -> Finding {
     return finding
   }
 
-  candidate = propose(seen)
+  candidate = first_positive(propose(seen))
   report_polynomial(candidate, subject, seen)
     else :no_polynomial(subject.constant.name, degree, digits_covered(candidate))
 }
@@ -139,10 +176,10 @@ fn judge_polynomial(candidate: Candidate, root: Constant, seen: [Interval]) -> F
 // Returns the shortest of the involved decimals, if another has over twice as many digits. Only
 // those after its point count, since a huge number is no more precise for its whole part.
 fn much_shorter(subjects: [Subject], involved: [Int]) -> Int? {
-  digits = subjects.map(subject => subject.constant.value.significant_digits())
-  shortest = try involved.filter(i => not subjects[i].seen.is_exact()).min_by(i => digits[i])
-  for i, other in subjects {
-    if min(digits[i], other.seen.places) > 2 * digits[shortest] { return shortest }
+  shortest =
+    try involved.filter(i => not subjects[i].seen.is_exact()).min_by(i => subjects[i].digits)
+  for other in subjects {
+    if min(other.digits, other.seen.places) > 2 * subjects[shortest].digits { return shortest }
   }
 
   none
@@ -160,9 +197,7 @@ fn at_common_scale(values: [Interval]) -> List<Interval> {
   values.map(value => value.rescaled(places))
 }
 
-fn propose(seen: [Interval]) -> Candidate {
-  first_positive(pslq.search_briefly(seen) else pslq.search(seen))
-}
+fn propose(seen: [Interval]) -> Candidate { pslq.search_briefly(seen) else pslq.search(seen) }
 
 // Makes the first coefficient that isn't zero positive.
 fn first_positive(take candidate: Candidate) -> Candidate {

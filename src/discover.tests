@@ -217,3 +217,63 @@ test "nor the reach, wherever it falls between two counts of digits" {
     expect polynomial_relation(subject, 9) == plain_polynomial(subject, 9)
   }
 }
+
+// This is `linear_relations` as it was before it was tuned: it runs every search in full.
+fn plain_linear(take subjects: List<Subject>) -> List<Finding> {
+  var findings = List<Finding>()
+  while subjects.size >= 2 {
+    seen = at_common_scale(subjects.map(subject => subject.seen))
+    candidate = plain_propose(seen)
+    coefficients = candidate.coefficients
+    involved = List.filled_by(subjects.size, i => i).filter(i => not coefficients[i].is_zero())
+    short = much_shorter(subjects, involved)
+
+    if judge_linear(candidate, subjects, seen) is some(finding) {
+      findings.push(finding)
+    } else if evidence.striking_fit(coefficients, candidate.drop, seen) is some(digits) {
+      findings.push(:near_miss(involved.map(i => subjects[i].constant.name), digits))
+    } else {
+      names = subjects.map(subject => subject.constant.name)
+      findings.push(:no_relation(names, digits_covered(candidate)))
+      if short is none { break }
+    }
+
+    _ = subjects.remove(short else simplest(subjects, involved, coefficients))
+  }
+
+  findings
+}
+
+test "shortcuts don't change what's said of linear relations" {
+  set_time_limit(120s)
+  for seed in 0..200 {
+    var rng = random.new(u64(seed))
+    places = 40 + rng.below(80)
+    var values = unrelated(u64(seed), rng.below(3), places)
+    for k in 0..1 + rng.below(3) / 2 {
+      count = 2 + rng.below(6)
+      digits = 1 + rng.below(places / (values.size + count))
+      values += plant(u64(1000 * seed + k + 1), count, digits, places, spread: seed % 3).values
+    }
+
+    if seed % 4 == 0 {
+      values[1].center = values[1].center.add(power_of_ten(rng.below(places / 5)))
+    }
+
+    if seed % 5 == 0 {
+      values.push(parsed(["1", "0.731842", "2.7182818284590452353602"][seed % 3]))
+    }
+
+    expect linear_relations(subjects(values)) == plain_linear(subjects(values))
+  }
+}
+
+test "the shortcuts are taken where the answer is clear" {
+  values = plant(1, 12, 2, 124).values
+  is_taken = List.filled_by(2, k => {
+    some_of = subjects(values[k..])
+    step_by_shortcut(some_of, some_of.map(subject => subject.seen)) is not none
+  })
+
+  expect is_taken == [true, true]
+}

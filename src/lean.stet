@@ -132,10 +132,10 @@ inline fn Search.plan_batch(edit self) -> Bool {
     if not (shrink * rest.abs() >= batch_shrink) { break }
     shrink *= rest.abs()
     @h.swap(last - 1, factor, rest, rest * rest * @h.squares[last - 1])
-    _ = @h.sweep(last, triangle.quick_gain)
+    _ = @h.sweep(last, :quick)
   }
 
-  while shrink < 1.0 and @h.sweep(last, triangle.quick_gain) > @h.few_swaps() {}
+  while shrink < 1.0 and @h.sweep(last, :quick) {}
   @h.reduce()
   shrink < 1.0
 }

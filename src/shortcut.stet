@@ -64,6 +64,31 @@ fn precisions(seen: Forecast, supplied: Forecast) -> (Size, Size)? {
 // The margin covers the rounding of the logarithms.
 fn whole_bits(bits: F64) -> Size { (bits - 0.01).to_int() else panic("the precision is finite") }
 
+// Says what a search of these numbers would find. Each list has the same number of places
+// throughout.
+pub fn linear(seen: [Interval], supplied: [Interval]) -> Outlook {
+  expected = forecast.of_values(seen)
+  (seen_bits, supplied_bits) =
+    precisions(expected, forecast.of_values(supplied)) else return :unknown
+  bounds = parallel.both_complete(
+    () => bound_for(seen, seen_bits),
+    () => bound_for(supplied, supplied_bits),
+  )
+  (some(seen_bound), some(supplied_bound)) = bounds else return :unknown
+  outlook(seen_bound, supplied_bound, expected)
+}
+
+fn bound_for(values: [Interval], precision: Size) -> Bound? {
+  order = pslq.by_magnitude(values)
+  largest = values[order[values.size - 1]].center
+  var bound = Bound(precision)
+  for k in reverse 0..values.size - 1 {
+    if not bound.add(bound.ratio(values[order[k]].center, largest), k == 0) { return none }
+  }
+
+  bound
+}
+
 // The bounds for the powers of a number, which rise a degree at a time.
 pub type Degrees { x: Interval, degree: Size = 0, bounds: (Powers, Powers)? }
 

@@ -5,10 +5,12 @@
 // measuring the coefficients with a slightly different norm.
 import ./lanes { Block, Matrix }
 
-// Neighboring rows are swapped if that shrinks the square of the upper one's diagonal to this. The
-// first moves the most for each swap, and the second reduces H as well as the plain search does.
-pub const quick_gain = 0.8
-pub const thorough_gain = 0.99
+// Neighboring rows are swapped if that shrinks the square of the upper one's diagonal to `gain`. A
+// quick effort moves the most for each swap, and a thorough one reduces H as the plain search does.
+pub table Effort | gain: F64 {
+  quick          | 0.8
+  thorough       | 0.99
+}
 
 // Entries grow faster than exponentially until they're reduced, by about ten bits in this many
 // sweeps.
@@ -53,6 +55,7 @@ pub fn Triangle.push_row(edit self) {
   @size += 1
 }
 
+// The weights then make that row zero.
 pub fn Triangle.pop_row(edit self) {
   require @size > 0
 
@@ -60,15 +63,13 @@ pub fn Triangle.pop_row(edit self) {
   @squares.truncate(@size)
   @ratios.row(@size).fill(lanes.zeros)
   @ratios.at(@size, @size) = 1.0
+  @weights.row(@size).fill(lanes.zeros)
 }
 
 pub inline fn Triangle.reset_weights(edit self) {
   @weights.set_identity(@size)
   @most_swaps = 0
 }
-
-// A sweep with no more swaps than this comes after most of the gain.
-pub inline fn Triangle.few_swaps(self) -> Int { max(@most_swaps / 3 - 1, 0) }
 
 // Gives H another column, of these entries times the square root of `weight`, and rotates it away.
 // Returns the square of the entries' length, as measured by the inverse of H before.
@@ -91,10 +92,11 @@ pub inline fn Triangle.add_column(edit self, edit entries: [Block], weight: F64)
   leverage
 }
 
-// Swaps the pairs among the first `count` rows that gain by it, odd ones and then even, as
-// multipair PSLQ does. Returns how many there were.
-pub inline fn Triangle.sweep(edit self, count: Int, gain: F64) -> Int {
-  var swaps = 0
+// Swaps the pairs among the first `count` rows that gain by it, even ones and then odd, as
+// multipair PSLQ does. Returns whether another sweep is worth that effort.
+pub inline fn Triangle.sweep(edit self, count: Int, effort: Effort) -> Bool {
+  gain = effort.gain
+  var swaps = 0, is_steep = false
   for parity in 0..2 {
     for j in parity..count - 1 by 2 {
       ratio = @ratios.at(j + 1, j)
@@ -104,6 +106,7 @@ pub inline fn Triangle.sweep(edit self, count: Int, gain: F64) -> Int {
       if square < gain * upper {
         @swap(j, factor, rest, square)
         swaps += 1
+        is_steep |= 16.0 * square < upper
       }
     }
   }
@@ -112,7 +115,10 @@ pub inline fn Triangle.sweep(edit self, count: Int, gain: F64) -> Int {
   @swaps += swaps
   @most_swaps = max(@most_swaps, swaps)
   if @sweeps >= sweeps_per_reduction and @swaps >= @size and @size > 6 { @reduce() }
-  swaps
+  match effort {
+    :quick => is_steep or swaps >= max(@most_swaps / 3, 1)
+    :thorough => swaps > 0
+  }
 }
 
 // Takes `factor` times row j from the next row, which leaves the ratio `rest`. Then swaps them, and
