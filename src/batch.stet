@@ -242,7 +242,7 @@ inline fn Batch.reduce_block(edit self, i: Int, b: Int) -> Bool {
     @h.blocks[i * width + c] = left
   }
 
-  @h_weights.matrix.subtract_rows(i, b, factors)
+  @h_weights.matrix.subtract_rows(i, b, factors, width)
   lanes.at(edit @h_weights.bounds, i) = h_bound + 8.0 * lanes.largest_lane(h_growth)
   @combination_weights.matrix.add_to_rows(b, factors, i)
   @combination_weights.bounds[b] = combination_bounds

@@ -1,7 +1,12 @@
 // Floats in blocks of eight, which a `simd fn` keeps in vector registers, and matrices of them.
+import arrays
+
 pub type Block = [F64; 8]
 
 pub const zeros: Block = [0.0; 8]
+
+// The rows of the identity matrix.
+pub const units = arrays.map([0, 1, 2, 3, 4, 5, 6, 7], r => make(k => F64(Int(k == r))))
 
 // Adding this and taking it away rounds a float below 2^51 to a whole number, and is quicker than
 // the instruction for that.
@@ -51,6 +56,19 @@ pub inline fn largest_magnitude(blocks: [Block]) -> F64 {
   largest_lane(largest)
 }
 
+// Each of the three passes swaps one bit of the row's number with that bit of the lane's.
+pub inline fn transposed(rows: [Block; 8]) -> [Block; 8] {
+  var ones = [zeros; 8], twos = [zeros; 8], fours = [zeros; 8]
+  for r in 0..8 { ones[r] = exchanged(rows, r, 1) }
+  for r in 0..8 { twos[r] = exchanged(ones, r, 2) }
+  for r in 0..8 { fours[r] = exchanged(twos, r, 4) }
+  fours
+}
+
+inline fn exchanged(rows: [Block; 8], r: Int, bit: Int) -> Block {
+  make(k => if k & bit == r & bit { rows[r][k] } else { rows[r ^ bit][k ^ bit] })
+}
+
 pub inline fn at(blocks: [Block], index: Int) -> edit F64 { blocks[index >> 3][index & 7] }
 
 // A square matrix, stored by rows, and padded with zeros to whole blocks both ways.
@@ -82,12 +100,24 @@ pub inline fn Matrix.swap_rows(edit self, row: Int, blocks: Int) {
   for b in row * @width..row * @width + blocks { @blocks.swap(b, b + @width) }
 }
 
-// Subtracts multiples of the eight rows from 8 * group on from the target.
-pub inline fn Matrix.subtract_rows(edit self, target: Int, group: Int, factors: Block) {
-  for c in 0..@width {
+// Returns the eight rows from 8 * group on.
+pub inline fn Matrix.group(self, group: Int) -> edit [Block] {
+  @blocks[8 * group * @width..(8 * group + 8) * @width]
+}
+
+// Subtracts multiples of a group of rows from the target, as far as this many blocks.
+pub inline fn Matrix.subtract_rows(
+  edit self,
+  target: Int,
+  group: Int,
+  factors: Block,
+  blocks: Int,
+) {
+  for c in 0..blocks {
     var sum = @blocks[target * @width + c]
     for j in 0..8 {
-      sum = add_multiple(sum, -factors[j], @blocks[(8 * group + j) * @width + c])
+      row = @blocks[(8 * group + j) * @width + c]
+      sum = make(k => (-row[k]).mul_add(factors[j], sum[k]))
     }
 
     @blocks[target * @width + c] = sum
@@ -113,9 +143,8 @@ pub inline fn Matrix.transpose_from(edit self, other: Matrix) {
     for b in 0..@width {
       var tile = [zeros; 8]
       for j in 0..8 { tile[j] = other.blocks[(8 * b + j) * @width + group] }
-      for j in 0..8 {
-        @blocks[(8 * group + j) * @width + b] = make(k => tile[k][j])
-      }
+      tile = transposed(tile)
+      for j in 0..8 { @blocks[(8 * group + j) * @width + b] = tile[j] }
     }
   }
 }

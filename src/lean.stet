@@ -127,11 +127,10 @@ inline fn Search.plan_batch(edit self) -> Bool {
   var shrink = 1.0
   loop {
     ratio = @h.ratios.at(last, last - 1)
-    factor = ratio.round_half_even()
-    rest = ratio - factor
+    rest = ratio - lanes.nearest(ratio)
     if not (shrink * rest.abs() >= batch_shrink) { break }
     shrink *= rest.abs()
-    @h.swap(last - 1, factor, rest, rest * rest * @h.squares[last - 1])
+    @h.swap(last - 1)
     _ = @h.sweep(last, :quick)
   }
 

@@ -3,7 +3,7 @@
 // H is kept as ratios to its diagonal, and the squares of that diagonal, so that a corner rotation
 // takes no square root. Its rounding errors never have to be repaired, since they amount to
 // measuring the coefficients with a slightly different norm.
-import ./lanes { Block, Matrix }
+import ./lanes { Block, Matrix, Width }
 
 // Neighboring rows are swapped if that shrinks the square of the upper one's diagonal to `gain`. A
 // quick effort moves the most for each swap, and a thorough one reduces H as the plain search does.
@@ -31,13 +31,31 @@ pub type Triangle {
   swaps: Int = 0,
   // The most swaps in one sweep since the weights were reset.
   most_swaps: Int = 0,
+  // Whether a swap in the latest sweep gained two bits or more.
+  is_steep: Bool = false,
+  // Working space.
+  chosen: List<u32>,
+  corners: List<Corners>,
+  factors: List<Block> = List.filled(8, lanes.zeros),
 }
+
+// The rotations that are due in one block of columns. Each pair has ones in `marks`, its rest in
+// its right lane, and its turn in its left.
+type Corners { marks: Block = lanes.zeros, rests: Block = lanes.zeros, turns: Block = lanes.zeros }
 
 // H starts as the identity.
 pub fn Triangle.new(size: Size, tracking: Tracking) -> Triangle {
   var ratios = Matrix(size)
   ratios.set_identity(8 * ratios.width)
-  Triangle { size, ratios, squares: List.filled(size, 1.0), weights: Matrix(size), tracking }
+  Triangle {
+    size,
+    ratios,
+    squares: List.filled(size, 1.0),
+    weights: Matrix(size),
+    tracking,
+    chosen: List.filled(4 * ratios.width + 1, 0),
+    corners: List.filled(ratios.width, Corners {}),
+  }
 }
 
 // Adds a row of zeros.
@@ -48,7 +66,8 @@ pub fn Triangle.push_row(edit self) {
       wider.ratios.row(i)[..@ratios.width].copy_from(@ratios.row(i))
     }
 
-    (@ratios, @weights) = (wider.ratios, wider.weights)
+    (@ratios, @weights, @chosen, @corners) =
+      (wider.ratios, wider.weights, wider.chosen, wider.corners)
   }
 
   @squares.push(0.0)
@@ -94,21 +113,15 @@ pub inline fn Triangle.add_column(edit self, edit entries: [Block], weight: F64)
 
 // Swaps the pairs among the first `count` rows that gain by it, even ones and then odd, as
 // multipair PSLQ does. Returns whether another sweep is worth that effort.
-pub inline fn Triangle.sweep(edit self, count: Int, effort: Effort) -> Bool {
-  gain = effort.gain
-  var swaps = 0, is_steep = false
-  for parity in 0..2 {
-    for j in parity..count - 1 by 2 {
-      ratio = @ratios.at(j + 1, j)
-      factor = ratio.round_half_even()
-      (rest, upper) = (ratio - factor, @squares[j])
-      square = (rest * rest).mul_add(upper, @squares[j + 1])
-      if square < gain * upper {
-        @swap(j, factor, rest, square)
-        swaps += 1
-        is_steep |= 16.0 * square < upper
-      }
-    }
+pub simd fn Triangle.sweep(edit self, count: Int, effort: Effort) -> Bool {
+  @is_steep = false
+
+  // With a constant width, the loops along a row are unrolled.
+  swaps = match @ratios.width {
+    1 => @swap_pairs(0, count, effort.gain, 1) + @swap_pairs(1, count, effort.gain, 1)
+    2 => @swap_pairs(0, count, effort.gain, 2) + @swap_pairs(1, count, effort.gain, 2)
+    else => @swap_pairs(0, count, effort.gain, @ratios.width)
+      + @swap_pairs(1, count, effort.gain, @ratios.width)
   }
 
   @sweeps += 1
@@ -116,34 +129,105 @@ pub inline fn Triangle.sweep(edit self, count: Int, effort: Effort) -> Bool {
   @most_swaps = max(@most_swaps, swaps)
   if @sweeps >= sweeps_per_reduction and @swaps >= @size and @size > 6 { @reduce() }
   match effort {
-    :quick => is_steep or swaps >= max(@most_swaps / 3, 1)
+    :quick => @is_steep or swaps >= max(@most_swaps / 3, 1)
     :thorough => swaps > 0
   }
 }
 
-// Takes `factor` times row j from the next row, which leaves the ratio `rest`. Then swaps them, and
-// rotates the corner away, which leaves `square` on row j's diagonal.
-pub inline fn Triangle.swap(edit self, j: Int, factor: F64, rest: F64, square: F64) {
-  width = @ratios.width
-  swap_reduced(edit @ratios, j, ((j + 1) >> 3) + 1, factor)
-  match @tracking {
-    :rows => swap_reduced(edit @weights, j, width, factor)
-    :combinations => swap_increased(edit @weights, j, factor)
+// Returns how many it swapped, of the pairs that start at even rows, or at odd ones.
+inline fn Triangle.swap_pairs(edit self, parity: Int, count: Int, gain: F64, width: Width) -> Int {
+  // Listing them first takes no branch that could be mispredicted.
+  var swaps = 0
+  for j in parity..count - 1 by 2 {
+    ratio = @ratios.blocks[(j + 1) * width + (j >> 3)][j & 7]
+    rest = ratio - lanes.nearest(ratio)
+    @chosen[swaps] = u32(j)
+    swaps += Int((rest * rest).mul_add(@squares[j], @squares[j + 1]) < gain * @squares[j])
   }
 
+  for at in 0..swaps {
+    j = Int(@chosen[at])
+    (rest, turn) = @exchange(j, width)
+    if parity == 1 and j & 7 == 7 {
+      @rotate_one(j, rest, turn)
+      continue
+    }
+
+    (left, right) = (lanes.units[j & 7], lanes.units[(j + 1) & 7])
+    edit due = @corners[j >> 3]
+    due.marks = lanes.make(k => due.marks[k] + left[k] + right[k])
+    due.rests = lanes.add_multiple(due.rests, rest, right)
+    due.turns = lanes.add_multiple(due.turns, turn, left)
+  }
+
+  for b in 0..width {
+    Corners { marks, rests, turns } = @corners[b]
+    if lanes.all(k => marks[k] == 0.0) { continue }
+    @corners[b] = Corners {}
+    keeps = lanes.make(k => 1.0 - marks[k] - rests[k])
+    var at = 8 * b * width + b
+    edit blocks = @ratios.blocks[..@size * width]
+    while at < blocks.size {
+      row = blocks[at]
+      turned = lanes.make(k => row[k].mul_add(keeps[k], row[partner(k, parity)] * marks[k]))
+      blocks[at] = lanes.make(k => turned[partner(k, parity)].mul_add(turns[k], turned[k]))
+      at += width
+    }
+  }
+
+  swaps
+}
+
+inline fn partner(lane: Int, parity: Int) -> Int { (((lane + parity) ^ 1) - parity) & 7 }
+
+// Swaps rows j and j + 1, and rotates the corner away.
+pub inline fn Triangle.swap(edit self, j: Int) {
+  (rest, turn) = @exchange(j, @ratios.width)
+  @rotate_one(j, rest, turn)
+}
+
+// Reduces row j + 1 by row j, swaps them, and sets their diagonal. Returns the ratio that was left
+// in the corner, and the one that the rotation will leave there.
+inline fn Triangle.exchange(edit self, j: Int, width: Width) -> (F64, F64) {
+  edit ratios = @ratios.blocks[j * width..(j + 2) * width]
+  ratio = ratios[width + (j >> 3)][j & 7]
+  factor = lanes.nearest(ratio)
+  for b in 0..if width <= 2 { width } else { ((j + 1) >> 3) + 1 } {
+    upper = ratios[b]
+    ratios[b] = lanes.add_multiple(ratios[b + width], -factor, upper)
+    ratios[b + width] = upper
+  }
+
+  edit weights = @weights.blocks[j * width..(j + 2) * width]
+  if @tracking is :rows {
+    for b in 0..width {
+      upper = weights[b]
+      weights[b] = lanes.add_multiple(weights[b + width], -factor, upper)
+      weights[b + width] = upper
+    }
+  } else {
+    for b in 0..width {
+      lower = weights[b + width]
+      weights[b + width] = lanes.add_multiple(weights[b], factor, lower)
+      weights[b] = lower
+    }
+  }
+
+  rest = ratio - factor
+  square = (rest * rest).mul_add(@squares[j], @squares[j + 1])
   shrink = @squares[j] / square
   @squares[j + 1] *= shrink
   @squares[j] = square
-  turn = rest * shrink
+  @is_steep |= shrink > 16.0
+  (rest, rest * shrink)
+}
 
-  var at = j * width + (j >> 3)
-  (next, end) = (((j + 1) >> 3) - (j >> 3), @size * width)
-  while at < end {
-    (left, right) = (@ratios.blocks[at][j & 7], @ratios.blocks[at + next][(j + 1) & 7])
+inline fn Triangle.rotate_one(edit self, j: Int, rest: F64, turn: F64) {
+  for i in j..@size {
+    (left, right) = (@ratios.at(i, j), @ratios.at(i, j + 1))
     turned = right.mul_add(-rest, left)
-    @ratios.blocks[at][j & 7] = turned.mul_add(turn, right)
-    @ratios.blocks[at + next][(j + 1) & 7] = turned
-    at += width
+    @ratios.at(i, j) = turned.mul_add(turn, right)
+    @ratios.at(i, j + 1) = turned
   }
 }
 
@@ -152,84 +236,60 @@ pub simd fn Triangle.reduce(edit self) {
   (@sweeps, @swaps) = (0, 0)
   width = @ratios.width
   for group in 0..lanes.blocks_for(@size) {
+    rows = min(@size - 8 * group, 8)
     for b in reverse 0..=group {
-      var upper = [lanes.zeros; 8], lower = [lanes.zeros; 8], largest = lanes.zeros
-      own = F64(Int(b == group))
-      for r in 0..8 {
-        upper[r] = @ratios.blocks[(8 * b + r) * width + b]
-        entries = @ratios.blocks[(8 * group + r) * width + b]
-        lower[r] = lanes.make(k => if k == r { entries[k] - own } else { entries[k] })
-        largest = lanes.larger_magnitudes(largest, lower[r])
+      if not find_factors(@ratios.group(group), @ratios.group(b), b, b == group, edit @factors) {
+        continue
       }
 
-      if lanes.all(k => largest[k] <= 0.5) { continue }
+      // Within one group, going upward lets each row use those above it as they were.
+      for r in reverse 0..rows {
+        factors = @factors[r]
+        @ratios.subtract_rows(8 * group + r, b, factors, b + 1)
+        if @tracking is :rows { @weights.subtract_rows(8 * group + r, b, factors, width) }
+      }
 
-      // With the rows side by side, each step finds one multiplier for all eight.
-      var columns = [lanes.zeros; 8]
-      for j in 0..8 { columns[j] = lanes.make(r => lower[r][j]) }
-      for j in reverse 0..8 {
-        columns[j] = lanes.make(r => lanes.nearest(columns[j][r]))
-        for k in 0..j {
-          columns[k] = lanes.add_multiple(columns[k], -upper[j][k], columns[j])
+      if @tracking is :combinations {
+        for j in reverse 0..8 {
+          @weights.subtract_rows(8 * b + j, group, lanes.make(r => -@factors[r][j]), width)
         }
       }
-
-      subtract_group(edit @ratios, group, columns, b, b + 1)
-      match @tracking {
-        :rows => subtract_group(edit @weights, group, columns, b, width)
-        :combinations => add_group(edit @weights, b, columns, group)
-      }
     }
   }
 }
 
-// Swaps row j with what's left of the next row after taking `factor` times row j from it.
-inline fn swap_reduced(edit matrix: Matrix, j: Int, blocks: Int, factor: F64) {
-  for at in j * matrix.width..j * matrix.width + blocks {
-    upper = matrix.blocks[at]
-    matrix.blocks[at] = lanes.add_multiple(matrix.blocks[at + matrix.width], -factor, upper)
-    matrix.blocks[at + matrix.width] = upper
-  }
-}
+// Finds the multiples of the upper eight rows that reduce block b of each of the lower eight.
+// Returns false if it's reduced already.
+inline fn find_factors(
+  lower: [Block],
+  upper: [Block],
+  b: Int,
+  is_diagonal: Bool,
+  edit factors: [Block],
+) -> Bool {
+  require factors.size == 8
 
-// The matching change to the combinations, which is the inverse transposed.
-inline fn swap_increased(edit matrix: Matrix, j: Int, factor: F64) {
-  for at in j * matrix.width..(j + 1) * matrix.width {
-    lower = matrix.blocks[at + matrix.width]
-    matrix.blocks[at + matrix.width] = lanes.add_multiple(matrix.blocks[at], factor, lower)
-    matrix.blocks[at] = lower
+  width = lower.size >> 3
+  own = F64(Int(is_diagonal))
+  var rows = [lanes.zeros; 8], largest = lanes.zeros
+  for r in 0..8 {
+    rows[r] = lanes.add_multiple(lower[r * width + b], -own, lanes.units[r])
+    largest = lanes.larger_magnitudes(largest, rows[r])
   }
-}
 
-// From row r of the target group, takes factors[j][r] times each row j of the source, as it was.
-inline fn subtract_group(
-  edit matrix: Matrix,
-  target: Int,
-  factors: [Block; 8],
-  source: Int,
-  blocks: Int,
-) {
-  for b in 0..blocks {
-    var rows = [lanes.zeros; 8]
-    for j in 0..8 { rows[j] = matrix.blocks[(8 * source + j) * matrix.width + b] }
-    for r in 0..8 {
-      var sum = matrix.blocks[(8 * target + r) * matrix.width + b]
-      for j in 0..8 { sum = lanes.add_multiple(sum, -factors[j][r], rows[j]) }
-      matrix.blocks[(8 * target + r) * matrix.width + b] = sum
+  if lanes.all(k => largest[k] <= 0.5) { return false }
+
+  // With the rows side by side, each step finds one multiplier for all eight.
+  var columns = lanes.transposed(rows)
+  for j in reverse 0..8 {
+    columns[j] = lanes.make(r => lanes.nearest(columns[j][r]))
+    for k in 0..j {
+      ratio = upper[j * width + b][k]
+      columns[k] = lanes.make(r => (-columns[j][r]).mul_add(ratio, columns[k][r]))
     }
   }
-}
 
-// The matching change to the combinations. Within one group, it has to use the rows as they become.
-inline fn add_group(edit matrix: Matrix, target: Int, factors: [Block; 8], source: Int) {
-  for b in 0..matrix.width {
-    var rows = [lanes.zeros; 8]
-    for r in 0..8 { rows[r] = matrix.blocks[(8 * source + r) * matrix.width + b] }
-    for j in reverse 0..8 {
-      var sum = matrix.blocks[(8 * target + j) * matrix.width + b]
-      for r in reverse 0..8 { sum = lanes.add_multiple(sum, factors[j][r], rows[r]) }
-      matrix.blocks[(8 * target + j) * matrix.width + b] = sum
-      if target == source { rows[j] = sum }
-    }
-  }
+  rows = lanes.transposed(columns)
+  for r in 0..8 { factors[r] = rows[r] }
+  true
 }
