@@ -9,7 +9,7 @@
 // Another number adds a row and a column to H, and leaves the work that's done so far in place. All
 // the degrees of a polynomial together cost about as much as a search at the highest.
 import big { Integer }
-import ./column { Column, word_bits }
+import ./column { Column, Ledger, word_bits }
 import ./lanes { Block, Matrix }
 import ./triangle { Effort, Triangle }
 
@@ -27,7 +27,8 @@ pub type Bound {
   h: Triangle,
   // H is in units of this power of two.
   unit: Int,
-  q: Column,
+  // It has just the one column.
+  q: Ledger,
   // The words after the point in a ratio that's added.
   ratio_places: Size,
   // Whether a row has been dropped. It stood for a relation, or something close to one.
@@ -47,7 +48,7 @@ pub fn Bound.new(precision: Size) -> Bound {
   Bound {
     h: Triangle(1, :rows),
     unit: -precision,
-    q,
+    q: Ledger([q], 1),
     ratio_places: bits / word_bits,
     newest: Column(1, bits + word_bits),
     floats: [lanes.zeros],
@@ -70,13 +71,14 @@ pub fn Bound.add(edit self, ratio: Integer, is_tight: Bool) -> Bool {
   places = min((max(-smallest, 0) + guard_bits).ceil_div(word_bits), @ratio_places)
   @h.push_row()
   if @floats.size < @h.ratios.width {
-    @q.grow_to(@h.size)
+    @q.columns[0].grow_to(@h.size)
+    @q = Ledger(replace(edit @q.columns, []), @h.size)
     @newest.grow_to(@h.size)
     @floats.push(lanes.zeros)
     @transposed = Matrix(@h.size)
   }
 
-  @newest.set_fractions(@q, column.words_of(ratio), @ratio_places, places)
+  @newest.set_fractions(@q.columns[0], column.words_of(ratio), @ratio_places, places)
   @newest.set(@h.size - 1, [1.0], places)
   @absorb(smallest, places * word_bits, is_tight)
 }
@@ -118,7 +120,7 @@ simd fn Bound.absorb(edit self, start: Int, fraction_bits: Int, is_tight: Bool) 
     @rescale()
   }
 
-  true
+  @q.settle()
 }
 
 // Returns how many bits the last diagonal entry stands above the others.

@@ -114,16 +114,7 @@ pub simd fn Column.multiply(edit self, transposed: Matrix) -> Bool {
     }
 
     for group in 0..groups {
-      var sums = [lanes.zeros; 4]
-      for other, source in @sources {
-        weights = transposed.blocks[8 * other * groups + group..]
-        for j in 0..8 {
-          for k in 0..4 {
-            sums[k] = lanes.add_multiple(sums[k], source[k][j], weights[j * groups])
-          }
-        }
-      }
-
+      sums = weighted_sums(@sources, transposed, group)
       var carry = @carries[group]
       edit words = @words[group * @capacity + place..][..4]
       for k in 0..4 { words[k] = take_word(sums[k], edit carry) }
@@ -132,6 +123,78 @@ pub simd fn Column.multiply(edit self, transposed: Matrix) -> Bool {
   }
 
   @trim(end)
+  true
+}
+
+// Returns one group of a matrix's products with four vectors, which are stored a group at a time.
+inline fn weighted_sums(sources: [[Block; 4]], transposed: Matrix, group: Int) -> [Block; 4] {
+  var sums = [lanes.zeros; 4]
+  for other, source in sources {
+    weights = transposed.group(other)
+    for j in 0..8 {
+      weight = weights[j * transposed.width + group]
+      for k in 0..4 { sums[k] = lanes.add_multiple(sums[k], source[k][j], weight) }
+    }
+  }
+
+  sums
+}
+
+// Columns that aren't read often. The matrices to multiply them by are multiplied together for as
+// long as their product is small enough, which is cheaper.
+pub type Ledger {
+  pub columns: List<Column>,
+  // The transpose of that product, and its largest column sum, which is zero if there's none.
+  pending: Matrix,
+  pending_sum: F64 = 0.0,
+  sources: List<[Block; 4]>,
+}
+
+pub fn Ledger.new(take columns: List<Column>, count: Size) -> Ledger {
+  Ledger {
+    columns,
+    pending: Matrix(count),
+    sources: List.filled(lanes.blocks_for(count), [lanes.zeros; 4]),
+  }
+}
+
+// This is `Column.multiply`, except that the columns may be out of date until `settle` is called.
+pub simd fn Ledger.multiply(edit self, transposed: Matrix) -> Bool {
+  require transposed.width == @pending.width
+  claim never allocates
+
+  if not (@pending_sum * transposed.largest_column_sum() <= weight_limit) and not @settle() {
+    return false
+  }
+
+  if @pending_sum == 0.0 {
+    @pending.blocks.copy_from(transposed.blocks)
+  } else {
+    for row in 0..8 * @pending.width by 4 {
+      for group, edit source in @sources {
+        for k in 0..4 { source[k] = @pending.row(row + k)[group] }
+      }
+
+      for group in 0..@pending.width {
+        sums = weighted_sums(@sources, transposed, group)
+        for k in 0..4 { @pending.row(row + k)[group] = sums[k] }
+      }
+    }
+  }
+
+  @pending_sum = max(@pending.largest_column_sum(), 1.0)
+  true
+}
+
+pub fn Ledger.settle(edit self) -> Bool {
+  claim never allocates
+
+  if @pending_sum == 0.0 { return true }
+  @pending_sum = 0.0
+  for edit column in @columns {
+    if not column.multiply(@pending) { return false }
+  }
+
   true
 }
 

@@ -81,3 +81,22 @@ test "fractions agree with big integers" (seed: u64, count: Count, size: u8, pla
     expect fraction.magnitude.bit_length() <= places * word_bits
   }
 }
+
+test "a ledger ends as if each product were made at once" (seed: u64, count: Count) {
+  var rng = random.new(seed)
+  var direct = column_of(List.filled_by(count, _ => any_integer(edit rng, 3)), 500)
+  var ledger = Ledger([direct], count), weights = Matrix(count)
+  for _ in 0..12 {
+    limit = 1 << rng.below(24)
+    for at in 0..count * count {
+      weights.at(at / count, at % count) = F64(rng.below(2 * limit) - limit)
+    }
+
+    expect direct.multiply(weights) and ledger.multiply(weights)
+  }
+
+  expect ledger.settle()
+  for i in 0..count {
+    expect ledger.columns[0].to_integer(i) == direct.to_integer(i)
+  }
+}

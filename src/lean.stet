@@ -4,7 +4,7 @@
 // This is about a hundred times as fast as the pslq module, but it swaps in another order. So it
 // can only stand in for that where a single relation stands out, which any order would find.
 import big { Integer, Nat }
-import ./column { Column }
+import ./column { Column, Ledger }
 import ./forecast
 import ./interval { Interval, log2 }
 import ./lanes { Block, Matrix }
@@ -18,7 +18,7 @@ type Search {
   h: Triangle,
   y: Column,
   // Each input's coefficient in every combination.
-  coefficients: List<Column>,
+  coefficients: Ledger,
   // The rest is working space.
   floats: List<Block>,
   transposed: Matrix,
@@ -37,7 +37,7 @@ pub fn search(values: [Interval]) -> Candidate? {
   if not state.run(largest - expected.precision + expected.norm) { return none }
 
   (row, last) = (values.size - 2, values.size - 1)
-  coefficients = state.coefficients.map(each => each.to_integer(row))
+  coefficients = state.coefficients.columns.map(each => each.to_integer(row))
   var noise = Nat.zero(), common = Nat.zero()
   for k, each in coefficients {
     noise = noise.add(each.magnitude.mul(values[order[k]].radius))
@@ -75,7 +75,7 @@ fn Search.new(x: [Integer], coefficient_bits: Size) -> Search {
     each
   })
 
-  Search { h, y, coefficients, floats, transposed: Matrix(n) }
+  Search { h, y, coefficients: Ledger(coefficients, n), floats, transposed: Matrix(n) }
 }
 
 // Returns true if the next swap would fall too far for floats to follow, as it does to a relation.
@@ -91,12 +91,8 @@ simd fn Search.run(edit self, floor: F64) -> Bool {
     has_fallen = @plan_batch()
 
     @transposed.transpose_from(@h.weights)
-    if not @y.multiply(@transposed) { return false }
-    for edit each in @coefficients {
-      if not each.multiply(@transposed) { return false }
-    }
-
-    if not has_fallen { return true }
+    if not @y.multiply(@transposed) or not @coefficients.multiply(@transposed) { return false }
+    if not has_fallen { return @coefficients.settle() }
   }
 }
 
