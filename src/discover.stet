@@ -55,7 +55,7 @@ pub fn linear_relations(take subjects: List<Subject>) -> List<Finding> {
     brief = if has_many { pslq.search_briefly(seen) } else { none }
     step = if brief is some(candidate) {
       step_from(candidate, subjects, seen)
-    } else if step_by_shortcut(subjects, seen) is some(quick) {
+    } else if step_by_shortcut(subjects, seen, findings.is_empty()) is some(quick) {
       has_many = false
       quick
     } else {
@@ -90,11 +90,17 @@ fn step_from(found: Candidate, subjects: [Subject], seen: [Interval]) -> Step {
   Step { finding: no_relation(subjects, digits_covered(candidate)), set_aside: short }
 }
 
-fn step_by_shortcut(subjects: [Subject], seen: [Interval]) -> Step? {
+fn step_by_shortcut(subjects: [Subject], seen: [Interval], is_first: Bool) -> Step? {
   supplied = at_common_scale(subjects.map(subject => subject.constant.value))
-  (outlook, guess) =
-    parallel.both_complete(() => shortcut.linear(seen, supplied), () => lean.search(seen))
-  if outlook.confirmed(() => guess) is some(candidate) {
+
+  // The first search is the one that's likely to have a relation, so its lean search starts at
+  // once.
+  (outlook, guess) = parallel.both_complete(
+    () => shortcut.linear(seen, supplied),
+    () => if is_first { lean.search(seen) } else { none },
+  )
+
+  if outlook.confirmed(() => if is_first { guess } else { lean.search(seen) }) is some(candidate) {
     step = step_from(candidate, subjects, seen)
     return if step.finding is :no_relation(..) { none } else { step }
   }

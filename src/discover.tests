@@ -272,7 +272,7 @@ test "the shortcuts are taken where the answer is clear" {
   values = plant(1, 12, 2, 124).values
   is_taken = List.filled_by(2, k => {
     some_of = subjects(values[k..])
-    step_by_shortcut(some_of, some_of.map(subject => subject.seen)) is not none
+    step_by_shortcut(some_of, some_of.map(subject => subject.seen), each(true, false)) is not none
   })
 
   expect is_taken == [true, true]

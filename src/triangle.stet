@@ -16,6 +16,9 @@ pub table Effort | gain: F64 {
 // sweeps.
 const sweeps_per_reduction = 6
 
+// Until the end of a batch, it does no harm to leave ratios as large as this.
+const tolerated = 8.0
+
 // What the weights express: each row of H, or each combination, in terms of the earlier ones.
 pub type Tracking = rows | combinations
 
@@ -127,7 +130,7 @@ pub simd fn Triangle.sweep(edit self, count: Int, effort: Effort) -> Bool {
   @sweeps += 1
   @swaps += swaps
   @most_swaps = max(@most_swaps, swaps)
-  if @sweeps >= sweeps_per_reduction and @swaps >= @size and @size > 6 { @reduce() }
+  if @sweeps >= sweeps_per_reduction and @swaps >= @size and @size > 6 { @reduce(tolerated) }
   match effort {
     :quick => @is_steep or swaps >= max(@most_swaps / 3, 1)
     :thorough => swaps > 0
@@ -231,14 +234,22 @@ inline fn Triangle.rotate_one(edit self, j: Int, rest: F64, turn: F64) {
   }
 }
 
-// Hermite reduction, eight rows by eight columns at a time.
-pub simd fn Triangle.reduce(edit self) {
+// Hermite reduction, eight rows by eight columns at a time, wherever they have a ratio over the
+// limit.
+pub simd fn Triangle.reduce(edit self, limit: F64 = 0.5) {
   (@sweeps, @swaps) = (0, 0)
   width = @ratios.width
   for group in 0..lanes.blocks_for(@size) {
     rows = min(@size - 8 * group, 8)
     for b in reverse 0..=group {
-      if not find_factors(@ratios.group(group), @ratios.group(b), b, b == group, edit @factors) {
+      if not find_factors(
+        @ratios.group(group),
+        @ratios.group(b),
+        b,
+        b == group,
+        limit,
+        edit @factors,
+      ) {
         continue
       }
 
@@ -265,6 +276,7 @@ inline fn find_factors(
   upper: [Block],
   b: Int,
   is_diagonal: Bool,
+  limit: F64,
   edit factors: [Block],
 ) -> Bool {
   require factors.size == 8
@@ -277,7 +289,7 @@ inline fn find_factors(
     largest = lanes.larger_magnitudes(largest, rows[r])
   }
 
-  if lanes.all(k => largest[k] <= 0.5) { return false }
+  if lanes.all(k => largest[k] <= limit) { return false }
 
   // With the rows side by side, each step finds one multiplier for all eight.
   var columns = lanes.transposed(rows)
