@@ -20,7 +20,7 @@ const trusted_fraction = 1.0 / F64(1 << 45)
 const worthwhile_gain = 0.99
 
 // An entry is reduced if it's more than this much of the diagonal one above it.
-const unreduced = 0.501
+pub const unreduced = 0.501
 
 // Rounding can leave an entry unreduced after a multiplier this large.
 const large_factor = F64(1 << 36)
@@ -334,16 +334,7 @@ inline fn Weights.swap_rows(edit self, j: Int) {
 }
 
 inline fn Weights.add(edit self, target: Int, source: Int, factor: F64) {
-  width = @matrix.width
-  for b in 0..width {
-    sum = lanes.add_multiple(
-      @matrix.blocks[target * width + b],
-      factor,
-      @matrix.blocks[source * width + b],
-    )
-    @matrix.blocks[target * width + b] = sum
-  }
-
+  @matrix.add_row(target, factor, source, @matrix.width)
   lanes.at(edit @bounds, target) += factor.abs() * lanes.at(@bounds, source)
 }
 

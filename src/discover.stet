@@ -3,6 +3,7 @@ import big { Integer }
 import parallel
 import ./confirm { LinearRelation, PolynomialRelation, Term }
 import ./evidence { Support }
+import ./guess
 import ./input { Constant }
 import ./interval { Interval, digits_per_bit }
 import ./lean
@@ -48,27 +49,72 @@ fn default_withheld(digits: Size, places: Size) -> Int {
 pub fn linear_relations(take subjects: List<Subject>) -> List<Finding> {
   var findings = List<Finding>(), has_many = false
   while subjects.size >= 2 {
-    seen = at_common_scale(subjects.map(subject => subject.seen))
+    // Where a shortcut has failed, there are usually many small relations, and it's quickest to
+    // look for them briefly. The order of these attempts makes no difference to what's found.
+    if has_many {
+      for step in take brief_steps(subjects) {
+        findings.push(step.finding)
+        _ = subjects.remove(step.set_aside else return findings)
+      }
 
-    // Where one shortcut has failed, there are usually many small relations, and it's quickest to
-    // look for the next one briefly. The order makes no difference to what's found.
-    brief = if has_many { pslq.search_briefly(seen) } else { none }
-    step = if brief is some(candidate) {
-      step_from(candidate, subjects, seen)
-    } else if step_by_shortcut(subjects, seen, findings.is_empty()) is some(quick) {
-      has_many = false
-      quick
-    } else {
-      candidate = if has_many { pslq.search(seen) } else { propose(seen) }
-      has_many = true
-      step_from(candidate, subjects, seen)
+      if subjects.size < 2 { break }
     }
 
+    seen = at_common_scale(subjects.map(subject => subject.seen))
+    quick = step_by_shortcut(subjects, seen, findings.is_empty())
+    step =
+      quick else step_from(if has_many { pslq.search(seen) } else { propose(seen) }, subjects, seen)
+    has_many = quick is none
     findings.push(step.finding)
     _ = subjects.remove(step.set_aside else break)
   }
 
   findings
+}
+
+// How many searches are started together, each on a guess at what those before it will set aside.
+const lookahead = 9
+
+// Takes steps for as long as a brief search is enough.
+fn brief_steps(subjects: [Subject]) -> List<Step> {
+  var steps = List<Step>(), kept = List.filled_by(subjects.size, i => i)
+
+  // Each item has the positions of the numbers that one search will be among.
+  var plan: List<List<Int>> = [kept]
+  loop {
+    // The first pass makes the next plan, and the others carry out this one.
+    var taken = List<Step?>.filled(plan.size + 1, none)
+    var next_plans = List.filled(plan.size + 1, List<List<Int>>())
+    parallel.each_index(plan.size + 1, k => {
+      if k == 0 {
+        next_plans[k] = guess_ahead(subjects, plan[plan.size - 1])
+      } else {
+        taken[k] = brief_step(plan[k - 1].map(i => subjects[i]))
+      }
+    })
+
+    for k, guessed in plan {
+      if guessed != kept { break }
+      step = taken[k + 1] else return steps
+      steps.push(step)
+      _ = kept.remove(step.set_aside else return steps)
+      if kept.size < 2 { return steps }
+    }
+
+    plan = if next_plans[0].first() == kept { next_plans[0] } else { [kept] }
+  }
+}
+
+fn brief_step(subjects: [Subject]) -> Step? {
+  seen = at_common_scale(subjects.map(subject => subject.seen))
+  step_from(try pslq.search_briefly(seen), subjects, seen)
+}
+
+// Returns the positions that may be kept after each of the next steps.
+fn guess_ahead(subjects: [Subject], kept: [Int]) -> List<List<Int>> {
+  gone =
+    guess.set_aside(at_common_scale(kept.map(i => subjects[i].seen)), lookahead).map(at => kept[at])
+  List.filled_by(gone.size, k => kept.filter(i => not gone[..=k].has(i)))
 }
 
 // What one search found, and which number the next should leave out, if there's to be another.

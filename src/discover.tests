@@ -2,7 +2,8 @@ import random
 import ./interval { power_of_ten }
 import ./plain_pslq
 import ./samples {
-  decimal, exact, integers, is_same_relation, parsed, plant, random_integer, unrelated,
+  decimal, exact, integers, is_same_relation, parsed, much_related, plant, random_integer,
+  unrelated,
 }
 
 type Count = Int where 2 <= it <= 6
@@ -276,4 +277,36 @@ test "the shortcuts are taken where the answer is clear" {
   })
 
   expect is_taken == [true, true]
+}
+
+type ManyCount = Int where 2 <= it <= 18
+
+// Some of these make a guess wrong: a short number is set aside out of turn, and a tiny one or a
+// wrong digit is more than a guess looks at.
+test "guessing ahead doesn't change which relations are shown" (
+  seed: u64,
+  count: ManyCount,
+  odd: u8,
+) {
+  var values = much_related(seed, count, 1 + Int(odd) / 4 % 6, 40)
+  match odd % 4 {
+    0 => values[0].center = values[0].center.add_int(1000)
+    1 => values[1] =
+      decimal(values[1].center.div_rounded(power_of_ten(25), :half_even) else panic("not zero"), 15)
+    2 => values[1].places += 14
+    else => {}
+  }
+
+  expect linear_relations(subjects(values)) == plain_linear(subjects(values))
+}
+
+test "guesses are usually right" {
+  var right = 0
+  for seed in 0..20 {
+    all_of = subjects(much_related(u64(seed), 18, 5, 40))
+    first = brief_step(all_of) else panic("the relations are small")
+    right += Int(guess.set_aside(all_of.map(subject => subject.seen), 1).first() == first.set_aside)
+  }
+
+  expect right >= 18
 }

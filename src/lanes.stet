@@ -27,14 +27,17 @@ pub inline fn add_multiple(a: Block, factor: F64, b: Block) -> Block {
 
 pub inline fn nearest(x: F64) -> F64 { (x + rounder) - rounder }
 
-pub inline fn all(test: fn(Int) -> Bool) -> Bool {
-  var failed: u8 = 0
+// Returns a bit for each lane that passes.
+pub inline fn mask(test: fn(Int) -> Bool) -> u8 {
+  var bits: u8 = 0
   for k in 0..8 {
-    failed |= if test(k) { 0 } else { u8(1) << k }
+    bits |= if test(k) { u8(1) << k } else { 0 }
   }
 
-  failed == 0
+  bits
 }
+
+pub inline fn all(test: fn(Int) -> Bool) -> Bool { mask(k => not test(k)) == 0 }
 
 inline fn larger(a: F64, b: F64) -> F64 {
   if a > b { a } else { b }
@@ -69,6 +72,14 @@ inline fn exchanged(rows: [Block; 8], r: Int, bit: Int) -> Block {
   make(k => if k & bit == r & bit { rows[r][k] } else { rows[r ^ bit][k ^ bit] })
 }
 
+pub inline fn dot(a: [Block], b: [Block]) -> F64 {
+  require a.size == b.size
+
+  var sums = zeros
+  for at in 0..a.size { sums = make(k => a[at][k].mul_add(b[at][k], sums[k])) }
+  sums.sum()
+}
+
 pub inline fn at(blocks: [Block], index: Int) -> edit F64 { blocks[index >> 3][index & 7] }
 
 // A square matrix, stored by rows, and padded with zeros to whole blocks both ways.
@@ -98,6 +109,14 @@ pub inline fn Matrix.set_identity(edit self, size: Size) {
 // Swaps a row with the next, as far as this many blocks.
 pub inline fn Matrix.swap_rows(edit self, row: Int, blocks: Int) {
   for b in row * @width..row * @width + blocks { @blocks.swap(b, b + @width) }
+}
+
+// Adds a multiple of one row to another, as far as this many blocks.
+pub inline fn Matrix.add_row(edit self, target: Int, factor: F64, source: Int, blocks: Int) {
+  for b in 0..blocks {
+    @blocks[target * @width + b] =
+      add_multiple(@blocks[target * @width + b], factor, @blocks[source * @width + b])
+  }
 }
 
 // Returns the eight rows from 8 * group on.

@@ -57,18 +57,7 @@ fn Search.new(x: [Integer], coefficient_bits: Size) -> Search {
   var floats = List.filled(lanes.blocks_for(n), lanes.zeros)
   _ = y.write_floats(edit floats)
 
-  var h = Triangle(n, :combinations), later_squares = lanes.at(floats, n - 1).powi(2)
-  for j in reverse 0..n - 1 {
-    value = lanes.at(floats, j)
-    for i in j + 1..n {
-      h.ratios.at(i, j) = -value * lanes.at(floats, i) / later_squares
-    }
-
-    h.squares[j] = later_squares / (later_squares + value * value)
-    later_squares += value * value
-  }
-
-  h.squares[n - 1] = 0.0
+  h = Triangle.orthogonal_to(floats, n)
   coefficients = List.filled_by(n, i => {
     var each = Column(n, coefficient_bits + 2 * column.word_bits)
     each.set(i, [1.0])
@@ -87,7 +76,7 @@ simd fn Search.run(edit self, floor: F64) -> Bool {
   loop {
     unit = @y.write_floats(edit @floats)
     if not (lanes.at(@floats, last).abs().log2() + F64(unit) > floor) { return false }
-    @refresh_last_row()
+    @h.refresh_last_row(@floats)
     has_fallen = @plan_batch()
 
     @transposed.transpose_from(@h.weights)
@@ -96,36 +85,15 @@ simd fn Search.run(edit self, floor: F64) -> Bool {
   }
 }
 
-// H's columns are orthogonal to y.
-inline fn Search.refresh_last_row(edit self) {
-  last = @h.size - 1
-  scale = -1.0 / lanes.at(@floats, last)
-  for b in 0..@floats.size {
-    var sum = lanes.zeros
-    for i in 8 * b..last {
-      sum = lanes.add_multiple(sum, lanes.at(@floats, i) * scale, @h.ratios.row(i)[b])
-    }
-
-    @h.ratios.row(last)[b] = sum
-  }
-
-  @h.ratios.at(last, last) = 1.0
-
-  // Only the diagonal's ratios matter, and this keeps it within a float's range.
-  first = @h.squares[0]
-  for edit square in @h.squares { square /= first }
-}
-
 // Iterates in floats. Returns whether it made the last swap, which is the one that shrinks y.
 inline fn Search.plan_batch(edit self) -> Bool {
   last = @h.size - 1
   @h.reset_weights()
   var shrink = 1.0
   loop {
-    ratio = @h.ratios.at(last, last - 1)
-    rest = ratio - lanes.nearest(ratio)
-    if not (shrink * rest.abs() >= batch_shrink) { break }
-    shrink *= rest.abs()
+    rest = @h.last_rest()
+    if not (shrink * rest >= batch_shrink) { break }
+    shrink *= rest
     @h.swap(last - 1)
     _ = @h.sweep(last, :quick)
   }

@@ -27,6 +27,17 @@ pub fn unrelated(seed: u64, count: Int, places: Size) -> List<Interval> {
   List.filled_by(count, _ => decimal(random_integer(edit rng, places), places))
 }
 
+// Returns sums of small multiples of a few random decimals, which have many small relations.
+pub fn much_related(seed: u64, count: Int, rank: Int, places: Size) -> List<Interval> {
+  var rng = random.new(seed)
+  truths = List.filled_by(rank, _ => random_integer(edit rng, places + 5).abs())
+  List.filled_by(count, i => {
+    var sum = truths[i % rank]
+    for truth in truths { sum = sum.add(truth.mul_int(rng.below(3))) }
+    decimal(sum.div_rounded(power_of_ten(5), :half_even) else panic("not zero"), places)
+  })
+}
+
 pub data Planted { values: List<Interval>, coefficients: List<Integer> }
 
 // Returns `count` random decimals whose true values have just one small relation. Its last

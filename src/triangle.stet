@@ -3,6 +3,7 @@
 // H is kept as ratios to its diagonal, and the squares of that diagonal, so that a corner rotation
 // takes no square root. Its rounding errors never have to be repaired, since they amount to
 // measuring the coefficients with a slightly different norm.
+import ./batch { unreduced }
 import ./lanes { Block, Matrix, Width }
 
 // Neighboring rows are swapped if that shrinks the square of the upper one's diagonal to `gain`. A
@@ -15,6 +16,9 @@ pub table Effort | gain: F64 {
 // Entries grow faster than exponentially until they're reduced, by about ten bits in this many
 // sweeps.
 const sweeps_per_reduction = 6
+
+// The same, for sweeps that make only a few swaps each.
+const swaps_per_reduction = 200
 
 // Until the end of a batch, it does no harm to leave ratios as large as this.
 const tolerated = 8.0
@@ -59,6 +63,48 @@ pub fn Triangle.new(size: Size, tracking: Tracking) -> Triangle {
     chosen: List.filled(4 * ratios.width + 1, 0),
     corners: List.filled(ratios.width, Corners {}),
   }
+}
+
+// Returns the H that PSLQ starts with, for these numbers in order of magnitude. Its last row has no
+// diagonal entry, and its weights are those of the combinations.
+pub fn Triangle.orthogonal_to(x: [Block], size: Size) -> Triangle {
+  var h = Triangle(size, :combinations), later_squares = lanes.at(x, size - 1).powi(2)
+  for j in reverse 0..size - 1 {
+    value = lanes.at(x, j)
+    factor = -value / later_squares
+    for i in j + 1..size { h.ratios.at(i, j) = factor * lanes.at(x, i) }
+    h.squares[j] = later_squares / (later_squares + value * value)
+    later_squares += value * value
+  }
+
+  h.squares[size - 1] = 0.0
+  h
+}
+
+// Makes H's columns orthogonal to the combinations' values again.
+pub inline fn Triangle.refresh_last_row(edit self, y: [Block]) {
+  last = @size - 1
+  scale = -1.0 / lanes.at(y, last)
+  for b in 0..y.size {
+    var sum = lanes.zeros
+    for i in 8 * b..last {
+      sum = lanes.add_multiple(sum, lanes.at(y, i) * scale, @ratios.row(i)[b])
+    }
+
+    @ratios.row(last)[b] = sum
+  }
+
+  @ratios.at(last, last) = 1.0
+
+  // Only the diagonal's proportions matter, and this keeps it within a float's range.
+  first = @squares[0]
+  for edit square in @squares { square /= first }
+}
+
+// Returns the factor by which swapping the last two rows would shrink the last combination's value.
+pub inline fn Triangle.last_rest(self) -> F64 {
+  ratio = @ratios.at(@size - 1, @size - 2)
+  (ratio - quotient(ratio)).abs()
 }
 
 // Adds a row of zeros.
@@ -137,20 +183,68 @@ pub simd fn Triangle.sweep(edit self, count: Int, effort: Effort) -> Bool {
   }
 }
 
+// Swaps the inner rows that the batch module would, given that those before `first` haven't
+// changed. Returns the first that it swapped.
+pub inline fn Triangle.sweep_in_order(edit self, first: Int) -> Int? {
+  if @swaps >= swaps_per_reduction { @reduce(tolerated) }
+  for i in max(first, 1)..@size { @reduce_near_diagonal(i) }
+
+  var swapped: Int? = none, j = max(first - 1, 0)
+  while j + 2 < @size {
+    if @would_gain(j, @ratios.at(j + 1, j), Effort.thorough.gain) {
+      @swap(j)
+      @swaps += 1
+      swapped = swapped else j
+      j += 1
+    }
+
+    j += 1
+  }
+
+  swapped
+}
+
+// Small relations make many ratios of about one half. Which sign those are left with depends on
+// when they're reduced, so the ones that will soon matter can't wait.
+inline fn Triangle.reduce_near_diagonal(edit self, i: Int) {
+  width = @ratios.width
+  for b in reverse max(i - 8, 0) >> 3..=(i - 1) >> 3 {
+    var end = min(i - 8 * b, 8)
+    loop {
+      block = @ratios.blocks[i * width + b]
+      large = lanes.mask(k => block[k].abs() > unreduced) & u8((1 << end) - 1)
+      if large == 0 { break }
+      end = large.bit_width() - 1
+      j = 8 * b + end
+      factor = lanes.nearest(@ratios.at(i, j))
+      @ratios.add_row(i, -factor, j, b + 1)
+      @weights.add_row(j, factor, i, width)
+    }
+  }
+}
+
+inline fn Triangle.would_gain(self, j: Int, rest: F64, gain: F64) -> Bool {
+  (rest * rest).mul_add(@squares[j], @squares[j + 1]) < gain * @squares[j]
+}
+
+// Returns the multiple that the batch module would take away.
+inline fn quotient(ratio: F64) -> F64 {
+  if ratio.abs() <= unreduced { 0.0 } else { lanes.nearest(ratio) }
+}
+
 // Returns how many it swapped, of the pairs that start at even rows, or at odd ones.
 inline fn Triangle.swap_pairs(edit self, parity: Int, count: Int, gain: F64, width: Width) -> Int {
   // Listing them first takes no branch that could be mispredicted.
   var swaps = 0
   for j in parity..count - 1 by 2 {
-    ratio = @ratios.blocks[(j + 1) * width + (j >> 3)][j & 7]
-    rest = ratio - lanes.nearest(ratio)
     @chosen[swaps] = u32(j)
-    swaps += Int((rest * rest).mul_add(@squares[j], @squares[j + 1]) < gain * @squares[j])
+    ratio = @ratios.blocks[(j + 1) * width + (j >> 3)][j & 7]
+    swaps += Int(@would_gain(j, ratio - lanes.nearest(ratio), gain))
   }
 
   for at in 0..swaps {
     j = Int(@chosen[at])
-    (rest, turn) = @exchange(j, width)
+    (rest, turn) = @exchange(j, width, ratio => lanes.nearest(ratio))
     if parity == 1 and j & 7 == 7 {
       @rotate_one(j, rest, turn)
       continue
@@ -185,16 +279,16 @@ inline fn partner(lane: Int, parity: Int) -> Int { (((lane + parity) ^ 1) - pari
 
 // Swaps rows j and j + 1, and rotates the corner away.
 pub inline fn Triangle.swap(edit self, j: Int) {
-  (rest, turn) = @exchange(j, @ratios.width)
+  (rest, turn) = @exchange(j, @ratios.width, ratio => quotient(ratio))
   @rotate_one(j, rest, turn)
 }
 
 // Reduces row j + 1 by row j, swaps them, and sets their diagonal. Returns the ratio that was left
 // in the corner, and the one that the rotation will leave there.
-inline fn Triangle.exchange(edit self, j: Int, width: Width) -> (F64, F64) {
+inline fn Triangle.exchange(edit self, j: Int, width: Width, round: fn(F64) -> F64) -> (F64, F64) {
   edit ratios = @ratios.blocks[j * width..(j + 2) * width]
   ratio = ratios[width + (j >> 3)][j & 7]
-  factor = lanes.nearest(ratio)
+  factor = round(ratio)
   for b in 0..if width <= 2 { width } else { ((j + 1) >> 3) + 1 } {
     upper = ratios[b]
     ratios[b] = lanes.add_multiple(ratios[b + width], -factor, upper)
@@ -236,7 +330,7 @@ inline fn Triangle.rotate_one(edit self, j: Int, rest: F64, turn: F64) {
 
 // Hermite reduction, eight rows by eight columns at a time, wherever they have a ratio over the
 // limit.
-pub simd fn Triangle.reduce(edit self, limit: F64 = 0.5) {
+pub simd fn Triangle.reduce(edit self, limit: F64 = unreduced) {
   (@sweeps, @swaps) = (0, 0)
   width = @ratios.width
   for group in 0..lanes.blocks_for(@size) {
@@ -294,7 +388,7 @@ inline fn find_factors(
   // With the rows side by side, each step finds one multiplier for all eight.
   var columns = lanes.transposed(rows)
   for j in reverse 0..8 {
-    columns[j] = lanes.make(r => lanes.nearest(columns[j][r]))
+    columns[j] = lanes.make(r => quotient(columns[j][r]))
     for k in 0..j {
       ratio = upper[j * width + b][k]
       columns[k] = lanes.make(r => (-columns[j][r]).mul_add(ratio, columns[k][r]))
