@@ -60,10 +60,10 @@ pub fn Bound.new(precision: Size) -> Bound {
 pub fn Bound.ratio_bits(self) -> Size { @ratio_places * word_bits }
 
 pub fn Bound.ratio(self, top: Integer, bottom: Integer) -> Integer {
-  top.shl(@ratio_bits()).div_rounded(bottom, :half_even) else panic("the largest isn't zero")
+  top.shl(@ratio_bits()).div_rounded(bottom, :half_even) else panic("the first number isn't zero")
 }
 
-// Adds a number, given as its ratio to the first, which is at most one. It takes longer to leave
+// Adds a number, given as its ratio to the first. It takes longer to leave
 // the bound tight. Returns false, and is of no more use, on finding a second relation or losing
 // precision.
 pub fn Bound.add(edit self, ratio: Integer, is_tight: Bool) -> Bool {

@@ -310,3 +310,9 @@ test "guesses are usually right" {
 
   expect right >= 18
 }
+
+test "a number that's a huge combination of the others takes the shortcut too" (seed: u64) {
+  all_of = subjects(plant(seed, 6, 15, 200).values)
+  step = step_by_shortcut(all_of, all_of.map(subject => subject.seen), true)
+  expect step?.finding == plain_linear(all_of)[0]
+}

@@ -14,6 +14,9 @@ import ./triangle { Triangle }
 // A batch shrinks the last value by up to this much.
 const batch_shrink = 1.0 / F64(1 << 24)
 
+// The most that the largest number's bits exceed the next one's, without special treatment.
+const lopsided_bits = 12
+
 type Search {
   h: Triangle,
   y: Column,
@@ -51,20 +54,41 @@ pub fn search(values: [Interval]) -> Candidate? {
 // The values are in order of magnitude, and no coefficient is expected to have more bits than this.
 fn Search.new(x: [Integer], coefficient_bits: Size) -> Search {
   n = x.size
-  value_bits = x[n - 1].magnitude.bit_length()
-  var y = Column(n, value_bits + 2 * column.word_bits)
-  for i, value in x { y.set(i, column.words_of(value)) }
+  lead = x[n - 1].magnitude.bit_length() - x[n - 2].magnitude.bit_length()
+
+  // A number far above the rest would make the first swap fall too far. So its combination starts
+  // with the rest taken away from it, and goes first, as the longest.
+  is_lopsided = n > 2 and lead > lopsided_bits
+  shares = if is_lopsided { shares_of_last(x) } else { [] }
+  var values = copy x
+  for k, share in shares { values[n - 1] = values[n - 1].add(share.mul(x[k])) }
+  if is_lopsided { values.rotate_right(1) }
+
+  var y = Column(n, x[n - 1].magnitude.bit_length() + 2 * column.word_bits)
+  for i, value in values { y.set(i, column.words_of(value)) }
   var floats = List.filled(lanes.blocks_for(n), lanes.zeros)
   _ = y.write_floats(edit floats)
+  var h = Triangle.orthogonal_to(floats, n)
+  if is_lopsided { h.squares[0] = F64(1).ldexp(-2 * lead) }
 
-  h = Triangle.orthogonal_to(floats, n)
-  coefficients = List.filled_by(n, i => {
-    var each = Column(n, coefficient_bits + 2 * column.word_bits)
-    each.set(i, [1.0])
+  coefficients = List.filled_by(n, k => {
+    var each = Column(n, max(coefficient_bits, lead) + 2 * column.word_bits)
+    each.set((k + Int(is_lopsided)) % n, [1.0])
+    if shares.get(k) is some(share) { each.set(0, column.words_of(share)) }
     each
   })
 
   Search { h, y, coefficients: Ledger(coefficients, n), floats, transposed: Matrix(n) }
+}
+
+// Returns the shortest multiples of the other numbers that nearly cancel the last.
+fn shares_of_last(x: [Integer]) -> List<Integer> {
+  others = x[..x.size - 1]
+  var squares = Integer.from_int(0)
+  for each in others { squares = squares.add(each.mul(each)) }
+  others.map(each => {
+    each.mul(x[others.size]).neg().div_rounded(squares, :half_even) else Integer.from_int(0)
+  })
 }
 
 // Returns true if the next swap would fall too far for floats to follow, as it does to a relation.

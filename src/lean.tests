@@ -2,7 +2,9 @@ import ./plain_pslq
 import ./samples { exact, is_same_relation, plant, unrelated }
 
 type Count = Int where 2 <= it <= 18
-type Digits = Int where 1 <= it <= 5
+
+// The planted relation makes one number larger than the rest by this many digits.
+type Digits = Int where 1 <= it <= 12
 
 test "it finds the plain search's relation" (seed: u64, count: Count, digits: Digits) {
   values = plant(seed, count, digits, count * (digits + 2) + 20).values

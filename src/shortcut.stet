@@ -17,6 +17,9 @@ const least_precision = 64.0
 // A drop of this many digits is well past those that convince.
 const least_drop = 8.0
 
+// A bound can follow a ratio between its first two numbers of up to this many bits.
+const lopsided_bits = 20
+
 // Two bounds of this many rows are worth a core each.
 const parallel_rows = 16
 
@@ -30,8 +33,12 @@ fn outlook(seen: Bound, supplied: Bound, expected: Forecast) -> Outlook {
     return :nothing(expected)
   }
 
-  // The search meets a relation by the time that its own bound reaches it, and its combinations are
-  // then longer by twice the tilt. None of those may cancel, and there has to be a drop to spare.
+  lone(seen, expected)
+}
+
+// The search meets a relation by the time that its own bound reaches it, and its combinations are
+// then longer by twice the tilt. None of those may cancel, and there has to be a drop to spare.
+fn lone(seen: Bound, expected: Forecast) -> Outlook {
   others = min(seen.least_norm_but_one(), expected.norm - expected.tilt())
   :lone(others - 2.0 * max(expected.tilt(), 0.0) - expected.scatter(50.0))
 }
@@ -70,20 +77,31 @@ pub fn linear(seen: [Interval], supplied: [Interval]) -> Outlook {
   expected = forecast.of_values(seen)
   (seen_bits, supplied_bits) =
     precisions(expected, forecast.of_values(supplied)) else return :unknown
+
+  // Measured against a number that's far above them, the others look like relations at first. A
+  // bound that starts from the next largest is looser, but can still show that a relation is alone.
+  order = pslq.by_magnitude(seen).reversed()
+  lead = seen[order[0]].center.magnitude.bit_length() - seen[order[1]].center.magnitude.bit_length()
+  if lead > lopsided_bits {
+    if F64(seen_bits - lead) < least_precision { return :unknown }
+    bound = bound_for(seen, order[1..] + [order[0]], seen_bits - lead - 1) else return :unknown
+    return lone(bound, expected)
+  }
+
   bounds = parallel.both_complete(
-    () => bound_for(seen, seen_bits),
-    () => bound_for(supplied, supplied_bits),
+    () => bound_for(seen, order, seen_bits),
+    () => bound_for(supplied, order, supplied_bits),
   )
+
   (some(seen_bound), some(supplied_bound)) = bounds else return :unknown
   outlook(seen_bound, supplied_bound, expected)
 }
 
-fn bound_for(values: [Interval], precision: Size) -> Bound? {
-  order = pslq.by_magnitude(values)
-  largest = values[order[values.size - 1]].center
+fn bound_for(values: [Interval], order: [Int], precision: Size) -> Bound? {
   var bound = Bound(precision)
-  for k in reverse 0..values.size - 1 {
-    if not bound.add(bound.ratio(values[order[k]].center, largest), k == 0) { return none }
+  for k in 1..order.size {
+    ratio = bound.ratio(values[order[k]].center, values[order[0]].center)
+    if not bound.add(ratio, k == order.size - 1) { return none }
   }
 
   bound

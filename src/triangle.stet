@@ -97,8 +97,8 @@ pub inline fn Triangle.refresh_last_row(edit self, y: [Block]) {
   @ratios.at(last, last) = 1.0
 
   // Only the diagonal's proportions matter, and this keeps it within a float's range.
-  first = @squares[0]
-  for edit square in @squares { square /= first }
+  largest = @squares.max() else panic("H has rows")
+  for edit square in @squares { square /= largest }
 }
 
 // Returns the factor by which swapping the last two rows would shrink the last combination's value.
