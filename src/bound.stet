@@ -24,6 +24,7 @@ const guard_bits = 56
 const outlier_bits = 24
 
 pub type Bound {
+  precision: Size,
   h: Triangle,
   // H is in units of this power of two.
   unit: Int,
@@ -46,6 +47,7 @@ pub fn Bound.new(precision: Size) -> Bound {
   var q = Column(1, bits)
   q.set(0, [1.0])
   Bound {
+    precision,
     h: Triangle(1, :rows),
     unit: -precision,
     q: Ledger([q], 1),
@@ -162,4 +164,14 @@ pub fn Bound.unevenness(self) -> (F64, F64)? {
   bits = @h.squares.map(square => 0.5 * square.log2())
   mean = bits.sum() / F64(bits.size)
   ((bits.max() else panic("H has a row")) - mean, bits[bits.size - 1] - mean)
+}
+
+// Returns how much of the shortest vector that has been found is its sum, as a squared cosine. For
+// random numbers, that's about one over their count.
+pub simd fn Bound.share_of_sum(edit self) -> F64 {
+  float_unit = @q.columns[0].write_floats(edit @floats)
+  factor = F64(1).ldexp(float_unit - @precision - @unit)
+  for edit block in @floats { block = lanes.make(k => block[k] * factor) }
+  _ = @h.add_column(edit @floats, 0.0)
+  lanes.at(@floats, @h.size - 1).powi(2) / @h.squares[@h.size - 1]
 }

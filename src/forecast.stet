@@ -12,6 +12,8 @@ pub data Forecast {
   // How far the largest uncertainty stands above the next. If it stands alone, one small
   // coefficient can let the search run on.
   noise_lead: F64,
+  // The same for the largest number. Its coefficient is smaller than the others by as much.
+  size_lead: F64,
   // The norm of the uncertainties is this far below the largest number.
   precision: F64,
 }
@@ -32,11 +34,14 @@ pub fn of_powers(x: Interval, degree: Size) -> Forecast {
 
 fn of_logs(sizes: [F64], radii: [F64]) -> Forecast {
   [.., next, largest] = radii.sorted_by(radius => radius) else panic("a search has two numbers")
+  [.., next_size, largest_size] =
+    sizes.sorted_by(size => size) else panic("a search has two numbers")
   Forecast {
     count: sizes.size,
     norm: (norm_of(sizes, 2.0) - norm_of(radii, 1.0)) / F64(sizes.size),
     noise_lead: largest - next,
-    precision: (sizes.max() else panic("a search has two numbers")) - norm_of(radii, 2.0),
+    size_lead: largest_size - next_size,
+    precision: largest_size - norm_of(radii, 2.0),
   }
 }
 
@@ -55,13 +60,17 @@ pub fn Forecast.scatter(self, bits: F64) -> F64 {
   max(bits / F64(@count - 1), max(0.5, F64(@count) / 120.0))
 }
 
+// Says whether every coefficient has room for this many bits. If one is likely to be zero, the
+// search is really among fewer numbers, and may run on.
+pub fn Forecast.has_room(self, bits: F64) -> Bool { @norm - @size_lead >= bits }
+
 // Returns a norm that the search's candidate stays below.
 pub fn Forecast.longest_candidate(self) -> F64 { @norm + @tilt() + @scatter(14.0) + 0.3 }
 
 // Returns the least and the most that the search's reach could be. With under ten bits for each
 // number, the search ends before it has settled.
 pub fn Forecast.reach(self) -> (F64, F64)? {
-  if @norm < 10.0 { return none }
+  if not @has_room(10.0) { return none }
   usual = @norm - @tilt()
   (usual - @scatter(13.0), usual + @scatter(min(7.0 + 0.8 * @noise_lead, 14.0)))
 }

@@ -28,8 +28,10 @@ pub type Outlook =
   | lone(longest: F64)  // The search would end in any relation whose norm has at most these bits.
   | unknown
 
-fn outlook(seen: Bound, supplied: Bound, expected: Forecast) -> Outlook {
-  if is_ordinary(seen, expected) and supplied.least_norm() > expected.longest_candidate() {
+fn outlook(edit seen: Bound, supplied: Bound, expected: Forecast) -> Outlook {
+  if expected.has_room(6.0)
+      and is_ordinary(edit seen, expected)
+      and supplied.least_norm() > expected.longest_candidate() {
     return :nothing(expected)
   }
 
@@ -52,12 +54,13 @@ pub fn Outlook.confirmed(self, lean: fn() -> Candidate?) -> Candidate? {
   if 0.5 * log2(squares) <= longest and found.drop >= least_drop { found } else { none }
 }
 
-// Says whether H's diagonal looks like that of random numbers. A combination that's short enough to
-// be a near miss would raise its last entry.
-fn is_ordinary(seen: Bound, expected: Forecast) -> Bool {
+// Says whether H looks like that of random numbers. A near miss is a combination that's short,
+// which raises the diagonal's last entry, or one of the usual length whose sum is unusually small.
+fn is_ordinary(edit seen: Bound, expected: Forecast) -> Bool {
   (largest, last) = seen.unevenness() else return false
-  largest < expected.tilt() + 0.2 + expected.scatter(7.0)
+  largest < expected.tilt() + 0.2 + min(expected.scatter(7.0), 3.0)
     and last < 0.2 - expected.tilt() + expected.scatter(9.0)
+    and seen.share_of_sum() * F64(expected.count) > 1e-7
 }
 
 // Returns the precisions for the two bounds. The second takes only the withheld digits that it
@@ -93,8 +96,9 @@ pub fn linear(seen: [Interval], supplied: [Interval]) -> Outlook {
     () => bound_for(supplied, order, supplied_bits),
   )
 
-  (some(seen_bound), some(supplied_bound)) = bounds else return :unknown
-  outlook(seen_bound, supplied_bound, expected)
+  (some(found), some(supplied_bound)) = take bounds else return :unknown
+  var seen_bound = found
+  outlook(edit seen_bound, supplied_bound, expected)
 }
 
 fn bound_for(values: [Interval], order: [Int], precision: Size) -> Bound? {
@@ -132,7 +136,7 @@ pub fn Degrees.next(edit self) -> Outlook {
   }
 
   if has_seen and has_supplied {
-    return outlook(seen.bound, supplied.bound, forecast.of_powers(@x, @degree))
+    return outlook(edit seen.bound, supplied.bound, forecast.of_powers(@x, @degree))
   }
 
   @bounds = none
