@@ -137,6 +137,7 @@ fn step_from(found: Candidate, subjects: [Subject], seen: [Interval]) -> Step {
 }
 
 fn step_by_shortcut(subjects: [Subject], seen: [Interval], is_first: Bool) -> Step? {
+  if not shortcut.may_pay(seen) { return none }
   supplied = at_common_scale(subjects.map(subject => subject.constant.value))
 
   // The first search is the one that's likely to have a relation, so its lean search starts at

@@ -14,6 +14,9 @@ import ./pslq { Candidate }
 // With less precision than this, in bits, a search is quick and the forecasts are rough.
 const least_precision = 64.0
 
+// The bits that each coefficient needs room for, if the search is to follow its forecast.
+const least_room = 6.0
+
 // A drop of this many digits is well past those that convince.
 const least_drop = 8.0
 
@@ -29,7 +32,7 @@ pub type Outlook =
   | unknown
 
 fn outlook(edit seen: Bound, supplied: Bound, expected: Forecast) -> Outlook {
-  if expected.has_room(6.0)
+  if expected.has_room(least_room)
       and is_ordinary(edit seen, expected)
       and supplied.least_norm() > expected.longest_candidate() {
     return :nothing(expected)
@@ -73,6 +76,12 @@ fn precisions(seen: Forecast, supplied: Forecast) -> (Size, Size)? {
 
 // The margin covers the rounding of the logarithms.
 fn whole_bits(bits: F64) -> Size { (bits - 0.01).to_int() else panic("the precision is finite") }
+
+// Two numbers are as quick to search as to bound, and with only a few bits for each number, no
+// answer is beyond doubt.
+pub fn may_pay(seen: [Interval]) -> Bool {
+  seen.size > 2 and forecast.of_values(seen).norm >= least_room
+}
 
 // Says what a search of these numbers would find. Each list has the same number of places
 // throughout.
