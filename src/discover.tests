@@ -318,15 +318,17 @@ test "a number that's a huge combination of the others takes the shortcut too" (
 }
 
 // Comparing with the untuned program found these.
-test "a tiny number's reach, and near misses at the edge of the reach" {
+test "the reach of a tiny number and a large one, and near misses at the edge of the reach" {
   x = parsed(
     each(
       "0.0000013634658568287975315505348983417389913826542506983095293582994825192387948892553338692261589914",
       "0.0002624517590004641263951343765163759130601855538815039724966529769123132649411229952838707227832988",
+      "99292.873556586485189738907857827139095758755728391804651850643382984074642899783086042095523246511355393255282860577071233576",
       "-94.85480870885510868115019325427039591434353064635184821365319152767603311616361538925581877486160477889199789809701332367081797825588756489324633887363353143216548566089370846804053305092812321019787789",
     )
   )
 
   subject = withhold(Constant { name: "x", value: x }, none)
-  expect polynomial_relation(subject, 12) == plain_polynomial(subject, 12)
+  degree = each(9, 12)
+  expect polynomial_relation(subject, degree) == plain_polynomial(subject, degree)
 }

@@ -12,9 +12,9 @@ pub data Forecast {
   // How far the largest uncertainty stands above the next. If it stands alone, one small
   // coefficient can let the search run on.
   noise_lead: F64,
-  // The same for the largest number. Its coefficient is smaller than the others by as much.
+  // How far the largest number stands above the norm of the others.
   size_lead: F64,
-  // The norm of the uncertainties is this far below the largest number.
+  // A relation's sum is at least this far below the largest number times its coefficients' norm.
   precision: F64,
 }
 
@@ -32,21 +32,28 @@ pub fn of_powers(x: Interval, degree: Size) -> Forecast {
   )
 }
 
-fn of_logs(sizes: [F64], radii: [F64]) -> Forecast {
+fn of_logs(sizes: [F64], take radii: List<F64>) -> Forecast {
+  top = sizes.find_max_by(size => size) else panic("a search has two numbers")
+  others = List.filled_by(sizes.size, i => i).filter(i => i != top)
+
+  // The largest number's term has to cancel the others, so its coefficient is smaller by its lead,
+  // and its uncertainty counts for that much less. That needs its own size to be well known.
+  size_lead = max(sizes[top] - norm_of(others.map(i => sizes[i]), 2.0), 0.0)
+  if radii[top] < sizes[top] - 64.0 { radii[top] -= size_lead }
+  noise = norm_of([radii[top], norm_of(others.map(i => radii[i]), 2.0)], 1.0)
   [.., next, largest] = radii.sorted_by(radius => radius) else panic("a search has two numbers")
-  [.., next_size, largest_size] =
-    sizes.sorted_by(size => size) else panic("a search has two numbers")
   Forecast {
     count: sizes.size,
     norm: (norm_of(sizes, 2.0) - norm_of(radii, 1.0)) / F64(sizes.size),
     noise_lead: largest - next,
-    size_lead: largest_size - next_size,
-    precision: largest_size - norm_of(radii, 2.0),
+    size_lead,
+    precision: sizes[top] - noise,
   }
 }
 
 fn norm_of(logs: [F64], power: F64) -> F64 {
   largest = logs.max() else panic("a search has two numbers")
+  if largest == -F64.infinity() { return largest }
   largest + logs.sum(each => ((each - largest) * power).exp2()).log2() / power
 }
 
