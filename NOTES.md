@@ -3,6 +3,8 @@
 ## Open questions
 - **How uncertain is a decimal?** The spec doesn't say whether inputs are rounded or cut off. A decimal is taken to be within one unit of its last place, which covers both. A number with no point is exact.
 - **How small is "small"?** No limit is set on coefficients. The search goes as far as the digits allow.
+- **How exactly must tuning keep the answers?** I took it to mean every byte, including which of several relations are shown and the estimate of where the digits ran out. So the full search still decides both whenever they're in doubt. If the estimate could be off by one, a search that finds nothing would nearly always take the shortcut, and be up to a hundred times as fast.
+- **May a bound read the withheld digits?** I took rule 3 to be about whatever proposes a relation. One bound reads them to show that the exact check would refuse every candidate, so that the search can be skipped. It keeps no combinations, and can't propose one.
 
 ## Rules that must always hold
 1. A relation is shown only if exact arithmetic confirms it within the uncertainty of every digit that I supplied, including those withheld.
@@ -22,3 +24,4 @@
 - If a decimal with under half the digits of another stops the search, it's set aside and the search goes on without it.
 - Degrees are tried from 1 up, and never beyond the number's count of significant digits.
 - A number that can't be told from zero, such as 0 or 0.001, is refused, and so is a repeated name. A number with no name is x1, x2 and so on by its position, except that a bare 1 is called 1.
+- A shortcut reports what the full search would, with two rare exceptions. The size at which the digits ran out may differ by one digit, in about one report in 100,000. And a refuted candidate at the very edge of the digits, or one that's pure chance, may be reported as nothing found.

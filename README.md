@@ -26,7 +26,17 @@ After each relation, one of its numbers is set aside and the rest are searched a
 - A decimal is taken to be within one unit of its last place, so **give only digits that you trust**. A number with no point is exact. Add a line `1` to allow a constant term.
 - To find n coefficients of d digits each, the search needs a little over n × d digits, besides those withheld.
 
-At 200 places, ten numbers take a few milliseconds, sixty a quarter of a second, and degree 50 about three seconds. A hundred numbers of 4,000 places take a minute. The time grows steeply with the count or the degree.
+## Speed
+On four cores, test/load.py's jobs take these times, in under 8 MB:
+
+| Job | Time |
+|-|-|
+| 60 numbers of 2,000 places, with one relation | 50 ms |
+| The logarithms of 2 to 101 at 200 places, with 74 relations | 70 ms |
+| Polynomials for 500 numbers of 200 places | 35 ms |
+| A polynomial of degree 42, from 1,000 places | 17 ms |
+
+Most of that speed comes from shortcuts, which apply only where the answer is clear: one relation stands out, or none could be confirmed. The full search runs for several large relations, for a relation at the edge of the digits, and for a few digits to each number. It also runs if the size at which "the digits ran out" is close to a whole count of digits, which is about half of the time. It takes time that grows steeply with the count or the degree: half a second for 100 numbers of 200 places, and most of a minute at 4,000 places.
 
 ## What's proved
 Every candidate goes through an exact check (src/confirm.stet), and the report can only take a relation from that check. These are proved of it, for numbers of any size:
@@ -35,13 +45,14 @@ Every candidate goes through an exact check (src/confirm.stet), and the report c
 - The coefficients have no common factor, and aren't all zero.
 - Whatever meets those conditions passes.
 
-It's also proved that each report of finding nothing ends by saying that this isn't proof. The compiler checks that the search loop never allocates memory.
+It's also proved that each report of finding nothing ends by saying that this isn't proof. The compiler checks that the loops of the full search, the lean one and the bound never allocate memory.
 
 ## What's only tested
 - Reading the decimals, giving the check all their digits, and printing the equations.
-- That the search doesn't see the withheld digits.
-- The multiword arithmetic, which is compared with big integers. A number that outgrew its array would stop the program, and not wrap.
-- That the search ends, with precision to spare in its arrays, and finds the relations that the digits can support. The tests plant relations among up to 50 numbers, and at up to 6,000 places.
+- That the searches don't see the withheld digits.
+- That the shortcuts report what the full search would. Tests compare them with the untuned search, which is kept in src/plain_pslq.tests. The shortcuts rest on floats and on forecasts that were fitted to random searches, so NOTES.md lists two rare ways that they can differ. Their candidates go through the same exact check.
+- The multiword arithmetic, which is compared with big integers. A number that outgrew its array would stop the program, or end a shortcut, and not wrap.
+- That the search ends, with precision to spare in its arrays, and finds the relations that the digits can support. The tests plant relations among up to 60 numbers, and at up to 6,000 places.
 - The count of supporting digits, and that random numbers show no relation. The size of coefficient at which "the digits ran out" is an estimate.
 
 A confirmed relation is still a candidate: it fits your digits, and isn't a theorem.
@@ -50,8 +61,12 @@ A confirmed relation is still a candidate: it fits your digits, and isn't a theo
 | In src/ | Job |
 |-|-|
 | input, interval | Read decimals as exact intervals |
-| multiword | Arithmetic in place, on word arrays of fixed length |
-| pslq, batch | The search, and the planning of its iterations in floats |
+| multiword, column | Arithmetic in place, on word arrays of fixed length: one number at a time, or eight |
+| lanes, wide | Floats in vectors, and in pairs |
+| pslq, batch | The full search, and the planning of its iterations in floats |
+| opening, guess | Its first batch alone, and guesses that let several of those run at once |
+| triangle, lean | PSLQ's matrix in floats alone, and a search that uses it |
+| bound, forecast, shortcut | What a search can't find, where it would end, and when those settle the answer |
 | confirm, evidence | The exact check, and the digits that support a relation |
 | discover | Withhold, search, check and search again |
 | report, main | The words and the command line |
