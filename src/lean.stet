@@ -58,7 +58,7 @@ fn Search.new(x: [Integer], coefficient_bits: Size) -> Search {
 
   // A number far above the rest would make the first swap fall too far. So its combination starts
   // with the rest taken away from it, and goes first, as the longest.
-  is_lopsided = n > 2 and lead > lopsided_bits
+  is_lopsided = lead > lopsided_bits
   shares = if is_lopsided { shares_of_last(x) } else { [] }
   var values = copy x
   for k, share in shares { values[n - 1] = values[n - 1].add(share.mul(x[k])) }

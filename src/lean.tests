@@ -21,3 +21,9 @@ test "unrelated numbers give nothing" (seed: u64, count: Count) {
 test "nor do whole numbers alone, which have no uncertainty to stop at" {
   expect search([exact(6, 0), exact(10, 0)]) is none
 }
+
+test "two numbers of very different sizes" {
+  planted = plant(0, 2, 8, 40)
+  found = search(planted.values) else panic("no relation")
+  expect is_same_relation(found.coefficients, planted.coefficients)
+}
