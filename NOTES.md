@@ -24,4 +24,4 @@
 - If a decimal with under half the digits of another stops the search, it's set aside and the search goes on without it.
 - Degrees are tried from 1 up, and never beyond the number's count of significant digits.
 - A number that can't be told from zero, such as 0 or 0.001, is refused, and so is a repeated name. A number with no name is x1, x2 and so on by its position, except that a bare 1 is called 1.
-- A shortcut reports what the full search would, with two rare exceptions. The size at which the digits ran out may differ by one digit, in about one report in 100,000. And a refuted candidate at the very edge of the digits, or one that's pure chance, may be reported as nothing found.
+- A shortcut reports what the full search would, with two rare exceptions. The size at which the digits ran out may differ by one digit, in an estimated one report in 100,000. And a refuted candidate at the very edge of the digits, or one that's pure chance, may be reported as nothing found.

@@ -4,9 +4,7 @@
 //
 // Where there are several relations, the rounding of H can decide which comes first. So each entry
 // of H is rounded just as in plain_batch.tests, which is the short way to write all this.
-import arrays
 import big { Integer }
-import hint
 import math
 import ./lanes { Block, Matrix }
 
@@ -183,7 +181,7 @@ inline fn Batch.first_unreduced_block(self, i: Int) -> Int? {
   row = @h.row(i)
   for b in reverse 0..=(i - 1) >> 3 {
     (entries, diagonal) = (row[b], @diagonal[b])
-    mask = left_of[min(i - 8 * b, 8)]
+    mask = lanes.prefixes[min(i - 8 * b, 8)]
     if not lanes.all(k => (entries[k] * mask[k]).abs() <= unreduced * diagonal[k].abs()) {
       return b
     }
@@ -192,17 +190,12 @@ inline fn Batch.first_unreduced_block(self, i: Int) -> Int? {
   none
 }
 
-// Item n has ones in its first n lanes.
-const left_of: [Block; 9] = arrays.map([0, 1, 2, 3, 4, 5, 6, 7, 8], n => {
-  lanes.make(k => if k < n { 1.0 } else { 0.0 })
-})
-
 // Reduces eight entries of row i at once. Returns false, with nothing changed, if a multiplier is
 // too close to call or a weight might not be exact.
 inline fn Batch.reduce_block(edit self, i: Int, b: Int) -> Bool {
   width = @h.width
   above = @h.blocks[8 * b * width..(8 * b + 8) * width]
-  mask = left_of[min(i - 8 * b, 8)]
+  mask = lanes.prefixes[min(i - 8 * b, 8)]
   inverse = lanes.make(k => @inverse_diagonal[b][k] * mask[k])
   var entries = @h.blocks[i * width + b], factors = lanes.zeros
 
@@ -251,7 +244,6 @@ inline fn Batch.reduce_block(edit self, i: Int, b: Int) -> Bool {
 
 // The same, an entry at a time. Returns false if a weight would no longer be exact.
 inline fn Batch.reduce_slowly(edit self, i: Int, b: Int) -> Bool {
-  hint.cold_path()
   for j in reverse 8 * b..min(8 * b + 8, i) {
     (entry, diagonal) = (@h.at(i, j), @h.at(j, j))
     if entry.abs() <= unreduced * diagonal.abs() { continue }

@@ -1,12 +1,19 @@
 // Floats in blocks of eight, which a `simd fn` keeps in vector registers, and matrices of them.
-import arrays
-
 pub type Block = [F64; 8]
 
 pub const zeros: Block = [0.0; 8]
 
 // The rows of the identity matrix.
-pub const units = arrays.map([0, 1, 2, 3, 4, 5, 6, 7], r => make(k => F64(Int(k == r))))
+pub const units: [Block; 8] = pattern((row, lane) => lane == row)
+
+// Row n has ones in its first n lanes.
+pub const prefixes: [Block; 9] = pattern((row, lane) => lane < row)
+
+fn pattern<rows>(is_one: fn(Int, Int) -> Bool) -> [Block; rows] {
+  var blocks = [zeros; rows]
+  for row in 0..rows { blocks[row] = make(lane => F64(Int(is_one(row, lane)))) }
+  blocks
+}
 
 // Adding this and taking it away rounds a float below 2^51 to a whole number, and is quicker than
 // the instruction for that.
