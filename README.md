@@ -27,7 +27,7 @@ After each relation, one of its numbers is set aside and the rest are searched a
 - To find n coefficients of d digits each, the search needs a little over n × d digits, besides those withheld.
 
 ## Speed
-On four cores, test/load.py's jobs take these times, in under 8 MB:
+On four cores, test/load.py's jobs take about these times, or half as long again on a busy machine, in under 8 MB:
 
 | Job | Time |
 |-|-|
