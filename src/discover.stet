@@ -183,16 +183,25 @@ pub fn polynomial_relation(subject: Subject, max_degree: Int) -> Finding {
   // With less than a digit for each coefficient, there's nothing more to learn.
   highest = min(max_degree, subject.digits)
   var degrees = Degrees(subject.seen, subject.constant.value, highest)
+
+  // A near miss doesn't end the search. Roots of small polynomials are just the numbers that tend
+  // to have unusually close approximations of a lower degree.
+  var near_miss: Finding? = none
   for degree in 1..highest {
     outlook = degrees.next()
     if outlook is :nothing(_) { continue }
     finding = search_degree(subject, degree, outlook)
-    if finding is not :no_polynomial(..) { return finding }
+    if finding.is_relation() { return finding }
+    if finding is :near_miss(..) and near_miss is none { near_miss = finding }
   }
 
   outlook = degrees.next()
-  reach = certain_reach(outlook) else return search_degree(subject, highest, outlook)
-  :no_polynomial(subject.constant.name, highest, reach)
+  last: Finding = match certain_reach(outlook) {
+    some(reach) => :no_polynomial(subject.constant.name, highest, reach)
+    none => search_degree(subject, highest, outlook)
+  }
+
+  if last.is_relation() { last } else { near_miss else last }
 }
 
 fn search_degree(subject: Subject, degree: Size, outlook: Outlook) -> Finding {
@@ -211,8 +220,7 @@ fn search_degree(subject: Subject, degree: Size, outlook: Outlook) -> Finding {
 fn report_polynomial(candidate: Candidate, subject: Subject, seen: [Interval]) -> Finding? {
   if judge_polynomial(candidate, subject.constant, seen) is some(finding) { return finding }
 
-  // At a higher degree, the search would only find multiples of a near miss. Its terms can also
-  // cancel with no root among the searched digits, and that isn't one.
+  // The terms can cancel with no root among the searched digits, and that isn't a near miss.
   name = subject.constant.name
   digits = try evidence.striking_fit(candidate.coefficients, candidate.drop, seen)
   _ = try confirm.polynomial(candidate.coefficients, Constant { name, value: subject.seen })

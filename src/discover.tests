@@ -2,8 +2,8 @@ import random
 import ./interval { power_of_ten }
 import ./plain_pslq
 import ./samples {
-  decimal, exact, integers, is_same_relation, parsed, much_related, plant, random_integer,
-  unrelated,
+  decimal, exact, integers, is_same_relation, parsed, much_related, plant, positive_root,
+  random_integer, unrelated,
 }
 
 type Count = Int where 2 <= it <= 6
@@ -153,10 +153,10 @@ fn plain_propose(seen: [Interval]) -> Candidate {
   Candidate { ..found, coefficients: found.coefficients.map(each => each.mul_int(first.sign())) }
 }
 
-// This is `polynomial_relation` as it was before it was tuned: it searches every degree in full.
+// This is `polynomial_relation` without its tuning: it searches every degree in full.
 fn plain_polynomial(subject: Subject, max_degree: Int) -> Finding {
   name = subject.constant.name
-  var degree = 1
+  var degree = 1, near_miss: Finding? = none
   loop {
     seen = subject.seen.powers(degree)
     candidate = plain_propose(seen)
@@ -164,34 +164,23 @@ fn plain_polynomial(subject: Subject, max_degree: Int) -> Finding {
     if judge_polynomial(candidate, subject.constant, seen) is some(finding) { return finding }
     if evidence.striking_fit(coefficients, candidate.drop, seen) is some(digits)
         and confirm.polynomial(coefficients, Constant { name, value: subject.seen }) is not none {
-      return :near_miss([name], digits)
+      if near_miss is none { near_miss = :near_miss([name], digits) }
     }
 
     if degree == max_degree or degree >= subject.constant.value.significant_digits() {
-      return :no_polynomial(name, degree, digits_covered(candidate))
+      return near_miss else :no_polynomial(name, degree, digits_covered(candidate))
     }
 
     degree += 1
   }
 }
 
-// Returns a root of a random polynomial, by bisection. Its coefficients have `digits` digits.
+// Returns a root of a random polynomial. Its coefficients have `digits` digits.
 fn random_root(edit rng: random.Rng, degree: Int, digits: Int, places: Size) -> Interval {
   var coefficients = List.filled_by(degree + 1, _ => random_integer(edit rng, digits).abs())
   coefficients[degree] = coefficients[degree].neg()
-  one = power_of_ten(places)
-  var low = Integer.from_int(0)
-  for bit in reverse 0..one.magnitude.bit_length() + 4 {
-    middle = low.add(Integer.from_int(1).shl(bit))
-    var total = Integer.from_int(0), scale = Integer.from_int(1)
-    for each in coefficients {
-      (total, scale) = (total.mul(middle).add(each.mul(scale)), scale.mul(one))
-    }
-
-    if total.negative { low = middle }
-  }
-
-  decimal(low.mul_int(1 - 2 * rng.below(2)), places)
+  x = positive_root(coefficients, places)
+  x.scaled(1 - 2 * rng.below(2))
 }
 
 // The sizes run from far too few digits to plenty, and some have a wrong withheld digit. The seeds

@@ -68,4 +68,26 @@ pub fn plant(
   Planted { values, coefficients }
 }
 
+// Returns a root of a polynomial, by bisection. The first coefficient has to be positive, and the
+// polynomial negative just above zero, or at some power of two.
+pub fn positive_root(coefficients: [Integer], places: Size) -> Interval {
+  one = power_of_ten(places)
+  var scaled = List<Integer>(), scale = Integer.from_int(1), bits = 0
+  for each in coefficients {
+    scaled.push(each.mul(scale))
+    scale = scale.mul(one)
+    bits = max(bits, each.magnitude.bit_length())
+  }
+
+  var low = Integer.from_int(0)
+  for bit in reverse 0..one.magnitude.bit_length() + bits + 1 {
+    middle = low.add(Integer.from_int(1).shl(bit))
+    var total = Integer.from_int(0)
+    for each in scaled { total = total.mul(middle).add(each) }
+    if total.negative { low = middle }
+  }
+
+  decimal(low, places)
+}
+
 pub fn is_same_relation(a: [Integer], b: [Integer]) -> Bool { a == b or a == b.map(c => c.neg()) }
