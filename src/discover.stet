@@ -1,14 +1,13 @@
-// Withholds digits, runs the search on the rest, and checks what it proposes against all of them.
+// Runs the search on the digits that aren't withheld, and checks what it proposes against them all.
 import big { Integer }
 import parallel
 import ./confirm { LinearRelation, PolynomialRelation, Term }
 import ./evidence { Support }
-import ./guess
 import ./input { Constant }
-import ./interval { Interval, digits_per_bit }
-import ./lean
+import ./interval { Interval, at_common_scale, digits_per_bit }
 import ./pslq { Candidate }
 import ./shortcut { Degrees, Outlook }
+import ./subject { Searched, Subject }
 
 pub type Finding =
   | linear(LinearRelation, Support)
@@ -21,28 +20,6 @@ pub type Finding =
   | no_polynomial(name: Text, degree: Int, reach: Int)
 
 pub fn Finding.is_relation(self) -> Bool { self is :linear(..) | :polynomial(..) }
-
-// A number as it was supplied, as the search sees it, and how many significant digits it has.
-pub type Subject { constant: Constant, seen: Interval, digits: Size }
-
-pub data NothingLeftToSearch { name: Text, digits: Size }
-
-// Withholds the last `count` digits of a decimal, or by default a fifth of them.
-pub fn withhold(constant: Constant, count: Int?) -> Subject {
-  value = constant.value
-  digits = value.significant_digits()
-  if value.is_exact() { return Subject { constant, seen: value, digits } }
-  withheld = count else default_withheld(digits, value.places)
-  if withheld >= digits { fail NothingLeftToSearch { name: constant.name, digits } }
-  Subject { constant, seen: value.without_last_digits(withheld), digits }
-}
-
-// A fifth of a huge number's digits could be most of its places, and would hide its relation with
-// smaller numbers. So it gives up only a fifth of its places, as long as that's a fair test.
-fn default_withheld(digits: Size, places: Size) -> Int {
-  if digits == 1 { return 0 }
-  max(min(digits / 5, max(places / 5, 8)), 1)
-}
 
 // Looks for independent relations among the numbers. After each, one of its numbers is set aside,
 // since the others account for it, and the search starts again.
@@ -60,10 +37,10 @@ pub fn linear_relations(take subjects: List<Subject>) -> List<Finding> {
       if subjects.size < 2 { break }
     }
 
-    seen = at_common_scale(subjects.map(subject => subject.seen))
+    seen = Searched.of(subjects)
     quick = step_by_shortcut(subjects, seen, findings.is_empty())
     step =
-      quick else step_from(if has_many { pslq.search(seen) } else { propose(seen) }, subjects, seen)
+      quick else step_from(if has_many { seen.search() } else { propose(seen) }, subjects, seen)
     has_many = quick is none
     findings.push(step.finding)
     _ = subjects.remove(step.set_aside else break)
@@ -106,28 +83,27 @@ fn brief_steps(subjects: [Subject]) -> List<Step> {
 }
 
 fn brief_step(subjects: [Subject]) -> Step? {
-  seen = at_common_scale(subjects.map(subject => subject.seen))
-  step_from(try pslq.search_briefly(seen), subjects, seen)
+  seen = Searched.of(subjects)
+  step_from(try seen.search_briefly(), subjects, seen)
 }
 
 // Returns the positions that may be kept after each of the next steps.
 fn guess_ahead(subjects: [Subject], kept: [Int]) -> List<List<Int>> {
-  gone =
-    guess.set_aside(at_common_scale(kept.map(i => subjects[i].seen)), lookahead).map(at => kept[at])
+  gone = Searched.of(kept.map(i => subjects[i])).guess_set_aside(lookahead).map(at => kept[at])
   List.filled_by(gone.size, k => kept.filter(i => not gone[..=k].has(i)))
 }
 
 // What one search found, and which number the next should leave out, if there's to be another.
 type Step { finding: Finding, set_aside: Int? }
 
-fn step_from(found: Candidate, subjects: [Subject], seen: [Interval]) -> Step {
+fn step_from(found: Candidate, subjects: [Subject], seen: Searched) -> Step {
   candidate = first_positive(found)
   coefficients = candidate.coefficients
   involved = List.filled_by(subjects.size, i => i).filter(i => not coefficients[i].is_zero())
   short = much_shorter(subjects, involved)
   set_aside = short else simplest(subjects, involved, coefficients)
   if judge_linear(candidate, subjects, seen) is some(finding) { return Step { finding, set_aside } }
-  if evidence.striking_fit(coefficients, candidate.drop, seen) is some(digits) {
+  if evidence.striking_fit(coefficients, candidate.drop, seen.values) is some(digits) {
     names = involved.map(i => subjects[i].constant.name)
     return Step { finding: :near_miss(names, digits), set_aside }
   }
@@ -136,18 +112,18 @@ fn step_from(found: Candidate, subjects: [Subject], seen: [Interval]) -> Step {
   Step { finding: no_relation(subjects, digits_covered(candidate)), set_aside: short }
 }
 
-fn step_by_shortcut(subjects: [Subject], seen: [Interval], is_first: Bool) -> Step? {
-  if not shortcut.may_pay(seen) { return none }
+fn step_by_shortcut(subjects: [Subject], seen: Searched, is_first: Bool) -> Step? {
+  if not shortcut.may_pay(seen.values) { return none }
   supplied = at_common_scale(subjects.map(subject => subject.constant.value))
 
   // The first search is the one that's likely to have a relation, so its lean search starts at
   // once.
   (outlook, guess) = parallel.both_complete(
     () => shortcut.linear(seen, supplied),
-    () => if is_first { lean.search(seen) } else { none },
+    () => if is_first { seen.lean_search() } else { none },
   )
 
-  if outlook.confirmed(() => if is_first { guess } else { lean.search(seen) }) is some(candidate) {
+  if outlook.confirmed(() => if is_first { guess } else { seen.lean_search() }) is some(candidate) {
     step = step_from(candidate, subjects, seen)
     return if step.finding is :no_relation(..) { none } else { step }
   }
@@ -161,7 +137,7 @@ fn no_relation(subjects: [Subject], reach: Int) -> Finding {
   :no_relation(subjects.map(subject => subject.constant.name), reach)
 }
 
-fn judge_linear(candidate: Candidate, subjects: [Subject], seen: [Interval]) -> Finding? {
+fn judge_linear(candidate: Candidate, subjects: [Subject], seen: Searched) -> Finding? {
   coefficients = candidate.coefficients
   terms = List
     .filled_by(subjects.size, i => Term {
@@ -171,7 +147,7 @@ fn judge_linear(candidate: Candidate, subjects: [Subject], seen: [Interval]) -> 
     .filter(term => not term.coefficient.is_zero())
   relation = try confirm.linear(terms)
   supplied = at_common_scale(subjects.map(subject => subject.constant.value))
-  support = evidence.support(coefficients, supplied, seen)
+  support = evidence.support(coefficients, supplied, seen.values)
   if support.is_convincing(candidate.drop) { :linear(relation, support) } else { none }
 }
 
@@ -182,7 +158,7 @@ pub fn polynomial_relation(subject: Subject, max_degree: Int) -> Finding {
 
   // With less than a digit for each coefficient, there's nothing more to learn.
   highest = min(max_degree, subject.digits)
-  var degrees = Degrees(subject.seen, subject.constant.value, highest)
+  var degrees = Degrees(subject, highest)
 
   // A near miss doesn't end the search. Roots of small polynomials are just the numbers that tend
   // to have unusually close approximations of a lower degree.
@@ -205,8 +181,8 @@ pub fn polynomial_relation(subject: Subject, max_degree: Int) -> Finding {
 }
 
 fn search_degree(subject: Subject, degree: Size, outlook: Outlook) -> Finding {
-  seen = subject.seen.powers(degree)
-  if outlook.confirmed(() => lean.search(seen)) is some(candidate)
+  seen = Searched.of_powers(subject, degree)
+  if outlook.confirmed(() => seen.lean_search()) is some(candidate)
       and report_polynomial(first_positive(candidate), subject, seen) is some(finding) {
     return finding
   }
@@ -217,20 +193,20 @@ fn search_degree(subject: Subject, degree: Size, outlook: Outlook) -> Finding {
 }
 
 // Returns the polynomial or the near miss that a candidate amounts to, if either.
-fn report_polynomial(candidate: Candidate, subject: Subject, seen: [Interval]) -> Finding? {
+fn report_polynomial(candidate: Candidate, subject: Subject, seen: Searched) -> Finding? {
   if judge_polynomial(candidate, subject.constant, seen) is some(finding) { return finding }
 
   // The terms can cancel with no root among the searched digits, and that isn't a near miss.
   name = subject.constant.name
-  digits = try evidence.striking_fit(candidate.coefficients, candidate.drop, seen)
+  digits = try evidence.striking_fit(candidate.coefficients, candidate.drop, seen.values)
   _ = try confirm.polynomial(candidate.coefficients, Constant { name, value: subject.seen })
   :near_miss([name], digits)
 }
 
-fn judge_polynomial(candidate: Candidate, root: Constant, seen: [Interval]) -> Finding? {
+fn judge_polynomial(candidate: Candidate, root: Constant, seen: Searched) -> Finding? {
   coefficients = candidate.coefficients
   relation = try confirm.polynomial(coefficients, root)
-  support = evidence.support(coefficients, root.value.powers(seen.size - 1), seen)
+  support = evidence.support(coefficients, root.value.powers(seen.values.size - 1), seen.values)
   if support.is_convincing(candidate.drop) { :polynomial(relation, support) } else { none }
 }
 
@@ -253,12 +229,7 @@ fn simplest(subjects: [Subject], involved: [Int], coefficients: [Integer]) -> In
     else panic("a candidate has a term")
 }
 
-fn at_common_scale(values: [Interval]) -> List<Interval> {
-  places = values.map(value => value.places).max() else return []
-  values.map(value => value.rescaled(places))
-}
-
-fn propose(seen: [Interval]) -> Candidate { pslq.search_briefly(seen) else pslq.search(seen) }
+fn propose(seen: Searched) -> Candidate { seen.search_briefly() else seen.search() }
 
 // Makes the first coefficient that isn't zero positive.
 fn first_positive(take candidate: Candidate) -> Candidate {

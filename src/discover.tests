@@ -5,6 +5,7 @@ import ./samples {
   decimal, exact, integers, is_same_relation, parsed, much_related, plant, positive_root,
   random_integer, unrelated,
 }
+import ./subject { withhold }
 
 type Count = Int where 2 <= it <= 6
 type Places = Int where 2 <= it <= 40
@@ -25,14 +26,6 @@ fn outline(values: [Interval]) -> List<Text> {
 }
 
 fn Interval.scaled(self, n: Int) -> Interval { Interval { ..self, center: @center.mul_int(n) } }
-
-test "a fifth of the digits are withheld, unless the user says how many" {
-  constant = Constant { name: "x", value: parsed("0.001234567891") }
-  expect withhold(constant, none).seen == constant.value.without_last_digits(2)
-  expect withhold(constant, 9).seen == constant.value.without_last_digits(9)
-  expect withhold(constant, 10) fails NothingLeftToSearch { digits: 10, .. }
-  expect withhold(Constant { name: "n", value: parsed("12") }, 9).seen == parsed("12")
-}
 
 test "a planted relation is confirmed" (seed: u64, count: Count) {
   planted = plant(seed, count, 4, 60)
@@ -147,8 +140,8 @@ test "a power of a polynomial that's merely small isn't a near miss" {
   expect find_polynomial(x, 4) is :no_polynomial("x", 4, _)
 }
 
-fn plain_propose(seen: [Interval]) -> Candidate {
-  found = plain_pslq.search(seen)
+fn plain_propose(seen: Searched) -> Candidate {
+  found = plain_pslq.search(seen.values)
   first = found.coefficients.first_where(each => not each.is_zero()) else panic("no terms")
   Candidate { ..found, coefficients: found.coefficients.map(each => each.mul_int(first.sign())) }
 }
@@ -158,11 +151,11 @@ fn plain_polynomial(subject: Subject, max_degree: Int) -> Finding {
   name = subject.constant.name
   var degree = 1, near_miss: Finding? = none
   loop {
-    seen = subject.seen.powers(degree)
+    seen = Searched.of_powers(subject, degree)
     candidate = plain_propose(seen)
     coefficients = candidate.coefficients
     if judge_polynomial(candidate, subject.constant, seen) is some(finding) { return finding }
-    if evidence.striking_fit(coefficients, candidate.drop, seen) is some(digits)
+    if evidence.striking_fit(coefficients, candidate.drop, seen.values) is some(digits)
         and confirm.polynomial(coefficients, Constant { name, value: subject.seen }) is not none {
       if near_miss is none { near_miss = :near_miss([name], digits) }
     }
@@ -212,7 +205,7 @@ test "nor the reach, wherever it falls between two counts of digits" {
 fn plain_linear(take subjects: List<Subject>) -> List<Finding> {
   var findings = List<Finding>()
   while subjects.size >= 2 {
-    seen = at_common_scale(subjects.map(subject => subject.seen))
+    seen = Searched.of(subjects)
     candidate = plain_propose(seen)
     coefficients = candidate.coefficients
     involved = List.filled_by(subjects.size, i => i).filter(i => not coefficients[i].is_zero())
@@ -220,7 +213,7 @@ fn plain_linear(take subjects: List<Subject>) -> List<Finding> {
 
     if judge_linear(candidate, subjects, seen) is some(finding) {
       findings.push(finding)
-    } else if evidence.striking_fit(coefficients, candidate.drop, seen) is some(digits) {
+    } else if evidence.striking_fit(coefficients, candidate.drop, seen.values) is some(digits) {
       findings.push(:near_miss(involved.map(i => subjects[i].constant.name), digits))
     } else {
       names = subjects.map(subject => subject.constant.name)
@@ -262,10 +255,33 @@ test "the shortcuts are taken where the answer is clear" {
   values = plant(1, 12, 2, 124).values
   is_taken = List.filled_by(2, k => {
     some_of = subjects(values[k..])
-    step_by_shortcut(some_of, some_of.map(subject => subject.seen), each(true, false)) is not none
+    step_by_shortcut(some_of, Searched.of(some_of), each(true, false)) is not none
   })
 
   expect is_taken == [true, true]
+}
+
+// A lean search that saw the wrong digit would find nothing, and leave it to the full one.
+test "the shortcut's search doesn't notice a wrong withheld digit" {
+  var values = plant(1, 12, 2, 124).values
+  values[0].center = values[0].center.add(power_of_ten(20))
+  all_of = subjects(values)
+  expect step_by_shortcut(all_of, Searched.of(all_of), each(true, false))?.finding
+    is some(:near_miss(..))
+}
+
+test "a relation that only the withheld digits could reveal isn't found" (seed: u64, count: Count) {
+  values = plant(seed, count + 1, 10, 30 * count).values
+  all_of = List.filled_by(values.size, i => Constant { name: "x{i + 1}", value: values[i] })
+  expect linear_relations(all_of.map(each => withhold(each, 8)))[0].is_relation()
+  expect linear_relations(all_of.map(each => withhold(each, 24 * count))) is [:no_relation(..)]
+}
+
+test "nor is such a polynomial" (seed: u64) {
+  var rng = random.new(seed)
+  x = Constant { name: "x", value: random_root(edit rng, 3, 12, 150) }
+  expect polynomial_relation(withhold(x, 30), 3).is_relation()
+  expect not polynomial_relation(withhold(x, 125), 3).is_relation()
 }
 
 type ManyCount = Int where 2 <= it <= 18
@@ -294,7 +310,7 @@ test "guesses are usually right" {
   for seed in 0..20 {
     all_of = subjects(much_related(u64(seed), 18, 5, 40))
     first = brief_step(all_of) else panic("the relations are small")
-    right += Int(guess.set_aside(all_of.map(subject => subject.seen), 1).first() == first.set_aside)
+    right += Int(Searched.of(all_of).guess_set_aside(1).first() == first.set_aside)
   }
 
   expect right >= 18
@@ -302,7 +318,7 @@ test "guesses are usually right" {
 
 test "a number that's a huge combination of the others takes the shortcut too" (seed: u64) {
   all_of = subjects(plant(seed, 6, 15, 200).values)
-  step = step_by_shortcut(all_of, all_of.map(subject => subject.seen), true)
+  step = step_by_shortcut(all_of, Searched.of(all_of), true)
   expect step?.finding == plain_linear(all_of)[0]
 }
 

@@ -45,6 +45,12 @@ pub fn Interval.rescaled(self, places: Size) -> Interval {
   Interval { center: @center.mul(factor), radius: @radius.mul(factor.magnitude), places }
 }
 
+// Returns the same real numbers, all with as many places as the longest.
+pub fn at_common_scale(values: [Interval]) -> List<Interval> {
+  places = values.map(value => value.places).max() else return []
+  values.map(value => value.rescaled(places))
+}
+
 // Returns what would be known if the last `count` digits had never been written.
 pub fn Interval.without_last_digits(self, count: Size) -> Interval {
   unit = power_of_ten(count).magnitude

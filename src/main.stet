@@ -6,6 +6,7 @@ import system
 import ./discover { Finding }
 import ./input
 import ./report
+import ./subject { Subject, withhold }
 
 // Looks for small whole-number relations among long decimals. FILE, or else standard input, has a
 // number on each line, as NAME = DECIMAL or just DECIMAL. A number with no point is exact.
@@ -29,14 +30,14 @@ Polynomial is cli.Cli { degree as "-d --degree N" }
 
 type Refusal { message: Text }
 
-fn read_subjects(file: cli.FileOrDash?, withheld: Count?) -> List<discover.Subject> {
+fn read_subjects(file: cli.FileOrDash?, withheld: Count?) -> List<Subject> {
   bytes = io.reader_or_stdin(file?.path()).read_all() catch e { fail Refusal { message: "{e}" } }
   text = bytes.utf8() else fail Refusal { message: "the input isn't UTF-8" }
   constants = input.parse(text) catch e {
     fail Refusal { message: "line {e.line_number}: {e.problem.message}" }
   }
 
-  constants.map(constant => discover.withhold(constant, withheld)) catch e {
+  constants.map(constant => withhold(constant, withheld)) catch e {
     fail Refusal {
       message: "{e.name} has only {e.digits.with_noun("digit")}, so --withhold leaves none to search",
     }

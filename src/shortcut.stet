@@ -10,6 +10,7 @@ import ./bound { Bound }
 import ./forecast { Forecast }
 import ./interval { Interval, log2, power_of_ten }
 import ./pslq { Candidate }
+import ./subject { Searched, Subject }
 
 // With less precision than this, in bits, a search is quick and the forecasts are rough.
 const least_precision = 64.0
@@ -85,7 +86,8 @@ pub fn may_pay(seen: [Interval]) -> Bool {
 
 // Says what a search of these numbers would find. Each list has the same number of places
 // throughout.
-pub fn linear(seen: [Interval], supplied: [Interval]) -> Outlook {
+pub fn linear(searched: Searched, supplied: [Interval]) -> Outlook {
+  seen = searched.values
   expected = forecast.of_values(seen)
   (seen_bits, supplied_bits) =
     precisions(expected, forecast.of_values(supplied)) else return :unknown
@@ -127,7 +129,8 @@ pub type Degrees { x: Interval, degree: Size = 0, bounds: (Powers, Powers)? }
 // polynomials written backward.
 type Powers { bound: Bound, base: Integer, power: Integer }
 
-pub fn Degrees.new(seen: Interval, supplied: Interval, highest: Size) -> Degrees {
+pub fn Degrees.new(subject: Subject, highest: Size) -> Degrees {
+  (seen, supplied) = (subject.seen, subject.constant.value)
   bits = precisions(forecast.of_powers(seen, highest), forecast.of_powers(supplied, highest))
   Degrees { x: seen, bounds: bits.map(each => (Powers(seen, each.0), Powers(supplied, each.1))) }
 }
