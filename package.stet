@@ -8,3 +8,6 @@ limits src/main.stet
   // that main has had cut short.
   only src/subject may use src/pslq.search, src/pslq.search_briefly, src/lean.stet, src/guess.stet
   only src/main may use src/subject.withhold
+
+  // The exact check only takes a Constant, and the only ones are those that main has read.
+  only src/main may use src/input.parse

@@ -92,17 +92,18 @@ pub fn polynomial(take coefficients: List<Integer>, root: Constant) -> Polynomia
     relation.coefficients == old coefficients and relation.root == root
   }
 
-  x = root.value
+  if not has_root(coefficients, root.value) or not are_coprime(coefficients) { return none }
+  PolynomialRelation { coefficients, root }
+}
+
+pub fn has_root(coefficients: [Integer], x: Interval) -> Bool {
+  claim result == crosses_zero(coefficients, x)
+
   radius = x.radius.to_integer()
   denominator = power_of_ten(x.places)
   at_low = evaluate(coefficients, x.center.sub(radius), denominator)
   at_high = evaluate(coefficients, x.center.add(radius), denominator)
-  has_root = at_low.is_zero() or at_low.sign() != at_high.sign()
-
-  // Stating this apart from the common factor keeps the proof quick.
-  prove has_root == crosses_zero(coefficients, x)
-  if not has_root or not are_coprime(coefficients) { return none }
-  PolynomialRelation { coefficients, root }
+  at_low.is_zero() or at_low.sign() != at_high.sign()
 }
 
 fn finest_places(terms: [Term]) -> Size {

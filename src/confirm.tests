@@ -1,6 +1,4 @@
-fn constant(digits: Str) -> Constant {
-  Constant { name: "x", value: interval.parse(digits) else panic("not a decimal") }
-}
+fn constant(digits: Str) -> Constant { input.parse(digits)[0] }
 
 fn is_linear(terms: [(Int, Str)]) -> Bool {
   linear(terms.map(((coefficient, digits)) => {

@@ -197,10 +197,9 @@ fn report_polynomial(candidate: Candidate, subject: Subject, seen: Searched) -> 
   if judge_polynomial(candidate, subject.constant, seen) is some(finding) { return finding }
 
   // The terms can cancel with no root among the searched digits, and that isn't a near miss.
-  name = subject.constant.name
   digits = try evidence.striking_fit(candidate.coefficients, candidate.drop, seen.values)
-  _ = try confirm.polynomial(candidate.coefficients, Constant { name, value: subject.seen })
-  :near_miss([name], digits)
+  if not confirm.has_root(candidate.coefficients, subject.seen) { return none }
+  :near_miss([subject.constant.name], digits)
 }
 
 fn judge_polynomial(candidate: Candidate, root: Constant, seen: Searched) -> Finding? {

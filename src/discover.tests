@@ -2,7 +2,7 @@ import random
 import ./interval { power_of_ten }
 import ./plain_pslq
 import ./samples {
-  decimal, exact, integers, is_same_relation, parsed, much_related, plant, positive_root,
+  decimal, exact, integers, is_same_relation, parsed, much_related, named, plant, positive_root,
   random_integer, unrelated,
 }
 import ./subject { withhold }
@@ -11,7 +11,7 @@ type Count = Int where 2 <= it <= 6
 type Places = Int where 2 <= it <= 40
 
 fn subjects(values: [Interval]) -> List<Subject> {
-  List.filled_by(values.size, i => withhold(Constant { name: "x{i + 1}", value: values[i] }, none))
+  List.filled_by(values.size, i => withhold(named("x{i + 1}", values[i]), none))
 }
 
 // Describes each finding in a few words, such as "3 x1, -1 x2".
@@ -88,7 +88,7 @@ test "a missed relation is beyond the reach reported" (seed: u64, count: Count, 
 }
 
 fn find_polynomial(x: Interval, max_degree: Int) -> Finding {
-  polynomial_relation(withhold(Constant { name: "x", value: x }, none), max_degree)
+  polynomial_relation(withhold(named("x", x), none), max_degree)
 }
 
 // Returns sqrt(n) / 10^shift, with this many places.
@@ -156,7 +156,7 @@ fn plain_polynomial(subject: Subject, max_degree: Int) -> Finding {
     coefficients = candidate.coefficients
     if judge_polynomial(candidate, subject.constant, seen) is some(finding) { return finding }
     if evidence.striking_fit(coefficients, candidate.drop, seen.values) is some(digits)
-        and confirm.polynomial(coefficients, Constant { name, value: subject.seen }) is not none {
+        and confirm.has_root(coefficients, subject.seen) {
       if near_miss is none { near_miss = :near_miss([name], digits) }
     }
 
@@ -189,14 +189,14 @@ test "shortcuts don't change what's said of a polynomial" {
     }
 
     if seed % 7 == 0 { x.places += rng.below(7) - 3 }
-    subject = withhold(Constant { name: "x", value: x }, none)
+    subject = withhold(named("x", x), none)
     expect polynomial_relation(subject, 6) == plain_polynomial(subject, 6)
   }
 }
 
 test "nor the reach, wherever it falls between two counts of digits" {
   for places in 100..140 {
-    subject = withhold(Constant { name: "x", value: unrelated(1, 1, places)[0] }, none)
+    subject = withhold(named("x", unrelated(1, 1, places)[0]), none)
     expect polynomial_relation(subject, 9) == plain_polynomial(subject, 9)
   }
 }
@@ -272,14 +272,14 @@ test "the shortcut's search doesn't notice a wrong withheld digit" {
 
 test "a relation that only the withheld digits could reveal isn't found" (seed: u64, count: Count) {
   values = plant(seed, count + 1, 10, 30 * count).values
-  all_of = List.filled_by(values.size, i => Constant { name: "x{i + 1}", value: values[i] })
+  all_of = List.filled_by(values.size, i => named("x{i + 1}", values[i]))
   expect linear_relations(all_of.map(each => withhold(each, 8)))[0].is_relation()
   expect linear_relations(all_of.map(each => withhold(each, 24 * count))) is [:no_relation(..)]
 }
 
 test "nor is such a polynomial" (seed: u64) {
   var rng = random.new(seed)
-  x = Constant { name: "x", value: random_root(edit rng, 3, 12, 150) }
+  x = named("x", random_root(edit rng, 3, 12, 150))
   expect polynomial_relation(withhold(x, 30), 3).is_relation()
   expect not polynomial_relation(withhold(x, 125), 3).is_relation()
 }
@@ -333,7 +333,7 @@ test "the reach of a tiny number and a large one, and near misses at the edge of
     )
   )
 
-  subject = withhold(Constant { name: "x", value: x }, none)
+  subject = withhold(named("x", x), none)
   degree = each(9, 12)
   expect polynomial_relation(subject, degree) == plain_polynomial(subject, degree)
 }

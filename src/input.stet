@@ -1,7 +1,8 @@
 // Reads the list of numbers. Each is on a line of its own, as "NAME = DECIMAL" or just "DECIMAL".
 import ./interval { Interval }
 
-pub data Constant { name: Text, value: Interval }
+// Only this module can make one, so whoever is given a Constant has every digit that was supplied.
+pub type Constant { pub readonly name: Text, pub readonly value: Interval }
 
 pub table Problem | message: Str {
   not_a_decimal   | "expected a decimal such as -3.14159, with no exponent"

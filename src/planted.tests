@@ -3,13 +3,12 @@
 import big { Integer }
 import random
 import ./discover { Finding }
-import ./input { Constant }
 import ./interval { Interval }
-import ./samples { integers, positive_root, random_integer }
+import ./samples { integers, named, positive_root, random_integer }
 import ./subject { withhold }
 
 fn polynomial_of(x: Interval) -> Finding {
-  discover.polynomial_relation(withhold(Constant { name: "x", value: x }, none), 12)
+  discover.polynomial_relation(withhold(named("x", x), none), 12)
 }
 
 // Says whether the finding is this polynomial, or a factor of it.
@@ -75,7 +74,7 @@ test "a near miss at a lower degree doesn't hide the polynomial" {
 
   for (coefficients, places) in cases {
     x = positive_root(integers(coefficients), places)
-    subject = withhold(Constant { name: "x", value: x }, none)
+    subject = withhold(named("x", x), none)
     expect discover.polynomial_relation(subject, coefficients.size - 2) is :near_miss(..)
     for degree in [coefficients.size - 1, 12] {
       expect is_factor(discover.polynomial_relation(subject, degree), integers(coefficients))

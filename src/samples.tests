@@ -1,6 +1,7 @@
 // Numbers for tests to search among.
 import big { Integer, Nat }
 import random
+import ./input { Constant }
 import ./interval { Interval, power_of_ten }
 
 pub fn integers(numbers: [Int]) -> List<Integer> { numbers.map(n => Integer.from_int(n)) }
@@ -13,6 +14,20 @@ pub fn decimal(units: Integer, places: Size) -> Interval {
 
 pub fn exact(value: Int, places: Size) -> Interval {
   Interval { center: power_of_ten(places).mul_int(value), radius: Nat.zero(), places }
+}
+
+// Writes a decimal or a whole number as a user would.
+pub fn written(x: Interval) -> Text {
+  sign = if x.center.negative { "-" } else { "" }
+  digits = x.center.magnitude.decimal().pad_start(x.places + 1, '0')
+  (whole, fraction) = (digits[..digits.size - x.places], digits[digits.size - x.places..])
+  if x.is_exact() { "{sign}{whole}" } else { "{sign}{whole}.{fraction}" }
+}
+
+pub fn named(name: Str, x: Interval) -> Constant {
+  constant = input.parse("{name} = {written(x)}")[0]
+  expect constant.value == x
+  constant
 }
 
 // Returns a whole number of exactly this many random digits, and either sign.
