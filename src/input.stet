@@ -1,5 +1,7 @@
 // Reads the list of numbers. Each is on a line of its own, as "NAME = DECIMAL" or just "DECIMAL".
-import ./interval { Interval }
+part proofs/spaces
+
+import ./interval { Interval, is_written_as }
 
 // Only this module can make one, so whoever is given a Constant has every digit that was supplied.
 pub type Constant { pub readonly name: Text, pub readonly value: Interval }
@@ -14,11 +16,43 @@ pub table Problem | message: Str {
 
 pub data BadLine { line_number: Int, problem: Problem }
 
+spec fn without_spaces(text: [u8]) -> [u8] { text.filter(c => not c.is_space()) }
+
+// The entries that these lines hold, and the start of one that isn't finished.
+spec fn entries(lines: [Str]) -> (List<List<u8>>, List<u8>) {
+  line = lines.last() else return ([], [])
+  (finished, begun) = entries(lines[..lines.size - 1])
+  content = line.bytes.cut('#').0.trim()
+  if content.last() == '\\' { return (finished, begun + content[..content.size - 1]) }
+  (if begun.size + content.size == 0 { finished } else { finished + [begun + content] }, [])
+}
+
+// The constant has the entry's name, if there is one, and all of its digits.
+spec fn is_read_from(constant: Constant, entry: [u8]) -> Bool {
+  match entry.cut('=') {
+    (name, some(number)) =>
+      constant.name.bytes == name.trim() and is_written_as(constant.value, without_spaces(number))
+    (number, none) => is_written_as(constant.value, without_spaces(number))
+  }
+}
+
 // A # starts a comment. A backslash at the end of a line joins it to the next, as bc prints them.
 pub fn parse(text: Str) -> List<Constant> {
+  spec lines = text.trim_prefix("\u{feff}").lines()
+  claim if succeeds {
+    (finished, begun) = entries(lines)
+    begun.size == 0
+      and result.size == finished.size
+      and every i, constant in result { is_read_from(constant, finished[i]) }
+  }
+
   var constants = List<Constant>(), names = Set<Text>()
   var entry = "", line_number = 0
   for index, line in text.trim_prefix("\u{feff}").lines() {
+    invariant entry.bytes == entries(lines[..index]).1
+    invariant constants.size == entries(lines[..index]).0.size
+    invariant every i, each in constants { is_read_from(each, entries(lines[..index]).0[i]) }
+
     if entry.is_empty() { line_number = index + 1 }
     content = line.cut('#').0.trim()
     entry.add(content.trim_suffix("\\"))
@@ -40,6 +74,8 @@ pub fn parse(text: Str) -> List<Constant> {
 
 // A bare 1 stands for a relation's constant term, so it's its own name.
 fn parse_entry(entry: Str, default_name: Str) -> Constant {
+  claim if succeeds { is_read_from(result, entry) }
+
   (name, digits) = match entry.cut('=') {
     (before, some(after)) => (before.trim(), after)
     (whole, none) => (if whole == "1" { whole } else { default_name }, whole)
@@ -47,6 +83,9 @@ fn parse_entry(entry: Str, default_name: Str) -> Constant {
 
   if name.is_empty() or name.chars.any(c => c.is_unsafe_to_print()) { fail Problem.bad_name }
   value = interval.parse(join_groups(digits.trim())) else fail Problem.not_a_decimal
+  proof trimming_takes_only_spaces(digits)
+  proof filter_all(join_groups(digits.trim()).bytes, c => not c.is_space())
+  prove join_groups(digits.trim()).bytes == without_spaces(digits)
   if value.may_be_zero() { fail Problem.may_be_zero }
   Constant { name, value }
 }
@@ -54,6 +93,10 @@ fn parse_entry(entry: Str, default_name: Str) -> Constant {
 // Tables print the digits after the point in groups. Spaces before the point are kept, and so are
 // refused, since "2 3.5" is more likely to be two numbers.
 fn join_groups(digits: Str) -> Text {
+  claim without_spaces(result) == without_spaces(digits)
+
   (whole, some(fraction)) = digits.cut('.') else return digits
+  proof replacing_takes_only_spaces(fraction)
+  prove digits.bytes == whole.bytes + ['.'] + fraction.bytes
   "{whole}.{fraction.replace(" ", "")}"
 }

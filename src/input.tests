@@ -1,3 +1,6 @@
+import random
+import ./samples { decimal, random_integer, written }
+
 fn constant(name: Str, digits: Str) -> Constant {
   Constant { name, value: interval.parse(digits) else panic("not a decimal") }
 }
@@ -27,4 +30,18 @@ test "a mistake is reported at the line where its number starts" {
 
 test "any text is read or refused" (text: Text) {
   _ = parse(text) catch _ { [] }
+}
+
+// The claims would also hold of a reader that refused everything.
+test "a decimal is read in full, however it's laid out" (seed: u64, digits: u8, places: u8) {
+  var rng = random.new(seed)
+  value = decimal(random_integer(edit rng, 2 + Int(digits)), places)
+  (whole, some(fraction)) = written(value).cut('.') else panic("a decimal has a point")
+  var text = "x = {whole}."
+  for digit in fraction.chars {
+    text.add(["", "", " ", "\\\n", " \\\r\n  ", "\\ # 5\n"][rng.below(6)])
+    text.push_char(digit)
+  }
+
+  expect parse("{text} # 7\n1") == [Constant { name: "x", value }, constant("1", "1")]
 }

@@ -1,4 +1,6 @@
 // What a written decimal says about a real number.
+part proofs/decimals
+
 import big { Integer, Nat }
 import system
 
@@ -13,13 +15,39 @@ pub fn power_of_ten(exponent: Size) -> Integer {
   Integer.from_int(10).pow(exponent)
 }
 
+spec fn digits_in(text: [u8]) -> [u8] { text.filter(c => c.is_digit()) }
+
+// Every digit of the text counts, and the only uncertainty is one unit in the last place.
+pub spec fn is_written_as(x: Interval, text: [u8]) -> Bool {
+  units = value_of_digits(digits_in(text), 10)
+  x.center.value() == (if text.has('-') { -units } else { units }) and match text.cut('.').1 {
+    some(fraction) => x.places == digits_in(fraction).size and x.radius.value() == 1
+    none => x.places == 0 and x.radius.value() == 0
+  }
+}
+
 // Reads a decimal such as "-3.14" or ".5". It may have been rounded or cut off, so it's uncertain
 // by one unit in its last place. A number with no point is exact.
 pub fn parse(text: Str) -> Interval? {
+  claim if result is some(x) { is_written_as(x, text) }
+  claim if result is not none {
+    every c in text.bytes { c is '0'..='9' | '.' | '+' | '-' }
+  }
+
   unsigned = text.strip_prefix("-") else text.strip_prefix("+") else text
   (whole, after_point) = unsigned.cut('.')
   fraction = after_point else ""
   magnitude = try Nat.parse_decimal("{whole}{fraction}", system.no_limit)
+
+  spec sign = text.bytes[..text.size - unsigned.size]
+  spec point = if after_point is none { "".bytes } else { ".".bytes }
+  prove text.bytes == sign + whole.bytes + point + fraction.bytes
+  prove sign == "".bytes or sign == "+".bytes or sign == "-".bytes
+  prove every c in whole.bytes { c.is_digit() }
+  prove every c in fraction.bytes { c.is_digit() }
+  prove text.starts_with("-") == (sign == "-".bytes)
+  proof parts_of_decimal(sign, whole, point, fraction)
+
   Interval {
     center: Integer.from_sign_and_magnitude(text.starts_with("-"), magnitude),
     radius: Nat.from_u64(if after_point is none { 0 } else { 1 }),
