@@ -1,0 +1,114 @@
+// Writes the left side of a relation, such as "3*x - y" or "x^2 - 2".
+import big { Integer, Nat }
+import ./confirm { Term }
+
+// Every term, in order, with its own coefficient and its own number's name.
+pub spec fn linear_sum(terms: [Term]) -> [u8] {
+  last = terms.last() else return []
+  with_term(
+    linear_sum(terms[..terms.size - 1]),
+    last.coefficient.value(),
+    factor_of(last.constant.name),
+  )
+}
+
+// The last coefficient goes with this power of the number, the one before with the next, and so on.
+pub spec fn polynomial_sum(coefficients: [Integer], name: [u8], exponent: Int) -> [u8] {
+  last = coefficients.last() else return []
+  higher = polynomial_sum(coefficients[..coefficients.size - 1], name, exponent + 1)
+  if last.value() == 0 { higher } else { with_term(higher, last.value(), power_of(name, exponent)) }
+}
+
+spec fn with_term(sum: [u8], coefficient: Int, factor: [u8]) -> [u8] {
+  if coefficient < 0 {
+    sum + (if sum.size == 0 { "-".bytes } else { " - ".bytes }) + product_of(-coefficient, factor)
+  } else {
+    sum + (if sum.size == 0 { "".bytes } else { " + ".bytes }) + product_of(coefficient, factor)
+  }
+}
+
+spec fn product_of(count: Int, factor: [u8]) -> [u8] {
+  if factor == "1".bytes { return signed_decimal(count) }
+  if count == 1 { factor } else { signed_decimal(count) + "*".bytes + factor }
+}
+
+spec fn factor_of(name: [u8]) -> [u8] {
+  if name.any(c => c is '+' | '-' | ' ') { "(".bytes + name + ")".bytes } else { name }
+}
+
+spec fn base_of(name: [u8]) -> [u8] {
+  is_compound = name.any(c => c is '+' | '-' | ' ' | '*' | '/' | '^')
+  if is_compound or name.first() is some('0'..='9') { "(".bytes + name + ")".bytes } else { name }
+}
+
+spec fn power_of(name: [u8], exponent: Int) -> [u8] {
+  if exponent == 0 { return "1".bytes }
+  if exponent == 1 { base_of(name) } else { base_of(name) + "^".bytes + signed_decimal(exponent) }
+}
+
+pub fn linear(terms: [Term]) -> Text {
+  claim result.bytes == linear_sum(terms)
+
+  var text = ""
+  for at, term in terms {
+    invariant text.bytes == linear_sum(terms[..at])
+
+    add_term(edit text, term.coefficient, as_factor(term.constant.name))
+  }
+
+  text
+}
+
+// The coefficient of the highest power comes first.
+pub fn polynomial(coefficients: [Integer], name: Str) -> Text {
+  claim result.bytes == polynomial_sum(coefficients, name, 0)
+
+  var text = ""
+  for at, coefficient in coefficients {
+    invariant text.bytes == polynomial_sum(coefficients[..at], name, coefficients.size - at)
+
+    if coefficient.is_zero() { continue }
+    add_term(edit text, coefficient, as_power(name, coefficients.size - 1 - at))
+  }
+
+  text
+}
+
+fn add_term(edit text: Text, coefficient: Integer, factor: Str) {
+  claim text.bytes == with_term(old text.bytes, coefficient.value(), factor)
+
+  if not text.is_empty() {
+    text.add(if coefficient.negative { " - " } else { " + " })
+  } else if coefficient.negative {
+    text.add("-")
+  }
+
+  size = coefficient.magnitude.decimal()
+  is_one = coefficient.magnitude.compare(Nat.from_u64(1)) == 0
+  text.add(if factor == "1" { size } else if is_one { factor } else { "{size}*{factor}" })
+}
+
+fn as_power(name: Str, exponent: Int) -> Text {
+  claim result.bytes == power_of(name, exponent)
+
+  match exponent {
+    0 => "1"
+    1 => as_base(name)
+    else => "{as_base(name)}^{exponent}"
+  }
+}
+
+// A name such as "1+pi" needs parentheses to be multiplied or subtracted.
+fn as_factor(name: Str) -> Text {
+  claim result.bytes == factor_of(name)
+
+  if name.has('+') or name.has('-') or name.has(' ') { "({name})" } else { name }
+}
+
+// A name such as "pi/4" or "2pi" needs parentheses to be raised to a power.
+fn as_base(name: Str) -> Text {
+  claim result.bytes == base_of(name)
+
+  is_product = name.has('*') or name.has('/') or name.has('^') or name.bytes[0].is_digit()
+  if is_product { "({name})" } else { as_factor(name) }
+}
