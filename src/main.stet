@@ -31,6 +31,15 @@ Polynomial is cli.Cli { degree as "-d --degree N" }
 type Refusal { message: Text }
 
 fn read_subjects(file: cli.FileOrDash?, withheld: Count?) -> List<Subject> {
+  // The whole input is read, and each of its numbers is kept.
+  claim if succeeds {
+    any io.Reader.read_all(_, _) returned bytes {
+      any input.parse(text) returned constants {
+        text.bytes == bytes and result.map(subject => subject.constant) == constants
+      }
+    }
+  }
+
   bytes = io.reader_or_stdin(file?.path()).read_all() catch e { fail Refusal { message: "{e}" } }
   text = bytes.utf8() else fail Refusal { message: "the input isn't UTF-8" }
   constants = input.parse(text) catch e {
@@ -64,6 +73,14 @@ fn run(options: Options) -> List<Finding> {
 
 // Exits with 0 if a relation is shown, 1 if none is, 2 for bad input and 3 if output was lost.
 fn main() -> u8 {
+  // Apart from the help, all that's printed is the findings' descriptions.
+  claim never uses Stdout except [io.write_stdout, cli.read, cli.report]
+  claim before io.write_stdout(output) {
+    any run(_) returned findings {
+      output == findings.map(finding => "{report.describe(finding)}\n").join("\n").bytes
+    }
+  }
+
   options = cli.read<Options>("relate") catch e { return cli.report(e) }
   findings = run(options) catch e {
     return io.report(2, "relate: {system.unquoted_line(e.message)}")
