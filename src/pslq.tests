@@ -1,6 +1,8 @@
 import random
 import ./plain_pslq
-import ./samples { decimal, exact, integers, is_same_relation, plant, random_integer }
+import ./samples {
+  decimal, dot, exact, integers, is_same_relation, plant, plant_dense, random_integer, rank,
+}
 
 type Count = Int where 2 <= it <= 7
 type LargeCount = Int where 2 <= it <= 20
@@ -99,12 +101,6 @@ test "the words outlast the digits" (seed: u64, count: Count, spread: u8, has_ex
   }
 }
 
-fn dot(a: [Integer], b: [Integer]) -> Integer {
-  var sum = Integer.from_int(0)
-  for i, each in a { sum = sum.add(each.mul(b[i])) }
-  sum
-}
-
 // The plain version tries every relation among three whole numbers whose first two coefficients
 // are at most 12.
 test "the reach never passes the shortest relation" (a: u8, b: u8, c: u16) {
@@ -172,4 +168,24 @@ test "the opening rounds H as its words do" (seed: u64, bits: u8) {
   unit = 5 * word_bits - 47
   words = Number.from_integer(entry.shl(47), 8).to_float(6)
   expect as_loaded(Wide.from_integer(entry, unit)) == words
+}
+
+test "searching onward finds every planted relation, and then a coincidence" (
+  seed: u64,
+  extra: Count,
+  relations: Count,
+  digits: Digits,
+) {
+  count = relations + extra
+  planted = plant_dense(seed, count, relations, digits, count * (digits + 2) + 20)
+  found = search_onward(planted.values).map(candidate => candidate.coefficients)
+  known = rank(planted.relations)
+  expect found.size > known and rank(found) == found.size
+  expect rank(found[..known] + planted.relations) == known
+}
+
+test "searching onward among whole numbers finds all but one" (numbers: [i16; 7], count: Count) {
+  values = numbers[..count].map(number => exact(Int(number) * 2 + 1, 0))
+  found = search_onward(values).map(candidate => candidate.coefficients)
+  expect rank(found) == count - 1 and found.all(each => cancels(each, values))
 }

@@ -83,6 +83,68 @@ pub fn plant(
   Planted { values, coefficients }
 }
 
+pub data PlantedMany { values: List<Interval>, relations: List<List<Integer>> }
+
+// Returns `count` decimals whose true values satisfy `relations` random relations, in each of which
+// every coefficient has this many digits.
+pub fn plant_dense(
+  seed: u64,
+  count: Int,
+  relations: Int,
+  digits: Int,
+  places: Size,
+) -> PlantedMany {
+  var rng = random.new(seed)
+  rows =
+    List.filled_by(relations, _ => List.filled_by(count, _ => random_integer(edit rng, digits)))
+
+  // A random vector, with its part along each relation taken out exactly.
+  var truths = List.filled_by(count, _ => random_integer(edit rng, places + 20))
+  var orthogonal = List<List<Integer>>()
+  for row in rows {
+    var rest = copy row
+    for other in orthogonal { rest = without_part_along(rest, other) }
+    truths = without_part_along(truths, rest)
+    orthogonal.push(rest)
+  }
+
+  largest = truths.max_by(truth => truth.magnitude.bit_length()) else panic("no numbers")
+  values = truths.map(truth => {
+    units = truth.mul(power_of_ten(places)).div_rounded(largest, :half_even)
+    decimal(units else panic("there are fewer relations than numbers"), places)
+  })
+
+  PlantedMany { values, relations: rows }
+}
+
+pub fn dot(a: [Integer], b: [Integer]) -> Integer {
+  var sum = Integer.from_int(0)
+  for i, each in a { sum = sum.add(each.mul(b[i])) }
+  sum
+}
+
+// Returns a multiple of the part of a vector that's at right angles to another.
+fn without_part_along(vector: [Integer], other: [Integer]) -> List<Integer> {
+  (along, square) = (dot(vector, other), dot(other, other))
+  if square.is_zero() { return copy vector }
+  rest = List.filled_by(vector.size, i => vector[i].mul(square).sub(other[i].mul(along)))
+  var common = Nat.zero()
+  for each in rest { common = common.gcd(each.magnitude) }
+  rest.map(each => each.div_rem_floor(common.to_integer())?.quotient else each)
+}
+
+// Returns how many of the rows are independent.
+pub fn rank(rows: [List<Integer>]) -> Int {
+  var orthogonal = List<List<Integer>>()
+  for row in rows {
+    var rest = copy row
+    for other in orthogonal { rest = without_part_along(rest, other) }
+    if rest.any(each => not each.is_zero()) { orthogonal.push(rest) }
+  }
+
+  orthogonal.size
+}
+
 // Returns a root of a polynomial, by bisection. The first coefficient has to be positive, and the
 // polynomial negative just above zero, or at some power of two.
 pub fn positive_root(coefficients: [Integer], places: Size) -> Interval {
