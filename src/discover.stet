@@ -1,4 +1,6 @@
 // Runs the search on the digits that aren't withheld, and checks what it proposes against them all.
+part second_look
+
 import big { Integer }
 import parallel
 import ./confirm { LinearRelation, PolynomialRelation, Term }
@@ -21,32 +23,39 @@ pub type Finding =
 
 pub fn Finding.is_relation(self) -> Bool { self is :linear(..) | :polynomial(..) }
 
-// Looks for independent relations among the numbers. After each, one of its numbers is set aside,
-// since the others account for it, and the search starts again.
-pub fn linear_relations(take subjects: List<Subject>) -> List<Finding> {
-  var findings = List<Finding>(), has_many = false
+// Looks for independent relations among the numbers.
+pub fn linear_relations(subjects: [Subject]) -> List<Finding> {
+  var progress = Progress(subjects.size)
+  while progress.search_left(subjects) {}
+  progress.findings
+}
+
+// After each relation, one of its numbers is set aside, since the others account for it, and the
+// search starts again.
+fn steps_setting_aside(take subjects: List<Subject>) -> List<Step> {
+  var steps = List<Step>(), has_many = false
   while subjects.size >= 2 {
     // Where a shortcut has failed, there are usually many small relations, and it's quickest to
     // look for them briefly. The order of these attempts makes no difference to what's found.
     if has_many {
       for step in take brief_steps(subjects) {
-        findings.push(step.finding)
-        _ = subjects.remove(step.set_aside else return findings)
+        steps.push(step)
+        _ = subjects.remove(step.set_aside else return steps)
       }
 
       if subjects.size < 2 { break }
     }
 
     seen = Searched.of(subjects)
-    quick = step_by_shortcut(subjects, seen, findings.is_empty())
+    quick = step_by_shortcut(subjects, seen, steps.is_empty())
     step =
       quick else step_from(if has_many { seen.search() } else { propose(seen) }, subjects, seen)
     has_many = quick is none
-    findings.push(step.finding)
+    steps.push(step)
     _ = subjects.remove(step.set_aside else break)
   }
 
-  findings
+  steps
 }
 
 // How many searches are started together, each on a guess at what those before it will set aside.
@@ -94,7 +103,13 @@ fn guess_ahead(subjects: [Subject], kept: [Int]) -> List<List<Int>> {
 }
 
 // What one search found, and which number the next should leave out, if there's to be another.
-type Step { finding: Finding, set_aside: Int? }
+type Step {
+  finding: Finding,
+  set_aside: Int?,
+  coefficients: List<Integer> = [],
+  // The search has shown that there's no other relation of up to about this many bits.
+  clearance: F64 = 0.0,
+}
 
 fn step_from(found: Candidate, subjects: [Subject], seen: Searched) -> Step {
   candidate = first_positive(found)
@@ -102,14 +117,27 @@ fn step_from(found: Candidate, subjects: [Subject], seen: Searched) -> Step {
   involved = List.filled_by(subjects.size, i => i).filter(i => not coefficients[i].is_zero())
   short = much_shorter(subjects, involved)
   set_aside = short else simplest(subjects, involved, coefficients)
-  if judge_linear(candidate, subjects, seen) is some(finding) { return Step { finding, set_aside } }
+  if judge_linear(candidate, subjects, seen) is some(finding) {
+    return Step { finding, set_aside, coefficients }
+  }
+
   if evidence.striking_fit(coefficients, candidate.drop, seen.values) is some(digits) {
     names = involved.map(i => subjects[i].constant.name)
     return Step { finding: :near_miss(names, digits), set_aside }
   }
 
   // If one short number stopped the search, the long ones can go further without it.
-  Step { finding: no_relation(subjects, digits_covered(candidate)), set_aside: short }
+  finding = no_relation(subjects, digits_covered(candidate))
+  clearance = candidate.reach / digits_per_bit
+  Step { finding, set_aside: short else short_bystander(coefficients, subjects), clearance }
+}
+
+// A candidate can fit every digit and yet not convince, because a short number that it leaves out
+// is tiny too, so that the search had little room to fall. Returns such a number.
+fn short_bystander(coefficients: [Integer], subjects: [Subject]) -> Int? {
+  short = try much_shorter(subjects, List.filled_by(subjects.size, i => i))
+  _ = try confirm_linear(coefficients, subjects)
+  short
 }
 
 fn step_by_shortcut(subjects: [Subject], seen: Searched, is_first: Bool) -> Step? {
@@ -123,29 +151,34 @@ fn step_by_shortcut(subjects: [Subject], seen: Searched, is_first: Bool) -> Step
     () => if is_first { seen.lean_search() } else { none },
   )
 
+  clearance = outlook.clearance()
   if outlook.confirmed(() => if is_first { guess } else { seen.lean_search() }) is some(candidate) {
     step = step_from(candidate, subjects, seen)
-    return if step.finding is :no_relation(..) { none } else { step }
+    return if step.finding is :no_relation(..) { none } else { Step { ..step, clearance } }
   }
 
   // Which short number is set aside would depend on the coincidence that the search ends in.
   if much_shorter(subjects, List.filled_by(subjects.size, i => i)) is not none { return none }
-  Step { finding: no_relation(subjects, try certain_reach(outlook)), set_aside: none }
+  Step { finding: no_relation(subjects, try certain_reach(outlook)), set_aside: none, clearance }
 }
 
 fn no_relation(subjects: [Subject], reach: Int) -> Finding {
   :no_relation(subjects.map(subject => subject.constant.name), reach)
 }
 
-fn judge_linear(candidate: Candidate, subjects: [Subject], seen: Searched) -> Finding? {
-  coefficients = candidate.coefficients
+fn confirm_linear(coefficients: [Integer], subjects: [Subject]) -> LinearRelation? {
   terms = List
     .filled_by(subjects.size, i => Term {
       coefficient: coefficients[i],
       constant: subjects[i].constant,
     })
     .filter(term => not term.coefficient.is_zero())
-  relation = try confirm.linear(terms)
+  confirm.linear(terms)
+}
+
+fn judge_linear(candidate: Candidate, subjects: [Subject], seen: Searched) -> Finding? {
+  coefficients = candidate.coefficients
+  relation = try confirm_linear(coefficients, subjects)
   supplied = at_common_scale(subjects.map(subject => subject.constant.value))
   support = evidence.support(coefficients, supplied, seen.values)
   if support.is_convincing(candidate.drop) { :linear(relation, support) } else { none }
@@ -209,16 +242,17 @@ fn judge_polynomial(candidate: Candidate, root: Constant, seen: Searched) -> Fin
   if support.is_convincing(candidate.drop) { :polynomial(relation, support) } else { none }
 }
 
-// Returns the shortest of the involved decimals, if another has over twice as many digits. Only
-// those after its point count, since a huge number is no more precise for its whole part.
+// Returns the shortest of the involved decimals, if it's much shorter than another number.
 fn much_shorter(subjects: [Subject], involved: [Int]) -> Int? {
   shortest =
     try involved.filter(i => not subjects[i].seen.is_exact()).min_by(i => subjects[i].digits)
-  for other in subjects {
-    if min(other.digits, other.seen.places) > 2 * subjects[shortest].digits { return shortest }
-  }
+  if subjects.any(other => is_much_shorter(subjects[shortest], other)) { shortest } else { none }
+}
 
-  none
+// Says whether the other has over twice as many digits. Only those after its point count, since a
+// huge number is no more precise for its whole part.
+fn is_much_shorter(subject: Subject, other: Subject) -> Bool {
+  min(other.digits, other.seen.places) > 2 * subject.digits
 }
 
 // Setting aside the number with the smallest coefficient keeps the other relations small. Whole

@@ -60,6 +60,12 @@ test "a short number doesn't hide a relation among long ones" {
   expect found == ["none: x1 x2 x3 x4", "98765 x2, -1 x4", "none: x2 x3"]
 }
 
+test "nor does a short, tiny number that it leaves out" {
+  digits = "0.64138465773057448098677 -0.16682688778851963523342 0.53387749118481170147252"
+  values = "{digits} -0.00000000000000020".words().map(each => parsed(each))
+  expect outline(values)[..2] == ["none: x1 x2 x3 x4", "9 x1, 9 x2, -8 x3"]
+}
+
 test "nor does a coincidence between two tiny numbers" {
   [a, b] = unrelated(1, 2, 50) else panic("two numbers")
   [c, d] = unrelated(2, 2, 6).map(x => Interval { ..x, places: 50 }) else panic("two numbers")
@@ -201,7 +207,7 @@ test "nor the reach, wherever it falls between two counts of digits" {
   }
 }
 
-// This is `linear_relations` as it was before it was tuned: it runs every search in full.
+// This is `linear_relations` without its tuning or its second look: it runs every search in full.
 fn plain_linear(take subjects: List<Subject>) -> List<Finding> {
   var findings = List<Finding>()
   while subjects.size >= 2 {
@@ -209,7 +215,7 @@ fn plain_linear(take subjects: List<Subject>) -> List<Finding> {
     candidate = plain_propose(seen)
     coefficients = candidate.coefficients
     involved = List.filled_by(subjects.size, i => i).filter(i => not coefficients[i].is_zero())
-    short = much_shorter(subjects, involved)
+    var short = much_shorter(subjects, involved)
 
     if judge_linear(candidate, subjects, seen) is some(finding) {
       findings.push(finding)
@@ -218,6 +224,7 @@ fn plain_linear(take subjects: List<Subject>) -> List<Finding> {
     } else {
       names = subjects.map(subject => subject.constant.name)
       findings.push(:no_relation(names, digits_covered(candidate)))
+      short = short else short_bystander(coefficients, subjects)
       if short is none { break }
     }
 
@@ -302,7 +309,17 @@ test "guessing ahead doesn't change which relations are shown" (
     else => {}
   }
 
-  expect linear_relations(subjects(values)) == plain_linear(subjects(values))
+  steps = steps_setting_aside(subjects(values))
+  expect steps.map(step => step.finding) == plain_linear(subjects(values))
+}
+
+// The second look's relation doesn't account for any of the last six numbers, so they all stay.
+test "a second look can find a relation that a near miss hid" {
+  var values = much_related(40, 11, 6, 40)
+  values[0].center = values[0].center.add_int(1000)
+  (found, plain) = (linear_relations(subjects(values)), plain_linear(subjects(values)))
+  expect plain.size == 6 and found[..5] + found[6..] == plain
+  expect found[5].is_relation()
 }
 
 test "guesses are usually right" {

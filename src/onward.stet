@@ -1,35 +1,53 @@
-// Searches on past a relation. The other combinations that the search ends with can make up any
-// relation, apart from multiples of that one. So their values are the numbers for another search.
+// Searches on past a relation. The combinations that a search ends with can make up any other, so
+// the values of those that don't cancel are the numbers for another search.
 part of pslq
 
 import big { Nat }
 
-// A candidate that fell fewer digits than this is taken for the coincidence that ends the search.
+// A candidate that fell fewer digits than this is taken for a coincidence.
 const least_onward_drop = 3.0
 
-// Returns independent candidates, and last of all a coincidence if any digits are left for one. No
-// number is left out along the way, so the later relations don't need larger coefficients.
+// Returns independent candidates, until a search ends in coincidences alone. No number is left out
+// along the way, so the later relations don't need larger coefficients. The reach isn't measured.
 pub fn search_onward(values: [Interval]) -> List<Candidate> {
   require values.all(value => value.places == values[0].places)
 
-  var found = List<Candidate>()
+  var found = List<Candidate>(), sums = copy values
   var basis = List.filled_by(values.size, i => {
     List.filled_by(values.size, k => Integer.from_int(Int(k == i)))
   })
 
   while basis.size >= 2 {
-    sums = basis.map(coefficients => sum_of(coefficients, values))
-    if sums.all(sum => sum.may_be_zero()) { break }
     order = by_magnitude(sums)
     var state = Search.new(order.map(i => sums[i]))
     state.run()
 
     sorted = order.map(i => basis[i])
     basis = state.combinations.map(row => combined(row[..sorted.size], sorted))
-    coefficients = basis.pop() else panic("there are two combinations")
-    candidate = Candidate { ..state.candidate(order), coefficients }
-    found.push(candidate)
-    if candidate.drop < least_onward_drop { break }
+    sums = basis.map(coefficients => sum_of(coefficients, values))
+
+    // Every combination that cancels has to go. Among numbers of very different sizes, a long one
+    // can cancel by chance, and would end the next search at once.
+    cancelled = cancelling(basis, sums)
+    found.extend(cancelled)
+    if cancelled.all(candidate => candidate.drop < least_onward_drop) { break }
+    basis =
+      List.filled_by(sums.size, i => i).filter(i => not sums[i].may_be_zero()).map(i => basis[i])
+    sums.retain(sum => not sum.may_be_zero())
+  }
+
+  found
+}
+
+// Returns the combinations that cancel. Each one's drop is from the smallest sum that doesn't.
+fn cancelling(basis: [List<Integer>], sums: [Interval]) -> List<Candidate> {
+  smallest =
+    sums.filter(sum => not sum.may_be_zero()).map(sum => interval.log2(sum.center.magnitude)).min()
+  var found = List<Candidate>()
+  for i, sum in sums {
+    if not sum.may_be_zero() { continue }
+    drop = smallest.map(bits => max(bits - sum.radius_log2(), 0.0)) else 0.0
+    found.push(Candidate { coefficients: basis[i], reach: 0.0, drop: drop * digits_per_bit })
   }
 
   found

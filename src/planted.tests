@@ -4,7 +4,9 @@ import big { Integer }
 import random
 import ./discover { Finding }
 import ./interval { Interval }
-import ./samples { integers, named, positive_root, random_integer }
+import ./samples {
+  integers, named, parsed, plant_dense, positive_root, random_integer, rank, unrelated, written,
+}
 import ./subject { withhold }
 
 fn polynomial_of(x: Interval) -> Finding {
@@ -80,4 +82,102 @@ test "a near miss at a lower degree doesn't hide the polynomial" {
       expect is_factor(discover.polynomial_relation(subject, degree), integers(coefficients))
     }
   }
+}
+
+fn relations_of(values: [Interval], withheld: Int?) -> List<Finding> {
+  subjects = List.filled_by(values.size, i => withhold(named("x{i}", values[i]), withheld))
+  discover.linear_relations(subjects)
+}
+
+// Returns the coefficients of all the numbers, in each relation that's shown.
+fn rows_shown(findings: [Finding], count: Size) -> List<List<Integer>> {
+  findings.filter_map(finding => {
+    :linear(relation, _) = finding else return none
+    List.filled_by(count, i => {
+      relation.terms.first_where(term => term.constant.name == "x{i}")?.coefficient
+        else Integer.from_int(0)
+    })
+  })
+}
+
+// Expects the relations shown to be independent, and to account for just the planted ones, which
+// are among the first numbers. A report of finding nothing more mustn't be among related numbers.
+fn expect_all_found(values: [Interval], planted: [List<Integer>]) {
+  findings = relations_of(values, none)
+  shown = rows_shown(findings, values.size)
+  known = planted.map(row => row + integers(List.filled(values.size - row.size, 0)))
+  expect shown.size == rank(known) and rank(shown) == shown.size
+  expect rank(shown + known) == shown.size
+
+  if findings.last() is some(:no_relation(among, _)) {
+    outside =
+      known.map(row => List.filled_by(row.size, i => row[i].mul_int(Int(not among.has("x{i}")))))
+    expect rank(outside) == shown.size
+  }
+}
+
+test "five dense relations among twenty numbers of 200 places are all found" {
+  planted = plant_dense(u64(each(0..10)), 20, 5, 3, 200)
+  expect_all_found(planted.values, planted.relations)
+}
+
+test "a short copy of one of them doesn't stop the others from being found" {
+  planted = plant_dense(1, 20, 5, 3, 200)
+  short = parsed(written(planted.values[0])[..30])
+  rows = planted.relations.map(row => row + integers([0]))
+  same = integers([1] + List.filled(19, 0) + [-1])
+  expect_all_found(planted.values + [short], rows + [same])
+}
+
+type Few = Int where 1 <= it <= 6
+
+// An unrelated number, which may differ from the rest in its length or its size.
+type Stranger = alike | short | long | one | tiny | tiny_and_short | huge
+
+fn Stranger.value(self, seed: u64, places: Size) -> Interval {
+  (digits, own_places) = match self {
+    :one => return parsed("1")
+    :alike => (places, places)
+    :short => (6, 6)
+    :long => (3 * places, 3 * places)
+    :tiny => (places, places + places / 3)
+    :tiny_and_short => (places / 8, 3 * places / 4)
+    :huge => (places + places / 3, places)
+  }
+
+  Interval { ..unrelated(~seed, 1, digits)[0], places: own_places }
+}
+
+test "several dense relations are all found" (
+  seed: u64,
+  relations: Few,
+  extra: Few,
+  digits: Few,
+  stranger: Stranger,
+) {
+  set_time_limit(120s)
+
+  // The search sees over half as many digits again as the coefficients have.
+  count = relations + extra + 1
+  places = 2 * (count + 1) * digits + 15
+  planted = plant_dense(seed, count, relations, digits, places)
+  expect_all_found(planted.values + [stranger.value(seed, places)], planted.relations)
+}
+
+// A coincidence matches one withheld digit often enough, so its drop has to be judged fairly.
+test "a second look shows no coincidence, even with just one digit withheld" {
+  set_time_limit(120s)
+  for seed in 0..280 {
+    (relations, stranger) = (2 + seed % 4, Stranger.all[seed % Stranger.all.size])
+    planted = plant_dense(u64(seed), 7, relations, 4, 60)
+    values = planted.values + [stranger.value(u64(seed), 60)]
+    known = planted.relations.map(row => row + integers([0]))
+    expect rank(rows_shown(relations_of(values, 1), 8) + known) == relations
+  }
+}
+
+// A combination with the huge number in it cancels by chance after the first relation.
+test "a huge number doesn't end the second look" {
+  planted = plant_dense(0, 14, 5, 8, 200)
+  expect_all_found(planted.values + [Stranger.huge.value(1, 200)], planted.relations)
 }

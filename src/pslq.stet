@@ -65,13 +65,11 @@ pub fn search(values: [Interval]) -> Candidate {
   order = by_magnitude(values)
   var state = Search.new(order.map(i => values[i]))
   state.run()
-  state.candidate(order)
-}
 
-fn Search.candidate(self, order: [Int]) -> Candidate {
-  last = order.size - 1
-  coefficients = @combinations[last][..order.size].map(each => each.to_integer())
-  Candidate.new(coefficients, order, @largest_diagonal, @y(last - 1).log2() - @noise(last))
+  last = values.size - 1
+  coefficients = state.combinations[last][..values.size].map(each => each.to_integer())
+  drop = state.y(last - 1).log2() - state.noise(last)
+  Candidate.new(coefficients, order, state.largest_diagonal, drop)
 }
 
 // With the largest value last, no column of the first H is scaled by anything small.

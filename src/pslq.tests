@@ -170,7 +170,7 @@ test "the opening rounds H as its words do" (seed: u64, bits: u8) {
   expect as_loaded(Wide.from_integer(entry, unit)) == words
 }
 
-test "searching onward finds every planted relation, and then a coincidence" (
+test "searching onward finds every planted relation first" (
   seed: u64,
   extra: Count,
   relations: Count,
@@ -180,7 +180,7 @@ test "searching onward finds every planted relation, and then a coincidence" (
   planted = plant_dense(seed, count, relations, digits, count * (digits + 2) + 20)
   found = search_onward(planted.values).map(candidate => candidate.coefficients)
   known = rank(planted.relations)
-  expect found.size > known and rank(found) == found.size
+  expect found.size >= known and rank(found) == found.size
   expect rank(found[..known] + planted.relations) == known
 }
 

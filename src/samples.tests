@@ -109,10 +109,18 @@ pub fn plant_dense(
   }
 
   largest = truths.max_by(truth => truth.magnitude.bit_length()) else panic("no numbers")
+
+  // Dividing by the largest alone would make that exactly one.
+  scale = random_integer(edit rng, places + 10)
   values = truths.map(truth => {
-    units = truth.mul(power_of_ten(places)).div_rounded(largest, :half_even)
+    units = truth.mul(scale).div_rounded(largest.mul(power_of_ten(10)), :half_even)
     decimal(units else panic("there are fewer relations than numbers"), places)
   })
+
+  // Small relations can force a number to be zero, and the reader refuses that.
+  if values.any(value => value.may_be_zero()) {
+    return plant_dense(u64(rng.below(1 << 62)), count, relations, digits, places)
+  }
 
   PlantedMany { values, relations: rows }
 }
@@ -130,7 +138,8 @@ fn without_part_along(vector: [Integer], other: [Integer]) -> List<Integer> {
   rest = List.filled_by(vector.size, i => vector[i].mul(square).sub(other[i].mul(along)))
   var common = Nat.zero()
   for each in rest { common = common.gcd(each.magnitude) }
-  rest.map(each => each.div_rem_floor(common.to_integer())?.quotient else each)
+  divisor = common.to_integer()
+  rest.map(each => each.div_rem_floor(divisor)?.quotient else each)
 }
 
 // Returns how many of the rows are independent.

@@ -58,6 +58,15 @@ pub fn Outlook.confirmed(self, lean: fn() -> Candidate?) -> Candidate? {
   if 0.5 * log2(squares) <= longest and found.drop >= least_drop { found } else { none }
 }
 
+// Returns the bits of a norm that no relation is under, apart from the one that's confirmed.
+pub fn Outlook.clearance(self) -> F64 {
+  match self {
+    :nothing(expected) => expected.norm - expected.tilt()
+    :lone(longest) => longest
+    :unknown => 0.0
+  }
+}
+
 // Says whether H looks like that of random numbers. A near miss is a combination that's short,
 // which raises the diagonal's last entry, or one of the usual length whose sum is unusually small.
 fn is_ordinary(edit seen: Bound, expected: Forecast) -> Bool {

@@ -80,6 +80,8 @@ pub fn Searched.search(self) -> Candidate { pslq.search(@values) }
 
 pub fn Searched.search_briefly(self) -> Candidate? { pslq.search_briefly(@values) }
 
+pub fn Searched.search_onward(self) -> List<Candidate> { pslq.search_onward(@values) }
+
 pub fn Searched.lean_search(self) -> Candidate? { lean.search(@values) }
 
 pub fn Searched.guess_set_aside(self, count: Int) -> List<Int> { guess.set_aside(@values, count) }

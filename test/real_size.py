@@ -7,6 +7,7 @@ import random
 import subprocess
 import sys
 from decimal import Decimal, getcontext
+from fractions import Fraction
 
 sys.set_int_max_str_digits(0)
 getcontext().prec = 6100
@@ -66,3 +67,27 @@ assert run(["polynomial", "--degree", "30"], [root], 200) == (
     0,
     ["x1^25 - 5*x1^20 + 3760*x1^15 + 11240*x1^10 + 116255*x1^5 - 1 = 0"],
 )
+
+
+def check_dense(count, relations, places, coefficient_digits):
+    top = 10**coefficient_digits
+    rows = [[Fraction(random.randrange(-top, top)) for _ in range(count)] for _ in range(relations)]
+
+    # Each relation is solved for one of the first numbers, in terms of the last ones.
+    for i in range(relations):
+        rows[i:] = sorted(rows[i:], key=lambda row: row[i] == 0)
+        pivot = [c / rows[i][i] for c in rows[i]]
+        rows = [[c - row[i] * p for c, p in zip(row, pivot)] for row in rows]
+        rows[i] = pivot
+
+    free = [Fraction(random.randrange(10**2100), 10**2100) for _ in range(count - relations)]
+    truths = [-sum(c * x for c, x in zip(row[relations:], free)) for row in rows] + free
+    code, equations = run(["linear"], [Decimal(x.numerator) / x.denominator for x in truths], places)
+    assert code == 0 and len(set(equations)) == len(equations) == relations, equations
+    for equation in equations:
+        terms = coefficients_of(equation).items()
+        assert sum(c * truths[int(name[1:]) - 1] for name, c in terms) == 0, equation
+
+
+check_dense(count=40, relations=30, places=200, coefficient_digits=2)
+check_dense(count=60, relations=2, places=1000, coefficient_digits=9)

@@ -1,0 +1,93 @@
+// Setting a number aside makes the other relations that it was in larger. After a few dense ones,
+// the next can be too large to find, though the digits were plenty for all of them. So wherever
+// that could have happened, the numbers are searched once more with none set aside.
+part of discover
+
+import ./elimination { Elimination }
+import ./forecast
+
+// There's no second look if the first has covered this much of the digits that it could.
+const enough_coverage = 0.8
+
+// What the searches so far have settled. The positions are those of the input.
+type Progress {
+  findings: List<Finding> = [],
+  shown: Elimination,
+  // The numbers that haven't been set aside.
+  left: List<Int>,
+  // A relation of up to about this many bits would follow from those shown.
+  covered: F64 = 0.0,
+  // The numbers that the last second look was among.
+  looked_among: List<Int> = [],
+}
+
+fn Progress.new(count: Size) -> Progress {
+  Progress { shown: Elimination(count), left: List.filled_by(count, i => i) }
+}
+
+// Searches the numbers that are left. Returns true if a second look has set more of them aside, so
+// that the rest have to be searched again.
+fn Progress.search_left(edit self, subjects: [Subject]) -> Bool {
+  for step in take steps_setting_aside(@left.map(i => subjects[i])) {
+    if step.clearance > 0.0 { @covered = max(@covered, step.clearance - @shown.growth()) }
+    if step.finding is :no_relation(..) and @look_again(subjects) { return true }
+    if step.set_aside is some(at) {
+      if step.finding.is_relation() {
+        @shown.add(spread(step.coefficients, @left, subjects.size), @left[at])
+      }
+
+      _ = @left.remove(at)
+    }
+
+    @findings.push(step.finding)
+  }
+
+  false
+}
+
+// Adds the relations that setting numbers aside has hidden, and returns whether there were any.
+fn Progress.look_again(edit self, subjects: [Subject]) -> Bool {
+  positions = @worth_searching(subjects)
+  if positions == @left or positions == @looked_among { return false }
+  chosen = positions.map(i => subjects[i])
+  seen = Searched.of(chosen)
+  expected = forecast.of_values(seen.values)
+  if @covered >= enough_coverage * (expected.norm - expected.tilt()) { return false }
+  @looked_among = positions
+
+  var has_found = false
+  for found in take seen.search_onward() {
+    candidate = first_positive(found)
+    finding = judge_linear(candidate, chosen, seen) else continue
+    rest = @shown.apply(spread(candidate.coefficients, positions, subjects.size))
+    involved = List.filled_by(rest.size, i => i).filter(i => not rest[i].is_zero())
+    if involved.is_empty() { continue }
+
+    // If it needs a number that was dropped for another reason, it accounts for none of those left.
+    position = involved.first_where(i => not @left.has(i)) else simplest(subjects, involved, rest)
+    @shown.add(rest, position)
+    @left.retain(i => i != position)
+    @findings.push(finding)
+    has_found = true
+  }
+
+  has_found
+}
+
+// Returns the numbers that are left and those that relations account for, apart from any that's so
+// short that it would stop the search.
+fn Progress.worth_searching(self, subjects: [Subject]) -> List<Int> {
+  decimals = @left.filter(i => not subjects[i].seen.is_exact())
+  solved = @shown.positions().filter(i => {
+    subjects[i].seen.is_exact() or not decimals.all(k => is_much_shorter(subjects[i], subjects[k]))
+  })
+
+  (@left + solved).sorted()
+}
+
+// Turns coefficients for the numbers at these positions into coefficients for all of them.
+fn spread(coefficients: [Integer], positions: [Int], count: Size) -> List<Integer> {
+  var all = List.filled(count, Integer.from_int(0))
+  for k, position in positions { all[position] = coefficients[k] }
+  all
+}
