@@ -50,9 +50,7 @@ pub fn linear(terms: [Term]) -> Text {
   claim result.bytes == linear_sum(terms)
 
   var text = ""
-  for at, term in terms {
-    invariant text.bytes == linear_sum(terms[..at])
-
+  for term in terms {
     add_term(edit text, term.coefficient, as_factor(term.constant.name))
   }
 

@@ -85,7 +85,6 @@ fn parse_entry(entry: Str, default_name: Str) -> Constant {
   value = interval.parse(join_groups(digits.trim())) else fail Problem.not_a_decimal
   proof trimming_takes_only_spaces(digits)
   proof filter_all(join_groups(digits.trim()).bytes, c => not c.is_space())
-  prove join_groups(digits.trim()).bytes == without_spaces(digits)
   if value.may_be_zero() { fail Problem.may_be_zero }
   Constant { name, value }
 }
@@ -97,6 +96,5 @@ fn join_groups(digits: Str) -> Text {
 
   (whole, some(fraction)) = digits.cut('.') else return digits
   proof replacing_takes_only_spaces(fraction)
-  prove digits.bytes == whole.bytes + ['.'] + fraction.bytes
   "{whole}.{fraction.replace(" ", "")}"
 }

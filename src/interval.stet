@@ -42,10 +42,6 @@ pub fn parse(text: Str) -> Interval? {
   spec sign = text.bytes[..text.size - unsigned.size]
   spec point = if after_point is none { "".bytes } else { ".".bytes }
   prove text.bytes == sign + whole.bytes + point + fraction.bytes
-  prove sign == "".bytes or sign == "+".bytes or sign == "-".bytes
-  prove every c in whole.bytes { c.is_digit() }
-  prove every c in fraction.bytes { c.is_digit() }
-  prove text.starts_with("-") == (sign == "-".bytes)
   proof parts_of_decimal(sign, whole, point, fraction)
 
   Interval {

@@ -109,7 +109,6 @@ pub proof fn lists_ignore_withheld_digits(a: [Subject], b: [Subject]) {
   claim Searched.of(a) == Searched.of(b)
 
   prove every i in 0..a.size { a[i].seen == b[i].seen } by { look_alike(a[i], b[i]) }
-  prove a.map(subject => subject.seen) == b.map(subject => subject.seen)
 }
 
 proof fn look_alike(a: Subject, b: Subject) {

@@ -13,7 +13,4 @@ proof fn parts_of_decimal(sign: [u8], whole: [u8], point: [u8], fraction: [u8]) 
   claim text.cut('.').1 == if point.size == 0 { none } else { some(fraction) }
 
   filter_all(whole, c => c.is_digit())
-  filter_all(fraction, c => c.is_digit())
-  filter_none(sign, c => c.is_digit())
-  filter_none(point, c => c.is_digit())
 }

@@ -9,8 +9,5 @@ proof fn replacing_takes_only_spaces(text: [u8]) {
   decreases text.size
   claim without_spaces(text.replace(" ", "")) == without_spaces(text)
 
-  if text.find_bytes(" ") is some(at) {
-    replacing_takes_only_spaces(text[at + 1..])
-    prove text == text[..at] + [' '] + text[at + 1..]
-  }
+  if text.find_bytes(" ") is some(at) { replacing_takes_only_spaces(text[at + 1..]) }
 }
