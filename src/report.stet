@@ -12,10 +12,8 @@ pub fn describe(finding: Finding) -> Text {
     :polynomial(relation, _) => result.bytes.starts_with(
       polynomial_sum(relation.coefficients, relation.root.name, 0) + " = 0\n".bytes
     )
-    else => result.starts_with("No ")
+    else => result.starts_with("No ") and result.ends_with(caveat)
   }
-
-  claim if not finding.is_relation() { result.ends_with(caveat) }
 
   match finding {
     :linear(relation, support) =>
