@@ -12,7 +12,7 @@ Build it with `stet build -o tmp/relate`. Then, to see whether a constant combin
       The digits ran out at coefficients of about 31 digits.
       This is not proof that no relation exists. More digits may reveal one.
 
-After each relation, one of its numbers is set aside and the rest are searched again. To look for a polynomial that each number satisfies:
+After each relation, one of its numbers is set aside and the rest are searched again. If that could have hidden another relation, they're all searched once more. To look for a polynomial that each number satisfies:
 
     $ echo 'r = 3.146264369941972342329135065715570445512' | tmp/relate polynomial
     r^4 - 10*r^2 + 1 = 0
@@ -24,7 +24,7 @@ After each relation, one of its numbers is set aside and the rest are searched a
 - Each line of the file, or of standard input, is `NAME = DECIMAL` or just `DECIMAL`. `#` starts a comment.
 - Digits after the point may be grouped with spaces. To continue a number on the next line, end this one with `\`, as bc does. Exponents such as `1e-5` aren't read.
 - A decimal is taken to be within one unit of its last place, so **give only digits that you trust**. A number with no point is exact. Add a line `1` to allow a constant term.
-- To find n coefficients of d digits each, the search needs a little over n × d digits, besides those withheld.
+- To find n coefficients of d digits each, the search needs a little over n × d digits, besides those withheld. If there are several relations, allow half as many again.
 
 ## Speed
 On four cores, test/load.py's jobs take about these times, or half as long again on a busy machine, in under 8 MB:
@@ -38,21 +38,31 @@ On four cores, test/load.py's jobs take about these times, or half as long again
 
 Most of that speed comes from shortcuts, which apply only where the answer is clear: one relation stands out, or none could be confirmed. The full search runs for several large relations, for a relation at the edge of the digits, and for a few digits to each number. It also runs if the size at which "the digits ran out" is close to a whole count of digits, which is about half of the time. It takes time that grows steeply with the count or the degree: half a second for 100 numbers of 200 places, and most of a minute at 4,000 places.
 
-## What's proved
-Every candidate goes through an exact check (src/confirm.stet), and the report can only take a relation from that check. These are proved of it, for numbers of any size:
-- A linear relation passes only if its sum is zero for some values within the numbers' uncertainty.
-- A polynomial passes only if it changes sign across the number's uncertainty, or is zero at one end, so that it has a root there.
-- The coefficients have no common factor, and aren't all zero.
-- Whatever meets those conditions passes.
+Two things make it search further. Looking again for a hidden relation takes about one more full search. And after a near miss, the higher degrees are still tried, which takes about a second for 1,000 places and `--degree 50`.
 
-It's also proved that each report of finding nothing ends by saying that this isn't proof. The compiler checks that the loops of the full search, the lean one and the bound never allocate memory.
+## What's proved
+These hold for numbers of any size, in any run that doesn't panic or run out of memory.
+
+**A relation that's printed fits every digit that you supplied.**
+- The whole input is read. Each number has all the digits of its entry, with their sign and point, and is uncertain by one unit in its last place, or is exact if it has no point. A name that you give stays with its number.
+- The exact check (src/confirm.stet) takes only numbers as they were read, and the report takes a relation only from that check. Code that does otherwise doesn't compile.
+- A linear relation passes only if its sum is zero for some values within the numbers' uncertainty. A polynomial passes only if it changes sign across the number's uncertainty, or is zero at one end, so that it has a root there.
+- The coefficients have no common factor, and aren't all zero. Whatever meets these conditions passes.
+- The equation that's printed has just the confirmed coefficients, each with its own number's name or power. Apart from the help, standard output has nothing but the reports.
+
+**The searches don't see the withheld digits.** Two inputs that differ only in those digits give a search the same numbers, and starting a search in any other way doesn't compile. As many digits are withheld as `--withhold` says, and by default at least one, if a decimal has two. This covers everything that proposes a relation. It doesn't cover one bound, which reads withheld digits to decide whether a search is worth running (see NOTES.md).
+
+**Each report of finding nothing ends with the same caveat,** which says that it isn't proof.
+
+The compiler also checks that the loops of the full search, the lean one and the bound never allocate memory.
 
 ## What's only tested
-- Reading the decimals, giving the check all their digits, and printing the equations.
-- That the searches don't see the withheld digits.
+- That the relations which the digits can support are found. The tests plant polynomials of up to degree 12, up to 30 dense relations at once, and relations among up to 60 numbers and at up to 6,000 places. NOTES.md lists the known limits.
+- That well-formed input is accepted, the names that unnamed numbers get, and that the default withholds a fifth.
+- That an equation reads as it's meant to. The proof compares it with a second description of the same notation, and tests read the output back and work it out.
+- That the relations shown are independent, and the exit codes.
 - That the shortcuts report what the full search would. Tests compare them with the untuned search, which is kept in src/plain_pslq.tests. The shortcuts rest on floats and on forecasts that were fitted to random searches, so NOTES.md lists two rare ways that they can differ. Their candidates go through the same exact check.
-- The multiword arithmetic, which is compared with big integers. A number that outgrew its array would stop the program, or end a shortcut, and not wrap.
-- That the search ends, with precision to spare in its arrays, and finds the relations that the digits can support. The tests plant relations among up to 60 numbers, and at up to 6,000 places.
+- The multiword arithmetic, which is compared with big integers, and that the search ends with precision to spare in its arrays. It's checked at run time that no number outgrows its array. One that did would stop the program, or end a shortcut, and not wrap.
 - The count of supporting digits, and that random numbers show no relation. The size of coefficient at which "the digits ran out" is an estimate.
 
 A confirmed relation is still a candidate: it fits your digits, and isn't a theorem.
@@ -61,12 +71,15 @@ A confirmed relation is still a candidate: it fits your digits, and isn't a theo
 | In src/ | Job |
 |-|-|
 | input, interval | Read decimals as exact intervals |
+| subject | Withhold digits, and start every search |
 | multiword, column | Arithmetic in place, on word arrays of fixed length: one number at a time, or eight |
 | lanes, wide | Floats in vectors, and in pairs |
 | pslq, batch | The full search, and the planning of its iterations in floats |
 | opening, guess | Its first batch alone, and guesses that let several of those run at once |
+| onward | Searching on past a relation |
 | triangle, lean | PSLQ's matrix in floats alone, and a search that uses it |
 | bound, forecast, shortcut | What a search can't find, where it would end, and when those settle the answer |
 | confirm, evidence | The exact check, and the digits that support a relation |
-| discover | Withhold, search, check and search again |
-| report, main | The words and the command line |
+| discover | Search, check, set a number aside and search again |
+| second_look, elimination | Find the relations that setting numbers aside has hidden |
+| equation, report, main | The words and the command line |
