@@ -3,7 +3,7 @@
 ## Open questions
 - **How uncertain is a decimal?** The spec doesn't say whether inputs are rounded or cut off. A decimal is taken to be within one unit of its last place, which covers both. A number with no point is exact.
 - **How small is "small"?** No limit is set on coefficients. The search goes as far as the digits allow.
-- **How many digits are "plenty"?** I took rule 6 to mean half as many searched digits again as the count of numbers times the digits of a coefficient, in the least precise number. A relation counts as found if it follows from those shown. Even then, one can be missed if it shares numbers with a near miss, since only the withheld digits could tell the two apart. And a polynomial can be missed if one of a lower degree fits every digit too.
+- **How many digits are "plenty"?** I took rule 6 to mean half as many searched digits again as the count of numbers times the digits of a coefficient, in the least precise number. A relation counts as found if it follows from those shown. Even then, one can be missed if it shares numbers with a near miss, since only the withheld digits could tell the two apart. A polynomial can be missed if one of a lower degree fits every digit too, and a number that's far below one needs more digits, since its higher powers add so little to the sum.
 - **How exactly must tuning keep the answers?** I took it to mean every byte, including which of several relations are shown and the estimate of where the digits ran out. So the full search still decides both whenever they're in doubt. If the estimate could be off by one, a search that finds nothing would nearly always take the shortcut, and be up to a hundred times as fast.
 - **May a bound read the withheld digits?** I took rule 3 to be about whatever proposes a relation. One bound reads them to show that the exact check would refuse every candidate, so that the search can be skipped. It keeps no combinations, and can't propose one.
 
