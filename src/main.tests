@@ -89,6 +89,17 @@ test "whole numbers, and names that need parentheses" with scenarios {
   })
 }
 
+test "a name can't be a different number" with scenarios {
+  with_tool(() => {
+    expect run_command("linear", input: "1 = 3.14159265358979323846\nx = 6.28318530717958647693")
+      == refusal("line 1: the name before = is a different number")
+    expect run_command(
+      "linear",
+      input: "x = 0.25000000000000000000\n1 = 1.00000000000000000000",
+    ).stdout.starts_with("4*x - 1 = 0\n")
+  })
+}
+
 test "--withhold sets how many digits are kept back" with scenarios {
   with_tool(() => {
     numbers = "x = 0.142857142857142857142\n1"
