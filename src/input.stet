@@ -1,10 +1,12 @@
 // Reads the list of numbers. Each is on a line of its own, as "NAME = DECIMAL" or just "DECIMAL".
 part proofs/spaces
 
-import ./interval { Interval, is_written_as }
+import ./interval { Interval, could_be, is_written_as }
 
 // Only this module can make one, so whoever is given a Constant has every digit that was supplied.
 pub type Constant { pub readonly name: Text, pub readonly value: Interval }
+  // In an equation, a name such as 1 is read as a number. So it has to be that number.
+  claim if interval.parse(@name) is some(number) { could_be(@value, number) }
 
 pub table Problem | message: Str {
   not_a_decimal   | "expected a decimal such as -3.14159, with no exponent"

@@ -26,6 +26,13 @@ pub spec fn is_written_as(x: Interval, text: [u8]) -> Bool {
   }
 }
 
+// The other's center, just as it's written, is among the interval's values.
+pub spec fn could_be(x: Interval, other: Interval) -> Bool {
+  (low, high) = (x.center.value() - x.radius.value(), x.center.value() + x.radius.value())
+  scale = big.power(10, other.places)
+  low * scale <= other.center.value() * big.power(10, x.places) <= high * scale
+}
+
 // Reads a decimal such as "-3.14" or ".5". It may have been rounded or cut off, so it's uncertain
 // by one unit in its last place. A number with no point is exact.
 pub fn parse(text: Str) -> Interval? {
