@@ -11,6 +11,7 @@ pub type Constant { pub readonly name: Text, pub readonly value: Interval }
 pub table Problem | message: Str {
   not_a_decimal   | "expected a decimal such as -3.14159, with no exponent"
   bad_name        | "the name before = is empty or can't be printed"
+  misleading_name | "the name before = is a different number"
   repeated_name   | "an earlier number has the same name"
   may_be_zero     | "the number can't be told from zero, so give more digits or leave it out"
   unfinished      | "the number ends with a backslash, and nothing follows"
@@ -88,6 +89,10 @@ fn parse_entry(entry: Str, default_name: Str) -> Constant {
   proof trimming_takes_only_spaces(digits)
   proof filter_all(join_groups(digits.trim()).bytes, c => not c.is_space())
   if value.may_be_zero() { fail Problem.may_be_zero }
+  if interval.parse(name) is some(number) and not value.has_center_of(number) {
+    fail Problem.misleading_name
+  }
+
   Constant { name, value }
 }
 

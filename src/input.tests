@@ -28,6 +28,14 @@ test "a mistake is reported at the line where its number starts" {
   expect parse("1\n2.5\\\n") fails BadLine { line_number: 2, problem: :unfinished }
 }
 
+test "a name that's a number has to be within the last place" {
+  expect parse(each("2 = 2", "-1 = -1.000", "1 = 0.999", "0.5 = 0.5001", "1/2 = 7")).size == 1
+  expect parse(each("2 = 3", "1 = -1.000", "1 = 0.998", "3.14 = 3.14159")) fails BadLine {
+    line_number: 1,
+    problem: :misleading_name,
+  }
+}
+
 test "any text is read or refused" (text: Text) {
   _ = parse(text) catch _ { [] }
 }

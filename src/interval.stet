@@ -62,6 +62,14 @@ pub fn Interval.is_exact(self) -> Bool { @radius.is_zero() }
 
 pub fn Interval.may_be_zero(self) -> Bool { @center.magnitude.compare(@radius) <= 0 }
 
+pub fn Interval.has_center_of(self, other: Interval) -> Bool {
+  claim result == could_be(self, other)
+
+  scale = power_of_ten(other.places)
+  distance = @center.mul(scale).sub(other.center.mul(power_of_ten(@places))).abs()
+  distance.compare(@radius.to_integer().mul(scale)) <= 0
+}
+
 // Counts the digits of the center, from the first that isn't zero.
 pub fn Interval.significant_digits(self) -> Size { @center.magnitude.decimal().size }
 
