@@ -89,6 +89,17 @@ test "whole numbers, and names that need parentheses" with scenarios {
   })
 }
 
+test "a name that's pasted from a typeset page gets parentheses too" with scenarios {
+  with_tool(() => {
+    expect run_command(
+      "linear",
+      input: "π−3 = 0.141592653589793238\nφ = 0.283185307179586477",
+    ).stdout.starts_with("2*(π−3) - φ = 0\n")
+    expect run_command("polynomial", input: "√2−1 = 0.41421356237309504880").stdout
+      .starts_with("(√2−1)^2 + 2*(√2−1) - 1 = 0\n")
+  })
+}
+
 test "a name can't be a different number" with scenarios {
   with_tool(() => {
     expect run_command("linear", input: "1 = 3.14159265358979323846\nx = 6.28318530717958647693")
