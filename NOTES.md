@@ -26,4 +26,5 @@
 - If a decimal with under half the digits of another stops the search, or is present when a confirmed relation is left out as chance, it's set aside and the search goes on without it.
 - Degrees are tried from 1 up, and never beyond the number's count of significant digits.
 - A number that can't be told from zero, such as 0 or 0.001, is refused, and so is a repeated name, or one that's a different number, as in `1 = 3.14`. A number with no name is x1, x2 and so on by its position, except that a bare 1 is called 1.
+- In an equation, a name is put in parentheses unless it has only letters, digits and `_ . * / ^ ( )`. In a polynomial, it has to be one word that doesn't begin with a digit.
 - A shortcut reports what the full search would, with two rare exceptions. The size at which the digits ran out may differ by one digit, in an estimated one report in 100,000. And a refuted candidate at the very edge of the digits, or one that's pure chance, may be reported as nothing found.

@@ -1,5 +1,6 @@
 // Writes the left side of a relation, such as "3*x - y" or "x^2 - 2".
 import big { Integer, Nat }
+import unicode
 import ./confirm { Term }
 
 // Every term, in order, with its own coefficient and its own number's name.
@@ -13,7 +14,7 @@ pub spec fn linear_sum(terms: [Term]) -> [u8] {
 }
 
 // The last coefficient goes with this power of the number, the one before with the next, and so on.
-pub spec fn polynomial_sum(coefficients: [Integer], name: [u8], exponent: Int) -> [u8] {
+pub spec fn polynomial_sum(coefficients: [Integer], name: Str, exponent: Int) -> [u8] {
   last = coefficients.last() else return []
   higher = polynomial_sum(coefficients[..coefficients.size - 1], name, exponent + 1)
   if last.value() == 0 { higher } else { with_term(higher, last.value(), power_of(name, exponent)) }
@@ -32,16 +33,21 @@ spec fn product_of(count: Int, factor: [u8]) -> [u8] {
   if count == 1 { factor } else { signed_decimal(count) + "*".bytes + factor }
 }
 
-spec fn factor_of(name: [u8]) -> [u8] {
-  if name.any(c => c is '+' | '-' | ' ') { "(".bytes + name + ")".bytes } else { name }
+spec fn factor_of(name: Str) -> [u8] {
+  is_product = every c in name.chars {
+    unicode.is_letter(c) or c is '0'..='9' | '_' | '.' | '*' | '/' | '^' | '(' | ')'
+  }
+
+  if is_product { name.bytes } else { "(".bytes + name.bytes + ")".bytes }
 }
 
-spec fn base_of(name: [u8]) -> [u8] {
-  is_compound = name.any(c => c is '+' | '-' | ' ' | '*' | '/' | '^')
-  if is_compound or name.first() is some('0'..='9') { "(".bytes + name + ")".bytes } else { name }
+spec fn base_of(name: Str) -> [u8] {
+  is_word = name.bytes.first() is not some('0'..='9')
+    and every c in name.chars { unicode.is_letter(c) or c is '0'..='9' | '_' }
+  if is_word { name.bytes } else { "(".bytes + name.bytes + ")".bytes }
 }
 
-spec fn power_of(name: [u8], exponent: Int) -> [u8] {
+spec fn power_of(name: Str, exponent: Int) -> [u8] {
   if exponent == 0 { return "1".bytes }
   if exponent == 1 { base_of(name) } else { base_of(name) + "^".bytes + signed_decimal(exponent) }
 }
@@ -96,17 +102,21 @@ fn as_power(name: Str, exponent: Int) -> Text {
   }
 }
 
-// A name such as "1+pi" needs parentheses to be multiplied or subtracted.
+// A name such as "1+pi" needs parentheses to be multiplied or subtracted. So may one with any
+// symbol that isn't known to be safe, such as a typeset minus sign.
 fn as_factor(name: Str) -> Text {
   claim result.bytes == factor_of(name)
 
-  if name.has('+') or name.has('-') or name.has(' ') { "({name})" } else { name }
+  is_product = name.chars.all(c => is_in_word(c) or c is '.' | '*' | '/' | '^' | '(' | ')')
+  if is_product { name } else { "({name})" }
 }
 
 // A name such as "pi/4" or "2pi" needs parentheses to be raised to a power.
 fn as_base(name: Str) -> Text {
   claim result.bytes == base_of(name)
 
-  is_product = name.has('*') or name.has('/') or name.has('^') or name.bytes[0].is_digit()
-  if is_product { "({name})" } else { as_factor(name) }
+  is_word = name.chars.all(c => is_in_word(c)) and not name.bytes[0].is_digit()
+  if is_word { name } else { "({name})" }
 }
+
+fn is_in_word(c: Char) -> Bool { unicode.is_letter(c) or c.is_digit() or c == '_' }

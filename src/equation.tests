@@ -4,7 +4,8 @@ import ./samples { integers, named, parsed }
 type Reader { chars: List<Char>, at: Int = 0 }
 
 fn value_of(expression: Str) -> F64 {
-  var reader = Reader { chars: expression.replace(" ", "").char_list() }
+  tight = expression.replace(" + ", "+").replace(" - ", "-").replace(" − ", "−")
+  var reader = Reader { chars: tight.char_list() }
   value = reader.sum()
   expect reader.at == reader.chars.size
   value
@@ -30,7 +31,7 @@ fn Reader.product(edit self) -> F64 {
   loop {
     if @skip("/÷\u{2044}") {
       total /= @power()
-    } else if @skip("*·×") or @chars.get(@at) is some('a' | 'π' | '(' | '√') {
+    } else if @skip("*·× ") or @chars.get(@at) is some('a' | 'π' | '(' | '√') {
       total *= @power()
     } else {
       return total
@@ -45,8 +46,14 @@ fn Reader.power(edit self) -> F64 {
 }
 
 fn Reader.atom(edit self) -> F64 {
-  if @skip("a") { return 1.7 }
-  if @skip("π") { return 3.1 }
+  // A run of letters is one name, as "pi" is.
+  var word = 0.0
+  while @skip("aπ") {
+    word += if @chars[@at - 1] == 'a' { 0.7 } else { 1.3 }
+  }
+
+  if word > 0.0 { return word }
+
   if @skip("√") { return @atom().sqrt() }
   if @skip("(") {
     inside = @sum()
