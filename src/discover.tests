@@ -72,6 +72,13 @@ test "nor does a coincidence between two tiny numbers" {
   expect outline([c, d, a, b, a.scaled(98_765)]).has("98765 x3, -1 x5")
 }
 
+test "nor does a number that's smaller than the others' uncertainty" {
+  places = each(30, 200)
+  [a] = unrelated(1, 1, places) else panic("one number")
+  tiny = Interval { ..unrelated(2, 1, places)[0], places: 2 * places }
+  expect outline([a, a.scaled(3), tiny]) == ["3 x1, -1 x2", "none: x1 x3"]
+}
+
 test "two huge numbers that nearly cancel don't make a coincidence look like a near miss" {
   [a, b, c] = unrelated(1, 3, 40) else panic("three numbers")
   huge = power_of_ten(100).add_int(12_345)
