@@ -181,3 +181,42 @@ test "a huge number doesn't end the second look" {
   planted = plant_dense(0, 14, 5, 8, 200)
   expect_all_found(planted.values + [Stranger.huge.value(1, 200)], planted.relations)
 }
+
+// Returns the same digits, with the point moved left by up to three times their count.
+fn shrunk(x: Interval, by: u8) -> Interval {
+  Interval { ..x, places: x.places + 3 * x.places * by / 255 }
+}
+
+test "relations are found however the numbers differ in size" (
+  seed: u64,
+  relations: Few,
+  digits: Few,
+  shrinks: [u8; 3],
+) {
+  set_time_limit(120s)
+
+  // There are two related groups and a stranger, each of its own size.
+  count = relations + 2
+  places = 2 * (count + 4) * digits + 15
+  (first, second) =
+    (plant_dense(seed, count, relations, digits, places), plant_dense(~seed, 3, 1, digits, places))
+  values = first.values.map(x => shrunk(x, shrinks[0]))
+    + second.values.map(x => shrunk(x, shrinks[1]))
+    + [shrunk(unrelated(seed ^ 1, 1, places)[0], shrinks[2])]
+  expect_all_found(
+    values,
+    first.relations + second.relations.map(row => integers(List.filled(count, 0)) + row),
+  )
+}
+
+test "a missed relation is beyond the reach, whatever a stranger's size" (
+  seed: u64,
+  extra: Few,
+  digits: Few,
+  shrink: u8,
+) {
+  places = 20 + 3 * digits
+  values = plant_dense(seed, extra + 1, 1, 8, places).values
+  stranger = shrunk(unrelated(~seed, 1, places)[0], shrink)
+  if relations_of(values + [stranger], none) is [:no_relation(_, reach), ..] { expect reach <= 8 }
+}
