@@ -24,6 +24,7 @@
 - The relations shown are independent, but needn't be the smallest such set. A relation's first coefficient is positive.
 - Setting numbers aside makes the remaining relations larger. If that may have cost over a fifth of the coefficients' digits that a search of all the numbers would reach, they're all searched again before it says that it found nothing more.
 - If a decimal with under half the digits of another stops the search, or is present when a confirmed relation is left out as chance, it's set aside and the search goes on without it.
+- If a search finds nothing, and its smallest numbers are below the largest by about half of the searched digits or more, those and the rest are also searched apart. The size at which the digits ran out is then the least of those searches'.
 - Degrees are tried from 1 up, and never beyond the number's count of significant digits.
 - A number that can't be told from zero, such as 0 or 0.001, is refused, and so is a repeated name, or one that's a different number, as in `1 = 3.14`. A number with no name is x1, x2 and so on by its position, except that a bare 1 is called 1.
 - In an equation, a name is put in parentheses unless it has only letters, digits and `_ . * / ^ ( )`. In a polynomial, it has to be one word that doesn't begin with a digit.

@@ -1,5 +1,5 @@
 // Runs the search on the digits that aren't withheld, and checks what it proposes against them all.
-part second_look
+part second_look, sizes
 
 import big { Integer }
 import parallel
@@ -46,16 +46,21 @@ fn steps_setting_aside(take subjects: List<Subject>) -> List<Step> {
       if subjects.size < 2 { break }
     }
 
-    seen = Searched.of(subjects)
-    quick = step_by_shortcut(subjects, seen, steps.is_empty())
-    step =
-      quick else step_from(if has_many { seen.search() } else { propose(seen) }, subjects, seen)
-    has_many = quick is none
+    (step, was_quick) = next_step(subjects, steps.is_empty(), has_many)
+    has_many = not was_quick
     steps.push(step)
     _ = subjects.remove(step.set_aside else break)
   }
 
   steps
+}
+
+// Also returns whether a shortcut was enough.
+fn next_step(subjects: [Subject], is_first: Bool, has_many: Bool) -> (Step, Bool) {
+  seen = Searched.of(subjects)
+  quick = step_by_shortcut(subjects, seen, is_first)
+  step = quick else step_from(if has_many { seen.search() } else { propose(seen) }, subjects, seen)
+  (or_by_size(step, subjects, seen), quick is not none)
 }
 
 // How many searches are started together, each on a guess at what those before it will set aside.
@@ -93,7 +98,7 @@ fn brief_steps(subjects: [Subject]) -> List<Step> {
 
 fn brief_step(subjects: [Subject]) -> Step? {
   seen = Searched.of(subjects)
-  step_from(try seen.search_briefly(), subjects, seen)
+  or_by_size(step_from(try seen.search_briefly(), subjects, seen), subjects, seen)
 }
 
 // Returns the positions that may be kept after each of the next steps.
@@ -123,7 +128,7 @@ fn step_from(found: Candidate, subjects: [Subject], seen: Searched) -> Step {
 
   if evidence.striking_fit(coefficients, candidate.drop, seen.values) is some(digits) {
     names = involved.map(i => subjects[i].constant.name)
-    return Step { finding: :near_miss(names, digits), set_aside }
+    return Step { finding: :near_miss(names, digits), set_aside, coefficients }
   }
 
   // If one short number stopped the search, the long ones can go further without it.

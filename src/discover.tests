@@ -63,7 +63,7 @@ test "a short number doesn't hide a relation among long ones" {
 test "nor does a short, tiny number that it leaves out" {
   digits = "0.64138465773057448098677 -0.16682688778851963523342 0.53387749118481170147252"
   values = "{digits} -0.00000000000000020".words().map(each => parsed(each))
-  expect outline(values)[..2] == ["none: x1 x2 x3 x4", "9 x1, 9 x2, -8 x3"]
+  expect outline(values)[0] == "9 x1, 9 x2, -8 x3"
 }
 
 test "nor does a coincidence between two tiny numbers" {
@@ -218,27 +218,37 @@ test "nor the reach, wherever it falls between two counts of digits" {
 fn plain_linear(take subjects: List<Subject>) -> List<Finding> {
   var findings = List<Finding>()
   while subjects.size >= 2 {
-    seen = Searched.of(subjects)
-    candidate = plain_propose(seen)
-    coefficients = candidate.coefficients
-    involved = List.filled_by(subjects.size, i => i).filter(i => not coefficients[i].is_zero())
-    var short = much_shorter(subjects, involved)
-
-    if judge_linear(candidate, subjects, seen) is some(finding) {
-      findings.push(finding)
-    } else if evidence.striking_fit(coefficients, candidate.drop, seen.values) is some(digits) {
-      findings.push(:near_miss(involved.map(i => subjects[i].constant.name), digits))
-    } else {
-      names = subjects.map(subject => subject.constant.name)
-      findings.push(:no_relation(names, digits_covered(candidate)))
-      short = short else short_bystander(coefficients, subjects)
-      if short is none { break }
-    }
-
-    _ = subjects.remove(short else simplest(subjects, involved, coefficients))
+    (finding, set_aside) = plain_step(subjects)
+    findings.push(finding)
+    _ = subjects.remove(set_aside else break)
   }
 
   findings
+}
+
+// Returns what one search finds, and the number to set aside.
+fn plain_step(subjects: [Subject]) -> (Finding, Int?) {
+  seen = Searched.of(subjects)
+  candidate = plain_propose(seen)
+  coefficients = candidate.coefficients
+  involved = List.filled_by(subjects.size, i => i).filter(i => not coefficients[i].is_zero())
+  var short = much_shorter(subjects, involved)
+  spent = short else simplest(subjects, involved, coefficients)
+  if judge_linear(candidate, subjects, seen) is some(finding) { return (finding, spent) }
+  if evidence.striking_fit(coefficients, candidate.drop, seen.values) is some(digits) {
+    return (:near_miss(involved.map(i => subjects[i].constant.name), digits), spent)
+  }
+
+  short = short else short_bystander(coefficients, subjects)
+  var reach = digits_covered(candidate)
+  for group in groups_by_size(seen) {
+    (finding, at) = plain_step(group.map(i => subjects[i]))
+    :no_relation(_, group_reach) = finding else return (finding, at.map(k => group[k]))
+    reach = min(reach, group_reach)
+    short = short else at.map(k => group[k])
+  }
+
+  (:no_relation(subjects.map(subject => subject.constant.name), reach), short)
 }
 
 test "shortcuts don't change what's said of linear relations" {

@@ -17,8 +17,8 @@ type Progress {
   left: List<Int>,
   // A relation of up to about this many bits would follow from those shown.
   covered: F64 = 0.0,
-  // The numbers that the last second look was among.
-  looked_among: List<Int> = [],
+  // The numbers that each second look has been among.
+  looked_among: Set<List<Int>> = Set(),
 }
 
 fn Progress.new(count: Size) -> Progress {
@@ -30,7 +30,10 @@ fn Progress.new(count: Size) -> Progress {
 fn Progress.search_left(edit self, subjects: [Subject]) -> Bool {
   for step in take steps_setting_aside(@left.map(i => subjects[i])) {
     if step.clearance > 0.0 { @covered = max(@covered, step.clearance - @shown.growth()) }
-    if step.finding is :no_relation(..) and @look_again(subjects) { return true }
+    if step.finding is :no_relation(..) and @look_again(@worth_searching(subjects), subjects) {
+      return true
+    }
+
     if step.set_aside is some(at) {
       if step.finding.is_relation() {
         @shown.add(spread(step.coefficients, @left, subjects.size), @left[at])
@@ -46,14 +49,23 @@ fn Progress.search_left(edit self, subjects: [Subject]) -> Bool {
 }
 
 // Adds the relations that setting numbers aside has hidden, and returns whether there were any.
-fn Progress.look_again(edit self, subjects: [Subject]) -> Bool {
-  positions = @worth_searching(subjects)
-  if positions == @left or positions == @looked_among { return false }
+fn Progress.look_again(edit self, positions: [Int], subjects: [Subject]) -> Bool {
+  if positions.all(i => @left.has(i)) { return false }
+  if @look_among(positions, subjects) { return true }
+  for group in groups_by_size(Searched.of(positions.map(i => subjects[i]))) {
+    if @look_again(group.map(at => positions[at]), subjects) { return true }
+  }
+
+  false
+}
+
+fn Progress.look_among(edit self, positions: [Int], subjects: [Subject]) -> Bool {
+  if @looked_among.has(positions) { return false }
   chosen = positions.map(i => subjects[i])
   seen = Searched.of(chosen)
   expected = forecast.of_values(seen.values)
   if @covered >= enough_coverage * (expected.norm - expected.tilt()) { return false }
-  @looked_among = positions
+  @looked_among.add(copy positions)
 
   var has_found = false
   for found in take seen.search_onward() {

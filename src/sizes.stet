@@ -1,0 +1,45 @@
+// A tiny number can spoil a search among larger ones. The search adds multiples of it to a true
+// relation, to cancel what's only uncertainty, or its combinations grow so long that they cancel by
+// chance. So if a search finds nothing, numbers of very different sizes are searched apart.
+part of discover
+
+// Numbers within about six digits of each other are alike in size.
+const alike_bits = 20.0
+
+// Returns the positions of the larger numbers, and those of the smallest, if the smallest are tiny
+// enough to do harm. A group of one is left out.
+fn groups_by_size(seen: Searched) -> List<List<Int>> {
+  noise = seen.values.filter(each => not each.is_exact()).map(each => each.radius_log2()).max()
+    else return []
+  sizes = seen.values.map(each => interval.log2(each.center.magnitude))
+  [smallest, .., largest] = sizes.sorted_by(size => size) else panic("a search has two numbers")
+  limit = smallest + alike_bits
+  if largest <= limit or smallest > (largest + noise) / 2.0 + alike_bits { return [] }
+
+  all = List.filled_by(sizes.size, i => i)
+  [all.filter(i => sizes[i] > limit), all.filter(i => sizes[i] <= limit)].filter(
+    group => group.size >= 2
+  )
+}
+
+// If the step found nothing, returns what's found in a group of one size. The other numbers stay
+// in the later searches.
+fn or_by_size(take step: Step, subjects: [Subject], seen: Searched) -> Step {
+  :no_relation(_, first_reach) = step.finding else return step
+  var reach = first_reach
+  for group in groups_by_size(seen) {
+    (other, _) = next_step(group.map(i => subjects[i]), is_first: false, has_many: false)
+    set_aside = other.set_aside.map(at => group[at])
+    :no_relation(_, other_reach) = other.finding else {
+      coefficients = spread(other.coefficients, group, subjects.size)
+      return Step { finding: other.finding, set_aside, coefficients }
+    }
+
+    // Multiples of a tiny number count toward the first search's reach, so that can be too high.
+    reach = min(reach, other_reach)
+    step.clearance = min(step.clearance, other.clearance)
+    step.set_aside = step.set_aside else set_aside
+  }
+
+  Step { ..step, finding: no_relation(subjects, reach) }
+}
