@@ -79,6 +79,17 @@ test "nor does a number that's smaller than the others' uncertainty" {
   expect outline([a, a.scaled(3), tiny]) == ["3 x1, -1 x2", "none: x1 x3"]
 }
 
+test "a tiny number isn't shown in a relation that it has no part in" {
+  values = [
+    "-0.0000000338959702679531857909620930371",
+    "0.0000000818463672323747656903718831871",
+    "0.233479168359657536995205376198",
+    "0.207537038541917810662404778843",
+    "0.0000000000000000000000000000000000000000000000000000262468175616048998512997071586",
+  ].map(digits => parsed(digits))
+  expect outline(values)[1..] == ["99 x1, 41 x2", "none: x1 x4 x5"]
+}
+
 test "two huge numbers that nearly cancel don't make a coincidence look like a near miss" {
   [a, b, c] = unrelated(1, 3, 40) else panic("three numbers")
   huge = power_of_ten(100).add_int(12_345)
