@@ -187,15 +187,8 @@ fn shrunk(x: Interval, by: u8) -> Interval {
   Interval { ..x, places: x.places + 3 * x.places * by / 255 }
 }
 
-test "relations are found however the numbers differ in size" (
-  seed: u64,
-  relations: Few,
-  digits: Few,
-  shrinks: [u8; 3],
-) {
-  set_time_limit(120s)
-
-  // There are two related groups and a stranger, each of its own size.
+// There are two related groups and a stranger, each of its own size.
+fn expect_groups_found(seed: u64, relations: Few, digits: Few, shrinks: [u8; 3]) {
   count = relations + 2
   places = 2 * (count + 4) * digits + 15
   (first, second) =
@@ -207,6 +200,27 @@ test "relations are found however the numbers differ in size" (
     values,
     first.relations + second.relations.map(row => integers(List.filled(count, 0)) + row),
   )
+}
+
+test "relations are found however the numbers differ in size" (
+  seed: u64,
+  relations: Few,
+  digits: Few,
+  shrinks: [u8; 3],
+) {
+  set_time_limit(120s)
+  expect_groups_found(seed, relations, digits, shrinks)
+}
+
+// The groups are close enough in size to be searched together, and have few digits withheld, so
+// their relations combine in many ways that fit.
+test "no false relation is shown beside a stranger that's far smaller" {
+  set_time_limit(120s)
+  for seed in 0..300 {
+    var rng = random.new(u64(seed))
+    shrinks = [u8(rng.below(40)), u8(rng.below(40)), u8(80 + rng.below(176))]
+    expect_groups_found(u64(seed), 1 + seed % 6, 2 + seed / 6 % 2, shrinks)
+  }
 }
 
 test "a missed relation is beyond the reach, whatever a stranger's size" (
