@@ -18,6 +18,7 @@
 ## Other rules
 - A relation's supporting digits are the powers of ten between its largest term and its total uncertainty, so its least precise number limits them.
 - A confirmed relation is left out if chance could explain it. The digits that the search's last step fell, plus the withheld digits that it matches, have to come to six. So a decimal of under about eight digits shows nothing.
+- A candidate is also left out if one of its terms is no larger than the sum's uncertainty in the searched digits, since nothing supports that coefficient.
 - A relation among whole numbers alone is exact, and is always shown if it's found.
 - A candidate that fits the searched digits far better than chance, and that the withheld digits refute, is reported as such, without its coefficients. For a polynomial, the higher degrees are still tried, and the first such candidate is reported only if none of them shows a relation.
 - By default a fifth of a decimal's significant digits are withheld, and at least one if it has two. A large number gives up no more than a fifth of its places, or eight digits if that's more. A `--withhold` that would leave a decimal none is refused.

@@ -185,8 +185,8 @@ fn judge_linear(candidate: Candidate, subjects: [Subject], seen: Searched) -> Fi
   coefficients = candidate.coefficients
   relation = try confirm_linear(coefficients, subjects)
   supplied = at_common_scale(subjects.map(subject => subject.constant.value))
-  support = evidence.support(coefficients, supplied, seen.values)
-  if support.is_convincing(candidate.drop) { :linear(relation, support) } else { none }
+  support = try evidence.convincing_support(coefficients, candidate.drop, supplied, seen.values)
+  :linear(relation, support)
 }
 
 // Looks for a polynomial that the number satisfies. Each degree is tried in turn, so that the
@@ -243,8 +243,9 @@ fn report_polynomial(candidate: Candidate, subject: Subject, seen: Searched) -> 
 fn judge_polynomial(candidate: Candidate, root: Constant, seen: Searched) -> Finding? {
   coefficients = candidate.coefficients
   relation = try confirm.polynomial(coefficients, root)
-  support = evidence.support(coefficients, root.value.powers(seen.values.size - 1), seen.values)
-  if support.is_convincing(candidate.drop) { :polynomial(relation, support) } else { none }
+  supplied = root.value.powers(seen.values.size - 1)
+  support = try evidence.convincing_support(coefficients, candidate.drop, supplied, seen.values)
+  :polynomial(relation, support)
 }
 
 // Returns the shortest of the involved decimals, if it's much shorter than another number.

@@ -90,6 +90,25 @@ test "a tiny number isn't shown in a relation that it has no part in" {
   expect outline(values)[1..] == ["99 x1, 41 x2", "none: x1 x4 x5"]
 }
 
+// The first seven have three relations, and the next three have one.
+test "a coincidence isn't shown for being added to large multiples of true relations" {
+  large = """
+    0.009687278481170473065152251407918559287 0.471639891730866392382291004894975468043
+    -0.140526687306229140357522011731316735342 0.599767443152822269695269385430266956152
+    -0.652241928898630597310707063319030712266 0.367334997989560870871164242890809403607
+    -0.262428961403004574055282093525187199191
+    """
+  tiny = """
+    0.0000000000000000000000000000000000410919792736976344136405917230318447527
+    0.0000000000000000000000000000000000370766304366285281539308956936328135578
+    0.0000000000000000000000000000000000911531471245400531632442069339032846984
+    """
+  strangers = "-0.778629449584929945404817235450139904081 "
+    + "-0.{"0".repeat(103)}561966274594612238598422806542491368330"
+  values = "{large} {tiny} {strangers}".words().map(digits => parsed(digits))
+  expect linear_relations(subjects(values)).count(finding => finding.is_relation()) == 4
+}
+
 test "two huge numbers that nearly cancel don't make a coincidence look like a near miss" {
   [a, b, c] = unrelated(1, 3, 40) else panic("three numbers")
   huge = power_of_ten(100).add_int(12_345)

@@ -11,7 +11,7 @@ pub type Support =
 
 // Returns how many digits of its largest term a relation cancels, and how many of those the search
 // couldn't see. The values are those that were supplied, and those that were searched.
-pub fn support(coefficients: [Integer], supplied: [Interval], seen: [Interval]) -> Support {
+fn support(coefficients: [Integer], supplied: [Interval], seen: [Interval]) -> Support {
   noise = uncertainty(coefficients, supplied)
   if noise.is_zero() { return :exact }
   total = digits_between(noise, largest_term(coefficients, supplied))
@@ -21,17 +21,41 @@ pub fn support(coefficients: [Integer], supplied: [Interval], seen: [Interval]) 
 // Says whether a confirmed relation is unlikely to be chance. A coincidence would have had to make
 // the search's last drop, and then match the withheld digits too. A drop counts only as far as
 // the digits that cancel, since a tiny input makes a large drop by itself.
-pub fn Support.is_convincing(self, drop: F64) -> Bool {
+fn Support.is_convincing(self, drop: F64) -> Bool {
   match self {
     :exact => true
     :digits(total, withheld) => min(drop + F64(withheld), F64(total)) >= convincing_digits
   }
 }
 
+// Returns a confirmed relation's support, if that's enough to show it.
+pub fn convincing_support(
+  coefficients: [Integer],
+  drop: F64,
+  supplied: [Interval],
+  seen: [Interval],
+) -> Support? {
+  found = support(coefficients, supplied, seen)
+  if found.is_convincing(drop) and not has_idle_term(coefficients, seen) { found } else { none }
+}
+
 // Returns how many of the searched digits a candidate fits, if its drop is too large to be chance.
 pub fn striking_fit(coefficients: [Integer], drop: F64, seen: [Interval]) -> Int? {
+  if has_idle_term(coefficients, seen) { return none }
   :digits(total, _) = support(coefficients, seen, seen) else return none
   if min(drop, F64(total)) >= convincing_digits { total } else { none }
+}
+
+// A term that's within the sum's uncertainty would fit with any smaller coefficient, so no digit
+// supports the one that it has.
+fn has_idle_term(coefficients: [Integer], values: [Interval]) -> Bool {
+  noise = uncertainty(coefficients, values)
+  for i, value in values {
+    if coefficients[i].is_zero() { continue }
+    if coefficients[i].magnitude.mul(value.center.magnitude).compare(noise) <= 0 { return true }
+  }
+
+  false
 }
 
 fn uncertainty(coefficients: [Integer], values: [Interval]) -> Nat {

@@ -29,3 +29,13 @@ test "the search's drop and the withheld digits convince together" {
   expect not Support.digits(5, 1).is_convincing(20.0)
   expect Support.exact.is_convincing(0.0)
 }
+
+test "each term has to stand above the searched digits' uncertainty" {
+  supplied = [parsed("0.33333333333333333333"), exact(1, 20), parsed("0.00000000000000001234")]
+  seen = [supplied[0].without_last_digits(4), supplied[1], supplied[2]]
+  for (multiple, stands) in [(0, true), (1, false), (24, false), (25, true)] {
+    coefficients = integers([3, -1, multiple])
+    expect (convincing_support(coefficients, 15.0, supplied, seen) is not none) == stands
+    expect (striking_fit(coefficients, 15.0, seen) is not none) == stands
+  }
+}

@@ -75,6 +75,9 @@ fn Progress.look_among(edit self, positions: [Int], subjects: [Subject]) -> Bool
     involved = List.filled_by(rest.size, i => i).filter(i => not rest[i].is_zero())
     if involved.is_empty() { continue }
 
+    // A coincidence among tiny numbers can hide in the uncertainty of a relation that's known.
+    if confirm_linear(rest, subjects) is none { continue }
+
     // If it needs a number that was dropped for another reason, it accounts for none of those left.
     position = involved.first_where(i => not @left.has(i)) else simplest(subjects, involved, rest)
     @shown.add(rest, position)
