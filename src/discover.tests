@@ -47,6 +47,12 @@ test "a wrong digit among those withheld refutes the relation" (seed: u64, count
   expect linear_relations(subjects(values)).all(finding => finding is not :linear(..))
 }
 
+test "a wrong digit in one number doesn't hide a relation between two others" {
+  [a] = unrelated(1, 1, 200) else panic("one number")
+  wrong = decimal(a.center.add(power_of_ten(20)), 200)
+  expect outline([a.scaled(5), a.scaled(35), wrong]) == ["near miss: x1 x3", "7 x1, -1 x2"]
+}
+
 test "several relations are each found" {
   [a, b, c] = unrelated(1, 3, 50) else panic("three numbers")
   expect outline([a, b, c, a.scaled(-3), b.scaled(20)])
