@@ -3,9 +3,10 @@
 import big { Integer }
 import random
 import ./discover { Finding }
-import ./interval { Interval }
+import ./interval { Interval, power_of_ten }
 import ./samples {
-  integers, named, parsed, plant_dense, positive_root, random_integer, rank, unrelated, written,
+  integers, much_related, named, parsed, plant_dense, positive_root, random_integer, rank,
+  unrelated, written,
 }
 import ./subject { withhold }
 
@@ -233,4 +234,24 @@ test "a missed relation is beyond the reach, whatever a stranger's size" (
   values = plant_dense(seed, extra + 1, 1, 8, places).values
   stranger = shrunk(unrelated(~seed, 1, places)[0], shrink)
   if relations_of(values + [stranger], none) is [:no_relation(_, reach), ..] { expect reach <= 8 }
+}
+
+// Each number is a small combination of a few random ones, so any of them can be done without.
+test "a wrong withheld digit loses only the relations that need its number" (
+  seed: u64,
+  extra: Few,
+  independent: Few,
+  which: u8,
+  place: u8,
+) {
+  var values = much_related(seed, independent + extra + 1, independent, 200)
+  wrong = Int(which) % values.size
+  others = values[..wrong] + values[wrong + 1..]
+  expected = rows_shown(relations_of(others, none), others.size)
+    .map(row => { row[..wrong] + integers([0]) + row[wrong..] })
+
+  values[wrong].center = values[wrong].center.add(power_of_ten(10 + Int(place) % 28))
+  shown = rows_shown(relations_of(values, none), values.size)
+  expect expected.size >= extra and shown.size == expected.size
+  expect rank(shown) == shown.size and rank(shown + expected) == shown.size
 }
