@@ -3,7 +3,7 @@
 ## Open questions
 - **How uncertain is a decimal?** The spec doesn't say whether inputs are rounded or cut off. A decimal is taken to be within one unit of its last place, which covers both. A number with no point is exact.
 - **How small is "small"?** No limit is set on coefficients. The search goes as far as the digits allow.
-- **How many digits are "plenty"?** I took rule 6 to mean half as many searched digits again as the count of numbers times the digits of a coefficient, in the least precise number. A relation counts as found if it follows from those shown. Even then, one can be missed if it shares numbers with a near miss, since only the withheld digits could tell the two apart. A polynomial can be missed if one of a lower degree fits every digit too, and a number that's far below one needs more digits, since its higher powers add so little to the sum.
+- **How many digits are "plenty"?** I took rule 6 to mean half as many searched digits again as the count of numbers times the digits of a coefficient, in the least precise number. A relation counts as found if it follows from those shown. Even then, one can be missed if two or more numbers have wrong digits, and it shares others with their near misses. Trying every set of suspects would find it, at a cost that grows steeply. A polynomial can be missed if one of a lower degree fits every digit too, and a number that's far below one needs more digits, since its higher powers add so little to the sum.
 - **How exactly must tuning keep the answers?** I took it to mean every byte, including which of several relations are shown and the estimate of where the digits ran out. So the full search still decides both whenever they're in doubt. If the estimate could be off by one, a search that finds nothing would nearly always take the shortcut, and be up to a hundred times as fast.
 - **May a bound read the withheld digits?** I took rule 3 to be about whatever proposes a relation. One bound reads them to show that the exact check would refuse every candidate, so that the search can be skipped. It keeps no combinations, and can't propose one.
 
@@ -21,6 +21,7 @@
 - A candidate is also left out if one of its terms is no larger than the sum's uncertainty in the searched digits, since nothing supports that coefficient.
 - A relation among whole numbers alone is exact, and is always shown if it's found.
 - A candidate that fits the searched digits far better than chance, and that the withheld digits refute, is reported as such, without its coefficients. For a polynomial, the higher degrees are still tried, and the first such candidate is reported only if none of them shows a relation.
+- If taking one number out of two near misses leaves a confirmed relation, that's shown in place of the second.
 - By default a fifth of a decimal's significant digits are withheld, and at least one if it has two. A large number gives up no more than a fifth of its places, or eight digits if that's more. A `--withhold` that would leave a decimal none is refused.
 - The relations shown are independent, but needn't be the smallest such set. A relation's first coefficient is positive.
 - Setting numbers aside makes the remaining relations larger. If that may have cost over a fifth of the coefficients' digits that a search of all the numbers would reach, they're all searched again before it says that it found nothing more.

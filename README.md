@@ -82,5 +82,6 @@ A confirmed relation is still a candidate: it fits your digits, and isn't a theo
 | confirm, evidence | The exact check, and the digits that support a relation |
 | discover | Search, check, set a number aside and search again |
 | second_look, elimination | Find the relations that setting numbers aside has hidden |
+| near_misses | Find the relations that one wrong number has hidden |
 | sizes | Search numbers of very different sizes apart |
 | equation, report, main | The words and the command line |

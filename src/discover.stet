@@ -1,5 +1,5 @@
 // Runs the search on the digits that aren't withheld, and checks what it proposes against them all.
-part second_look, sizes
+part near_misses, second_look, sizes
 
 import big { Integer }
 import parallel
@@ -112,6 +112,7 @@ type Step {
   finding: Finding,
   set_aside: Int?,
   coefficients: List<Integer> = [],
+  drop: F64 = 0.0,
   // The search has shown that there's no other relation of up to about this many bits.
   clearance: F64 = 0.0,
 }
@@ -128,7 +129,12 @@ fn step_from(found: Candidate, subjects: [Subject], seen: Searched) -> Step {
 
   if evidence.striking_fit(coefficients, candidate.drop, seen.values) is some(digits) {
     names = involved.map(i => subjects[i].constant.name)
-    return Step { finding: :near_miss(names, digits), set_aside, coefficients }
+    return Step {
+      finding: :near_miss(names, digits),
+      set_aside,
+      coefficients,
+      drop: candidate.drop,
+    }
   }
 
   // If one short number stopped the search, the long ones can go further without it.

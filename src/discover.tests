@@ -366,13 +366,14 @@ test "guessing ahead doesn't change which relations are shown" (
   expect steps.map(step => step.finding) == plain_linear(subjects(values))
 }
 
-// The second look's relation doesn't account for any of the last six numbers, so they all stay.
-test "a second look can find a relation that a near miss hid" {
+// That relation doesn't account for any of the last six numbers, so they all stay.
+test "a relation that a near miss hid takes the place of a second near miss" {
   var values = much_related(40, 11, 6, 40)
   values[0].center = values[0].center.add_int(1000)
   (found, plain) = (linear_relations(subjects(values)), plain_linear(subjects(values)))
-  expect plain.size == 6 and found[..5] + found[6..] == plain
-  expect found[5].is_relation()
+  at = plain.find_last_where(finding => finding is :near_miss(..)) else panic("no near miss")
+  expect plain.size == 6 and found[..at] + found[at + 1..] == plain[..at] + plain[at + 1..]
+  expect found[at].is_relation()
 }
 
 test "guesses are usually right" {

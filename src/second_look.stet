@@ -19,14 +19,16 @@ type Progress {
   covered: F64 = 0.0,
   // The numbers that each second look has been among.
   looked_among: Set<List<Int>> = Set(),
+  // The near misses that have been reported.
+  near_misses: List<Candidate> = [],
 }
 
 fn Progress.new(count: Size) -> Progress {
   Progress { shown: Elimination(count), left: List.filled_by(count, i => i) }
 }
 
-// Searches the numbers that are left. Returns true if a second look has set more of them aside, so
-// that the rest have to be searched again.
+// Searches the numbers that are left. Returns true if a hidden relation has set more of them aside,
+// so that the rest have to be searched again.
 fn Progress.search_left(edit self, subjects: [Subject]) -> Bool {
   for step in take steps_setting_aside(@left.map(i => subjects[i])) {
     if step.clearance > 0.0 { @covered = max(@covered, step.clearance - @shown.growth()) }
@@ -34,15 +36,17 @@ fn Progress.search_left(edit self, subjects: [Subject]) -> Bool {
       return true
     }
 
+    coefficients = spread(step.coefficients, @left, subjects.size)
     if step.set_aside is some(at) {
-      if step.finding.is_relation() {
-        @shown.add(spread(step.coefficients, @left, subjects.size), @left[at])
-      }
-
-      _ = @left.remove(at)
+      position = @left.remove(at)
+      if step.finding.is_relation() { @shown.add(coefficients, position) }
     }
 
-    @findings.push(step.finding)
+    count = @left.size
+    is_combined = step.finding is :near_miss(..)
+      and @combine(Candidate { coefficients, reach: 0.0, drop: step.drop }, subjects)
+    if not is_combined { @findings.push(step.finding) }
+    if @left.size < count { return true }
   }
 
   false
@@ -61,32 +65,43 @@ fn Progress.look_again(edit self, positions: [Int], subjects: [Subject]) -> Bool
 
 fn Progress.look_among(edit self, positions: [Int], subjects: [Subject]) -> Bool {
   if @looked_among.has(positions) { return false }
-  chosen = positions.map(i => subjects[i])
-  seen = Searched.of(chosen)
+  seen = Searched.of(positions.map(i => subjects[i]))
   expected = forecast.of_values(seen.values)
   if @covered >= enough_coverage * (expected.norm - expected.tilt()) { return false }
   @looked_among.add(copy positions)
 
   var has_found = false
   for found in take seen.search_onward() {
-    candidate = first_positive(found)
-    finding = judge_linear(candidate, chosen, seen) else continue
-    rest = @shown.apply(spread(candidate.coefficients, positions, subjects.size))
-    involved = List.filled_by(rest.size, i => i).filter(i => not rest[i].is_zero())
-    if involved.is_empty() { continue }
-
-    // A coincidence among tiny numbers can hide in the uncertainty of a relation that's known.
-    if confirm_linear(rest, subjects) is none { continue }
-
-    // If it needs a number that was dropped for another reason, it accounts for none of those left.
-    position = involved.first_where(i => not @left.has(i)) else simplest(subjects, involved, rest)
-    @shown.add(rest, position)
-    @left.retain(i => i != position)
-    @findings.push(finding)
-    has_found = true
+    if @show_if_new(found, positions, subjects, seen) { has_found = true }
   }
 
   has_found
+}
+
+// Shows a candidate among the numbers at these positions, if it's confirmed and convincing, and
+// doesn't follow from the relations already shown.
+fn Progress.show_if_new(
+  edit self,
+  found: Candidate,
+  positions: [Int],
+  subjects: [Subject],
+  seen: Searched,
+) -> Bool {
+  candidate = first_positive(found)
+  finding = judge_linear(candidate, positions.map(i => subjects[i]), seen) else return false
+  rest = @shown.apply(spread(candidate.coefficients, positions, subjects.size))
+  involved = List.filled_by(rest.size, i => i).filter(i => not rest[i].is_zero())
+  if involved.is_empty() { return false }
+
+  // A coincidence among tiny numbers can hide in the uncertainty of a relation that's known.
+  if confirm_linear(rest, subjects) is none { return false }
+
+  // If it needs a number that was dropped for another reason, it accounts for none of those left.
+  position = involved.first_where(i => not @left.has(i)) else simplest(subjects, involved, rest)
+  @shown.add(rest, position)
+  @left.retain(i => i != position)
+  @findings.push(finding)
+  true
 }
 
 // Returns the numbers that are left and those that relations account for, apart from any that's so
@@ -103,6 +118,6 @@ fn Progress.worth_searching(self, subjects: [Subject]) -> List<Int> {
 // Turns coefficients for the numbers at these positions into coefficients for all of them.
 fn spread(coefficients: [Integer], positions: [Int], count: Size) -> List<Integer> {
   var all = List.filled(count, Integer.from_int(0))
-  for k, position in positions { all[position] = coefficients[k] }
+  for k, coefficient in coefficients { all[positions[k]] = coefficient }
   all
 }

@@ -32,7 +32,7 @@ fn or_by_size(take step: Step, subjects: [Subject], seen: Searched) -> Step {
     set_aside = other.set_aside.map(at => group[at])
     :no_relation(_, other_reach) = other.finding else {
       coefficients = spread(other.coefficients, group, subjects.size)
-      return Step { finding: other.finding, set_aside, coefficients }
+      return Step { finding: other.finding, set_aside, coefficients, drop: other.drop }
     }
 
     // Multiples of a tiny number count toward the first search's reach, so that can be too high.

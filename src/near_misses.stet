@@ -1,0 +1,26 @@
+// A near miss doesn't say which of its numbers is wrong, so the one that's set aside may be right.
+// Its other relations then turn up as near misses too, with the wrong number in its place. Taking
+// that number out of two near misses gives such a relation back.
+part of discover
+
+// Shows the relation that this near miss makes with an earlier one, and returns whether there's
+// one. Each number that they share is tried in turn, so only the exact check reads the withheld
+// digits.
+fn Progress.combine(edit self, missed: Candidate, subjects: [Subject]) -> Bool {
+  seen = Searched.of(subjects)
+  for earlier in copy @near_misses {
+    for suspect, coefficient in earlier.coefficients {
+      if coefficient.is_zero() or missed.coefficients[suspect].is_zero() { continue }
+      var without = Elimination(subjects.size)
+      without.add(earlier.coefficients, suspect)
+      coefficients = without.apply(missed.coefficients)
+      combined = Candidate { coefficients, reach: 0.0, drop: min(earlier.drop, missed.drop) }
+      if @show_if_new(combined, List.filled_by(subjects.size, i => i), subjects, seen) {
+        return true
+      }
+    }
+  }
+
+  @near_misses.push(missed)
+  false
+}
