@@ -58,7 +58,11 @@ pub fn parse(text: Str) -> Interval? {
   }
 }
 
-pub fn Interval.is_exact(self) -> Bool { @radius.is_zero() }
+pub fn Interval.is_exact(self) -> Bool {
+  claim result == (@radius.value() == 0)
+
+  @radius.is_zero()
+}
 
 pub fn Interval.may_be_zero(self) -> Bool { @center.magnitude.compare(@radius) <= 0 }
 

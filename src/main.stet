@@ -6,7 +6,7 @@ import system
 import ./discover { Finding }
 import ./input
 import ./report
-import ./subject { Subject, withhold }
+import ./subject { Subject, withhold, withholds }
 
 // Looks for small whole-number relations among long decimals. FILE, or else standard input, has a
 // number on each line, as NAME = DECIMAL or just DECIMAL. A number with no point is exact.
@@ -40,6 +40,10 @@ fn read_subjects(file: cli.FileOrDash?, withheld: Count?) -> List<Subject> {
     }
   }
 
+  claim if succeeds {
+    every subject in result { withholds(subject, withheld) }
+  }
+
   bytes = io.reader_or_stdin(file?.path()).read_all() catch e { fail Refusal { message: "{e}" } }
   text = bytes.utf8() else fail Refusal { message: "the input isn't UTF-8" }
   constants = input.parse(text) catch e {
@@ -54,6 +58,9 @@ fn read_subjects(file: cli.FileOrDash?, withheld: Count?) -> List<Subject> {
 }
 
 fn run(options: Options) -> List<Finding> {
+  // The digits are withheld as the command line says.
+  claim before read_subjects(_, count) { count == options.withhold }
+
   match options.command {
     :linear(file) => {
       subjects = read_subjects(file, options.withhold)

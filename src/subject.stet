@@ -34,18 +34,20 @@ spec fn is_cut_short(seen: Interval, supplied: Interval, count: Int) -> Bool {
     and seen.places == supplied.places
 }
 
+// As many digits are withheld as were asked for, or by default at least one, if a decimal has two.
+pub spec fn withholds(subject: Subject, count: Int?) -> Bool {
+  x = subject.constant.value
+  if x.is_exact() { return true }
+  if count is some(asked) { return subject.withheld == asked }
+  subject.withheld >= 1 or x.center.magnitude.value() < 10
+}
+
 pub data NothingLeftToSearch { name: Text, digits: Size }
 
 // Withholds the last `count` digits of a decimal, or by default a fifth of them.
 pub fn withhold(constant: Constant, count: Int?) -> Subject {
   claim if succeeds { result.constant == constant }
-  claim if succeeds and not constant.value.is_exact() {
-    if count is some(asked) {
-      result.withheld == asked
-    } else {
-      result.withheld >= 1 or result.digits < 2
-    }
-  }
+  claim if succeeds { withholds(result, count) }
 
   value = constant.value
   digits = value.significant_digits()
