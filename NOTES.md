@@ -2,8 +2,12 @@
 
 ## Open questions
 - **How uncertain is a decimal?** The spec doesn't say whether inputs are rounded or cut off. A decimal is taken to be within one unit of its last place, which covers both. A number with no point is exact.
-- **How small is "small"?** No limit is set on coefficients. The search goes as far as the digits allow.
-- **How many digits are "plenty"?** I took rule 6 to mean half as many searched digits again as the count of numbers times the digits of a coefficient, in the least precise number. A relation counts as found if it follows from those shown. Even then, one can be missed if two or more numbers have wrong digits, and it shares others with their near misses. Trying every set of suspects would find it, at a cost that grows steeply. A polynomial can be missed if one of a lower degree fits every digit too, and a number that's far below one needs more digits, since its higher powers add so little to the sum.
+- **How small is "small"?** No limit is set on coefficients. The search goes as far as the digits allow. Where there are several relations, the later ones can be larger than they need be: five of 3 digits may be shown with 3, 4, 6, 8 and 3. Reducing them against each other would mend that, but would change what's printed for most inputs with several relations.
+- **How many digits are "plenty"?** I took rule 6 to mean half as many searched digits again as the count of numbers times the digits of a coefficient, in the least precise number. A relation counts as found if it follows from those shown. Even then, there are three known gaps:
+  - Two or more numbers have wrong digits, and the relation shares others with their near misses. Trying every set of suspects would find it, at a cost that grows steeply.
+  - A small combination of long numbers is below a shorter number's uncertainty, and isn't zero. For example, `1` and a 200-place 1 + 10^-40 hide a relation between two numbers of 30 places. Leaving out one of the pair finds it.
+  - A polynomial can be missed if one of a lower degree fits every digit too. And a number that's far below one needs more digits, since its higher powers add so little to the sum: a root of x^9 + 2798527313x - 1 is missed at 200 places, and found at 300.
+- **Should the size at which "the digits ran out" be a sure bound?** It's an estimate, and can be several digits too high in the last two of those gaps, or for a root that's far above one. A sure bound would have to be much lower for such numbers.
 - **How exactly must tuning keep the answers?** I took it to mean every byte, including which of several relations are shown and the estimate of where the digits ran out. So the full search still decides both whenever they're in doubt. If the estimate could be off by one, a search that finds nothing would nearly always take the shortcut, and be up to a hundred times as fast.
 - **May a bound read the withheld digits?** I took rule 3 to be about whatever proposes a relation. One bound reads them to show that the exact check would refuse every candidate, so that the search can be skipped. It keeps no combinations, and can't propose one.
 

@@ -38,32 +38,34 @@ On four cores, test/load.py's jobs take about these times, or half as long again
 
 Most of that speed comes from shortcuts, which apply only where the answer is clear: one relation stands out, or none could be confirmed. The full search runs for several large relations, for a relation at the edge of the digits, and for a few digits to each number. It also runs if the size at which "the digits ran out" is close to a whole count of digits, which is about half of the time. It takes time that grows steeply with the count or the degree: half a second for 100 numbers of 200 places, and most of a minute at 4,000 places.
 
-Two things make it search further. Looking again for a hidden relation takes about one more full search. And after a near miss, the higher degrees are still tried, which takes about a second for 1,000 places and `--degree 50`.
+Three things make it search further. Looking again for a hidden relation takes about one more full search. And after a near miss, the higher degrees are still tried, which takes about a second for 1,000 places and `--degree 50`. Numbers of very different sizes are also searched apart, which can take several times as long if there are many sizes.
+
+A high degree is slow where the shortcuts don't apply: `--degree 100` takes about ten seconds at 200 places. So is a polynomial for a number with hundreds of digits before its point, which can take over half a minute.
 
 ## What's proved
 These hold for numbers of any size, in any run that doesn't panic or run out of memory.
 
 **A relation that's printed fits every digit that you supplied.**
-- The whole input is read. Each number has all the digits of its entry, with their sign and point, and is uncertain by one unit in its last place, or is exact if it has no point. A name that you give stays with its number.
+- The whole input is read. Each number has all the digits of its entry, with their sign and point, and is uncertain by one unit in its last place, or is exact if it has no point. A name that you give stays with its number, and one that's written as a decimal has to be that number.
 - The exact check (src/confirm.stet) takes only numbers as they were read, and the report takes a relation only from that check. Code that does otherwise doesn't compile.
 - A linear relation passes only if its sum is zero for some values within the numbers' uncertainty. A polynomial passes only if it changes sign across the number's uncertainty, or is zero at one end, so that it has a root there.
 - The coefficients have no common factor, and aren't all zero. Whatever meets these conditions passes.
 - The equation that's printed has just the confirmed coefficients, each with its own number's name or power. Apart from the help, standard output has nothing but the reports.
 
-**The searches don't see the withheld digits.** Two inputs that differ only in those digits give a search the same numbers, and starting a search in any other way doesn't compile. As many digits are withheld as `--withhold` says, and by default at least one, if a decimal has two. This covers everything that proposes a relation. It doesn't cover one bound, which reads withheld digits to decide whether a search is worth running (see NOTES.md).
+**The searches don't see the withheld digits.** Two inputs that differ only in those digits give a search the same numbers, and starting a search in any other way doesn't compile. As many digits are withheld as `--withhold` says, and by default at least one, if a decimal has two. This covers every search. The exact check's verdicts do decide which number is set aside next, and which near misses are combined. The proof doesn't cover one bound, which reads withheld digits to decide whether a search is worth running (see NOTES.md).
 
 **Each report of finding nothing ends with the same caveat,** which says that it isn't proof.
 
 The compiler also checks that the loops of the full search, the lean one and the bound never allocate memory.
 
 ## What's only tested
-- That the relations which the digits can support are found. The tests plant polynomials of up to degree 12, up to 30 dense relations at once, and relations among up to 60 numbers and at up to 6,000 places. NOTES.md lists the known limits.
+- That the relations which the digits can support are found. The tests plant polynomials of up to degree 12, up to 30 dense relations at once, relations beside much smaller numbers or one with a wrong digit, and relations among up to 60 numbers and at up to 6,000 places. NOTES.md lists the known limits.
 - That well-formed input is accepted, the names that unnamed numbers get, and that the default withholds a fifth.
-- That an equation reads as it's meant to. The proof compares it with a second description of the same notation, and tests read the output back and work it out.
+- That an equation reads as it's meant to. The proof compares it with a second description of the same notation, and tests read the output back and work it out, with all kinds of operators in the names.
 - That the relations shown are independent, and the exit codes.
 - That the shortcuts report what the full search would. Tests compare them with the untuned search, which is kept in src/plain_pslq.tests. The shortcuts rest on floats and on forecasts that were fitted to random searches, so NOTES.md lists two rare ways that they can differ. Their candidates go through the same exact check.
 - The multiword arithmetic, which is compared with big integers, and that the search ends with precision to spare in its arrays. It's checked at run time that no number outgrows its array. One that did would stop the program, or end a shortcut, and not wrap.
-- The count of supporting digits, and that random numbers show no relation. The size of coefficient at which "the digits ran out" is an estimate.
+- The count of supporting digits, that random numbers show no relation, and that an unrelated number isn't shown as part of one. The size of coefficient at which "the digits ran out" is an estimate.
 
 A confirmed relation is still a candidate: it fits your digits, and isn't a theorem.
 
