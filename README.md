@@ -26,6 +26,12 @@ After each relation, one of its numbers is set aside and the rest are searched a
 - A decimal is taken to be within one unit of its last place, so **give only digits that you trust**. A number with no point is exact. Add a line `1` to allow a constant term.
 - To find n coefficients of d digits each, the search needs a little over n × d digits, besides those withheld. If there are several relations, allow half as many again.
 
+## Limits
+- Coefficients have no limit, and the search goes as far as the digits allow. The size at which "the digits ran out" is an estimate. It can be several digits too high for a root that's far from one, or where a lower degree fits. A shortcut's figure may differ by one from the full search's, but the same input always gives the same output.
+- If two or more numbers have wrong digits, a relation that shares other numbers with their near misses can be lost.
+- A polynomial can be missed if one of a lower degree fits every digit too.
+- A tiny root needs more digits, since its higher powers add so little to the sum. A root of x^9 + 2798527313x - 1 is missed at 200 places, and found at 300.
+
 ## Speed
 On four cores, test/load.py's jobs take about these times, or half as long again on a busy machine, in under 8 MB:
 
@@ -59,7 +65,7 @@ These hold for numbers of any size, in any run that doesn't panic or run out of 
 The compiler also checks that the loops of the full search, the lean one and the bound never allocate memory.
 
 ## What's only tested
-- That the relations which the digits can support are found. The tests plant polynomials of up to degree 12, up to 30 dense relations at once, relations beside much smaller numbers or one with a wrong digit, and relations among up to 60 numbers and at up to 6,000 places. NOTES.md lists the known limits.
+- That the relations which the digits can support are found. The tests plant polynomials of up to degree 12, up to 30 dense relations at once, relations beside much smaller numbers or one with a wrong digit, and relations among up to 60 numbers and at up to 6,000 places.
 - That well-formed input is accepted, the names that unnamed numbers get, and that the default withholds a fifth.
 - That an equation reads as it's meant to. The proof compares it with a second description of the same notation, and tests read the output back and work it out, with all kinds of operators in the names.
 - That the relations shown are independent, and the exit codes.
