@@ -36,3 +36,8 @@ expect_text err 'the output is incomplete'
 
 expect_exit 0 "$PROGRAM" --help
 expect_text out usage
+
+code=0
+"$PROGRAM" --help > /dev/full 2> err || code=$?
+[ "$code" = 3 ] || { echo "lost help: expected exit code 3, but got $code"; exit 1; }
+expect_text err 'the output is incomplete'
