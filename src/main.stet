@@ -88,6 +88,11 @@ fn main() -> u8 {
     }
   }
 
+  // The library can't report lost output as 3, so it never gets to print.
+  claim before cli.read(prints_help: is_printed) { not is_printed }
+  claim before cli.report(problem) { problem.reason is not :help }
+  claim if io.write_stdout.calls.size > 0 and result != 3 { io.write_stdout returned _ }
+
   options = cli.read<Options>("relate") catch e { return cli.report(e) }
   findings = run(options) catch e {
     return io.report(2, "relate: {system.unquoted_line(e.message)}")

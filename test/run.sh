@@ -29,15 +29,14 @@ expect_text out 'not proof'
 expect_exit 2 "$PROGRAM" linear missing
 expect_text err 'no such file or folder'
 
-code=0
-"$PROGRAM" linear seventh > /dev/full 2> err || code=$?
-[ "$code" = 3 ]
-expect_text err 'the output is incomplete'
-
 expect_exit 0 "$PROGRAM" --help
 expect_text out usage
 
-code=0
-"$PROGRAM" --help > /dev/full 2> err || code=$?
-[ "$code" = 3 ] || { echo "lost help: expected exit code 3, but got $code"; exit 1; }
-expect_text err 'the output is incomplete'
+# These are all the kinds of output that there are.
+for arguments in 'linear seventh' 'linear unrelated' 'polynomial seventh' \
+  --help -h help 'help linear' 'linear --help' 'polynomial -h'; do
+  code=0
+  "$PROGRAM" $arguments > /dev/full 2> err || code=$?
+  [ "$code" = 3 ] || { echo "$arguments to a full disk: expected 3, but got $code"; exit 1; }
+  expect_text err 'the output is incomplete'
+done
