@@ -83,9 +83,10 @@ fn main() -> u8 {
   // Apart from the help, all that's printed is the findings' descriptions.
   claim never uses Stdout except [io.write_stdout, cli.read, cli.report]
   claim before io.write_stdout(output) {
-    any run(_) returned findings {
-      output == findings.map(finding => "{report.describe(finding)}\n").join("\n").bytes
-    }
+    (any cli.read() failed stop { output == stop.help.map(line => "{line}\n").join("").bytes })
+      or any run(_) returned findings {
+        output == findings.map(finding => "{report.describe(finding)}\n").join("\n").bytes
+      }
   }
 
   // The library can't report lost output as 3, so it never gets to print.
@@ -93,14 +94,21 @@ fn main() -> u8 {
   claim before cli.report(problem) { problem.reason is not :help }
   claim if io.write_stdout.calls.size > 0 and result != 3 { io.write_stdout returned _ }
 
-  options = cli.read<Options>("relate") catch e { return cli.report(e) }
+  options = cli.read<Options>("relate", prints_help: false) catch e {
+    if e.reason is not :help { return cli.report(e) }
+    return print(e.help.map(line => "{line}\n").join(""), 0)
+  }
+
   findings = run(options) catch e {
     return io.report(2, "relate: {system.unquoted_line(e.message)}")
   }
 
-  io.write_stdout(findings.map(finding => "{report.describe(finding)}\n").join("\n")) catch e {
-    return io.report(3, "relate: the output is incomplete: {e}")
-  }
+  code: u8 = if findings.any(finding => finding.is_relation()) { 0 } else { 1 }
+  print(findings.map(finding => "{report.describe(finding)}\n").join("\n"), code)
+}
 
-  if findings.any(finding => finding.is_relation()) { 0 } else { 1 }
+// Returns this exit code, unless the output is lost.
+fn print(output: Str, code: u8) -> u8 {
+  io.write_stdout(output) catch e { return io.report(3, "relate: the output is incomplete: {e}") }
+  code
 }
