@@ -154,6 +154,24 @@ pub fn rank(rows: [List<Integer>]) -> Int {
   orthogonal.size
 }
 
+// Returns the determinant of the rows' dot products, by Bareiss's elimination. It's the square of
+// the volume that they span, which adding one to another doesn't change.
+pub fn volume(rows: [List<Integer>]) -> Integer {
+  var dots = rows.map(a => rows.map(b => dot(a, b))), pivot = Integer.from_int(1)
+  for k in 0..rows.size {
+    for i in k + 1..rows.size {
+      for j in k + 1..rows.size {
+        minor = dots[i][j].mul(dots[k][k]).sub(dots[i][k].mul(dots[k][j]))
+        dots[i][j] = (minor.div_rem_floor(pivot) else panic("the rows are independent")).quotient
+      }
+    }
+
+    pivot = dots[k][k]
+  }
+
+  pivot
+}
+
 // Returns a root of a polynomial, by bisection. The first coefficient has to be positive, and the
 // polynomial negative just above zero, or at some power of two.
 pub fn positive_root(coefficients: [Integer], places: Size) -> Interval {
