@@ -172,6 +172,22 @@ pub fn volume(rows: [List<Integer>]) -> Integer {
   pivot
 }
 
+// Says whether whole multiples of these independent rows make up every whole-number row that
+// follows from them. That's so just if their largest minors have no common factor.
+pub fn is_complete(rows: [List<Integer>]) -> Bool {
+  first = rows.first() else return true
+  var common = Nat.zero()
+  for chosen in 0..1 << first.size {
+    columns = List.filled_by(first.size, i => i).filter(i => (chosen >> i) & 1 == 1)
+    if columns.size != rows.size { continue }
+    minor = rows.map(row => columns.map(i => row[i]))
+    if rank(minor) == rows.size { common = common.gcd(volume(minor).magnitude) }
+    if common.to_u64() == 1 { return true }
+  }
+
+  false
+}
+
 // Returns a root of a polynomial, by bisection. The first coefficient has to be positive, and the
 // polynomial negative just above zero, or at some power of two.
 pub fn positive_root(coefficients: [Integer], places: Size) -> Interval {
