@@ -1,5 +1,5 @@
 // Runs the search on the digits that aren't withheld, and checks what it proposes against them all.
-part near_misses, second_look, sizes
+part near_misses, second_look, sizes, smallest
 
 import big { Integer }
 import parallel
@@ -25,6 +25,11 @@ pub fn Finding.is_relation(self) -> Bool { self is :linear(..) | :polynomial(..)
 
 // Looks for independent relations among the numbers.
 pub fn linear_relations(subjects: [Subject]) -> List<Finding> {
+  smallest_first(linear_findings(subjects), subjects)
+}
+
+// Returns the findings as the searches come to them.
+fn linear_findings(subjects: [Subject]) -> List<Finding> {
   var progress = Progress(subjects.size)
   while progress.search_left(subjects) {}
   progress.findings
@@ -276,12 +281,14 @@ fn simplest(subjects: [Subject], involved: [Int], coefficients: [Integer]) -> In
 
 fn propose(seen: Searched) -> Candidate { seen.search_briefly() else seen.search() }
 
+fn first_positive(candidate: Candidate) -> Candidate {
+  Candidate { ..candidate, coefficients: with_first_positive(candidate.coefficients) }
+}
+
 // Makes the first coefficient that isn't zero positive.
-fn first_positive(take candidate: Candidate) -> Candidate {
-  first = candidate.coefficients.find_where(each => not each.is_zero())
-  sign = candidate.coefficients[first else panic("a candidate has a term")].sign()
-  for edit coefficient in candidate.coefficients { coefficient = coefficient.mul_int(sign) }
-  candidate
+fn with_first_positive(coefficients: [Integer]) -> List<Integer> {
+  first = coefficients.first_where(each => not each.is_zero()) else panic("a candidate has a term")
+  coefficients.map(each => each.mul_int(first.sign()))
 }
 
 fn digits_covered(candidate: Candidate) -> Int {

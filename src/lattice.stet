@@ -57,6 +57,7 @@ fn Orthogonal.add_row(edit self, rows: [List<Integer>]) {
     var share = dot(rows[k], rows[j])
     for i in 0..j {
       other = if j == k { own[i] } else { @shares[j][i] }
+      if share.is_zero() and (own[i].is_zero() or other.is_zero()) { continue }
       share = exact_quotient(share.mul(@volumes[i + 1]).sub(own[i].mul(other)), @volumes[i])
     }
 

@@ -136,6 +136,167 @@ test "bad input is refused" with scenarios {
   })
 }
 
+test "a later relation is reduced by an earlier one" with scenarios {
+  numbers = """
+    h1 = 1024.348974526580572231592798021748291490146647119740405661686974
+    h2 = 32.144760409444467716272330080168059209769508504559297171199973
+    h3 = 4.283358575642394689121764543629603222477625026157103816712162
+    h4 = 1.036927755143369926331365486457034168057080919501912811974193
+    """
+  with_tool(() => {
+    expect run_command("linear", input: numbers) == CommandResult {
+      stdout: """
+        h2 - 31*h4 = 0
+          Candidate supported by 60 digits, 12 of them withheld from the search.
+
+        h1 - 32*h2 + h3 = 0
+          Candidate supported by 61 digits, 12 of them withheld from the search.
+
+        No convincing relation found among h3, h4.
+          The digits ran out at coefficients of about 23 digits.
+          {caveat}
+        """,
+    }
+  })
+}
+
+test "a formula for pi gets its smallest coefficients" with scenarios {
+  numbers = """
+    pi = 3.1415926535897932384626433832795028841972
+    a2 = 0.4636476090008061162142562314612144020285
+    a3 = 0.3217505543966421934014046143586613190208
+    a7 = 0.1418970546041639228128516171025530830078
+    """
+  with_tool(() => {
+    expect run_command("linear", input: numbers) == CommandResult {
+      stdout: """
+        a2 - a3 - a7 = 0
+          Candidate supported by 39 digits, 8 of them withheld from the search.
+
+        pi - 4*a2 - 4*a3 = 0
+          Candidate supported by 39 digits, 8 of them withheld from the search.
+
+        No convincing relation found among a3, a7.
+          The digits ran out at coefficients of about 15 digits.
+          {caveat}
+        """,
+    }
+  })
+}
+
+test "whole numbers get their smallest relations" with scenarios {
+  numbers = """
+    a = 6
+    b = 10
+    c = 15
+    """
+  with_tool(() => {
+    expect run_command("linear", input: numbers) == CommandResult {
+      stdout: """
+        3*b - 2*c = 0
+          Exact: it involves only whole numbers.
+
+        5*a - 2*c = 0
+          Exact: it involves only whole numbers.
+
+        """,
+    }
+  })
+}
+
+test "a relation that's a fraction of two others is shown in place of one" with scenarios {
+  numbers = """
+    a = 75.3982236861550377231034411987080692207321
+    b = 56.5486677646162782923275808990310519155490
+    c = 40.8407044966673121000143639826335374945632
+    """
+  with_tool(() => {
+    expect run_command("linear", input: numbers) == CommandResult {
+      stdout: """
+        3*a - 4*b = 0
+          Candidate supported by 41 digits, 8 of them withheld from the search.
+
+        a + 3*b - 6*c = 0
+          Candidate supported by 41 digits, 8 of them withheld from the search.
+
+        """,
+    }
+  })
+}
+
+test "relations of equal size are in the order of their numbers" with scenarios {
+  numbers = """
+    p1 = 1.6180339887498948482045868343656381177203
+    p2 = 2.6180339887498948482045868343656381177203
+    p3 = 4.2360679774997896964091736687312762354406
+    p4 = 6.8541019662496845446137605030969143531609
+    p5 = 11.0901699437494742410229341718281905886015
+    """
+  with_tool(() => {
+    expect run_command("linear", input: numbers) == CommandResult {
+      stdout: """
+        p1 + p2 - p3 = 0
+          Candidate supported by 40 digits, 8 of them withheld from the search.
+
+        p2 + p3 - p4 = 0
+          Candidate supported by 40 digits, 8 of them withheld from the search.
+
+        p3 + p4 - p5 = 0
+          Candidate supported by 40 digits, 8 of them withheld from the search.
+
+        No convincing relation found among p4, p5.
+          The digits ran out at coefficients of about 16 digits.
+          {caveat}
+        """,
+    }
+  })
+}
+
+test "a relation keeps its digits, though a short number would make it smaller" with scenarios {
+  numbers = """
+    a = 3.1415926535897932384626433832795028841971693993751058209749445923078164062862089986280348253421170680
+    b = 314.1592653589793238462643383279502884197169399375105820974944592307816406286208998628034825342117067982
+    c = 31.415926535897932384626433832795
+    """
+  with_tool(() => {
+    expect run_command("linear", input: numbers) == CommandResult {
+      stdout: """
+        10*a - c = 0
+          Candidate supported by 31 digits, 6 of them withheld from the search.
+
+        100*a - b = 0
+          Candidate supported by 100 digits, 20 of them withheld from the search.
+
+        """,
+    }
+  })
+}
+
+test "relations come before a near miss that was found first" with scenarios {
+  numbers = """
+    a = 3.14159265358979323846264338327950288419716939937511
+    b = 3.14159265358979323846264338327950288419716939937881
+    c = 2.71828182845904523536028747135266249775724709369996
+    d = 73.46707644483906041514290463115304047992559712702593
+    """
+  with_tool(() => {
+    expect run_command("linear", input: numbers) == CommandResult {
+      stdout: """
+        1000*c - 37*d = 0
+          Candidate supported by 50 digits, 10 of them withheld from the search.
+
+        No relation confirmed for a, b.
+          A candidate fits 40 searched digits, but the withheld digits refute it.
+          Check that the last digits supplied are right.
+          {caveat}
+        No convincing relation found among b, c.
+          The digits ran out at coefficients of about 20 digits.
+          {caveat}
+        """,
+    }
+  })
+}
+
 // Reads "3*a - b + 2 = 0" as a person would, into 3 of "a", -1 of "b" and 2 of "1".
 fn printed_terms(equation: Str) -> List<(Integer, Text)> {
   words = "+ {equation.trim_suffix(" = 0")}".words().list()

@@ -29,6 +29,10 @@ pub spec fn say_the_same(a: [List<Integer>], b: [List<Integer>], width: Int) -> 
   }
 }
 
+pub spec fn Span.has_origin_of(self, other: Span) -> Bool {
+  @given == other.given and @width == other.width
+}
+
 pub fn Span.new(take rows: List<List<Integer>>, width: Size) -> Span {
   require every row in rows { row.size == width }
   claim result.given == old rows and result.width == width

@@ -91,3 +91,26 @@ def check_dense(count, relations, places, coefficient_digits):
 
 check_dense(count=40, relations=30, places=200, coefficient_digits=2)
 check_dense(count=60, relations=2, places=1000, coefficient_digits=9)
+
+
+def hurwitz_values():
+    """Returns zeta(5, k/30) for k from 1 to 30, by the Euler-Maclaurin formula."""
+    bernoulli = [Fraction(1)]
+    for m in range(1, 161):
+        bernoulli.append(-sum(math.comb(m + 1, k) * b for k, b in enumerate(bernoulli)) / (m + 1))
+
+    values = []
+    for k in range(1, 31):
+        end = Decimal(k) / 30 + 300
+        value = sum((end - n) ** -5 for n in range(1, 301)) + end**-4 / 4 + end**-5 / 2
+        for m in range(2, 161, 2):
+            factor = bernoulli[m] * math.comb(m + 3, 3) / 4
+            value += factor.numerator * end ** (-4 - m) / factor.denominator
+        values.append(value)
+    return values
+
+
+getcontext().prec = 240
+code, equations = run(["linear"], hurwitz_values(), 200)
+assert code == 0 and len(equations) == 22, equations
+assert all(abs(c) <= 99 for each in equations for c in coefficients_of(each).values()), equations

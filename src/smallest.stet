@@ -1,0 +1,194 @@
+// Setting numbers aside makes the later relations larger than they need be. So once they've all
+// been found, they're exchanged for smaller ones that say the same.
+part of discover
+
+import ./completion
+import ./lattice { dot, nearest_quotient }
+import ./span { Span, minus_multiple, say_the_same }
+
+// Returns the smallest relations in order, and then the other findings as they were.
+fn smallest_first(findings: [Finding], subjects: [Subject]) -> List<Finding> {
+  supplied = at_common_scale(subjects.map(subject => subject.constant.value))
+  var judge = Judge { subjects, supplied, seen: Searched.of(subjects) }
+  found = findings
+    .filter_map(finding => row_of(finding, subjects))
+    .map(row => (judge.digits_of(row), row))
+    .sorted_by(((digits, _)) => -digits)
+  judge.digits_found = found.map(((digits, _)) => digits)
+
+  var rows = made_smaller(found.map(((_, row)) => row), judge).map(row => with_first_positive(row))
+  rows.sort_with((a, b) => comes_before(a, b))
+  rows.map(row => judge.finding(row) else panic("each row has been judged"))
+    + findings.filter(finding => not finding.is_relation())
+}
+
+// Returns a relation's coefficient for every number.
+fn row_of(finding: Finding, subjects: [Subject]) -> List<Integer>? {
+  :linear(relation, _) = finding else return none
+  subjects.map(subject => {
+    relation.terms.first_where(term => term.constant.name == subject.constant.name)?.coefficient
+      else Integer.from_int(0)
+  })
+}
+
+fn comes_before(a: [Integer], b: [Integer]) -> Bool {
+  by_size = dot(a, a).compare(dot(b, b))
+  if by_size != 0 { return by_size < 0 }
+  for i, each in a {
+    if each != b[i] { return each.compare(b[i]) > 0 }
+  }
+
+  false
+}
+
+// Decides whether one relation may be given up for another.
+type Judge {
+  subjects: [Subject],
+  supplied: List<Interval>,
+  seen: Searched,
+  // The supporting digits of the relation that was found in each place, with the most first.
+  // Exchanges are measured against these, or several could halve the digits again and again.
+  digits_found: List<F64> = [],
+}
+
+// The row follows from relations that chance can't explain, so it needs no drop of its own.
+fn Judge.finding(self, row: [Integer]) -> Finding? {
+  support = try evidence.convincing_support(row, F64.infinity(), @supplied, @seen.values)
+  :linear(try confirm_linear(row, @subjects), support)
+}
+
+// An exact relation has unlimited digits, and one that can't be shown has none.
+fn Judge.digits_of(self, row: [Integer]) -> F64 {
+  match @finding(row) {
+    some(:linear(_, :exact)) => F64.infinity()
+    some(:linear(_, :digits(total, _))) => F64(total)
+    else => 0.0
+  }
+}
+
+fn Judge.accepts(self, place: Int, row: [Integer]) -> Bool {
+  2.0 * @digits_of(row) >= @digits_found[place]
+}
+
+fn made_smaller(found: [List<Integer>], judge: Judge) -> List<List<Integer>> {
+  claim say_the_same(result, found, judge.subjects.size)
+
+  var span = Span(copy found, judge.subjects.size)
+  var positions = List.filled_by(found.size, k => k)
+  while not complete(edit span, edit positions, judge) {}
+  shorten_together(edit span, judge)
+  shorten_in_pairs(edit span, judge)
+  span.rows
+}
+
+// Exchanges these relations until whole multiples of them make up all that follow from them. Each
+// is combined only with those before it, which have at least its digits. Returns false if it has
+// had to leave its plan, and needs another.
+fn complete(edit span: Span, edit positions: List<Int>, judge: Judge) -> Bool {
+  claim span.has_origin_of(old span)
+
+  for at, planned in completion.plan(positions.map(k => span.rows[k])) {
+    step = planned else continue
+    target = positions[at]
+    var trial = copy span
+    step.apply(edit trial, positions)
+    if judge.accepts(target, trial.rows[target]) {
+      span = trial
+      continue
+    }
+
+    // With an earlier relation added or subtracted, it completes them just as well.
+    var options =
+      positions[..at].flat_map(source => [1, -1].map(sign => (Integer.from_int(sign), source)))
+    options.sort_by(((sign, source)) => {
+      row = minus_multiple(trial.rows[target], sign, trial.rows[source])
+      interval.log2(dot(row, row).magnitude)
+    })
+
+    for (sign, source) in options {
+      if try_subtract(edit trial, target, sign, source, judge) {
+        span = trial
+        return false
+      }
+    }
+
+    _ = positions.remove(at)
+    return false
+  }
+
+  true
+}
+
+fn try_subtract(
+  edit span: Span,
+  target: Int,
+  multiple: Integer,
+  source: Int,
+  judge: Judge,
+) -> Bool {
+  is_accepted =
+    judge.accepts(target, minus_multiple(span.rows[target], multiple, span.rows[source]))
+  if is_accepted { span.subtract(target, multiple, source) }
+  is_accepted
+}
+
+// LLL mixes relations freely, so it's only given those with nearly the same digits at a time.
+const alike_digits = 0.9
+
+fn shorten_together(edit span: Span, judge: Judge) {
+  claim span.has_origin_of(old span)
+
+  var first = 0
+  while first < span.rows.size {
+    end = judge.digits_found.count(digits => digits >= alike_digits * judge.digits_found[first])
+    var trial = copy span
+    lattice.shorten(edit trial, first, end)
+    if total_size(trial.rows).compare(total_size(span.rows)) < 0 {
+      put_best_supported_first(edit trial, first, end, judge)
+      if every k in first..end { judge.accepts(k, trial.rows[k]) } { span = trial }
+    }
+
+    first = end
+  }
+}
+
+fn total_size(rows: [List<Integer>]) -> Integer {
+  var total = Integer.from_int(0)
+  for row in rows { total = total.add(dot(row, row)) }
+  total
+}
+
+fn put_best_supported_first(edit span: Span, first: Size, end: Size, judge: Judge) {
+  var digits = span.rows[first..end].map(row => judge.digits_of(row))
+  for k in 0..digits.size {
+    best = k + (digits[k..].find_max_by(each => each) else panic("k is in the list"))
+    digits.swap(k, best)
+    span.swap(first + k, first + best)
+  }
+}
+
+// Goes on until no relation can be exchanged for its sum with another, or its difference.
+fn shorten_in_pairs(edit span: Span, judge: Judge) {
+  var has_changed = true
+  while has_changed {
+    has_changed = false
+    for source in 0..span.rows.size {
+      size = dot(span.rows[source], span.rows[source])
+      for target in 0..span.rows.size {
+        if target == source { continue }
+        best = nearest_quotient(dot(span.rows[source], span.rows[target]), size)
+        if subtract_up_to(edit span, target, best, source, judge) { has_changed = true }
+      }
+    }
+  }
+}
+
+// If the best multiple is refused, a smaller one may do.
+fn subtract_up_to(edit span: Span, target: Int, best: Integer, source: Int, judge: Judge) -> Bool {
+  for halvings in 0..best.magnitude.bit_length() {
+    multiple = Integer.from_sign_and_magnitude(best.negative, best.magnitude.shr(halvings))
+    if try_subtract(edit span, target, multiple, source, judge) { return true }
+  }
+
+  false
+}
