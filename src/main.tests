@@ -297,6 +297,35 @@ test "relations come before a near miss that was found first" with scenarios {
   })
 }
 
+test "two nearly equal numbers don't hide a relation between shorter ones" with scenarios {
+  numbers = """
+    1
+    z = 1.0000000000000000000000000000000000000001414213562373095048801688724210
+    a = 3.141592653589793238462643383280
+    b = 9.424777960769379715387930149839
+    """
+  with_tool(() => {
+    done = run_command("linear", input: numbers)
+    expect done.exit_code == 0 and done.stdout.count(" = 0") == 1
+    expect done.stdout.starts_with("3*a - b = 0\n  Candidate supported by 30 digits, 6 of them")
+  })
+}
+
+test "nor one between a short number and long ones" with scenarios {
+  numbers = """
+    pi = 3.14159265358979323846264338327950288419716939937510582097494459230781640628620899862803482534211706798214808651328230664709384460955058223172535940812848111745028410270193852110555964462294895493038196
+    m = 3.14159265358979323846264338327950288419717081358866819406999339399654061598428756829991020229019024466188607724576076875413269499708490987329809442197471202974730902753799437184277228874444605486621338
+    pi2 = 9.86960440108935861883449099987615113531369940724079062641334937622004482241920524300177340371855223182402591377402314407777234812203004672761061767798519766099039985620657563057150604123284032878086935
+    ln2 = 0.69314718055994530941723212145817656807550013436025525412068000949339362196969471560586332699641868754200148102057068573368552023575813055703267075163507596193072757082837143519030703862389167347112335
+    x = 2.338081247408171745889647288104
+    """
+  with_tool(() => {
+    done = run_command("linear", input: numbers)
+    expect done.exit_code == 0 and done.stdout.count(" = 0") == 1
+    expect done.stdout.starts_with("pi2 + 6*ln2 - 6*x = 0\n")
+  })
+}
+
 // Reads "3*a - b + 2 = 0" as a person would, into 3 of "a", -1 of "b" and 2 of "1".
 fn printed_terms(equation: Str) -> List<(Integer, Text)> {
   words = "+ {equation.trim_suffix(" = 0")}".words().list()
