@@ -5,8 +5,8 @@ import random
 import ./discover { Finding }
 import ./interval { Interval, power_of_ten }
 import ./samples {
-  integers, much_related, named, parsed, plant_dense, positive_root, random_integer, rank,
-  unrelated, written,
+  decimal, integers, is_same_relation, much_related, named, parsed, plant_dense, positive_root,
+  random_integer, rank, unrelated, written,
 }
 import ./subject { withhold }
 
@@ -254,4 +254,76 @@ test "a wrong withheld digit loses only the relations that need its number" (
   shown = rows_shown(relations_of(values, none), values.size)
   expect expected.size >= extra and shown.size == expected.size
   expect rank(shown) == shown.size and rank(shown + expected) == shown.size
+}
+
+type Three = Int where 1 <= it <= 3
+
+// Returns a small combination of the numbers, which is off by one part in 10^gap.
+fn nearly_combination(edit rng: random.Rng, values: [Interval], gap: Int) -> Interval {
+  places = values[0].places
+  var center = values[rng.below(values.size)].center
+  if rng.below(2) == 0 {
+    center = samples.dot(values.map(_ => random_integer(edit rng, 1)), values.map(x => x.center))
+  }
+
+  decimal(center.add(random_integer(edit rng, places - gap)), places)
+}
+
+// The gaps run from too wide to matter to well below the shorter numbers' last place.
+test "relations are found beside numbers that nearly cancel" (
+  seed: u64,
+  relations: Three,
+  digits: Three,
+  pairs: Three,
+  gaps: [u8; 3],
+  longer: u8,
+) {
+  set_time_limit(120s)
+  var rng = random.new(seed ^ 1)
+  count = relations + 2
+  places = 2 * (count + 3 + pairs) * digits + 15
+  planted = plant_dense(seed, count, relations, digits, places)
+  long = unrelated(~seed, 3, places + Int(longer))
+  near = List.filled_by(pairs, k => {
+    nearly_combination(edit rng, long, 1 + Int(gaps[k]) * (4 * long[0].places / 5 - 5) / 256)
+  })
+
+  expect_all_found(planted.values + long + near, planted.relations)
+}
+
+// Where the short number can't tell the two apart, either may be shown, but not both.
+test "a short number is recognized, though one of its terms is nearly equal to another number" (
+  seed: u64,
+  digits: Three,
+  is_second: Bool,
+) {
+  set_time_limit(120s)
+  var rng = random.new(seed ^ 1)
+  places = 10 * digits + 20
+  for gap in places / 2..places + 10 {
+    var long = unrelated(seed, 3, 200)
+    long.push(decimal(long[2].center.add(random_integer(edit rng, 200 - gap)), 200))
+    var planted = long.map(_ => random_integer(edit rng, digits))
+    planted[2 + Int(is_second)] = Integer.from_int(0)
+    sum = samples.dot(planted, long.map(x => x.center))
+    short = sum.div_rounded(power_of_ten(200 - places), :half_even) else panic("not zero")
+
+    [row] = rows_shown(relations_of(long + [decimal(short, places)], none), 5)
+      else panic("not just one relation, with a gap of {gap}")
+    expect is_same_relation(
+      [row[0], row[1], row[2].add(row[3]), row[4]],
+      [planted[0], planted[1], planted[2].add(planted[3]), Integer.from_int(-1)],
+    )
+    expect gap >= places - digits - 2 or row[2 + Int(is_second)].is_zero()
+  }
+}
+
+test "a near miss is reported beside numbers that nearly cancel" (seed: u64, gap: u8) {
+  var rng = random.new(seed ^ 1)
+  var values = plant_dense(seed, 3, 1, 1, 50).values
+  values[0].center = values[0].center.add(power_of_ten(5))
+  long = unrelated(~seed, 2, 200)
+  found =
+    relations_of(values + long + [nearly_combination(edit rng, long, 45 + Int(gap) / 4)], none)
+  expect found.first() is some(:near_miss(names, _)) and names == ["x0", "x1", "x2"]
 }
