@@ -7,6 +7,7 @@ limits src/main.stet
   // A search never sees the withheld digits. It can only be started through src/subject, on numbers
   // that main has had cut short.
   only src/subject may use src/pslq.search, src/pslq.search_briefly, src/pslq.search_onward
+  only src/subject may use src/pslq.search_coarsely
   only src/subject may use src/lean.stet, src/guess.stet
   only src/main may use src/subject.withhold
 

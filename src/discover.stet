@@ -1,5 +1,5 @@
 // Runs the search on the digits that aren't withheld, and checks what it proposes against them all.
-part near_misses, second_look, sizes, smallest
+part near_cancelling, near_misses, second_look, sizes, smallest
 
 import big { Integer }
 import parallel
@@ -25,14 +25,13 @@ pub fn Finding.is_relation(self) -> Bool { self is :linear(..) | :polynomial(..)
 
 // Looks for independent relations among the numbers.
 pub fn linear_relations(subjects: [Subject]) -> List<Finding> {
-  smallest_first(linear_findings(subjects), subjects)
-}
+  progress = search_all(subjects, looks_coarsely: true)
+  findings = smallest_first(progress.findings, subjects)
+  if not progress.has_found_coarsely { return findings }
 
-// Returns the findings as the searches come to them.
-fn linear_findings(subjects: [Subject]) -> List<Finding> {
-  var progress = Progress(subjects.size)
-  while progress.search_left(subjects) {}
-  progress.findings
+  // Coarse searches have fewer digits to go on, so they can also do worse.
+  plain = smallest_first(search_all(subjects, looks_coarsely: false).findings, subjects)
+  if is_better(findings, plain, subjects) { findings } else { plain }
 }
 
 // After each relation, one of its numbers is set aside, since the others account for it, and the
@@ -120,6 +119,8 @@ type Step {
   drop: F64 = 0.0,
   // The search has shown that there's no other relation of up to about this many bits.
   clearance: F64 = 0.0,
+  // The bound has shown that no combination cancels better than chance.
+  is_ordinary: Bool = false,
 }
 
 fn step_from(found: Candidate, subjects: [Subject], seen: Searched) -> Step {
@@ -129,7 +130,7 @@ fn step_from(found: Candidate, subjects: [Subject], seen: Searched) -> Step {
   short = much_shorter(subjects, involved)
   set_aside = short else simplest(subjects, involved, coefficients)
   if judge_linear(candidate, subjects, seen) is some(finding) {
-    return Step { finding, set_aside, coefficients }
+    return Step { finding, set_aside, coefficients, drop: candidate.drop }
   }
 
   if evidence.striking_fit(coefficients, candidate.drop, seen.values) is some(digits) {
@@ -175,7 +176,8 @@ fn step_by_shortcut(subjects: [Subject], seen: Searched, is_first: Bool) -> Step
 
   // Which short number is set aside would depend on the coincidence that the search ends in.
   if much_shorter(subjects, List.filled_by(subjects.size, i => i)) is not none { return none }
-  Step { finding: no_relation(subjects, try certain_reach(outlook)), set_aside: none, clearance }
+  finding = no_relation(subjects, try certain_reach(outlook))
+  Step { finding, set_aside: none, clearance, is_ordinary: true }
 }
 
 fn no_relation(subjects: [Subject], reach: Int) -> Finding {

@@ -16,7 +16,7 @@ fn subjects(values: [Interval]) -> List<Subject> {
 
 // Describes each of the searches' findings in a few words, such as "3 x1, -1 x2".
 fn outline(values: [Interval]) -> List<Text> {
-  linear_findings(subjects(values)).map(finding => match finding {
+  search_all(subjects(values), false).findings.map(finding => match finding {
     :linear(relation, _) =>
       relation.terms.map(term => "{term.coefficient} {term.constant.name}").join(", ")
     :polynomial(..) | :no_polynomial(..) => panic("the search was linear")
@@ -250,7 +250,7 @@ test "nor the reach, wherever it falls between two counts of digits" {
   }
 }
 
-// This is `linear_findings` without its tuning or its second look: it runs every search in full.
+// This is `search_all` without its tuning or its second look: it runs every search in full.
 fn plain_linear(take subjects: List<Subject>) -> List<Finding> {
   var findings = List<Finding>()
   while subjects.size >= 2 {
@@ -307,7 +307,7 @@ test "shortcuts don't change what's said of linear relations" {
       values.push(parsed(["1", "0.731842", "2.7182818284590452353602"][seed % 3]))
     }
 
-    expect linear_findings(subjects(values)) == plain_linear(subjects(values))
+    expect search_all(subjects(values), false).findings == plain_linear(subjects(values))
   }
 }
 
@@ -370,7 +370,7 @@ test "guessing ahead doesn't change which relations are shown" (
 test "a relation that a near miss hid takes the place of a second near miss" {
   var values = much_related(40, 11, 6, 40)
   values[0].center = values[0].center.add_int(1000)
-  (found, plain) = (linear_findings(subjects(values)), plain_linear(subjects(values)))
+  (found, plain) = (search_all(subjects(values), false).findings, plain_linear(subjects(values)))
   at = plain.find_last_where(finding => finding is :near_miss(..)) else panic("no near miss")
   expect plain.size == 6 and found[..at] + found[at + 1..] == plain[..at] + plain[at + 1..]
   expect found[at].is_relation()

@@ -3,7 +3,7 @@ import big { Integer, Nat }
 import ./interval { Interval, digits_per_bit, log2 }
 
 // A coincidence has about one chance in a million of matching this many digits.
-const convincing_digits = 6.0
+pub const convincing_digits = 6.0
 
 pub type Support =
   | exact  // Only whole numbers take part.
@@ -44,6 +44,14 @@ pub fn striking_fit(coefficients: [Integer], drop: F64, seen: [Interval]) -> Int
   if has_idle_term(coefficients, seen) { return none }
   :digits(total, _) = support(coefficients, seen, seen) else return none
   if min(drop, F64(total)) >= convincing_digits { total } else { none }
+}
+
+// Returns how many more digits a combination cancels than the best of its size would by chance.
+pub fn digits_beyond_chance(coefficients: [Integer], sum: Interval, values: [Interval]) -> F64 {
+  largest = coefficients.map(each => log2(each.magnitude.shl(1).add(Nat.from_u64(1)))).max()
+    else panic("there are numbers")
+  rest = max(log2(sum.center.magnitude), sum.radius_log2())
+  (log2(largest_term(coefficients, values)) - rest - F64(values.size) * largest) * digits_per_bit
 }
 
 // A term that's within the sum's uncertainty would fit with any smaller coefficient, so no digit

@@ -32,12 +32,8 @@ type Search {
 pub fn search(values: [Interval]) -> Candidate? {
   require values.size >= 2
 
-  expected = forecast.of_values(values)
-  longest = try expected.longest_candidate().to_int(0, 1 << 40)
   order = pslq.by_magnitude(values)
-  var state = Search.new(order.map(i => values[i].center), longest)
-  largest = log2(values[order[values.size - 1]].center.magnitude)
-  if not state.run(largest - expected.precision + expected.norm) { return none }
+  (state, :fall) = (try searched(values, order)) else return none
 
   (row, last) = (values.size - 2, values.size - 1)
   coefficients = state.coefficients.columns.map(each => each.to_integer(row))
@@ -49,6 +45,25 @@ pub fn search(values: [Interval]) -> Candidate? {
 
   if state.y.to_integer(row).magnitude.compare(noise) > 0 or common.to_u64() != 1 { return none }
   Candidate(coefficients, order, 0.0, log2(state.y.to_integer(last).magnitude) - log2(noise))
+}
+
+// Says whether the search uses up the digits with no long fall. If so, no small combination cancels
+// or nearly does.
+pub fn falls_evenly(values: [Interval]) -> Bool {
+  require values.size >= 2
+
+  searched(values, pslq.by_magnitude(values)) is some((_, :floor))
+}
+
+type Ending = fall | floor | overflow
+
+fn searched(values: [Interval], order: [Int]) -> (Search, Ending)? {
+  expected = forecast.of_values(values)
+  longest = try expected.longest_candidate().to_int(0, 1 << 40)
+  var state = Search.new(order.map(i => values[i].center), longest)
+  largest = log2(values[order[values.size - 1]].center.magnitude)
+  ending = state.run(largest - expected.precision + expected.norm)
+  (state, ending)
 }
 
 // The values are in order of magnitude, and no coefficient is expected to have more bits than this.
@@ -91,21 +106,23 @@ fn shares_of_last(x: [Integer]) -> List<Integer> {
   })
 }
 
-// Returns true if the next swap would fall too far for floats to follow, as it does to a relation.
+// Stops if the next swap would fall too far for floats to follow, as it does to a relation.
 // Gives up if the last value is down to 2^floor first.
-simd fn Search.run(edit self, floor: F64) -> Bool {
+simd fn Search.run(edit self, floor: F64) -> Ending {
   claim never allocates
 
   last = @h.size - 1
   loop {
     unit = @y.write_floats(edit @floats)
-    if not (lanes.at(@floats, last).abs().log2() + F64(unit) > floor) { return false }
+    if not (lanes.at(@floats, last).abs().log2() + F64(unit) > floor) { return :floor }
     @h.refresh_last_row(@floats)
     has_fallen = @plan_batch()
 
     @transposed.transpose_from(@h.weights)
-    if not @y.multiply(@transposed) or not @coefficients.multiply(@transposed) { return false }
-    if not has_fallen { return @coefficients.settle() }
+    if not @y.multiply(@transposed) or not @coefficients.multiply(@transposed) { return :overflow }
+    if not has_fallen {
+      return if @coefficients.settle() { :fall } else { :overflow }
+    }
   }
 }
 

@@ -13,17 +13,9 @@ pub fn search_onward(values: [Interval]) -> List<Candidate> {
   require values.all(value => value.places == values[0].places)
 
   var found = List<Candidate>(), sums = copy values
-  var basis = List.filled_by(values.size, i => {
-    List.filled_by(values.size, k => Integer.from_int(Int(k == i)))
-  })
-
+  var basis = identity(values.size)
   while basis.size >= 2 {
-    order = by_magnitude(sums)
-    var state = Search.new(order.map(i => sums[i]))
-    state.run()
-
-    sorted = order.map(i => basis[i])
-    basis = state.combinations.map(row => combined(row[..sorted.size], sorted))
+    _ = search_among(edit basis, sums)
     sums = basis.map(coefficients => sum_of(coefficients, values))
 
     // Every combination that cancels has to go. Among numbers of very different sizes, a long one
@@ -37,6 +29,23 @@ pub fn search_onward(values: [Interval]) -> List<Candidate> {
   }
 
   found
+}
+
+fn identity(count: Size) -> List<List<Integer>> {
+  List.filled_by(count, i => List.filled_by(count, k => Integer.from_int(Int(k == i))))
+}
+
+// Searches the combinations' sums, and replaces them with those that the search ends with. Returns
+// the bits of the largest weight in the last, which is the one that has cancelled.
+fn search_among(edit basis: List<List<Integer>>, sums: [Interval]) -> F64 {
+  order = by_magnitude(sums)
+  var state = Search.new(order.map(i => sums[i]))
+  state.run()
+
+  sorted = order.map(i => basis[i])
+  basis = state.combinations.map(row => combined(row[..sorted.size], sorted))
+  state.combinations[sorted.size - 1][..sorted.size].map(each => each.log2()).max()
+    else panic("there are at least two sums")
 }
 
 // Returns the combinations that cancel. Each one's drop is from the smallest sum that doesn't.
@@ -53,7 +62,7 @@ fn cancelling(basis: [List<Integer>], sums: [Interval]) -> List<Candidate> {
   found
 }
 
-fn sum_of(coefficients: [Integer], values: [Interval]) -> Interval {
+pub fn sum_of(coefficients: [Integer], values: [Interval]) -> Interval {
   var center = Integer.from_int(0), radius = Nat.zero()
   for i, value in values {
     center = center.add(coefficients[i].mul(value.center))

@@ -9,6 +9,9 @@ import ./forecast
 // There's no second look if the first has covered this much of the digits that it could.
 const enough_coverage = 0.8
 
+// Which of a relation's numbers to set aside.
+type Choice = simplest | least_precise
+
 // What the searches so far have settled. The positions are those of the input.
 type Progress {
   findings: List<Finding> = [],
@@ -21,10 +24,16 @@ type Progress {
   looked_among: Set<List<Int>> = Set(),
   // The near misses that have been reported.
   near_misses: List<Candidate> = [],
+  // Whether to look past combinations that nearly cancel, and whether that has found anything.
+  looks_coarsely: Bool,
+  has_found_coarsely: Bool = false,
 }
 
-fn Progress.new(count: Size) -> Progress {
-  Progress { shown: Elimination(count), left: List.filled_by(count, i => i) }
+fn search_all(subjects: [Subject], looks_coarsely: Bool) -> Progress {
+  left = List.filled_by(subjects.size, i => i)
+  var progress = Progress { shown: Elimination(subjects.size), left, looks_coarsely }
+  while progress.search_left(subjects) {}
+  progress
 }
 
 // Searches the numbers that are left. Returns true if a hidden relation has set more of them aside,
@@ -32,24 +41,30 @@ fn Progress.new(count: Size) -> Progress {
 fn Progress.search_left(edit self, subjects: [Subject]) -> Bool {
   for step in take steps_setting_aside(@left.map(i => subjects[i])) {
     if step.clearance > 0.0 { @covered = max(@covered, step.clearance - @shown.growth()) }
+    if @looks_coarsely and @find_hidden(step, subjects) { return true }
     if step.finding is :no_relation(..) and @look_again(@worth_searching(subjects), subjects) {
       return true
     }
 
-    coefficients = spread(step.coefficients, @left, subjects.size)
-    if step.set_aside is some(at) {
-      position = @left.remove(at)
-      if step.finding.is_relation() { @shown.add(coefficients, position) }
-    }
-
-    count = @left.size
-    is_combined = step.finding is :near_miss(..)
-      and @combine(Candidate { coefficients, reach: 0.0, drop: step.drop }, subjects)
-    if not is_combined { @findings.push(step.finding) }
-    if @left.size < count { return true }
+    if @record(step, subjects) { return true }
   }
 
   false
+}
+
+// Returns whether the step has set aside more than its own number.
+fn Progress.record(edit self, step: Step, subjects: [Subject]) -> Bool {
+  coefficients = spread(step.coefficients, @left, subjects.size)
+  if step.set_aside is some(at) {
+    position = @left.remove(at)
+    if step.finding.is_relation() { @shown.add(coefficients, position) }
+  }
+
+  count = @left.size
+  is_combined = step.finding is :near_miss(..)
+    and @combine(Candidate { coefficients, reach: 0.0, drop: step.drop }, subjects)
+  if not is_combined { @findings.push(step.finding) }
+  @left.size < count
 }
 
 // Adds the relations that setting numbers aside has hidden, and returns whether there were any.
@@ -66,8 +81,7 @@ fn Progress.look_again(edit self, positions: [Int], subjects: [Subject]) -> Bool
 fn Progress.look_among(edit self, positions: [Int], subjects: [Subject]) -> Bool {
   if @looked_among.has(positions) { return false }
   seen = Searched.of(positions.map(i => subjects[i]))
-  expected = forecast.of_values(seen.values)
-  if @covered >= enough_coverage * (expected.norm - expected.tilt()) { return false }
+  if @has_covered(seen) { return false }
   @looked_among.add(copy positions)
 
   var has_found = false
@@ -78,6 +92,11 @@ fn Progress.look_among(edit self, positions: [Int], subjects: [Subject]) -> Bool
   has_found
 }
 
+fn Progress.has_covered(self, seen: Searched) -> Bool {
+  expected = forecast.of_values(seen.values)
+  @covered >= enough_coverage * (expected.norm - expected.tilt())
+}
+
 // Shows a candidate among the numbers at these positions, if it's confirmed and convincing, and
 // doesn't follow from the relations already shown.
 fn Progress.show_if_new(
@@ -86,6 +105,7 @@ fn Progress.show_if_new(
   positions: [Int],
   subjects: [Subject],
   seen: Searched,
+  choice: Choice = :simplest,
 ) -> Bool {
   candidate = first_positive(found)
   finding = judge_linear(candidate, positions.map(i => subjects[i]), seen) else return false
@@ -97,7 +117,8 @@ fn Progress.show_if_new(
   if confirm_linear(rest, subjects) is none { return false }
 
   // If it needs a number that was dropped for another reason, it accounts for none of those left.
-  position = involved.first_where(i => not @left.has(i)) else simplest(subjects, involved, rest)
+  choices = if choice is :least_precise { least_precise(subjects, involved) } else { copy involved }
+  position = involved.first_where(i => not @left.has(i)) else simplest(subjects, choices, rest)
   @shown.add(rest, position)
   @left.retain(i => i != position)
   @findings.push(finding)

@@ -60,7 +60,7 @@ test "the relations shown are the smallest that say the same" (
   }
 
   all_of = subjects_of(combinations(seed, count, independent, places))
-  (found, shown) = (linear_findings(all_of), linear_relations(all_of))
+  (found, shown) = (search_all(all_of, false).findings, linear_relations(all_of))
   (before, rows) = (rows_of(found, all_of), rows_of(shown, all_of))
   expect rows.size == before.size and rank(rows) == rows.size and rank(rows + before) == rows.size
   expect shown[rows.size..] == found.filter(finding => not finding.is_relation())

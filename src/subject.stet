@@ -1,6 +1,6 @@
 // Withholds the last digits of each decimal, and keeps them from the searches. package.stet lets no
 // other module start a search, and only this one can make the Searched that a search runs on.
-import big { power }
+import big { Integer, power }
 import ./guess
 import ./input { Constant }
 import ./interval { Interval, at_common_scale }
@@ -84,7 +84,13 @@ pub fn Searched.search_briefly(self) -> Candidate? { pslq.search_briefly(@values
 
 pub fn Searched.search_onward(self) -> List<Candidate> { pslq.search_onward(@values) }
 
+pub fn Searched.search_coarsely(self, blur: Size) -> List<List<Integer>> {
+  pslq.search_coarsely(@values, blur)
+}
+
 pub fn Searched.lean_search(self) -> Candidate? { lean.search(@values) }
+
+pub fn Searched.falls_evenly(self) -> Bool { lean.falls_evenly(@values) }
 
 pub fn Searched.guess_set_aside(self, count: Int) -> List<Int> { guess.set_aside(@values, count) }
 

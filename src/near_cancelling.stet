@@ -1,0 +1,107 @@
+// A small combination of long numbers can nearly cancel, to below a shorter number's uncertainty.
+// The search then adds multiples of it to a true relation, as it does with a tiny number. So where
+// that may have happened, the numbers are searched again as if they were all short.
+part of discover
+
+import ./coarse
+
+// Looks coarsely if the step may have been spoiled, and returns whether that found anything.
+fn Progress.find_hidden(edit self, step: Step, subjects: [Subject]) -> Bool {
+  if not @may_be_spoiled(step, subjects) { return false }
+  has_found = @look_coarsely(@worth_searching(subjects), subjects)
+  @has_found_coarsely |= has_found
+  has_found
+}
+
+fn Progress.may_be_spoiled(self, step: Step, subjects: [Subject]) -> Bool {
+  var others = @left.map(i => subjects[i])
+  match step.finding {
+    // Large multiples of true relations and of the combination are confirmed too, but have no drop.
+    :linear(_, support) => if support is :exact or step.drop >= evidence.convincing_digits {
+      return false
+    }
+    // It may have the wrong one of a pair.
+    :near_miss(..) =>
+      _ = others.remove(step.set_aside else panic("a near miss sets a number aside"))
+    else => {
+      // Setting numbers aside can make the combination too large to notice among the rest.
+      all = @worth_searching(subjects)
+      if all != @left and not @has_covered(Searched.of(all.map(i => subjects[i]))) { return true }
+      if step.is_ordinary { return false }
+    }
+  }
+
+  others.size >= 2 and coarse.may_help(Searched.of(others))
+}
+
+// Adds the hidden relations among the numbers at these positions, or else a hidden near miss.
+fn Progress.look_coarsely(edit self, positions: [Int], subjects: [Subject]) -> Bool {
+  seen = Searched.of(positions.map(i => subjects[i]))
+  leads = coarse.leads(seen)
+  var has_found = false
+  for lead in leads {
+    for form in lead.forms {
+      if @show_if_new(form, positions, subjects, seen, :least_precise) {
+        has_found = true
+        break
+      }
+    }
+  }
+
+  if has_found { return true }
+  for lead in leads {
+    if lead.stands_apart and @report_if_missed(lead.forms[0], positions, subjects) { return true }
+  }
+
+  for group in groups_by_size(seen) {
+    if @look_coarsely(group.map(at => positions[at]), subjects) { return true }
+  }
+
+  false
+}
+
+fn Progress.report_if_missed(
+  edit self,
+  found: Candidate,
+  positions: [Int],
+  subjects: [Subject],
+) -> Bool {
+  rest = @shown.apply(spread(found.coefficients, positions, subjects.size))
+  (coefficients, left) = (@left.map(i => rest[i]), @left.map(i => subjects[i]))
+  seen = Searched.of(left)
+  if coefficients.all(each => each.is_zero()) or not coarse.fits(coefficients, seen) {
+    return false
+  }
+
+  step = step_from(Candidate { ..found, coefficients }, left, seen)
+  if step.finding is not :near_miss(..) { return false }
+  _ = @record(step, subjects)
+  true
+}
+
+// If a long number were set aside, the relation could be shown again with the other of its pair.
+fn least_precise(subjects: [Subject], involved: [Int]) -> List<Int> {
+  if much_shorter(subjects, involved) is some(short) { return [short] }
+  radii = Searched.of(subjects).values.map(value => value.radius_log2())
+  involved.filter(i => involved.all(k => radii[k] <= radii[i]))
+}
+
+// More relations are better. So are much smaller ones, if they don't just say the same, and
+// otherwise more near misses.
+fn is_better(a: [Finding], b: [Finding], subjects: [Subject]) -> Bool {
+  a_rows = a.filter_map(each => row_of(each, subjects))
+  b_rows = b.filter_map(each => row_of(each, subjects))
+  if a_rows.size != b_rows.size { return a_rows.size > b_rows.size }
+
+  var known = Elimination(subjects.size)
+  for row in a_rows {
+    rest = known.apply(row)
+    known.add(rest, rest.find_where(each => not each.is_zero()) else panic("they're independent"))
+  }
+
+  if b_rows.any(row => known.apply(row).any(each => not each.is_zero())) {
+    return total_size(a_rows).mul_int(4).compare(total_size(b_rows)) < 0
+  }
+
+  a.count(each => each is :near_miss(..)) > b.count(each => each is :near_miss(..))
+}
