@@ -311,6 +311,32 @@ test "shortcuts don't change what's said of linear relations" {
   }
 }
 
+// Each relation is given one more place at a time, from too few to plenty. The seeds are fixed,
+// because pure chance may go unreported.
+test "wherever the full search sees a near miss, the shortcut doesn't say that there's nothing" {
+  set_time_limit(120s)
+  var near_misses = 0, shortcuts = 0
+  for count in [3, 4, 5, 7, 10, 14, 20] {
+    digits = 2 + 40 / count
+    for seed in 0..3 {
+      for spare in -8..14 {
+        places = 5 * count * digits / 4 + spare
+        var values = samples.plant_dense(u64(seed), count, 1, digits, places).values
+        values[0].center = values[0].center.add(power_of_ten(places / 5 - 2))
+        all_of = subjects(values)
+        seen = Searched.of(all_of)
+        is_skipped = shortcut.linear(seen, values) is :nothing(_)
+        is_missed = step_from(seen.search(), all_of, seen).finding is :near_miss(..)
+        expect not (is_skipped and is_missed)
+        near_misses += Int(is_missed)
+        shortcuts += Int(is_skipped)
+      }
+    }
+  }
+
+  expect near_misses >= 50 and shortcuts >= 50
+}
+
 test "the shortcuts are taken where the answer is clear" {
   values = plant(1, 12, 2, 124).values
   is_taken = List.filled_by(2, k => {

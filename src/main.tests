@@ -297,6 +297,30 @@ test "relations come before a near miss that was found first" with scenarios {
   })
 }
 
+test "a near miss at the very edge of the digits is reported" with scenarios {
+  numbers = """
+    x = 0.634082311972999202722229803817620258263878807786281934466306
+    pi = 3.141592653589793238462643383279502884197169399375105820974945
+    e = 2.718281828459045235360287471352662497757247093699959574966968
+    ln2 = 0.693147180559945309417232121458176568075500134360255254120680
+    zeta3 = 1.202056903159594285399738161511449990764986292340498881792272
+    """
+  with_tool(() => {
+    expect run_command("linear", input: numbers) == CommandResult {
+      exit_code: 1,
+      stdout: """
+        No relation confirmed for x, pi, e, ln2, zeta3.
+          A candidate fits 47 searched digits, but the withheld digits refute it.
+          Check that the last digits supplied are right.
+          {caveat}
+        No convincing relation found among x, e, ln2, zeta3.
+          The digits ran out at coefficients of about 11 digits.
+          {caveat}
+        """,
+    }
+  })
+}
+
 test "two nearly equal numbers don't hide a relation between shorter ones" with scenarios {
   numbers = """
     1
