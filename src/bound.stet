@@ -23,6 +23,9 @@ const guard_bits = 56
 // them. That happens by chance in one round in 2^24, or more rarely still with many rows.
 const outlier_bits = 24
 
+// Deep insertions can go on for a very long time, and gain little after this many rounds.
+const deep_rounds = 15
+
 pub type Bound {
   precision: Size,
   h: Triangle,
@@ -164,6 +167,24 @@ pub fn Bound.unevenness(self) -> (F64, F64)? {
   bits = @h.squares.map(square => 0.5 * square.log2())
   mean = bits.sum() / F64(bits.size)
   ((bits.max() else panic("H has a row")) - mean, bits[bits.size - 1] - mean)
+}
+
+// Returns the most bits that the last diagonal entry rises above the mean, as H is reduced further
+// than swaps of neighbors can. With many numbers, a search comes upon some short combinations by
+// luck, which only this brings out.
+pub simd fn Bound.last_if_deepened(self) -> F64 {
+  var h = copy @h, highest = 0.0
+  mean = h.squares.sum(square => square.log2()) / F64(h.size)
+  for _ in 0..deep_rounds {
+    h.reset_weights()
+    has_moved = h.move_rows_up()
+    while h.sweep(h.size, :thorough) {}
+    h.reduce()
+    highest = max(highest, h.squares[h.size - 1])
+    if not has_moved { break }
+  }
+
+  0.5 * (highest.log2() - mean)
 }
 
 // Returns how much of the shortest vector that has been found is its sum, as a squared cosine. For

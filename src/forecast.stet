@@ -3,6 +3,7 @@
 //
 // The constants were fitted to a million searches of 2 to 110 random numbers, or powers of one.
 // Each range holds for all but about one search in 10,000. All sizes are in bits.
+import math { pi, tau }
 import ./interval { Interval, digits_per_bit, log2 }
 
 pub data Forecast {
@@ -65,6 +66,12 @@ pub fn Forecast.tilt(self) -> F64 { 0.031 * F64(@count) - 0.29 }
 // many numbers by a small amount of its own.
 pub fn Forecast.scatter(self, bits: F64) -> F64 {
   max(bits / F64(@count - 1), max(0.5, F64(@count) / 120.0))
+}
+
+// How far above `norm` the shortest coincidence is. A ball of that radius has a volume of one.
+pub fn Forecast.shortest_by_chance(self) -> F64 {
+  n = F64(@count)
+  0.5 * (n / (tau * F64(1).exp())).log2() + (pi * n).log2() / (2.0 * n)
 }
 
 // Says whether every coefficient has room for this many bits. If one is likely to be zero, the

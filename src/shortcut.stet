@@ -24,6 +24,12 @@ const least_drop = 8.0
 // A bound can follow a ratio between its first two numbers of up to this many bits.
 const lopsided_bits = 20
 
+// A combination is unusually short if one search in 2^10 would have it by chance.
+const chance_bits = 10.0
+
+// From this many rows, swaps of neighbors can leave such a combination hidden.
+const deep_rows = 32
+
 // Two bounds of this many rows are worth a core each.
 const parallel_rows = 16
 
@@ -69,11 +75,14 @@ pub fn Outlook.clearance(self) -> F64 {
 
 // Says whether H looks like that of random numbers. A near miss is a combination that's short,
 // which raises the diagonal's last entry, or one of the usual length whose sum is unusually small.
+// test/near_misses.py and discover.tests have inputs whose reports a looser rule would lose.
 fn is_ordinary(edit seen: Bound, expected: Forecast) -> Bool {
   (largest, last) = seen.unevenness() else return false
+  by_chance = chance_bits / F64(expected.count) - expected.shortest_by_chance()
   largest < expected.tilt() + 0.2 + min(expected.scatter(7.0), 3.0)
-    and last < 0.2 - expected.tilt() + expected.scatter(9.0)
+    and last < min(0.2 - expected.tilt() + expected.scatter(9.0), by_chance)
     and seen.share_of_sum() * F64(expected.count) > 1e-7
+    and (expected.count < deep_rows or seen.last_if_deepened() < by_chance)
 }
 
 // Returns the precisions for the two bounds. The second takes only the withheld digits that it

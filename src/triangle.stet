@@ -183,6 +183,30 @@ pub simd fn Triangle.sweep(edit self, count: Int, effort: Effort) -> Bool {
   }
 }
 
+// Moves each row up to the first place whose diagonal it would shrink, even if no single swap would
+// gain. These are Schnorr and Euchner's deep insertions. Returns whether any row moved. The weights
+// don't follow.
+pub inline fn Triangle.move_rows_up(edit self) -> Bool {
+  var has_moved = false
+  for k in 2..@size {
+    for j in reverse 0..k {
+      factor = quotient(@ratios.at(k, j))
+      if factor != 0.0 { @ratios.add_row(k, -factor, j, (j >> 3) + 1) }
+    }
+
+    var square = @squares[k], target = k
+    for j in reverse 0..k {
+      square += @ratios.at(k, j).powi(2) * @squares[j]
+      if square < Effort.thorough.gain * @squares[j] { target = j }
+    }
+
+    for j in reverse target..k { @swap(j) }
+    if target < k { has_moved = true }
+  }
+
+  has_moved
+}
+
 // Swaps the inner rows that the batch module would, given that those before `first` haven't
 // changed. Returns the first that it swapped.
 pub inline fn Triangle.sweep_in_order(edit self, first: Int) -> Int? {
