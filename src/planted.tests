@@ -296,11 +296,12 @@ test "a short number is recognized, though one of its terms is nearly equal to a
   seed: u64,
   digits: Three,
   is_second: Bool,
+  offset: Few,
 ) {
   set_time_limit(120s)
   var rng = random.new(seed ^ 1)
   places = 10 * digits + 20
-  for gap in places / 2..places + 10 {
+  for gap in places / 2 + offset - 1..places + 10 by 6 {
     var long = unrelated(seed, 3, 200)
     long.push(decimal(long[2].center.add(random_integer(edit rng, 200 - gap)), 200))
     var planted = long.map(_ => random_integer(edit rng, digits))
