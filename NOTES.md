@@ -1,7 +1,8 @@
 # Notes
 
 ## Open questions
-None.
+- **Half of which digits?** I measure every exchange against the relation that the search found, and not the last exchange. So one of 100 digits can become one of 60, and then stays, though a smaller one of 35 exists. Measuring step by step would let a relation lose nearly all its digits.
+- **What if only withheld digits can tell a relation's forms apart?** Say z is 1 + 10^-27, and a 30-place x is 3*z + 5. Its 24 searched digits fit 4*z + 4 just as well, so rules 3 and 6 clash, and I kept rule 3. A few likely forms go to the exact check, and if it refutes them all, that's a near miss. Should more be tried, at the cost of a weaker test?
 
 ## Rules that must always hold
 1. A relation is shown, however it was arrived at, only if exact arithmetic confirms it within the uncertainty of every digit that I supplied, including those withheld.
@@ -27,7 +28,7 @@ What `linear` shows:
 
 The rest:
 - A relation's supporting digits are the powers of ten between its largest term and its total uncertainty, so its least precise number limits them.
-- A confirmed relation is left out if chance could explain it. The digits that the search's last step fell, plus the withheld digits that it matches, have to come to six. So a decimal of under about eight digits shows nothing.
+- A confirmed relation is left out if chance could explain it. The digits that the search's last step fell, plus the withheld digits that it matches, have to come to six. So a decimal of under about eight digits shows nothing. Beside numbers that nearly cancel, the digits by which it beats chance count in place of that fall.
 - A candidate is also left out if one of its terms is no larger than the sum's uncertainty in the searched digits, since nothing supports that coefficient.
 - A relation among whole numbers alone is exact, and is always shown if it's found.
 - A candidate that fits the searched digits far better than chance, and that the withheld digits refute, is reported as such, without its coefficients. For a polynomial, the higher degrees are still tried, and the first such candidate is reported only if none of them shows a relation.
@@ -40,4 +41,5 @@ The rest:
 - Degrees are tried from 1 up, and never beyond the number's count of significant digits.
 - A number that can't be told from zero, such as 0 or 0.001, is refused, and so is a repeated name, or one that's a different number, as in `1 = 3.14`. A number with no name is x1, x2 and so on by its position, except that a bare 1 is called 1.
 - In an equation, a name is put in parentheses unless it has only letters, digits and `_ . * / ^ ( )`. In a polynomial, it has to be one word that doesn't begin with a digit.
+- Beside numbers that nearly cancel, a relation may fit the digits in several forms, such as with either of a pair. The one that's shortest to write is tried first, and the relation's least precise number is set aside. The result replaces the plain search's only if it has more relations, much smaller ones, or the same ones and more near misses.
 - A refuted candidate that fits far better than chance is reported, shortcut or not. Only pure chance may go unreported.

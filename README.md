@@ -12,7 +12,7 @@ Build it with `stet build -o tmp/relate`. Then, to see whether a constant combin
       The digits ran out at coefficients of about 31 digits.
       This is not proof that no relation exists. More digits may reveal one.
 
-After each relation, one of its numbers is set aside and the rest are searched again. If that could have hidden another relation, they're all searched once more. To look for a polynomial that each number satisfies:
+After each relation, one of its numbers is set aside and the rest are searched again. If that could have hidden another relation, they're all searched once more, and so they are if some nearly cancel. The relations are then exchanged for small ones that say the same, and shown smallest first, ahead of any other reports. To look for a polynomial that each number satisfies:
 
     $ echo 'r = 3.146264369941972342329135065715570445512' | tmp/relate polynomial
     r^4 - 10*r^2 + 1 = 0
@@ -29,6 +29,8 @@ After each relation, one of its numbers is set aside and the rest are searched a
 ## Limits
 - Coefficients have no limit, and the search goes as far as the digits allow. The size at which "the digits ran out" is an estimate. It can be several digits too high for a root that's far from one, or where a lower degree fits. A shortcut's figure may differ by one from the full search's, but the same input always gives the same output.
 - If two or more numbers have wrong digits, a relation that shares other numbers with their near misses can be lost.
+- If two long numbers differ only in a shorter one's withheld places, the search can't tell which of them a relation needs. It tries each, but a relation that needs both, or several such pairs, can be reported as a near miss, or missed. If they differ only past its last place, a relation can be shown with either, and now and then once with each.
+- No relation that's shown gets smaller by adding or subtracting another, unless that would cost it over half its digits or fail the check. They needn't be the very smallest.
 - A polynomial can be missed if one of a lower degree fits every digit too.
 - A tiny root needs more digits, since its higher powers add so little to the sum. A root of x^9 + 2798527313x - 1 is missed at 200 places, and found at 300.
 
@@ -38,13 +40,15 @@ On four cores, test/load.py's jobs take about these times, or half as long again
 | Job | Time |
 |-|-|
 | 60 numbers of 2,000 places, with one relation | 50 ms |
-| The logarithms of 2 to 101 at 200 places, with 74 relations | 70 ms |
+| The logarithms of 2 to 101 at 200 places, with 74 relations | 75 ms |
 | Polynomials for 500 numbers of 200 places | 35 ms |
-| A polynomial of degree 42, from 1,000 places | 17 ms |
+| A polynomial of degree 42, from 1,000 places | 20 ms |
 
 Most of that speed comes from shortcuts, which apply only where the answer is clear: one relation stands out, or none could be confirmed. The full search runs for several large relations, for a relation at the edge of the digits, and for a few digits to each number. It also runs if the size at which "the digits ran out" is close to a whole count of digits, which is about half of the time. It takes time that grows steeply with the count or the degree: half a second for 100 numbers of 200 places, and most of a minute at 4,000 places.
 
-Three things make it search further. Looking again for a hidden relation takes about one more full search. And after a near miss, the higher degrees are still tried, which takes about a second for 1,000 places and `--degree 50`. Numbers of very different sizes are also searched apart, which can take several times as long if there are many sizes.
+Four things make it search further. Looking again for a hidden relation takes about one more full search. And after a near miss, the higher degrees are still tried, which takes about a second for 1,000 places and `--degree 50`. Numbers of very different sizes are also searched apart, which can take several times as long if there are many sizes. And numbers that nearly cancel are slow, as all the numbers are searched several more times: a close pair among those 100 logarithms makes it over 20 seconds.
+
+Making relations smaller adds little, unless they're many or huge: it takes about two seconds for 100 whole numbers of 30 digits, and three for ten of 2,000 digits.
 
 A high degree is slow where the shortcuts don't apply: `--degree 100` takes about ten seconds at 200 places. So is a polynomial for a number with hundreds of digits before its point, which can take over half a minute.
 
@@ -58,18 +62,23 @@ These hold for numbers of any size, in any run that doesn't panic or run out of 
 - The coefficients have no common factor, and aren't all zero. Whatever meets these conditions passes.
 - The equation that's printed has just the confirmed coefficients, each with its own number's name or power. Apart from the help, standard output has nothing but the reports.
 
-**The searches don't see the withheld digits.** Two inputs that differ only in those digits give a search the same numbers, and starting a search in any other way doesn't compile. As many digits are withheld as `--withhold` says, and by default at least one, if a decimal has two. This covers every search. The exact check's verdicts do decide which number is set aside next, and which near misses are combined. The proof doesn't cover one bound, which reads withheld digits to decide whether a search is worth running (see NOTES.md).
+**The searches don't see the withheld digits.** Two inputs that differ only in those digits give a search the same numbers, and starting a search in any other way doesn't compile. As many digits are withheld as `--withhold` says, and by default at least one, if a decimal has two. This covers every search. The exact check's verdicts do decide which number is set aside next, which near misses are combined, and which form of a relation is shown. The proof doesn't cover one bound, which reads withheld digits to decide whether a search is worth running (see NOTES.md).
+
+**Making relations smaller never loses or invents one.** There are as many rows of coefficients afterward, and just the same whole-number values satisfy them. Each then goes through the exact check again. Turning the relations into those rows and back is only tested.
+
+**If output is lost, the exit code is 3,** for the help as for a report.
 
 **Each report of finding nothing ends with the same caveat,** which says that it isn't proof.
 
 The compiler also checks that the loops of the full search, the lean one and the bound never allocate memory.
 
 ## What's only tested
-- That the relations which the digits can support are found. The tests plant polynomials of up to degree 12, up to 30 dense relations at once, relations beside much smaller numbers or one with a wrong digit, and relations among up to 60 numbers and at up to 6,000 places.
+- That the relations which the digits can support are found. The tests plant polynomials of up to degree 12, up to 30 dense relations at once, relations beside much smaller numbers, ones that nearly cancel or one with a wrong digit, and relations among up to 60 numbers and at up to 6,000 places.
 - That well-formed input is accepted, the names that unnamed numbers get, and that the default withholds a fifth.
 - That an equation reads as it's meant to. The proof compares it with a second description of the same notation, and tests read the output back and work it out, with all kinds of operators in the names.
-- That the relations shown are independent, and the exit codes.
-- That the shortcuts report what the full search would. Tests compare them with the untuned search, which is kept in src/plain_pslq.tests. The shortcuts rest on floats and on forecasts that were fitted to random searches, so NOTES.md lists two rare ways that they can differ. Their candidates go through the same exact check.
+- That the relations shown are independent, small and in order, that whole multiples of them make up every relation that follows, and that each keeps half its digits.
+- The other exit codes.
+- That the shortcuts report what the full search would. Tests compare them with the untuned search, which is kept in src/plain_pslq.tests. The shortcuts rest on floats and on forecasts that were fitted to random searches, so that they lose no near miss is only tested, at up to 48 numbers. Their candidates go through the same exact check.
 - The multiword arithmetic, which is compared with big integers, and that the search ends with precision to spare in its arrays. It's checked at run time that no number outgrows its array. One that did would stop the program, or end a shortcut, and not wrap.
 - The count of supporting digits, that random numbers show no relation, and that an unrelated number isn't shown as part of one. The size of coefficient at which "the digits ran out" is an estimate.
 
@@ -84,7 +93,7 @@ A confirmed relation is still a candidate: it fits your digits, and isn't a theo
 | lanes, wide | Floats in vectors, and in pairs |
 | pslq, batch | The full search, and the planning of its iterations in floats |
 | opening, guess | Its first batch alone, and guesses that let several of those run at once |
-| onward | Searching on past a relation |
+| onward, coarsely | Searching on past a relation, and past a combination that nearly cancels |
 | triangle, lean | PSLQ's matrix in floats alone, and a search that uses it |
 | bound, forecast, shortcut | What a search can't find, where it would end, and when those settle the answer |
 | confirm, evidence | The exact check, and the digits that support a relation |
@@ -92,4 +101,7 @@ A confirmed relation is still a candidate: it fits your digits, and isn't a theo
 | second_look, elimination | Find the relations that setting numbers aside has hidden |
 | near_misses | Find the relations that one wrong number has hidden |
 | sizes | Search numbers of very different sizes apart |
+| near_cancelling, coarse | Find the relations that nearly cancelling numbers have hidden |
+| smallest | Exchange the relations for smaller ones, and put them in order |
+| span, lattice, completion | Steps that keep what follows from relations, LLL, and the relations that are fractions of others |
 | equation, report, main | The words and the command line |
