@@ -92,6 +92,7 @@ fn main() -> u8 {
   // The library can't report lost output as 3, so it never gets to print.
   claim before cli.read(prints_help: is_printed) { not is_printed }
   claim before cli.report(problem) { problem.reason is not :help }
+  claim io.write_stdout.calls.size <= 1
   claim if io.write_stdout.calls.size > 0 and result != 3 { io.write_stdout returned _ }
 
   options = cli.read<Options>("relate", prints_help: false) catch e {
