@@ -1,8 +1,8 @@
 # Notes
 
 ## Open questions
-- **Half of which digits?** I measure every exchange against the relation that the search found, and not the last exchange. So one of 100 digits can become one of 60, and then stays, though a smaller one of 35 exists. Measuring step by step would let a relation lose nearly all its digits.
-- **What if only withheld digits can tell a relation's forms apart?** Say z is 1 + 10^-27, and a 30-place x is 3*z + 5. Its 24 searched digits fit 4*z + 4 just as well, so rules 3 and 6 clash, and I kept rule 3. A few likely forms go to the exact check, and if it refutes them all, that's a near miss. Should more be tried, at the cost of a weaker test?
+- **Is a whole number a "decimal", when a product's digits are set?** I count its figures too, since more digits can't hurt. Every figure that's written counts, so 0.050 has four and .050 has three.
+- **What if the earlier number is the shorter one?** With `a = 3.14159265358979` and then `pi` on the list, pi is never used. So a formula has only a's digits, and there's none if those can't support it. Should the longer number win?
 
 ## Rules that must always hold
 1. A relation is shown, however it was arrived at, only if exact arithmetic confirms it within the uncertainty of every digit that I supplied, including those withheld.
@@ -12,19 +12,35 @@
 5. The search works in place on word arrays of fixed length, and stops before their precision is exhausted.
 6. If I supply plenty of digits, a small relation among my numbers is found, even beside numbers that nearly cancel.
 7. Making relations smaller never loses one, and never invents one.
+8. A built-in product's true value is always within one unit of the last place that it's given.
+9. A formula says exactly what a relation confirmed on all my digits says.
+10. Trying many constants doesn't let chance pass: random digits get a formula or a near miss less than once in 10,000 inputs.
 
 ## Other rules
-The owner has settled these four:
+The owner has settled these six:
 - A decimal is uncertain by one unit of its last place, and coefficients have no limit.
 - "Plenty" in rule 6 means half as many searched digits again as the count of numbers times the digits of a coefficient, in the least precise number. A relation counts as found if it follows from those shown. Two or more wrong numbers, a tiny root, and a lower degree that fits every digit stay as limits, which README.md describes.
 - The size at which the digits ran out is an estimate. It may differ by one from the full search's, so long as the same input gives the same output.
 - A bound may read withheld digits, but only to skip a search that would show nothing.
+- "Half its digits", below, refers to the relation that the search found, and not to the last exchange.
+- Where only withheld digits tell a relation's forms apart, a near miss is right. A few likely forms go to the exact check first.
 
 What `linear` shows:
 - The relations are independent, and every whole-number relation that follows from them is a sum of whole multiples of them.
 - A relation's size is the sum of its coefficients' squares. None gets smaller by adding or subtracting another.
 - Two things outrank those two rules. A relation is never given up for one that the digits don't confirm and support, or for one with under half its supporting digits. An exact relation counts as having unlimited digits.
 - Relations come first, smallest first. For equal sizes, the greater coefficient goes first, at the first number of the input where they differ. Near misses and reports of finding nothing follow, in the order of their searches.
+
+Products:
+- A product is worked out from left to right, so `1/pi*e` is e/pi. Its numbers have no leading zeros, so `ln02` and `pi^01` are refused.
+- It's a decimal even if its value is whole, so a relation with `sqrt4` isn't exact.
+
+What `identify` shows:
+- 24 significant digits identify any number that's made of 1 and at most two others on the standard list, with whole numbers under 100.
+- On any list, the unknown is tried with 1 alone, then with 1 and each other number, then with 1 and each pair, and then with the whole list. The first formula is shown, or else the first near miss.
+- A candidate from such a small group has to beat chance by the usual six digits, and by as many more as it takes to count the groups of its size.
+- A number counts as a combination of earlier ones if a search of the list, or of such small groups, confirms that. A relation that has it is rewritten without it, and has to be confirmed and supported again.
+- A number on the list that's named 1 is the list's 1, and is exact. Giving only that makes a list of just 1, and not the standard one.
 
 The rest:
 - A relation's supporting digits are the powers of ten between its largest term and its total uncertainty, so its least precise number limits them.
@@ -39,7 +55,7 @@ The rest:
 - If a decimal with under half the digits of another stops the search, or is present when a confirmed relation is left out as chance, it's set aside and the search goes on without it.
 - If a search finds nothing, and its smallest numbers are below the largest by about half of the searched digits or more, those and the rest are also searched apart. The size at which the digits ran out is then the least of those searches'.
 - Degrees are tried from 1 up, and never beyond the number's count of significant digits.
-- A number that can't be told from zero, such as 0 or 0.001, is refused, and so is a repeated name, or one that's a different number, as in `1 = 3.14`. A number with no name is x1, x2 and so on by its position, except that a bare 1 is called 1.
+- A number that can't be told from zero, such as 0 or 0.001, is refused, and so is a repeated name, or one that's a different number, as in `1 = 3.14`. A number with no name is x1, x2 and so on by its position, except that a bare 1 is called 1 and a product is its own name.
 - In an equation, a name is put in parentheses unless it has only letters, digits and `_ . * / ^ ( )`. In a polynomial, it has to be one word that doesn't begin with a digit.
 - Beside numbers that nearly cancel, a relation may fit the digits in several forms, such as with either of a pair. The one that's shortest to write is tried first, and the relation's least precise number is set aside. The result replaces the plain search's only if it has more relations, much smaller ones, or the same ones and more near misses.
 - A refuted candidate that fits far better than chance is reported, shortcut or not. Only pure chance may go unreported.
