@@ -1,7 +1,9 @@
 // Reads the list of numbers. Each is on a line of its own, as "NAME = DECIMAL" or just "DECIMAL".
+// A product of built-in constants may stand for the decimal.
 part proofs/spaces
 
 import ./interval { Interval, could_be, is_written_as }
+import ./product
 
 // Only this module can make one, so whoever is given a Constant has every digit that was supplied.
 pub type Constant { pub readonly name: Text, pub readonly value: Interval }
@@ -9,7 +11,7 @@ pub type Constant { pub readonly name: Text, pub readonly value: Interval }
   claim if interval.parse(@name) is some(number) { could_be(@value, number) }
 
 pub table Problem | message: Str {
-  not_a_decimal   | "expected a decimal such as -3.14159, with no exponent"
+  not_a_number    | "expected a decimal such as -3.14159, with no exponent, or a product of the constants in --help, such as pi^2*ln2"
   bad_name        | "the name before = is empty or can't be printed"
   misleading_name | "the name before = is a different number"
   repeated_name   | "an earlier number has the same name"
@@ -30,70 +32,123 @@ spec fn entries(lines: [Str]) -> (List<List<u8>>, List<u8>) {
   (if begun.size + content.size == 0 { finished } else { finished + [begun + content] }, [])
 }
 
-// The constant has the entry's name, if there is one, and all of its digits.
+// A number with a letter in it can only be a product. Any other has all of its digits.
+spec fn is_value_of(x: Interval, number: [u8]) -> Bool {
+  if number.any(c => c.is_letter()) { return x.radius.value() == 1 and x.places >= 20 }
+  is_written_as(x, without_spaces(number))
+}
+
+// The constant has the entry's name, if there is one, and its value.
 spec fn is_read_from(constant: Constant, entry: [u8]) -> Bool {
   match entry.cut('=') {
     (name, some(number)) =>
-      constant.name.bytes == name.trim() and is_written_as(constant.value, without_spaces(number))
-    (number, none) => is_written_as(constant.value, without_spaces(number))
+      constant.name.bytes == name.trim() and is_value_of(constant.value, number)
+    (number, none) => is_value_of(constant.value, number)
   }
 }
 
-// A # starts a comment. A backslash at the end of a line joins it to the next, as bc prints them.
 pub fn parse(text: Str) -> List<Constant> {
-  spec lines = text.trim_prefix("\u{feff}").lines()
   claim if succeeds {
-    (finished, begun) = entries(lines)
+    (finished, begun) = entries(text.trim_prefix("\u{feff}").lines())
     begun.size == 0
       and result.size == finished.size
       and every i, constant in result { is_read_from(constant, finished[i]) }
   }
 
+  (finished, begun) = split(text)
+  digits = product_digits(finished)
   var constants = List<Constant>(), names = Set<Text>()
-  var entry = "", line_number = 0
-  for index, line in text.trim_prefix("\u{feff}").lines() {
-    invariant entry.bytes == entries(lines[..index]).1
-    invariant constants.size == entries(lines[..index]).0.size
-    invariant every i, each in constants { is_read_from(each, entries(lines[..index]).0[i]) }
+  for index, entry in finished {
+    invariant constants.size == index
+    invariant every i, each in constants { is_read_from(each, finished[i].text) }
 
-    if entry.is_empty() { line_number = index + 1 }
-    content = line.cut('#').0.trim()
-    entry.add(content.trim_suffix("\\"))
-    if content.ends_with("\\") or entry.is_empty() { continue }
-
-    constant = parse_entry(entry, "x{constants.size + 1}") catch problem {
+    line_number = entry.line_number
+    constant = parse_entry(entry.text, "x{index + 1}", digits) catch problem {
       fail BadLine { line_number, problem }
     }
 
     if names.has(constant.name) { fail BadLine { line_number, problem: :repeated_name } }
     names.add(constant.name)
     constants.push(constant)
-    entry.clear()
   }
 
-  if not entry.is_empty() { fail BadLine { line_number, problem: :unfinished } }
+  if not begun.text.is_empty() {
+    fail BadLine { line_number: begun.line_number, problem: :unfinished }
+  }
+
   constants
 }
 
-// A bare 1 stands for a relation's constant term, so it's its own name.
-fn parse_entry(entry: Str, default_name: Str) -> Constant {
+// A number's text, and the line where it starts.
+type Entry { text: Text, line_number: Int }
+
+// A # starts a comment. A backslash at the end of a line joins it to the next, as bc prints them.
+// Also returns what's left unfinished.
+fn split(text: Str) -> (List<Entry>, Entry) {
+  spec lines = text.trim_prefix("\u{feff}").lines()
+  claim result.0.size == entries(lines).0.size and result.1.text.bytes == entries(lines).1
+  claim every i, each in result.0 { each.text.bytes == entries(lines).0[i] }
+
+  var finished = List<Entry>(), entry = "", line_number = 0
+  for index, line in text.trim_prefix("\u{feff}").lines() {
+    invariant entry.bytes == entries(lines[..index]).1
+    invariant finished.size == entries(lines[..index]).0.size
+    invariant every i, each in finished { each.text.bytes == entries(lines[..index]).0[i] }
+
+    if entry.is_empty() { line_number = index + 1 }
+    content = line.cut('#').0.trim()
+    entry.add(content.trim_suffix("\\"))
+    if content.ends_with("\\") or entry.is_empty() { continue }
+    finished.push(Entry { text: entry, line_number })
+    entry.clear()
+  }
+
+  (finished, Entry { text: entry, line_number })
+}
+
+fn is_product(number: Str) -> Bool { number.bytes.any(c => c.is_letter()) }
+
+// Products have more significant digits than any decimal has figures, so they never limit it.
+fn product_digits(all: [Entry]) -> Size {
+  var digits = 200
+  for entry in all {
+    number = entry.text.cut('=').1 else entry.text
+    if not is_product(number) {
+      digits = max(digits, number.bytes.count(c => c.is_digit()) + 20)
+    }
+  }
+
+  digits
+}
+
+// A bare 1 stands for a relation's constant term, so it's its own name, as a product is.
+fn parse_entry(entry: Str, default_name: Str, digits: Size) -> Constant {
   claim if succeeds { is_read_from(result, entry) }
 
-  (name, digits) = match entry.cut('=') {
+  (name, number) = match entry.cut('=') {
     (before, some(after)) => (before.trim(), after)
-    (whole, none) => (if whole == "1" { whole } else { default_name }, whole)
+    (whole, none) =>
+      (if whole == "1" or is_product(whole) { whole.trim() } else { default_name }, whole)
   }
 
   if name.is_empty() or name.chars.any(c => c.is_unsafe_to_print()) { fail Problem.bad_name }
-  value = interval.parse(join_groups(digits.trim())) else fail Problem.not_a_decimal
-  proof trimming_takes_only_spaces(digits)
-  proof filter_all(join_groups(digits.trim()).bytes, c => not c.is_space())
+  value = parse_number(number, digits) else fail Problem.not_a_number
   if value.may_be_zero() { fail Problem.may_be_zero }
-  if interval.parse(name) is some(number) and not value.has_center_of(number) {
+  if interval.parse(name) is some(named) and not value.has_center_of(named) {
     fail Problem.misleading_name
   }
 
   Constant { name, value }
+}
+
+fn parse_number(number: Str, digits: Size) -> Interval? {
+  claim if result is some(x) { is_value_of(x, number) }
+
+  if is_product(number) { return product.parse(number.trim())?.value(digits) }
+  value = try interval.parse(join_groups(number.trim()))
+  proof trimming_takes_only_spaces(number)
+  proof filter_all(join_groups(number.trim()).bytes, c => not c.is_space())
+  value
 }
 
 // Tables print the digits after the point in groups. Spaces before the point are kept, and so are

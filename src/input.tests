@@ -16,10 +16,10 @@ test "names, comments, groups of digits and continued lines" {
 }
 
 test "a mistake is reported at the line where its number starts" {
-  expect parse("1\n\n2.5\\\n5x") fails BadLine { line_number: 3, problem: :not_a_decimal }
+  expect parse("1\n\n2.5\\\n5x") fails BadLine { line_number: 3, problem: :not_a_number }
   expect parse(each("2 3.5", "2 3", "2.5 3.5", "a =", "a = b = 1")) fails BadLine {
     line_number: 1,
-    problem: :not_a_decimal,
+    problem: :not_a_number,
   }
 
   expect parse(each("= 1.5", "a\u{1b}b = 1.5")) fails BadLine { line_number: 1, problem: :bad_name }
@@ -34,6 +34,37 @@ test "a name that's a number has to be within the last place" {
     line_number: 1,
     problem: :misleading_name,
   }
+}
+
+test "a product is its own name, and my names don't change what it means" {
+  [mine, square, named, next] =
+    parse("pi = 3\n pi^2 # squared\ng = 1/pi*\\\n  e\n2.5") else panic("four numbers")
+  expect [mine.name, square.name, named.name, next.name] == ["pi", "pi^2", "g", "x4"]
+  expect written(square.value).starts_with("9.8696044010893586188")
+  expect written(named.value).starts_with("0.8652559794322650872")
+  expect parse("pi = 3\npi") fails BadLine { line_number: 2, problem: :repeated_name }
+  expect parse("2 = sqrt4").size == 1
+  expect parse("3 = pi") fails BadLine { line_number: 1, problem: :misleading_name }
+}
+
+test "a product has 200 digits, or 20 more than the longest decimal has figures" {
+  for (other, digits) in [
+    ("e^99*e^99", 200),
+    ("{"7".repeat(300)}a = 1.5", 200),
+    ("1.{"3".repeat(179)}", 200),
+    ("1.{"3".repeat(180)}", 201),
+    ("x = -0.{"00 ".repeat(100)}\\\n120 # 55", 224),
+    (".{"3".repeat(300)}", 320),
+    ("7".repeat(300), 320),
+  ] {
+    expect parse("1/pi^9\n{other}\n2.5")[0].value.significant_digits() == digits
+  }
+}
+
+test "a bad product is reported with its line" {
+  expect parse(
+    "pi\n\n{each("zeta1", "x = pi * e", "-pi", "2*pi", "y = pi^100")}\n1\\"
+  ) fails BadLine { line_number: 3, problem: :not_a_number }
 }
 
 test "any text is read or refused" (text: Text) {

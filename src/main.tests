@@ -127,8 +127,9 @@ test "bad input is refused" with scenarios {
   with_tool(() => {
     expect run_command("linear x") == refusal("\"x\": no such file or folder")
     expect run_command("linear", input: "1.5") == refusal("linear needs at least two numbers")
-    expect run_command("linear", input: "1\n1e5")
-      == refusal("line 2: expected a decimal such as -3.14159, with no exponent")
+    expect run_command("linear", input: "1\n1e5") == refusal(
+      "line 2: expected a decimal such as -3.14159, with no exponent, or a product of the constants in --help, such as pi^2*ln2"
+    )
     expect run_command("polynomial", input: "# nothing") == refusal("polynomial needs a number")
     expect run_command("polynomial -d 0", input: "1.5").exit_code == 2
     write_file("binary", [0xff, 0xfe])
@@ -347,6 +348,19 @@ test "nor one between a short number and long ones" with scenarios {
     done = run_command("linear", input: numbers)
     expect done.exit_code == 0 and done.stdout.count(" = 0") == 1
     expect done.stdout.starts_with("pi2 + 6*ln2 - 6*x = 0\n")
+  })
+}
+
+test "a product stands for a decimal in each command" with scenarios {
+  with_tool(() => {
+    expect run_command("linear", input: "z = zeta4/pi\npi^3\n") == CommandResult {
+      stdout: "90*z - pi^3 = 0\n  Candidate supported by 199 digits, 39 of them withheld from the search.\n",
+    }
+
+    expect run_command("polynomial", input: "sqrt2/sqrt3").stdout
+      .starts_with("3*(sqrt2/sqrt3)^2 - 2 = 0\n")
+    expect run_command("linear -w 200", input: "pi\ne")
+      == refusal("pi has only 200 digits, so --withhold leaves none to search")
   })
 }
 
