@@ -1,4 +1,4 @@
-// Writes the left side of a relation, such as "3*x - y" or "x^2 - 2".
+// Writes the left side of a relation, such as "3*x - y" or "x^2 - 2", or a formula.
 import big { Integer, Nat }
 import unicode
 import ./confirm { Term }
@@ -11,6 +11,25 @@ pub spec fn linear_sum(terms: [Term]) -> [u8] {
     last.coefficient.value(),
     factor_of(last.constant.name),
   )
+}
+
+// The same terms on the other side of the equation, each with its sign changed.
+spec fn opposite_sum(terms: [Term]) -> [u8] {
+  last = terms.last() else return []
+  with_term(
+    opposite_sum(terms[..terms.size - 1]),
+    -last.coefficient.value(),
+    factor_of(last.constant.name),
+  )
+}
+
+// The first term's number is the opposite of all the other terms, over its own coefficient.
+pub spec fn solved_for_first(terms: [Term]) -> [u8] {
+  first = terms.first() else return []
+  (left, sum) = (first.constant.name.bytes + " = ".bytes, opposite_sum(terms[1..]))
+  if first.coefficient.value() == 1 { return left + sum }
+  top = if terms.size == 2 { sum } else { "(".bytes + sum + ")".bytes }
+  left + top + "/".bytes + signed_decimal(first.coefficient.value())
 }
 
 // The last coefficient goes with this power of the number, the one before with the next, and so on.
@@ -61,6 +80,22 @@ pub fn linear(terms: [Term]) -> Text {
   }
 
   text
+}
+
+// Solves a relation for its first number, as in "x = (1 + sqrt5)/2".
+pub fn formula(terms: [Term]) -> Text {
+  require terms.size >= 2, terms[0].coefficient.sign() > 0
+  claim result.bytes == solved_for_first(terms)
+
+  var sum = ""
+  for term in terms[1..] {
+    add_term(edit sum, term.coefficient.neg(), as_factor(term.constant.name))
+  }
+
+  (name, denominator) = (terms[0].constant.name, terms[0].coefficient.magnitude)
+  if denominator.compare(Nat.from_u64(1)) == 0 { return "{name} = {sum}" }
+  top = if terms.size == 2 { sum } else { "({sum})" }
+  "{name} = {top}/{denominator.decimal()}"
 }
 
 // The coefficient of the highest power comes first.

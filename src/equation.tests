@@ -74,6 +74,25 @@ test "a name keeps its meaning in an equation, whatever operator is in it" {
   terms = integers([3, -1, -5]).map(coefficient => Term { coefficient, constant })
   expect (value_of(linear(terms)) + 3.0 * x).abs() < 1e-9
 
+  expect (value_of(formula(terms).cut('=').1?.trim() else "") - 2.0 * x).abs() < 1e-9
+  expect (value_of(formula(terms[..2]).cut('=').1?.trim() else "") - x / 3.0).abs() < 1e-9
+
   cubic = 2.0 * x.powi(3) - x * x - 7.0 * x + 4.0
   expect (value_of(polynomial(integers([2, -1, -7, 4]), name)) - cubic).abs() < 1e-9
+}
+
+fn formula_of(terms: [(Int, Str)]) -> Text {
+  formula(terms.map(((coefficient, name)) => Term {
+    coefficient: Integer.from_int(coefficient),
+    constant: named(name, parsed("1")),
+  }))
+}
+
+test "a formula has parentheses only around several terms over a denominator" {
+  expect formula_of([(4, "x"), (3, "pi")]) == "x = -3*pi/4"
+  expect formula_of([(7, "x"), (-22, "1")]) == "x = 22/7"
+  expect formula_of([(1, "x"), (1, "1"), (-1, "ln2")]) == "x = -1 + ln2"
+  expect formula_of([(2, "x"), (-1, "1"), (-1, "sqrt5")]) == "x = (1 + sqrt5)/2"
+  expect formula_of([(1, "a+b"), (-1, "1")]) == "a+b = 1"
+  expect formula_of([(2, "x"), (-3, "1/pi")]) == "x = 3*1/pi/2"
 }
