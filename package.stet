@@ -12,4 +12,4 @@ limits src/main.stet
   only src/main may use src/subject.withhold
 
   // The exact check only takes a Constant, and the only ones are those that main has read.
-  only src/main may use src/input.parse
+  only src/main may use src/input.parse, src/input.with_list

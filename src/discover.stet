@@ -1,5 +1,5 @@
 // Runs the search on the digits that aren't withheld, and checks what it proposes against them all.
-part near_cancelling, near_misses, second_look, sizes, smallest
+part identify, near_cancelling, near_misses, second_look, sizes, smallest
 
 import big { Integer }
 import parallel
@@ -14,14 +14,18 @@ import ./subject { Searched, Subject }
 pub type Finding =
   | linear(LinearRelation, Support)
   | polynomial(PolynomialRelation, Support)
+  // The relation's first number is the unknown.
+  | formula(LinearRelation, Support)
   // A candidate fitted this many searched digits, and the withheld ones refuted it.
   | near_miss(names: List<Text>, digits: Int)
   // The digits ran out when the search had covered coefficients of about this many digits.
   | no_relation(names: List<Text>, reach: Int)
   // The same, for the highest degree that was tried.
   | no_polynomial(name: Text, degree: Int, reach: Int)
+  // The same, for the unknown with the whole list.
+  | no_formula(name: Text, list: List<Text>, reach: Int)
 
-pub fn Finding.is_relation(self) -> Bool { self is :linear(..) | :polynomial(..) }
+pub fn Finding.is_relation(self) -> Bool { self is :linear(..) | :polynomial(..) | :formula(..) }
 
 // Looks for independent relations among the numbers.
 pub fn linear_relations(subjects: [Subject]) -> List<Finding> {

@@ -2,6 +2,7 @@
 // A product of built-in constants may stand for the decimal.
 part proofs/spaces
 
+import parallel
 import ./interval { Interval, could_be, is_written_as }
 import ./product
 
@@ -77,6 +78,30 @@ pub fn parse(text: Str) -> List<Constant> {
   }
 
   constants
+}
+
+const standard_list = "sqrt2 sqrt3 sqrt5 e gamma pi pi*sqrt2 pi*sqrt3 1/pi ln2 ln3 pi^2 pi*ln2 "
+  + "ln2^2 catalan zeta3 pi^3 pi^2*ln2 pi*catalan ln2^3 pi^4 zeta5"
+
+// Returns the unknown, and then the list that its formula may use, which starts with 1. The
+// constants are those that were read from the text.
+pub fn with_list(constants: [Constant], text: Str) -> List<Constant> {
+  claim if constants.size > 0 { result.size >= 2 and result[0] == constants[0] }
+  claim if constants.size > 1 { result[2..] == constants[1..].filter(each => each.name != "1") }
+
+  unknown = constants.first() else return []
+  digits = product_digits(split(text).0)
+  others = if constants.size > 1 {
+    constants[1..].filter(each => each.name != "1")
+  } else {
+    parallel.map(standard_list.words().list(), name => built_in(name, digits))
+  }
+
+  [unknown, built_in("1", digits)] + others
+}
+
+fn built_in(name: Str, digits: Size) -> Constant {
+  parse_entry(name, name, digits) catch _ { panic("a built-in name can be read") }
 }
 
 // A number's text, and the line where it starts.

@@ -13,6 +13,10 @@ import ./subject { Subject, withhold, withholds }
 // A product such as pi^2*ln2 or 1/pi may stand for any DECIMAL. The constants are pi, e, gamma,
 // catalan, ln2 to ln999999, sqrt2 to sqrt999999, and zeta2 to zeta99. Each may have a power from ^1
 // to ^99. They're joined by * or /, with no spaces, and may follow 1/.
+// For identify, the first number is the unknown, and 1 and the others are what it may be made of.
+// With only the unknown, that list is 1, sqrt2, sqrt3, sqrt5, e, gamma, pi, pi*sqrt2, pi*sqrt3,
+// 1/pi, ln2, ln3, pi^2, pi*ln2, ln2^2, catalan, zeta3, pi^3, pi^2*ln2, pi*catalan, ln2^3, pi^4,
+// zeta5.
 data Options {
   withhold: Count?,  // how many of each decimal's last digits to keep from the search (a fifth)
   command: Command,
@@ -21,6 +25,7 @@ data Options {
 type Command =
   | linear(file: cli.FileOrDash?)                  // find combinations of the numbers that cancel
   | polynomial(file: cli.FileOrDash?, Polynomial)  // find a polynomial that each number satisfies
+  | identify(file: cli.FileOrDash?)                // find a formula for the first number
 
 data Polynomial {
   degree: Count = 12,  // the highest degree to try
@@ -33,12 +38,17 @@ Polynomial is cli.Cli { degree as "-d --degree N" }
 
 type Refusal { message: Text }
 
-fn read_subjects(file: cli.FileOrDash?, withheld: Count?) -> List<Subject> {
+fn read_subjects(
+  file: cli.FileOrDash?,
+  withheld: Count?,
+  adds_list: Bool = false,
+) -> List<Subject> {
   // The whole input is read, and each of its numbers is kept.
   claim if succeeds {
     any io.Reader.read_all(_, _) returned bytes {
       any input.parse(text) returned constants {
-        text.bytes == bytes and result.map(subject => subject.constant) == constants
+        kept = if adds_list { input.with_list(constants, text) } else { constants }
+        text.bytes == bytes and result.map(subject => subject.constant) == kept
       }
     }
   }
@@ -53,7 +63,8 @@ fn read_subjects(file: cli.FileOrDash?, withheld: Count?) -> List<Subject> {
     fail Refusal { message: "line {e.line_number}: {e.problem.message}" }
   }
 
-  constants.map(constant => withhold(constant, withheld)) catch e {
+  kept = if adds_list { input.with_list(constants, text) } else { constants }
+  kept.map(constant => withhold(constant, withheld)) catch e {
     fail Refusal {
       message: "{e.name} has only {e.digits.with_noun("digit")}, so --withhold leaves none to search",
     }
@@ -62,7 +73,7 @@ fn read_subjects(file: cli.FileOrDash?, withheld: Count?) -> List<Subject> {
 
 fn run(options: Options) -> List<Finding> {
   // The digits are withheld as the command line says.
-  claim before read_subjects(_, count) { count == options.withhold }
+  claim before read_subjects(_, count, _) { count == options.withhold }
 
   match options.command {
     :linear(file) => {
@@ -77,6 +88,16 @@ fn run(options: Options) -> List<Finding> {
       subjects = read_subjects(file, options.withhold)
       if subjects.is_empty() { fail Refusal { message: "polynomial needs a number" } }
       parallel.map(subjects, subject => discover.polynomial_relation(subject, polynomial.degree))
+    }
+    :identify(file) => {
+      subjects = read_subjects(file, options.withhold, adds_list: true)
+      unknown = subjects.first() else fail Refusal { message: "identify needs a number" }
+      name = unknown.constant.name
+      if subjects[1..].any(other => other.constant.name == name) {
+        fail Refusal { message: "the unknown is named {name}, like a number on the list" }
+      }
+
+      [discover.identify(subjects)]
     }
   }
 }

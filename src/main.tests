@@ -364,6 +364,124 @@ test "a product stands for a decimal in each command" with scenarios {
   })
 }
 
+test "a formula is found from the standard list" with scenarios {
+  numbers = """
+    x = 0.53721319360804020094062322559496582667040249934037817068976193071832408092013839733041235997543967004814697467737115320710395540661047805813283653007359265627073790122413973595273489151239916518421768
+    """
+  with_tool(() => {
+    expect run_command("identify", input: numbers) == CommandResult {
+      stdout: """
+        x = (21*zeta3 - 2*pi^2*ln2 + 4*ln2^3)/24
+          Candidate supported by 200 digits, 40 of them withheld from the search.
+
+        """,
+    }
+  })
+}
+
+test "a formula is found from my own list" with scenarios {
+  numbers = """
+    s = 0.5582373008332086382515173793324727859623592055272961284903219162355951927088939443997049314014782055
+    li4 = 0.517479061673899386330758161898862945622377475141379258244319347977008281581864976936485777826560900647722864999993500396
+    pi^4
+    pi^2*ln2^2
+    ln2*zeta3
+    ln2^4
+    """
+  with_tool(() => {
+    write_file("sum.txt", numbers)
+    expect run_command("identify sum.txt") == CommandResult {
+      stdout: """
+        s = (720*li4 + pi^4 - 90*ln2*zeta3 + 30*ln2^4)/720
+          Candidate supported by 99 digits, 20 of them withheld from the search.
+
+        """,
+    }
+  })
+}
+
+test "a near miss is reported if there's no formula" with scenarios {
+  numbers = """
+    x = 0.58224052646501250590265632015968010874419847480612642543434704787317104407168320081684031858791585718564436065048914659918679813682336964237877382572501099299627432228443310037999929159924819835196553
+    """
+  with_tool(() => {
+    expect run_command("identify", input: numbers) == CommandResult {
+      exit_code: 1,
+      stdout: """
+        No relation confirmed for x, pi^2, ln2^2.
+          A candidate fits 159 searched digits, but the withheld digits refute it.
+          Check that the last digits supplied are right.
+          {caveat}
+        """,
+    }
+  })
+}
+
+test "finding no formula names the whole list" with scenarios {
+  numbers = """
+    x = 0.1234
+    """
+  with_tool(() => {
+    expect run_command("identify", input: numbers) == CommandResult {
+      exit_code: 1,
+      stdout: """
+        No formula found for x.
+          Tried 1, sqrt2, sqrt3, sqrt5, e, gamma, pi, pi*sqrt2, pi*sqrt3, 1/pi, ln2, ln3, pi^2, pi*ln2, ln2^2, catalan, zeta3, pi^3, pi^2*ln2, pi*catalan, ln2^3, pi^4, zeta5.
+          The digits ran out before even the smallest coefficients were covered.
+          {caveat}
+        """,
+    }
+  })
+}
+
+test "1 is first on the list, whether or not I give it" with scenarios {
+  with_tool(() => {
+    ones = each("", "1", "1 = 1.000")
+    expect run_command("identify", input: "x = -0.30685281944005469058\nln2\n{ones}").stdout
+      .starts_with("x = -1 + ln2\n")
+    expect run_command("identify", input: "gamma\npi\n{ones}\nln2").stdout == """
+      No formula found for gamma.
+        Tried 1, pi, ln2.
+        The digits ran out at coefficients of about 39 digits.
+        {caveat}
+      """
+    expect run_command("identify", input: "pi\n1").stdout.contains("Tried 1.\n")
+  })
+}
+
+test "the unknown may be a whole number or a product, and its digits are withheld" with scenarios {
+  with_tool(() => {
+    expect run_command("identify", input: "n = -12")
+      == CommandResult { stdout: "n = -12\n  Exact: it involves only whole numbers.\n" }
+    expect run_command("identify -w 7", input: "zeta4").stdout
+      == "zeta4 = pi^4/90\n  Candidate supported by 198 digits, 7 of them withheld from the search.\n"
+  })
+}
+
+test "identify refuses bad input" with scenarios {
+  with_tool(() => {
+    expect run_command("identify", input: "# nothing") == refusal("identify needs a number")
+    for (numbers, name) in [("e = 2.5", "e"), ("1/pi", "1/pi"), ("1", "1"), ("1 = 1.00\npi", "1")] {
+      expect run_command("identify", input: numbers)
+        == refusal("the unknown is named {name}, like a number on the list")
+    }
+
+    expect run_command("identify", input: "e = 2.5\ne")
+      == refusal("line 2: an earlier number has the same name")
+    done = run_command("identify", input: "x = 1.2020569031595942853997\npi^3\nzeta1\n")
+    expect done.exit_code == 2 and done.stdout == "" and done.stderr.starts_with("relate: line 3: ")
+  })
+}
+
+test "the help gives the constants, and the list that's really used" with scenarios {
+  with_tool(() => {
+    help = run_command("--help").stdout.words().list().join(" ")
+    expect help.contains("pi, e, gamma, catalan, ln2 to ln999999, sqrt2 to sqrt999999, and zeta2")
+    tried = run_command("identify", input: "0.5").stdout.lines()[1].trim_prefix("  Tried ")
+    expect help.contains("that list is {tried}")
+  })
+}
+
 // Reads "3*a - b + 2 = 0" as a person would, into 3 of "a", -1 of "b" and 2 of "1".
 fn printed_terms(equation: Str) -> List<(Integer, Text)> {
   words = "+ {equation.trim_suffix(" = 0")}".words().list()

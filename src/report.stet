@@ -1,6 +1,6 @@
 // Puts findings into words.
 import ./discover { Finding }
-import ./equation { linear_sum, polynomial_sum }
+import ./equation { linear_sum, polynomial_sum, solved_for_first }
 import ./evidence { Support }
 
 const caveat = "This is not proof that no relation exists. More digits may reveal one."
@@ -12,6 +12,7 @@ pub fn describe(finding: Finding) -> Text {
     :polynomial(relation, _) => result.bytes.starts_with(
       polynomial_sum(relation.coefficients, relation.root.name, 0) + " = 0\n".bytes
     )
+    :formula(relation, _) => result.bytes.starts_with(solved_for_first(relation.terms) + "\n".bytes)
     else => result.starts_with("No ") and result.ends_with(caveat)
   }
 
@@ -19,6 +20,8 @@ pub fn describe(finding: Finding) -> Text {
     :linear(relation, support) =>
       "{equation.linear(relation.terms)} = 0\n  {describe_support(support)}"
     :polynomial(relation, support) => "{equation.polynomial(relation.coefficients, relation.root.name)} = 0\n  {describe_support(support)}"
+    :formula(relation, support) =>
+      "{equation.formula(relation.terms)}\n  {describe_support(support)}"
     :near_miss(names, digits) => "No relation confirmed for {names.join(", ")}.\n"
       + "  A candidate fits {digits} searched digits, but the withheld digits refute it.\n"
       + "  Check that the last digits supplied are right.\n  {caveat}"
@@ -27,6 +30,8 @@ pub fn describe(finding: Finding) -> Text {
     :no_polynomial(name, degree, reach) =>
       "No convincing polynomial found for {name}, up to degree {degree}.\n"
         + "  {describe_reach(reach)}\n  {caveat}"
+    :no_formula(name, list, reach) => "No formula found for {name}.\n  Tried {list.join(", ")}.\n"
+      + "  {describe_reach(reach)}\n  {caveat}"
   }
 }
 

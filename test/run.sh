@@ -33,7 +33,7 @@ expect_exit 0 "$PROGRAM" --help
 expect_text out usage
 
 # These are all the kinds of output that there are.
-for arguments in 'linear seventh' 'linear unrelated' 'polynomial seventh' \
+for arguments in 'linear seventh' 'linear unrelated' 'polynomial seventh' 'identify seventh' \
   --help -h help 'help linear' 'linear --help' 'polynomial -h'; do
   code=0
   "$PROGRAM" $arguments > /dev/full 2> err || code=$?
