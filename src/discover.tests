@@ -19,7 +19,8 @@ fn outline(values: [Interval]) -> List<Text> {
   search_all(subjects(values), false).findings.map(finding => match finding {
     :linear(relation, _) =>
       relation.terms.map(term => "{term.coefficient} {term.constant.name}").join(", ")
-    :polynomial(..) | :no_polynomial(..) | :formula(..) | :no_formula(..) => panic("the search was linear")
+    :polynomial(..) | :no_polynomial(..) | :formula(..) | :no_formula(..) =>
+      panic("the search was linear")
     :near_miss(names, _) => "near miss: {names.join(" ")}"
     :no_relation(names, _) => "none: {names.join(" ")}"
   })

@@ -5,13 +5,32 @@ part of discover
 // Returns a formula, or else a near miss that has the unknown, or else that there's neither.
 pub fn identify(subjects: [Subject]) -> Finding {
   require subjects.size >= 2
+  claim if result is :formula(relation, _) { relation.terms[0].constant == subjects[0].constant }
 
-  unknown = subjects[0].constant.name
-  findings = linear_relations(subjects).filter(finding => is_about(finding, unknown))
-  if findings.first() is some(:linear(relation, support)) { return :formula(relation, support) }
-  if findings.first_where(finding => finding is :near_miss(..)) is some(missed) { return missed }
-  [:no_relation(_, reach), ..] = findings else panic("every number is in a finding")
-  :no_formula(unknown, subjects[1..].map(subject => subject.constant.name), reach)
+  var accounts = Accounts(subjects), missed: Finding? = none, reach: Int? = none
+  all = List.filled_by(subjects.size, i => i)
+  usable = all.filter(i => not accounts.found_together.has(i))
+
+  // Fewer numbers need fewer digits, but leaving some out can make the relation far larger.
+  lists: List<List<Int>> = if usable == all { [all] } else { [usable, all] }
+  for positions in lists {
+    findings = about_first(positions.map(i => subjects[i]))
+    if accounts.first_formula(findings) is some(formula) { return formula }
+    missed = missed else findings.first_where(finding => finding is :near_miss(..))
+    reach = findings.filter_map(finding => reach_of(finding)).first()
+  }
+
+  // There's no reach yet if the search ended in a relation that couldn't be shown.
+  missed else :no_formula(
+    subjects[0].constant.name,
+    subjects[1..].map(subject => subject.constant.name),
+    reach else digits_covered(propose(Searched.of(subjects))),
+  )
+}
+
+// Returns what `linear` would say of the first number.
+fn about_first(subjects: [Subject]) -> List<Finding> {
+  linear_relations(subjects).filter(finding => is_about(finding, subjects[0].constant.name))
 }
 
 fn is_about(finding: Finding, name: Str) -> Bool {
@@ -20,4 +39,9 @@ fn is_about(finding: Finding, name: Str) -> Bool {
     :near_miss(names, _) | :no_relation(names, _) => names.has(name)
     else => false
   }
+}
+
+fn reach_of(finding: Finding) -> Int? {
+  :no_relation(_, reach) = finding else return none
+  reach
 }

@@ -87,7 +87,9 @@ const standard_list = "sqrt2 sqrt3 sqrt5 e gamma pi pi*sqrt2 pi*sqrt3 1/pi ln2 l
 // constants are those that were read from the text.
 pub fn with_list(constants: [Constant], text: Str) -> List<Constant> {
   claim if constants.size > 0 { result.size >= 2 and result[0] == constants[0] }
-  claim if constants.size > 1 { result[2..] == constants[1..].filter(each => each.name != "1") }
+  claim if constants.size > 1 {
+    result[2..] == constants[1..].filter(each => each.name != "1")
+  }
 
   unknown = constants.first() else return []
   digits = product_digits(split(text).0)

@@ -379,6 +379,26 @@ test "a formula is found from the standard list" with scenarios {
   })
 }
 
+test "a formula doesn't use a combination of earlier numbers" with scenarios {
+  numbers = """
+    x = 1.691255845028343181549585096369524673790409244590847423736422
+    zeta2
+    pi^2
+    ln6
+    ln2
+    ln3
+    """
+  with_tool(() => {
+    expect run_command("identify", input: numbers) == CommandResult {
+      stdout: """
+        x = (-1 + 4*zeta2 - 2*ln6 + 2*ln2)/2
+          Candidate supported by 60 digits, 12 of them withheld from the search.
+
+        """,
+    }
+  })
+}
+
 test "a formula is found from my own list" with scenarios {
   numbers = """
     s = 0.5582373008332086382515173793324727859623592055272961284903219162355951927088939443997049314014782055

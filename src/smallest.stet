@@ -8,8 +8,7 @@ import ./span { Span, minus_multiple, say_the_same }
 
 // Returns the smallest relations in order, and then the other findings as they were.
 fn smallest_first(findings: [Finding], subjects: [Subject]) -> List<Finding> {
-  supplied = at_common_scale(subjects.map(subject => subject.constant.value))
-  var judge = Judge { subjects, supplied, seen: Searched.of(subjects) }
+  var judge = Judge(subjects)
   found = findings
     .filter_map(finding => row_of(finding, subjects))
     .map(row => (judge.digits_of(row), row))
@@ -49,6 +48,11 @@ type Judge {
   // The supporting digits of the relation that was found in each place, with the most first.
   // Exchanges are measured against these, or several could halve the digits again and again.
   digits_found: List<F64> = [],
+}
+
+fn Judge.new(subjects: [Subject]) -> Judge {
+  supplied = at_common_scale(subjects.map(subject => subject.constant.value))
+  Judge { subjects, supplied, seen: Searched.of(subjects) }
 }
 
 // The row follows from relations that chance can't explain, so it needs no drop of its own.
