@@ -52,7 +52,17 @@ fn Accounts.rewrite(edit self, take row: List<Integer>, end: Int) -> List<Intege
 
 fn Accounts.account_of(edit self, position: Int) -> List<Integer>? {
   if @settled.get(position) is some(account) { return account }
-  account = @first_confirmed(@found_together.get(position).map(row => [row]) else [], position)
+  var account = @first_confirmed(@found_together.get(position).map(row => [row]) else [], position)
+
+  // The list's digits may be too few for all of it at once, just as the unknown's may.
+  subjects = @subjects
+  with_earlier = [subjects[position]] + subjects[1..position]
+  for size in 0..=largest_group {
+    if account is not none { break }
+    rows = among_groups(with_earlier, size).filter_map(finding => row_of(finding, subjects))
+    account = @first_confirmed(rows, position)
+  }
+
   @settled[position] = account
   account
 }

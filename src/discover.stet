@@ -1,5 +1,5 @@
 // Runs the search on the digits that aren't withheld, and checks what it proposes against them all.
-part accounts, identify, near_cancelling, near_misses, second_look, sizes, smallest
+part accounts, identify, near_cancelling, near_misses, second_look, sizes, small_groups, smallest
 
 import big { Integer }
 import parallel

@@ -14,10 +14,13 @@ pub fn identify(subjects: [Subject]) -> Finding {
   // Fewer numbers need fewer digits, but leaving some out can make the relation far larger.
   lists: List<List<Int>> = if usable == all { [all] } else { [usable, all] }
   for positions in lists {
-    findings = about_first(positions.map(i => subjects[i]))
-    if accounts.first_formula(findings) is some(formula) { return formula }
-    missed = missed else findings.first_where(finding => finding is :near_miss(..))
-    reach = findings.filter_map(finding => reach_of(finding)).first()
+    among = positions.map(i => subjects[i])
+    for size in 0..=largest_group + 1 {
+      findings = if size <= largest_group { among_groups(among, size) } else { about_first(among) }
+      if accounts.first_formula(findings) is some(formula) { return formula }
+      missed = missed else findings.first_where(finding => finding is :near_miss(..))
+      reach = findings.filter_map(finding => reach_of(finding)).first()
+    }
   }
 
   // There's no reach yet if the search ended in a relation that couldn't be shown.

@@ -1,4 +1,7 @@
+import random
+import ./interval { power_of_ten }
 import ./report
+import ./samples { decimal, integers, unrelated, written }
 import ./subject { withhold }
 
 // Returns the lines of the report on these numbers, which have spaces between them.
@@ -30,10 +33,56 @@ test "an earlier number is used even if it's shorter" {
   )[0] == "No formula found for x."
 }
 
+test "a short number doesn't make two long ones that differ into one" {
+  expect identified("x=zeta99 {each("s=0.33333333333 zeta99", "zeta99 s=0.33333333333")}")[0]
+    == "x = zeta99"
+}
+
 test "the list's own relations and near misses aren't shown" {
   wrong = "p=3.14159265358979323846264338327950288419716939947511"
   expect identified("x=gamma ln2 ln4 {wrong} pi")[..2]
     == ["No formula found for x.", "Tried 1, ln2, ln4, p, pi."]
   expect identified("x=pi/sqrt4 ln2 ln4 {wrong} pi")[0] == "x = pi/2"
   expect identified("x=pi/sqrt4 ln2 ln4 {wrong}")[0] == "No relation confirmed for x, p."
+}
+
+test "a combination is passed over, though the digits are too few to search the whole list" {
+  values = unrelated(1, 24, 24)
+  sum = values[3].center.add(values[9].center)
+  list = (values + [decimal(sum, 24)]).map(value => written(value)).join(" ")
+  expect identified("x={written(decimal(sum.mul_int(2), 24))} {list}")[0] == "x = 2*x5 + 2*x11"
+}
+
+// Without a higher bar for groups, the first got a formula and the second a near miss.
+test "one of hundreds of groups can fit by chance, and isn't reported" {
+  expect identified(each("2.88094429216307924644919", "1.79140238968323654389905"))[0]
+    == "No formula found for x1."
+}
+
+type Coefficient = Int where -99 <= it <= 99
+type Denominator = Int where 1 <= it <= 99
+
+test "24 digits identify a number that's made of 1 and two of the standard list" (
+  seed: u64,
+  coefficients: [Coefficient; 3],
+  denominator: Denominator,
+) {
+  if coefficients.all(each => each == 0) { return }
+  list = input.with_list(input.parse("2"), "2")[1..].map(each => withhold(each, none))
+  var rng = random.new(seed)
+  second = 2 + rng.below(list.size - 2)
+  chosen = [0, 1 + rng.below(second - 1), second]
+  values = at_common_scale(chosen.map(i => list[i].constant.value))
+  sum = pslq.sum_of(integers(coefficients), values)
+  units = (sum.center.div_rem_floor(Integer.from_int(denominator)) else panic("not zero")).quotient
+  dropped = units.magnitude.decimal().size - 24
+  rounded = units.div_rounded(power_of_ten(dropped), :half_even) else panic("not zero")
+  x = input.parse("x = {written(decimal(rounded, sum.places - dropped))}")[0]
+
+  :formula(relation, _) = identify([withhold(x, none)] + list) else panic("no formula")
+  common = denominator.gcd(coefficients[0]).gcd(coefficients[1]).gcd(coefficients[2])
+  expect relation.terms.map(term => (term.coefficient.to_int(), term.constant.name))
+    == [(some(denominator / common), "x")] + [0, 1, 2]
+      .filter(k => coefficients[k] != 0)
+      .map(k => (some(-coefficients[k] / common), list[chosen[k]].constant.name))
 }

@@ -379,6 +379,21 @@ test "a formula is found from the standard list" with scenarios {
   })
 }
 
+test "24 digits are enough for two of the standard list" with scenarios {
+  numbers = """
+    4.92854773299606427158086
+    """
+  with_tool(() => {
+    expect run_command("identify", input: numbers) == CommandResult {
+      stdout: """
+        x1 = (-35 + 88*pi*sqrt3 - 81*ln3)/72
+          Candidate supported by 23 digits, 4 of them withheld from the search.
+
+        """,
+    }
+  })
+}
+
 test "a formula doesn't use a combination of earlier numbers" with scenarios {
   numbers = """
     x = 1.691255845028343181549585096369524673790409244590847423736422

@@ -1,0 +1,36 @@
+// Few digits can't support a long list at once, so a number is also searched with 1 and just one or
+// two of the others. Each group is another try for a coincidence, so each has more to show.
+part of discover
+
+// The most numbers that a group has, besides the first two.
+const largest_group = 2
+
+// Searches the first two subjects with each choice of `size` others. Returns the relations and near
+// misses that have the first, in the list's order.
+fn among_groups(subjects: [Subject], size: Size) -> List<Finding> {
+  var groups: List<List<Int>> = [[0, 1]]
+  for _ in 0..size {
+    groups = groups.flat_map(group => {
+      next = group[group.size - 1] + 1
+      List.filled_by(subjects.size - next, k => group + [next + k])
+    })
+  }
+
+  parallel
+    .map(groups, group => search_group(group.map(i => subjects[i]), groups.size))
+    .filter_map(finding => finding)
+}
+
+fn search_group(subjects: [Subject], tries: Size) -> Finding? {
+  seen = Searched.of(subjects)
+  if not coarse.may_help(seen) { return none }
+  found = propose(seen)
+
+  // The fall is left to luck, while counting the combinations of this size gives every small
+  // relation the same margin.
+  sum = pslq.sum_of(found.coefficients, seen.values)
+  merit = evidence.digits_beyond_chance(found.coefficients, sum, seen.values) - F64(tries).log10()
+  finding = step_from(Candidate { ..found, drop: min(found.drop, merit) }, subjects, seen).finding
+  if finding is :no_relation(..) or not is_about(finding, subjects[0].constant.name) { return none }
+  finding
+}
