@@ -39,6 +39,7 @@ What `identify` shows:
 - 24 significant digits identify any number that's made of 1 and at most two others on the standard list, with whole numbers under 100.
 - On any list, the unknown is tried with 1 alone, then with 1 and each other number, then with 1 and each pair, and then with the whole list. The first formula is shown, or else the first near miss.
 - A candidate from such a small group has to beat chance by the usual six digits, and by as many more as it takes to count the groups of its size.
+- A formula has to account for five more of the unknown's own digits than it takes to write its coefficients, and a near miss five more of the searched ones. So `(-1 + zeta99)/705474` isn't shown for six digits that happen to fit it.
 - A number counts as a combination of earlier ones if a search of the list, or of such small groups, confirms that. A relation that has it is rewritten without it, and has to be confirmed and supported again.
 - A number on the list that's named 1 is the list's 1, and is exact. Giving only that makes a list of just 1, and not the standard one.
 

@@ -16,8 +16,9 @@ pub type Finding =
   | polynomial(PolynomialRelation, Support)
   // The relation's first number is the unknown.
   | formula(LinearRelation, Support)
-  // A candidate fitted this many searched digits, and the withheld ones refuted it.
-  | near_miss(names: List<Text>, digits: Int)
+  // A candidate fitted this many searched digits, and the withheld ones refuted it. Its
+  // coefficients are never shown. For a linear one, there's one for each name.
+  | near_miss(names: List<Text>, digits: Int, coefficients: List<Integer>)
   // The digits ran out when the search had covered coefficients of about this many digits.
   | no_relation(names: List<Text>, reach: Int)
   // The same, for the highest degree that was tried.
@@ -140,7 +141,7 @@ fn step_from(found: Candidate, subjects: [Subject], seen: Searched) -> Step {
   if evidence.striking_fit(coefficients, candidate.drop, seen.values) is some(digits) {
     names = involved.map(i => subjects[i].constant.name)
     return Step {
-      finding: :near_miss(names, digits),
+      finding: :near_miss(names, digits, involved.map(i => coefficients[i])),
       set_aside,
       coefficients,
       drop: candidate.drop,
@@ -254,7 +255,7 @@ fn report_polynomial(candidate: Candidate, subject: Subject, seen: Searched) -> 
   // The terms can cancel with no root among the searched digits, and that isn't a near miss.
   digits = try evidence.striking_fit(candidate.coefficients, candidate.drop, seen.values)
   if not confirm.has_root(candidate.coefficients, subject.seen) { return none }
-  :near_miss([subject.constant.name], digits)
+  :near_miss([subject.constant.name], digits, candidate.coefficients)
 }
 
 fn judge_polynomial(candidate: Candidate, root: Constant, seen: Searched) -> Finding? {

@@ -21,7 +21,7 @@ fn outline(values: [Interval]) -> List<Text> {
       relation.terms.map(term => "{term.coefficient} {term.constant.name}").join(", ")
     :polynomial(..) | :no_polynomial(..) | :formula(..) | :no_formula(..) =>
       panic("the search was linear")
-    :near_miss(names, _) => "near miss: {names.join(" ")}"
+    :near_miss(names, _, _) => "near miss: {names.join(" ")}"
     :no_relation(names, _) => "none: {names.join(" ")}"
   })
 }
@@ -207,7 +207,7 @@ fn plain_polynomial(subject: Subject, max_degree: Int) -> Finding {
     if judge_polynomial(candidate, subject.constant, seen) is some(finding) { return finding }
     if evidence.striking_fit(coefficients, candidate.drop, seen.values) is some(digits)
         and confirm.has_root(coefficients, subject.seen) {
-      if near_miss is none { near_miss = :near_miss([name], digits) }
+      if near_miss is none { near_miss = :near_miss([name], digits, coefficients) }
     }
 
     if degree == max_degree or degree >= subject.constant.value.significant_digits() {
@@ -273,7 +273,8 @@ fn plain_step(subjects: [Subject]) -> (Finding, Int?) {
   spent = short else simplest(subjects, involved, coefficients)
   if judge_linear(candidate, subjects, seen) is some(finding) { return (finding, spent) }
   if evidence.striking_fit(coefficients, candidate.drop, seen.values) is some(digits) {
-    return (:near_miss(involved.map(i => subjects[i].constant.name), digits), spent)
+    names = involved.map(i => subjects[i].constant.name)
+    return (:near_miss(names, digits, involved.map(i => coefficients[i])), spent)
   }
 
   short = short else short_bystander(coefficients, subjects)

@@ -54,6 +54,14 @@ pub fn digits_beyond_chance(coefficients: [Integer], sum: Interval, values: [Int
   (log2(largest_term(coefficients, values)) - rest - F64(values.size) * largest) * digits_per_bit
 }
 
+// Returns how many more of the first number's digits a combination accounts for than it takes to
+// write its coefficients. Other terms that nearly cancel each other add nothing to this.
+pub fn digits_saved(coefficients: [Integer], values: [Interval]) -> F64 {
+  own_term = coefficients[0].magnitude.mul(values[0].center.magnitude)
+  length = coefficients.sum(each => log2(each.magnitude.shl(1).add(Nat.from_u64(1))))
+  (log2(own_term) - log2(uncertainty(coefficients, values)) - length) * digits_per_bit
+}
+
 // A term that's within the sum's uncertainty would fit with any smaller coefficient, so no digit
 // supports the one that it has.
 fn has_idle_term(coefficients: [Integer], values: [Interval]) -> Bool {

@@ -2,6 +2,10 @@
 // subject, and 1 is the second.
 part of discover
 
+// A formula has to be this many digits shorter than what it accounts for. That's a digit under the
+// searches' own bar, so as to overrule them only where they've been misled.
+const least_saving = evidence.convincing_digits - 1.0
+
 // Returns a formula, or else a near miss that has the unknown, or else that there's neither.
 pub fn identify(subjects: [Subject]) -> Finding {
   require subjects.size >= 2
@@ -16,7 +20,8 @@ pub fn identify(subjects: [Subject]) -> Finding {
   for positions in lists {
     among = positions.map(i => subjects[i])
     for size in 0..=largest_group + 1 {
-      findings = if size <= largest_group { among_groups(among, size) } else { about_first(among) }
+      found = if size <= largest_group { among_groups(among, size) } else { about_first(among) }
+      findings = found.filter(finding => not is_contrived(finding, subjects))
       if accounts.first_formula(findings) is some(formula) { return formula }
       missed = missed else findings.first_where(finding => finding is :near_miss(..))
       reach = findings.filter_map(finding => reach_of(finding)).first()
@@ -39,9 +44,27 @@ fn about_first(subjects: [Subject]) -> List<Finding> {
 fn is_about(finding: Finding, name: Str) -> Bool {
   match finding {
     :linear(relation, _) => relation.terms.any(term => term.constant.name == name)
-    :near_miss(names, _) | :no_relation(names, _) => names.has(name)
+    :near_miss(names, _, _) | :no_relation(names, _) => names.has(name)
     else => false
   }
+}
+
+// If two numbers on the list nearly cancel, some fraction of their difference fits any small
+// unknown, and seems to cancel all the digits that they share.
+fn is_contrived(finding: Finding, subjects: [Subject]) -> Bool {
+  saved = match finding {
+    :linear(relation, _) => evidence.digits_saved(
+      relation.terms.map(term => term.coefficient),
+      at_common_scale(relation.terms.map(term => term.constant.value)),
+    )
+    :near_miss(names, _, coefficients) => evidence.digits_saved(
+      coefficients,
+      Searched.of(subjects.filter(subject => names.has(subject.constant.name))).values,
+    )
+    else => return false
+  }
+
+  saved < least_saving
 }
 
 fn reach_of(finding: Finding) -> Int? {

@@ -59,6 +59,20 @@ test "one of hundreds of groups can fit by chance, and isn't reported" {
     == "No formula found for x1."
 }
 
+test "a fraction of two numbers' tiny difference isn't a formula for random digits" {
+  zeros = "0".repeat(35)
+  expect identified(
+    each(
+      "x=0.{zeros}00031364060 zeta99",
+      "x=0.{zeros}223640 zeta99",
+      "x=0.{zeros}0818892 zeta99",
+      "x=0.000000000000000000000000000000003887622 zeta99 zeta60 pi e ln2 ln4",
+      "x=0.000000000000000000000008168247 pi pi*zeta70 ln2",
+    )
+  )[0] == "No formula found for x."
+  expect identified("x=0.{"0".repeat(29)}1577721810 zeta99")[0] == "x = -1 + zeta99"
+}
+
 type Coefficient = Int where -99 <= it <= 99
 type Denominator = Int where 1 <= it <= 99
 

@@ -326,5 +326,5 @@ test "a near miss is reported beside numbers that nearly cancel" (seed: u64, gap
   long = unrelated(~seed, 2, 200)
   found =
     relations_of(values + long + [nearly_combination(edit rng, long, 45 + Int(gap) / 4)], none)
-  expect found.first() is some(:near_miss(names, _)) and names == ["x0", "x1", "x2"]
+  expect found.first() is some(:near_miss(names, _, _)) and names == ["x0", "x1", "x2"]
 }

@@ -22,7 +22,7 @@ pub fn describe(finding: Finding) -> Text {
     :polynomial(relation, support) => "{equation.polynomial(relation.coefficients, relation.root.name)} = 0\n  {describe_support(support)}"
     :formula(relation, support) =>
       "{equation.formula(relation.terms)}\n  {describe_support(support)}"
-    :near_miss(names, digits) => "No relation confirmed for {names.join(", ")}.\n"
+    :near_miss(names, digits, _) => "No relation confirmed for {names.join(", ")}.\n"
       + "  A candidate fits {digits} searched digits, but the withheld digits refute it.\n"
       + "  Check that the last digits supplied are right.\n  {caveat}"
     :no_relation(names, reach) => "No convincing relation found among {names.join(", ")}.\n"
