@@ -25,10 +25,13 @@ fn Accounts.new(subjects: [Subject]) -> Accounts {
 }
 
 // Returns the first of the unknown's relations that can still be shown once it's rewritten.
-fn Accounts.first_formula(edit self, findings: [Finding]) -> Finding? {
-  subjects = @subjects
+fn Accounts.first_formula(edit self, findings: [Finding], subjects: [Subject]) -> Finding? {
+  require subjects.size >= 2
+  claim if result is some(:formula(relation, _)) { starts_with(relation, subjects[0]) }
+
   for row in findings.filter_map(finding => row_of(finding, subjects)) {
     rewritten = with_first_positive(@rewrite(row, subjects.size))
+    if rewritten[0].is_zero() { panic("no account has the unknown") }
     if Judge(subjects).finding(rewritten) is some(:linear(relation, support)) {
       return :formula(relation, support)
     }

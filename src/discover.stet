@@ -190,6 +190,10 @@ fn no_relation(subjects: [Subject], reach: Int) -> Finding {
 }
 
 fn confirm_linear(coefficients: [Integer], subjects: [Subject]) -> LinearRelation? {
+  claim if result is some(relation) and subjects.size > 0 and not coefficients[0].is_zero() {
+    starts_with(relation, subjects[0])
+  }
+
   terms = List
     .filled_by(subjects.size, i => Term {
       coefficient: coefficients[i],

@@ -6,10 +6,14 @@ part of discover
 // searches' own bar, so as to overrule them only where they've been misled.
 const least_saving = evidence.convincing_digits - 1.0
 
+spec fn starts_with(relation: LinearRelation, subject: Subject) -> Bool {
+  relation.terms.first() is some(term) and term.constant == subject.constant
+}
+
 // Returns a formula, or else a near miss that has the unknown, or else that there's neither.
 pub fn identify(subjects: [Subject]) -> Finding {
   require subjects.size >= 2
-  claim if result is :formula(relation, _) { relation.terms[0].constant == subjects[0].constant }
+  claim if result is :formula(relation, _) { starts_with(relation, subjects[0]) }
 
   var accounts = Accounts(subjects), missed: Finding? = none, reach: Int? = none
   all = List.filled_by(subjects.size, i => i)
@@ -18,11 +22,15 @@ pub fn identify(subjects: [Subject]) -> Finding {
   // Fewer numbers need fewer digits, but leaving some out can make the relation far larger.
   lists: List<List<Int>> = if usable == all { [all] } else { [usable, all] }
   for positions in lists {
+    invariant missed is not some(:formula(..))
+
     among = positions.map(i => subjects[i])
     for size in 0..=largest_group + 1 {
+      invariant missed is not some(:formula(..))
+
       found = if size <= largest_group { among_groups(among, size) } else { about_first(among) }
       findings = found.filter(finding => not is_contrived(finding, subjects))
-      if accounts.first_formula(findings) is some(formula) { return formula }
+      if accounts.first_formula(findings, subjects) is some(formula) { return formula }
       missed = missed else findings.first_where(finding => finding is :near_miss(..))
       reach = findings.filter_map(finding => reach_of(finding)).first()
     }
