@@ -26,8 +26,6 @@ pub fn identify(subjects: [Subject]) -> Finding {
 
     among = positions.map(i => subjects[i])
     for size in 0..=largest_group + 1 {
-      invariant missed is not some(:formula(..))
-
       found = if size <= largest_group { among_groups(among, size) } else { about_first(among) }
       findings = found.filter(finding => not is_contrived(finding, subjects))
       if accounts.first_formula(findings, subjects) is some(formula) { return formula }

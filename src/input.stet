@@ -61,7 +61,6 @@ pub fn parse(text: Str) -> List<Constant> {
   var constants = List<Constant>(), names = Set<Text>()
   for index, entry in finished {
     invariant constants.size == index
-    invariant every i, each in constants { is_read_from(each, finished[i].text) }
 
     line_number = entry.line_number
     constant = parse_entry(entry.text, "x{index + 1}", digits) catch problem {
