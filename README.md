@@ -2,7 +2,13 @@
 
 Looks for small whole-number relations among long decimals, with the PSLQ algorithm in multiword fixed point. The last fifth of each decimal is withheld from the search, and a relation is shown only if exact arithmetic confirms it against all the digits.
 
-Build it with `stet build -o tmp/relate`. Then, to see whether a constant combines some familiar ones:
+Build it with `stet build -o tmp/relate`. Then, to get a formula for a number:
+
+    $ echo 'x = 4.92854773299606427158086' | tmp/relate identify
+    x = (-35 + 88*pi*sqrt3 - 81*ln3)/72
+      Candidate supported by 23 digits, 4 of them withheld from the search.
+
+To find all the relations among some numbers:
 
     $ tmp/relate linear examples/trilogarithm.txt
     24*x - 21*zeta3 + 2*pi^2*ln2 - 4*ln2^3 = 0
@@ -18,7 +24,7 @@ After each relation, one of its numbers is set aside and the rest are searched a
     r^4 - 10*r^2 + 1 = 0
       Candidate supported by 38 digits, 8 of them withheld from the search.
 
-`--degree N` sets the highest degree to try, which is 12 by default. `--withhold N` sets how many of each decimal's digits to withhold. The exit code is 0 if a relation is shown, 1 if none is, 2 for bad input and 3 if output was lost.
+`--degree N` sets the highest degree to try, which is 12 by default. `--withhold N` sets how many of each decimal's digits to withhold. The exit code is 0 if a relation or a formula is shown, 1 if none is, 2 for bad input and 3 if output was lost.
 
 ## Input
 - Each line of the file, or of standard input, is `NAME = DECIMAL` or just `DECIMAL`. `#` starts a comment.
@@ -26,11 +32,28 @@ After each relation, one of its numbers is set aside and the rest are searched a
 - A decimal is taken to be within one unit of its last place, so **give only digits that you trust**. A number with no point is exact. Add a line `1` to allow a constant term.
 - To find n coefficients of d digits each, the search needs a little over n × d digits, besides those withheld. If there are several relations, allow half as many again.
 
+## Built-in constants
+In every command, a product may stand wherever a decimal may, as in `pi^2*ln2`, `1/pi` or `g = catalan`.
+- The constants are `pi`, `e`, `gamma` (Euler's), `catalan`, `ln2` to `ln999999`, `sqrt2` to `sqrt999999`, and `zeta2` to `zeta99`.
+- Each may have a power from `^1` to `^99`. They're joined by `*` or `/`, with no spaces, and may follow `1/`.
+- A product with no name is its own name. Your names never change what a product means.
+- It counts as a decimal that you typed. It has 200 significant digits, or 20 more than your longest number has figures (zeros included) if that's more, and at least 20 places.
+
+## Identifying a number
+For `identify`, the first number is the unknown, and the others list what it may be made of. 1 is always first on that list. With only the unknown, the standard list is used:
+
+    1, sqrt2, sqrt3, sqrt5, e, gamma, pi, pi*sqrt2, pi*sqrt3, 1/pi, ln2, ln3, pi^2, pi*ln2, ln2^2, catalan, zeta3, pi^3, pi^2*ln2, pi*catalan, ln2^3, pi^4, zeta5
+
+The unknown can't be named like a number on the list. There's one report: a formula, or else a near miss that the unknown takes part in, or else that no formula was found.
+- A number that's a combination of earlier ones on the list isn't used, so put first the ones that you'd like to see. The list's own relations and near misses aren't shown.
+- The unknown is tried with 1 and each one or two of the others, and then with the whole list. So 24 significant digits are enough for 1 and two others of the standard list, with whole numbers under 100. A longer formula needs digits for the whole list, or a shorter list.
+
 ## Limits
 - Coefficients have no limit, and the search goes as far as the digits allow. The size at which "the digits ran out" is an estimate. It can be several digits too high for a root that's far from one, or where a lower degree fits. A shortcut's figure may differ by one from the full search's, but the same input always gives the same output.
 - If two or more numbers have wrong digits, a relation that shares other numbers with their near misses can be lost.
 - If two long numbers differ only in a shorter one's withheld places, the search can't tell which of them a relation needs. It tries each, but a relation that needs both, or several such pairs, can be reported as a near miss, or missed. If they differ only past its last place, a relation can be shown with either, and now and then once with each.
 - No relation that's shown gets smaller by adding or subtracting another, unless that would cost it over half its digits or fail the check. They needn't be the very smallest.
+- `identify` can only pass over a combination of earlier numbers if the list's digits reveal it. Writing a formula in the earlier numbers can also leave a term that the digits don't support, and then it isn't shown.
 - A polynomial can be missed if one of a lower degree fits every digit too.
 - A tiny root needs more digits, since its higher powers add so little to the sum. A root of x^9 + 2798527313x - 1 is missed at 200 places, and found at 300.
 
@@ -50,19 +73,23 @@ Four things make it search further. Looking again for a hidden relation takes ab
 
 Making relations smaller adds little, unless they're many or huge: it takes about two seconds for 100 whole numbers of 30 digits, and three for ten of 2,000 digits.
 
+`identify` with the standard list takes about 25 ms at 200 places, 0.2 s at 2,000 and 11 s at 20,000. With your own list, it does the work of `linear` up to three times, and a quick search for each pair on the list. Each number in the formula is then tried with the pairs before it, which takes 3 s for a formula of 60 terms at 2,000 places.
+
 A high degree is slow where the shortcuts don't apply: `--degree 100` takes about ten seconds at 200 places. So is a polynomial for a number with hundreds of digits before its point, which can take over half a minute.
 
 ## What's proved
 These hold for numbers of any size, in any run that doesn't panic or run out of memory.
 
 **A relation that's printed fits every digit that you supplied.**
-- The whole input is read. Each number has all the digits of its entry, with their sign and point, and is uncertain by one unit in its last place, or is exact if it has no point. A name that you give stays with its number, and one that's written as a decimal has to be that number.
+- The whole input is read. Each number that you type has all the digits of its entry, with their sign and point, and is uncertain by one unit in its last place, or is exact if it has no point. A name that you give stays with its number, and one that's written as a decimal has to be that number.
 - The exact check (src/confirm.stet) takes only numbers as they were read, and the report takes a relation only from that check. Code that does otherwise doesn't compile.
 - A linear relation passes only if its sum is zero for some values within the numbers' uncertainty. A polynomial passes only if it changes sign across the number's uncertainty, or is zero at one end, so that it has a root there.
 - The coefficients have no common factor, and aren't all zero. Whatever meets these conditions passes.
-- The equation that's printed has just the confirmed coefficients, each with its own number's name or power. Apart from the help, standard output has nothing but the reports.
+- The equation that's printed has just the confirmed coefficients, each with its own number's name or power. A formula is such a relation solved for the unknown: the other terms with their signs changed, over the unknown's coefficient. That this coefficient is positive is checked on every call. Apart from the help, standard output has nothing but the reports.
 
-**The searches don't see the withheld digits.** Two inputs that differ only in those digits give a search the same numbers, and starting a search in any other way doesn't compile. As many digits are withheld as `--withhold` says, and by default at least one, if a decimal has two. This covers every search. The exact check's verdicts do decide which number is set aside next, which near misses are combined, and which form of a relation is shown. The proof doesn't cover one bound, which reads withheld digits to decide whether a search is worth running (see NOTES.md).
+**The arithmetic behind a built-in product rounds outward.** Each sum, difference, product and quotient of two brackets holds all the exact results. The decimal that's given is within one unit of its last place of everything in the final bracket, and has at least 20 places. That the brackets start around the right constants is only tested.
+
+**The searches don't see the withheld digits.** Two inputs that differ only in those digits give a search the same numbers, and starting a search in any other way doesn't compile. As many digits are withheld as `--withhold` says, and by default at least one, if a decimal has two. This covers every search. The exact check's verdicts do decide which number is set aside next, which near misses are combined, which form of a relation is shown, and which numbers a formula may use. The proof doesn't cover one bound, which reads withheld digits to decide whether a search is worth running (see NOTES.md).
 
 **Making relations smaller never loses or invents one.** There are as many rows of coefficients afterward, and just the same whole-number values satisfy them. Each then goes through the exact check again. Turning the relations into those rows and back is only tested.
 
@@ -74,8 +101,11 @@ The compiler also checks that the loops of the full search, the lean one and the
 
 ## What's only tested
 - That the relations which the digits can support are found. The tests plant polynomials of up to degree 12, up to 30 dense relations at once, relations beside much smaller numbers, ones that nearly cancel or one with a wrong digit, and relations among up to 60 numbers and at up to 6,000 places.
+- That a product's true value is within a unit of its last place. Each series has a published or elementary bound on what it leaves out, which the prover hasn't checked. Tests compare the constants with other formulas at up to 2,000 places, and products of roots with exact fractions. Reading a product, and its count of digits, are only tested too.
+- That `identify` finds a formula, for every pair of the standard list at 24 digits and for all of it at 200 and 2,000, and that it passes over combinations of earlier numbers.
+- That random digits get a formula or a near miss less than once in 10,000 inputs. None of slow/chance.py's 90,000 does.
 - That well-formed input is accepted, the names that unnamed numbers get, and that the default withholds a fifth.
-- That an equation reads as it's meant to. The proof compares it with a second description of the same notation, and tests read the output back and work it out, with all kinds of operators in the names.
+- That an equation or a formula reads as it's meant to. The proof compares it with a second description of the same notation, and tests read the output back and work it out, with all kinds of operators in the names.
 - That the relations shown are independent, small and in order, that whole multiples of them make up every relation that follows, and that each keeps half its digits.
 - The other exit codes.
 - That the shortcuts report what the full search would. Tests compare them with the untuned search, which is kept in src/plain_pslq.tests. The shortcuts rest on floats and on forecasts that were fitted to random searches, so that they lose no near miss is only tested, at up to 48 numbers. Their candidates go through the same exact check.
@@ -88,6 +118,7 @@ A confirmed relation is still a candidate: it fits your digits, and isn't a theo
 | In src/ | Job |
 |-|-|
 | input, interval | Read decimals as exact intervals |
+| product, familiar, bracket | Read a product, sum its constants' series, and round outward |
 | subject | Withhold digits, and start every search |
 | multiword, column | Arithmetic in place, on word arrays of fixed length: one number at a time, or eight |
 | lanes, wide | Floats in vectors, and in pairs |
@@ -104,4 +135,5 @@ A confirmed relation is still a candidate: it fits your digits, and isn't a theo
 | near_cancelling, coarse | Find the relations that nearly cancelling numbers have hidden |
 | smallest | Exchange the relations for smaller ones, and put them in order |
 | span, lattice, completion | Steps that keep what follows from relations, LLL, and the relations that are fractions of others |
+| identify, small_groups, accounts | Find a formula, with few digits too, in the list's earliest numbers |
 | equation, report, main | The words and the command line |
