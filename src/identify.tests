@@ -81,6 +81,7 @@ test "24 digits identify a number that's made of 1 and two of the standard list"
   coefficients: [Coefficient; 3],
   denominator: Denominator,
 ) {
+  set_time_limit(120s)
   if coefficients.all(each => each == 0) { return }
   list = input.with_list(input.parse("2"), "2")[1..].map(each => withhold(each, none))
   var rng = random.new(seed)
