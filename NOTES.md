@@ -1,8 +1,8 @@
 # Notes
 
 ## Open questions
-- **Is a whole number a "decimal", when a product's digits are set?** I count its figures too, since more digits can't hurt. Every figure that's written counts, so 0.050 has four and .050 has three.
-- **What if the earlier number is the shorter one?** With `a = 3.14159265358979` and then `pi` on the list, pi is never used. So a formula has only a's digits, and there's none if those can't support it. Should the longer number win?
+- **What does `1.5e3` count as, when the exponent moves the point past the last digit?** No plain decimal says the same: `1500` is exact, and `1500.` has two digits that weren't supplied. I take it as 1500 give or take 100, with two significant digits, since rule 1 is about the digits that were supplied.
+- **Should a name such as `2.5e3` have to be that number,** as the name `2500.` does? `2.5e3 = 3.14` was accepted before exponents were read, so it still is, and the name is only a label.
 
 ## Rules that must always hold
 1. A relation is shown, however it was arrived at, only if exact arithmetic confirms it within the uncertainty of every digit that I supplied, including those withheld.
@@ -15,21 +15,28 @@
 8. A built-in product's true value is always within one unit of the last place that it's given.
 9. A formula says exactly what a relation confirmed on all my digits says.
 10. Trying many constants doesn't let chance pass: random digits get a formula or a near miss less than once in 10,000 inputs.
+11. My digits get the same answer whether I write them with an exponent or without.
 
 ## Other rules
-The owner has settled these six:
+The owner has settled these eight:
 - A decimal is uncertain by one unit of its last place, and coefficients have no limit.
 - "Plenty" in rule 6 means half as many searched digits again as the count of numbers times the digits of a coefficient, in the least precise number. A relation counts as found if it follows from those shown. Two or more wrong numbers, a tiny root, and a lower degree that fits every digit stay as limits, which README.md describes.
 - The size at which the digits ran out is an estimate. It may differ by one from the full search's, so long as the same input gives the same output.
 - A bound may read withheld digits, but only to skip a search that would show nothing.
 - "Half its digits", below, refers to the relation that the search found, and not to the last exchange.
 - Where only withheld digits tell a relation's forms apart, a near miss is right. A few likely forms go to the exact check first.
+- A whole number's figures count toward a product's digits. Every figure that's written counts, so 0.050 has four and .050 has three.
+- The earlier number on a list is the one that's used, even if it's the shorter. With `a = 3.14159265358979` and then `pi`, a formula has only a's digits.
 
 What `linear` shows:
 - The relations are independent, and every whole-number relation that follows from them is a sum of whole multiples of them.
 - A relation's size is the sum of its coefficients' squares. None gets smaller by adding or subtracting another.
 - Two things outrank those two rules. A relation is never given up for one that the digits don't confirm and support, or for one with under half its supporting digits. An exact relation counts as having unlimited digits.
 - Relations come first, smallest first. For equal sizes, the greater coefficient goes first, at the first number of the input where they differ. Near misses and reports of finding nothing follow, in the order of their searches.
+
+Exponents:
+- If an exponent moves the point, a product's digits go by the figures of the number written out in the usual way, with a zero before the point only if it's below one. So `.5e-2` has four, as 0.005 does, `0.25e1` has two and `1.5e3` has four. With `e0`, the figures count as they're written.
+- Only spaces may come before the `e`. A tab is refused there, as it is between groups of digits.
 
 Products:
 - A product is worked out from left to right, so `1/pi*e` is e/pi. Its numbers have no leading zeros, so `ln02` and `pi^01` are refused.
