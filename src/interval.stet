@@ -58,6 +58,13 @@ pub fn parse(text: Str) -> Interval? {
   }
 }
 
+// Multiplies by 10^exponent. If the point moves past the last digit, the uncertainty goes with that
+// digit, so 1.5 becomes 1500 give or take 100.
+pub fn Interval.with_point_moved(self, exponent: Int) -> Interval {
+  padded = @rescaled(max(@places, exponent))
+  Interval { ..padded, places: padded.places - exponent }
+}
+
 pub fn Interval.is_exact(self) -> Bool {
   claim result == (@radius.value() == 0)
 
@@ -77,6 +84,12 @@ pub fn Interval.has_center_of(self, other: Interval) -> Bool {
 // Counts the digits of the center, from the first that isn't zero.
 pub fn Interval.significant_digits(self) -> Size { @center.magnitude.decimal().size }
 
+// The same for a number as it was supplied, without any zeros that only its exponent stands for.
+pub fn Interval.supplied_digits(self) -> Size {
+  division = @center.magnitude.div_rem(@radius) else return @significant_digits()
+  division.quotient.decimal().size
+}
+
 // Returns the same real numbers, written with more places.
 pub fn Interval.rescaled(self, places: Size) -> Interval {
   require places >= @places
@@ -94,10 +107,11 @@ pub fn at_common_scale(values: [Interval]) -> List<Interval> {
   values.map(value => value.rescaled(places))
 }
 
-// Returns what would be known if the last `count` digits had never been written.
+// Returns what would be known if a decimal's last `count` digits had never been written. Its radius
+// is one unit of the last digit that was.
 pub fn Interval.without_last_digits(self, count: Size) -> Interval {
-  unit = power_of_ten(count).magnitude
-  division = @center.magnitude.div_rem(unit) else panic("a power of ten isn't zero")
+  unit = @radius.mul(power_of_ten(count).magnitude)
+  division = @center.magnitude.div_rem(unit) else panic("a decimal isn't exact")
   Interval {
     center: Integer.from_sign_and_magnitude(@center.negative, division.quotient.mul(unit)),
     radius: unit,

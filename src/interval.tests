@@ -19,6 +19,23 @@ test "there is no limit on the digits" {
 
 test "leading zeros aren't significant" { expect parse("0.00120")?.significant_digits() == 3 }
 
+test "moving the point neither adds digits nor makes a decimal exact" {
+  x = interval(-12345, 1, 4)
+  expect x.with_point_moved(-7) == parse("-0.00000012345")
+  expect x.with_point_moved(0) == x
+  expect x.with_point_moved(2) == parse("-123.45")
+  expect x.with_point_moved(4) == parse("-12345.")
+  expect x.with_point_moved(7) == interval(-12345000, 1000, 0)
+  expect x.with_point_moved(each(-999, 0, 4, 5, 999)).supplied_digits() == 5
+  expect interval(1200, 0, 0).supplied_digits() == 4
+}
+
+test "digits are withheld from the last that was written, wherever the point is" {
+  (x, exponent) = (interval(-12345, 1, 4), each(-3..=9))
+  expect x.with_point_moved(exponent).without_last_digits(2)
+    == interval(-12300, 100, 4).with_point_moved(exponent)
+}
+
 test "withheld digits leave no trace" (kept: u32, first: u8, second: u8, is_negative: Bool) {
   sign = if is_negative { -1 } else { 1 }
   seen = interval(sign * (Int(kept) * 1000 + first), 1, 5).without_last_digits(3)

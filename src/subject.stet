@@ -21,16 +21,20 @@ pub type Subject {
     is_cut_short(@seen, @constant.value, @withheld)
   }
 
+// What the last digit is worth once `count` are crossed out. A supplied decimal's radius is one
+// unit of its own last digit.
+spec fn kept_unit(x: Interval, count: Int) -> Int { x.radius.value() * power(10, count) }
+
 // The digits that are left when the last `count` are crossed out, as a whole number.
 spec fn kept_digits(x: Interval, count: Int) -> Int {
-  x.center.magnitude.value() / power(10, count)
+  if x.radius.value() == 0 { 0 } else { x.center.magnitude.value() / kept_unit(x, count) }
 }
 
 // The last digits are replaced by zeros, and could be anything.
 spec fn is_cut_short(seen: Interval, supplied: Interval, count: Int) -> Bool {
-  kept = kept_digits(supplied, count) * power(10, count)
+  kept = kept_digits(supplied, count) * kept_unit(supplied, count)
   seen.center.value() == (if supplied.center.negative { -kept } else { kept })
-    and seen.radius.value() == power(10, count)
+    and seen.radius.value() == kept_unit(supplied, count)
     and seen.places == supplied.places
 }
 
@@ -39,7 +43,7 @@ pub spec fn withholds(subject: Subject, count: Int?) -> Bool {
   x = subject.constant.value
   if x.is_exact() { return true }
   if count is some(asked) { return subject.withheld == asked }
-  subject.withheld >= 1 or x.center.magnitude.value() < 10
+  subject.withheld >= 1 or x.center.magnitude.value() < 10 * x.radius.value()
 }
 
 pub data NothingLeftToSearch { name: Text, digits: Size }
@@ -50,7 +54,7 @@ pub fn withhold(constant: Constant, count: Int?) -> Subject {
   claim if succeeds { withholds(result, count) }
 
   value = constant.value
-  digits = value.significant_digits()
+  digits = value.supplied_digits()
   if value.is_exact() {
     return Subject { constant, seen: value, digits, withheld: 0 }
   }
@@ -100,6 +104,7 @@ spec fn differ_only_in_withheld(a: Subject, b: Subject) -> Bool {
   if x.is_exact() or y.is_exact() { return x == y }
   a.withheld == b.withheld
     and x.places == y.places
+    and x.radius.value() == y.radius.value()
     and x.center.negative == y.center.negative
     and kept_digits(x, a.withheld) == kept_digits(y, b.withheld)
 }
