@@ -1,9 +1,10 @@
 // Reads the list of numbers. Each is on a line of its own, as "NAME = DECIMAL" or just "DECIMAL".
-// A product of built-in constants may stand for the decimal.
+// A decimal with a point may end with an exponent. A product of built-in constants may stand for
+// the decimal.
 part proofs/spaces
 
 import parallel
-import ./interval { Interval, could_be, is_written_as }
+import ./interval { Interval, could_be, is_written_as, is_written_with_exponent }
 import ./product
 
 // Only this module can make one, so whoever is given a Constant has every digit that was supplied.
@@ -12,7 +13,7 @@ pub type Constant { pub readonly name: Text, pub readonly value: Interval }
   claim if interval.parse(@name) is some(number) { could_be(@value, number) }
 
 pub table Problem | message: Str {
-  not_a_number    | "expected a decimal such as -3.14159, with no exponent, or a product of the constants in --help, such as pi^2*ln2"
+  not_a_number    | "expected a decimal such as -3.14159 or 2.5e-7 (an exponent needs a point before it, and has one to three digits), or a product of the constants in --help, such as pi^2*ln2"
   bad_name        | "the name before = is empty or can't be printed"
   misleading_name | "the name before = is a different number"
   repeated_name   | "an earlier number has the same name"
@@ -33,10 +34,17 @@ spec fn entries(lines: [Str]) -> (List<List<u8>>, List<u8>) {
   (if begun.size + content.size == 0 { finished } else { finished + [begun + content] }, [])
 }
 
-// A number with a letter in it can only be a product. Any other has all of its digits.
+// A number with a letter and no point can only be a product. Any other has all of its digits, and
+// its exponent if it has an e.
 spec fn is_value_of(x: Interval, number: [u8]) -> Bool {
-  if number.any(c => c.is_letter()) { return x.radius.value() == 1 and x.places >= 20 }
-  is_written_as(x, without_spaces(number))
+  if number.any(c => c.is_letter()) and not number.has('.') {
+    return x.radius.value() == 1 and x.places >= 20
+  }
+
+  text = number.trim()
+  at = text.find_where(c => c is 'e' | 'E') else return is_written_as(x, without_spaces(number))
+  parsed_int(text[at + 1..]) is some(exponent)
+    and is_written_with_exponent(x, without_spaces(text[..at]), exponent)
 }
 
 // The constant has the entry's name, if there is one, and its value.
@@ -132,19 +140,27 @@ fn split(text: Str) -> (List<Entry>, Entry) {
   (finished, Entry { text: entry, line_number })
 }
 
-fn is_product(number: Str) -> Bool { number.bytes.any(c => c.is_letter()) }
+fn is_product(number: Str) -> Bool { number.bytes.any(c => c.is_letter()) and not number.has('.') }
 
 // Products have more significant digits than any decimal has figures, so they never limit it.
 fn product_digits(all: [Entry]) -> Size {
   var digits = 200
   for entry in all {
     number = entry.text.cut('=').1 else entry.text
-    if not is_product(number) {
-      digits = max(digits, number.bytes.count(c => c.is_digit()) + 20)
-    }
+    if count_figures(number.trim()) is some(figures) { digits = max(digits, figures + 20) }
   }
 
   digits
+}
+
+// If an exponent moves the point, the figures are those of the number written out, as in 0.005 or
+// 1500. Returns none for a product, and may for a bad number.
+fn count_figures(number: Str) -> Int? {
+  if is_product(number) { return none }
+  (decimal, exponent) = try cut_exponent(number)
+  if exponent == 0 { return decimal.bytes.count(c => c.is_digit()) }
+  value = try parse_decimal(decimal, exponent)
+  max(value.significant_digits(), value.places + 1)
 }
 
 // A bare 1 stands for a relation's constant term, so it's its own name, as a product is.
@@ -171,10 +187,25 @@ fn parse_number(number: Str, digits: Size) -> Interval? {
   claim if result is some(x) { is_value_of(x, number) }
 
   if is_product(number) { return product.parse(number.trim())?.value(digits) }
-  value = try interval.parse(join_groups(number.trim()))
+  (decimal, exponent) = try cut_exponent(number.trim())
   proof trimming_takes_only_spaces(number)
-  proof filter_all(join_groups(number.trim()).bytes, c => not c.is_space())
-  value
+  parse_decimal(decimal, exponent)
+}
+
+const exponent_marks = ascii_set("eE")
+
+// Cuts "2.5 E-07" into "2.5 " and -7. With no exponent, it's 0.
+fn cut_exponent(number: Str) -> (Str, Int)? {
+  at = number.bytes.find_in(exponent_marks) else return (number, 0)
+  (decimal, exponent) = (number[..at], number[at + 1..])
+  if not decimal.has('.') or exponent.bytes.count(c => c.is_digit()) > 3 { return none }
+  (decimal, try exponent.to_int())
+}
+
+fn parse_decimal(decimal: Str, exponent: Int) -> Interval? {
+  value = try interval.parse(join_groups(decimal))
+  proof filter_all(join_groups(decimal).bytes, c => not c.is_space())
+  value.with_point_moved(exponent)
 }
 
 // Tables print the digits after the point in groups. Spaces before the point are kept, and so are

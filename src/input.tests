@@ -56,6 +56,12 @@ test "a product has 200 digits, or 20 more than the longest decimal has figures"
     ("x = -0.{"00 ".repeat(100)}\\\n120 # 55", 224),
     (".{"3".repeat(300)}", 320),
     ("7".repeat(300), 320),
+    ("1.5e-179", 201),
+    ("1.{"3".repeat(180)}e+100", 201),
+    ("0.00{"3".repeat(300)}E3", 320),
+    (".{"3".repeat(300)}e-000", 320),
+    (".{"3".repeat(300)}e-2", 323),
+    ("-1.5 e300", 321),
   ] {
     expect parse("1/pi^9\n{other}\n2.5")[0].value.significant_digits() == digits
   }
@@ -65,6 +71,94 @@ test "a bad product is reported with its line" {
   expect parse(
     "pi\n\n{each("zeta1", "x = pi * e", "-pi", "2*pi", "y = pi^100")}\n1\\"
   ) fails BadLine { line_number: 3, problem: :not_a_number }
+}
+
+test "an exponent moves the point" {
+  for (with_exponent, plain) in [
+    ("1.2345e-7", "0.00000012345"),
+    ("-1.2345E+2", "-123.45"),
+    ("+.250e0", ".250"),
+    ("2.50e-0", "2.50"),
+    ("25.e-001", "2.5"),
+    ("1.2345e4", "12345."),
+    ("1.0e0", "1.0"),
+    ("2.66764 18906  E-07 # e5", "0.00000026676418906"),
+    ("2.6\\\n 67 \\\n e\\\n-\\\n1", "0.2667"),
+    ("2.5e-999", "0.{"0".repeat(998)}25"),
+  ] {
+    expect parse("e\n{with_exponent}")[1] == constant("x2", plain)
+    expect parse("e = {with_exponent}") == [constant("e", plain)]
+  }
+}
+
+test "a bad exponent is reported with its line" {
+  number = each(
+    "1e-5",
+    "1E5",
+    "15 e2",
+    "e5",
+    ".e5",
+    "2 .5e1",
+    "pi^2e-3",
+    "pie2",
+    "pi e2",
+    "ln2e1",
+    "ee0",
+    "1/pi.e1",
+    "1.5*e",
+    "1.0/e",
+    "1.5e",
+    "1.5E-",
+    "1.5e1000",
+    "1.5e-0001",
+    "1.5e{"9".repeat(30)}",
+    "1.5e+-1",
+    "1.5e٣",
+    "1.5e1e1",
+    "1.5e1E1",
+    "1.5ee1",
+    "1.5e1.0",
+    "1.5e^2",
+    "1.5d3",
+    "1.5e 1",
+    "1.5e -1",
+    "1.5e- 1",
+    "1.5e1 0",
+    "1.5e \\\n1",
+    "1.5\te1",
+  )
+  expect parse("2.5e1\n\n{each("", "x = ")}{number}") fails BadLine {
+    line_number: 3,
+    problem: :not_a_number,
+  }
+
+  expect parse(each("0.0e5", "0.1e5", "1.e-5", "1.e5")) fails BadLine {
+    line_number: 1,
+    problem: :may_be_zero,
+  }
+}
+
+test "a name with an exponent is only a label, as it always was" {
+  expect parse("2.5e3 = 3.14") == [constant("2.5e3", "3.14")]
+  expect parse("1600 = 1.5e3").size == 1
+  expect parse("1.5 = 1.5e3") fails BadLine { line_number: 1, problem: :misleading_name }
+}
+
+type Exponent = Int where -999 <= it <= 999
+
+test "digits are read the same with any exponent" (
+  seed: u64,
+  digits: u8,
+  places: u8,
+  exponent: Exponent,
+) {
+  var rng = random.new(seed)
+  units = random_integer(edit rng, 2 + Int(digits))
+  (before, after) = (Int(places) + max(exponent, 0), Int(places) + max(-exponent, 0))
+
+  // The product shows how many figures were counted.
+  expect parse("sqrt2\n{written(decimal(units, before))}e{exponent}")
+    == parse("sqrt2\n{written(decimal(units, after))}")
 }
 
 test "any text is read or refused" (text: Text) {

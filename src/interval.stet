@@ -26,6 +26,18 @@ pub spec fn is_written_as(x: Interval, text: [u8]) -> Bool {
   }
 }
 
+// The same digits, with the point this many places to the right. Past the last digit, zeros fill
+// the gap, and the uncertainty is still one unit of that digit.
+pub spec fn is_written_with_exponent(x: Interval, decimal: [u8], exponent: Int) -> Bool {
+  fraction = decimal.cut('.').1 else return false
+  places = digits_in(fraction).size - exponent
+  unit = big.power(10, max(-places, 0))
+  units = value_of_digits(digits_in(decimal), 10)
+  x.center.value() == (if decimal.has('-') { -units } else { units }) * unit
+    and x.places == max(places, 0)
+    and x.radius.value() == unit
+}
+
 // The other's center, just as it's written, is among the interval's values.
 pub spec fn could_be(x: Interval, other: Interval) -> Bool {
   (low, high) = (x.center.value() - x.radius.value(), x.center.value() + x.radius.value())

@@ -10,6 +10,7 @@ import ./subject { Subject, withhold, withholds }
 
 // Looks for small whole-number relations among long decimals. FILE, or else standard input, has a
 // number on each line, as NAME = DECIMAL or just DECIMAL. A number with no point is exact.
+// One with a point may end with an exponent of up to three digits, as in 2.5e-7 or 2.5 E+02.
 // A product such as pi^2*ln2 or 1/pi may stand for any DECIMAL. The constants are pi, e, gamma,
 // catalan, ln2 to ln999999, sqrt2 to sqrt999999, and zeta2 to zeta99. Each may have a power from ^1
 // to ^99. They're joined by * or /, with no spaces, and may follow 1/.

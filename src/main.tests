@@ -128,7 +128,7 @@ test "bad input is refused" with scenarios {
     expect run_command("linear x") == refusal("\"x\": no such file or folder")
     expect run_command("linear", input: "1.5") == refusal("linear needs at least two numbers")
     expect run_command("linear", input: "1\n1e5") == refusal(
-      "line 2: expected a decimal such as -3.14159, with no exponent, or a product of the constants in --help, such as pi^2*ln2"
+      "line 2: expected a decimal such as -3.14159 or 2.5e-7 (an exponent needs a point before it, and has one to three digits), or a product of the constants in --help, such as pi^2*ln2"
     )
     expect run_command("polynomial", input: "# nothing") == refusal("polynomial needs a number")
     expect run_command("polynomial -d 0", input: "1.5").exit_code == 2
@@ -508,10 +508,111 @@ test "identify refuses bad input" with scenarios {
   })
 }
 
+test "an unnamed number may have an exponent" with scenarios {
+  numbers = """
+    1.264489267349618680213759577639972945688e-3
+    """
+  with_tool(() => {
+    expect run_command("identify", input: numbers) == CommandResult {
+      stdout: """
+        x1 = (22 - 7*pi)/7
+          Candidate supported by 42 digits, 8 of them withheld from the search.
+
+        """,
+    }
+  })
+}
+
+test "an exponent may follow a space, beside the constant e" with scenarios {
+  numbers = """
+    gap = 2.6676418906242231236893288649633380405 E-07  # as printed
+    pi
+    e
+    """
+  with_tool(() => {
+    expect run_command("identify --withhold 7", input: numbers) == CommandResult {
+      stdout: """
+        gap = (355 - 113*pi)/113
+          Candidate supported by 44 digits, 7 of them withheld from the search.
+
+        """,
+    }
+  })
+}
+
+test "polynomials are found for numbers with exponents" with scenarios {
+  numbers = """
+    u = 1.4867677997394958421382933796916132028035361748199e-4
+    v = -1.9399484522385712843753699512432885254879709421338E+02
+    """
+  with_tool(() => {
+    expect run_command("polynomial", input: numbers) == CommandResult {
+      stdout: """
+        u^2 - 6726*u + 1 = 0
+          Candidate supported by 49 digits, 10 of them withheld from the search.
+
+        v^2 + 194*v + 1 = 0
+          Candidate supported by 48 digits, 9 of them withheld from the search.
+
+        """,
+    }
+  })
+}
+
+test "an exponent may end grouped and continued digits" with scenarios {
+  numbers = """
+    # from a table
+    a = 9.7409091034 0024372364 4033268870 \\
+      5111249727 5856726854 2169146786e1
+    z = 1.082323233711138191516003696541167902774750951918726907682976e0
+    """
+  with_tool(() => {
+    write_file("numbers.txt", numbers)
+    expect run_command("linear numbers.txt") == CommandResult {
+      stdout: """
+        a - 90*z = 0
+          Candidate supported by 59 digits, 11 of them withheld from the search.
+
+        """,
+    }
+  })
+}
+
+test "products get their digits from the number written out" with scenarios {
+  numbers = """
+    x = 1.5777218104420236166444327830159601782237092386241527759142745731418309191810865219995060715542412721297137679036503183586714031662525039553686405681209466431725709174961502319085611845967194429689282e-30
+    zeta99
+    """
+  with_tool(() => {
+    expect run_command("identify", input: numbers) == CommandResult {
+      stdout: """
+        x = -1 + zeta99
+          Candidate supported by 229 digits, 40 of them withheld from the search.
+
+        """,
+    }
+  })
+}
+
+test "each command refuses a bad exponent" with scenarios {
+  with_tool(() => {
+    for (command, numbers, line) in [
+      ("linear", "pi\nx = 1e-5\n", 2),
+      ("polynomial", "a = 1.4142135623730950488e0\n\nb = 1.4142135623730950488e-1000\n", 3),
+      ("identify", "x = 2.6676418906242231236893e-7\n1\npi\npi^2e-3\n", 4),
+    ] {
+      done = run_command(command, input: numbers)
+      expect done.exit_code == 2 and done.stdout == ""
+      expect done.stderr.starts_with("relate: line {line}: expected a decimal")
+    }
+  })
+}
+
 test "the help gives the constants, and the list that's really used" with scenarios {
   with_tool(() => {
     help = run_command("--help").stdout.words().list().join(" ")
     expect help.contains("pi, e, gamma, catalan, ln2 to ln999999, sqrt2 to sqrt999999, and zeta2")
+    expect help.contains("may end with an exponent")
     tried = run_command("identify", input: "0.5").stdout.lines()[1].trim_prefix("  Tried ")
     expect help.contains("that list is {tried}")
   })
