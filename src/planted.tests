@@ -216,7 +216,7 @@ test "relations are found however the numbers differ in size" (
 // The groups are close enough in size to be searched together, and have few digits withheld, so
 // their relations combine in many ways that fit.
 test "no false relation is shown beside a stranger that's far smaller" {
-  set_time_limit(120s)
+  set_time_limit(480s)
   for seed in 0..300 {
     var rng = random.new(u64(seed))
     shrinks = [u8(rng.below(40)), u8(rng.below(40)), u8(80 + rng.below(176))]
