@@ -594,6 +594,28 @@ test "products get their digits from the number written out" with scenarios {
   })
 }
 
+test "an exponent that moves the point past the last digit adds no digits" with scenarios {
+  with_tool(() => {
+    exponent = each(0, 18, 19, 20, 60, 999)
+    x = "x = 1.4142135623730950488e{exponent}\n"
+    expect run_command("linear", input: "{x}y = 4.2426406871192851464e{exponent}").stdout
+      == "3*x - y = 0\n  Candidate supported by 19 digits, 4 of them withheld from the search.\n"
+    expect run_command("linear", input: "{x}y = 4.2426406871192851469e{exponent}").stdout
+      .starts_with("No relation confirmed for x, y.\n  A candidate fits 15 searched digits")
+    expect run_command("identify -w 6", input: "{x}y = 2.8284271247461900977e{exponent}").stdout
+      == "x = y/2\n  Candidate supported by 18 digits, 6 of them withheld from the search.\n"
+    expect run_command("polynomial -w 20", input: x)
+      == refusal("x has only 20 digits, so --withhold leaves none to search")
+  })
+}
+
+test "nor does it make a number exact" with scenarios {
+  with_tool(() => {
+    expect run_command("linear", input: "1.5e{each(1, 3, 50)}\n3.0e3\n1").exit_code == 1
+    expect run_command("{each("polynomial", "identify")}", input: "1.5e3").exit_code == 1
+  })
+}
+
 test "each command refuses a bad exponent" with scenarios {
   with_tool(() => {
     for (command, numbers, line) in [
