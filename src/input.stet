@@ -196,13 +196,27 @@ const exponent_marks = ascii_set("eE")
 
 // Cuts "2.5 E-07" into "2.5 " and -7. With no exponent, it's 0.
 fn cut_exponent(number: Str) -> (Str, Int)? {
+  claim if result is some((decimal, exponent)) {
+    match number.bytes.find_where(c => c is 'e' | 'E') {
+      some(at) => decimal.bytes == number.bytes[..at]
+        and decimal.has('.')
+        and parsed_int(number.bytes[at + 1..]) == exponent
+      none => decimal == number and exponent == 0
+    }
+  }
+
   at = number.bytes.find_in(exponent_marks) else return (number, 0)
-  (decimal, exponent) = (number[..at], number[at + 1..])
-  if not decimal.has('.') or exponent.bytes.count(c => c.is_digit()) > 3 { return none }
-  (decimal, try exponent.to_int())
+  (before, after) = (number[..at], number[at + 1..])
+  if not before.has('.') or after.bytes.count(c => c.is_digit()) > 3 { return none }
+  (before, try after.to_int())
 }
 
 fn parse_decimal(decimal: Str, exponent: Int) -> Interval? {
+  claim if result is some(x) and exponent == 0 { is_written_as(x, without_spaces(decimal)) }
+  claim if result is some(x) and decimal.has('.') {
+    is_written_with_exponent(x, without_spaces(decimal), exponent)
+  }
+
   value = try interval.parse(join_groups(decimal))
   proof filter_all(join_groups(decimal).bytes, c => not c.is_space())
   value.with_point_moved(exponent)

@@ -73,6 +73,15 @@ pub fn parse(text: Str) -> Interval? {
 // Multiplies by 10^exponent. If the point moves past the last digit, the uncertainty goes with that
 // digit, so 1.5 becomes 1500 give or take 100.
 pub fn Interval.with_point_moved(self, exponent: Int) -> Interval {
+  spec unit = big.power(10, max(exponent - @places, 0))
+  claim result.places == max(@places - exponent, 0)
+  claim result.center.value() == @center.value() * unit
+  claim result.radius.value() == @radius.value() * unit
+
+  // No exponent makes a number seem more precise, or less.
+  claim result.is_exact() == @is_exact()
+  claim result.center.value() * @radius.value() == @center.value() * result.radius.value()
+
   padded = @rescaled(max(@places, exponent))
   Interval { ..padded, places: padded.places - exponent }
 }
