@@ -28,7 +28,9 @@ After each relation, one of its numbers is set aside and the rest are searched a
 
 ## Input
 - Each line of the file, or of standard input, is `NAME = DECIMAL` or just `DECIMAL`. `#` starts a comment.
-- Digits after the point may be grouped with spaces. To continue a number on the next line, end this one with `\`, as bc does. Exponents such as `1e-5` aren't read.
+- Digits after the point may be grouped with spaces. To continue a number on the next line, end this one with `\`, as bc does.
+- A decimal that has a point may end with an exponent: `e` or `E`, an optional sign and one to three digits, as in `2.6676418906e-7` or `1.2345 E+02`. Spaces may come before the `e`, but not after it. `1e-5` is refused, since it could be meant to be exact, and so is an exponent on a product.
+- `1.2345e-7` counts as `0.00000012345` in every way. An exponent never adds digits, so `1.5e3` has two, and is 1500 give or take 100.
 - A decimal is taken to be within one unit of its last place, so **give only digits that you trust**. A number with no point is exact. Add a line `1` to allow a constant term.
 - To find n coefficients of d digits each, the search needs a little over n × d digits, besides those withheld. If there are several relations, allow half as many again.
 
@@ -37,7 +39,7 @@ In every command, a product may stand wherever a decimal may, as in `pi^2*ln2`, 
 - The constants are `pi`, `e`, `gamma` (Euler's), `catalan`, `ln2` to `ln999999`, `sqrt2` to `sqrt999999`, and `zeta2` to `zeta99`.
 - Each may have a power from `^1` to `^99`. They're joined by `*` or `/`, with no spaces, and may follow `1/`.
 - A product with no name is its own name. Your names never change what a product means.
-- It counts as a decimal that you typed. It has 200 significant digits, or 20 more than your longest number has figures (zeros included) if that's more, and at least 20 places.
+- It counts as a decimal that you typed. It has 200 significant digits, or 20 more than your longest number has figures (written out without an exponent, zeros included) if that's more, and at least 20 places.
 
 ## Identifying a number
 For `identify`, the first number is the unknown, and the others list what it may be made of. 1 is always first on that list. With only the unknown, the standard list is used:
@@ -75,13 +77,13 @@ Making relations smaller adds little, unless they're many or huge: it takes abou
 
 `identify` with the standard list takes about 25 ms at 200 places, 0.2 s at 2,000 and 11 s at 20,000. With your own list, it does the work of `linear` up to three times, and a quick search for each pair on the list. Each number in the formula is then tried with the pairs before it, which takes 3 s for a formula of 60 terms at 2,000 places.
 
-A high degree is slow where the shortcuts don't apply: `--degree 100` takes about ten seconds at 200 places. So is a polynomial for a number with hundreds of digits before its point, which can take over half a minute.
+A high degree is slow where the shortcuts don't apply: `--degree 100` takes about ten seconds at 200 places. So is a polynomial for a number with hundreds of digits before its point, which can take over half a minute. A large exponent costs as much as writing the number out: `identify` with the standard list takes about 25 s at `e999`, and 10 s at `e-999`.
 
 ## What's proved
 These hold for numbers of any size, in any run that doesn't panic or run out of memory.
 
 **A relation that's printed fits every digit that you supplied.**
-- The whole input is read. Each number that you type has all the digits of its entry, with their sign and point, and is uncertain by one unit in its last place, or is exact if it has no point. A name that you give stays with its number, and one that's written as a decimal has to be that number.
+- The whole input is read. Each number that you type has all the digits of its entry, with their sign, point and exponent, and is uncertain by one unit of its last written digit, or is exact if it has no point. A name that you give stays with its number, and one that's written as a decimal with no exponent has to be that number.
 - The exact check (src/confirm.stet) takes only numbers as they were read, and the report takes a relation only from that check. Code that does otherwise doesn't compile.
 - A linear relation passes only if its sum is zero for some values within the numbers' uncertainty. A polynomial passes only if it changes sign across the number's uncertainty, or is zero at one end, so that it has a root there.
 - The coefficients have no common factor, and aren't all zero. Whatever meets these conditions passes.
@@ -89,7 +91,7 @@ These hold for numbers of any size, in any run that doesn't panic or run out of 
 
 **The arithmetic behind a built-in product rounds outward.** Each sum, difference, product and quotient of two brackets holds all the exact results. The decimal that's given is within one unit of its last place of everything in the final bracket, and has at least 20 places. That the brackets start around the right constants is only tested.
 
-**The searches don't see the withheld digits.** Two inputs that differ only in those digits give a search the same numbers, and starting a search in any other way doesn't compile. As many digits are withheld as `--withhold` says, and by default at least one, if a decimal has two. This covers every search. The exact check's verdicts do decide which number is set aside next, which near misses are combined, which form of a relation is shown, and which numbers a formula may use. The proof doesn't cover one bound, which reads withheld digits to decide whether a search is worth running (see NOTES.md).
+**The searches don't see the withheld digits.** Two inputs that differ only in those digits give a search the same numbers, and starting a search in any other way doesn't compile. As many of the written digits are withheld as `--withhold` says, and by default at least one, if a decimal has two. This covers every search. The exact check's verdicts do decide which number is set aside next, which near misses are combined, which form of a relation is shown, and which numbers a formula may use. The proof doesn't cover one bound, which reads withheld digits to decide whether a search is worth running (see NOTES.md).
 
 **Making relations smaller never loses or invents one.** There are as many rows of coefficients afterward, and just the same whole-number values satisfy them. Each then goes through the exact check again. Turning the relations into those rows and back is only tested.
 
@@ -103,8 +105,9 @@ The compiler also checks that the loops of the full search, the lean one and the
 - That the relations which the digits can support are found. The tests plant polynomials of up to degree 12, up to 30 dense relations at once, relations beside much smaller numbers, ones that nearly cancel or one with a wrong digit, and relations among up to 60 numbers and at up to 6,000 places.
 - That a product's true value is within a unit of its last place. Each series has a published or elementary bound on what it leaves out, which the prover hasn't checked. Tests compare the constants with other formulas at up to 2,000 places, and products of roots with exact fractions. Reading a product, and its count of digits, are only tested too.
 - That `identify` finds a formula, for every pair of the standard list at 24 digits and for all of it at 200 and 2,000, and that it passes over combinations of earlier numbers.
-- That random digits get a formula or a near miss less than once in 10,000 inputs. None of slow/chance.py's 90,000 does.
-- That well-formed input is accepted, the names that unnamed numbers get, and that the default withholds a fifth.
+- That random digits get a formula or a near miss less than once in 10,000 inputs. None of slow/chance.py's 121,000 does.
+- That your digits get the same answer with an exponent or without. The tests compare what's read, a product's digits included, and the output of each command, for exponents from -999 to 999.
+- That well-formed input is accepted, that a bad exponent is refused, the names that unnamed numbers get, and that the default withholds a fifth.
 - That an equation or a formula reads as it's meant to. The proof compares it with a second description of the same notation, and tests read the output back and work it out, with all kinds of operators in the names.
 - That the relations shown are independent, small and in order, that whole multiples of them make up every relation that follows, and that each keeps half its digits.
 - The other exit codes.
