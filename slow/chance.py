@@ -1,6 +1,6 @@
 #!/usr/bin/env python3
 # Gives random digits to the built program, $PROGRAM, and expects under one in 10,000 to get a
-# formula or a near miss. It takes about ten minutes on four cores.
+# formula or a near miss. It takes about a quarter of an hour on four cores.
 import os
 import random
 import subprocess
