@@ -80,26 +80,32 @@ Making relations smaller adds little, unless they're many or huge: it takes abou
 A high degree is slow where the shortcuts don't apply: `--degree 100` takes about ten seconds at 200 places. So is a polynomial for a number with hundreds of digits before its point, which can take over half a minute. A large exponent costs as much as writing the number out: `identify` with the standard list takes about 25 s at `e999`, and 10 s at `e-999`.
 
 ## What's proved
-These hold for numbers of any size, in any run that doesn't panic or run out of memory.
+These hold for numbers of any size, in any run that finishes without a panic. It isn't proved that a run finishes, or that it finds anything.
 
 **A relation that's printed fits every digit that you supplied.**
-- The whole input is read. Each number that you type has all the digits of its entry, with their sign, point and exponent, and is uncertain by one unit of its last written digit, or is exact if it has no point. A name that you give stays with its number, and one that's written as a decimal with no exponent has to be that number.
-- The exact check (src/confirm.stet) takes only numbers as they were read, and the report takes a relation only from that check. Code that does otherwise doesn't compile.
-- A linear relation passes only if its sum is zero for some values within the numbers' uncertainty. A polynomial passes only if it changes sign across the number's uncertainty, or is zero at one end, so that it has a root there.
+- The whole input is read. Each decimal keeps all its digits, its sign, its point and its exponent. It's uncertain by one unit of its last written digit, and a number with no point is exact. A continued number ends at the first line with no `\`, even a blank line or a comment.
+- A name that you give stays with its number. If the name is itself a number with no exponent, it has to agree with your digits.
+- Every relation that's printed has passed an exact check (src/confirm.stet) on the numbers as they were read. Code that skips the check doesn't compile.
+- A linear relation passes only if its sum is zero for some values within the numbers' uncertainty. A polynomial passes only if it has a root within the number's uncertainty: it changes sign there, or is zero at one end.
 - The coefficients have no common factor, and aren't all zero. Whatever meets these conditions passes.
-- The equation that's printed has just the confirmed coefficients, each with its own number's name or power. A formula is such a relation solved for the unknown: the other terms with their signs changed, over the unknown's coefficient. That this coefficient is positive is checked on every call. Apart from the help, standard output has nothing but the reports.
+- The printed equation has just the coefficients that passed, each with its own number's name or power. A formula is such a relation, solved for the unknown. That its denominator is positive is checked on every call.
+- Apart from the help, standard output has nothing but the reports.
 
-**The arithmetic behind a built-in product rounds outward.** Each sum, difference, product and quotient of two brackets holds all the exact results. The decimal that's given is within one unit of its last place of everything in the final bracket, and has at least 20 places. That the brackets start around the right constants is only tested.
+Each relation is checked by itself, so several that are shown together may not all hold at once.
 
-**The searches don't see the withheld digits.** Two inputs that differ only in those digits give a search the same numbers, and starting a search in any other way doesn't compile. As many of the written digits are withheld as `--withhold` says, and by default at least one, if a decimal has two. This covers every search. The exact check's verdicts do decide which number is set aside next, which near misses are combined, which form of a relation is shown, and which numbers a formula may use. The proof doesn't cover one bound, which reads withheld digits to decide whether a search is worth running (see NOTES.md).
+**The arithmetic behind a built-in product never rounds the true value away.** It works on ranges, and each sum, difference, product and quotient of two ranges holds all the exact results. Rounding a range gives a decimal that's within one unit, in its last place, of everything in that range. A product has at least 20 places. That it's the right number is only tested: that includes each constant's series, and putting the constants and their powers together.
 
-**Making relations smaller never loses or invents one.** There are as many rows of coefficients afterward, and just the same whole-number values satisfy them. Each then goes through the exact check again. Turning the relations into those rows and back is only tested.
+**No search sees the withheld digits.** Two inputs that differ only in those digits give a search the same numbers, and starting a search in any other way doesn't compile. As many of the written digits are withheld as `--withhold` says. By default it's at least one, if a decimal has two significant digits.
+
+The withheld digits do affect which searches are run, and what's shown. The exact check's verdicts decide which number is set aside next, which near misses are combined, which form of a relation is shown, and which numbers a formula may use. And one shortcut reads withheld digits to skip a search that would show nothing. That it skips no other is only tested.
+
+**Making relations smaller never loses or invents one.** There are as many afterward, and just the same whole-number values satisfy them. Each then goes through the exact check again. The proof is about lists of coefficients, and turning relations into those lists and back is only tested.
 
 **If output is lost, the exit code is 3,** for the help as for a report.
 
 **Each report of finding nothing ends with the same caveat,** which says that it isn't proof.
 
-The compiler also checks that the loops of the full search, the lean one and the bound never allocate memory.
+The compiler also checks that the main loops of the full search and of its shortcuts never allocate memory.
 
 ## What's only tested
 - That the relations which the digits can support are found. The tests plant polynomials of up to degree 12, up to 30 dense relations at once, relations beside much smaller numbers, ones that nearly cancel or one with a wrong digit, and relations among up to 60 numbers and at up to 6,000 places.
