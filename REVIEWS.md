@@ -63,3 +63,57 @@ It's more common if every number is that short. I tried 329 lists of 12 to 40 ty
 
 4. **A blank line or a comment after `\` ends the number, with no warning.** The rest of its digits become a new whole number. So the lines `x = 3.14159265358\`, a blank one, `11111111111111` and `pi` get `x - pi = 0`, which the rest of x would refute. A `\` at the end of the file is refused. Should this be too?
 5. **A name with an exponent can make a false equation** (an open question in NOTES.md). `2.5e3 = 3.14159265358979323846` and `pi` get `2.5e3 - pi = 0`.
+
+## 2027-01-09, of ed191b3
+This second review looked where the one above didn't. I gave the built program about a million generated inputs, with answers from mpmath and sympy. They tried `--withhold` and `--degree`, planted formulas on lists of my own, whole numbers, lists of products alone, and short numbers beside pairs that nearly cancel. I also tried 23 tables that a user might have, such as Bessel, gamma and harmonic numbers, and long lists of roots, logarithms and zetas. The code hasn't changed, so the three bugs above are still open.
+
+These held:
+- No input made it panic, and the relations that I checked for independence were independent.
+- 4,000 lists of whole numbers got as many relations as they have. 3,000 lists of products, and the 23 tables, got no false relation and no near miss.
+- All but one of 11,286 planted polynomials were found, with large roots and roots close to 1 among them. The miss was at the edge of "plenty", like bug 3 above. All 200 of degree 14 to 36 got the right degree.
+- 40,000 inputs of unrelated random numbers, of 8 digits or more, got no relation and no near miss, with or without `--withhold`.
+
+### Bug 1: `linear` shows a chance relation for a short number, beside two that nearly cancel
+The digits of x and a, and of b - a, are random:
+
+    x = 0.0000029775625
+    a = 734926383541314085951.964638911975976411890823206973663685490
+    b = 734926383541314085955.262345948868450375137397067557330050283
+
+- **Right:** no relation. Some whole multiple of any small x comes close to b - a, and this one spends seven of x's eight digits on the coefficient. NOTES.md says that a relation is left out if chance could explain it. `identify` finds nothing here, and nor does `linear` if it's given x and b - a.
+- **Seen:** `1107519*x + a - b = 0`, "Candidate supported by 27 digits", and exit code 0.
+
+The lines `x = 7.154e-7`, `1` and `zeta20` get `4*x + 3 - 3*zeta20 = 0`, "supported by 9 digits". That x is four random digits, and NOTES.md says that a decimal of under about eight shows nothing. Chance gives false near misses too: `x = 7.74240e-10`, `1` and `zeta30` get "Check that the last digits supplied are right".
+
+I tried about 3,000 random x of each length, of about the size of the pair's difference or smaller:
+
+| Digits of x | 4 | 6 | 8 | 10 | 12 | 20 |
+|-|-|-|-|-|-|-|
+| Got a relation | 71 | 32 | 8 | 0 | 0 | 0 |
+| Got a near miss | 363 | 183 | 55 | 19 | 6 | 0 |
+
+### Bug 2: with `--withhold` 5 or less, `linear` can lose every relation
+Here b is just -2 times a, to all 40 digits:
+
+    a = 808865075.4951411705179637765271286868712
+    b = -1617730150.990282341035927553054257373742
+    c = 1.913729217228203141839551200303512916300
+    d = 1617730150.033425453568984605772749717222
+    e = -0.9568723297612601945580435437825405178703
+
+- **Right:** `b + c + d + e = 0` and `2*a + b = 0`, which `linear` prints by default and with `--withhold 6`. Withholding less gives the search more digits. It has 35 or more, where rule 6 calls 8 "plenty".
+- **Seen:** with each of `--withhold 1` to `--withhold 5`, "No convincing relation found among a, b, c, d, e. The digits ran out at coefficients of about 2 digits", and exit code 1.
+
+With `--withhold` 1 to 3, about one in 4,000 lists of mixed sizes lost a relation. I saw it at up to 100 digits. `identify` can lose a formula in the same way, or use a number that's a combination of earlier ones.
+
+### Bug 3: the square roots of 2 to 116 take over two minutes
+
+    seq -f 'sqrt%g' 2 116 | tmp/relate linear
+
+- **Right:** 42 relations such as `sqrt2 + sqrt8 - sqrt18 = 0`, in a few seconds at most. The logarithms of 2 to 116 take 0.2 s, and so do the 72 roots on this list that have no square factor. README.md gives half a second for a full search of 100 numbers. It warns of numbers that nearly cancel, but these are ordinary multiples, and no two are close.
+- **Seen:** 42 relations, after 135 s on four idle cores, with no output until then.
+
+The roots up to 50 take 0.4 s, up to 80 take 6 s, and up to 100 take 37 s. `identify` took 37 s with those 99 as its list, even for 30 digits of sqrt2 + sqrt97.
+
+### For the owner to decide
+**Should `--withhold 1` come with a warning?** Twice, among several hundred thousand lists of mixed sizes, it let a chance relation through beside the true ones. One had 51-digit coefficients, and was "supported by 199 digits". That's near the one in a million that the rule against chance allows, so I don't count it as a bug.
