@@ -351,6 +351,35 @@ test "nor one between a short number and long ones" with scenarios {
   })
 }
 
+test "a short number beside two that nearly cancel gets nothing by chance" with scenarios {
+  pair = """
+    a = 734926383541314085951.964638911975976411890823206973663685490
+    b = 734926383541314085955.262345948868450375137397067557330050283
+    """
+  numbers =
+    each("x = 0.0000029775625\n{pair}", "x = 7.154e-7\n1\nzeta20", "x = 7.74240e-10\n1\nzeta30")
+  with_tool(() => {
+    done = run_command("linear", input: numbers)
+    expect done.exit_code == 1 and not done.stdout.contains("refute")
+  })
+}
+
+test "with enough digits, it gets its relation" with scenarios {
+  with_tool(() => {
+    expect run_command("linear", input: "x = 0.0000007154715254045971\n1\nzeta20")
+      == CommandResult {
+        stdout: """
+          4*x + 3 - 3*zeta20 = 0
+            Candidate supported by 21 digits, 3 of them withheld from the search.
+
+          No convincing relation found among 1, zeta20.
+            The digits ran out at coefficients of about 79 digits.
+            {caveat}
+          """,
+      }
+  })
+}
+
 test "a product stands for a decimal in each command" with scenarios {
   with_tool(() => {
     expect run_command("linear", input: "z = zeta4/pi\npi^3\n") == CommandResult {
