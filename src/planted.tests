@@ -328,3 +328,82 @@ test "a near miss is reported beside numbers that nearly cancel" (seed: u64, gap
     relations_of(values + long + [nearly_combination(edit rng, long, 45 + Int(gap) / 4)], none)
   expect found.first() is some(:near_miss(names, _, _)) and names == ["x0", "x1", "x2"]
 }
+
+// A short number can be as small as the gap in a pair, or in a longer combination. Or it can be
+// that close to another number: one of the pair, or a stranger.
+type Nearness = tiny_by_pair | tiny_by_combination | near_pair | near_stranger
+
+// Returns two numbers, a third that nearly cancels them and then the short one. What's near has
+// this many digits of its own. They're random, unless they're the given fraction of the gap.
+fn beside_gap(seed: u64, nearness: Nearness, digits: Int, fraction: (Int, Int)?) -> List<Interval> {
+  var rng = random.new(seed)
+  zeros = 3 + rng.below(20)
+  [a, b] = unrelated(~seed, 2, 70).map(x => x.center) else panic("two numbers")
+  gap = random_integer(edit rng, 70 - zeros)
+  third = if nearness is :tiny_by_combination { a.mul_int(3).sub(b.mul_int(2)) } else { a }
+
+  own = match fraction {
+    some((top, bottom)) => quotient(gap.mul_int(top), Integer.from_int(bottom))
+    none => random_integer(edit rng, 70 - zeros - rng.below(3))
+  }
+
+  short = match nearness {
+    :tiny_by_pair | :tiny_by_combination => own
+    :near_pair => a.add(own)
+    :near_stranger => b.add(own)
+  }
+
+  dropped = own.magnitude.decimal().size - digits
+  [a, b, third.add(gap)].map(units => decimal(units, 70))
+    + [decimal(quotient(short, power_of_ten(dropped)), 70 - dropped)]
+}
+
+fn quotient(number: Integer, divisor: Integer) -> Integer {
+  number.div_rounded(divisor, :half_even) else panic("not zero")
+}
+
+// The seeds are fixed, because chance may pass about once in a million. slow/chance.py has more.
+test "random digits get no relation and no near miss beside numbers that nearly cancel" {
+  set_time_limit(120s)
+  nearness = each(Nearness.all)
+  for seed in 0..150 {
+    values = beside_gap(u64(seed), nearness, 5 + seed % 6, none)
+    expect relations_of(values, 1 + seed / 6 % 2).all(finding => finding is :no_relation(..))
+  }
+}
+
+type Numerator = Int where 1 <= it <= 99
+
+// Four of the digits go on the fraction, and six on beating chance.
+test "twelve digits show a fraction of the gap between numbers that nearly cancel" (
+  seed: u64,
+  nearness: Nearness,
+  top: Numerator,
+  bottom: Numerator,
+  withheld: Three,
+) {
+  [row] = rows_shown(relations_of(beside_gap(seed, nearness, 12, (top, bottom)), withheld), 4)
+    else panic("not just one relation")
+  expect row[2].mul_int(bottom) == row[3].mul_int(-top)
+}
+
+// Each has little room to fall, as a combination nearly cancels just above its uncertainty. But
+// that can't explain its other digits.
+test "a relation isn't taken for chance because of a gap that it doesn't need" {
+  (numbers, planted) = each(
+    (
+      "-1.734827534816293574976227445511717719446764957753930478144361855126 "
+        + "3.504177134726508849883655913808723941756609938859816524271218178688 "
+        + "-5.239005124981426859947834681548986983669311507250902523692003261288 -2.6392946180166",
+      [32, -6, 0, -29],
+    ),
+    (
+      "-6.22553826092393718970100450948130096189007546617699376438 "
+        + "-1.77256836460936120946167149715573246084031899811000443799 "
+        + "-13.3158117193612982614702195866219928152868347079118789373 142.1071549558248155527",
+      [8, 7, 6, 1],
+    ),
+  )
+  values = numbers.words().map(digits => parsed(digits))
+  expect rows_shown(relations_of(values, 1), 4) == [integers(planted)]
+}
