@@ -16,6 +16,8 @@
 9. A formula says exactly what a relation confirmed on all my digits says.
 10. Trying many constants doesn't let chance pass: random digits get a formula or a near miss less than once in 10,000 inputs.
 11. My digits get the same answer whether I write them with an exponent or without.
+12. In `linear`, random digits get a relation or a near miss less than once in 10,000 inputs, even beside numbers that nearly cancel.
+13. No true relation is left out as chance, unless chance could explain it.
 
 ## Other rules
 The owner has settled these eight:
@@ -52,7 +54,8 @@ What `identify` shows:
 
 The rest:
 - A relation's supporting digits are the powers of ten between its largest term and its total uncertainty, so its least precise number limits them.
-- A confirmed relation is left out if chance could explain it. The digits that the search's last step fell, plus the withheld digits that it matches, have to come to six. So a decimal of under about eight digits shows nothing. Beside numbers that nearly cancel, the digits by which it beats chance count in place of that fall.
+- A confirmed relation is left out if chance could explain it. The digits that the search's last step fell, plus the withheld digits that it matches, have to come to six. So a decimal of under about eight digits shows nothing.
+- Digits that cancel only because some numbers nearly do aren't evidence. Beside such numbers, a candidate needs its fall, or else as many digits of each of its own numbers, beyond those that it takes to write. If it only measures one small gap in another, as `4*(x - 1) = 3*(zeta20 - 1)` does, it needs the fall.
 - A candidate is also left out if one of its terms is no larger than the sum's uncertainty in the searched digits, since nothing supports that coefficient.
 - A relation among whole numbers alone is exact, and is always shown if it's found.
 - A candidate that fits the searched digits far better than chance, and that the withheld digits refute, is reported as such, without its coefficients. For a polynomial, the higher degrees are still tried, and the first such candidate is reported only if none of them shows a relation.

@@ -36,22 +36,31 @@ pub data Lead {
   stands_apart: Bool,
 }
 
+// What one coarse search has found.
+type Haul {
+  rows: List<List<Integer>>,
+  // Combinations of those that only nearly cancel.
+  near: List<List<Integer>>,
+  fell_from: F64,
+}
+
 // There are none unless a small combination nearly cancels.
 pub fn leads(seen: Searched) -> List<Lead> {
   // The first search keeps the most digits. The second also puts aside whatever is below a
   // relation's uncertainty, and the third all that could spoil a search.
   expected = forecast.of_values(seen.values)
   blurs = [expected.norm / 5.0, expected.norm, expected.precision / 2.0]
-  searches = parallel.map(blurs.filter_map(bits => bits.to_int(0, 1 << 40)), blur => {
+  hauls = parallel.map(blurs.filter_map(bits => bits.to_int(0, 1 << 40)), blur => {
     found = seen.search_coarsely(blur + 2)
-    (shortened(found), precise_first(found, seen).filter(row => not fits(row, seen)))
+    near = precise_first(found.rows, seen).filter(row => not fits(row, seen))
+    Haul { rows: shortened(found.rows), near, fell_from: found.fell_from }
   })
 
-  striking = searches.flat_map(((_, near)) => near.filter(row => merit(row, seen) > least_merit))
+  striking = hauls.flat_map(haul => haul.near.filter(row => merit(row, seen) > least_merit))
   if striking.is_empty() { return [] }
-  searches.flat_map(((rows, near)) => {
-    rows.sorted_by(row => length_of(row)).filter_map(row => {
-      forms = forms_of(row, near, seen)
+  hauls.flat_map(haul => {
+    haul.rows.sorted_by(row => length_of(row)).filter_map(row => {
+      forms = forms_of(row, haul, striking, seen)
       Lead { stands_apart: has_own_number((try forms.first()).coefficients, striking), forms }
     })
   })
@@ -94,10 +103,15 @@ fn precise_first(rows: [List<Integer>], seen: Searched) -> List<List<Integer>> {
   shortened(weighted).map(row => List.filled_by(row.size, i => exact_quotient(row[i], weights[i])))
 }
 
-fn forms_of(row: [Integer], near: [List<Integer>], seen: Searched) -> List<Candidate> {
+fn forms_of(
+  row: [Integer],
+  haul: Haul,
+  striking: [List<Integer>],
+  seen: Searched,
+) -> List<Candidate> {
   // Each has the most that its drop can be.
   var options: List<(List<Integer>, F64)> = [(copy row, F64.infinity())]
-  for other in near {
+  for other in haul.near {
     // It may do without one of the combination's numbers, such as either of a pair.
     for i, each in other {
       if each.is_zero() or row[i].is_zero() { continue }
@@ -117,9 +131,35 @@ fn forms_of(row: [Integer], near: [List<Integer>], seen: Searched) -> List<Candi
   var forms = List<Candidate>()
   for (coefficients, most) in options.sorted_by(((coefficients, _)) => length_of(coefficients)) {
     if coefficients.all(each => each.is_zero()) or not fits(coefficients, seen) { continue }
-    drop = min(merit(coefficients, seen), most)
-    if drop > 0.0 { forms.push(Candidate { coefficients, reach: 0.0, drop }) }
+    promised = min(merit(coefficients, seen), most)
+    if promised <= 0.0 { continue }
+
+    // Its merit includes the digits of whatever nearly cancels within it, which any coincidence
+    // would have too. So it also needs a fall, or else digits of its own.
+    fall = (haul.fell_from - sum_of(coefficients, seen.values).radius_log2()) * digits_per_bit
+    drop = min(promised, max(fall, own_digits(coefficients, striking, seen)))
+    forms.push(Candidate { coefficients, reach: 0.0, drop })
   }
 
   forms
+}
+
+// Returns how many digits of each of its numbers a row accounts for, beyond those that it takes to
+// write. None count if it may just be one small gap measured in another.
+fn own_digits(row: [Integer], striking: [List<Integer>], seen: Searched) -> F64 {
+  involved = List.filled_by(row.size, i => i).filter(i => not row[i].is_zero())
+  loosest = involved.max_by(i => log2(row[i].magnitude) + seen.values[i].radius_log2())
+    else panic("a form has a term")
+  if striking.any(gap => explains(gap, row, loosest)) { return 0.0 }
+  saved = involved.map(i => evidence.digits_saved(row, seen.values, i)).min()
+  max(saved else panic("a form has a term"), 0.0)
+}
+
+// Says whether a simpler combination that nearly cancels already accounts for the first digits of
+// the number at this position. One that has the row's whole term for that number may just be
+// another form of the row, unless it's only a pair.
+fn explains(gap: [Integer], row: [Integer], position: Int) -> Bool {
+  if gap[position].is_zero() or length_of(gap) >= length_of(row) { return false }
+  division = gap[position].div_rem_floor(row[position]) else panic("the row has the number")
+  gap.count(each => not each.is_zero()) == 2 or not division.remainder.is_zero()
 }

@@ -54,10 +54,10 @@ pub fn digits_beyond_chance(coefficients: [Integer], sum: Interval, values: [Int
   (log2(largest_term(coefficients, values)) - rest - F64(values.size) * largest) * digits_per_bit
 }
 
-// Returns how many more of the first number's digits a combination accounts for than it takes to
+// Returns how many more of one number's digits a combination accounts for than it takes to
 // write its coefficients. Other terms that nearly cancel each other add nothing to this.
-pub fn digits_saved(coefficients: [Integer], values: [Interval]) -> F64 {
-  own_term = coefficients[0].magnitude.mul(values[0].center.magnitude)
+pub fn digits_saved(coefficients: [Integer], values: [Interval], position: Int = 0) -> F64 {
+  own_term = coefficients[position].magnitude.mul(values[position].center.magnitude)
   length = coefficients.sum(each => log2(each.magnitude.shl(1).add(Nat.from_u64(1))))
   (log2(own_term) - log2(uncertainty(coefficients, values)) - length) * digits_per_bit
 }

@@ -5,7 +5,7 @@ import ./guess
 import ./input { Constant }
 import ./interval { Interval, at_common_scale }
 import ./lean
-import ./pslq { Candidate }
+import ./pslq { Cancelled, Candidate }
 
 // A number as it was supplied, and as the searches see it.
 pub type Subject {
@@ -88,7 +88,7 @@ pub fn Searched.search_briefly(self) -> Candidate? { pslq.search_briefly(@values
 
 pub fn Searched.search_onward(self) -> List<Candidate> { pslq.search_onward(@values) }
 
-pub fn Searched.search_coarsely(self, blur: Size) -> List<List<Integer>> {
+pub fn Searched.search_coarsely(self, blur: Size) -> Cancelled {
   pslq.search_coarsely(@values, blur)
 }
 
