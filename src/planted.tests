@@ -372,6 +372,19 @@ test "random digits get no relation and no near miss beside numbers that nearly 
   }
 }
 
+// The search comes to these last from a long combination that has nothing to do with them.
+test "one gap isn't measured in another by chance, when each has as many digits as it hides" {
+  values = each(
+    "0.9894115602985651720091944 0.3709340636151109077629897002096742405847477 "
+      + "0.3709340636168781257197416103583936089086751 0.9894115602967639906715541982905622460811049",
+    "0.50096178365807437916618205 0.4223677932973316097787398834024834522037562 "
+      + "0.4223677932973809445812721331623237325819669 0.5009617836579854628529464074068144155871294",
+  )
+    .words()
+    .map(digits => parsed(digits))
+  expect relations_of(values, 1).all(finding => finding is :no_relation(..))
+}
+
 type Numerator = Int where 1 <= it <= 99
 
 // Four of the digits go on the fraction, and six on beating chance.
