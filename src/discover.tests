@@ -131,6 +131,26 @@ test "unrelated numbers show no relation, however few their digits" {
   }
 }
 
+// The search is most easily misled when a gap has about as many digits as it hides.
+test "nor do two unrelated pairs, wherever the search falls from" {
+  set_time_limit(120s)
+  for seed in 0..1500 {
+    var rng = random.new(u64(seed))
+    zeros = 12 + seed % 3
+    places = 2 * zeros + 1 + seed / 3 % 2
+    (a, b) = (random_integer(edit rng, 50), random_integer(edit rng, places))
+    values = [
+      decimal(a, 50),
+      decimal(a.add(random_integer(edit rng, 50 - zeros)), 50),
+      decimal(b.mul(power_of_ten(50 - places)), 50),
+      decimal(b.add(random_integer(edit rng, places - zeros)), places),
+    ]
+
+    all_of = List.filled_by(4, i => withhold(named("x{i}", values[i]), 1))
+    expect next_step(all_of, true, false).0.finding is :no_relation(..)
+  }
+}
+
 // The reach is an estimate, but it mustn't cover a relation that was there and was missed.
 test "a missed relation is beyond the reach reported" (seed: u64, count: Count, places: Places) {
   values = plant(seed, count, 5, places).values
