@@ -54,7 +54,7 @@ What `identify` shows:
 
 The rest:
 - A relation's supporting digits are the powers of ten between its largest term and its total uncertainty, so its least precise number limits them.
-- A confirmed relation is left out if chance could explain it. The digits that the search's last step fell, plus the withheld digits that it matches, have to come to six. So a decimal of under about eight digits shows nothing.
+- A confirmed relation is left out if chance could explain it. The digits that the search's last step fell, plus the withheld digits that it matches, have to come to six. So a decimal of under about eight digits shows nothing. For a linear relation, the fall counts only up to one more than the digits that cancel, less those of its coefficients.
 - Digits that cancel only because some numbers nearly do aren't evidence. Beside such numbers, a candidate needs its fall, or else as many digits of each of its own numbers, beyond those that it takes to write. If it only measures one small gap in another, as `4*(x - 1) = 3*(zeta20 - 1)` does, it needs the fall.
 - A candidate is also left out if one of its terms is no larger than the sum's uncertainty in the searched digits, since nothing supports that coefficient.
 - A relation among whole numbers alone is exact, and is always shown if it's found.

@@ -138,7 +138,8 @@ fn step_from(found: Candidate, subjects: [Subject], seen: Searched) -> Step {
     return Step { finding, set_aside, coefficients, drop: candidate.drop }
   }
 
-  if evidence.striking_fit(coefficients, candidate.drop, seen.values) is some(digits) {
+  drop = evidence.credible_drop(coefficients, candidate.drop, seen.values)
+  if evidence.striking_fit(coefficients, drop, seen.values) is some(digits) {
     names = involved.map(i => subjects[i].constant.name)
     return Step {
       finding: :near_miss(names, digits, involved.map(i => coefficients[i])),
@@ -207,7 +208,8 @@ fn judge_linear(candidate: Candidate, subjects: [Subject], seen: Searched) -> Fi
   coefficients = candidate.coefficients
   relation = try confirm_linear(coefficients, subjects)
   supplied = at_common_scale(subjects.map(subject => subject.constant.value))
-  support = try evidence.convincing_support(coefficients, candidate.drop, supplied, seen.values)
+  drop = evidence.credible_drop(coefficients, candidate.drop, seen.values)
+  support = try evidence.convincing_support(coefficients, drop, supplied, seen.values)
   :linear(relation, support)
 }
 

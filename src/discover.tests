@@ -292,7 +292,8 @@ fn plain_step(subjects: [Subject]) -> (Finding, Int?) {
   var short = much_shorter(subjects, involved)
   spent = short else simplest(subjects, involved, coefficients)
   if judge_linear(candidate, subjects, seen) is some(finding) { return (finding, spent) }
-  if evidence.striking_fit(coefficients, candidate.drop, seen.values) is some(digits) {
+  drop = evidence.credible_drop(coefficients, candidate.drop, seen.values)
+  if evidence.striking_fit(coefficients, drop, seen.values) is some(digits) {
     names = involved.map(i => subjects[i].constant.name)
     return (:near_miss(names, digits, involved.map(i => coefficients[i])), spent)
   }

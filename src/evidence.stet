@@ -54,6 +54,17 @@ pub fn digits_beyond_chance(coefficients: [Integer], sum: Interval, values: [Int
   (log2(largest_term(coefficients, values)) - rest - F64(values.size) * largest) * digits_per_bit
 }
 
+// Returns as much of a drop as the coefficients' size allows. Beside two gaps, a search can fall
+// to a coincidence from a combination that's far larger than the best of its size.
+pub fn credible_drop(coefficients: [Integer], drop: F64, seen: [Interval]) -> F64 {
+  // There are at least this many smaller combinations, and one of them may cancel by chance.
+  rivals = coefficients.sum(each => max(log2(each.magnitude), 0.0))
+  cancelled = log2(largest_term(coefficients, seen)) - log2(uncertainty(coefficients, seen))
+
+  // The extra digit leaves an ordinary search's luck alone.
+  min(drop, max((cancelled - rivals) * digits_per_bit + 1.0, 0.0))
+}
+
 // Returns how many more of one number's digits a combination accounts for than it takes to
 // write its coefficients. Other terms that nearly cancel each other add nothing to this.
 pub fn digits_saved(coefficients: [Integer], values: [Interval], position: Int = 0) -> F64 {
