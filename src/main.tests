@@ -273,6 +273,37 @@ test "a relation keeps its digits, though a short number would make it smaller" 
   })
 }
 
+const multiples_of_pi = """
+  a = 3.14159265358979323846264338327950288419716939937510582097494e+12
+  b = 9.42477796076937971538793014984
+  c = 4.1887902047863909846
+  d = 1.57079632679489661923132169163975144209858469968755291048747
+  """
+
+test "a large number beside related ones of different lengths gets an answer" with scenarios {
+  with_tool(() => {
+    rows = run_command("linear", input: multiples_of_pi).stdout
+      .lines()
+      .filter(line => line.ends_with(" = 0"))
+      .map(line => ["a", "b", "c", "d"].map(name => {
+        printed_terms(line).first_where(term => term.1 == name)?.0 else Integer.from_int(0)
+      }))
+
+    wanted = [[0, 1, 0, -6], [0, 0, 3, -8], [1, 0, 0, -2_000_000_000_000]]
+    expect rows.size == 3 and samples.rank(rows) == 3
+    expect samples.rank(rows + wanted.map(row => samples.integers(row))) == 3
+
+    unknown = "x = 1047197551196.93107948754779442650096139905646645836860699165"
+    expect run_command("identify", input: "{unknown}\n{multiples_of_pi}") == CommandResult {
+      stdout: "x = (1 + a)/3\n  Candidate supported by 58 digits, 9 of them withheld from the search.\n",
+    }
+
+    fractions = "3.141592920353982300884955752212389380531\n1.25000000000\n825.0000000000000"
+    expect run_command("linear", input: "{fractions}\n1000000000000000000").stdout.count(" = 0")
+      == 3
+  })
+}
+
 test "relations come before a near miss that was found first" with scenarios {
   numbers = """
     a = 3.14159265358979323846264338327950288419716939937511
