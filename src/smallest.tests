@@ -93,6 +93,44 @@ test "the relations shown are the smallest that say the same" (
   }
 }
 
+// The short numbers have a little under half the others' digits. So the large number's relation can
+// only take so much of them, and ends up at the edge of the digits that it has to keep.
+fn expect_settled(seed: u64, count: Count, independent: Few, zeros: Size) {
+  var rng = random.new(seed)
+  truths = unrelated(~seed, independent, 300).map(x => x.center)
+  all_of = subjects_of(List.filled_by(count, i => {
+    sum = samples.dot(integers(truths.map(_ => 1 + rng.below(12))), truths)
+    if i == 0 {
+      return rounded(decimal(sum.mul(power_of_ten(zeros)), 300), 100)
+    }
+
+    rounded(decimal(sum, 300), if i <= independent { 100 } else { 50 - rng.below(zeros) })
+  }))
+
+  found = search_all(all_of, false).findings
+  (before, rows) = (rows_of(found, all_of), rows_of(smallest_first(found, all_of), all_of))
+  expect rows.size == before.size and rank(rows + before) == rows.size
+
+  (judge, most) = (Judge(all_of), digits_shown(found).max() else 0)
+  for k, row in rows {
+    for other in rows[..k] + rows[k + 1..] {
+      for sum in integers([1, -1]).map(sign => minus_multiple(row, sign, other)) {
+        is_smaller = dot(sum, sum).compare(dot(row, row)) < 0
+        expect not is_smaller or 2.0 * judge.digits_of(sum) < F64(most)
+      }
+    }
+  }
+}
+
+test "relations settle in good time, however large one number is" (
+  seed: u64,
+  count: Count,
+  independent: Few,
+  zeros: u8,
+) {
+  expect_settled(seed, count, independent, 10 + Int(zeros) % 30)
+}
+
 test "dense relations come out about as small as they were planted" (seed: u64, digits: Few) {
   planted = plant_dense(seed, 14, 6, digits, 150)
   all_of = subjects_of(planted.values)
