@@ -33,7 +33,7 @@ The owner has settled these eight:
 What `linear` shows:
 - The relations are independent, and every whole-number relation that follows from them is a sum of whole multiples of them.
 - A relation's size is the sum of its coefficients' squares. None gets smaller by adding or subtracting another.
-- Two things outrank those two rules. A relation is never given up for one that the digits don't confirm and support, or for one with under half its supporting digits. An exact relation counts as having unlimited digits.
+- Three things outrank those two rules. A relation is never given up for one that the digits don't confirm and support, or for one with under half its supporting digits. An exact relation counts as having unlimited digits. And a huge relation that goes on shrinking by next to nothing, at the edge of those digits, is left as it is after a few hundred strides.
 - Relations come first, smallest first. For equal sizes, the greater coefficient goes first, at the first number of the input where they differ. Near misses and reports of finding nothing follow, in the order of their searches.
 
 Exponents:

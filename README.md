@@ -54,7 +54,7 @@ The unknown can't be named like a number on the list. There's one report: a form
 - Coefficients have no limit, and the search goes as far as the digits allow. The size at which "the digits ran out" is an estimate. It can be several digits too high for a root that's far from one, or where a lower degree fits. A shortcut's figure may differ by one from the full search's, but the same input always gives the same output.
 - If two or more numbers have wrong digits, a relation that shares other numbers with their near misses can be lost.
 - If two long numbers differ only in a shorter one's withheld places, the search can't tell which of them a relation needs. It tries each, but a relation that needs both, or several such pairs, can be reported as a near miss, or missed. If they differ only past its last place, a relation can be shown with either, and now and then once with each.
-- No relation that's shown gets smaller by adding or subtracting another, unless that would cost it over half its digits or fail the check. They needn't be the very smallest.
+- No relation that's shown gets smaller by adding or subtracting another, unless that would cost it over half its digits or fail the check. They needn't be the very smallest. A huge one that would go on shrinking by next to nothing is left as it is.
 - `identify` can only pass over a combination of earlier numbers if the list's digits reveal it. Writing a formula in the earlier numbers can also leave a term that the digits don't support, and then it isn't shown.
 - A polynomial can be missed if one of a lower degree fits every digit too.
 - A tiny root needs more digits, since its higher powers add so little to the sum. A root of x^9 + 2798527313x - 1 is missed at 200 places, and found at 300.
