@@ -676,6 +676,34 @@ test "nor does it make a number exact" with scenarios {
   })
 }
 
+test "among large numbers, an unrelated short one doesn't hide a relation" with scenarios {
+  numbers = """
+    x = 6.648874027026524883237947640336382576641e30
+    a = 3.141592653589793238462643383279502884197e30
+    b = 2.718281828459045235360287471352662497757e30
+    c = 6.0221407e30
+    """
+  list = """
+    x = -1.637936464255311503633719082978224237248e31
+    a = 5.508911619456655476452673129445191166672e30
+    b = 2.455804362282155653254866987233672236801e30
+    c = 7.745789418943827552213304014612500746449e30
+    d = 9.712366502573483437835069888641222888165e30
+    s = 1.6972599e30
+    """
+  with_tool(() => {
+    expect run_command("linear", input: numbers).stdout
+      .starts_with("17*x - 23*a - 15*b = 0\n  Candidate supported by 39 digits")
+    expect run_command("identify", input: list) == CommandResult {
+      stdout: """
+        x = (-31*a + 10*b - 5*c - 13*d)/19
+          Candidate supported by 39 digits, 8 of them withheld from the search.
+
+        """,
+    }
+  })
+}
+
 test "each command refuses a bad exponent" with scenarios {
   with_tool(() => {
     for (command, numbers, line) in [
