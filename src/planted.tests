@@ -3,6 +3,7 @@
 import big { Integer }
 import random
 import ./discover { Finding }
+import ./input
 import ./interval { Interval, power_of_ten }
 import ./samples {
   decimal, integers, is_same_relation, much_related, named, parsed, plant_dense, positive_root,
@@ -163,6 +164,40 @@ test "several dense relations are all found" (
   places = 2 * (count + 1) * digits + 15
   planted = plant_dense(seed, count, relations, digits, places)
   expect_all_found(planted.values + [stranger.value(seed, places)], planted.relations)
+}
+
+// Reads the decimals with this exponent after each.
+fn relations_at(values: [Interval], exponent: Int, withheld: Int?) -> List<Finding> {
+  lines = List.filled_by(values.size, i => "x{i} = {written(values[i])}e{exponent}")
+  discover.linear_relations(input.parse(lines.join("\n")).map(each => withhold(each, withheld)))
+}
+
+test "a short stranger doesn't hide a relation, however large the numbers are" (
+  seed: u64,
+  extra: Few,
+  digits: Few,
+  length: Few,
+  exponent: u8,
+) {
+  set_time_limit(120s)
+  planted = plant_dense(seed, extra + 1, 1, digits, 2 * (extra + 2) * digits + 25)
+  values = planted.values + unrelated(~seed, 1, 2 + length)
+  shown = rows_shown(relations_at(values, Int(exponent), none), values.size)
+  expect shown.size == 1 and rank(shown + [planted.relations[0] + integers([0])]) == 1
+}
+
+test "nor a small one among large whole numbers" (seed: u64, extra: Few, digits: Few, length: Few) {
+  set_time_limit(120s)
+  var rng = random.new(seed)
+  size = 2 * (extra + 2) * digits + 25
+  wholes = List.filled_by(extra, _ => random_integer(edit rng, size))
+  planted = wholes.map(_ => random_integer(edit rng, digits))
+  short = "{written(unrelated(~seed, 1, 2 + length)[0])}e{size}"
+  numbers = (wholes + [samples.dot(planted, wholes)]).map(each => "{each}") + [short]
+  constants = input.parse(List.filled_by(numbers.size, i => "x{i} = {numbers[i]}").join("\n"))
+  shown =
+    rows_shown(discover.linear_relations(constants.map(each => withhold(each, none))), extra + 2)
+  expect rank(shown + [planted + integers([-1, 0])]) == shown.size
 }
 
 // A coincidence matches one withheld digit often enough, so its drop has to be judged fairly.
