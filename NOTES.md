@@ -10,7 +10,7 @@
 3. The search never sees the withheld digits, so they are a fair test of what it finds.
 4. Finding nothing is never presented as proof that no relation exists.
 5. The search works in place on word arrays of fixed length, and stops before their precision is exhausted.
-6. If I supply plenty of digits, a small relation among my numbers is found, even beside numbers that nearly cancel.
+6. If I supply plenty of digits, a small relation among my numbers is found, even beside numbers that nearly cancel, and however large my numbers are.
 7. Making relations smaller never loses one, and never invents one.
 8. A built-in product's true value is always within one unit of the last place that it's given.
 9. A formula says exactly what a relation confirmed on all my digits says.
@@ -63,8 +63,9 @@ The rest:
 - By default a fifth of a decimal's significant digits are withheld, and at least one if it has two. A large number gives up no more than a fifth of its places, or eight digits if that's more. A `--withhold` that would leave a decimal none is refused.
 - A relation's first coefficient is positive.
 - Setting numbers aside makes the remaining relations larger. If that may have cost over a fifth of the coefficients' digits that a search of all the numbers would reach, they're all searched again before it says that it found nothing more.
-- If a decimal with under half the digits of another stops the search, or is present when a confirmed relation is left out as chance, it's set aside and the search goes on without it.
+- If a decimal with under half the digits of another stops the search, or is present when a confirmed relation is left out as chance, it's set aside and the search goes on without it. The other's digits count if they're after its point, or below the short one's first digit.
 - If a search finds nothing, and its smallest numbers are below the largest by about half of the searched digits or more, those and the rest are also searched apart. The size at which the digits ran out is then the least of those searches'.
+- If a search still finds nothing, its whole numbers are searched apart, and their relation is shown if it's six digits smaller than chance would give.
 - Degrees are tried from 1 up, and never beyond the number's count of significant digits.
 - A number that can't be told from zero, such as 0 or 0.001, is refused, and so is a repeated name, or one that's a different number, as in `1 = 3.14`. A number with no name is x1, x2 and so on by its position, except that a bare 1 is called 1 and a product is its own name.
 - In an equation, a name is put in parentheses unless it has only letters, digits and `_ . * / ^ ( )`. In a polynomial, it has to be one word that doesn't begin with a digit.

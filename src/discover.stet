@@ -279,10 +279,17 @@ fn much_shorter(subjects: [Subject], involved: [Int]) -> Int? {
   if subjects.any(other => is_much_shorter(subjects[shortest], other)) { shortest } else { none }
 }
 
-// Says whether the other has over twice as many digits. Only those after its point count, since a
-// huge number is no more precise for its whole part.
+// Says whether another decimal has over twice as many digits. It's no more precise for being the
+// larger, so only those count that are after its point, or below this number's first digit.
 fn is_much_shorter(subject: Subject, other: Subject) -> Bool {
-  min(other.digits, other.seen.places) > 2 * subject.digits
+  if other.seen.is_exact() or other.digits <= 2 * subject.digits { return false }
+  above = exponent_of(other) + 1 - max(exponent_of(subject), 0)
+  other.digits - above > 2 * subject.digits
+}
+
+// Returns the power of ten of a number's first digit.
+fn exponent_of(subject: Subject) -> Int {
+  subject.seen.significant_digits() - 1 - subject.seen.places
 }
 
 // Setting aside the number with the smallest coefficient keeps the other relations small. Whole

@@ -29,17 +29,43 @@ fn or_by_size(take step: Step, subjects: [Subject], seen: Searched) -> Step {
   var reach = first_reach
   for group in groups_by_size(seen) {
     (other, _) = next_step(group.map(i => subjects[i]), is_first: false, has_many: false)
-    set_aside = other.set_aside.map(at => group[at])
-    :no_relation(_, other_reach) = other.finding else {
-      coefficients = spread(other.coefficients, group, subjects.size)
-      return Step { finding: other.finding, set_aside, coefficients, drop: other.drop }
-    }
+    :no_relation(_, other_reach) = other.finding else return other.for_all(group, subjects.size)
 
     // Multiples of a tiny number count toward the first search's reach, so that can be too high.
     reach = min(reach, other_reach)
     step.clearance = min(step.clearance, other.clearance)
-    step.set_aside = step.set_aside else set_aside
+    step.set_aside = step.set_aside else other.set_aside.map(at => group[at])
   }
 
-  Step { ..step, finding: no_relation(subjects, reach) }
+  among_whole_numbers(subjects) else Step { ..step, finding: no_relation(subjects, reach) }
+}
+
+// A decimal's uncertainty can swamp large whole numbers too. They always have some relation, so
+// this looks only for one that's far smaller than chance would give.
+fn among_whole_numbers(subjects: [Subject]) -> Step? {
+  group = List.filled_by(subjects.size, i => i).filter(i => subjects[i].seen.is_exact())
+  if group.size < 2 or group.size == subjects.size { return none }
+  wholes = group.map(i => subjects[i])
+  seen = Searched.of(wholes)
+  step = step_from(propose(seen), wholes, seen)
+
+  // The nearest that another combination can come is one.
+  miss = Interval { center: Integer.from_int(1), radius: big.Nat.zero(), places: 0 }
+  if not step.finding.is_relation()
+      or evidence.digits_beyond_chance(step.coefficients, miss, seen.values)
+        < evidence.convincing_digits {
+    return none
+  }
+
+  step.for_all(group, subjects.size)
+}
+
+// Turns a step among the numbers at these positions into one among all of them.
+fn Step.for_all(self, group: [Int], count: Size) -> Step {
+  Step {
+    finding: @finding,
+    set_aside: @set_aside.map(at => group[at]),
+    coefficients: spread(@coefficients, group, count),
+    drop: @drop,
+  }
 }
