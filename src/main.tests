@@ -123,6 +123,31 @@ test "--withhold sets how many digits are kept back" with scenarios {
   })
 }
 
+test "withholding less doesn't lose the relations" with scenarios {
+  numbers = """
+    a = 808865075.4951411705179637765271286868712
+    b = -1617730150.990282341035927553054257373742
+    c = 1.913729217228203141839551200303512916300
+    d = 1617730150.033425453568984605772749717222
+    e = -0.9568723297612601945580435437825405178703
+    """
+  with_tool(() => {
+    for withheld in 1..=6 {
+      shown = run_command("linear -w {withheld}", input: numbers).stdout.lines()
+      expect shown.filter(line => line.ends_with(" = 0")) == ["b + c + d + e = 0", "2*a + b = 0"]
+    }
+
+    unknown = "x = 5662055503.58757013883637458088187875320"
+    expect run_command("identify --withhold 2", input: "{unknown}\n{numbers}") == CommandResult {
+      stdout: """
+        x = -9*a - 9*c + 8*d
+          Candidate supported by 38 digits, 2 of them withheld from the search.
+
+        """,
+    }
+  })
+}
+
 test "bad input is refused" with scenarios {
   with_tool(() => {
     expect run_command("linear x") == refusal("\"x\": no such file or folder")
