@@ -259,6 +259,44 @@ test "no false relation is shown beside a stranger that's far smaller" {
   }
 }
 
+// A large number, two smaller ones and three combinations of them. With none to spare, the smaller
+// have just the digits that README.md calls plenty.
+fn expect_found_withholding(seed: u64, gap: Int, withheld: Int, spare: Int, exponent: Int) {
+  var rng = random.new(seed)
+  places = 21 + withheld + spare
+  truths = [gap, 0, 0].map(lead => random_integer(edit rng, places + lead + 5))
+  var sums = copy truths, planted = List<List<Integer>>()
+  for k in 0..3 {
+    weights = [1, 1 - k % 2, 1 - k % 2].map(is_used => random_integer(edit rng, 1).mul_int(is_used))
+    divisor = random_integer(edit rng, 1)
+    sums.push(quotient(samples.dot(weights, truths), divisor))
+    planted.push(weights + List.filled_by(3, i => divisor.mul_int(-Int(i == k))))
+  }
+
+  values = sums.map(sum => decimal(quotient(sum, power_of_ten(5)), places))
+  shown = rows_shown(relations_at(values, exponent, withheld), 6)
+  expect shown.size == 3 and rank(shown + planted) == 3
+}
+
+test "relations are found however few digits are withheld" (
+  seed: u64,
+  gap: u8,
+  withheld: Few,
+  spare: u8,
+  exponent: i8,
+) {
+  set_time_limit(120s)
+  expect_found_withholding(seed, Int(gap) % 24, withheld, Int(spare) % 30, exponent)
+}
+
+// At these gaps, the search now and then meets two relations at once.
+test "even if the search falls to one of them from another" {
+  set_time_limit(120s)
+  for seed in 0..200 {
+    expect_found_withholding(u64(seed), 9 + seed % 2, 1 + seed % 3, 10 * (seed / 4 % 3), 0)
+  }
+}
+
 test "a missed relation is beyond the reach, whatever a stranger's size" (
   seed: u64,
   extra: Few,
