@@ -10,7 +10,7 @@
 3. The search never sees the withheld digits, so they are a fair test of what it finds.
 4. Finding nothing is never presented as proof that no relation exists.
 5. The search works in place on word arrays of fixed length, and stops before their precision is exhausted.
-6. If I supply plenty of digits, a small relation among my numbers is found, even beside numbers that nearly cancel, and however large my numbers are.
+6. If I supply plenty of digits, a small relation among my numbers is found, even beside numbers that nearly cancel, and however large my numbers are or few digits I withhold.
 7. Making relations smaller never loses one, and never invents one.
 8. A built-in product's true value is always within one unit of the last place that it's given.
 9. A formula says exactly what a relation confirmed on all my digits says.
@@ -62,7 +62,7 @@ The rest:
 - If taking one number out of two near misses leaves a confirmed relation, that's shown in place of the second.
 - By default a fifth of a decimal's significant digits are withheld, and at least one if it has two. A large number gives up no more than a fifth of its places, or eight digits if that's more. A `--withhold` that would leave a decimal none is refused.
 - A relation's first coefficient is positive.
-- Setting numbers aside makes the remaining relations larger. If that may have cost over a fifth of the coefficients' digits that a search of all the numbers would reach, they're all searched again before it says that it found nothing more.
+- Setting numbers aside makes the remaining relations larger. If that may have cost over a fifth of the coefficients' digits that a search of all the numbers would reach, they're all searched again before it says that it found nothing more. So they are if a confirmed relation was left out, and its fall is then measured from the smallest combination that isn't a relation.
 - If a decimal with under half the digits of another stops the search, or is present when a confirmed relation is left out as chance, it's set aside and the search goes on without it. The other's digits count if they're after its point, or below the short one's first digit.
 - If a search finds nothing, and its smallest numbers are below the largest by about half of the searched digits or more, those and the rest are also searched apart. The size at which the digits ran out is then the least of those searches'.
 - If a search still finds nothing, its whole numbers are searched apart, and their relation is shown if it's six digits smaller than chance would give.

@@ -126,6 +126,8 @@ type Step {
   clearance: F64 = 0.0,
   // The bound has shown that no combination cancels better than chance.
   is_ordinary: Bool = false,
+  // The candidate fitted every digit, and was left out all the same.
+  is_in_doubt: Bool = false,
 }
 
 fn step_from(found: Candidate, subjects: [Subject], seen: Searched) -> Step {
@@ -152,7 +154,9 @@ fn step_from(found: Candidate, subjects: [Subject], seen: Searched) -> Step {
   // If one short number stopped the search, the long ones can go further without it.
   finding = no_relation(subjects, digits_covered(candidate))
   clearance = candidate.reach / digits_per_bit
-  Step { finding, set_aside: short else short_bystander(coefficients, subjects), clearance }
+  is_in_doubt = confirm_linear(coefficients, subjects) is not none
+  spoiler = short else short_bystander(coefficients, subjects)
+  Step { finding, set_aside: spoiler, clearance, is_in_doubt }
 }
 
 // A candidate can fit every digit and yet not convince, because a short number that it leaves out

@@ -1,6 +1,9 @@
 // Setting a number aside makes the other relations that it was in larger. After a few dense ones,
 // the next can be too large to find, though the digits were plenty for all of them. So wherever
 // that could have happened, the numbers are searched once more with none set aside.
+//
+// So they are if a candidate fits every digit and yet doesn't convince. The search may have fallen
+// to it from another relation, which is no fall at all, and a second look measures that properly.
 part of discover
 
 import ./elimination { Elimination }
@@ -42,7 +45,8 @@ fn Progress.search_left(edit self, subjects: [Subject]) -> Bool {
   for step in take steps_setting_aside(@left.map(i => subjects[i])) {
     if step.clearance > 0.0 { @covered = max(@covered, step.clearance - @shown.growth()) }
     if @looks_coarsely and @find_hidden(step, subjects) { return true }
-    if step.finding is :no_relation(..) and @look_again(@worth_searching(subjects), subjects) {
+    if step.finding is :no_relation(..)
+        and @look_again(@worth_searching(subjects), step.is_in_doubt, subjects) {
       return true
     }
 
@@ -67,21 +71,28 @@ fn Progress.record(edit self, step: Step, subjects: [Subject]) -> Bool {
   @left.size < count
 }
 
-// Adds the relations that setting numbers aside has hidden, and returns whether there were any.
-fn Progress.look_again(edit self, positions: [Int], subjects: [Subject]) -> Bool {
-  if positions.all(i => @left.has(i)) { return false }
-  if @look_among(positions, subjects) { return true }
-  for group in groups_by_size(Searched.of(positions.map(i => subjects[i]))) {
-    if @look_again(group.map(at => positions[at]), subjects) { return true }
+// Adds the relations that have been hidden, and returns whether there were any.
+fn Progress.look_again(
+  edit self,
+  positions: [Int],
+  is_in_doubt: Bool,
+  subjects: [Subject],
+) -> Bool {
+  if not is_in_doubt and positions.all(i => @left.has(i)) { return false }
+  seen = Searched.of(positions.map(i => subjects[i]))
+  if (is_in_doubt or not @has_covered(seen)) and @look_among(positions, seen, subjects) {
+    return true
+  }
+
+  for group in groups_by_size(seen) {
+    if @look_again(group.map(at => positions[at]), is_in_doubt, subjects) { return true }
   }
 
   false
 }
 
-fn Progress.look_among(edit self, positions: [Int], subjects: [Subject]) -> Bool {
+fn Progress.look_among(edit self, positions: [Int], seen: Searched, subjects: [Subject]) -> Bool {
   if @looked_among.has(positions) { return false }
-  seen = Searched.of(positions.map(i => subjects[i]))
-  if @has_covered(seen) { return false }
   @looked_among.add(copy positions)
 
   var has_found = false

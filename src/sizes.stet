@@ -35,6 +35,7 @@ fn or_by_size(take step: Step, subjects: [Subject], seen: Searched) -> Step {
     reach = min(reach, other_reach)
     step.clearance = min(step.clearance, other.clearance)
     step.set_aside = step.set_aside else other.set_aside.map(at => group[at])
+    step.is_in_doubt |= other.is_in_doubt
   }
 
   among_whole_numbers(subjects) else Step { ..step, finding: no_relation(subjects, reach) }
