@@ -2,6 +2,7 @@
 # Runs the built program, $PROGRAM, on long lists that have many small relations. Their time is
 # measured in searches of a list that has none, so that a slow machine can pass.
 import os
+import random
 import resource
 import subprocess
 
@@ -52,3 +53,15 @@ for last in [100, 116]:
     found = run_in_time("a formula", ["identify"], ["x = 11.2630713641691997705479001391", *roots])
     support = "Candidate supported by 29 digits, 6 of them withheld from the search."
     assert found == f"x = sqrt2 + sqrt97\n  {support}\n", found
+
+# Any list is like that if a good third of it is multiples of the rest, and it has few digits for
+# each number.
+random.seed(1)
+for count, options in [(90, []), (105, ["--withhold", "5"]), (115, [])]:
+    bases = [random.randrange(10**209, 10**210) for _ in range(count * 5 // 8)]
+    pairs = [(1, base) for base in bases]
+    pairs += random.sample([(k, base) for k in range(2, 8) for base in bases], count - len(bases))
+    random.shuffle(pairs)
+    multiples = {f"x{i + 1}": pair for i, pair in enumerate(pairs)}
+    lines = [f"{k * base // 10**10}.e-200" for k, base in pairs]
+    check(f"{count} multiples", lines, multiples, options)
