@@ -66,6 +66,7 @@ The rest:
 - If a decimal with under half the digits of another stops the search, or is present when a confirmed relation is left out as chance, it's set aside and the search goes on without it. The other's digits count if they're after its point, or below the short one's first digit.
 - If a search finds nothing, and its smallest numbers are below the largest by about half of the searched digits or more, those and the rest are also searched apart. The size at which the digits ran out is then the least of those searches'.
 - If a search still finds nothing, its whole numbers are searched apart, and their relation is shown if it's six digits smaller than chance would give.
+- Among over 50 numbers, once three relations have each needed a full search, the rest may be found in another order than the full search's. That can change which numbers are set aside.
 - Degrees are tried from 1 up, and never beyond the number's count of significant digits.
 - A number that can't be told from zero, such as 0 or 0.001, is refused, and so is a repeated name, or one that's a different number, as in `1 = 3.14`. A number with no name is x1, x2 and so on by its position, except that a bare 1 is called 1 and a product is its own name.
 - In an equation, a name is put in parentheses unless it has only letters, digits and `_ . * / ^ ( )`. In a polynomial, it has to be one word that doesn't begin with a digit.

@@ -45,13 +45,13 @@ type Haul {
 }
 
 // There are none unless a small combination nearly cancels.
-pub fn leads(seen: Searched) -> List<Lead> {
+pub fn leads(seen: Searched, known: [List<Integer>]) -> List<Lead> {
   // The first search keeps the most digits. The second also puts aside whatever is below a
   // relation's uncertainty, and the third all that could spoil a search.
   expected = forecast.of_values(seen.values)
   blurs = [expected.norm / 5.0, expected.norm, expected.precision / 2.0]
   hauls = parallel.map(blurs.filter_map(bits => bits.to_int(0, 1 << 40)), blur => {
-    found = seen.search_coarsely(blur + 2)
+    found = seen.search_coarsely(blur + 2, known)
     near = precise_first(found.rows, seen).filter(row => not fits(row, seen))
     Haul { rows: shortened(found.rows), near, fell_from: found.fell_from }
   })

@@ -39,10 +39,16 @@ pub fn linear_relations(subjects: [Subject]) -> List<Finding> {
   if is_better(findings, plain, subjects) { findings } else { plain }
 }
 
+// A full search of more numbers than this is too slow to run for each of many relations.
+const long_list = 50
+
+// How many of them a long list gets, before the lean search is tried in their place.
+const most_full_searches = 3
+
 // After each relation, one of its numbers is set aside, since the others account for it, and the
 // search starts again.
 fn steps_setting_aside(take subjects: List<Subject>) -> List<Step> {
-  var steps = List<Step>(), has_many = false
+  var steps = List<Step>(), has_many = false, full_searches = 0
   while subjects.size >= 2 {
     // Where a shortcut has failed, there are usually many small relations, and it's quickest to
     // look for them briefly. The order of these attempts makes no difference to what's found.
@@ -55,8 +61,16 @@ fn steps_setting_aside(take subjects: List<Subject>) -> List<Step> {
       if subjects.size < 2 { break }
     }
 
+    is_hurried = subjects.size > long_list and full_searches >= most_full_searches
+    if is_hurried and lean_step(subjects) is some(step) {
+      steps.push(step)
+      _ = subjects.remove(step.set_aside else break)
+      continue
+    }
+
     (step, was_quick) = next_step(subjects, steps.is_empty(), has_many)
     has_many = not was_quick
+    full_searches += Int(has_many)
     steps.push(step)
     _ = subjects.remove(step.set_aside else break)
   }
@@ -70,6 +84,13 @@ fn next_step(subjects: [Subject], is_first: Bool, has_many: Bool) -> (Step, Bool
   quick = step_by_shortcut(subjects, seen, is_first)
   step = quick else step_from(if has_many { seen.search() } else { propose(seen) }, subjects, seen)
   (or_by_size(step, subjects, seen), quick is not none)
+}
+
+// Of several relations, it may come to another than the full search would, but any will do.
+fn lean_step(subjects: [Subject]) -> Step? {
+  seen = Searched.of(subjects)
+  step = step_from(try seen.lean_search(), subjects, seen)
+  if step.finding.is_relation() and step.drop >= evidence.convincing_digits { step } else { none }
 }
 
 // How many searches are started together, each on a guess at what those before it will set aside.

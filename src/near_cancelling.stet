@@ -37,7 +37,7 @@ fn Progress.may_be_spoiled(self, step: Step, subjects: [Subject]) -> Bool {
 // Adds the hidden relations among the numbers at these positions, or else a hidden near miss.
 fn Progress.look_coarsely(edit self, positions: [Int], subjects: [Subject]) -> Bool {
   seen = Searched.of(positions.map(i => subjects[i]))
-  leads = coarse.leads(seen)
+  leads = coarse.leads(seen, @known_among(positions, subjects))
   var has_found = false
   for lead in leads {
     for form in lead.forms {
@@ -58,6 +58,15 @@ fn Progress.look_coarsely(edit self, positions: [Int], subjects: [Subject]) -> B
   }
 
   false
+}
+
+// Returns the relations that a long list has shown so far, which would be slow to find again.
+fn Progress.known_among(self, positions: [Int], subjects: [Subject]) -> List<List<Integer>> {
+  if positions.size <= long_list { return [] }
+  @findings
+    .filter_map(finding => row_of(finding, subjects))
+    .filter(row => every i, each in row { each.is_zero() or positions.has(i) })
+    .map(row => positions.map(i => row[i]))
 }
 
 fn Progress.report_if_missed(

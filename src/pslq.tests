@@ -189,3 +189,19 @@ test "searching onward among whole numbers finds all but one" (numbers: [i16; 7]
   found = search_onward(values).map(candidate => candidate.coefficients)
   expect rank(found) == count - 1 and found.all(each => cancels(each, values))
 }
+
+test "a coarse search starts from a basis that has the known relations" (
+  seed: u64,
+  extra: Count,
+  relations: Count,
+  digits: Digits,
+) {
+  var rng = random.new(seed)
+  count = relations + extra
+  known =
+    List.filled_by(relations, _ => List.filled_by(count, _ => random_integer(edit rng, digits)))
+  if rank(known) < relations { return }
+  basis = basis_starting_with(known, count)
+  expect samples.volume(basis) == Integer.from_int(1)
+  expect rank(basis[..relations] + known) == relations
+}

@@ -88,8 +88,8 @@ pub fn Searched.search_briefly(self) -> Candidate? { pslq.search_briefly(@values
 
 pub fn Searched.search_onward(self) -> List<Candidate> { pslq.search_onward(@values) }
 
-pub fn Searched.search_coarsely(self, blur: Size) -> Cancelled {
-  pslq.search_coarsely(@values, blur)
+pub fn Searched.search_coarsely(self, blur: Size, known: [List<Integer>]) -> Cancelled {
+  pslq.search_coarsely(@values, blur, known)
 }
 
 pub fn Searched.lean_search(self) -> Candidate? { lean.search(@values) }
