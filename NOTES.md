@@ -1,8 +1,7 @@
 # Notes
 
 ## Open questions
-- **What does `1.5e3` count as, when the exponent moves the point past the last digit?** No plain decimal says the same: `1500` is exact, and `1500.` has two digits that weren't supplied. I take it as 1500 give or take 100, with two significant digits, since rule 1 is about the digits that were supplied.
-- **Should a name such as `2.5e3` have to be that number,** as the name `2500.` does? `2.5e3 = 3.14` was accepted before exponents were read, so it still is, and the name is only a label.
+None.
 
 ## Rules that must always hold
 1. A relation is shown, however it was arrived at, only if exact arithmetic confirms it within the uncertainty of every digit that I supplied, including those withheld.
@@ -20,7 +19,7 @@
 13. No true relation is left out as chance, unless chance could explain it.
 
 ## Other rules
-The owner has settled these eight:
+The owner has settled these ten:
 - A decimal is uncertain by one unit of its last place, and coefficients have no limit.
 - "Plenty" in rule 6 means half as many searched digits again as the count of numbers times the digits of a coefficient, in the least precise number. A relation counts as found if it follows from those shown. Two or more wrong numbers, a tiny root, and a lower degree that fits every digit stay as limits, which README.md describes.
 - The size at which the digits ran out is an estimate. It may differ by one from the full search's, so long as the same input gives the same output.
@@ -29,6 +28,8 @@ The owner has settled these eight:
 - Where only withheld digits tell a relation's forms apart, a near miss is right. A few likely forms go to the exact check first.
 - A whole number's figures count toward a product's digits. Every figure that's written counts, so 0.050 has four and .050 has three.
 - The earlier number on a list is the one that's used, even if it's the shorter. With `a = 3.14159265358979` and then `pi`, a formula has only a's digits.
+- `1.5e3` is 1500 give or take 100, with two significant digits.
+- A name such as `2.5e3` has to agree with its digits, as the name `2500.` does. `1e5` isn't a decimal, and is only a label.
 
 What `linear` shows:
 - The relations are independent, and every whole-number relation that follows from them is a sum of whole multiples of them.

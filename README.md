@@ -31,6 +31,7 @@ After each relation, one of its numbers is set aside and the rest are searched a
 - Digits after the point may be grouped with spaces. To continue a number on the next line, end this one with `\`, as bc does.
 - A decimal that has a point may end with an exponent: `e` or `E`, an optional sign and one to three digits, as in `2.6676418906e-7` or `1.2345 E+02`. Spaces may come before the `e`, but not after it. `1e-5` is refused, since it could be meant to be exact, and so is an exponent on a product.
 - `1.2345e-7` counts as `0.00000012345` in every way. An exponent never adds digits, so `1.5e3` has two, and is 1500 give or take 100.
+- A name that's a number, such as `2500.` or `2.5e3`, has to agree with your digits. `1e5` is only a label.
 - A decimal is taken to be within one unit of its last place, so **give only digits that you trust**. A number with no point is exact. Add a line `1` to allow a constant term.
 - To find n coefficients of d digits each, the search needs a little over n × d digits, besides those withheld. If there are several relations, allow half as many again.
 
@@ -84,7 +85,7 @@ These hold for numbers of any size, in any run that finishes without a panic. It
 
 **A relation that's printed fits every digit that you supplied.**
 - The whole input is read. Each decimal keeps all its digits, its sign, its point and its exponent. It's uncertain by one unit of its last written digit, and a number with no point is exact. A continued number ends at the first line with no `\`, even a blank line or a comment.
-- A name that you give stays with its number. If the name is itself a number with no exponent, it has to agree with your digits.
+- A name that you give stays with its number. If the name is itself a number with no exponent, it has to agree with your digits. So does one with an exponent, though it's only tested that such a name is read as the right number.
 - Every relation that's printed has passed an exact check (src/confirm.stet) on the numbers as they were read. Code that skips the check doesn't compile.
 - A linear relation passes only if its sum is zero for some values within the numbers' uncertainty. A polynomial passes only if it has a root within the number's uncertainty: it changes sign there, or is zero at one end.
 - The coefficients have no common factor, and aren't all zero. Whatever meets these conditions passes.

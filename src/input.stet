@@ -11,6 +11,7 @@ import ./product
 pub type Constant { pub readonly name: Text, pub readonly value: Interval }
   // In an equation, a name such as 1 is read as a number. So it has to be that number.
   claim if interval.parse(@name) is some(number) { could_be(@value, number) }
+  claim if number_named(@name) is some(number) { could_be(@value, number) }
 
 pub table Problem | message: Str {
   not_a_number    | "expected a decimal such as -3.14159 or 2.5e-7 (an exponent needs a point before it, and has one to three digits), or a product of the constants in --help, such as pi^2*ln2"
@@ -176,11 +177,18 @@ fn parse_entry(entry: Str, default_name: Str, digits: Size) -> Constant {
   if name.is_empty() or name.chars.any(c => c.is_unsafe_to_print()) { fail Problem.bad_name }
   value = parse_number(number, digits) else fail Problem.not_a_number
   if value.may_be_zero() { fail Problem.may_be_zero }
-  if interval.parse(name) is some(named) and not value.has_center_of(named) {
+  if number_named(name) is some(named) and not value.has_center_of(named) {
     fail Problem.misleading_name
   }
 
   Constant { name, value }
+}
+
+// Returns the number that a name such as 2500. or 2.5e3 would be read as.
+fn number_named(name: Str) -> Interval? {
+  if interval.parse(name) is some(number) { return number }
+  (decimal, exponent) = try cut_exponent(name)
+  (try interval.parse(decimal.trim())).with_point_moved(exponent)
 }
 
 fn parse_number(number: Str, digits: Size) -> Interval? {

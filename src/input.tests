@@ -138,8 +138,16 @@ test "a bad exponent is reported with its line" {
   }
 }
 
-test "a name with an exponent is only a label, as it always was" {
-  expect parse("2.5e3 = 3.14") == [constant("2.5e3", "3.14")]
+test "a name with an exponent has to agree too, unless it isn't a decimal" {
+  expect parse(
+    each("2.5e3 = 2500.000", "-2.5 E-03 = -0.0025", "2.5e3 = 2500", "1.6e3 = 1.5e3")
+  ).size == 1
+  expect parse(
+    "pi\n{each("2.5e3 = 3.14", "2.5e3 = 2.50", "2.5e3 = 2510.0", "2.5 E-03 = -0.0025")}"
+  ) fails BadLine { line_number: 2, problem: :misleading_name }
+
+  label = each("1e5", "2.5e", "2.5e1000", "2.5e3x")
+  expect parse("{label} = 3.14") == [constant(label, "3.14")]
   expect parse("1600 = 1.5e3").size == 1
   expect parse("1.5 = 1.5e3") fails BadLine { line_number: 1, problem: :misleading_name }
 }

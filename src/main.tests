@@ -104,6 +104,10 @@ test "a name can't be a different number" with scenarios {
   with_tool(() => {
     expect run_command("linear", input: "1 = 3.14159265358979323846\nx = 6.28318530717958647693")
       == refusal("line 1: the name before = is a different number")
+    expect run_command("linear", input: "pi\n2.5e3 = 3.14159265358979323846")
+      == refusal("line 2: the name before = is a different number")
+    expect run_command("linear", input: "2.5e3 = 2500.00000000000000000000\n1").stdout
+      == "2.5e3 - 2500 = 0\n  Candidate supported by 23 digits, 4 of them withheld from the search.\n"
     expect run_command(
       "linear",
       input: "x = 0.25000000000000000000\n1 = 1.00000000000000000000",
