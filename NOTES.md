@@ -1,7 +1,7 @@
 # Notes
 
 ## Open questions
-None.
+- **Does the ticket mean 38 relations for `sqrt2` to `sqrt100`, where it says 39?** Those 99 roots are multiples of 61 unrelated numbers, so 38 are shown. A 39th, `sqrt4 - 2 = 0`, needs a line `1`.
 
 ## Rules that must always hold
 1. A relation is shown, however it was arrived at, only if exact arithmetic confirms it within the uncertainty of every digit that I supplied, including those withheld.
@@ -16,12 +16,12 @@ None.
 10. Trying many constants doesn't let chance pass: random digits get a formula or a near miss less than once in 10,000 inputs.
 11. My digits get the same answer whether I write them with an exponent or without.
 12. In `linear`, random digits get a relation or a near miss less than once in 10,000 inputs, even beside numbers that nearly cancel.
-13. No true relation is left out as chance, unless chance could explain it.
+13. No true relation is left out as chance unless chance could explain it.
 
 ## Other rules
 The owner has settled these ten:
 - A decimal is uncertain by one unit of its last place, and coefficients have no limit.
-- "Plenty" in rule 6 means half as many searched digits again as the count of numbers times the digits of a coefficient, in the least precise number. A relation counts as found if it follows from those shown. Two or more wrong numbers, a tiny root, and a lower degree that fits every digit stay as limits, which README.md describes.
+- "Plenty" in rule 6 means half as many searched digits again as the count of numbers times the digits of a coefficient, plus one for each number, plus six, in the least precise number. A relation counts as found if it follows from those shown. These stay as limits, which README.md describes: two or more wrong numbers, a tiny root, a lower degree that fits every digit, a needless factor, relations that contradict each other, a blank line or a comment after `\`, and no warning for withholding very few digits.
 - The size at which the digits ran out is an estimate. It may differ by one from the full search's, so long as the same input gives the same output.
 - A bound may read withheld digits, but only to skip a search that would show nothing.
 - "Half its digits", below, refers to the relation that the search found, and not to the last exchange.
@@ -34,7 +34,7 @@ The owner has settled these ten:
 What `linear` shows:
 - The relations are independent, and every whole-number relation that follows from them is a sum of whole multiples of them.
 - A relation's size is the sum of its coefficients' squares. None gets smaller by adding or subtracting another.
-- Three things outrank those two rules. A relation is never given up for one that the digits don't confirm and support, or for one with under half its supporting digits. An exact relation counts as having unlimited digits. And a huge relation that goes on shrinking by next to nothing, at the edge of those digits, is left as it is after a few hundred strides.
+- Three things outrank those two rules. A relation is never given up for one that the digits don't confirm and support, or for one with under half its supporting digits. An exact relation counts as having unlimited digits. And a huge relation that goes on shrinking by next to nothing, at the edge of those digits, is left as it is after a few hundred tries.
 - Relations come first, smallest first. For equal sizes, the greater coefficient goes first, at the first number of the input where they differ. Near misses and reports of finding nothing follow, in the order of their searches.
 
 Exponents:

@@ -18,7 +18,7 @@ To find all the relations among some numbers:
       The digits ran out at coefficients of about 31 digits.
       This is not proof that no relation exists. More digits may reveal one.
 
-After each relation, one of its numbers is set aside and the rest are searched again. If that could have hidden another relation, they're all searched once more, and so they are if some nearly cancel. The relations are then exchanged for small ones that say the same, and shown smallest first, ahead of any other reports. To look for a polynomial that each number satisfies:
+After each relation, one of its numbers is set aside and the rest are searched again. If that could have hidden another relation, they're all searched once more, and so they are if some nearly cancel, or if a candidate fits every digit and yet doesn't convince. The relations are then exchanged for small ones that say the same, and shown smallest first, ahead of any other reports. To look for a polynomial that each number satisfies:
 
     $ echo 'r = 3.146264369941972342329135065715570445512' | tmp/relate polynomial
     r^4 - 10*r^2 + 1 = 0
@@ -33,7 +33,7 @@ After each relation, one of its numbers is set aside and the rest are searched a
 - `1.2345e-7` counts as `0.00000012345` in every way. An exponent never adds digits, so `1.5e3` has two, and is 1500 give or take 100.
 - A name that's a number, such as `2500.` or `2.5e3`, has to agree with your digits. `1e5` is only a label.
 - A decimal is taken to be within one unit of its last place, so **give only digits that you trust**. A number with no point is exact. Add a line `1` to allow a constant term.
-- To find n coefficients of d digits each, the search needs a little over n × d digits, besides those withheld. If there are several relations, allow half as many again.
+- To find n coefficients of d digits each, the search needs a little over n × d digits, besides those withheld. **Plenty** is half as many again, plus one for each number, plus six, in the least precise number. With plenty, the relations are found however many there are, however large the numbers are and however few digits you withhold. So 5 numbers with 2-digit coefficients have plenty at 26 searched digits.
 
 ## Built-in constants
 In every command, a product may stand wherever a decimal may, as in `pi^2*ln2`, `1/pi` or `g = catalan`.
@@ -56,8 +56,13 @@ The unknown can't be named like a number on the list. There's one report: a form
 - If two or more numbers have wrong digits, a relation that shares other numbers with their near misses can be lost.
 - If two long numbers differ only in a shorter one's withheld places, the search can't tell which of them a relation needs. It tries each, but a relation that needs both, or several such pairs, can be reported as a near miss, or missed. If they differ only past its last place, a relation can be shown with either, and now and then once with each.
 - No relation that's shown gets smaller by adding or subtracting another, unless that would cost it over half its digits or fail the check. They needn't be the very smallest. A huge one that would go on shrinking by next to nothing is left as it is.
+- Relations that are shown together can contradict each other, since each is checked by itself.
+- Digits that cancel only because two numbers are close count as a relation's supporting digits, but not toward ruling out chance. So `4*x + 3 - 3*zeta20 = 0` needs about eight digits of x. Two numbers that agree in nearly all their digits are still a relation or a near miss, even if a third is almost as close.
+- Withholding very few digits is a weaker test, and gets no warning.
+- A blank line or a comment after `\` ends the number, with no warning. Any digits after that are a new number.
 - `identify` can only pass over a combination of earlier numbers if the list's digits reveal it. Writing a formula in the earlier numbers can also leave a term that the digits don't support, and then it isn't shown.
 - A polynomial can be missed if one of a lower degree fits every digit too.
+- With barely enough digits, a polynomial can have a needless factor, such as x - 1.
 - A tiny root needs more digits, since its higher powers add so little to the sum. A root of x^9 + 2798527313x - 1 is missed at 200 places, and found at 300.
 
 ## Speed
@@ -74,7 +79,9 @@ Most of that speed comes from shortcuts, which apply only where the answer is cl
 
 Four things make it search further. Looking again for a hidden relation takes about one more full search. And after a near miss, the higher degrees are still tried, which takes about a second for 1,000 places and `--degree 50`. Numbers of very different sizes are also searched apart, which can take several times as long if there are many sizes. And numbers that nearly cancel are slow, as all the numbers are searched several more times: a close pair among those 100 logarithms makes it over 20 seconds.
 
-Making relations smaller adds little, unless they're many or huge: it takes about two seconds for 100 whole numbers of 30 digits, and three for ten of 2,000 digits.
+A long list with many small relations takes about ten full searches: under 2 s for the square roots of 2 to 100, and under 3 s up to 116. test/long_lists.py times those.
+
+Making relations smaller adds little, unless they're many or huge: it takes about two seconds for 100 whole numbers of 30 digits, and three for ten of 2,000 digits. A coefficient of dozens of digits, beside related numbers of different lengths, can add a second or two.
 
 `identify` with the standard list takes about 25 ms at 200 places, 0.2 s at 2,000 and 11 s at 20,000. With your own list, it does the work of `linear` up to three times, and a quick search for each pair on the list. Each number in the formula is then tried with the pairs before it, which takes 3 s for a formula of 60 terms at 2,000 places.
 
@@ -109,16 +116,16 @@ The withheld digits do affect which searches are run, and what's shown. The exac
 The compiler also checks that the main loops of the full search and of its shortcuts never allocate memory.
 
 ## What's only tested
-- That the relations which the digits can support are found. The tests plant polynomials of up to degree 12, up to 30 dense relations at once, relations beside much smaller numbers, ones that nearly cancel or one with a wrong digit, and relations among up to 60 numbers and at up to 6,000 places.
+- That the relations which the digits can support are found. The tests plant polynomials of up to degree 12, up to 30 dense relations at once, relations beside much smaller numbers, ones that nearly cancel or one with a wrong digit, relations among large numbers or with few digits withheld, and relations among up to 60 numbers and at up to 6,000 places.
 - That a product's true value is within a unit of its last place. Each series has a published or elementary bound on what it leaves out, which the prover hasn't checked. Tests compare the constants with other formulas at up to 2,000 places, and products of roots with exact fractions. Reading a product, and its count of digits, are only tested too.
 - That `identify` finds a formula, for every pair of the standard list at 24 digits and for all of it at 200 and 2,000, and that it passes over combinations of earlier numbers.
-- That random digits get a formula or a near miss less than once in 10,000 inputs. None of slow/chance.py's 121,000 does.
+- That random digits get a formula, a relation or a near miss less than once in 10,000 inputs. slow/chance.py gives 121,000 to `identify`, and 150,000 to `linear` beside numbers that nearly cancel.
 - That your digits get the same answer with an exponent or without. The tests compare what's read, a product's digits included, and the output of each command, for exponents from -999 to 999.
 - That well-formed input is accepted, that a bad exponent is refused, the names that unnamed numbers get, and that the default withholds a fifth.
 - That an equation or a formula reads as it's meant to. The proof compares it with a second description of the same notation, and tests read the output back and work it out, with all kinds of operators in the names.
 - That the relations shown are independent, small and in order, that whole multiples of them make up every relation that follows, and that each keeps half its digits.
 - The other exit codes.
-- That the shortcuts report what the full search would. Tests compare them with the untuned search, which is kept in src/plain_pslq.tests. The shortcuts rest on floats and on forecasts that were fitted to random searches, so that they lose no near miss is only tested, at up to 48 numbers. Their candidates go through the same exact check.
+- That the shortcuts report what the full search would. Tests compare them with the untuned search, which is kept in src/plain_pslq.tests. The shortcuts rest on floats and on forecasts that were fitted to random searches, so that they lose no near miss is only tested, at up to 48 numbers. Their candidates go through the same exact check. Among over 50 numbers with many relations, they can find those in another order.
 - The multiword arithmetic, which is compared with big integers, and that the search ends with precision to spare in its arrays. It's checked at run time that no number outgrows its array. One that did would stop the program, or end a shortcut, and not wrap.
 - The count of supporting digits, that random numbers show no relation, and that an unrelated number isn't shown as part of one. The size of coefficient at which "the digits ran out" is an estimate.
 
@@ -139,9 +146,9 @@ A confirmed relation is still a candidate: it fits your digits, and isn't a theo
 | bound, forecast, shortcut | What a search can't find, where it would end, and when those settle the answer |
 | confirm, evidence | The exact check, and the digits that support a relation |
 | discover | Search, check, set a number aside and search again |
-| second_look, elimination | Find the relations that setting numbers aside has hidden |
+| second_look, elimination | Find the relations that setting numbers aside, or another relation, has hidden |
 | near_misses | Find the relations that one wrong number has hidden |
-| sizes | Search numbers of very different sizes apart |
+| sizes | Search numbers of very different sizes apart, and whole numbers |
 | near_cancelling, coarse | Find the relations that nearly cancelling numbers have hidden |
 | smallest | Exchange the relations for smaller ones, and put them in order |
 | span, lattice, completion | Steps that keep what follows from relations, LLL, and the relations that are fractions of others |
