@@ -460,15 +460,16 @@ test "one gap isn't measured in another by chance, when each has as many digits 
 
 type Numerator = Int where 1 <= it <= 99
 
-// Four of the digits go on the fraction, and six on beating chance.
-test "twelve digits show a fraction of the gap between numbers that nearly cancel" (
+// Four of the digits go on the fraction, and six on beating chance. A gap that hides only three
+// digits needs a few more, as the numbers' ordinary coincidences then compete with it.
+test "fifteen digits show a fraction of the gap between numbers that nearly cancel" (
   seed: u64,
   nearness: Nearness,
   top: Numerator,
   bottom: Numerator,
   withheld: Three,
 ) {
-  [row] = rows_shown(relations_of(beside_gap(seed, nearness, 12, (top, bottom)), withheld), 4)
+  [row] = rows_shown(relations_of(beside_gap(seed, nearness, 15, (top, bottom)), withheld), 4)
     else panic("not just one relation")
   expect row[2].mul_int(bottom) == row[3].mul_int(-top)
 }
