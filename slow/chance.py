@@ -55,6 +55,12 @@ def beside_gap(shape):
         "two pairs": (b + x, [a, near, b]),
         "zetas": (x, []),
     }[shape]
+
+    # Now and then, x is the gap in all its searched digits. Two numbers then agree from their first
+    # digit on, and are rightly a near miss with or without the third.
+    if short != x and abs(short - near) < Decimal(20).scaleb(-last):
+        return beside_gap(shape)
+
     zetas = [f"zeta{int(zeros * 3.3) + k}" for k in range(random.randint(1, 8))]
     lines = [f"{short:.{last}f}", *([f"{other:.90f}" for other in others] or ["1", *zetas])]
 
