@@ -45,9 +45,7 @@ fn Accounts.rewrite(edit self, take row: List<Integer>, end: Int) -> List<Intege
   for position in reverse 2..end {
     if row[position].is_zero() { continue }
     account = @account_of(position) else continue
-    var without = Elimination(row.size)
-    without.add(account, position)
-    row = without.apply(row)
+    row = without_number(row, position, account)
   }
 
   row

@@ -2,12 +2,12 @@
 // could be relations. It has only the searched digits.
 import big { Integer }
 import parallel
-import ./elimination { Elimination }
 import ./evidence
 import ./forecast
 import ./interval { digits_per_bit, log2 }
 import ./lattice { nearest_quotient }
-import ./pslq { Candidate, sum_of }
+import ./pslq { Candidate }
+import ./row { involved_in, is_all_zero, length_of, sum_of, without_number }
 import ./span { Span, exact_quotient, minus_multiple }
 import ./subject { Searched }
 
@@ -78,11 +78,6 @@ fn merit(row: [Integer], seen: Searched) -> F64 {
   evidence.digits_beyond_chance(row, sum_of(row, seen.values), seen.values)
 }
 
-// About how many bits it takes to write a row. By this, 2*a is simpler than a + b.
-fn length_of(row: [Integer]) -> F64 {
-  row.sum(each => log2(each.abs().mul_int(2).add_int(1).magnitude))
-}
-
 fn shortened(rows: [List<Integer>]) -> List<List<Integer>> {
   first = rows.first() else return []
   var span = Span(copy rows, first.size)
@@ -115,9 +110,7 @@ fn forms_of(
     // It may do without one of the combination's numbers, such as either of a pair.
     for i, each in other {
       if each.is_zero() or row[i].is_zero() { continue }
-      var without = Elimination(row.size)
-      without.add(other, i)
-      options.push((without.apply(row), F64.infinity()))
+      options.push((without_number(row, i, other), F64.infinity()))
     }
 
     // Or the digits may be enough to measure the multiple. Only those below it then rule out
@@ -130,7 +123,7 @@ fn forms_of(
 
   var forms = List<Candidate>()
   for (coefficients, most) in options.sorted_by(((coefficients, _)) => length_of(coefficients)) {
-    if coefficients.all(each => each.is_zero()) or not fits(coefficients, seen) { continue }
+    if is_all_zero(coefficients) or not fits(coefficients, seen) { continue }
     promised = min(merit(coefficients, seen), most)
     if promised <= 0.0 { continue }
 
@@ -147,7 +140,7 @@ fn forms_of(
 // Returns how many digits of each of its numbers a row accounts for, beyond those that it takes to
 // write. None count if it may just be one small gap measured in another.
 fn own_digits(row: [Integer], striking: [List<Integer>], seen: Searched) -> F64 {
-  involved = List.filled_by(row.size, i => i).filter(i => not row[i].is_zero())
+  involved = involved_in(row)
   loosest = involved.max_by(i => log2(row[i].magnitude) + seen.values[i].radius_log2())
     else panic("a form has a term")
   if striking.any(gap => explains(gap, row, loosest)) { return 0.0 }

@@ -7,7 +7,9 @@ import ./confirm { LinearRelation, PolynomialRelation, Term }
 import ./evidence { Support }
 import ./input { Constant }
 import ./interval { Interval, at_common_scale, digits_per_bit }
+import ./positions { all_positions, positions_where }
 import ./pslq { Candidate }
+import ./row { involved_in, is_all_zero, sum_of, with_first_positive, without_number }
 import ./shortcut { Degrees, Outlook }
 import ./subject { Searched, Subject }
 
@@ -98,7 +100,7 @@ const lookahead = 9
 
 // Takes steps for as long as a brief search is enough.
 fn brief_steps(subjects: [Subject]) -> List<Step> {
-  var steps = List<Step>(), kept = List.filled_by(subjects.size, i => i)
+  var steps = List<Step>(), kept = all_positions(subjects.size)
 
   // Each item has the positions of the numbers that one search will be among.
   var plan: List<List<Int>> = [kept]
@@ -154,7 +156,7 @@ type Step {
 fn step_from(found: Candidate, subjects: [Subject], seen: Searched) -> Step {
   candidate = first_positive(found)
   coefficients = candidate.coefficients
-  involved = List.filled_by(subjects.size, i => i).filter(i => not coefficients[i].is_zero())
+  involved = involved_in(coefficients)
   short = much_shorter(subjects, involved)
   set_aside = short else simplest(subjects, involved, coefficients)
   if judge_linear(candidate, subjects, seen) is some(finding) {
@@ -183,7 +185,7 @@ fn step_from(found: Candidate, subjects: [Subject], seen: Searched) -> Step {
 // A candidate can fit every digit and yet not convince, because a short number that it leaves out
 // is tiny too, so that the search had little room to fall. Returns such a number.
 fn short_bystander(coefficients: [Integer], subjects: [Subject]) -> Int? {
-  short = try much_shorter(subjects, List.filled_by(subjects.size, i => i))
+  short = try much_shorter(subjects, all_positions(subjects.size))
   _ = try confirm_linear(coefficients, subjects)
   short
 }
@@ -206,7 +208,7 @@ fn step_by_shortcut(subjects: [Subject], seen: Searched, is_first: Bool) -> Step
   }
 
   // Which short number is set aside would depend on the coincidence that the search ends in.
-  if much_shorter(subjects, List.filled_by(subjects.size, i => i)) is not none { return none }
+  if much_shorter(subjects, all_positions(subjects.size)) is not none { return none }
   finding = no_relation(subjects, try certain_reach(outlook))
   Step { finding, set_aside: none, clearance, is_ordinary: true }
 }
@@ -328,12 +330,6 @@ fn propose(seen: Searched) -> Candidate { seen.search_briefly() else seen.search
 
 fn first_positive(candidate: Candidate) -> Candidate {
   Candidate { ..candidate, coefficients: with_first_positive(candidate.coefficients) }
-}
-
-// Makes the first coefficient that isn't zero positive.
-fn with_first_positive(coefficients: [Integer]) -> List<Integer> {
-  first = coefficients.first_where(each => not each.is_zero()) else panic("a candidate has a term")
-  coefficients.map(each => each.mul_int(first.sign()))
 }
 
 fn digits_covered(candidate: Candidate) -> Int {

@@ -2,6 +2,7 @@
 // This module keeps those relations, and works out what another would be without those numbers.
 import big { Integer, Nat }
 import ./interval { log2 }
+import ./row { cancel_number, in_lowest_terms }
 
 // The relation has a coefficient for the number that it was solved for, and later ones have none.
 type Solved { coefficients: List<Integer>, position: Int }
@@ -36,15 +37,10 @@ pub fn Elimination.positions(self) -> List<Int> { @solved.map(solved => solved.p
 pub fn Elimination.apply(self, coefficients: [Integer]) -> List<Integer> {
   var rest = copy coefficients
   for solved in @solved {
-    (own, other) = (solved.coefficients[solved.position], rest[solved.position])
-    if other.is_zero() { continue }
-    rest = List.filled_by(rest.size, i => rest[i].mul(own).sub(solved.coefficients[i].mul(other)))
+    cancel_number(edit rest, solved.position, solved.coefficients)
   }
 
-  var common = Nat.zero()
-  for each in rest { common = common.gcd(each.magnitude) }
-  divisor = common.to_integer()
-  rest.map(each => each.div_rem_floor(divisor)?.quotient else each)
+  in_lowest_terms(rest)
 }
 
 // Returns the most bits that `apply` can add to a relation's largest coefficient.

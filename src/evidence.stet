@@ -1,6 +1,7 @@
 // How many digits support a relation, and whether they're enough to set it apart from chance.
 import big { Integer, Nat }
 import ./interval { Interval, digits_per_bit, log2 }
+import ./row { bits_to_write, length_of }
 
 // A coincidence has about one chance in a million of matching this many digits.
 pub const convincing_digits = 6.0
@@ -48,8 +49,7 @@ pub fn striking_fit(coefficients: [Integer], drop: F64, seen: [Interval]) -> Int
 
 // Returns how many more digits a combination cancels than the best of its size would by chance.
 pub fn digits_beyond_chance(coefficients: [Integer], sum: Interval, values: [Interval]) -> F64 {
-  largest = coefficients.map(each => log2(each.magnitude.shl(1).add(Nat.from_u64(1)))).max()
-    else panic("there are numbers")
+  largest = coefficients.map(each => bits_to_write(each)).max() else panic("there are numbers")
   rest = max(log2(sum.center.magnitude), sum.radius_log2())
   (log2(largest_term(coefficients, values)) - rest - F64(values.size) * largest) * digits_per_bit
 }
@@ -69,7 +69,7 @@ pub fn credible_drop(coefficients: [Integer], drop: F64, seen: [Interval]) -> F6
 // write its coefficients. Other terms that nearly cancel each other add nothing to this.
 pub fn digits_saved(coefficients: [Integer], values: [Interval], position: Int = 0) -> F64 {
   own_term = coefficients[position].magnitude.mul(values[position].center.magnitude)
-  length = coefficients.sum(each => log2(each.magnitude.shl(1).add(Nat.from_u64(1))))
+  length = length_of(coefficients)
   (log2(own_term) - log2(uncertainty(coefficients, values)) - length) * digits_per_bit
 }
 

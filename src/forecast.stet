@@ -5,6 +5,7 @@
 // Each range holds for all but about one search in 10,000. All sizes are in bits.
 import math { pi, tau }
 import ./interval { Interval, digits_per_bit, log2 }
+import ./positions { all_positions }
 
 pub data Forecast {
   count: Size,
@@ -35,7 +36,7 @@ pub fn of_powers(x: Interval, degree: Size) -> Forecast {
 
 fn of_logs(sizes: [F64], take radii: List<F64>) -> Forecast {
   top = sizes.find_max_by(size => size) else panic("a search has two numbers")
-  others = List.filled_by(sizes.size, i => i).filter(i => i != top)
+  others = all_positions(sizes.size).filter(i => i != top)
 
   // The largest number's term has to cancel the others, so its coefficient is smaller by its lead,
   // and its uncertainty counts for that much less. That needs its own size to be well known.

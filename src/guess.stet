@@ -3,6 +3,7 @@
 // only decides which searches are started ahead of their turn.
 import ./interval { Interval }
 import ./lanes
+import ./positions { positions_where }
 import ./pslq
 import ./triangle { Triangle }
 import ./wide { Wide }
@@ -24,7 +25,7 @@ pub fn set_aside(values: [Interval], count: Int) -> List<Int> {
   x = values.map(value => Wide.from_integer(value.center, unit))
   while positions.size < count and order.size > 2 {
     coefficients = first_relation(order.map(i => x[i])) else break
-    involved = List.filled_by(order.size, k => k).filter(k => coefficients[k] != 0.0)
+    involved = positions_where(coefficients, each => each != 0.0)
     simplest = involved.min_by(k => (values[order[k]].is_exact(), coefficients[k].abs(), order[k]))
       else break
     positions.push(order.remove(simplest))

@@ -16,7 +16,7 @@ pub fn identify(subjects: [Subject]) -> Finding {
   claim if result is :formula(relation, _) { starts_with(relation, subjects[0]) }
 
   var accounts = Accounts(subjects), missed: Finding? = none, reach: Int? = none
-  all = List.filled_by(subjects.size, i => i)
+  all = all_positions(subjects.size)
   usable = all.filter(i => not accounts.found_together.has(i))
 
   // Fewer numbers need fewer digits, but leaving some out can make the relation far larger.

@@ -78,9 +78,7 @@ fn Progress.report_if_missed(
   rest = @shown.apply(spread(found.coefficients, positions, subjects.size))
   (coefficients, left) = (@left.map(i => rest[i]), @left.map(i => subjects[i]))
   seen = Searched.of(left)
-  if coefficients.all(each => each.is_zero()) or not coarse.fits(coefficients, seen) {
-    return false
-  }
+  if is_all_zero(coefficients) or not coarse.fits(coefficients, seen) { return false }
 
   step = step_from(Candidate { ..found, coefficients }, left, seen)
   if step.finding is not :near_miss(..) { return false }
@@ -108,7 +106,7 @@ fn is_better(a: [Finding], b: [Finding], subjects: [Subject]) -> Bool {
     known.add(rest, rest.find_where(each => not each.is_zero()) else panic("they're independent"))
   }
 
-  if b_rows.any(row => known.apply(row).any(each => not each.is_zero())) {
+  if b_rows.any(row => not is_all_zero(known.apply(row))) {
     return total_size(a_rows).mul_int(4).compare(total_size(b_rows)) < 0
   }
 

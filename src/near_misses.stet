@@ -11,13 +11,9 @@ fn Progress.combine(edit self, missed: Candidate, subjects: [Subject]) -> Bool {
   for earlier in copy @near_misses {
     for suspect, coefficient in earlier.coefficients {
       if coefficient.is_zero() or missed.coefficients[suspect].is_zero() { continue }
-      var without = Elimination(subjects.size)
-      without.add(earlier.coefficients, suspect)
-      coefficients = without.apply(missed.coefficients)
+      coefficients = without_number(missed.coefficients, suspect, earlier.coefficients)
       combined = Candidate { coefficients, reach: 0.0, drop: min(earlier.drop, missed.drop) }
-      if @show_if_new(combined, List.filled_by(subjects.size, i => i), subjects, seen) {
-        return true
-      }
+      if @show_if_new(combined, all_positions(subjects.size), subjects, seen) { return true }
     }
   }
 

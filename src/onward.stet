@@ -2,7 +2,8 @@
 // the values of those that don't cancel are the numbers for another search.
 part of pslq
 
-import big { Nat }
+import ./positions { positions_where }
+import ./row { sum_of }
 
 // A candidate that fell fewer digits than this is taken for a coincidence.
 const least_onward_drop = 3.0
@@ -23,8 +24,7 @@ pub fn search_onward(values: [Interval]) -> List<Candidate> {
     cancelled = cancelling(basis, sums)
     found.extend(cancelled)
     if cancelled.all(candidate => candidate.drop < least_onward_drop) { break }
-    basis =
-      List.filled_by(sums.size, i => i).filter(i => not sums[i].may_be_zero()).map(i => basis[i])
+    basis = positions_where(sums, sum => not sum.may_be_zero()).map(i => basis[i])
     sums.retain(sum => not sum.may_be_zero())
   }
 
@@ -60,16 +60,6 @@ fn cancelling(basis: [List<Integer>], sums: [Interval]) -> List<Candidate> {
   }
 
   found
-}
-
-pub fn sum_of(coefficients: [Integer], values: [Interval]) -> Interval {
-  var center = Integer.from_int(0), radius = Nat.zero()
-  for i, value in values {
-    center = center.add(coefficients[i].mul(value.center))
-    radius = radius.add(coefficients[i].magnitude.mul(value.radius))
-  }
-
-  Interval { center, radius, places: values[0].places }
 }
 
 fn combined(weights: [Number], rows: [List<Integer>]) -> List<Integer> {

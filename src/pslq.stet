@@ -14,6 +14,7 @@ import big { Integer }
 import ./batch { Batch }
 import ./interval { Interval, digits_per_bit, power_of_ten }
 import ./multiword { Number, word_bits }
+import ./positions { all_positions }
 
 // H has this many bits more than the inputs need, to absorb the rounding of every step.
 const guard_bits = 128
@@ -74,7 +75,7 @@ pub fn search(values: [Interval]) -> Candidate {
 
 // With the largest value last, no column of the first H is scaled by anything small.
 pub fn by_magnitude(values: [Interval]) -> List<Int> {
-  var order = List.filled_by(values.size, i => i)
+  var order = all_positions(values.size)
   order.sort_with((a, b) => values[a].center.magnitude.compare(values[b].center.magnitude) < 0)
   order
 }

@@ -33,7 +33,7 @@ type Progress {
 }
 
 fn search_all(subjects: [Subject], looks_coarsely: Bool) -> Progress {
-  left = List.filled_by(subjects.size, i => i)
+  left = all_positions(subjects.size)
   var progress = Progress { shown: Elimination(subjects.size), left, looks_coarsely }
   while progress.search_left(subjects) {}
   progress
@@ -121,7 +121,7 @@ fn Progress.show_if_new(
   candidate = first_positive(found)
   finding = judge_linear(candidate, positions.map(i => subjects[i]), seen) else return false
   rest = @shown.apply(spread(candidate.coefficients, positions, subjects.size))
-  involved = List.filled_by(rest.size, i => i).filter(i => not rest[i].is_zero())
+  involved = involved_in(rest)
   if involved.is_empty() { return false }
 
   // A coincidence among tiny numbers can hide in the uncertainty of a relation that's known.

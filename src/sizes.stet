@@ -16,10 +16,9 @@ fn groups_by_size(seen: Searched) -> List<List<Int>> {
   limit = smallest + alike_bits
   if largest <= limit or smallest > (largest + noise) / 2.0 + alike_bits { return [] }
 
-  all = List.filled_by(sizes.size, i => i)
-  [all.filter(i => sizes[i] > limit), all.filter(i => sizes[i] <= limit)].filter(
-    group => group.size >= 2
-  )
+  larger = positions_where(sizes, size => size > limit)
+  tiny = positions_where(sizes, size => size <= limit)
+  [larger, tiny].filter(group => group.size >= 2)
 }
 
 // If the step found nothing, returns what's found in a group of one size. The other numbers stay
@@ -44,7 +43,7 @@ fn or_by_size(take step: Step, subjects: [Subject], seen: Searched) -> Step {
 // A decimal's uncertainty can swamp large whole numbers too. They always have some relation, so
 // this looks only for one that's far smaller than chance would give.
 fn among_whole_numbers(subjects: [Subject]) -> Step? {
-  group = List.filled_by(subjects.size, i => i).filter(i => subjects[i].seen.is_exact())
+  group = positions_where(subjects, subject => subject.seen.is_exact())
   if group.size < 2 or group.size == subjects.size { return none }
   wholes = group.map(i => subjects[i])
   seen = Searched.of(wholes)

@@ -28,7 +28,7 @@ fn search_group(subjects: [Subject], tries: Size) -> Finding? {
 
   // The fall is left to luck, while counting the combinations of this size gives every small
   // relation the same margin.
-  sum = pslq.sum_of(found.coefficients, seen.values)
+  sum = sum_of(found.coefficients, seen.values)
   merit = evidence.digits_beyond_chance(found.coefficients, sum, seen.values) - F64(tries).log10()
   finding = step_from(Candidate { ..found, drop: min(found.drop, merit) }, subjects, seen).finding
   if finding is :no_relation(..) or not is_about(finding, subjects[0].constant.name) { return none }

@@ -78,7 +78,7 @@ fn made_smaller(found: [List<Integer>], judge: Judge) -> List<List<Integer>> {
   claim say_the_same(result, found, judge.subjects.size)
 
   var span = Span(copy found, judge.subjects.size)
-  var positions = List.filled_by(found.size, k => k)
+  var positions = all_positions(found.size)
   while not complete(edit span, edit positions, judge) {}
   shorten_together(edit span, judge)
   shorten_in_pairs(edit span, judge)
