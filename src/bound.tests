@@ -23,7 +23,7 @@ fn norm(coefficients: [Integer]) -> F64 {
 test "the bound is just below the coincidence that a search ends with" (seed: u64, count: Count) {
   values = unrelated(seed, count, 60)
   bound = bound_for(values) else panic("there's no relation")
-  found = norm(plain_pslq.search(values).coefficients)
+  found = norm(plain_pslq.search(values).candidate.coefficients)
   expect found - 12.0 / F64(count) - 3.0 < bound.least_norm() <= found
   expect bound.least_norm() <= bound.least_norm_but_one()
   expect bound.unevenness() is some((largest, last)) and last <= largest < 1.0 + 24.0 / F64(count)

@@ -11,10 +11,10 @@ import ./row { involved_in, is_all_zero, length_of, sum_of, without_number }
 import ./span { Span, exact_quotient, minus_multiple }
 import ./subject { Searched }
 
-// With less precision than this, in bits, a fall can be too short for the lean search to notice.
+// With less precision than this, in bits, a drop can be too short for the lean search to notice.
 const least_watched_precision = 128.0
 
-// With fewer bits than this for each number, only a steep fall could stand out from chance.
+// With fewer bits than this for each number, only a steep drop could stand out from chance.
 const least_room = 3.0
 
 // A combination nearly cancels if it beats chance by this many digits.
@@ -24,7 +24,7 @@ const least_merit = 3.0
 pub fn may_help(seen: Searched) -> Bool {
   expected = forecast.of_values(seen.values)
   (expected.precision < least_watched_precision and expected.norm >= least_room)
-    or not seen.falls_evenly()
+    or not seen.drops_evenly()
 }
 
 // A relation that's only known up to multiples of the combinations that nearly cancel.
@@ -41,7 +41,7 @@ type Haul {
   rows: List<List<Integer>>,
   // Combinations of those that only nearly cancel.
   near: List<List<Integer>>,
-  fell_from: F64,
+  dropped_from: F64,
 }
 
 // There are none unless a small combination nearly cancels.
@@ -53,7 +53,7 @@ pub fn leads(seen: Searched, known: [List<Integer>]) -> List<Lead> {
   hauls = parallel.map(blurs.filter_map(bits => bits.to_int(0, 1 << 40)), blur => {
     found = seen.search_coarsely(blur + 2, known)
     near = precise_first(found.rows, seen).filter(row => not fits(row, seen))
-    Haul { rows: shortened(found.rows), near, fell_from: found.fell_from }
+    Haul { rows: shortened(found.rows), near, dropped_from: found.dropped_from }
   })
 
   striking = hauls.flat_map(haul => haul.near.filter(row => merit(row, seen) > least_merit))
@@ -129,9 +129,9 @@ fn forms_of(
 
     // Its merit includes the digits of whatever nearly cancels within it, which any coincidence
     // would have too. So it also needs a fall, or else digits of its own.
-    fall = (haul.fell_from - sum_of(coefficients, seen.values).radius_log2()) * digits_per_bit
+    fall = (haul.dropped_from - sum_of(coefficients, seen.values).radius_log2()) * digits_per_bit
     drop = min(promised, max(fall, own_digits(coefficients, striking, seen)))
-    forms.push(Candidate { coefficients, reach: 0.0, drop })
+    forms.push(Candidate { coefficients, drop })
   }
 
   forms

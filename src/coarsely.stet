@@ -8,8 +8,8 @@ import ./span { Span, minus_multiple }
 
 pub data Cancelled {
   rows: List<List<Integer>>,
-  // The log2 of the smallest sum that the search fell from, to reach any of them.
-  fell_from: F64,
+  // The log2 of the smallest sum that the search dropped from, to reach any of them.
+  dropped_from: F64,
 }
 
 // Returns independent combinations that cancel, if each number has 2^blur times the uncertainty of
@@ -21,7 +21,7 @@ pub fn search_coarsely(precise: [Interval], blur: Size, known: [List<Integer>]) 
   values = precise.map(value => Interval { ..value, radius: widest.radius.shl(blur) })
   usual_bits = forecast.of_values(precise).norm
 
-  var found = basis_starting_with(known, values.size), fell_from = F64.infinity()
+  var found = basis_starting_with(known, values.size), dropped_from = F64.infinity()
   var basis = found.split_off(known.size)
   loop {
     // The other rows can have huge multiples of those found, whose uncertainty would swamp them.
@@ -45,12 +45,12 @@ pub fn search_coarsely(precise: [Interval], blur: Size, known: [List<Integer>]) 
     found.push(basis.pop() else panic("there are two rows"))
     for sum in basis.map(row => sum_of(row, values)) {
       if not sum.may_be_zero() {
-        fell_from = min(fell_from, interval.log2(sum.center.magnitude))
+        dropped_from = min(dropped_from, interval.log2(sum.center.magnitude))
       }
     }
   }
 
-  Cancelled { rows: found, fell_from }
+  Cancelled { rows: found, dropped_from }
 }
 
 // Returns combinations that make up every other. The first few make up the known ones.

@@ -8,7 +8,7 @@ import ./evidence { Support }
 import ./input { Constant }
 import ./interval { Interval, at_common_scale, digits_per_bit }
 import ./positions { all_positions, positions_where }
-import ./pslq { Candidate }
+import ./pslq { Candidate, Ending }
 import ./row { involved_in, is_all_zero, sum_of, with_first_positive, without_number }
 import ./shortcut { Degrees, Outlook }
 import ./subject { Searched, Subject }
@@ -91,7 +91,7 @@ fn next_step(subjects: [Subject], is_first: Bool, has_many: Bool) -> (Step, Bool
 // Of several relations, it may come to another than the full search would, but any will do.
 fn lean_step(subjects: [Subject]) -> Step? {
   seen = Searched.of(subjects)
-  step = step_from(try seen.lean_search(), subjects, seen)
+  step = try found_step(try seen.lean_search(), subjects, seen)
   if step.finding.is_relation() and step.drop >= evidence.convincing_digits { step } else { none }
 }
 
@@ -153,33 +153,38 @@ type Step {
   is_in_doubt: Bool = false,
 }
 
-fn step_from(found: Candidate, subjects: [Subject], seen: Searched) -> Step {
+fn step_from(ending: Ending, subjects: [Subject], seen: Searched) -> Step {
+  if found_step(ending.candidate, subjects, seen) is some(step) { return step }
+
+  // If one short number stopped the search, the long ones can go further without it.
+  coefficients = ending.candidate.coefficients
+  finding = no_relation(subjects, digits_covered(ending))
+  clearance = ending.reach / digits_per_bit
+  is_in_doubt = confirm_linear(coefficients, subjects) is not none
+  spoiler =
+    much_shorter(subjects, involved_in(coefficients)) else short_bystander(coefficients, subjects)
+  Step { finding, set_aside: spoiler, clearance, is_in_doubt }
+}
+
+// Returns the step for a candidate that's a relation or a near miss.
+fn found_step(found: Candidate, subjects: [Subject], seen: Searched) -> Step? {
   candidate = first_positive(found)
   coefficients = candidate.coefficients
   involved = involved_in(coefficients)
-  short = much_shorter(subjects, involved)
-  set_aside = short else simplest(subjects, involved, coefficients)
+  set_aside = much_shorter(subjects, involved) else simplest(subjects, involved, coefficients)
   if judge_linear(candidate, subjects, seen) is some(finding) {
     return Step { finding, set_aside, coefficients, drop: candidate.drop }
   }
 
   drop = evidence.credible_drop(coefficients, candidate.drop, seen.values)
-  if evidence.striking_fit(coefficients, drop, seen.values) is some(digits) {
-    names = involved.map(i => subjects[i].constant.name)
-    return Step {
-      finding: :near_miss(names, digits, involved.map(i => coefficients[i])),
-      set_aside,
-      coefficients,
-      drop: candidate.drop,
-    }
+  digits = try evidence.striking_fit(coefficients, drop, seen.values)
+  names = involved.map(i => subjects[i].constant.name)
+  Step {
+    finding: :near_miss(names, digits, involved.map(i => coefficients[i])),
+    set_aside,
+    coefficients,
+    drop: candidate.drop,
   }
-
-  // If one short number stopped the search, the long ones can go further without it.
-  finding = no_relation(subjects, digits_covered(candidate))
-  clearance = candidate.reach / digits_per_bit
-  is_in_doubt = confirm_linear(coefficients, subjects) is not none
-  spoiler = short else short_bystander(coefficients, subjects)
-  Step { finding, set_aside: spoiler, clearance, is_in_doubt }
 }
 
 // A candidate can fit every digit and yet not convince, because a short number that it leaves out
@@ -203,8 +208,8 @@ fn step_by_shortcut(subjects: [Subject], seen: Searched, is_first: Bool) -> Step
 
   clearance = outlook.clearance()
   if outlook.confirmed(() => if is_first { guess } else { seen.lean_search() }) is some(candidate) {
-    step = step_from(candidate, subjects, seen)
-    return if step.finding is :no_relation(..) { none } else { Step { ..step, clearance } }
+    step = try found_step(candidate, subjects, seen)
+    return Step { ..step, clearance }
   }
 
   // Which short number is set aside would depend on the coincidence that the search ends in.
@@ -276,9 +281,9 @@ fn search_degree(subject: Subject, degree: Size, outlook: Outlook) -> Finding {
     return finding
   }
 
-  candidate = first_positive(propose(seen))
-  report_polynomial(candidate, subject, seen)
-    else :no_polynomial(subject.constant.name, degree, digits_covered(candidate))
+  ending = propose(seen)
+  report_polynomial(first_positive(ending.candidate), subject, seen)
+    else :no_polynomial(subject.constant.name, degree, digits_covered(ending))
 }
 
 // Returns the polynomial or the near miss that a candidate amounts to, if either.
@@ -326,14 +331,14 @@ fn simplest(subjects: [Subject], involved: [Int], coefficients: [Integer]) -> In
     else panic("a candidate has a term")
 }
 
-fn propose(seen: Searched) -> Candidate { seen.search_briefly() else seen.search() }
+fn propose(seen: Searched) -> Ending { seen.search_briefly() else seen.search() }
 
 fn first_positive(candidate: Candidate) -> Candidate {
   Candidate { ..candidate, coefficients: with_first_positive(candidate.coefficients) }
 }
 
-fn digits_covered(candidate: Candidate) -> Int {
-  coefficient_digits(candidate.reach, candidate.coefficients.size)
+fn digits_covered(ending: Ending) -> Int {
+  coefficient_digits(ending.reach, ending.candidate.coefficients.size)
 }
 
 // Returns the digits that a fruitless search would cover, unless that's too close to call.

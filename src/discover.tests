@@ -210,10 +210,12 @@ test "a power of a polynomial that's merely small isn't a near miss" {
   expect find_polynomial(x, 4) is :no_polynomial("x", 4, _)
 }
 
-fn plain_propose(seen: Searched) -> Candidate {
-  found = plain_pslq.search(seen.values)
+fn plain_propose(seen: Searched) -> Ending {
+  ending = plain_pslq.search(seen.values)
+  found = ending.candidate
   first = found.coefficients.first_where(each => not each.is_zero()) else panic("no terms")
-  Candidate { ..found, coefficients: found.coefficients.map(each => each.mul_int(first.sign())) }
+  coefficients = found.coefficients.map(each => each.mul_int(first.sign()))
+  Ending { ..ending, candidate: Candidate { ..found, coefficients } }
 }
 
 // This is `polynomial_relation` without its tuning: it searches every degree in full.
@@ -222,7 +224,8 @@ fn plain_polynomial(subject: Subject, max_degree: Int) -> Finding {
   var degree = 1, near_miss: Finding? = none
   loop {
     seen = Searched.of_powers(subject, degree)
-    candidate = plain_propose(seen)
+    ending = plain_propose(seen)
+    candidate = ending.candidate
     coefficients = candidate.coefficients
     if judge_polynomial(candidate, subject.constant, seen) is some(finding) { return finding }
     if evidence.striking_fit(coefficients, candidate.drop, seen.values) is some(digits)
@@ -231,7 +234,7 @@ fn plain_polynomial(subject: Subject, max_degree: Int) -> Finding {
     }
 
     if degree == max_degree or degree >= subject.constant.value.significant_digits() {
-      return near_miss else :no_polynomial(name, degree, digits_covered(candidate))
+      return near_miss else :no_polynomial(name, degree, digits_covered(ending))
     }
 
     degree += 1
@@ -286,7 +289,8 @@ fn plain_linear(take subjects: List<Subject>) -> List<Finding> {
 // Returns what one search finds, and the number to set aside.
 fn plain_step(subjects: [Subject]) -> (Finding, Int?) {
   seen = Searched.of(subjects)
-  candidate = plain_propose(seen)
+  ending = plain_propose(seen)
+  candidate = ending.candidate
   coefficients = candidate.coefficients
   involved = List.filled_by(subjects.size, i => i).filter(i => not coefficients[i].is_zero())
   var short = much_shorter(subjects, involved)
@@ -299,7 +303,7 @@ fn plain_step(subjects: [Subject]) -> (Finding, Int?) {
   }
 
   short = short else short_bystander(coefficients, subjects)
-  var reach = digits_covered(candidate)
+  var reach = digits_covered(ending)
   for group in groups_by_size(seen) {
     (finding, at) = plain_step(group.map(i => subjects[i]))
     :no_relation(_, group_reach) = finding else return (finding, at.map(k => group[k]))

@@ -54,7 +54,7 @@ pub fn digits_beyond_chance(coefficients: [Integer], sum: Interval, values: [Int
   (log2(largest_term(coefficients, values)) - rest - F64(values.size) * largest) * digits_per_bit
 }
 
-// Returns as much of a drop as the coefficients' size allows. Beside two gaps, a search can fall
+// Returns as much of a drop as the coefficients' size allows. Beside two gaps, a search can drop
 // to a coincidence from a combination that's far larger than the best of its size.
 pub fn credible_drop(coefficients: [Integer], drop: F64, seen: [Interval]) -> F64 {
   // There are at least this many smaller combinations, and one of them may cancel by chance.

@@ -5,7 +5,9 @@ fn check(values: [Interval], expected: Forecast) {
   found = plain_pslq.search(values)
   (least, most) = expected.reach() else panic("there are plenty of digits")
   expect least <= found.reach / digits_per_bit <= most
-  expect found.coefficients.all(each => log2(each.magnitude) < expected.longest_candidate())
+  expect found.candidate.coefficients.all(
+    each => log2(each.magnitude) < expected.longest_candidate()
+  )
 }
 
 // The seeds are fixed, since a forecast is allowed to miss once in a while.

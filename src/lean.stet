@@ -27,13 +27,13 @@ type Search {
   transposed: Matrix,
 }
 
-// Returns a combination that cancels within the uncertainty, if the search falls to one by more
-// than a batch can. Its reach isn't measured. All the values have the same number of places.
+// Returns a combination that cancels within the uncertainty, if the search drops to one by more
+// than a batch can. All the values have the same number of places.
 pub fn search(values: [Interval]) -> Candidate? {
   require values.size >= 2
 
   order = pslq.by_magnitude(values)
-  (state, :fall) = (try searched(values, order)) else return none
+  (state, :drop) = (try searched(values, order)) else return none
 
   (row, last) = (values.size - 2, values.size - 1)
   coefficients = state.coefficients.columns.map(each => each.to_integer(row))
@@ -44,26 +44,26 @@ pub fn search(values: [Interval]) -> Candidate? {
   }
 
   if state.y.to_integer(row).magnitude.compare(noise) > 0 or common.to_u64() != 1 { return none }
-  Candidate(coefficients, order, 0.0, log2(state.y.to_integer(last).magnitude) - log2(noise))
+  Candidate(coefficients, order, log2(state.y.to_integer(last).magnitude) - log2(noise))
 }
 
-// Says whether the search uses up the digits with no long fall. If so, no small combination cancels
+// Says whether the search uses up the digits with no long drop. If so, no small combination cancels
 // or nearly does.
-pub fn falls_evenly(values: [Interval]) -> Bool {
+pub fn drops_evenly(values: [Interval]) -> Bool {
   require values.size >= 2
 
   searched(values, pslq.by_magnitude(values)) is some((_, :floor))
 }
 
-type Ending = fall | floor | overflow
+type Stop = drop | floor | overflow
 
-fn searched(values: [Interval], order: [Int]) -> (Search, Ending)? {
+fn searched(values: [Interval], order: [Int]) -> (Search, Stop)? {
   expected = forecast.of_values(values)
   longest = try expected.longest_candidate().to_int(0, 1 << 40)
   var state = Search.new(order.map(i => values[i].center), longest)
   largest = log2(values[order[values.size - 1]].center.magnitude)
-  ending = state.run(largest - expected.precision + expected.norm)
-  (state, ending)
+  stop = state.run(largest - expected.precision + expected.norm)
+  (state, stop)
 }
 
 // The values are in order of magnitude, and no coefficient is expected to have more bits than this.
@@ -71,7 +71,7 @@ fn Search.new(x: [Integer], coefficient_bits: Size) -> Search {
   n = x.size
   lead = x[n - 1].magnitude.bit_length() - x[n - 2].magnitude.bit_length()
 
-  // A number far above the rest would make the first swap fall too far. So its combination starts
+  // A number far above the rest would make the first swap drop too far. So its combination starts
   // with the rest taken away from it, and goes first, as the longest.
   is_lopsided = lead > lopsided_bits
   shares = if is_lopsided { shares_of_last(x) } else { [] }
@@ -106,9 +106,9 @@ fn shares_of_last(x: [Integer]) -> List<Integer> {
   })
 }
 
-// Stops if the next swap would fall too far for floats to follow, as it does to a relation.
+// Stops if the next swap would drop too far for floats to follow, as it does to a relation.
 // Gives up if the last value is down to 2^floor first.
-simd fn Search.run(edit self, floor: F64) -> Ending {
+simd fn Search.run(edit self, floor: F64) -> Stop {
   claim never allocates
 
   last = @h.size - 1
@@ -116,12 +116,12 @@ simd fn Search.run(edit self, floor: F64) -> Ending {
     unit = @y.write_floats(edit @floats)
     if not (lanes.at(@floats, last).abs().log2() + F64(unit) > floor) { return :floor }
     @h.refresh_last_row(@floats)
-    has_fallen = @plan_batch()
+    has_dropped = @plan_batch()
 
     @transposed.transpose_from(@h.weights)
     if not @y.multiply(@transposed) or not @coefficients.multiply(@transposed) { return :overflow }
-    if not has_fallen {
-      return if @coefficients.settle() { :fall } else { :overflow }
+    if not has_dropped {
+      return if @coefficients.settle() { :drop } else { :overflow }
     }
   }
 }

@@ -9,7 +9,7 @@ type Digits = Int where 1 <= it <= 12
 test "it finds the plain search's relation" (seed: u64, count: Count, digits: Digits) {
   values = plant(seed, count, digits, count * (digits + 2) + 20).values
   found = search(values) else panic("no relation")
-  plain = plain_pslq.search(values)
+  plain = plain_pslq.search(values).candidate
   expect is_same_relation(found.coefficients, plain.coefficients)
   expect found.drop > 6.0 and plain.drop > 6.0
 }

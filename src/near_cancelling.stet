@@ -80,7 +80,7 @@ fn Progress.report_if_missed(
   seen = Searched.of(left)
   if is_all_zero(coefficients) or not coarse.fits(coefficients, seen) { return false }
 
-  step = step_from(Candidate { ..found, coefficients }, left, seen)
+  step = found_step(Candidate { ..found, coefficients }, left, seen) else return false
   if step.finding is not :near_miss(..) { return false }
   _ = @record(step, subjects)
   true

@@ -12,7 +12,7 @@ fn Progress.combine(edit self, missed: Candidate, subjects: [Subject]) -> Bool {
     for suspect, coefficient in earlier.coefficients {
       if coefficient.is_zero() or missed.coefficients[suspect].is_zero() { continue }
       coefficients = without_number(missed.coefficients, suspect, earlier.coefficients)
-      combined = Candidate { coefficients, reach: 0.0, drop: min(earlier.drop, missed.drop) }
+      combined = Candidate { coefficients, drop: min(earlier.drop, missed.drop) }
       if @show_if_new(combined, all_positions(subjects.size), subjects, seen) { return true }
     }
   }

@@ -5,11 +5,11 @@ part of pslq
 import ./positions { positions_where }
 import ./row { sum_of }
 
-// A candidate that fell fewer digits than this is taken for a coincidence.
+// A candidate that dropped fewer digits than this is taken for a coincidence.
 const least_onward_drop = 3.0
 
 // Returns independent candidates, until a search ends in coincidences alone. No number is left out
-// along the way, so the later relations don't need larger coefficients. The reach isn't measured.
+// along the way, so the later relations don't need larger coefficients.
 pub fn search_onward(values: [Interval]) -> List<Candidate> {
   require values.all(value => value.places == values[0].places)
 
@@ -56,7 +56,7 @@ fn cancelling(basis: [List<Integer>], sums: [Interval]) -> List<Candidate> {
   for i, sum in sums {
     if not sum.may_be_zero() { continue }
     drop = smallest.map(bits => max(bits - sum.radius_log2(), 0.0)) else 0.0
-    found.push(Candidate { coefficients: basis[i], reach: 0.0, drop: drop * digits_per_bit })
+    found.push(Candidate { coefficients: basis[i], drop: drop * digits_per_bit })
   }
 
   found

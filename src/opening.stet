@@ -8,7 +8,7 @@ import ./wide { Wide }
 const radix = F64(1 << word_bits)
 
 // Returns what `search` does, if that takes it just one batch.
-pub fn search_briefly(values: [Interval]) -> Candidate? {
+pub fn search_briefly(values: [Interval]) -> Ending? {
   require values.size >= 2, values.all(value => value.places == values[0].places)
 
   order = by_magnitude(values)
@@ -36,7 +36,7 @@ pub fn search_briefly(values: [Interval]) -> Candidate? {
 
   largest_diagonal = batch.largest_diagonal.log2() + F64(word_bits)
   previous_y = value_log2(batch.combination(last - 1), values, order)
-  Candidate.new(coefficients, order, largest_diagonal, previous_y - noise)
+  Ending(Candidate(coefficients, order, previous_y - noise), largest_diagonal)
 }
 
 // This is `first_h`. Its extra precision lets it give the floats that the words would, apart from

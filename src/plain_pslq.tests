@@ -1,7 +1,7 @@
 // The search as it was before it was tuned. Tests compare the tuned one with it.
 import big { Integer }
 import ./plain_batch { Batch }
-import ./pslq { Candidate }
+import ./pslq { Candidate, Ending }
 import ./interval { Interval, digits_per_bit, power_of_ten }
 import ./multiword { Number, word_bits }
 
@@ -38,7 +38,7 @@ type Search {
 type Rotation { cos: Number, sin: Number, left: Number, right: Number }
 
 // All the values have to have the same number of places.
-pub fn search(values: [Interval]) -> Candidate {
+pub fn search(values: [Interval]) -> Ending {
   require values.size >= 2, values.all(value => value.places == values[0].places)
 
   // With the largest value last, no column of the first H is scaled by anything small.
@@ -53,10 +53,10 @@ pub fn search(values: [Interval]) -> Candidate {
     coefficients[i] = state.combinations[last][position].to_integer()
   }
 
-  Candidate {
-    coefficients,
+  drop = max(state.y(last - 1).log2() - state.noise(last), 0.0) * digits_per_bit
+  Ending {
+    candidate: Candidate { coefficients, drop },
     reach: -state.largest_diagonal * digits_per_bit,
-    drop: max(state.y(last - 1).log2() - state.noise(last), 0.0) * digits_per_bit,
   }
 }
 

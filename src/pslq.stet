@@ -26,11 +26,16 @@ pub data Candidate {
   // These cancel within the inputs' uncertainty. If there's no true relation, they're the first
   // coincidence that the search came upon.
   coefficients: List<Integer>,
+  // How many digits the last swap took off the sum, to land within the uncertainty. A coincidence
+  // drops k digits about once in 10^k searches.
+  drop: F64,
+}
+
+// How a full search has ended.
+pub data Ending {
+  candidate: Candidate,
   // The log10 of the Euclidean norm below which the search saw no relation. It's an estimate.
   reach: F64,
-  // How many digits the last swap fell, to land within the uncertainty. A coincidence falls k
-  // digits about once in 10^k searches.
-  drop: F64,
 }
 
 type Row = List<Number>
@@ -60,7 +65,7 @@ type Search {
 type Rotation { cos: Number, sin: Number, left: Number, right: Number }
 
 // All the values have to have the same number of places.
-pub fn search(values: [Interval]) -> Candidate {
+pub fn search(values: [Interval]) -> Ending {
   require values.size >= 2, values.all(value => value.places == values[0].places)
 
   order = by_magnitude(values)
@@ -70,7 +75,7 @@ pub fn search(values: [Interval]) -> Candidate {
   last = values.size - 1
   coefficients = state.combinations[last][..values.size].map(each => each.to_integer())
   drop = state.y(last - 1).log2() - state.noise(last)
-  Candidate.new(coefficients, order, state.largest_diagonal, drop)
+  Ending(Candidate(coefficients, order, drop), state.largest_diagonal)
 }
 
 // With the largest value last, no column of the first H is scaled by anything small.
@@ -80,20 +85,16 @@ pub fn by_magnitude(values: [Interval]) -> List<Int> {
   order
 }
 
-// Puts the coefficients back in the caller's order. The other two numbers are in bits.
-pub fn Candidate.new(
-  sorted: [Integer],
-  order: [Int],
-  largest_diagonal: F64,
-  drop: F64,
-) -> Candidate {
+// Puts the coefficients back in the caller's order. The drop is given in bits.
+pub fn Candidate.new(sorted: [Integer], order: [Int], drop: F64) -> Candidate {
   var coefficients = List.filled(order.size, Integer.from_int(0))
   for position, i in order { coefficients[i] = sorted[position] }
-  Candidate {
-    coefficients,
-    reach: -largest_diagonal * digits_per_bit,
-    drop: max(drop, 0.0) * digits_per_bit,
-  }
+  Candidate { coefficients, drop: max(drop, 0.0) * digits_per_bit }
+}
+
+// The largest diagonal entry is given as its log2.
+fn Ending.new(take candidate: Candidate, largest_diagonal: F64) -> Ending {
+  Ending { candidate, reach: -largest_diagonal * digits_per_bit }
 }
 
 // Allocates all the words that the search will use. The values are in order of magnitude.

@@ -22,7 +22,7 @@ fn cancels(coefficients: [Integer], values: [Interval]) -> Bool {
 test "a planted relation is found" (seed: u64, count: Count, digits: Digits) {
   planted = plant(seed, count, digits, count * digits + 12)
   found = search(planted.values)
-  expect is_same_relation(found.coefficients, planted.coefficients)
+  expect is_same_relation(found.candidate.coefficients, planted.coefficients)
 
   // The reach mustn't rule out a relation that's there.
   expect found.reach <= F64(digits) + F64(count).sqrt().log10()
@@ -30,19 +30,19 @@ test "a planted relation is found" (seed: u64, count: Count, digits: Digits) {
 
 test "a relation is found among numbers of very different sizes" (seed: u64, count: Count) {
   planted = plant(seed, count, 3, 40, spread: 150)
-  expect is_same_relation(search(planted.values).coefficients, planted.coefficients)
+  expect is_same_relation(search(planted.values).candidate.coefficients, planted.coefficients)
 }
 
 test "a long combination that cancels by chance doesn't end the search" {
   planted = plant(1, 7, 3, 40, spread: 150)
-  expect is_same_relation(search(planted.values).coefficients, planted.coefficients)
+  expect is_same_relation(search(planted.values).candidate.coefficients, planted.coefficients)
 }
 
 test "unrelated numbers use up their digits, and no more" (seed: u64, count: Count) {
   var rng = random.new(seed)
   values = List.filled_by(count, _ => decimal(random_integer(edit rng, 60), 60))
   found = search(values)
-  expect cancels(found.coefficients, values)
+  expect cancels(found.candidate.coefficients, values)
   expect (found.reach - 60.0 / F64(count)).abs() < 3.0
 }
 
@@ -52,14 +52,18 @@ test "whole numbers cancel exactly" (seed: u64, count: Count, digits: Digits) {
     Interval { ..exact(1, 0), center: random_integer(edit rng, 1 + rng.below(digits * 8)) }
   })
 
-  expect cancels(search(values).coefficients, values)
+  expect cancels(search(values).candidate.coefficients, values)
 }
 
 test "a relation that's plain from the start" {
-  expect is_same_relation(search([exact(5, 3), exact(-5, 3)]).coefficients, integers([1, 1]))
-  expect is_same_relation(search([exact(6, 0), exact(10, 0)]).coefficients, integers([5, -3]))
+  expect is_same_relation(search([exact(5, 3), exact(-5, 3)]).candidate.coefficients, integers([
+    1, 1,
+  ]))
+  expect is_same_relation(search([exact(6, 0), exact(10, 0)]).candidate.coefficients, integers([
+    5, -3,
+  ]))
   faint = decimal(Integer.from_int(0), 3)
-  expect is_same_relation(search([exact(1, 3), faint]).coefficients, integers([0, 1]))
+  expect is_same_relation(search([exact(1, 3), faint]).candidate.coefficients, integers([0, 1]))
 }
 
 fn start(values: [Interval]) -> Search {
@@ -118,7 +122,7 @@ test "the reach never passes the shortest relation" (a: u8, b: u8, c: u16) {
 
 test "a relation among thirty numbers, from 160 places" {
   planted = plant(7, 30, 4, 160)
-  expect is_same_relation(search(planted.values).coefficients, planted.coefficients)
+  expect is_same_relation(search(planted.values).candidate.coefficients, planted.coefficients)
 }
 
 // The reach and the drop are floats from the last swap, so they only agree if every step did.

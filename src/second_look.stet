@@ -2,8 +2,8 @@
 // the next can be too large to find, though the digits were plenty for all of them. So wherever
 // that could have happened, the numbers are searched once more with none set aside.
 //
-// So they are if a candidate fits every digit and yet doesn't convince. The search may have fallen
-// to it from another relation, which is no fall at all, and a second look measures that properly.
+// So they are if a candidate fits every digit and yet doesn't convince. The search may have dropped
+// to it from another relation, which is no drop at all, and a second look measures that properly.
 part of discover
 
 import ./elimination { Elimination }
@@ -66,7 +66,7 @@ fn Progress.record(edit self, step: Step, subjects: [Subject]) -> Bool {
 
   count = @left.size
   is_combined = step.finding is :near_miss(..)
-    and @combine(Candidate { coefficients, reach: 0.0, drop: step.drop }, subjects)
+    and @combine(Candidate { coefficients, drop: step.drop }, subjects)
   if not is_combined { @findings.push(step.finding) }
   @left.size < count
 }

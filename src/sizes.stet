@@ -47,7 +47,7 @@ fn among_whole_numbers(subjects: [Subject]) -> Step? {
   if group.size < 2 or group.size == subjects.size { return none }
   wholes = group.map(i => subjects[i])
   seen = Searched.of(wholes)
-  step = step_from(propose(seen), wholes, seen)
+  step = try found_step(propose(seen).candidate, wholes, seen)
 
   // The nearest that another combination can come is one.
   miss = Interval { center: Integer.from_int(1), radius: big.Nat.zero(), places: 0 }

@@ -24,13 +24,14 @@ fn among_groups(subjects: [Subject], size: Size) -> List<Finding> {
 fn search_group(subjects: [Subject], tries: Size) -> Finding? {
   seen = Searched.of(subjects)
   if not coarse.may_help(seen) { return none }
-  found = propose(seen)
+  found = propose(seen).candidate
 
-  // The fall is left to luck, while counting the combinations of this size gives every small
+  // The drop is left to luck, while counting the combinations of this size gives every small
   // relation the same margin.
   sum = sum_of(found.coefficients, seen.values)
   merit = evidence.digits_beyond_chance(found.coefficients, sum, seen.values) - F64(tries).log10()
-  finding = step_from(Candidate { ..found, drop: min(found.drop, merit) }, subjects, seen).finding
-  if finding is :no_relation(..) or not is_about(finding, subjects[0].constant.name) { return none }
+  finding =
+    try found_step(Candidate { ..found, drop: min(found.drop, merit) }, subjects, seen)?.finding
+  if not is_about(finding, subjects[0].constant.name) { return none }
   finding
 }

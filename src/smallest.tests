@@ -157,7 +157,7 @@ test "dense relations come out about as small as they were planted" (seed: u64, 
 fn made_from(rows: [List<Int>], values: [Interval]) -> List<List<Int>> {
   all_of = subjects_of(values)
   found = rows.map(row => {
-    candidate = Candidate { coefficients: integers(row), reach: 0.0, drop: 9.0 }
+    candidate = Candidate { coefficients: integers(row), drop: 9.0 }
     judge_linear(candidate, all_of, Searched.of(all_of)) else panic("it isn't a relation")
   })
 

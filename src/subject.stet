@@ -5,7 +5,7 @@ import ./guess
 import ./input { Constant }
 import ./interval { Interval, at_common_scale }
 import ./lean
-import ./pslq { Cancelled, Candidate }
+import ./pslq { Cancelled, Candidate, Ending }
 
 // A number as it was supplied, and as the searches see it.
 pub type Subject {
@@ -82,9 +82,9 @@ pub fn Searched.of_powers(subject: Subject, degree: Size) -> Searched {
   Searched { values: subject.seen.powers(degree) }
 }
 
-pub fn Searched.search(self) -> Candidate { pslq.search(@values) }
+pub fn Searched.search(self) -> Ending { pslq.search(@values) }
 
-pub fn Searched.search_briefly(self) -> Candidate? { pslq.search_briefly(@values) }
+pub fn Searched.search_briefly(self) -> Ending? { pslq.search_briefly(@values) }
 
 pub fn Searched.search_onward(self) -> List<Candidate> { pslq.search_onward(@values) }
 
@@ -94,7 +94,7 @@ pub fn Searched.search_coarsely(self, blur: Size, known: [List<Integer>]) -> Can
 
 pub fn Searched.lean_search(self) -> Candidate? { lean.search(@values) }
 
-pub fn Searched.falls_evenly(self) -> Bool { lean.falls_evenly(@values) }
+pub fn Searched.drops_evenly(self) -> Bool { lean.drops_evenly(@values) }
 
 pub fn Searched.guess_set_aside(self, count: Int) -> List<Int> { guess.set_aside(@values, count) }
 
