@@ -4,12 +4,12 @@ part accounts, identify, near_cancelling, near_misses, second_look, sizes, small
 import big { Integer }
 import parallel
 import ./confirm { LinearRelation, PolynomialRelation, Term }
-import ./evidence { Support }
+import ./evidence { Margin, Proposal, Support }
 import ./input { Constant }
 import ./interval { Interval, at_common_scale, digits_per_bit }
 import ./positions { all_positions, positions_where }
 import ./pslq { Candidate, Ending }
-import ./row { involved_in, is_all_zero, sum_of, with_first_positive, without_number }
+import ./row { involved_in, is_all_zero, with_first_positive, without_number }
 import ./shortcut { Degrees, Outlook }
 import ./subject { Searched, Subject }
 
@@ -91,8 +91,8 @@ fn next_step(subjects: [Subject], is_first: Bool, has_many: Bool) -> (Step, Bool
 // Of several relations, it may come to another than the full search would, but any will do.
 fn lean_step(subjects: [Subject]) -> Step? {
   seen = Searched.of(subjects)
-  step = try found_step(try seen.lean_search(), subjects, seen)
-  if step.finding.is_relation() and step.drop >= evidence.convincing_digits { step } else { none }
+  step = try found_step(Proposal.of_search(try seen.lean_search()), subjects, seen)
+  if step.finding.is_relation() and step.margin?.is_enough_alone() == true { step } else { none }
 }
 
 // How many searches are started together, each on a guess at what those before it will set aside.
@@ -144,7 +144,7 @@ type Step {
   finding: Finding,
   set_aside: Int?,
   coefficients: List<Integer> = [],
-  drop: F64 = 0.0,
+  margin: Margin? = none,
   // The search has shown that there's no other relation of up to about this many bits.
   clearance: F64 = 0.0,
   // The bound has shown that no combination cancels better than chance.
@@ -154,7 +154,7 @@ type Step {
 }
 
 fn step_from(ending: Ending, subjects: [Subject], seen: Searched) -> Step {
-  if found_step(ending.candidate, subjects, seen) is some(step) { return step }
+  if found_step(Proposal.of_search(ending.candidate), subjects, seen) is some(step) { return step }
 
   // If one short number stopped the search, the long ones can go further without it.
   coefficients = ending.candidate.coefficients
@@ -167,23 +167,22 @@ fn step_from(ending: Ending, subjects: [Subject], seen: Searched) -> Step {
 }
 
 // Returns the step for a candidate that's a relation or a near miss.
-fn found_step(found: Candidate, subjects: [Subject], seen: Searched) -> Step? {
-  candidate = first_positive(found)
-  coefficients = candidate.coefficients
+fn found_step(found: Proposal, subjects: [Subject], seen: Searched) -> Step? {
+  coefficients = with_first_positive(found.coefficients)
+  proposal = Proposal { ..found, coefficients }
   involved = involved_in(coefficients)
   set_aside = much_shorter(subjects, involved) else simplest(subjects, involved, coefficients)
-  if judge_linear(candidate, subjects, seen) is some(finding) {
-    return Step { finding, set_aside, coefficients, drop: candidate.drop }
+  if judge_linear(proposal, subjects, seen) is some(finding) {
+    return Step { finding, set_aside, coefficients, margin: found.margin }
   }
 
-  drop = evidence.credible_drop(coefficients, candidate.drop, seen.values)
-  digits = try evidence.striking_fit(coefficients, drop, seen.values)
+  digits = try evidence.linear_near_miss(proposal, seen.values)
   names = involved.map(i => subjects[i].constant.name)
   Step {
     finding: :near_miss(names, digits, involved.map(i => coefficients[i])),
     set_aside,
     coefficients,
-    drop: candidate.drop,
+    margin: found.margin,
   }
 }
 
@@ -208,7 +207,7 @@ fn step_by_shortcut(subjects: [Subject], seen: Searched, is_first: Bool) -> Step
 
   clearance = outlook.clearance()
   if outlook.confirmed(() => if is_first { guess } else { seen.lean_search() }) is some(candidate) {
-    step = try found_step(candidate, subjects, seen)
+    step = try found_step(Proposal.of_search(candidate), subjects, seen)
     return Step { ..step, clearance }
   }
 
@@ -236,12 +235,10 @@ fn confirm_linear(coefficients: [Integer], subjects: [Subject]) -> LinearRelatio
   confirm.linear(terms)
 }
 
-fn judge_linear(candidate: Candidate, subjects: [Subject], seen: Searched) -> Finding? {
-  coefficients = candidate.coefficients
-  relation = try confirm_linear(coefficients, subjects)
+fn judge_linear(proposal: Proposal, subjects: [Subject], seen: Searched) -> Finding? {
+  relation = try confirm_linear(proposal.coefficients, subjects)
   supplied = at_common_scale(subjects.map(subject => subject.constant.value))
-  drop = evidence.credible_drop(coefficients, candidate.drop, seen.values)
-  support = try evidence.convincing_support(coefficients, drop, supplied, seen.values)
+  support = try evidence.linear_support(proposal, supplied, seen.values)
   :linear(relation, support)
 }
 
@@ -291,7 +288,7 @@ fn report_polynomial(candidate: Candidate, subject: Subject, seen: Searched) -> 
   if judge_polynomial(candidate, subject.constant, seen) is some(finding) { return finding }
 
   // The terms can cancel with no root among the searched digits, and that isn't a near miss.
-  digits = try evidence.striking_fit(candidate.coefficients, candidate.drop, seen.values)
+  digits = try evidence.polynomial_near_miss(candidate, seen.values)
   if not confirm.has_root(candidate.coefficients, subject.seen) { return none }
   :near_miss([subject.constant.name], digits, candidate.coefficients)
 }
@@ -300,7 +297,7 @@ fn judge_polynomial(candidate: Candidate, root: Constant, seen: Searched) -> Fin
   coefficients = candidate.coefficients
   relation = try confirm.polynomial(coefficients, root)
   supplied = root.value.powers(seen.values.size - 1)
-  support = try evidence.convincing_support(coefficients, candidate.drop, supplied, seen.values)
+  support = try evidence.polynomial_support(candidate, supplied, seen.values)
   :polynomial(relation, support)
 }
 

@@ -295,9 +295,10 @@ fn plain_step(subjects: [Subject]) -> (Finding, Int?) {
   involved = List.filled_by(subjects.size, i => i).filter(i => not coefficients[i].is_zero())
   var short = much_shorter(subjects, involved)
   spent = short else simplest(subjects, involved, coefficients)
-  if judge_linear(candidate, subjects, seen) is some(finding) { return (finding, spent) }
-  drop = evidence.credible_drop(coefficients, candidate.drop, seen.values)
-  if evidence.striking_fit(coefficients, drop, seen.values) is some(digits) {
+  proposal = Proposal.of_search(candidate)
+  if judge_linear(proposal, subjects, seen) is some(finding) { return (finding, spent) }
+  margin = proposal.credible_margin(seen.values)
+  if evidence.striking_fit(coefficients, margin, seen.values) is some(digits) {
     names = involved.map(i => subjects[i].constant.name)
     return (:near_miss(names, digits, involved.map(i => coefficients[i])), spent)
   }

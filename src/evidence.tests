@@ -21,7 +21,7 @@ test "a short number limits the support of a relation with long ones" {
   expect support(integers([1, -1]), supplied, supplied) == :digits(3, 0)
 }
 
-test "the search's drop and the withheld digits convince together" {
+test "the margin and the withheld digits convince together" {
   expect not Support.digits(8, 2).is_convincing(3.9)
   expect Support.digits(8, 2).is_convincing(4.0)
   expect not Support.digits(30, 5).is_convincing(0.0)

@@ -2,10 +2,6 @@
 // subject, and 1 is the second.
 part of discover
 
-// A formula has to be this many digits shorter than what it accounts for. That's a digit under the
-// searches' own bar, so as to overrule them only where they've been misled.
-const least_saving = evidence.convincing_digits - 1.0
-
 spec fn starts_with(relation: LinearRelation, subject: Subject) -> Bool {
   relation.terms.first() is some(term) and term.constant == subject.constant
 }
@@ -55,22 +51,18 @@ fn is_about(finding: Finding, name: Str) -> Bool {
   }
 }
 
-// If two numbers on the list nearly cancel, some fraction of their difference fits any small
-// unknown, and seems to cancel all the digits that they share.
 fn is_contrived(finding: Finding, subjects: [Subject]) -> Bool {
-  saved = match finding {
-    :linear(relation, _) => evidence.digits_saved(
+  match finding {
+    :linear(relation, _) => evidence.is_contrived(
       relation.terms.map(term => term.coefficient),
       at_common_scale(relation.terms.map(term => term.constant.value)),
     )
-    :near_miss(names, _, coefficients) => evidence.digits_saved(
+    :near_miss(names, _, coefficients) => evidence.is_contrived(
       coefficients,
       Searched.of(subjects.filter(subject => names.has(subject.constant.name))).values,
     )
-    else => return false
+    else => false
   }
-
-  saved < least_saving
 }
 
 fn reach_of(finding: Finding) -> Int? {

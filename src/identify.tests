@@ -88,11 +88,11 @@ test "24 digits identify a number that's made of 1 and two of the standard list"
   second = 2 + rng.below(list.size - 2)
   chosen = [0, 1 + rng.below(second - 1), second]
   values = at_common_scale(chosen.map(i => list[i].constant.value))
-  sum = sum_of(integers(coefficients), values)
-  units = (sum.center.div_rem_floor(Integer.from_int(denominator)) else panic("not zero")).quotient
+  sum = samples.dot(integers(coefficients), values.map(value => value.center))
+  units = (sum.div_rem_floor(Integer.from_int(denominator)) else panic("not zero")).quotient
   dropped = units.magnitude.decimal().size - 24
   rounded = units.div_rounded(power_of_ten(dropped), :half_even) else panic("not zero")
-  x = input.parse("x = {written(decimal(rounded, sum.places - dropped))}")[0]
+  x = input.parse("x = {written(decimal(rounded, values[0].places - dropped))}")[0]
 
   :formula(relation, _) = identify([withhold(x, none)] + list) else panic("no formula")
   common = denominator.gcd(coefficients[0]).gcd(coefficients[1]).gcd(coefficients[2])

@@ -17,7 +17,7 @@ fn Progress.may_be_spoiled(self, step: Step, subjects: [Subject]) -> Bool {
   var others = @left.map(i => subjects[i])
   match step.finding {
     // Large multiples of true relations and of the combination are confirmed too, but have no drop.
-    :linear(_, support) => if support is :exact or step.drop >= evidence.convincing_digits {
+    :linear(_, support) => if support is :exact or step.margin?.is_enough_alone() == true {
       return false
     }
     // It may have the wrong one of a pair.
@@ -71,7 +71,7 @@ fn Progress.known_among(self, positions: [Int], subjects: [Subject]) -> List<Lis
 
 fn Progress.report_if_missed(
   edit self,
-  found: Candidate,
+  found: Proposal,
   positions: [Int],
   subjects: [Subject],
 ) -> Bool {
@@ -80,7 +80,7 @@ fn Progress.report_if_missed(
   seen = Searched.of(left)
   if is_all_zero(coefficients) or not coarse.fits(coefficients, seen) { return false }
 
-  step = found_step(Candidate { ..found, coefficients }, left, seen) else return false
+  step = found_step(Proposal { ..found, coefficients }, left, seen) else return false
   if step.finding is not :near_miss(..) { return false }
   _ = @record(step, subjects)
   true

@@ -26,7 +26,7 @@ type Progress {
   // The numbers that each second look has been among.
   looked_among: Set<List<Int>> = Set(),
   // The near misses that have been reported.
-  near_misses: List<Candidate> = [],
+  near_misses: List<Proposal> = [],
   // Whether to look past combinations that nearly cancel, and whether that has found anything.
   looks_coarsely: Bool,
   has_found_coarsely: Bool = false,
@@ -66,7 +66,8 @@ fn Progress.record(edit self, step: Step, subjects: [Subject]) -> Bool {
 
   count = @left.size
   is_combined = step.finding is :near_miss(..)
-    and @combine(Candidate { coefficients, drop: step.drop }, subjects)
+    and step.margin is some(margin)
+    and @combine(Proposal { coefficients, margin }, subjects)
   if not is_combined { @findings.push(step.finding) }
   @left.size < count
 }
@@ -97,7 +98,7 @@ fn Progress.look_among(edit self, positions: [Int], seen: Searched, subjects: [S
 
   var has_found = false
   for found in take seen.search_onward() {
-    if @show_if_new(found, positions, subjects, seen) { has_found = true }
+    if @show_if_new(Proposal.of_search(found), positions, subjects, seen) { has_found = true }
   }
 
   has_found
@@ -112,15 +113,15 @@ fn Progress.has_covered(self, seen: Searched) -> Bool {
 // doesn't follow from the relations already shown.
 fn Progress.show_if_new(
   edit self,
-  found: Candidate,
+  found: Proposal,
   positions: [Int],
   subjects: [Subject],
   seen: Searched,
   choice: Choice = :simplest,
 ) -> Bool {
-  candidate = first_positive(found)
-  finding = judge_linear(candidate, positions.map(i => subjects[i]), seen) else return false
-  rest = @shown.apply(spread(candidate.coefficients, positions, subjects.size))
+  proposal = Proposal { ..found, coefficients: with_first_positive(found.coefficients) }
+  finding = judge_linear(proposal, positions.map(i => subjects[i]), seen) else return false
+  rest = @shown.apply(spread(proposal.coefficients, positions, subjects.size))
   involved = involved_in(rest)
   if involved.is_empty() { return false }
 

@@ -40,23 +40,15 @@ fn or_by_size(take step: Step, subjects: [Subject], seen: Searched) -> Step {
   among_whole_numbers(subjects) else Step { ..step, finding: no_relation(subjects, reach) }
 }
 
-// A decimal's uncertainty can swamp large whole numbers too. They always have some relation, so
-// this looks only for one that's far smaller than chance would give.
+// A decimal's uncertainty can swamp large whole numbers too.
 fn among_whole_numbers(subjects: [Subject]) -> Step? {
   group = positions_where(subjects, subject => subject.seen.is_exact())
   if group.size < 2 or group.size == subjects.size { return none }
   wholes = group.map(i => subjects[i])
   seen = Searched.of(wholes)
-  step = try found_step(propose(seen).candidate, wholes, seen)
-
-  // The nearest that another combination can come is one.
-  miss = Interval { center: Integer.from_int(1), radius: big.Nat.zero(), places: 0 }
-  if not step.finding.is_relation()
-      or evidence.digits_beyond_chance(step.coefficients, miss, seen.values)
-        < evidence.convincing_digits {
-    return none
-  }
-
+  step = try found_step(Proposal.of_search(propose(seen).candidate), wholes, seen)
+  if not step.finding.is_relation() { return none }
+  if not evidence.is_surprisingly_small(step.coefficients, seen.values) { return none }
   step.for_all(group, subjects.size)
 }
 
@@ -66,6 +58,6 @@ fn Step.for_all(self, group: [Int], count: Size) -> Step {
     finding: @finding,
     set_aside: @set_aside.map(at => group[at]),
     coefficients: spread(@coefficients, group, count),
-    drop: @drop,
+    margin: @margin,
   }
 }

@@ -24,14 +24,8 @@ fn among_groups(subjects: [Subject], size: Size) -> List<Finding> {
 fn search_group(subjects: [Subject], tries: Size) -> Finding? {
   seen = Searched.of(subjects)
   if not coarse.may_help(seen) { return none }
-  found = propose(seen).candidate
-
-  // The drop is left to luck, while counting the combinations of this size gives every small
-  // relation the same margin.
-  sum = sum_of(found.coefficients, seen.values)
-  merit = evidence.digits_beyond_chance(found.coefficients, sum, seen.values) - F64(tries).log10()
-  finding =
-    try found_step(Candidate { ..found, drop: min(found.drop, merit) }, subjects, seen)?.finding
+  proposal = Proposal.of_one_among(tries, propose(seen).candidate, seen.values)
+  finding = try found_step(proposal, subjects, seen)?.finding
   if not is_about(finding, subjects[0].constant.name) { return none }
   finding
 }

@@ -55,9 +55,8 @@ fn Judge.new(subjects: [Subject]) -> Judge {
   Judge { subjects, supplied, seen: Searched.of(subjects) }
 }
 
-// The row follows from relations that chance can't explain, so it needs no drop of its own.
 fn Judge.finding(self, row: [Integer]) -> Finding? {
-  support = try evidence.convincing_support(row, F64.infinity(), @supplied, @seen.values)
+  support = try evidence.inherited_support(row, @supplied, @seen.values)
   :linear(try confirm_linear(row, @subjects), support)
 }
 

@@ -158,7 +158,8 @@ fn made_from(rows: [List<Int>], values: [Interval]) -> List<List<Int>> {
   all_of = subjects_of(values)
   found = rows.map(row => {
     candidate = Candidate { coefficients: integers(row), drop: 9.0 }
-    judge_linear(candidate, all_of, Searched.of(all_of)) else panic("it isn't a relation")
+    judge_linear(Proposal.of_search(candidate), all_of, Searched.of(all_of))
+      else panic("it isn't a relation")
   })
 
   rows_of(smallest_first(found, all_of), all_of)
