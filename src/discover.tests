@@ -3,20 +3,16 @@ import ./interval { power_of_ten }
 import ./plain_pslq
 import ./samples {
   decimal, exact, integers, is_same_relation, parsed, much_related, named, plant, positive_root,
-  random_integer, unrelated,
+  random_integer, rounded, scaled, subjects_of, unrelated,
 }
 import ./subject { withhold }
 
 type Count = Int where 2 <= it <= 6
 type Places = Int where 2 <= it <= 40
 
-fn subjects(values: [Interval]) -> List<Subject> {
-  List.filled_by(values.size, i => withhold(named("x{i + 1}", values[i]), none))
-}
-
 // Describes each of the searches' findings in a few words, such as "3 x1, -1 x2".
 fn outline(values: [Interval]) -> List<Text> {
-  search_all(subjects(values), false).findings.map(finding => match finding {
+  search_all(subjects_of(values), false).findings.map(finding => match finding {
     :linear(relation, _) =>
       relation.terms.map(term => "{term.coefficient} {term.constant.name}").join(", ")
     :polynomial(..) | :no_polynomial(..) | :formula(..) | :no_formula(..) =>
@@ -26,18 +22,16 @@ fn outline(values: [Interval]) -> List<Text> {
   })
 }
 
-fn Interval.scaled(self, n: Int) -> Interval { Interval { ..self, center: @center.mul_int(n) } }
-
 test "a planted relation is confirmed" (seed: u64, count: Count) {
   planted = plant(seed, count, 4, 60)
   [:linear(relation, :digits(total, withheld)), ..] =
-    linear_relations(subjects(planted.values)) else panic("no relation")
+    linear_relations(subjects_of(planted.values)) else panic("no relation")
   expect is_same_relation(relation.terms.map(term => term.coefficient), planted.coefficients)
   expect 58 <= total <= 60 and withheld == 12
 }
 
 test "a huge number keeps enough places for a relation with small ones" (seed: u64) {
-  found = linear_relations(subjects(plant(seed, 5, 2, 60, spread: 300).values))
+  found = linear_relations(subjects_of(plant(seed, 5, 2, 60, spread: 300).values))
   expect found is [:linear(_, :digits(_, 12)), ..]
 }
 
@@ -45,25 +39,25 @@ test "a wrong digit among those withheld refutes the relation" (seed: u64, count
   var values = plant(seed, count, 2, 60).values
   values[0].center = values[0].center.add(power_of_ten(3))
   expect outline(values)[0].starts_with("near miss")
-  expect linear_relations(subjects(values)).all(finding => finding is not :linear(..))
+  expect linear_relations(subjects_of(values)).all(finding => finding is not :linear(..))
 }
 
 test "a wrong digit in one number doesn't hide a relation between two others" {
   [a] = unrelated(1, 1, 200) else panic("one number")
   wrong = decimal(a.center.add(power_of_ten(20)), 200)
-  expect outline([a.scaled(5), a.scaled(35), wrong]) == ["near miss: x1 x3", "7 x1, -1 x2"]
+  expect outline([scaled(a, 5), scaled(a, 35), wrong]) == ["near miss: x1 x3", "7 x1, -1 x2"]
 }
 
 test "several relations are each found" {
   [a, b, c] = unrelated(1, 3, 50) else panic("three numbers")
-  expect outline([a, b, c, a.scaled(-3), b.scaled(20)])
+  expect outline([a, b, c, scaled(a, -3), scaled(b, 20)])
     == ["3 x1, 1 x4", "20 x2, -1 x5", "none: x1 x2 x3"]
   expect outline([parsed("6"), parsed("10"), a]) == ["5 x1, -3 x2", "none: x1 x3"]
 }
 
 test "a short number doesn't hide a relation among long ones" {
   [a, b] = unrelated(1, 2, 50) else panic("two numbers")
-  found = outline([parsed(each("0.5", "0.15", "3.14", "0.731842")), a, b, a.scaled(98_765)])
+  found = outline([parsed(each("0.5", "0.15", "3.14", "0.731842")), a, b, scaled(a, 98_765)])
   expect found == ["none: x1 x2 x3 x4", "98765 x2, -1 x4", "none: x2 x3"]
 }
 
@@ -76,14 +70,14 @@ test "nor does a short, tiny number that it leaves out" {
 test "nor does a coincidence between two tiny numbers" {
   [a, b] = unrelated(1, 2, 50) else panic("two numbers")
   [c, d] = unrelated(2, 2, 6).map(x => Interval { ..x, places: 50 }) else panic("two numbers")
-  expect outline([c, d, a, b, a.scaled(98_765)]).has("98765 x3, -1 x5")
+  expect outline([c, d, a, b, scaled(a, 98_765)]).has("98765 x3, -1 x5")
 }
 
 test "nor does a number that's smaller than the others' uncertainty" {
   places = each(30, 200)
   [a] = unrelated(1, 1, places) else panic("one number")
   tiny = Interval { ..unrelated(2, 1, places)[0], places: 2 * places }
-  expect outline([a, a.scaled(3), tiny]) == ["3 x1, -1 x2", "none: x1 x3"]
+  expect outline([a, scaled(a, 3), tiny]) == ["3 x1, -1 x2", "none: x1 x3"]
 }
 
 test "a tiny number isn't shown in a relation that it has no part in" {
@@ -113,7 +107,7 @@ test "a coincidence isn't shown for being added to large multiples of true relat
   strangers = "-0.778629449584929945404817235450139904081 "
     + "-0.{"0".repeat(103)}561966274594612238598422806542491368330"
   values = "{large} {tiny} {strangers}".words().map(digits => parsed(digits))
-  expect linear_relations(subjects(values)).count(finding => finding.is_relation()) == 4
+  expect linear_relations(subjects_of(values)).count(finding => finding.is_relation()) == 4
 }
 
 test "two huge numbers that nearly cancel don't make a coincidence look like a near miss" {
@@ -127,7 +121,7 @@ test "two huge numbers that nearly cancel don't make a coincidence look like a n
 test "unrelated numbers show no relation, however few their digits" {
   for seed in 0..400 {
     values = unrelated(u64(seed), 2 + seed % 4, 2 + seed / 10)
-    expect linear_relations(subjects(values)) is [:no_relation(..)]
+    expect linear_relations(subjects_of(values)) is [:no_relation(..)]
   }
 }
 
@@ -146,15 +140,14 @@ test "nor do two unrelated pairs, wherever the search falls from" {
       decimal(b.add(random_integer(edit rng, places - zeros)), places),
     ]
 
-    all_of = List.filled_by(4, i => withhold(named("x{i}", values[i]), 1))
-    expect next_step(all_of, true, false).0.finding is :no_relation(..)
+    expect next_step(subjects_of(values, 1), true, false).0.finding is :no_relation(..)
   }
 }
 
 // The reach is an estimate, but it mustn't cover a relation that was there and was missed.
 test "a missed relation is beyond the reach reported" (seed: u64, count: Count, places: Places) {
   values = plant(seed, count, 5, places).values
-  if linear_relations(subjects(values)) is [:no_relation(_, reach), ..] { expect reach < 5 }
+  if linear_relations(subjects_of(values)) is [:no_relation(_, reach), ..] { expect reach < 5 }
 }
 
 fn find_polynomial(x: Interval, max_degree: Int) -> Finding {
@@ -246,7 +239,7 @@ fn random_root(edit rng: random.Rng, degree: Int, digits: Int, places: Size) -> 
   var coefficients = List.filled_by(degree + 1, _ => random_integer(edit rng, digits).abs())
   coefficients[degree] = coefficients[degree].neg()
   x = positive_root(coefficients, places)
-  x.scaled(1 - 2 * rng.below(2))
+  scaled(x, 1 - 2 * rng.below(2))
 }
 
 // The sizes run from far too few digits to plenty, and some have a wrong withheld digit. The seeds
@@ -335,7 +328,7 @@ test "shortcuts don't change what's said of linear relations" {
       values.push(parsed(["1", "0.731842", "2.7182818284590452353602"][seed % 3]))
     }
 
-    expect search_all(subjects(values), false).findings == plain_linear(subjects(values))
+    expect search_all(subjects_of(values), false).findings == plain_linear(subjects_of(values))
   }
 }
 
@@ -351,7 +344,7 @@ test "wherever the full search sees a near miss, the shortcut doesn't say that t
         places = 5 * count * digits / 4 + spare
         var values = samples.plant_dense(u64(seed), count, 1, digits, places).values
         values[0].center = values[0].center.add(power_of_ten(places / 5 - 2))
-        all_of = subjects(values)
+        all_of = subjects_of(values)
         seen = Searched.of(all_of)
         is_skipped = shortcut.linear(seen, values) is :nothing(_)
         is_missed = step_from(seen.search(), all_of, seen).finding is :near_miss(..)
@@ -368,7 +361,7 @@ test "wherever the full search sees a near miss, the shortcut doesn't say that t
 test "the shortcuts are taken where the answer is clear" {
   values = plant(1, 12, 2, 124).values
   is_taken = List.filled_by(2, k => {
-    some_of = subjects(values[k..])
+    some_of = subjects_of(values[k..])
     step_by_shortcut(some_of, Searched.of(some_of), each(true, false)) is not none
   })
 
@@ -379,16 +372,15 @@ test "the shortcuts are taken where the answer is clear" {
 test "the shortcut's search doesn't notice a wrong withheld digit" {
   var values = plant(1, 12, 2, 124).values
   values[0].center = values[0].center.add(power_of_ten(20))
-  all_of = subjects(values)
+  all_of = subjects_of(values)
   expect step_by_shortcut(all_of, Searched.of(all_of), each(true, false))?.finding
     is some(:near_miss(..))
 }
 
 test "a relation that only the withheld digits could reveal isn't found" (seed: u64, count: Count) {
   values = plant(seed, count + 1, 10, 30 * count).values
-  all_of = List.filled_by(values.size, i => named("x{i + 1}", values[i]))
-  expect linear_relations(all_of.map(each => withhold(each, 8)))[0].is_relation()
-  expect linear_relations(all_of.map(each => withhold(each, 24 * count))) is [:no_relation(..)]
+  expect linear_relations(subjects_of(values, 8))[0].is_relation()
+  expect linear_relations(subjects_of(values, 24 * count)) is [:no_relation(..)]
 }
 
 test "nor is such a polynomial" (seed: u64) {
@@ -410,21 +402,21 @@ test "guessing ahead doesn't change which relations are shown" (
   var values = much_related(seed, count, 1 + Int(odd) / 4 % 6, 40)
   match odd % 4 {
     0 => values[0].center = values[0].center.add_int(1000)
-    1 => values[1] =
-      decimal(values[1].center.div_rounded(power_of_ten(25), :half_even) else panic("not zero"), 15)
+    1 => values[1] = rounded(values[1], 15)
     2 => values[1].places += 14
     else => {}
   }
 
-  steps = steps_setting_aside(subjects(values))
-  expect steps.map(step => step.finding) == plain_linear(subjects(values))
+  steps = steps_setting_aside(subjects_of(values))
+  expect steps.map(step => step.finding) == plain_linear(subjects_of(values))
 }
 
 // That relation doesn't account for any of the last six numbers, so they all stay.
 test "a relation that a near miss hid takes the place of a second near miss" {
   var values = much_related(40, 11, 6, 40)
   values[0].center = values[0].center.add_int(1000)
-  (found, plain) = (search_all(subjects(values), false).findings, plain_linear(subjects(values)))
+  (found, plain) =
+    (search_all(subjects_of(values), false).findings, plain_linear(subjects_of(values)))
   at = plain.find_last_where(finding => finding is :near_miss(..)) else panic("no near miss")
   expect plain.size == 6 and found[..at] + found[at + 1..] == plain[..at] + plain[at + 1..]
   expect found[at].is_relation()
@@ -433,7 +425,7 @@ test "a relation that a near miss hid takes the place of a second near miss" {
 test "guesses are usually right" {
   var right = 0
   for seed in 0..20 {
-    all_of = subjects(much_related(u64(seed), 18, 5, 40))
+    all_of = subjects_of(much_related(u64(seed), 18, 5, 40))
     first = brief_step(all_of) else panic("the relations are small")
     right += Int(Searched.of(all_of).guess_set_aside(1).first() == first.set_aside)
   }
@@ -442,7 +434,7 @@ test "guesses are usually right" {
 }
 
 test "a number that's a huge combination of the others takes the shortcut too" (seed: u64) {
-  all_of = subjects(plant(seed, 6, 15, 200).values)
+  all_of = subjects_of(plant(seed, 6, 15, 200).values)
   step = step_by_shortcut(all_of, Searched.of(all_of), true)
   expect step?.finding == plain_linear(all_of)[0]
 }

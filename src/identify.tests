@@ -1,7 +1,6 @@
 import random
-import ./interval { power_of_ten }
 import ./report
-import ./samples { decimal, integers, unrelated, written }
+import ./samples { decimal, integers, rounded, unrelated, written }
 import ./subject { withhold }
 
 // Returns the lines of the report on these numbers, which have spaces between them.
@@ -91,8 +90,8 @@ test "24 digits identify a number that's made of 1 and two of the standard list"
   sum = samples.dot(integers(coefficients), values.map(value => value.center))
   units = (sum.div_rem_floor(Integer.from_int(denominator)) else panic("not zero")).quotient
   dropped = units.magnitude.decimal().size - 24
-  rounded = units.div_rounded(power_of_ten(dropped), :half_even) else panic("not zero")
-  x = input.parse("x = {written(decimal(rounded, values[0].places - dropped))}")[0]
+  places = values[0].places
+  x = input.parse("x = {written(rounded(decimal(units, places), places - dropped))}")[0]
 
   :formula(relation, _) = identify([withhold(x, none)] + list) else panic("no formula")
   common = denominator.gcd(coefficients[0]).gcd(coefficients[1]).gcd(coefficients[2])

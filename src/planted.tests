@@ -2,12 +2,12 @@
 // answers are known in advance, so these see a miss that the tuned and plain searches share.
 import big { Integer }
 import random
-import ./discover { Finding }
+import ./discover { Finding, linear_relations }
 import ./input
 import ./interval { Interval, power_of_ten }
 import ./samples {
   decimal, integers, is_same_relation, much_related, named, parsed, plant_dense, positive_root,
-  random_integer, rank, unrelated, written,
+  quotient, random_integer, rank, rounded, rows_shown, subjects_of, unrelated, written,
 }
 import ./subject { withhold }
 
@@ -22,8 +22,8 @@ fn is_factor(finding: Finding, planted: [Integer]) -> Bool {
   if factor.size > planted.size { return false }
   var rest = copy planted
   for at in 0..=planted.size - factor.size {
-    quotient = (rest[at].div_rem_floor(factor[0]) else return false).quotient
-    for k, each in factor { rest[at + k] = rest[at + k].sub(quotient.mul(each)) }
+    multiple = (rest[at].div_rem_floor(factor[0]) else return false).quotient
+    for k, each in factor { rest[at + k] = rest[at + k].sub(multiple.mul(each)) }
   }
 
   rest.all(each => each.is_zero())
@@ -86,34 +86,19 @@ test "a near miss at a lower degree doesn't hide the polynomial" {
   }
 }
 
-fn relations_of(values: [Interval], withheld: Int?) -> List<Finding> {
-  subjects = List.filled_by(values.size, i => withhold(named("x{i}", values[i]), withheld))
-  discover.linear_relations(subjects)
-}
-
-// Returns the coefficients of all the numbers, in each relation that's shown.
-fn rows_shown(findings: [Finding], count: Size) -> List<List<Integer>> {
-  findings.filter_map(finding => {
-    :linear(relation, _) = finding else return none
-    List.filled_by(count, i => {
-      relation.terms.first_where(term => term.constant.name == "x{i}")?.coefficient
-        else Integer.from_int(0)
-    })
-  })
-}
-
 // Expects the relations shown to be independent, and to account for just the planted ones, which
 // are among the first numbers. A report of finding nothing more mustn't be among related numbers.
 fn expect_all_found(values: [Interval], planted: [List<Integer>]) {
-  findings = relations_of(values, none)
+  findings = linear_relations(subjects_of(values))
   shown = rows_shown(findings, values.size)
   known = planted.map(row => row + integers(List.filled(values.size - row.size, 0)))
   expect shown.size == rank(known) and rank(shown) == shown.size
   expect rank(shown + known) == shown.size
 
   if findings.last() is some(:no_relation(among, _)) {
-    outside =
-      known.map(row => List.filled_by(row.size, i => row[i].mul_int(Int(not among.has("x{i}")))))
+    outside = known.map(
+      row => List.filled_by(row.size, i => row[i].mul_int(Int(not among.has("x{i + 1}"))))
+    )
     expect rank(outside) == shown.size
   }
 }
@@ -168,8 +153,8 @@ test "several dense relations are all found" (
 
 // Reads the decimals with this exponent after each.
 fn relations_at(values: [Interval], exponent: Int, withheld: Int?) -> List<Finding> {
-  lines = List.filled_by(values.size, i => "x{i} = {written(values[i])}e{exponent}")
-  discover.linear_relations(input.parse(lines.join("\n")).map(each => withhold(each, withheld)))
+  lines = List.filled_by(values.size, i => "x{i + 1} = {written(values[i])}e{exponent}")
+  linear_relations(input.parse(lines.join("\n")).map(each => withhold(each, withheld)))
 }
 
 test "a short stranger doesn't hide a relation, however large the numbers are" (
@@ -194,9 +179,8 @@ test "nor a small one among large whole numbers" (seed: u64, extra: Few, digits:
   planted = wholes.map(_ => random_integer(edit rng, digits))
   short = "{written(unrelated(~seed, 1, 2 + length)[0])}e{size}"
   numbers = (wholes + [samples.dot(planted, wholes)]).map(each => "{each}") + [short]
-  constants = input.parse(List.filled_by(numbers.size, i => "x{i} = {numbers[i]}").join("\n"))
-  shown =
-    rows_shown(discover.linear_relations(constants.map(each => withhold(each, none))), extra + 2)
+  constants = input.parse(List.filled_by(numbers.size, i => "x{i + 1} = {numbers[i]}").join("\n"))
+  shown = rows_shown(linear_relations(constants.map(each => withhold(each, none))), extra + 2)
   expect rank(shown + [planted + integers([-1, 0])]) == shown.size
 }
 
@@ -208,7 +192,7 @@ test "a second look shows no coincidence, even with just one digit withheld" {
     planted = plant_dense(u64(seed), 7, relations, 4, 60)
     values = planted.values + [stranger.value(u64(seed), 60)]
     known = planted.relations.map(row => row + integers([0]))
-    expect rank(rows_shown(relations_of(values, 1), 8) + known) == relations
+    expect rank(rows_shown(linear_relations(subjects_of(values, 1)), 8) + known) == relations
   }
 }
 
@@ -306,7 +290,9 @@ test "a missed relation is beyond the reach, whatever a stranger's size" (
   places = 20 + 3 * digits
   values = plant_dense(seed, extra + 1, 1, 8, places).values
   stranger = shrunk(unrelated(~seed, 1, places)[0], shrink)
-  if relations_of(values + [stranger], none) is [:no_relation(_, reach), ..] { expect reach <= 8 }
+  if linear_relations(subjects_of(values + [stranger])) is [:no_relation(_, reach), ..] {
+    expect reach <= 8
+  }
 }
 
 // Each number is a small combination of a few random ones, so any of them can be done without.
@@ -320,11 +306,11 @@ test "a wrong withheld digit loses only the relations that need its number" (
   var values = much_related(seed, independent + extra + 1, independent, 200)
   wrong = Int(which) % values.size
   others = values[..wrong] + values[wrong + 1..]
-  expected = rows_shown(relations_of(others, none), others.size)
+  expected = rows_shown(linear_relations(subjects_of(others)), others.size)
     .map(row => { row[..wrong] + integers([0]) + row[wrong..] })
 
   values[wrong].center = values[wrong].center.add(power_of_ten(10 + Int(place) % 28))
-  shown = rows_shown(relations_of(values, none), values.size)
+  shown = rows_shown(linear_relations(subjects_of(values)), values.size)
   expect expected.size >= extra and shown.size == expected.size
   expect rank(shown) == shown.size and rank(shown + expected) == shown.size
 }
@@ -380,9 +366,9 @@ test "a short number is recognized, though one of its terms is nearly equal to a
     var planted = long.map(_ => random_integer(edit rng, digits))
     planted[2 + Int(is_second)] = Integer.from_int(0)
     sum = samples.dot(planted, long.map(x => x.center))
-    short = sum.div_rounded(power_of_ten(200 - places), :half_even) else panic("not zero")
+    short = rounded(decimal(sum, 200), places)
 
-    [row] = rows_shown(relations_of(long + [decimal(short, places)], none), 5)
+    [row] = rows_shown(linear_relations(subjects_of(long + [short])), 5)
       else panic("not just one relation, with a gap of {gap}")
     expect is_same_relation(
       [row[0], row[1], row[2].add(row[3]), row[4]],
@@ -397,9 +383,10 @@ test "a near miss is reported beside numbers that nearly cancel" (seed: u64, gap
   var values = plant_dense(seed, 3, 1, 1, 50).values
   values[0].center = values[0].center.add(power_of_ten(5))
   long = unrelated(~seed, 2, 200)
-  found =
-    relations_of(values + long + [nearly_combination(edit rng, long, 45 + Int(gap) / 4)], none)
-  expect found.first() is some(:near_miss(names, _, _)) and names == ["x0", "x1", "x2"]
+  found = linear_relations(
+    subjects_of(values + long + [nearly_combination(edit rng, long, 45 + Int(gap) / 4)])
+  )
+  expect found.first() is some(:near_miss(names, _, _)) and names == ["x1", "x2", "x3"]
 }
 
 // A short number can be as small as the gap in a pair, or in a longer combination. Or it can be
@@ -428,11 +415,7 @@ fn beside_gap(seed: u64, nearness: Nearness, digits: Int, fraction: (Int, Int)?)
 
   dropped = own.magnitude.decimal().size - digits
   [a, b, third.add(gap)].map(units => decimal(units, 70))
-    + [decimal(quotient(short, power_of_ten(dropped)), 70 - dropped)]
-}
-
-fn quotient(number: Integer, divisor: Integer) -> Integer {
-  number.div_rounded(divisor, :half_even) else panic("not zero")
+    + [rounded(decimal(short, 70), 70 - dropped)]
 }
 
 // The seeds are fixed, because chance may pass about once in a million. slow/chance.py has more.
@@ -441,7 +424,8 @@ test "random digits get no relation and no near miss beside numbers that nearly 
   nearness = each(Nearness.all)
   for seed in 0..150 {
     values = beside_gap(u64(seed), nearness, 5 + seed % 6, none)
-    expect relations_of(values, 1 + seed / 6 % 2).all(finding => finding is :no_relation(..))
+    expect linear_relations(subjects_of(values, 1 + seed / 6 % 2))
+      .all(finding => finding is :no_relation(..))
   }
 }
 
@@ -455,7 +439,7 @@ test "one gap isn't measured in another by chance, when each has as many digits 
   )
     .words()
     .map(digits => parsed(digits))
-  expect relations_of(values, 1).all(finding => finding is :no_relation(..))
+  expect linear_relations(subjects_of(values, 1)).all(finding => finding is :no_relation(..))
 }
 
 type Numerator = Int where 1 <= it <= 99
@@ -469,8 +453,10 @@ test "fifteen digits show a fraction of the gap between numbers that nearly canc
   bottom: Numerator,
   withheld: Three,
 ) {
-  [row] = rows_shown(relations_of(beside_gap(seed, nearness, 15, (top, bottom)), withheld), 4)
-    else panic("not just one relation")
+  [row] = rows_shown(
+    linear_relations(subjects_of(beside_gap(seed, nearness, 15, (top, bottom)), withheld)),
+    4,
+  ) else panic("not just one relation")
   expect row[2].mul_int(bottom) == row[3].mul_int(-top)
 }
 
@@ -492,5 +478,5 @@ test "a relation isn't taken for chance because of a gap that it doesn't need" {
     ),
   )
   values = numbers.words().map(digits => parsed(digits))
-  expect rows_shown(relations_of(values, 1), 4) == [integers(planted)]
+  expect rows_shown(linear_relations(subjects_of(values, 1)), 4) == [integers(planted)]
 }

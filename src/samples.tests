@@ -1,8 +1,11 @@
-// Numbers for tests to search among.
+// Numbers for tests to search among, and the tests' own arithmetic for checking what's found. That
+// is kept apart from the program's, so that one slip can't change both.
 import big { Integer, Nat }
 import random
+import ./discover { Finding }
 import ./input { Constant }
 import ./interval { Interval, power_of_ten }
+import ./subject { Subject, withhold }
 
 pub fn integers(numbers: [Int]) -> List<Integer> { numbers.map(n => Integer.from_int(n)) }
 
@@ -14,6 +17,21 @@ pub fn decimal(units: Integer, places: Size) -> Interval {
 
 pub fn exact(value: Int, places: Size) -> Interval {
   Interval { center: power_of_ten(places).mul_int(value), radius: Nat.zero(), places }
+}
+
+// Divides, and rounds to the nearest whole number.
+pub fn quotient(number: Integer, divisor: Integer) -> Integer {
+  number.div_rounded(divisor, :half_even) else panic("the divisor is zero")
+}
+
+// Rounds a decimal to fewer places.
+pub fn rounded(x: Interval, places: Size) -> Interval {
+  decimal(quotient(x.center, power_of_ten(x.places - places)), places)
+}
+
+// Multiplies a number's digits, and leaves its uncertainty as it is.
+pub fn scaled(x: Interval, factor: Int) -> Interval {
+  Interval { ..x, center: x.center.mul_int(factor) }
 }
 
 // Writes a decimal or a whole number as a user would.
@@ -28,6 +46,22 @@ pub fn named(name: Str, x: Interval) -> Constant {
   constant = input.parse("{name} = {written(x)}")[0]
   expect constant.value == x
   constant
+}
+
+// Names the numbers x1, x2 and so on, and withholds this many digits of each, or else a fifth.
+pub fn subjects_of(values: [Interval], withheld: Int? = none) -> List<Subject> {
+  List.filled_by(values.size, i => withhold(named("x{i + 1}", values[i]), withheld))
+}
+
+// Returns the coefficients of x1, x2 and so on, in each relation that's shown.
+pub fn rows_shown(findings: [Finding], count: Size) -> List<List<Integer>> {
+  findings.filter_map(finding => {
+    :linear(relation, _) = finding else return none
+    List.filled_by(count, i => {
+      relation.terms.first_where(term => term.constant.name == "x{i + 1}")?.coefficient
+        else Integer.from_int(0)
+    })
+  })
 }
 
 // Returns a whole number of exactly this many random digits, and either sign.
@@ -49,7 +83,7 @@ pub fn much_related(seed: u64, count: Int, rank: Int, places: Size) -> List<Inte
   List.filled_by(count, i => {
     var sum = truths[i % rank]
     for truth in truths { sum = sum.add(truth.mul_int(rng.below(3))) }
-    decimal(sum.div_rounded(power_of_ten(5), :half_even) else panic("not zero"), places)
+    decimal(quotient(sum, power_of_ten(5)), places)
   })
 }
 
@@ -76,9 +110,7 @@ pub fn plant(
   for i, truth in truths { last = last.sub(truth.mul(coefficients[i])) }
   truths.push(last)
   coefficients.push(Integer.from_int(1))
-  values = truths.map(truth => {
-    decimal(truth.div_rounded(power_of_ten(hidden), :half_even) else panic("not zero"), places)
-  })
+  values = truths.map(truth => decimal(quotient(truth, power_of_ten(hidden)), places))
 
   Planted { values, coefficients }
 }
@@ -113,8 +145,7 @@ pub fn plant_dense(
   // Dividing by the largest alone would make that exactly one.
   scale = random_integer(edit rng, places + 10)
   values = truths.map(truth => {
-    units = truth.mul(scale).div_rounded(largest.mul(power_of_ten(10)), :half_even)
-    decimal(units else panic("there are fewer relations than numbers"), places)
+    decimal(quotient(truth.mul(scale), largest.mul(power_of_ten(10))), places)
   })
 
   // Small relations can force a number to be zero, and the reader refuses that.

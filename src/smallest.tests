@@ -1,14 +1,8 @@
 import random
 import ./interval { power_of_ten }
-import ./samples { decimal, exact, integers, is_complete, named, plant_dense, rank, unrelated }
-import ./subject { withhold }
-
-fn subjects_of(values: [Interval]) -> List<Subject> {
-  List.filled_by(values.size, i => withhold(named("x{i}", values[i]), none))
-}
-
-fn rows_of(findings: [Finding], subjects: [Subject]) -> List<List<Integer>> {
-  findings.filter_map(finding => row_of(finding, subjects))
+import ./samples {
+  decimal, exact, integers, is_complete, plant_dense, rank, rounded, rows_shown, subjects_of,
+  unrelated,
 }
 
 fn digits_shown(findings: [Finding]) -> List<Int> {
@@ -20,11 +14,6 @@ fn digits_shown(findings: [Finding]) -> List<Int> {
 }
 
 fn size_of(row: [Integer]) -> Int { samples.dot(row, row).to_int() else panic("it's small") }
-
-fn rounded(x: Interval, places: Size) -> Interval {
-  units = x.center.div_rounded(power_of_ten(x.places - places), :half_even)
-  decimal(units else panic("not zero"), places)
-}
 
 // Returns multiples of one random number, with these many places.
 fn multiples(factors: [(Int, Size)]) -> List<Interval> {
@@ -61,7 +50,7 @@ test "the relations shown are the smallest that say the same" (
 
   all_of = subjects_of(combinations(seed, count, independent, places))
   (found, shown) = (search_all(all_of, false).findings, linear_relations(all_of))
-  (before, rows) = (rows_of(found, all_of), rows_of(shown, all_of))
+  (before, rows) = (rows_shown(found, all_of.size), rows_shown(shown, all_of.size))
   expect rows.size == before.size and rank(rows) == rows.size and rank(rows + before) == rows.size
   expect shown[rows.size..] == found.filter(finding => not finding.is_relation())
   expect is_complete(rows)
@@ -114,7 +103,8 @@ fn settled(
   }))
 
   found = search_all(all_of, false).findings
-  (before, rows) = (rows_of(found, all_of), rows_of(smallest_first(found, all_of), all_of))
+  (before, rows) =
+    (rows_shown(found, all_of.size), rows_shown(smallest_first(found, all_of), all_of.size))
   expect rows.size == before.size and rank(rows + before) == rows.size
   (rows, all_of, digits_shown(found).max() else 0)
 }
@@ -148,7 +138,7 @@ test "and then no sum or difference is smaller, unless it has too few digits" {
 test "dense relations come out about as small as they were planted" (seed: u64, digits: Few) {
   planted = plant_dense(seed, 14, 6, digits, 150)
   all_of = subjects_of(planted.values)
-  sizes = rows_of(linear_relations(all_of), all_of).map(row => size_of(row))
+  sizes = rows_shown(linear_relations(all_of), all_of.size).map(row => size_of(row))
   limit = planted.relations.map(row => size_of(row)).max() else panic("there are six")
   expect sizes.size == 6 and sizes.all(size => size <= 2 * limit)
 }
@@ -162,7 +152,7 @@ fn made_from(rows: [List<Int>], values: [Interval]) -> List<List<Int>> {
       else panic("it isn't a relation")
   })
 
-  rows_of(smallest_first(found, all_of), all_of)
+  rows_shown(smallest_first(found, all_of), all_of.size)
     .map(row => row.map(each => each.to_int() else panic("it's small")))
 }
 

@@ -16,6 +16,6 @@ test "the arithmetic agrees with big integers to 100 bits" (seed: u64, digits: u
   expect x.mul(y).is_near(a.mul(b), 320)
   expect x.mul(x).add(y).is_near(a.mul(a).add(b.shl(160)), 320)
 
-  quotient = Integer.from_int(1).shl(960).div_rounded(b, :half_even) else panic("not zero")
+  quotient = samples.quotient(Integer.from_int(1).shl(960), b)
   expect y.inverse_sqrt().is_near(quotient.magnitude.sqrt().to_integer(), 400)
 }
