@@ -3,32 +3,16 @@ part accounts, identify, near_cancelling, near_misses, second_look, sizes, small
 
 import big { Integer }
 import parallel
-import ./confirm { LinearRelation, PolynomialRelation, Term }
-import ./evidence { Margin, Proposal, Support }
-import ./input { Constant }
+import ./confirm { LinearRelation, Term }
+import ./evidence { Margin, Proposal }
+import ./finding { Finding }
 import ./interval { Interval, at_common_scale, digits_per_bit }
 import ./positions { all_positions, positions_where }
-import ./pslq { Candidate, Ending }
+import ./pslq { Ending }
+import ./reach { certain_reach, digits_covered }
 import ./row { involved_in, is_all_zero, with_first_positive, without_number }
-import ./shortcut { Degrees, Outlook }
+import ./shortcut
 import ./subject { Searched, Subject }
-
-pub type Finding =
-  | linear(LinearRelation, Support)
-  | polynomial(PolynomialRelation, Support)
-  // The relation's first number is the unknown.
-  | formula(LinearRelation, Support)
-  // A candidate fitted this many searched digits, and the withheld ones refuted it. Its
-  // coefficients are never shown. For a linear one, there's one for each name.
-  | near_miss(names: List<Text>, digits: Int, coefficients: List<Integer>)
-  // The digits ran out when the search had covered coefficients of about this many digits.
-  | no_relation(names: List<Text>, reach: Int)
-  // The same, for the highest degree that was tried.
-  | no_polynomial(name: Text, degree: Int, reach: Int)
-  // The same, for the unknown with the whole list.
-  | no_formula(name: Text, list: List<Text>, reach: Int)
-
-pub fn Finding.is_relation(self) -> Bool { self is :linear(..) | :polynomial(..) | :formula(..) }
 
 // Looks for independent relations among the numbers.
 pub fn linear_relations(subjects: [Subject]) -> List<Finding> {
@@ -84,7 +68,7 @@ fn steps_setting_aside(take subjects: List<Subject>) -> List<Step> {
 fn next_step(subjects: [Subject], is_first: Bool, has_many: Bool) -> (Step, Bool) {
   seen = Searched.of(subjects)
   quick = step_by_shortcut(subjects, seen, is_first)
-  step = quick else step_from(if has_many { seen.search() } else { propose(seen) }, subjects, seen)
+  step = quick else step_from(if has_many { seen.search() } else { seen.propose() }, subjects, seen)
   (or_by_size(step, subjects, seen), quick is not none)
 }
 
@@ -242,65 +226,6 @@ fn judge_linear(proposal: Proposal, subjects: [Subject], seen: Searched) -> Find
   :linear(relation, support)
 }
 
-// Looks for a polynomial that the number satisfies. Each degree is tried in turn, so that the
-// first one found isn't a multiple of a simpler one.
-pub fn polynomial_relation(subject: Subject, max_degree: Int) -> Finding {
-  require max_degree >= 1
-
-  // With less than a digit for each coefficient, there's nothing more to learn.
-  highest = min(max_degree, subject.digits)
-  var degrees = Degrees(subject, highest)
-
-  // A near miss doesn't end the search. Roots of small polynomials are just the numbers that tend
-  // to have unusually close approximations of a lower degree.
-  var near_miss: Finding? = none
-  for degree in 1..highest {
-    outlook = degrees.next()
-    if outlook is :nothing(_) { continue }
-    finding = search_degree(subject, degree, outlook)
-    if finding.is_relation() { return finding }
-    if finding is :near_miss(..) and near_miss is none { near_miss = finding }
-  }
-
-  outlook = degrees.next()
-  last: Finding = match certain_reach(outlook) {
-    some(reach) => :no_polynomial(subject.constant.name, highest, reach)
-    none => search_degree(subject, highest, outlook)
-  }
-
-  if last.is_relation() { last } else { near_miss else last }
-}
-
-fn search_degree(subject: Subject, degree: Size, outlook: Outlook) -> Finding {
-  seen = Searched.of_powers(subject, degree)
-  if outlook.confirmed(() => seen.lean_search()) is some(candidate)
-      and report_polynomial(first_positive(candidate), subject, seen) is some(finding) {
-    return finding
-  }
-
-  ending = propose(seen)
-  report_polynomial(first_positive(ending.candidate), subject, seen)
-    else :no_polynomial(subject.constant.name, degree, digits_covered(ending))
-}
-
-// Returns the polynomial or the near miss that a candidate amounts to, if either.
-fn report_polynomial(candidate: Candidate, subject: Subject, seen: Searched) -> Finding? {
-  if judge_polynomial(candidate, subject.constant, seen) is some(finding) { return finding }
-
-  // The terms can cancel with no root among the searched digits, and that isn't a near miss.
-  digits = try evidence.polynomial_near_miss(candidate, seen.values)
-  if not confirm.has_root(candidate.coefficients, subject.seen) { return none }
-  :near_miss([subject.constant.name], digits, candidate.coefficients)
-}
-
-fn judge_polynomial(candidate: Candidate, root: Constant, seen: Searched) -> Finding? {
-  coefficients = candidate.coefficients
-  relation = try confirm.polynomial(coefficients, root)
-  supplied = root.value.powers(seen.values.size - 1)
-  support = try evidence.polynomial_support(candidate, supplied, seen.values)
-  :polynomial(relation, support)
-}
-
 // Returns the shortest of the involved decimals, if it's much shorter than another number.
 fn much_shorter(subjects: [Subject], involved: [Int]) -> Int? {
   shortest =
@@ -326,28 +251,4 @@ fn exponent_of(subject: Subject) -> Int {
 fn simplest(subjects: [Subject], involved: [Int], coefficients: [Integer]) -> Int {
   involved.min_by(i => (subjects[i].seen.is_exact(), interval.log2(coefficients[i].magnitude)))
     else panic("a candidate has a term")
-}
-
-fn propose(seen: Searched) -> Ending { seen.search_briefly() else seen.search() }
-
-fn first_positive(candidate: Candidate) -> Candidate {
-  Candidate { ..candidate, coefficients: with_first_positive(candidate.coefficients) }
-}
-
-fn digits_covered(ending: Ending) -> Int {
-  coefficient_digits(ending.reach, ending.candidate.coefficients.size)
-}
-
-// Returns the digits that a fruitless search would cover, unless that's too close to call.
-fn certain_reach(outlook: Outlook) -> Int? {
-  :nothing(expected) = outlook else return none
-  (least, most) = try expected.reach()
-  digits = coefficient_digits(least * digits_per_bit, expected.count)
-  if digits == coefficient_digits(most * digits_per_bit, expected.count) { digits } else { none }
-}
-
-// The search's reach limits a relation's norm, which is up to sqrt(n) times its largest
-// coefficient.
-fn coefficient_digits(reach: F64, count: Size) -> Int {
-  max(reach - F64(count).sqrt().log10(), 0.0).to_int() else panic("the reach is finite")
 }

@@ -34,7 +34,7 @@ pub fn identify(subjects: [Subject]) -> Finding {
   missed else :no_formula(
     subjects[0].constant.name,
     subjects[1..].map(subject => subject.constant.name),
-    reach else digits_covered(propose(Searched.of(subjects))),
+    reach else digits_covered(Searched.of(subjects).propose()),
   )
 }
 

@@ -1,4 +1,5 @@
 import random
+import ./input
 import ./report
 import ./samples { decimal, integers, rounded, unrelated, written }
 import ./subject { withhold }

@@ -3,8 +3,10 @@ import cli
 import io
 import parallel
 import system
-import ./discover { Finding }
+import ./discover
+import ./finding { Finding }
 import ./input
+import ./polynomial { polynomial_relation }
 import ./report
 import ./subject { Subject, withhold, withholds }
 
@@ -88,7 +90,7 @@ fn run(options: Options) -> List<Finding> {
     :polynomial(file, polynomial) => {
       subjects = read_subjects(file, options.withhold)
       if subjects.is_empty() { fail Refusal { message: "polynomial needs a number" } }
-      parallel.map(subjects, subject => discover.polynomial_relation(subject, polynomial.degree))
+      parallel.map(subjects, subject => polynomial_relation(subject, polynomial.degree))
     }
     :identify(file) => {
       subjects = read_subjects(file, options.withhold, adds_list: true)

@@ -60,6 +60,15 @@ pub fn search(values: [Interval]) -> Ending {
   }
 }
 
+// The same, with the first coefficient made positive.
+pub fn propose(values: [Interval]) -> Ending {
+  ending = search(values)
+  found = ending.candidate
+  first = found.coefficients.first_where(each => not each.is_zero()) else panic("no terms")
+  coefficients = found.coefficients.map(each => each.mul_int(first.sign()))
+  Ending { ..ending, candidate: Candidate { ..found, coefficients } }
+}
+
 // Allocates all the words that the search will use. The values are in order of magnitude.
 fn Search.new(values: [Interval]) -> Search {
   n = values.size

@@ -2,18 +2,18 @@
 // answers are known in advance, so these see a miss that the tuned and plain searches share.
 import big { Integer }
 import random
-import ./discover { Finding, linear_relations }
+import ./discover { linear_relations }
+import ./finding { Finding }
 import ./input
 import ./interval { Interval, power_of_ten }
+import ./polynomial { polynomial_relation }
 import ./samples {
   decimal, integers, is_same_relation, much_related, named, parsed, plant_dense, positive_root,
   quotient, random_integer, rank, rounded, rows_shown, subjects_of, unrelated, written,
 }
 import ./subject { withhold }
 
-fn polynomial_of(x: Interval) -> Finding {
-  discover.polynomial_relation(withhold(named("x", x), none), 12)
-}
+fn polynomial_of(x: Interval) -> Finding { polynomial_relation(withhold(named("x", x), none), 12) }
 
 // Says whether the finding is this polynomial, or a factor of it.
 fn is_factor(finding: Finding, planted: [Integer]) -> Bool {
@@ -79,9 +79,9 @@ test "a near miss at a lower degree doesn't hide the polynomial" {
   for (coefficients, places) in cases {
     x = positive_root(integers(coefficients), places)
     subject = withhold(named("x", x), none)
-    expect discover.polynomial_relation(subject, coefficients.size - 2) is :near_miss(..)
+    expect polynomial_relation(subject, coefficients.size - 2) is :near_miss(..)
     for degree in [coefficients.size - 1, 12] {
-      expect is_factor(discover.polynomial_relation(subject, degree), integers(coefficients))
+      expect is_factor(polynomial_relation(subject, degree), integers(coefficients))
     }
   }
 }

@@ -1,7 +1,7 @@
 // Puts findings into words.
-import ./discover { Finding }
 import ./equation { linear_sum, polynomial_sum, solved_for_first }
 import ./evidence { Support }
+import ./finding { Finding }
 
 const caveat = "This is not proof that no relation exists. More digits may reveal one."
 

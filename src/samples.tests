@@ -2,7 +2,7 @@
 // is kept apart from the program's, so that one slip can't change both.
 import big { Integer, Nat }
 import random
-import ./discover { Finding }
+import ./finding { Finding }
 import ./input { Constant }
 import ./interval { Interval, power_of_ten }
 import ./subject { Subject, withhold }

@@ -46,7 +46,7 @@ fn among_whole_numbers(subjects: [Subject]) -> Step? {
   if group.size < 2 or group.size == subjects.size { return none }
   wholes = group.map(i => subjects[i])
   seen = Searched.of(wholes)
-  step = try found_step(Proposal.of_search(propose(seen).candidate), wholes, seen)
+  step = try found_step(Proposal.of_search(seen.propose().candidate), wholes, seen)
   if not step.finding.is_relation() { return none }
   if not evidence.is_surprisingly_small(step.coefficients, seen.values) { return none }
   step.for_all(group, subjects.size)

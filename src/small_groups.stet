@@ -24,7 +24,7 @@ fn among_groups(subjects: [Subject], size: Size) -> List<Finding> {
 fn search_group(subjects: [Subject], tries: Size) -> Finding? {
   seen = Searched.of(subjects)
   if not coarse.may_help(seen) { return none }
-  proposal = Proposal.of_one_among(tries, propose(seen).candidate, seen.values)
+  proposal = Proposal.of_one_among(tries, seen.propose().candidate, seen.values)
   finding = try found_step(proposal, subjects, seen)?.finding
   if not is_about(finding, subjects[0].constant.name) { return none }
   finding

@@ -1,5 +1,6 @@
 import random
 import ./interval { power_of_ten }
+import ./pslq { Candidate }
 import ./samples {
   decimal, exact, integers, is_complete, plant_dense, rank, rounded, rows_shown, subjects_of,
   unrelated,

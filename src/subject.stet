@@ -86,6 +86,9 @@ pub fn Searched.search(self) -> Ending { pslq.search(@values) }
 
 pub fn Searched.search_briefly(self) -> Ending? { pslq.search_briefly(@values) }
 
+// Returns what `search` does, and sooner if a brief search is enough.
+pub fn Searched.propose(self) -> Ending { @search_briefly() else @search() }
+
 pub fn Searched.search_onward(self) -> List<Candidate> { pslq.search_onward(@values) }
 
 pub fn Searched.search_coarsely(self, blur: Size, known: [List<Integer>]) -> Cancelled {
