@@ -1,6 +1,6 @@
 // A formula never uses a number that's a combination of earlier ones on the list. Such a number has
 // an account, which is a relation between it and earlier numbers that have none.
-part of discover
+part of linear
 
 // A row has a coefficient for every subject, and each is kept under its last number's position.
 type Accounts {

@@ -1,6 +1,6 @@
 // Finds a formula for one number, the unknown, in the others. The unknown is always the first
 // subject, and 1 is the second.
-part of discover
+part of linear
 
 spec fn starts_with(relation: LinearRelation, subject: Subject) -> Bool {
   relation.terms.first() is some(term) and term.constant == subject.constant

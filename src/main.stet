@@ -3,7 +3,7 @@ import cli
 import io
 import parallel
 import system
-import ./discover
+import ./linear
 import ./finding { Finding }
 import ./input
 import ./polynomial { polynomial_relation }
@@ -85,7 +85,7 @@ fn run(options: Options) -> List<Finding> {
         fail Refusal { message: "linear needs at least two numbers" }
       }
 
-      discover.linear_relations(subjects)
+      linear.linear_relations(subjects)
     }
     :polynomial(file, polynomial) => {
       subjects = read_subjects(file, options.withhold)
@@ -100,7 +100,7 @@ fn run(options: Options) -> List<Finding> {
         fail Refusal { message: "the unknown is named {name}, like a number on the list" }
       }
 
-      [discover.identify(subjects)]
+      [linear.identify(subjects)]
     }
   }
 }

@@ -1,7 +1,7 @@
 // A near miss doesn't say which of its numbers is wrong, so the one that's set aside may be right.
 // Its other relations then turn up as near misses too, with the wrong number in its place. Taking
 // that number out of two near misses gives such a relation back.
-part of discover
+part of linear
 
 // Shows the relation that this near miss makes with an earlier one, and returns whether there's
 // one. Each number that they share is tried in turn, so only the exact check reads the withheld

@@ -2,7 +2,7 @@
 // answers are known in advance, so these see a miss that the tuned and plain searches share.
 import big { Integer }
 import random
-import ./discover { linear_relations }
+import ./linear { linear_relations }
 import ./finding { Finding }
 import ./input
 import ./interval { Interval, power_of_ten }

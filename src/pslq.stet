@@ -8,7 +8,7 @@
 //
 // Most iterations are planned in floats, and applied to the word arrays a batch at a time. Where
 // floats can't tell what to do, an iteration runs at full precision.
-part coarsely, opening, onward
+part coarse_search, opening, onward
 
 import big { Integer }
 import ./batch { Batch }

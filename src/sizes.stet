@@ -1,7 +1,7 @@
 // A tiny number can spoil a search among larger ones. The search adds multiples of it to a true
 // relation, to cancel what's only uncertainty, or its combinations grow so long that they cancel by
 // chance. So if a search finds nothing, numbers of very different sizes are searched apart.
-part of discover
+part of linear
 
 // Numbers within about six digits of each other are alike in size.
 const alike_bits = 20.0

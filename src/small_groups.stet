@@ -1,6 +1,6 @@
 // Few digits can't support a long list at once, so a number is also searched with 1 and just one or
 // two of the others. Each group is another try for a coincidence, so each has more to show.
-part of discover
+part of linear
 
 // The most numbers that a group has, besides the first two.
 const largest_group = 2
@@ -23,7 +23,7 @@ fn among_groups(subjects: [Subject], size: Size) -> List<Finding> {
 
 fn search_group(subjects: [Subject], tries: Size) -> Finding? {
   seen = Searched.of(subjects)
-  if not coarse.may_help(seen) { return none }
+  if not coarse_leads.may_help(seen) { return none }
   proposal = Proposal.of_one_among(tries, seen.propose().candidate, seen.values)
   finding = try found_step(proposal, subjects, seen)?.finding
   if not is_about(finding, subjects[0].constant.name) { return none }

@@ -1,6 +1,6 @@
 // Setting numbers aside makes the later relations larger than they need be. So once they've all
 // been found, they're exchanged for smaller ones that say the same.
-part of discover
+part of linear
 
 import ./completion
 import ./lattice { dot, nearest_quotient }

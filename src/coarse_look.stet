@@ -1,9 +1,12 @@
 // A small combination of long numbers can nearly cancel, to below a shorter number's uncertainty.
 // The search then adds multiples of it to a true relation, as it does with a tiny number. So where
 // that may have happened, the numbers are searched again as if they were all short.
-part of discover
+//
+// This file decides when to do that, and shows what comes of it. The search itself is in
+// coarse_search.stet, and coarse_leads.stet turns its results into likely relations.
+part of linear
 
-import ./coarse
+import ./coarse_leads
 
 // Looks coarsely if the step may have been spoiled, and returns whether that found anything.
 fn Progress.find_hidden(edit self, step: Step, subjects: [Subject]) -> Bool {
@@ -31,13 +34,13 @@ fn Progress.may_be_spoiled(self, step: Step, subjects: [Subject]) -> Bool {
     }
   }
 
-  others.size >= 2 and coarse.may_help(Searched.of(others))
+  others.size >= 2 and coarse_leads.may_help(Searched.of(others))
 }
 
 // Adds the hidden relations among the numbers at these positions, or else a hidden near miss.
 fn Progress.look_coarsely(edit self, positions: [Int], subjects: [Subject]) -> Bool {
   seen = Searched.of(positions.map(i => subjects[i]))
-  leads = coarse.leads(seen, @known_among(positions, subjects))
+  leads = coarse_leads.leads(seen, @known_among(positions, subjects))
   var has_found = false
   for lead in leads {
     for form in lead.forms {
@@ -78,37 +81,10 @@ fn Progress.report_if_missed(
   rest = @shown.apply(spread(found.coefficients, positions, subjects.size))
   (coefficients, left) = (@left.map(i => rest[i]), @left.map(i => subjects[i]))
   seen = Searched.of(left)
-  if is_all_zero(coefficients) or not coarse.fits(coefficients, seen) { return false }
+  if is_all_zero(coefficients) or not coarse_leads.fits(coefficients, seen) { return false }
 
   step = found_step(Proposal { ..found, coefficients }, left, seen) else return false
   if step.finding is not :near_miss(..) { return false }
   _ = @record(step, subjects)
   true
-}
-
-// If a long number were set aside, the relation could be shown again with the other of its pair.
-fn least_precise(subjects: [Subject], involved: [Int]) -> List<Int> {
-  if much_shorter(subjects, involved) is some(short) { return [short] }
-  radii = Searched.of(subjects).values.map(value => value.radius_log2())
-  involved.filter(i => involved.all(k => radii[k] <= radii[i]))
-}
-
-// More relations are better. So are much smaller ones, if they don't just say the same, and
-// otherwise more near misses.
-fn is_better(a: [Finding], b: [Finding], subjects: [Subject]) -> Bool {
-  a_rows = a.filter_map(each => row_of(each, subjects))
-  b_rows = b.filter_map(each => row_of(each, subjects))
-  if a_rows.size != b_rows.size { return a_rows.size > b_rows.size }
-
-  var known = Elimination(subjects.size)
-  for row in a_rows {
-    rest = known.apply(row)
-    known.add(rest, rest.find_where(each => not each.is_zero()) else panic("they're independent"))
-  }
-
-  if b_rows.any(row => not is_all_zero(known.apply(row))) {
-    return total_size(a_rows).mul_int(4).compare(total_size(b_rows)) < 0
-  }
-
-  a.count(each => each is :near_miss(..)) > b.count(each => each is :near_miss(..))
 }

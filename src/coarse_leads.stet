@@ -1,5 +1,5 @@
-// Sorts out what coarse searches find, into the combinations that only nearly cancel and those that
-// could be relations. It has only the searched digits.
+// Sorts out what coarse searches find, into the combinations that only nearly cancel and the leads
+// that could be relations. It has only the searched digits.
 import big { Integer }
 import parallel
 import ./evidence { Proposal }

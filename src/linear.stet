@@ -1,0 +1,155 @@
+// The main loop of `linear`. It takes one step after another, each with a number set aside, and
+// looks again wherever a step may have missed a relation.
+part accounts, coarse_look, identify, lengths, near_misses, second_look, setting_aside
+part sizes, small_groups, smallest, step
+
+import big { Integer }
+import parallel
+import ./confirm { LinearRelation, Term }
+import ./elimination { Elimination }
+import ./evidence { Margin, Proposal }
+import ./finding { Finding }
+import ./interval { Interval, at_common_scale, digits_per_bit }
+import ./positions { all_positions, positions_where }
+import ./pslq { Ending }
+import ./reach { certain_reach, digits_covered }
+import ./row { involved_in, is_all_zero, with_first_positive, without_number }
+import ./shortcut
+import ./subject { Searched, Subject }
+
+// Looks for independent relations among the numbers.
+pub fn linear_relations(subjects: [Subject]) -> List<Finding> {
+  progress = search_all(subjects, looks_coarsely: true)
+  findings = smallest_first(progress.findings, subjects)
+  if not progress.has_found_coarsely { return findings }
+
+  // Coarse searches have fewer digits to go on, so they can also do worse.
+  plain = smallest_first(search_all(subjects, looks_coarsely: false).findings, subjects)
+  if is_better(findings, plain, subjects) { findings } else { plain }
+}
+
+// More relations are better. So are much smaller ones, if they don't just say the same, and
+// otherwise more near misses.
+fn is_better(a: [Finding], b: [Finding], subjects: [Subject]) -> Bool {
+  a_rows = a.filter_map(each => row_of(each, subjects))
+  b_rows = b.filter_map(each => row_of(each, subjects))
+  if a_rows.size != b_rows.size { return a_rows.size > b_rows.size }
+
+  var known = Elimination(subjects.size)
+  for row in a_rows {
+    rest = known.apply(row)
+    known.add(rest, rest.find_where(each => not each.is_zero()) else panic("they're independent"))
+  }
+
+  if b_rows.any(row => not is_all_zero(known.apply(row))) {
+    return total_size(a_rows).mul_int(4).compare(total_size(b_rows)) < 0
+  }
+
+  a.count(each => each is :near_miss(..)) > b.count(each => each is :near_miss(..))
+}
+
+// What the searches so far have settled. The positions are those of the input.
+type Progress {
+  findings: List<Finding> = [],
+  shown: Elimination,
+  // The numbers that haven't been set aside.
+  left: List<Int>,
+  // A relation of up to about this many bits would follow from those shown.
+  covered: F64 = 0.0,
+  // The numbers that each second look has been among.
+  looked_among: Set<List<Int>> = Set(),
+  // The near misses that have been reported.
+  near_misses: List<Proposal> = [],
+  // Whether to look past combinations that nearly cancel, and whether that has found anything.
+  looks_coarsely: Bool,
+  has_found_coarsely: Bool = false,
+}
+
+fn search_all(subjects: [Subject], looks_coarsely: Bool) -> Progress {
+  left = all_positions(subjects.size)
+  var progress = Progress { shown: Elimination(subjects.size), left, looks_coarsely }
+  while progress.search_left(subjects) {}
+  progress
+}
+
+// Searches the numbers that are left. Returns true if a hidden relation has set more of them aside,
+// so that the rest have to be searched again.
+fn Progress.search_left(edit self, subjects: [Subject]) -> Bool {
+  for step in take steps_setting_aside(@left.map(i => subjects[i])) {
+    if step.clearance > 0.0 { @covered = max(@covered, step.clearance - @shown.growth()) }
+    if @looks_coarsely and @find_hidden(step, subjects) { return true }
+    if step.finding is :no_relation(..)
+        and @look_again(@worth_searching(subjects), step.is_in_doubt, subjects) {
+      return true
+    }
+
+    if @record(step, subjects) { return true }
+  }
+
+  false
+}
+
+// Returns whether the step has set aside more than its own number.
+fn Progress.record(edit self, step: Step, subjects: [Subject]) -> Bool {
+  coefficients = spread(step.coefficients, @left, subjects.size)
+  if step.set_aside is some(at) {
+    position = @left.remove(at)
+    if step.finding.is_relation() { @shown.add(coefficients, position) }
+  }
+
+  count = @left.size
+  is_combined = step.finding is :near_miss(..)
+    and step.margin is some(margin)
+    and @combine(Proposal { coefficients, margin }, subjects)
+  if not is_combined { @findings.push(step.finding) }
+  @left.size < count
+}
+
+// Which of a relation's numbers to set aside.
+type Choice = simplest | least_precise
+
+// Shows a candidate among the numbers at these positions, if it's confirmed and convincing, and
+// doesn't follow from the relations already shown.
+fn Progress.show_if_new(
+  edit self,
+  found: Proposal,
+  positions: [Int],
+  subjects: [Subject],
+  seen: Searched,
+  choice: Choice = :simplest,
+) -> Bool {
+  proposal = Proposal { ..found, coefficients: with_first_positive(found.coefficients) }
+  finding = judge_linear(proposal, positions.map(i => subjects[i]), seen) else return false
+  rest = @shown.apply(spread(proposal.coefficients, positions, subjects.size))
+  involved = involved_in(rest)
+  if involved.is_empty() { return false }
+
+  // A coincidence among tiny numbers can hide in the uncertainty of a relation that's known.
+  if confirm_linear(rest, subjects) is none { return false }
+
+  // If it needs a number that was dropped for another reason, it accounts for none of those left.
+  choices = if choice is :least_precise { least_precise(subjects, involved) } else { copy involved }
+  position = involved.first_where(i => not @left.has(i)) else simplest(subjects, choices, rest)
+  @shown.add(rest, position)
+  @left.retain(i => i != position)
+  @findings.push(finding)
+  true
+}
+
+// Returns the numbers that are left and those that relations account for, apart from any that's so
+// short that it would stop the search.
+fn Progress.worth_searching(self, subjects: [Subject]) -> List<Int> {
+  decimals = @left.filter(i => not subjects[i].seen.is_exact())
+  solved = @shown.positions().filter(i => {
+    subjects[i].seen.is_exact() or not decimals.all(k => is_much_shorter(subjects[i], subjects[k]))
+  })
+
+  (@left + solved).sorted()
+}
+
+// Turns coefficients for the numbers at these positions into coefficients for all of them.
+fn spread(coefficients: [Integer], positions: [Int], count: Size) -> List<Integer> {
+  var all = List.filled(count, Integer.from_int(0))
+  for k, coefficient in coefficients { all[positions[k]] = coefficient }
+  all
+}
