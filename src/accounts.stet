@@ -32,7 +32,8 @@ fn Accounts.first_formula(edit self, findings: [Finding], subjects: [Subject]) -
   for row in findings.filter_map(finding => row_of(finding, subjects)) {
     rewritten = with_first_positive(@rewrite(row, subjects.size))
     if rewritten[0].is_zero() { panic("no account has the unknown") }
-    if Judge(subjects).finding(rewritten) is some(:linear(relation, support)) {
+    if Judge { numbers: Group.of_all(subjects) }.finding(rewritten)
+        is some(:linear(relation, support)) {
       return :formula(relation, support)
     }
   }
@@ -72,7 +73,7 @@ fn Accounts.account_of(edit self, position: Int) -> List<Integer>? {
 fn Accounts.first_confirmed(edit self, rows: [List<Integer>], position: Int) -> List<Integer>? {
   for row in rows {
     rewritten = @rewrite(row, position)
-    if confirm_linear(rewritten, @subjects) is not none { return rewritten }
+    if confirm_row(rewritten, @subjects) is not none { return rewritten }
   }
 
   none

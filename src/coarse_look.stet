@@ -9,42 +9,40 @@ part of linear
 import ./coarse_leads
 
 // Looks coarsely if the step may have been spoiled, and returns whether that found anything.
-fn Progress.find_hidden(edit self, step: Step, subjects: [Subject]) -> Bool {
-  if not @may_be_spoiled(step, subjects) { return false }
-  has_found = @look_coarsely(@worth_searching(subjects), subjects)
+fn Progress.find_hidden(edit self, step: Step) -> Bool {
+  if not @may_be_spoiled(step) { return false }
+  has_found = @look_coarsely(@numbers.among(@worth_searching()))
   @has_found_coarsely |= has_found
   has_found
 }
 
-fn Progress.may_be_spoiled(self, step: Step, subjects: [Subject]) -> Bool {
-  var others = @left.map(i => subjects[i])
+fn Progress.may_be_spoiled(self, step: Step) -> Bool {
+  var others = copy @left
   match step.finding {
     // Large multiples of true relations and of the combination are confirmed too, but have no drop.
     :linear(_, support) => if support is :exact or step.margin?.is_enough_alone() == true {
       return false
     }
     // It may have the wrong one of a pair.
-    :near_miss(..) =>
-      _ = others.remove(step.set_aside else panic("a near miss sets a number aside"))
+    :near_miss(..) => others.retain(i => i != step.set_aside)
     else => {
       // Setting numbers aside can make the combination too large to notice among the rest.
-      all = @worth_searching(subjects)
-      if all != @left and not @has_covered(Searched.of(all.map(i => subjects[i]))) { return true }
+      all = @worth_searching()
+      if all != @left and not @has_covered(@numbers.among(all)) { return true }
       if step.is_ordinary { return false }
     }
   }
 
-  others.size >= 2 and coarse_leads.may_help(Searched.of(others))
+  others.size >= 2 and coarse_leads.may_help(@numbers.among(others).seen)
 }
 
-// Adds the hidden relations among the numbers at these positions, or else a hidden near miss.
-fn Progress.look_coarsely(edit self, positions: [Int], subjects: [Subject]) -> Bool {
-  seen = Searched.of(positions.map(i => subjects[i]))
-  leads = coarse_leads.leads(seen, @known_among(positions, subjects))
+// Adds the group's hidden relations, or else a hidden near miss.
+fn Progress.look_coarsely(edit self, group: Group) -> Bool {
+  leads = coarse_leads.leads(group.seen, @known_among(group))
   var has_found = false
   for lead in leads {
     for form in lead.forms {
-      if @show_if_new(form, positions, subjects, seen, :least_precise) {
+      if @show_if_new(form, group, :least_precise) {
         has_found = true
         break
       }
@@ -53,38 +51,32 @@ fn Progress.look_coarsely(edit self, positions: [Int], subjects: [Subject]) -> B
 
   if has_found { return true }
   for lead in leads {
-    if lead.stands_apart and @report_if_missed(lead.forms[0], positions, subjects) { return true }
+    if lead.stands_apart and @report_if_missed(lead.forms[0], group) { return true }
   }
 
-  for group in groups_by_size(seen) {
-    if @look_coarsely(group.map(at => positions[at]), subjects) { return true }
+  for alike in groups_by_size(group) {
+    if @look_coarsely(alike) { return true }
   }
 
   false
 }
 
 // Returns the relations that a long list has shown so far, which would be slow to find again.
-fn Progress.known_among(self, positions: [Int], subjects: [Subject]) -> List<List<Integer>> {
-  if positions.size <= long_list { return [] }
+fn Progress.known_among(self, group: Group) -> List<List<Integer>> {
+  if group.size() <= long_list { return [] }
   @findings
-    .filter_map(finding => row_of(finding, subjects))
-    .filter(row => every i, each in row { each.is_zero() or positions.has(i) })
-    .map(row => positions.map(i => row[i]))
+    .filter_map(finding => row_of(finding, group.input))
+    .filter(row => group.has_all_of(row))
+    .map(row => group.coefficients_in(row))
 }
 
-fn Progress.report_if_missed(
-  edit self,
-  found: Proposal,
-  positions: [Int],
-  subjects: [Subject],
-) -> Bool {
-  rest = @shown.apply(spread(found.coefficients, positions, subjects.size))
-  (coefficients, left) = (@left.map(i => rest[i]), @left.map(i => subjects[i]))
-  seen = Searched.of(left)
-  if is_all_zero(coefficients) or not coarse_leads.fits(coefficients, seen) { return false }
+fn Progress.report_if_missed(edit self, found: Proposal, group: Group) -> Bool {
+  left = group.among(@left)
+  coefficients = left.coefficients_in(@shown.apply(group.row_for(found.coefficients)))
+  if is_all_zero(coefficients) or not coarse_leads.fits(coefficients, left.seen) { return false }
 
-  step = found_step(Proposal { ..found, coefficients }, left, seen) else return false
+  step = found_step(Proposal { ..found, coefficients }, left) else return false
   if step.finding is not :near_miss(..) { return false }
-  _ = @record(step, subjects)
+  _ = @record(step)
   true
 }

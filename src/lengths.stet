@@ -1,11 +1,12 @@
 // Compares the lengths of numbers, and chooses which one to set aside.
 part of linear
 
-// Returns the shortest of the involved decimals, if it's much shorter than another number.
-fn much_shorter(subjects: [Subject], involved: [Int]) -> Int? {
-  shortest =
-    try involved.filter(i => not subjects[i].seen.is_exact()).min_by(i => subjects[i].digits)
-  if subjects.any(other => is_much_shorter(subjects[shortest], other)) { shortest } else { none }
+// Returns the shortest of the decimals at these positions, if it's much shorter than another number
+// of the group.
+fn much_shorter(involved: [Int], group: Group) -> Int? {
+  input = group.input
+  shortest = try involved.filter(i => not input[i].seen.is_exact()).min_by(i => input[i].digits)
+  if group.positions.any(i => is_much_shorter(input[shortest], input[i])) { shortest } else { none }
 }
 
 // Says whether another decimal has over twice as many digits. It's no more precise for being the
@@ -23,14 +24,22 @@ fn exponent_of(subject: Subject) -> Int {
 
 // Setting aside the number with the smallest coefficient keeps the other relations small. Whole
 // numbers are kept if possible, as they cost no precision.
-fn simplest(subjects: [Subject], involved: [Int], coefficients: [Integer]) -> Int {
-  involved.min_by(i => (subjects[i].seen.is_exact(), interval.log2(coefficients[i].magnitude)))
+fn simplest(involved: [Int], row: [Integer], input: [Subject]) -> Int {
+  involved.min_by(i => (input[i].seen.is_exact(), interval.log2(row[i].magnitude)))
     else panic("a candidate has a term")
 }
 
 // If a long number were set aside, the relation could be shown again with the other of its pair.
-fn least_precise(subjects: [Subject], involved: [Int]) -> List<Int> {
-  if much_shorter(subjects, involved) is some(short) { return [short] }
-  radii = Searched.of(subjects).values.map(value => value.radius_log2())
-  involved.filter(i => involved.all(k => radii[k] <= radii[i]))
+fn least_precise(involved: [Int], group: Group) -> List<Int> {
+  if much_shorter(involved, group) is some(short) { return [short] }
+  radii = group.among(involved).seen.values.map(value => value.radius_log2())
+  positions_where(radii, radius => radii.all(other => other <= radius)).map(k => involved[k])
+}
+
+// If one short number has stopped a search at this row, the long ones can go further without it.
+// It needn't be in the row. A row can fit every digit and yet not convince, because a short number
+// that it leaves out is tiny too, so that the search had little room to drop.
+fn spoiler(row: [Integer], is_confirmed: Bool, group: Group) -> Int? {
+  much_shorter(involved_in(row), group)
+    else if is_confirmed { much_shorter(group.positions, group) } else { none }
 }

@@ -9,22 +9,24 @@ import ./confirm { LinearRelation, Term }
 import ./elimination { Elimination }
 import ./evidence { Margin, Proposal }
 import ./finding { Finding }
-import ./interval { Interval, at_common_scale, digits_per_bit }
+import ./group { Group }
+import ./interval { at_common_scale, digits_per_bit }
 import ./positions { all_positions, positions_where }
 import ./pslq { Ending }
 import ./reach { certain_reach, digits_covered }
-import ./row { involved_in, is_all_zero, with_first_positive, without_number }
+import ./row { Row, involved_in, is_all_zero, with_first_positive, without_number }
 import ./shortcut
 import ./subject { Searched, Subject }
 
 // Looks for independent relations among the numbers.
 pub fn linear_relations(subjects: [Subject]) -> List<Finding> {
-  progress = search_all(subjects, looks_coarsely: true)
-  findings = smallest_first(progress.findings, subjects)
+  numbers = Group.of_all(subjects)
+  progress = search_all(numbers, looks_coarsely: true)
+  findings = smallest_first(progress.findings, numbers)
   if not progress.has_found_coarsely { return findings }
 
   // Coarse searches have fewer digits to go on, so they can also do worse.
-  plain = smallest_first(search_all(subjects, looks_coarsely: false).findings, subjects)
+  plain = smallest_first(search_all(numbers, looks_coarsely: false).findings, numbers)
   if is_better(findings, plain, subjects) { findings } else { plain }
 }
 
@@ -48,8 +50,9 @@ fn is_better(a: [Finding], b: [Finding], subjects: [Subject]) -> Bool {
   a.count(each => each is :near_miss(..)) > b.count(each => each is :near_miss(..))
 }
 
-// What the searches so far have settled. The positions are those of the input.
+// What the searches so far have settled.
 type Progress {
+  numbers: read Group,
   findings: List<Finding> = [],
   shown: Elimination,
   // The numbers that haven't been set aside.
@@ -65,42 +68,41 @@ type Progress {
   has_found_coarsely: Bool = false,
 }
 
-fn search_all(subjects: [Subject], looks_coarsely: Bool) -> Progress {
-  left = all_positions(subjects.size)
-  var progress = Progress { shown: Elimination(subjects.size), left, looks_coarsely }
-  while progress.search_left(subjects) {}
+fn search_all(numbers: Group, looks_coarsely: Bool) -> Progress {
+  shown = Elimination(numbers.input.size)
+  var progress = Progress { numbers, shown, left: numbers.positions, looks_coarsely }
+  while progress.search_left() {}
   progress
 }
 
 // Searches the numbers that are left. Returns true if a hidden relation has set more of them aside,
 // so that the rest have to be searched again.
-fn Progress.search_left(edit self, subjects: [Subject]) -> Bool {
-  for step in take steps_setting_aside(@left.map(i => subjects[i])) {
+fn Progress.search_left(edit self) -> Bool {
+  for step in take steps_setting_aside(@numbers.input, @left) {
     if step.clearance > 0.0 { @covered = max(@covered, step.clearance - @shown.growth()) }
-    if @looks_coarsely and @find_hidden(step, subjects) { return true }
+    if @looks_coarsely and @find_hidden(step) { return true }
     if step.finding is :no_relation(..)
-        and @look_again(@worth_searching(subjects), step.is_in_doubt, subjects) {
+        and @look_again(@numbers.among(@worth_searching()), step.is_in_doubt) {
       return true
     }
 
-    if @record(step, subjects) { return true }
+    if @record(step) { return true }
   }
 
   false
 }
 
 // Returns whether the step has set aside more than its own number.
-fn Progress.record(edit self, step: Step, subjects: [Subject]) -> Bool {
-  coefficients = spread(step.coefficients, @left, subjects.size)
-  if step.set_aside is some(at) {
-    position = @left.remove(at)
-    if step.finding.is_relation() { @shown.add(coefficients, position) }
+fn Progress.record(edit self, step: Step) -> Bool {
+  if step.set_aside is some(position) {
+    @left.retain(i => i != position)
+    if step.finding.is_relation() { @shown.add(step.row, position) }
   }
 
   count = @left.size
   is_combined = step.finding is :near_miss(..)
     and step.margin is some(margin)
-    and @combine(Proposal { coefficients, margin }, subjects)
+    and @combine(Proposal { coefficients: step.row, margin })
   if not is_combined { @findings.push(step.finding) }
   @left.size < count
 }
@@ -108,28 +110,26 @@ fn Progress.record(edit self, step: Step, subjects: [Subject]) -> Bool {
 // Which of a relation's numbers to set aside.
 type Choice = simplest | least_precise
 
-// Shows a candidate among the numbers at these positions, if it's confirmed and convincing, and
-// doesn't follow from the relations already shown.
+// Shows a group's candidate, if it's confirmed and convincing, and doesn't follow from the
+// relations already shown.
 fn Progress.show_if_new(
   edit self,
   found: Proposal,
-  positions: [Int],
-  subjects: [Subject],
-  seen: Searched,
+  group: Group,
   choice: Choice = :simplest,
 ) -> Bool {
   proposal = Proposal { ..found, coefficients: with_first_positive(found.coefficients) }
-  finding = judge_linear(proposal, positions.map(i => subjects[i]), seen) else return false
-  rest = @shown.apply(spread(proposal.coefficients, positions, subjects.size))
+  finding = judge_linear(proposal, group) else return false
+  rest = @shown.apply(group.row_for(proposal.coefficients))
   involved = involved_in(rest)
   if involved.is_empty() { return false }
 
   // A coincidence among tiny numbers can hide in the uncertainty of a relation that's known.
-  if confirm_linear(rest, subjects) is none { return false }
+  if confirm_row(rest, group.input) is none { return false }
 
   // If it needs a number that was dropped for another reason, it accounts for none of those left.
-  choices = if choice is :least_precise { least_precise(subjects, involved) } else { copy involved }
-  position = involved.first_where(i => not @left.has(i)) else simplest(subjects, choices, rest)
+  choices = if choice is :least_precise { least_precise(involved, @numbers) } else { copy involved }
+  position = involved.first_where(i => not @left.has(i)) else simplest(choices, rest, group.input)
   @shown.add(rest, position)
   @left.retain(i => i != position)
   @findings.push(finding)
@@ -138,18 +138,12 @@ fn Progress.show_if_new(
 
 // Returns the numbers that are left and those that relations account for, apart from any that's so
 // short that it would stop the search.
-fn Progress.worth_searching(self, subjects: [Subject]) -> List<Int> {
-  decimals = @left.filter(i => not subjects[i].seen.is_exact())
+fn Progress.worth_searching(self) -> List<Int> {
+  input = @numbers.input
+  decimals = @left.filter(i => not input[i].seen.is_exact())
   solved = @shown.positions().filter(i => {
-    subjects[i].seen.is_exact() or not decimals.all(k => is_much_shorter(subjects[i], subjects[k]))
+    input[i].seen.is_exact() or not decimals.all(k => is_much_shorter(input[i], input[k]))
   })
 
   (@left + solved).sorted()
-}
-
-// Turns coefficients for the numbers at these positions into coefficients for all of them.
-fn spread(coefficients: [Integer], positions: [Int], count: Size) -> List<Integer> {
-  var all = List.filled(count, Integer.from_int(0))
-  for k, coefficient in coefficients { all[positions[k]] = coefficient }
-  all
 }

@@ -1,5 +1,5 @@
 import random
-import ./interval { power_of_ten }
+import ./interval { Interval, power_of_ten }
 import ./plain_pslq
 import ./samples {
   decimal, exact, is_same_relation, parsed, much_related, plant, random_integer, rounded, scaled,
@@ -9,9 +9,14 @@ import ./samples {
 type Count = Int where 2 <= it <= 6
 type Places = Int where 2 <= it <= 40
 
+// Returns what the searches find, with no coarse look, and before the relations are made smaller.
+fn found_in_order(subjects: [Subject]) -> List<Finding> {
+  search_all(Group.of_all(subjects), false).findings
+}
+
 // Describes each of the searches' findings in a few words, such as "3 x1, -1 x2".
 fn outline(values: [Interval]) -> List<Text> {
-  search_all(subjects_of(values), false).findings.map(finding => match finding {
+  found_in_order(subjects_of(values)).map(finding => match finding {
     :linear(relation, _) =>
       relation.terms.map(term => "{term.coefficient} {term.constant.name}").join(", ")
     :polynomial(..) | :no_polynomial(..) | :formula(..) | :no_formula(..) =>
@@ -139,7 +144,8 @@ test "nor do two unrelated pairs, wherever the search falls from" {
       decimal(b.add(random_integer(edit rng, places - zeros)), places),
     ]
 
-    expect next_step(subjects_of(values, 1), true, false).0.finding is :no_relation(..)
+    expect next_step(Group.of_all(subjects_of(values, 1)), true, false).0.finding
+      is :no_relation(..)
   }
 }
 
@@ -163,24 +169,28 @@ fn plain_linear(take subjects: List<Subject>) -> List<Finding> {
 
 // Returns what one search finds, and the number to set aside.
 fn plain_step(subjects: [Subject]) -> (Finding, Int?) {
+  numbers = Group.of_all(subjects)
   seen = Searched.of(subjects)
   ending = plain_pslq.propose(seen.values)
-  candidate = ending.candidate
-  coefficients = candidate.coefficients
-  involved = List.filled_by(subjects.size, i => i).filter(i => not coefficients[i].is_zero())
-  var short = much_shorter(subjects, involved)
-  spent = short else simplest(subjects, involved, coefficients)
-  proposal = Proposal.of_search(candidate)
-  if judge_linear(proposal, subjects, seen) is some(finding) { return (finding, spent) }
+  coefficients = ending.candidate.coefficients
+  all = List.filled_by(subjects.size, i => i)
+  involved = all.filter(i => not coefficients[i].is_zero())
+  var short = much_shorter(involved, numbers)
+  spent = short else simplest(involved, coefficients, subjects)
+  proposal = Proposal.of_search(ending.candidate)
+  if judge_linear(proposal, numbers) is some(finding) { return (finding, spent) }
   margin = proposal.credible_margin(seen.values)
   if evidence.striking_fit(coefficients, margin, seen.values) is some(digits) {
     names = involved.map(i => subjects[i].constant.name)
     return (:near_miss(names, digits, involved.map(i => coefficients[i])), spent)
   }
 
-  short = short else short_bystander(coefficients, subjects)
+  if confirm_row(coefficients, subjects) is not none {
+    short = short else much_shorter(all, numbers)
+  }
+
   var reach = digits_covered(ending)
-  for group in groups_by_size(seen) {
+  for group in groups_by_size(numbers).map(each => each.positions) {
     (finding, at) = plain_step(group.map(i => subjects[i]))
     :no_relation(_, group_reach) = finding else return (finding, at.map(k => group[k]))
     reach = min(reach, group_reach)
@@ -210,7 +220,7 @@ test "shortcuts don't change what's said of linear relations" {
       values.push(parsed(["1", "0.731842", "2.7182818284590452353602"][seed % 3]))
     }
 
-    expect search_all(subjects_of(values), false).findings == plain_linear(subjects_of(values))
+    expect found_in_order(subjects_of(values)) == plain_linear(subjects_of(values))
   }
 }
 
@@ -229,7 +239,7 @@ test "wherever the full search sees a near miss, the shortcut doesn't say that t
         all_of = subjects_of(values)
         seen = Searched.of(all_of)
         is_skipped = shortcut.linear(seen, values) is :nothing(_)
-        is_missed = step_from(seen.search(), all_of, seen).finding is :near_miss(..)
+        is_missed = step_from(seen.search(), Group.of_all(all_of)).finding is :near_miss(..)
         expect not (is_skipped and is_missed)
         near_misses += Int(is_missed)
         shortcuts += Int(is_skipped)
@@ -244,7 +254,7 @@ test "the shortcuts are taken where the answer is clear" {
   values = plant(1, 12, 2, 124).values
   is_taken = List.filled_by(2, k => {
     some_of = subjects_of(values[k..])
-    step_by_shortcut(some_of, Searched.of(some_of), each(true, false)) is not none
+    step_by_shortcut(Group.of_all(some_of), each(true, false)) is not none
   })
 
   expect is_taken == [true, true]
@@ -255,8 +265,7 @@ test "the shortcut's search doesn't notice a wrong withheld digit" {
   var values = plant(1, 12, 2, 124).values
   values[0].center = values[0].center.add(power_of_ten(20))
   all_of = subjects_of(values)
-  expect step_by_shortcut(all_of, Searched.of(all_of), each(true, false))?.finding
-    is some(:near_miss(..))
+  expect step_by_shortcut(Group.of_all(all_of), each(true, false))?.finding is some(:near_miss(..))
 }
 
 test "a relation that only the withheld digits could reveal isn't found" (seed: u64, count: Count) {
@@ -282,7 +291,7 @@ test "guessing ahead doesn't change which relations are shown" (
     else => {}
   }
 
-  steps = steps_setting_aside(subjects_of(values))
+  steps = steps_setting_aside(subjects_of(values), all_positions(values.size))
   expect steps.map(step => step.finding) == plain_linear(subjects_of(values))
 }
 
@@ -290,8 +299,7 @@ test "guessing ahead doesn't change which relations are shown" (
 test "a relation that a near miss hid takes the place of a second near miss" {
   var values = much_related(40, 11, 6, 40)
   values[0].center = values[0].center.add_int(1000)
-  (found, plain) =
-    (search_all(subjects_of(values), false).findings, plain_linear(subjects_of(values)))
+  (found, plain) = (found_in_order(subjects_of(values)), plain_linear(subjects_of(values)))
   at = plain.find_last_where(finding => finding is :near_miss(..)) else panic("no near miss")
   expect plain.size == 6 and found[..at] + found[at + 1..] == plain[..at] + plain[at + 1..]
   expect found[at].is_relation()
@@ -301,7 +309,7 @@ test "guesses are usually right" {
   var right = 0
   for seed in 0..20 {
     all_of = subjects_of(much_related(u64(seed), 18, 5, 40))
-    first = brief_step(all_of) else panic("the relations are small")
+    first = brief_step(Group.of_all(all_of)) else panic("the relations are small")
     right += Int(Searched.of(all_of).guess_set_aside(1).first() == first.set_aside)
   }
 
@@ -310,6 +318,6 @@ test "guesses are usually right" {
 
 test "a number that's a huge combination of the others takes the shortcut too" (seed: u64) {
   all_of = subjects_of(plant(seed, 6, 15, 200).values)
-  step = step_by_shortcut(all_of, Searched.of(all_of), true)
+  step = step_by_shortcut(Group.of_all(all_of), true)
   expect step?.finding == plain_linear(all_of)[0]
 }

@@ -6,14 +6,16 @@ part of linear
 // Shows the relation that this near miss makes with an earlier one, and returns whether there's
 // one. Each number that they share is tried in turn, so only the exact check reads the withheld
 // digits.
-fn Progress.combine(edit self, missed: Proposal, subjects: [Subject]) -> Bool {
-  seen = Searched.of(subjects)
+fn Progress.combine(edit self, missed: Proposal) -> Bool {
+  numbers = @numbers
   for earlier in copy @near_misses {
-    for suspect, coefficient in earlier.coefficients {
-      if coefficient.is_zero() or missed.coefficients[suspect].is_zero() { continue }
-      coefficients = without_number(missed.coefficients, suspect, earlier.coefficients)
-      combined = Proposal { coefficients, margin: Margin.of_both(earlier.margin, missed.margin) }
-      if @show_if_new(combined, all_positions(subjects.size), subjects, seen) { return true }
+    for suspect in involved_in(earlier.coefficients) {
+      if missed.coefficients[suspect].is_zero() { continue }
+      row = without_number(missed.coefficients, suspect, earlier.coefficients)
+      margin = Margin.of_both(earlier.margin, missed.margin)
+      if @show_if_new(Proposal { coefficients: numbers.coefficients_in(row), margin }, numbers) {
+        return true
+      }
     }
   }
 

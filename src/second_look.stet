@@ -12,38 +12,29 @@ import ./forecast
 const enough_coverage = 0.8
 
 // Adds the relations that have been hidden, and returns whether there were any.
-fn Progress.look_again(
-  edit self,
-  positions: [Int],
-  is_in_doubt: Bool,
-  subjects: [Subject],
-) -> Bool {
-  if not is_in_doubt and positions.all(i => @left.has(i)) { return false }
-  seen = Searched.of(positions.map(i => subjects[i]))
-  if (is_in_doubt or not @has_covered(seen)) and @look_among(positions, seen, subjects) {
-    return true
-  }
-
-  for group in groups_by_size(seen) {
-    if @look_again(group.map(at => positions[at]), is_in_doubt, subjects) { return true }
+fn Progress.look_again(edit self, group: Group, is_in_doubt: Bool) -> Bool {
+  if not is_in_doubt and group.positions.all(i => @left.has(i)) { return false }
+  if (is_in_doubt or not @has_covered(group)) and @look_among(group) { return true }
+  for alike in groups_by_size(group) {
+    if @look_again(alike, is_in_doubt) { return true }
   }
 
   false
 }
 
-fn Progress.look_among(edit self, positions: [Int], seen: Searched, subjects: [Subject]) -> Bool {
-  if @looked_among.has(positions) { return false }
-  @looked_among.add(copy positions)
+fn Progress.look_among(edit self, group: Group) -> Bool {
+  if @looked_among.has(group.positions) { return false }
+  @looked_among.add(group.positions)
 
   var has_found = false
-  for found in take seen.search_onward() {
-    if @show_if_new(Proposal.of_search(found), positions, subjects, seen) { has_found = true }
+  for found in take group.seen.search_onward() {
+    if @show_if_new(Proposal.of_search(found), group) { has_found = true }
   }
 
   has_found
 }
 
-fn Progress.has_covered(self, seen: Searched) -> Bool {
-  expected = forecast.of_values(seen.values)
+fn Progress.has_covered(self, group: Group) -> Bool {
+  expected = forecast.of_values(group.seen.values)
   @covered >= enough_coverage * (expected.norm - expected.tilt())
 }

@@ -8,58 +8,62 @@ const long_list = 50
 // How many of them a long list gets, before the lean search is tried in their place.
 const most_full_searches = 3
 
-fn steps_setting_aside(take subjects: List<Subject>) -> List<Step> {
+fn steps_setting_aside(input: [Subject], take left: List<Int>) -> List<Step> {
   var steps = List<Step>(), has_many = false, full_searches = 0
-  while subjects.size >= 2 {
+  while left.size >= 2 {
     // Where a shortcut has failed, there are usually many small relations, and it's quickest to
     // look for them briefly. The order of these attempts makes no difference to what's found.
     if has_many {
-      for step in take brief_steps(subjects) {
+      for step in take brief_steps(input, left) {
         steps.push(step)
-        _ = subjects.remove(step.set_aside else return steps)
+        gone = step.set_aside else return steps
+        left.retain(i => i != gone)
       }
 
-      if subjects.size < 2 { break }
+      if left.size < 2 { break }
     }
 
-    is_hurried = subjects.size > long_list and full_searches >= most_full_searches
-    if is_hurried and lean_step(subjects) is some(step) {
+    group = Group(input, left)
+    is_hurried = left.size > long_list and full_searches >= most_full_searches
+    if is_hurried and lean_step(group) is some(step) {
       steps.push(step)
-      _ = subjects.remove(step.set_aside else break)
+      gone = step.set_aside else break
+      left.retain(i => i != gone)
       continue
     }
 
-    (step, was_quick) = next_step(subjects, steps.is_empty(), has_many)
+    (step, was_quick) = next_step(group, steps.is_empty(), has_many)
     has_many = not was_quick
     full_searches += Int(has_many)
     steps.push(step)
-    _ = subjects.remove(step.set_aside else break)
+    gone = step.set_aside else break
+    left.retain(i => i != gone)
   }
 
   steps
 }
 
 // Also returns whether a shortcut was enough.
-fn next_step(subjects: [Subject], is_first: Bool, has_many: Bool) -> (Step, Bool) {
-  seen = Searched.of(subjects)
-  quick = step_by_shortcut(subjects, seen, is_first)
-  step = quick else step_from(if has_many { seen.search() } else { seen.propose() }, subjects, seen)
-  (or_by_size(step, subjects, seen), quick is not none)
+fn next_step(group: Group, is_first: Bool, has_many: Bool) -> (Step, Bool) {
+  quick = step_by_shortcut(group, is_first)
+  step =
+    quick else step_from(if has_many { group.seen.search() } else { group.seen.propose() }, group)
+  (or_by_size(step, group), quick is not none)
 }
 
 // Of several relations, it may come to another than the full search would, but any will do.
-fn lean_step(subjects: [Subject]) -> Step? {
-  seen = Searched.of(subjects)
-  step = try found_step(Proposal.of_search(try seen.lean_search()), subjects, seen)
-  if step.finding.is_relation() and step.margin?.is_enough_alone() == true { step } else { none }
+fn lean_step(group: Group) -> Step? {
+  proposal = Proposal.of_search(try group.seen.lean_search())
+  step = try found_step(proposal, group)
+  if step.finding.is_relation() and proposal.margin.is_enough_alone() { step } else { none }
 }
 
 // How many searches are started together, each on a guess at what those before it will set aside.
 const lookahead = 9
 
 // Takes steps for as long as a brief search is enough.
-fn brief_steps(subjects: [Subject]) -> List<Step> {
-  var steps = List<Step>(), kept = all_positions(subjects.size)
+fn brief_steps(input: [Subject], left: [Int]) -> List<Step> {
+  var steps = List<Step>(), kept = copy left
 
   // Each item has the positions of the numbers that one search will be among.
   var plan: List<List<Int>> = [kept]
@@ -69,9 +73,9 @@ fn brief_steps(subjects: [Subject]) -> List<Step> {
     var next_plans = List.filled(plan.size + 1, List<List<Int>>())
     parallel.each_index(plan.size + 1, k => {
       if k == 0 {
-        next_plans[k] = guess_ahead(subjects, plan[plan.size - 1])
+        next_plans[k] = guess_ahead(input, plan[plan.size - 1])
       } else {
-        taken[k] = brief_step(plan[k - 1].map(i => subjects[i]))
+        taken[k] = brief_step(Group(input, plan[k - 1]))
       }
     })
 
@@ -79,7 +83,8 @@ fn brief_steps(subjects: [Subject]) -> List<Step> {
       if guessed != kept { break }
       step = taken[k + 1] else return steps
       steps.push(step)
-      _ = kept.remove(step.set_aside else return steps)
+      gone = step.set_aside else return steps
+      kept.retain(i => i != gone)
       if kept.size < 2 { return steps }
     }
 
@@ -87,13 +92,12 @@ fn brief_steps(subjects: [Subject]) -> List<Step> {
   }
 }
 
-fn brief_step(subjects: [Subject]) -> Step? {
-  seen = Searched.of(subjects)
-  or_by_size(step_from(try seen.search_briefly(), subjects, seen), subjects, seen)
+fn brief_step(group: Group) -> Step? {
+  or_by_size(step_from(try group.seen.search_briefly(), group), group)
 }
 
 // Returns the positions that may be kept after each of the next steps.
-fn guess_ahead(subjects: [Subject], kept: [Int]) -> List<List<Int>> {
-  gone = Searched.of(kept.map(i => subjects[i])).guess_set_aside(lookahead).map(at => kept[at])
+fn guess_ahead(input: [Subject], kept: [Int]) -> List<List<Int>> {
+  gone = Searched.of(kept.map(i => input[i])).guess_set_aside(lookahead).map(at => kept[at])
   List.filled_by(gone.size, k => kept.filter(i => not gone[..=k].has(i)))
 }

@@ -6,9 +6,10 @@ part of linear
 // Numbers within about six digits of each other are alike in size.
 const alike_bits = 20.0
 
-// Returns the positions of the larger numbers, and those of the smallest, if the smallest are tiny
-// enough to do harm. A group of one is left out.
-fn groups_by_size(seen: Searched) -> List<List<Int>> {
+// Returns the larger numbers and the smallest, if the smallest are tiny enough to do harm. A group
+// of one is left out.
+fn groups_by_size(group: Group) -> List<Group> {
+  seen = group.seen
   noise = seen.values.filter(each => not each.is_exact()).map(each => each.radius_log2()).max()
     else return []
   sizes = seen.values.map(each => interval.log2(each.center.magnitude))
@@ -18,46 +19,37 @@ fn groups_by_size(seen: Searched) -> List<List<Int>> {
 
   larger = positions_where(sizes, size => size > limit)
   tiny = positions_where(sizes, size => size <= limit)
-  [larger, tiny].filter(group => group.size >= 2)
+  [larger, tiny]
+    .filter(chosen => chosen.size >= 2)
+    .map(chosen => group.among(chosen.map(k => group.positions[k])))
 }
 
 // If the step found nothing, returns what's found in a group of one size. The other numbers stay
 // in the later searches.
-fn or_by_size(take step: Step, subjects: [Subject], seen: Searched) -> Step {
+fn or_by_size(take step: Step, group: Group) -> Step {
   :no_relation(_, first_reach) = step.finding else return step
   var reach = first_reach
-  for group in groups_by_size(seen) {
-    (other, _) = next_step(group.map(i => subjects[i]), is_first: false, has_many: false)
-    :no_relation(_, other_reach) = other.finding else return other.for_all(group, subjects.size)
+  for alike in groups_by_size(group) {
+    (other, _) = next_step(alike, is_first: false, has_many: false)
+    :no_relation(_, other_reach) = other.finding else return Step { ..other, clearance: 0.0 }
 
     // Multiples of a tiny number count toward the first search's reach, so that can be too high.
     reach = min(reach, other_reach)
     step.clearance = min(step.clearance, other.clearance)
-    step.set_aside = step.set_aside else other.set_aside.map(at => group[at])
+    step.set_aside = step.set_aside else other.set_aside
     step.is_in_doubt |= other.is_in_doubt
   }
 
-  among_whole_numbers(subjects) else Step { ..step, finding: no_relation(subjects, reach) }
+  among_whole_numbers(group) else Step { ..step, finding: no_relation(group, reach) }
 }
 
 // A decimal's uncertainty can swamp large whole numbers too.
-fn among_whole_numbers(subjects: [Subject]) -> Step? {
-  group = positions_where(subjects, subject => subject.seen.is_exact())
-  if group.size < 2 or group.size == subjects.size { return none }
-  wholes = group.map(i => subjects[i])
-  seen = Searched.of(wholes)
-  step = try found_step(Proposal.of_search(seen.propose().candidate), wholes, seen)
-  if not step.finding.is_relation() { return none }
-  if not evidence.is_surprisingly_small(step.coefficients, seen.values) { return none }
-  step.for_all(group, subjects.size)
-}
-
-// Turns a step among the numbers at these positions into one among all of them.
-fn Step.for_all(self, group: [Int], count: Size) -> Step {
-  Step {
-    finding: @finding,
-    set_aside: @set_aside.map(at => group[at]),
-    coefficients: spread(@coefficients, group, count),
-    margin: @margin,
-  }
+fn among_whole_numbers(group: Group) -> Step? {
+  positions = group.positions.filter(i => group.input[i].seen.is_exact())
+  if positions.size < 2 or positions.size == group.size() { return none }
+  wholes = group.among(positions)
+  found = wholes.seen.propose().candidate
+  if not evidence.is_surprisingly_small(found.coefficients, wholes.seen.values) { return none }
+  step = try found_step(Proposal.of_search(found), wholes)
+  if step.finding.is_relation() { step } else { none }
 }

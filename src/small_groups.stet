@@ -17,15 +17,15 @@ fn among_groups(subjects: [Subject], size: Size) -> List<Finding> {
   }
 
   parallel
-    .map(groups, group => search_group(group.map(i => subjects[i]), groups.size))
+    .map(groups, group => search_group(Group(subjects, group), groups.size))
     .filter_map(finding => finding)
 }
 
-fn search_group(subjects: [Subject], tries: Size) -> Finding? {
-  seen = Searched.of(subjects)
+fn search_group(group: Group, tries: Size) -> Finding? {
+  seen = group.seen
   if not coarse_leads.may_help(seen) { return none }
   proposal = Proposal.of_one_among(tries, seen.propose().candidate, seen.values)
-  finding = try found_step(proposal, subjects, seen)?.finding
-  if not is_about(finding, subjects[0].constant.name) { return none }
+  finding = try found_step(proposal, group)?.finding
+  if not is_about(finding, group.input[0].constant.name) { return none }
   finding
 }

@@ -7,10 +7,10 @@ import ./lattice { dot, nearest_quotient }
 import ./span { Span, minus_multiple, say_the_same }
 
 // Returns the smallest relations in order, and then the other findings as they were.
-fn smallest_first(findings: [Finding], subjects: [Subject]) -> List<Finding> {
-  var judge = Judge(subjects)
+fn smallest_first(findings: [Finding], numbers: Group) -> List<Finding> {
+  var judge = Judge { numbers }
   found = findings
-    .filter_map(finding => row_of(finding, subjects))
+    .filter_map(finding => row_of(finding, numbers.input))
     .map(row => (judge.digits_of(row), row))
     .sorted_by(((digits, _)) => -digits)
   judge.digits_found = found.map(((digits, _)) => digits)
@@ -42,22 +42,15 @@ fn comes_before(a: [Integer], b: [Integer]) -> Bool {
 
 // Decides whether one relation may be given up for another.
 type Judge {
-  subjects: [Subject],
-  supplied: List<Interval>,
-  seen: Searched,
+  numbers: read Group,
   // The supporting digits of the relation that was found in each place, with the most first.
   // Exchanges are measured against these, or several could halve the digits again and again.
   digits_found: List<F64> = [],
 }
 
-fn Judge.new(subjects: [Subject]) -> Judge {
-  supplied = at_common_scale(subjects.map(subject => subject.constant.value))
-  Judge { subjects, supplied, seen: Searched.of(subjects) }
-}
-
 fn Judge.finding(self, row: [Integer]) -> Finding? {
-  support = try evidence.inherited_support(row, @supplied, @seen.values)
-  :linear(try confirm_linear(row, @subjects), support)
+  support = try evidence.inherited_support(row, @numbers.supplied, @numbers.seen.values)
+  :linear(try confirm_row(row, @numbers.input), support)
 }
 
 // An exact relation has unlimited digits, and one that can't be shown has none.
@@ -74,9 +67,9 @@ fn Judge.accepts(self, place: Int, row: [Integer]) -> Bool {
 }
 
 fn made_smaller(found: [List<Integer>], judge: Judge) -> List<List<Integer>> {
-  claim say_the_same(result, found, judge.subjects.size)
+  claim say_the_same(result, found, judge.numbers.size())
 
-  var span = Span(copy found, judge.subjects.size)
+  var span = Span(copy found, judge.numbers.size())
   var positions = all_positions(found.size)
   while not complete(edit span, edit positions, judge) {}
   shorten_together(edit span, judge)
@@ -212,7 +205,10 @@ fn shorten_in_pairs(edit span: Span, judge: Judge) {
 fn strides(rows: [List<Integer>], target: Int, judge: Judge) -> (List<Integer>, Bool) {
   // After its coefficients, each of these rows has how many of every original one it's made of.
   one = Integer.from_int(1)
-  tallied = List.filled_by(rows.size, k => rows[k] + spread([copy one], [k], rows.size))
+  tallied = List.filled_by(rows.size, k => {
+    rows[k] + List.filled_by(rows.size, i => Integer.from_int(Int(i == k)))
+  })
+
   var row = copy tallied[target], trail = List<List<Integer>>()
   while trail.last() != row and trail.size < most_strides {
     trail.push(row)
@@ -226,12 +222,12 @@ fn strides(rows: [List<Integer>], target: Int, judge: Judge) -> (List<Integer>, 
     }
   }
 
-  (row[judge.subjects.size..], trail.last() == row)
+  (row[judge.numbers.size()..], trail.last() == row)
 }
 
 // Moves a tallied row along another, if that makes it smaller.
 fn Judge.moved(self, place: Int, row: [Integer], along: [Integer]) -> List<Integer> {
-  (own, other) = (row[..@subjects.size], along[..@subjects.size])
+  (own, other) = (row[..@numbers.size()], along[..@numbers.size()])
 
   // Most moves are refused, and one step is the quickest way to tell.
   step = Integer.from_int(dot(own, other).sign())

@@ -1,5 +1,5 @@
 import random
-import ./interval { power_of_ten }
+import ./interval { Interval, power_of_ten }
 import ./pslq { Candidate }
 import ./samples {
   decimal, exact, integers, is_complete, plant_dense, rank, rounded, rows_shown, subjects_of,
@@ -50,7 +50,7 @@ test "the relations shown are the smallest that say the same" (
   }
 
   all_of = subjects_of(combinations(seed, count, independent, places))
-  (found, shown) = (search_all(all_of, false).findings, linear_relations(all_of))
+  (found, shown) = (found_in_order(all_of), linear_relations(all_of))
   (before, rows) = (rows_shown(found, all_of.size), rows_shown(shown, all_of.size))
   expect rows.size == before.size and rank(rows) == rows.size and rank(rows + before) == rows.size
   expect shown[rows.size..] == found.filter(finding => not finding.is_relation())
@@ -61,12 +61,8 @@ test "the relations shown are the smallest that say the same" (
   expect every k in 0..had.size { 2 * has[k] >= had[k] }
 
   // A sum that's smaller has to have under half the digits of some relation that was found.
-  judge = Judge {
-    subjects: all_of,
-    supplied: at_common_scale(all_of.map(each => each.constant.value)),
-    seen: Searched.of(all_of),
-  }
-
+  numbers = Group.of_all(all_of)
+  judge = Judge { numbers }
   for k, row in rows {
     limit = if digits_shown(shown)[k] == 1_000_000 {
       1_000_000
@@ -103,9 +99,11 @@ fn settled(
     rounded(decimal(sum, 300), if i <= independent { 100 } else { 50 - rng.below(zeros) })
   }))
 
-  found = search_all(all_of, false).findings
-  (before, rows) =
-    (rows_shown(found, all_of.size), rows_shown(smallest_first(found, all_of), all_of.size))
+  found = found_in_order(all_of)
+  (before, rows) = (
+    rows_shown(found, all_of.size),
+    rows_shown(smallest_first(found, Group.of_all(all_of)), all_of.size),
+  )
   expect rows.size == before.size and rank(rows + before) == rows.size
   (rows, all_of, digits_shown(found).max() else 0)
 }
@@ -129,7 +127,8 @@ test "and then no sum or difference is smaller, unless it has too few digits" {
       for other in rows[..k] + rows[k + 1..] {
         for sum in integers([1, -1]).map(sign => minus_multiple(row, sign, other)) {
           is_smaller = dot(sum, sum).compare(dot(row, row)) < 0
-          expect not is_smaller or 2.0 * Judge(all_of).digits_of(sum) < F64(most)
+          expect not is_smaller
+            or 2.0 * Judge { numbers: Group.of_all(all_of) }.digits_of(sum) < F64(most)
         }
       }
     }
@@ -149,11 +148,11 @@ fn made_from(rows: [List<Int>], values: [Interval]) -> List<List<Int>> {
   all_of = subjects_of(values)
   found = rows.map(row => {
     candidate = Candidate { coefficients: integers(row), drop: 9.0 }
-    judge_linear(Proposal.of_search(candidate), all_of, Searched.of(all_of))
+    judge_linear(Proposal.of_search(candidate), Group.of_all(all_of))
       else panic("it isn't a relation")
   })
 
-  rows_shown(smallest_first(found, all_of), all_of.size)
+  rows_shown(smallest_first(found, Group.of_all(all_of)), all_of.size)
     .map(row => row.map(each => each.to_int() else panic("it's small")))
 }
 
