@@ -18,18 +18,18 @@ fn Progress.find_hidden(edit self, step: Step) -> Bool {
 
 fn Progress.may_be_spoiled(self, step: Step) -> Bool {
   var others = copy @left
-  match step.finding {
+  match step.outcome {
     // Large multiples of true relations and of the combination are confirmed too, but have no drop.
-    :linear(_, support) => if support is :exact or step.margin?.is_enough_alone() == true {
+    :relation(relation) => if relation.support is :exact or relation.margin.is_enough_alone() {
       return false
     }
     // It may have the wrong one of a pair.
-    :near_miss(..) => others.retain(i => i != step.set_aside)
-    else => {
+    :near_miss(_) => others.retain(i => i != step.set_aside)
+    :nothing(nothing) => {
       // Setting numbers aside can make the combination too large to notice among the rest.
       all = @worth_searching()
       if all != @left and not @has_covered(@numbers.among(all)) { return true }
-      if step.is_ordinary { return false }
+      if nothing.is_ordinary { return false }
     }
   }
 
@@ -62,10 +62,9 @@ fn Progress.look_coarsely(edit self, group: Group) -> Bool {
 }
 
 // Returns the relations that a long list has shown so far, which would be slow to find again.
-fn Progress.known_among(self, group: Group) -> List<List<Integer>> {
+fn Progress.known_among(self, group: Group) -> List<Row> {
   if group.size() <= long_list { return [] }
-  @findings
-    .filter_map(finding => row_of(finding, group.input))
+  relation_rows(@outcomes)
     .filter(row => group.has_all_of(row))
     .map(row => group.coefficients_in(row))
 }
@@ -76,7 +75,7 @@ fn Progress.report_if_missed(edit self, found: Proposal, group: Group) -> Bool {
   if is_all_zero(coefficients) or not coarse_leads.fits(coefficients, left.seen) { return false }
 
   step = found_step(Proposal { ..found, coefficients }, left) else return false
-  if step.finding is not :near_miss(..) { return false }
+  if step.outcome is not :near_miss(_) { return false }
   _ = @record(step)
   true
 }

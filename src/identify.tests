@@ -1,5 +1,6 @@
 import random
 import ./input
+import ./interval { at_common_scale }
 import ./report
 import ./samples { decimal, integers, rounded, unrelated, written }
 import ./subject { withhold }

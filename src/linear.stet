@@ -5,12 +5,15 @@ part sizes, small_groups, smallest, step
 
 import big { Integer }
 import parallel
-import ./confirm { LinearRelation, Term }
 import ./elimination { Elimination }
 import ./evidence { Margin, Proposal }
 import ./finding { Finding }
 import ./group { Group }
-import ./interval { at_common_scale, digits_per_bit }
+import ./interval { digits_per_bit }
+import ./outcome {
+  NearMiss, Nothing, Outcome, Relation, as_consequence, as_relation, as_relation_or_near_miss,
+  confirm_row, relation_rows, starts_with,
+}
 import ./positions { all_positions, positions_where }
 import ./pslq { Ending }
 import ./reach { certain_reach, digits_covered }
@@ -20,40 +23,43 @@ import ./subject { Searched, Subject }
 
 // Looks for independent relations among the numbers.
 pub fn linear_relations(subjects: [Subject]) -> List<Finding> {
-  numbers = Group.of_all(subjects)
+  relations_among(Group.of_all(subjects)).map(outcome => outcome.finding(subjects))
+}
+
+// Returns the smallest relations in order, and then the other outcomes.
+pub fn relations_among(numbers: Group) -> List<Outcome> {
   progress = search_all(numbers, looks_coarsely: true)
-  findings = smallest_first(progress.findings, numbers)
-  if not progress.has_found_coarsely { return findings }
+  outcomes = smallest_first(progress.outcomes, numbers)
+  if not progress.has_found_coarsely { return outcomes }
 
   // Coarse searches have fewer digits to go on, so they can also do worse.
-  plain = smallest_first(search_all(numbers, looks_coarsely: false).findings, numbers)
-  if is_better(findings, plain, subjects) { findings } else { plain }
+  plain = smallest_first(search_all(numbers, looks_coarsely: false).outcomes, numbers)
+  if is_better(outcomes, plain, numbers.input.size) { outcomes } else { plain }
 }
 
 // More relations are better. So are much smaller ones, if they don't just say the same, and
 // otherwise more near misses.
-fn is_better(a: [Finding], b: [Finding], subjects: [Subject]) -> Bool {
-  a_rows = a.filter_map(each => row_of(each, subjects))
-  b_rows = b.filter_map(each => row_of(each, subjects))
+fn is_better(a: [Outcome], b: [Outcome], width: Size) -> Bool {
+  (a_rows, b_rows) = (relation_rows(a), relation_rows(b))
   if a_rows.size != b_rows.size { return a_rows.size > b_rows.size }
 
-  var known = Elimination(subjects.size)
+  var known = Elimination(width)
   for row in a_rows {
     rest = known.apply(row)
-    known.add(rest, rest.find_where(each => not each.is_zero()) else panic("they're independent"))
+    known.add(rest, involved_in(rest).first() else panic("they're independent"))
   }
 
   if b_rows.any(row => not is_all_zero(known.apply(row))) {
     return total_size(a_rows).mul_int(4).compare(total_size(b_rows)) < 0
   }
 
-  a.count(each => each is :near_miss(..)) > b.count(each => each is :near_miss(..))
+  a.count(each => each is :near_miss(_)) > b.count(each => each is :near_miss(_))
 }
 
 // What the searches so far have settled.
 type Progress {
   numbers: read Group,
-  findings: List<Finding> = [],
+  outcomes: List<Outcome> = [],
   shown: Elimination,
   // The numbers that haven't been set aside.
   left: List<Int>,
@@ -62,7 +68,7 @@ type Progress {
   // The numbers that each second look has been among.
   looked_among: Set<List<Int>> = Set(),
   // The near misses that have been reported.
-  near_misses: List<Proposal> = [],
+  near_misses: List<NearMiss> = [],
   // Whether to look past combinations that nearly cancel, and whether that has found anything.
   looks_coarsely: Bool,
   has_found_coarsely: Bool = false,
@@ -81,8 +87,8 @@ fn Progress.search_left(edit self) -> Bool {
   for step in take steps_setting_aside(@numbers.input, @left) {
     if step.clearance > 0.0 { @covered = max(@covered, step.clearance - @shown.growth()) }
     if @looks_coarsely and @find_hidden(step) { return true }
-    if step.finding is :no_relation(..)
-        and @look_again(@numbers.among(@worth_searching()), step.is_in_doubt) {
+    if step.outcome is :nothing(nothing)
+        and @look_again(@numbers.among(@worth_searching()), nothing.is_in_doubt) {
       return true
     }
 
@@ -96,14 +102,12 @@ fn Progress.search_left(edit self) -> Bool {
 fn Progress.record(edit self, step: Step) -> Bool {
   if step.set_aside is some(position) {
     @left.retain(i => i != position)
-    if step.finding.is_relation() { @shown.add(step.row, position) }
+    if step.outcome is :relation(relation) { @shown.add(relation.row, position) }
   }
 
   count = @left.size
-  is_combined = step.finding is :near_miss(..)
-    and step.margin is some(margin)
-    and @combine(Proposal { coefficients: step.row, margin })
-  if not is_combined { @findings.push(step.finding) }
+  is_combined = step.outcome is :near_miss(missed) and @combine(missed)
+  if not is_combined { @outcomes.push(step.outcome) }
   @left.size < count
 }
 
@@ -114,13 +118,12 @@ type Choice = simplest | least_precise
 // relations already shown.
 fn Progress.show_if_new(
   edit self,
-  found: Proposal,
+  proposal: Proposal,
   group: Group,
   choice: Choice = :simplest,
 ) -> Bool {
-  proposal = Proposal { ..found, coefficients: with_first_positive(found.coefficients) }
-  finding = judge_linear(proposal, group) else return false
-  rest = @shown.apply(group.row_for(proposal.coefficients))
+  relation = as_relation(proposal, group) else return false
+  rest = @shown.apply(relation.row)
   involved = involved_in(rest)
   if involved.is_empty() { return false }
 
@@ -132,7 +135,7 @@ fn Progress.show_if_new(
   position = involved.first_where(i => not @left.has(i)) else simplest(choices, rest, group.input)
   @shown.add(rest, position)
   @left.retain(i => i != position)
-  @findings.push(finding)
+  @outcomes.push(:relation(relation))
   true
 }
 

@@ -5,13 +5,14 @@ import ./samples {
   decimal, exact, is_same_relation, parsed, much_related, plant, random_integer, rounded, scaled,
   subjects_of, unrelated,
 }
+import ./confirm
 
 type Count = Int where 2 <= it <= 6
 type Places = Int where 2 <= it <= 40
 
 // Returns what the searches find, with no coarse look, and before the relations are made smaller.
 fn found_in_order(subjects: [Subject]) -> List<Finding> {
-  search_all(Group.of_all(subjects), false).findings
+  search_all(Group.of_all(subjects), false).outcomes.map(outcome => outcome.finding(subjects))
 }
 
 // Describes each of the searches' findings in a few words, such as "3 x1, -1 x2".
@@ -144,8 +145,7 @@ test "nor do two unrelated pairs, wherever the search falls from" {
       decimal(b.add(random_integer(edit rng, places - zeros)), places),
     ]
 
-    expect next_step(Group.of_all(subjects_of(values, 1)), true, false).0.finding
-      is :no_relation(..)
+    expect next_step(Group.of_all(subjects_of(values, 1)), true, false).0.outcome is :nothing(_)
   }
 }
 
@@ -178,7 +178,15 @@ fn plain_step(subjects: [Subject]) -> (Finding, Int?) {
   var short = much_shorter(involved, numbers)
   spent = short else simplest(involved, coefficients, subjects)
   proposal = Proposal.of_search(ending.candidate)
-  if judge_linear(proposal, numbers) is some(finding) { return (finding, spent) }
+  if as_relation(proposal, numbers) is some(found) {
+    terms = involved.map(i => confirm.Term {
+      coefficient: coefficients[i],
+      constant: subjects[i].constant,
+    })
+
+    return (:linear(confirm.linear(terms) else panic("not confirmed"), found.support), spent)
+  }
+
   margin = proposal.credible_margin(seen.values)
   if evidence.striking_fit(coefficients, margin, seen.values) is some(digits) {
     names = involved.map(i => subjects[i].constant.name)
@@ -239,7 +247,7 @@ test "wherever the full search sees a near miss, the shortcut doesn't say that t
         all_of = subjects_of(values)
         seen = Searched.of(all_of)
         is_skipped = shortcut.linear(seen, values) is :nothing(_)
-        is_missed = step_from(seen.search(), Group.of_all(all_of)).finding is :near_miss(..)
+        is_missed = step_from(seen.search(), Group.of_all(all_of)).outcome is :near_miss(_)
         expect not (is_skipped and is_missed)
         near_misses += Int(is_missed)
         shortcuts += Int(is_skipped)
@@ -265,7 +273,7 @@ test "the shortcut's search doesn't notice a wrong withheld digit" {
   var values = plant(1, 12, 2, 124).values
   values[0].center = values[0].center.add(power_of_ten(20))
   all_of = subjects_of(values)
-  expect step_by_shortcut(Group.of_all(all_of), each(true, false))?.finding is some(:near_miss(..))
+  expect step_by_shortcut(Group.of_all(all_of), each(true, false))?.outcome is some(:near_miss(_))
 }
 
 test "a relation that only the withheld digits could reveal isn't found" (seed: u64, count: Count) {
@@ -291,8 +299,9 @@ test "guessing ahead doesn't change which relations are shown" (
     else => {}
   }
 
-  steps = steps_setting_aside(subjects_of(values), all_positions(values.size))
-  expect steps.map(step => step.finding) == plain_linear(subjects_of(values))
+  all_of = subjects_of(values)
+  steps = steps_setting_aside(all_of, all_positions(values.size))
+  expect steps.map(step => step.outcome.finding(all_of)) == plain_linear(all_of)
 }
 
 // That relation doesn't account for any of the last six numbers, so they all stay.
@@ -319,5 +328,5 @@ test "guesses are usually right" {
 test "a number that's a huge combination of the others takes the shortcut too" (seed: u64) {
   all_of = subjects_of(plant(seed, 6, 15, 200).values)
   step = step_by_shortcut(Group.of_all(all_of), true)
-  expect step?.finding == plain_linear(all_of)[0]
+  expect step?.outcome.finding(all_of) == plain_linear(all_of)[0]
 }

@@ -6,12 +6,12 @@ part of linear
 // Shows the relation that this near miss makes with an earlier one, and returns whether there's
 // one. Each number that they share is tried in turn, so only the exact check reads the withheld
 // digits.
-fn Progress.combine(edit self, missed: Proposal) -> Bool {
+fn Progress.combine(edit self, missed: NearMiss) -> Bool {
   numbers = @numbers
   for earlier in copy @near_misses {
-    for suspect in involved_in(earlier.coefficients) {
-      if missed.coefficients[suspect].is_zero() { continue }
-      row = without_number(missed.coefficients, suspect, earlier.coefficients)
+    for suspect in involved_in(earlier.row) {
+      if missed.row[suspect].is_zero() { continue }
+      row = without_number(missed.row, suspect, earlier.row)
       margin = Margin.of_both(earlier.margin, missed.margin)
       if @show_if_new(Proposal { coefficients: numbers.coefficients_in(row), margin }, numbers) {
         return true

@@ -55,7 +55,7 @@ fn next_step(group: Group, is_first: Bool, has_many: Bool) -> (Step, Bool) {
 fn lean_step(group: Group) -> Step? {
   proposal = Proposal.of_search(try group.seen.lean_search())
   step = try found_step(proposal, group)
-  if step.finding.is_relation() and proposal.margin.is_enough_alone() { step } else { none }
+  if step.outcome is :relation(_) and proposal.margin.is_enough_alone() { step } else { none }
 }
 
 // How many searches are started together, each on a guess at what those before it will set aside.

@@ -27,20 +27,20 @@ fn groups_by_size(group: Group) -> List<Group> {
 // If the step found nothing, returns what's found in a group of one size. The other numbers stay
 // in the later searches.
 fn or_by_size(take step: Step, group: Group) -> Step {
-  :no_relation(_, first_reach) = step.finding else return step
-  var reach = first_reach
+  :nothing(first) = step.outcome else return step
+  var nothing = first
   for alike in groups_by_size(group) {
     (other, _) = next_step(alike, is_first: false, has_many: false)
-    :no_relation(_, other_reach) = other.finding else return Step { ..other, clearance: 0.0 }
+    :nothing(there) = other.outcome else return Step { ..other, clearance: 0.0 }
 
     // Multiples of a tiny number count toward the first search's reach, so that can be too high.
-    reach = min(reach, other_reach)
+    nothing.reach = min(nothing.reach, there.reach)
+    nothing.is_in_doubt |= there.is_in_doubt
     step.clearance = min(step.clearance, other.clearance)
     step.set_aside = step.set_aside else other.set_aside
-    step.is_in_doubt |= other.is_in_doubt
   }
 
-  among_whole_numbers(group) else Step { ..step, finding: no_relation(group, reach) }
+  among_whole_numbers(group) else Step { ..step, outcome: :nothing(nothing) }
 }
 
 // A decimal's uncertainty can swamp large whole numbers too.
@@ -51,5 +51,5 @@ fn among_whole_numbers(group: Group) -> Step? {
   found = wholes.seen.propose().candidate
   if not evidence.is_surprisingly_small(found.coefficients, wholes.seen.values) { return none }
   step = try found_step(Proposal.of_search(found), wholes)
-  if step.finding.is_relation() { step } else { none }
+  if step.outcome is :relation(_) { step } else { none }
 }

@@ -5,27 +5,28 @@ part of linear
 // The most numbers that a group has, besides the first two.
 const largest_group = 2
 
-// Searches the first two subjects with each choice of `size` others. Returns the relations and near
-// misses that have the first, in the list's order.
-fn among_groups(subjects: [Subject], size: Size) -> List<Finding> {
-  var groups: List<List<Int>> = [[0, 1]]
+// Searches the first two of these numbers with each choice of `size` others. Returns the relations
+// and near misses that have the first, in the list's order.
+fn among_groups(input: [Subject], positions: [Int], size: Size) -> List<Outcome> {
+  var choices: List<List<Int>> = [[0, 1]]
   for _ in 0..size {
-    groups = groups.flat_map(group => {
-      next = group[group.size - 1] + 1
-      List.filled_by(subjects.size - next, k => group + [next + k])
+    choices = choices.flat_map(chosen => {
+      next = chosen[chosen.size - 1] + 1
+      List.filled_by(positions.size - next, k => chosen + [next + k])
     })
   }
 
   parallel
-    .map(groups, group => search_group(Group(subjects, group), groups.size))
-    .filter_map(finding => finding)
+    .map(choices, chosen => search_group(Group(input, chosen.map(k => positions[k])), choices.size))
+    .filter_map(found => found)
+    .filter(found => found.involves(positions[0]))
 }
 
-fn search_group(group: Group, tries: Size) -> Finding? {
+fn search_group(group: Group, searches: Size) -> Outcome? {
   seen = group.seen
   if not coarse_leads.may_help(seen) { return none }
-  proposal = Proposal.of_one_among(tries, seen.propose().candidate, seen.values)
-  finding = try found_step(proposal, group)?.finding
-  if not is_about(finding, group.input[0].constant.name) { return none }
-  finding
+  as_relation_or_near_miss(
+    Proposal.of_one_among(searches, seen.propose().candidate, seen.values),
+    group,
+  )
 }

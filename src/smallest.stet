@@ -6,28 +6,19 @@ import ./completion
 import ./lattice { dot, nearest_quotient }
 import ./span { Span, minus_multiple, say_the_same }
 
-// Returns the smallest relations in order, and then the other findings as they were.
-fn smallest_first(findings: [Finding], numbers: Group) -> List<Finding> {
+// Returns the smallest relations in order, and then the other outcomes as they were.
+fn smallest_first(outcomes: [Outcome], numbers: Group) -> List<Outcome> {
   var judge = Judge { numbers }
-  found = findings
-    .filter_map(finding => row_of(finding, numbers.input))
+  found = relation_rows(outcomes)
+    .map(row => numbers.coefficients_in(row))
     .map(row => (judge.digits_of(row), row))
     .sorted_by(((digits, _)) => -digits)
   judge.digits_found = found.map(((digits, _)) => digits)
 
   var rows = made_smaller(found.map(((_, row)) => row), judge).map(row => with_first_positive(row))
   rows.sort_with((a, b) => comes_before(a, b))
-  rows.map(row => judge.finding(row) else panic("each row has been judged"))
-    + findings.filter(finding => not finding.is_relation())
-}
-
-// Returns a relation's coefficient for every number.
-fn row_of(finding: Finding, subjects: [Subject]) -> List<Integer>? {
-  :linear(relation, _) = finding else return none
-  subjects.map(subject => {
-    relation.terms.first_where(term => term.constant.name == subject.constant.name)?.coefficient
-      else Integer.from_int(0)
-  })
+  rows.map(row => Outcome.relation(as_consequence(row, numbers) else panic("each has been judged")))
+    + outcomes.filter(each => each is not :relation(_))
 }
 
 fn comes_before(a: [Integer], b: [Integer]) -> Bool {
@@ -48,17 +39,12 @@ type Judge {
   digits_found: List<F64> = [],
 }
 
-fn Judge.finding(self, row: [Integer]) -> Finding? {
-  support = try evidence.inherited_support(row, @numbers.supplied, @numbers.seen.values)
-  :linear(try confirm_row(row, @numbers.input), support)
-}
-
 // An exact relation has unlimited digits, and one that can't be shown has none.
 fn Judge.digits_of(self, row: [Integer]) -> F64 {
-  match @finding(row) {
-    some(:linear(_, :exact)) => F64.infinity()
-    some(:linear(_, :digits(total, _))) => F64(total)
-    else => 0.0
+  match as_consequence(row, @numbers)?.support {
+    some(:exact) => F64.infinity()
+    some(:digits(total, _)) => F64(total)
+    none => 0.0
   }
 }
 

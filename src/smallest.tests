@@ -6,6 +6,11 @@ import ./samples {
   unrelated,
 }
 
+// Returns what's shown, if the searches have come to these outcomes.
+fn shown_for(outcomes: [Outcome], subjects: [Subject]) -> List<Finding> {
+  smallest_first(outcomes, Group.of_all(subjects)).map(outcome => outcome.finding(subjects))
+}
+
 fn digits_shown(findings: [Finding]) -> List<Int> {
   findings.filter_map(finding => match finding {
     :linear(_, :exact) => 1_000_000
@@ -99,11 +104,10 @@ fn settled(
     rounded(decimal(sum, 300), if i <= independent { 100 } else { 50 - rng.below(zeros) })
   }))
 
-  found = found_in_order(all_of)
-  (before, rows) = (
-    rows_shown(found, all_of.size),
-    rows_shown(smallest_first(found, Group.of_all(all_of)), all_of.size),
-  )
+  outcomes = search_all(Group.of_all(all_of), false).outcomes
+  found = outcomes.map(outcome => outcome.finding(all_of))
+  (before, rows) =
+    (rows_shown(found, all_of.size), rows_shown(shown_for(outcomes, all_of), all_of.size))
   expect rows.size == before.size and rank(rows + before) == rows.size
   (rows, all_of, digits_shown(found).max() else 0)
 }
@@ -148,11 +152,13 @@ fn made_from(rows: [List<Int>], values: [Interval]) -> List<List<Int>> {
   all_of = subjects_of(values)
   found = rows.map(row => {
     candidate = Candidate { coefficients: integers(row), drop: 9.0 }
-    judge_linear(Proposal.of_search(candidate), Group.of_all(all_of))
-      else panic("it isn't a relation")
+    Outcome.relation(
+      as_relation(Proposal.of_search(candidate), Group.of_all(all_of))
+        else panic("it isn't a relation")
+    )
   })
 
-  rows_shown(smallest_first(found, Group.of_all(all_of)), all_of.size)
+  rows_shown(shown_for(found, all_of), all_of.size)
     .map(row => row.map(each => each.to_int() else panic("it's small")))
 }
 
