@@ -145,7 +145,7 @@ test "nor do two unrelated pairs, wherever the search falls from" {
       decimal(b.add(random_integer(edit rng, places - zeros)), places),
     ]
 
-    expect next_step(Group.of_all(subjects_of(values, 1)), true, false).0.outcome is :nothing(_)
+    expect usual_step(Group.of_all(subjects_of(values, 1))).outcome is :nothing(_)
   }
 }
 

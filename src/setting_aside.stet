@@ -1,5 +1,8 @@
 // After each relation, one of its numbers is set aside, since the others account for it, and the
-// search starts again.
+// search starts again. This file chooses which kind of search takes each of those steps.
+//
+// A shortcut or a brief search only stands in where it finds what the full search would. A lean
+// step may come to another relation, so the order in which they're tried is part of the answer.
 part of linear
 
 // A full search of more numbers than this is too slow to run for each of many relations.
@@ -8,92 +11,102 @@ const long_list = 50
 // How many of them a long list gets, before the lean search is tried in their place.
 const most_full_searches = 3
 
-fn steps_setting_aside(input: [Subject], take left: List<Int>) -> List<Step> {
-  var steps = List<Step>(), has_many = false, full_searches = 0
-  while left.size >= 2 {
-    // Where a shortcut has failed, there are usually many small relations, and it's quickest to
-    // look for them briefly. The order of these attempts makes no difference to what's found.
-    if has_many {
-      for step in take brief_steps(input, left) {
-        steps.push(step)
-        gone = step.set_aside else return steps
-        left.retain(i => i != gone)
-      }
-
-      if left.size < 2 { break }
-    }
-
-    group = Group(input, left)
-    is_hurried = left.size > long_list and full_searches >= most_full_searches
-    if is_hurried and lean_step(group) is some(step) {
-      steps.push(step)
-      gone = step.set_aside else break
-      left.retain(i => i != gone)
-      continue
-    }
-
-    (step, was_quick) = next_step(group, steps.is_empty(), has_many)
-    has_many = not was_quick
-    full_searches += Int(has_many)
-    steps.push(step)
-    gone = step.set_aside else break
-    left.retain(i => i != gone)
-  }
-
-  steps
-}
-
-// Also returns whether a shortcut was enough.
-fn next_step(group: Group, is_first: Bool, has_many: Bool) -> (Step, Bool) {
-  quick = step_by_shortcut(group, is_first)
-  step =
-    quick else step_from(if has_many { group.seen.search() } else { group.seen.propose() }, group)
-  (or_by_size(step, group), quick is not none)
-}
-
-// Of several relations, it may come to another than the full search would, but any will do.
-fn lean_step(group: Group) -> Step? {
-  proposal = Proposal.of_search(try group.seen.lean_search())
-  step = try found_step(proposal, group)
-  if step.outcome is :relation(_) and proposal.margin.is_enough_alone() { step } else { none }
-}
-
-// How many searches are started together, each on a guess at what those before it will set aside.
+// How many brief searches are started together, each on a guess at what those before it will set
+// aside.
 const lookahead = 9
 
-// Takes steps for as long as a brief search is enough.
-fn brief_steps(input: [Subject], left: [Int]) -> List<Step> {
-  var steps = List<Step>(), kept = copy left
+type Walk {
+  input: [Subject],
+  // The numbers for the next step. There are none after a step that sets nothing aside.
+  left: List<Int>,
+  steps: List<Step> = [],
+  full_searches: Int = 0,
+}
 
-  // Each item has the positions of the numbers that one search will be among.
-  var plan: List<List<Int>> = [kept]
+fn steps_setting_aside(input: [Subject], positions: [Int]) -> List<Step> {
+  var walk = Walk { input, left: copy positions }
+  while walk.goes_on() {
+    group = Group(input, walk.left)
+    if walk.try_lean_step(group) or walk.try_shortcut(group) { continue }
+    walk.add_full_search(group.seen.propose(), group)
+    walk.pass_many_relations()
+  }
+
+  walk.steps
+}
+
+// Where a shortcut has failed, there are usually many small relations, and it's quickest to look
+// for them briefly. This goes on until a shortcut works again.
+fn Walk.pass_many_relations(edit self) {
   loop {
-    // The first pass makes the next plan, and the others carry out this one.
-    var taken = List<Step?>.filled(plan.size + 1, none)
-    var next_plans = List.filled(plan.size + 1, List<List<Int>>())
-    parallel.each_index(plan.size + 1, k => {
-      if k == 0 {
-        next_plans[k] = guess_ahead(input, plan[plan.size - 1])
-      } else {
-        taken[k] = brief_step(Group(input, plan[k - 1]))
-      }
-    })
+    @add_brief_steps()
+    if not @goes_on() { return }
+    group = Group(@input, @left)
+    if @try_lean_step(group) { continue }
+    if @try_shortcut(group) { return }
 
-    for k, guessed in plan {
-      if guessed != kept { break }
-      step = taken[k + 1] else return steps
-      steps.push(step)
-      gone = step.set_aside else return steps
-      kept.retain(i => i != gone)
-      if kept.size < 2 { return steps }
-    }
-
-    plan = if next_plans[0].first() == kept { next_plans[0] } else { [kept] }
+    // A brief search of these numbers has just failed.
+    @add_full_search(group.seen.search(), group)
   }
 }
 
-fn brief_step(group: Group) -> Step? {
-  or_by_size(step_from(try group.seen.search_briefly(), group), group)
+fn Walk.goes_on(self) -> Bool { @left.size >= 2 }
+
+fn Walk.add(edit self, take step: Step) {
+  match step.set_aside {
+    some(position) => @left.retain(i => i != position)
+    none => @left.clear()
+  }
+
+  @steps.push(step)
+}
+
+fn Walk.try_lean_step(edit self, group: Group) -> Bool {
+  if group.size() <= long_list or @full_searches < most_full_searches { return false }
+  @add(lean_step(group) else return false)
+  true
+}
+
+fn Walk.try_shortcut(edit self, group: Group) -> Bool {
+  step = step_by_shortcut(group, is_first: @steps.is_empty()) else return false
+  @add(or_apart(step, group))
+  true
+}
+
+fn Walk.add_full_search(edit self, ending: Ending, group: Group) {
+  @full_searches += 1
+  @add(or_apart(step_from(ending, group), group))
+}
+
+// Adds steps for as long as a brief search is enough.
+fn Walk.add_brief_steps(edit self) {
+  // Each item has the positions of the numbers that one search will be among.
+  var plan: List<List<Int>> = [@left]
+  while @goes_on() {
+    (taken, next_plan) = carry_out(plan, @input)
+    for k, guessed in plan {
+      if guessed != @left { break }
+      @add(taken[k] else return)
+    }
+
+    plan = if next_plan.first() == @left { next_plan } else { [@left] }
+  }
+}
+
+// Returns the step that each of a plan's searches takes, if any, and the plan to follow this one.
+fn carry_out(plan: [List<Int>], input: [Subject]) -> (List<Step?>, List<List<Int>>) {
+  // The first pass makes the next plan, and the others carry out this one.
+  var taken = List<Step?>.filled(plan.size + 1, none)
+  var next_plans = List.filled(plan.size + 1, List<List<Int>>())
+  parallel.each_index(plan.size + 1, k => {
+    if k == 0 {
+      next_plans[k] = guess_ahead(input, plan[plan.size - 1])
+    } else {
+      taken[k] = brief_step(Group(input, plan[k - 1]))
+    }
+  })
+
+  (taken.split_off(1), next_plans.remove(0))
 }
 
 // Returns the positions that may be kept after each of the next steps.

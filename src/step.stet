@@ -58,3 +58,22 @@ fn step_by_shortcut(group: Group, is_first: Bool) -> Step? {
   nothing = Nothing { among: group.positions, reach: try certain_reach(outlook), is_ordinary: true }
   Step { outcome: :nothing(nothing), set_aside: none, clearance }
 }
+
+// Takes a step by a shortcut if it can, and otherwise by the full search.
+fn usual_step(group: Group) -> Step {
+  or_apart(
+    step_by_shortcut(group, is_first: false) else step_from(group.seen.propose(), group),
+    group,
+  )
+}
+
+fn brief_step(group: Group) -> Step? {
+  or_apart(step_from(try group.seen.search_briefly(), group), group)
+}
+
+// Of several relations, it may come to another than the full search would, but any will do.
+fn lean_step(group: Group) -> Step? {
+  proposal = Proposal.of_search(try group.seen.lean_search())
+  step = try found_step(proposal, group)
+  if step.outcome is :relation(_) and proposal.margin.is_enough_alone() { step } else { none }
+}

@@ -1,10 +1,17 @@
-// A tiny number can spoil a search among larger ones. The search adds multiples of it to a true
-// relation, to cancel what's only uncertainty, or its combinations grow so long that they cancel by
-// chance. So if a search finds nothing, numbers of very different sizes are searched apart.
+// Some numbers can hide a relation among others. So if a step finds nothing, parts of its group are
+// searched apart. The other numbers stay in the later steps.
 part of linear
 
 // Numbers within about six digits of each other are alike in size.
 const alike_bits = 20.0
+
+// If the step found nothing, returns what's found among numbers of one size, or else among the
+// whole numbers.
+fn or_apart(take step: Step, group: Group) -> Step {
+  by_size = or_by_size(step, group)
+  if by_size.outcome is not :nothing(_) { return by_size }
+  among_whole_numbers(group) else by_size
+}
 
 // Returns the larger numbers and the smallest, if the smallest are tiny enough to do harm. A group
 // of one is left out.
@@ -24,13 +31,14 @@ fn groups_by_size(group: Group) -> List<Group> {
     .map(chosen => group.among(chosen.map(k => group.positions[k])))
 }
 
-// If the step found nothing, returns what's found in a group of one size. The other numbers stay
-// in the later searches.
+// A tiny number can spoil a search among larger ones. The search adds multiples of it to a true
+// relation, to cancel what's only uncertainty, or its combinations grow so long that they cancel by
+// chance.
 fn or_by_size(take step: Step, group: Group) -> Step {
   :nothing(first) = step.outcome else return step
   var nothing = first
   for alike in groups_by_size(group) {
-    (other, _) = next_step(alike, is_first: false, has_many: false)
+    other = usual_step(alike)
     :nothing(there) = other.outcome else return Step { ..other, clearance: 0.0 }
 
     // Multiples of a tiny number count toward the first search's reach, so that can be too high.
@@ -40,7 +48,7 @@ fn or_by_size(take step: Step, group: Group) -> Step {
     step.set_aside = step.set_aside else other.set_aside
   }
 
-  among_whole_numbers(group) else Step { ..step, outcome: :nothing(nothing) }
+  Step { ..step, outcome: :nothing(nothing) }
 }
 
 // A decimal's uncertainty can swamp large whole numbers too.
