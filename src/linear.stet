@@ -1,7 +1,7 @@
 // The main loop of `linear`. It takes one step after another, each with a number set aside, and
 // looks again wherever a step may have missed a relation.
 part accounts, apart, coarse_look, identify, lengths, near_misses, second_look, setting_aside
-part small_groups, smallest, step
+part small_groups, smallest, step, strides
 
 import big { Integer }
 import parallel

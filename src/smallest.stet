@@ -52,14 +52,14 @@ fn Judge.accepts(self, place: Int, row: [Integer]) -> Bool {
   2.0 * @digits_of(row) >= @digits_found[place]
 }
 
-fn made_smaller(found: [List<Integer>], judge: Judge) -> List<List<Integer>> {
+fn made_smaller(found: [Row], judge: Judge) -> List<Row> {
   claim say_the_same(result, found, judge.numbers.size())
 
   var span = Span(copy found, judge.numbers.size())
   var positions = all_positions(found.size)
   while not complete(edit span, edit positions, judge) {}
   shorten_together(edit span, judge)
-  shorten_in_pairs(edit span, judge)
+  if not shorten_in_pairs(edit span, judge) { shorten_in_strides(edit span, judge) }
   span.rows
 }
 
@@ -134,7 +134,7 @@ fn shorten_together(edit span: Span, judge: Judge) {
   }
 }
 
-fn total_size(rows: [List<Integer>]) -> Integer {
+fn total_size(rows: [Row]) -> Integer {
   var total = Integer.from_int(0)
   for row in rows { total = total.add(dot(row, row)) }
   total
@@ -152,74 +152,32 @@ fn put_best_supported_first(edit span: Span, first: Size, end: Size, judge: Judg
 // Relations that still change after this many rounds may be creeping.
 const patient_rounds = 20
 
-// One that isn't at rest after this many strides is gaining next to nothing, and is left as it is.
-const most_strides = 300
-
-// Goes on until no relation can be exchanged for its sum with another, or its difference.
-fn shorten_in_pairs(edit span: Span, judge: Judge) {
-  var has_changed = true, rounds = 0, left_alone = Set<Int>()
-  while has_changed {
-    has_changed = false
-    for source in 0..span.rows.size {
-      size = dot(span.rows[source], span.rows[source])
-      for target in 0..span.rows.size {
-        if target == source or left_alone.has(target) { continue }
-        multiple =
-          judge.best_multiple(target, span.rows[target], span.rows[source], size) else continue
-        span.subtract(target, multiple, source)
-        has_changed = true
-      }
-    }
-
-    rounds += 1
-    if rounds < patient_rounds { continue }
-    for target in 0..span.rows.size {
-      if left_alone.has(target) { continue }
-      (multiples, is_at_rest) = strides(span.rows, target, judge)
-      if not is_at_rest { left_alone.add(target) }
-      for source, multiple in multiples {
-        if source != target { span.subtract(target, multiple.neg(), source) }
-      }
-    }
+// Returns whether the relations have settled, so that none can be exchanged for its sum with
+// another, or its difference.
+fn shorten_in_pairs(edit span: Span, judge: Judge) -> Bool {
+  targets = all_positions(span.rows.size)
+  for _ in 0..patient_rounds {
+    if not exchange_round(edit span, targets, judge) { return true }
   }
+
+  false
 }
 
-// A relation with no digit to spare can only creep: one exchange makes a little room, the next uses
-// it up, and so on for a trillion rounds. So after each round, this repeats the last few rounds as
-// many times over as it can. Returns the multiple of each row to add to the target, and whether the
-// target then rests.
-fn strides(rows: [List<Integer>], target: Int, judge: Judge) -> (List<Integer>, Bool) {
-  // After its coefficients, each of these rows has how many of every original one it's made of.
-  one = Integer.from_int(1)
-  tallied = List.filled_by(rows.size, k => {
-    rows[k] + List.filled_by(rows.size, i => Integer.from_int(Int(i == k)))
-  })
-
-  var row = copy tallied[target], trail = List<List<Integer>>()
-  while trail.last() != row and trail.size < most_strides {
-    trail.push(row)
-    for source, other in tallied {
-      if source != target { row = judge.moved(target, row, other) }
-    }
-
-    for back in [1, 2, 3, 4, 5, 8, 16, 32, 64] {
-      if back > trail.size or trail.last() == row { break }
-      row = judge.moved(target, row, minus_multiple(row, one, trail[trail.size - back]))
+// Tries to shorten each of the target rows by each other row. Returns whether any has changed.
+fn exchange_round(edit span: Span, targets: [Int], judge: Judge) -> Bool {
+  var has_changed = false
+  for source in 0..span.rows.size {
+    size = dot(span.rows[source], span.rows[source])
+    for target in targets {
+      if target == source { continue }
+      multiple =
+        judge.best_multiple(target, span.rows[target], span.rows[source], size) else continue
+      span.subtract(target, multiple, source)
+      has_changed = true
     }
   }
 
-  (row[judge.numbers.size()..], trail.last() == row)
-}
-
-// Moves a tallied row along another, if that makes it smaller.
-fn Judge.moved(self, place: Int, row: [Integer], along: [Integer]) -> List<Integer> {
-  (own, other) = (row[..@numbers.size()], along[..@numbers.size()])
-
-  // Most moves are refused, and one step is the quickest way to tell.
-  step = Integer.from_int(dot(own, other).sign())
-  if not @accepts(place, minus_multiple(own, step, other)) { return copy row }
-  multiple = @best_multiple(place, own, other, dot(other, other)) else return copy row
-  minus_multiple(row, multiple, along)
+  has_changed
 }
 
 // Returns the multiple of another row, which has this size, to take from the one in this place. If
