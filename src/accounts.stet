@@ -1,6 +1,6 @@
 // A formula never uses a number that's a combination of earlier ones on the list. Such a number has
 // an account, which is a relation between it and earlier numbers that have none.
-part of linear
+part of identify
 
 // Each account is kept under its last number's position.
 type Accounts {

@@ -1,13 +1,13 @@
 // Some numbers can hide a relation among others. So if a step finds nothing, parts of its group are
 // searched apart. The other numbers stay in the later steps.
-part of linear
+part of step
 
 // Numbers within about six digits of each other are alike in size.
 const alike_bits = 20.0
 
 // If the step found nothing, returns what's found among numbers of one size, or else among the
 // whole numbers.
-fn or_apart(take step: Step, group: Group) -> Step {
+pub fn or_apart(take step: Step, group: Group) -> Step {
   by_size = or_by_size(step, group)
   if by_size.outcome is not :nothing(_) { return by_size }
   among_whole_numbers(group) else by_size
@@ -15,7 +15,7 @@ fn or_apart(take step: Step, group: Group) -> Step {
 
 // Returns the larger numbers and the smallest, if the smallest are tiny enough to do harm. A group
 // of one is left out.
-fn groups_by_size(group: Group) -> List<Group> {
+pub fn groups_by_size(group: Group) -> List<Group> {
   seen = group.seen
   noise = seen.values.filter(each => not each.is_exact()).map(each => each.radius_log2()).max()
     else return []

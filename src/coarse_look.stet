@@ -6,8 +6,6 @@
 // coarse_search.stet, and coarse_leads.stet turns its results into likely relations.
 part of linear
 
-import ./coarse_leads
-
 // Looks coarsely if the step may have been spoiled, and returns whether that found anything.
 fn Progress.find_hidden(edit self, step: Step) -> Bool {
   if not @may_be_spoiled(step) { return false }

@@ -1,6 +1,21 @@
 // Finds a formula for one number, the unknown, in the others. The unknown is always the first
 // subject, and 1 is the second.
-part of linear
+part accounts, small_groups
+
+import parallel
+import ./coarse_leads
+import ./elimination { Elimination }
+import ./evidence { Proposal }
+import ./finding { Finding }
+import ./group { Group }
+import ./linear { relations_among }
+import ./outcome {
+  Outcome, Relation, as_consequence, as_relation_or_near_miss, confirm_row, relation_rows,
+  starts_with,
+}
+import ./reach { digits_covered }
+import ./row { Row, involved_in, with_first_positive, without_number }
+import ./subject { Subject }
 
 // Returns a formula, or else a near miss that has the unknown, or else that there's neither.
 pub fn identify(subjects: [Subject]) -> Finding {

@@ -1,3 +1,4 @@
+import big { Integer }
 import random
 import ./input
 import ./interval { at_common_scale }

@@ -1,25 +1,20 @@
 // The main loop of `linear`. It takes one step after another, each with a number set aside, and
 // looks again wherever a step may have missed a relation.
-part accounts, apart, coarse_look, identify, lengths, near_misses, second_look, setting_aside
-part small_groups, smallest, step, strides
+part coarse_look, near_misses, second_look
 
-import big { Integer }
-import parallel
+import ./coarse_leads
 import ./elimination { Elimination }
 import ./evidence { Margin, Proposal }
 import ./finding { Finding }
+import ./forecast
 import ./group { Group }
-import ./interval { digits_per_bit }
-import ./outcome {
-  NearMiss, Nothing, Outcome, Relation, as_consequence, as_relation, as_relation_or_near_miss,
-  confirm_row, relation_rows, starts_with,
-}
-import ./positions { all_positions, positions_where }
-import ./pslq { Ending }
-import ./reach { certain_reach, digits_covered }
-import ./row { Row, involved_in, is_all_zero, with_first_positive, without_number }
-import ./shortcut
-import ./subject { Searched, Subject }
+import ./lengths { is_much_shorter, least_precise, simplest }
+import ./outcome { NearMiss, Outcome, as_relation, confirm_row, relation_rows }
+import ./row { Row, involved_in, is_all_zero, without_number }
+import ./setting_aside { long_list, steps_setting_aside }
+import ./smallest { smallest_first, total_size }
+import ./step { Step, found_step, groups_by_size }
+import ./subject { Subject }
 
 // Looks for independent relations among the numbers.
 pub fn linear_relations(subjects: [Subject]) -> List<Finding> {
@@ -130,7 +125,7 @@ fn Progress.show_if_new(
   // A coincidence among tiny numbers can hide in the uncertainty of a relation that's known.
   if confirm_row(rest, group.input) is none { return false }
 
-  // If it needs a number that was dropped for another reason, it accounts for none of those left.
+  // If it needs a number that was set aside for another reason, it accounts for none of those left.
   choices = if choice is :least_precise { least_precise(involved, @numbers) } else { copy involved }
   position = involved.first_where(i => not @left.has(i)) else simplest(choices, rest, group.input)
   @shown.add(rest, position)

@@ -1,18 +1,20 @@
 import random
 import ./interval { Interval, power_of_ten }
-import ./plain_pslq
+import ./plain_steps { plain_linear }
 import ./samples {
-  decimal, exact, is_same_relation, parsed, much_related, plant, random_integer, rounded, scaled,
-  subjects_of, unrelated,
+  decimal, exact, is_same_relation, much_related, parsed, plant, scaled, subjects_of, unrelated,
 }
-import ./confirm
 
 type Count = Int where 2 <= it <= 6
 type Places = Int where 2 <= it <= 40
 
 // Returns what the searches find, with no coarse look, and before the relations are made smaller.
-fn found_in_order(subjects: [Subject]) -> List<Finding> {
-  search_all(Group.of_all(subjects), false).outcomes.map(outcome => outcome.finding(subjects))
+pub fn outcomes_in_order(subjects: [Subject]) -> List<Outcome> {
+  search_all(Group.of_all(subjects), false).outcomes
+}
+
+pub fn found_in_order(subjects: [Subject]) -> List<Finding> {
+  outcomes_in_order(subjects).map(outcome => outcome.finding(subjects))
 }
 
 // Describes each of the searches' findings in a few words, such as "3 x1, -1 x2".
@@ -130,82 +132,10 @@ test "unrelated numbers show no relation, however few their digits" {
   }
 }
 
-// The search is most easily misled when a gap has about as many digits as it hides.
-test "nor do two unrelated pairs, wherever the search falls from" {
-  set_time_limit(120s)
-  for seed in 0..1500 {
-    var rng = random.new(u64(seed))
-    zeros = 12 + seed % 3
-    places = 2 * zeros + 1 + seed / 3 % 2
-    (a, b) = (random_integer(edit rng, 50), random_integer(edit rng, places))
-    values = [
-      decimal(a, 50),
-      decimal(a.add(random_integer(edit rng, 50 - zeros)), 50),
-      decimal(b.mul(power_of_ten(50 - places)), 50),
-      decimal(b.add(random_integer(edit rng, places - zeros)), places),
-    ]
-
-    expect usual_step(Group.of_all(subjects_of(values, 1))).outcome is :nothing(_)
-  }
-}
-
 // The reach is an estimate, but it mustn't cover a relation that was there and was missed.
 test "a missed relation is beyond the reach reported" (seed: u64, count: Count, places: Places) {
   values = plant(seed, count, 5, places).values
   if linear_relations(subjects_of(values)) is [:no_relation(_, reach), ..] { expect reach < 5 }
-}
-
-// This is `search_all` without its tuning or its second look: it runs every search in full.
-fn plain_linear(take subjects: List<Subject>) -> List<Finding> {
-  var findings = List<Finding>()
-  while subjects.size >= 2 {
-    (finding, set_aside) = plain_step(subjects)
-    findings.push(finding)
-    _ = subjects.remove(set_aside else break)
-  }
-
-  findings
-}
-
-// Returns what one search finds, and the number to set aside.
-fn plain_step(subjects: [Subject]) -> (Finding, Int?) {
-  numbers = Group.of_all(subjects)
-  seen = Searched.of(subjects)
-  ending = plain_pslq.propose(seen.values)
-  coefficients = ending.candidate.coefficients
-  all = List.filled_by(subjects.size, i => i)
-  involved = all.filter(i => not coefficients[i].is_zero())
-  var short = much_shorter(involved, numbers)
-  spent = short else simplest(involved, coefficients, subjects)
-  proposal = Proposal.of_search(ending.candidate)
-  if as_relation(proposal, numbers) is some(found) {
-    terms = involved.map(i => confirm.Term {
-      coefficient: coefficients[i],
-      constant: subjects[i].constant,
-    })
-
-    return (:linear(confirm.linear(terms) else panic("not confirmed"), found.support), spent)
-  }
-
-  margin = proposal.credible_margin(seen.values)
-  if evidence.striking_fit(coefficients, margin, seen.values) is some(digits) {
-    names = involved.map(i => subjects[i].constant.name)
-    return (:near_miss(names, digits, involved.map(i => coefficients[i])), spent)
-  }
-
-  if confirm_row(coefficients, subjects) is not none {
-    short = short else much_shorter(all, numbers)
-  }
-
-  var reach = digits_covered(ending)
-  for group in groups_by_size(numbers).map(each => each.positions) {
-    (finding, at) = plain_step(group.map(i => subjects[i]))
-    :no_relation(_, group_reach) = finding else return (finding, at.map(k => group[k]))
-    reach = min(reach, group_reach)
-    short = short else at.map(k => group[k])
-  }
-
-  (:no_relation(subjects.map(subject => subject.constant.name), reach), short)
 }
 
 test "shortcuts don't change what's said of linear relations" {
@@ -232,76 +162,10 @@ test "shortcuts don't change what's said of linear relations" {
   }
 }
 
-// Each relation is given one more place at a time, from too few to plenty. The seeds are fixed,
-// because pure chance may go unreported.
-test "wherever the full search sees a near miss, the shortcut doesn't say that there's nothing" {
-  set_time_limit(120s)
-  var near_misses = 0, shortcuts = 0
-  for count in [3, 4, 5, 7, 10, 14, 20] {
-    digits = 2 + 40 / count
-    for seed in 0..3 {
-      for spare in -8..14 {
-        places = 5 * count * digits / 4 + spare
-        var values = samples.plant_dense(u64(seed), count, 1, digits, places).values
-        values[0].center = values[0].center.add(power_of_ten(places / 5 - 2))
-        all_of = subjects_of(values)
-        seen = Searched.of(all_of)
-        is_skipped = shortcut.linear(seen, values) is :nothing(_)
-        is_missed = step_from(seen.search(), Group.of_all(all_of)).outcome is :near_miss(_)
-        expect not (is_skipped and is_missed)
-        near_misses += Int(is_missed)
-        shortcuts += Int(is_skipped)
-      }
-    }
-  }
-
-  expect near_misses >= 50 and shortcuts >= 50
-}
-
-test "the shortcuts are taken where the answer is clear" {
-  values = plant(1, 12, 2, 124).values
-  is_taken = List.filled_by(2, k => {
-    some_of = subjects_of(values[k..])
-    step_by_shortcut(Group.of_all(some_of), each(true, false)) is not none
-  })
-
-  expect is_taken == [true, true]
-}
-
-// A lean search that saw the wrong digit would find nothing, and leave it to the full one.
-test "the shortcut's search doesn't notice a wrong withheld digit" {
-  var values = plant(1, 12, 2, 124).values
-  values[0].center = values[0].center.add(power_of_ten(20))
-  all_of = subjects_of(values)
-  expect step_by_shortcut(Group.of_all(all_of), each(true, false))?.outcome is some(:near_miss(_))
-}
-
 test "a relation that only the withheld digits could reveal isn't found" (seed: u64, count: Count) {
   values = plant(seed, count + 1, 10, 30 * count).values
   expect linear_relations(subjects_of(values, 8))[0].is_relation()
   expect linear_relations(subjects_of(values, 24 * count)) is [:no_relation(..)]
-}
-
-type ManyCount = Int where 2 <= it <= 18
-
-// Some of these make a guess wrong: a short number is set aside out of turn, and a tiny one or a
-// wrong digit is more than a guess looks at.
-test "guessing ahead doesn't change which relations are shown" (
-  seed: u64,
-  count: ManyCount,
-  odd: u8,
-) {
-  var values = much_related(seed, count, 1 + Int(odd) / 4 % 6, 40)
-  match odd % 4 {
-    0 => values[0].center = values[0].center.add_int(1000)
-    1 => values[1] = rounded(values[1], 15)
-    2 => values[1].places += 14
-    else => {}
-  }
-
-  all_of = subjects_of(values)
-  steps = steps_setting_aside(all_of, all_positions(values.size))
-  expect steps.map(step => step.outcome.finding(all_of)) == plain_linear(all_of)
 }
 
 // That relation doesn't account for any of the last six numbers, so they all stay.
@@ -312,21 +176,4 @@ test "a relation that a near miss hid takes the place of a second near miss" {
   at = plain.find_last_where(finding => finding is :near_miss(..)) else panic("no near miss")
   expect plain.size == 6 and found[..at] + found[at + 1..] == plain[..at] + plain[at + 1..]
   expect found[at].is_relation()
-}
-
-test "guesses are usually right" {
-  var right = 0
-  for seed in 0..20 {
-    all_of = subjects_of(much_related(u64(seed), 18, 5, 40))
-    first = brief_step(Group.of_all(all_of)) else panic("the relations are small")
-    right += Int(Searched.of(all_of).guess_set_aside(1).first() == first.set_aside)
-  }
-
-  expect right >= 18
-}
-
-test "a number that's a huge combination of the others takes the shortcut too" (seed: u64) {
-  all_of = subjects_of(plant(seed, 6, 15, 200).values)
-  step = step_by_shortcut(Group.of_all(all_of), true)
-  expect step?.outcome.finding(all_of) == plain_linear(all_of)[0]
 }

@@ -3,9 +3,10 @@ import cli
 import io
 import parallel
 import system
-import ./linear
 import ./finding { Finding }
+import ./identify { identify }
 import ./input
+import ./linear { linear_relations }
 import ./polynomial { polynomial_relation }
 import ./report
 import ./subject { Subject, withhold, withholds }
@@ -85,7 +86,7 @@ fn run(options: Options) -> List<Finding> {
         fail Refusal { message: "linear needs at least two numbers" }
       }
 
-      linear.linear_relations(subjects)
+      linear_relations(subjects)
     }
     :polynomial(file, polynomial) => {
       subjects = read_subjects(file, options.withhold)
@@ -100,7 +101,7 @@ fn run(options: Options) -> List<Finding> {
         fail Refusal { message: "the unknown is named {name}, like a number on the list" }
       }
 
-      [linear.identify(subjects)]
+      [identify(subjects)]
     }
   }
 }

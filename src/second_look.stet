@@ -6,8 +6,6 @@
 // to it from another relation, which is no drop at all, and a second look measures that properly.
 part of linear
 
-import ./forecast
-
 // There's no second look if the first has covered this much of the digits that it could.
 const enough_coverage = 0.8
 

@@ -1,12 +1,16 @@
 // After each relation, one of its numbers is set aside, since the others account for it, and the
-// search starts again. This file chooses which kind of search takes each of those steps.
+// search starts again. This module chooses which kind of search takes each of those steps.
 //
 // A shortcut or a brief search only stands in where it finds what the full search would. A lean
 // step may come to another relation, so the order in which they're tried is part of the answer.
-part of linear
+import parallel
+import ./group { Group }
+import ./pslq { Ending }
+import ./step { Step, brief_step, lean_step, or_apart, step_by_shortcut, step_from }
+import ./subject { Searched, Subject }
 
 // A full search of more numbers than this is too slow to run for each of many relations.
-const long_list = 50
+pub const long_list = 50
 
 // How many of them a long list gets, before the lean search is tried in their place.
 const most_full_searches = 3
@@ -23,7 +27,7 @@ type Walk {
   full_searches: Int = 0,
 }
 
-fn steps_setting_aside(input: [Subject], positions: [Int]) -> List<Step> {
+pub fn steps_setting_aside(input: [Subject], positions: [Int]) -> List<Step> {
   var walk = Walk { input, left: copy positions }
   while walk.goes_on() {
     group = Group(input, walk.left)

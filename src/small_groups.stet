@@ -1,6 +1,6 @@
 // Few digits can't support a long list at once, so a number is also searched with 1 and just one or
 // two of the others. Each group is another try for a coincidence, so each has more to show.
-part of linear
+part of identify
 
 // The most numbers that a group has, besides the first two.
 const largest_group = 2

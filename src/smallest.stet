@@ -1,13 +1,19 @@
 // Setting numbers aside makes the later relations larger than they need be. So once they've all
 // been found, they're exchanged for smaller ones that say the same.
-part of linear
+part strides
 
+import big { Integer }
 import ./completion
+import ./group { Group }
+import ./interval
 import ./lattice { dot, nearest_quotient }
+import ./outcome { Outcome, as_consequence, relation_rows }
+import ./positions { all_positions }
+import ./row { Row, with_first_positive }
 import ./span { Span, minus_multiple, say_the_same }
 
 // Returns the smallest relations in order, and then the other outcomes as they were.
-fn smallest_first(outcomes: [Outcome], numbers: Group) -> List<Outcome> {
+pub fn smallest_first(outcomes: [Outcome], numbers: Group) -> List<Outcome> {
   var judge = Judge { numbers }
   found = relation_rows(outcomes)
     .map(row => numbers.coefficients_in(row))
@@ -134,7 +140,7 @@ fn shorten_together(edit span: Span, judge: Judge) {
   }
 }
 
-fn total_size(rows: [Row]) -> Integer {
+pub fn total_size(rows: [Row]) -> Integer {
   var total = Integer.from_int(0)
   for row in rows { total = total.add(dot(row, row)) }
   total

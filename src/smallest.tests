@@ -1,10 +1,15 @@
 import random
+import ./evidence { Proposal }
+import ./finding { Finding }
 import ./interval { Interval, power_of_ten }
+import ./linear { found_in_order, linear_relations, outcomes_in_order }
+import ./outcome { as_relation }
 import ./pslq { Candidate }
 import ./samples {
   decimal, exact, integers, is_complete, plant_dense, rank, rounded, rows_shown, subjects_of,
   unrelated,
 }
+import ./subject { Subject }
 
 // Returns what's shown, if the searches have come to these outcomes.
 fn shown_for(outcomes: [Outcome], subjects: [Subject]) -> List<Finding> {
@@ -104,7 +109,7 @@ fn settled(
     rounded(decimal(sum, 300), if i <= independent { 100 } else { 50 - rng.below(zeros) })
   }))
 
-  outcomes = search_all(Group.of_all(all_of), false).outcomes
+  outcomes = outcomes_in_order(all_of)
   found = outcomes.map(outcome => outcome.finding(all_of))
   (before, rows) =
     (rows_shown(found, all_of.size), rows_shown(shown_for(outcomes, all_of), all_of.size))

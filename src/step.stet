@@ -1,7 +1,19 @@
 // One search among a group of numbers, and what it has found.
-part of linear
+part apart
 
-type Step {
+import parallel
+import ./evidence { Proposal }
+import ./group { Group }
+import ./interval { digits_per_bit }
+import ./lengths { much_shorter, simplest, spoiler }
+import ./outcome { Nothing, Outcome, as_relation_or_near_miss, confirm_row }
+import ./positions { positions_where }
+import ./pslq { Ending }
+import ./reach { certain_reach, digits_covered }
+import ./row { involved_in }
+import ./shortcut
+
+pub data Step {
   outcome: Outcome,
   // The number that the next search should leave out, if there's to be another.
   set_aside: Int?,
@@ -9,7 +21,7 @@ type Step {
   clearance: F64 = 0.0,
 }
 
-fn step_from(ending: Ending, group: Group) -> Step {
+pub fn step_from(ending: Ending, group: Group) -> Step {
   if found_step(Proposal.of_search(ending.candidate), group) is some(step) { return step }
 
   row = group.row_for(ending.candidate.coefficients)
@@ -26,7 +38,7 @@ fn step_from(ending: Ending, group: Group) -> Step {
 }
 
 // Returns the step for a candidate that's a relation or a near miss.
-fn found_step(proposal: Proposal, group: Group) -> Step? {
+pub fn found_step(proposal: Proposal, group: Group) -> Step? {
   outcome = try as_relation_or_near_miss(proposal, group)
   row = group.row_for(proposal.coefficients)
   involved = involved_in(row)
@@ -36,7 +48,7 @@ fn found_step(proposal: Proposal, group: Group) -> Step? {
   }
 }
 
-fn step_by_shortcut(group: Group, is_first: Bool) -> Step? {
+pub fn step_by_shortcut(group: Group, is_first: Bool) -> Step? {
   seen = group.seen
   if not shortcut.may_pay(seen.values) { return none }
 
@@ -67,12 +79,12 @@ fn usual_step(group: Group) -> Step {
   )
 }
 
-fn brief_step(group: Group) -> Step? {
+pub fn brief_step(group: Group) -> Step? {
   or_apart(step_from(try group.seen.search_briefly(), group), group)
 }
 
 // Of several relations, it may come to another than the full search would, but any will do.
-fn lean_step(group: Group) -> Step? {
+pub fn lean_step(group: Group) -> Step? {
   proposal = Proposal.of_search(try group.seen.lean_search())
   step = try found_step(proposal, group)
   if step.outcome is :relation(_) and proposal.margin.is_enough_alone() { step } else { none }

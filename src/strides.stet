@@ -1,7 +1,7 @@
 // A relation with no digit to spare can only creep: one exchange makes a little room, the next uses
 // it up, and so on for a trillion rounds. A stride is one round of exchanges for that relation,
 // after which its last few rounds are repeated as many times over as they can be.
-part of linear
+part of smallest
 
 // One that isn't at rest after this many strides is gaining next to nothing, and is left as it is.
 const most_strides = 300
