@@ -18,7 +18,7 @@ pub type Group {
 }
 
 pub fn Group.new(input: [Subject], positions: [Int]) -> Group {
-  seen = Searched.of(positions.map(i => input[i]))
+  seen = Searched.of(input, positions)
   supplied = at_common_scale(positions.map(i => input[i].constant.value))
   Group { input, positions: copy positions, seen, supplied }
 }

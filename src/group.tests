@@ -4,7 +4,7 @@ test "a group has just its own numbers, at the scale of the longest of them" {
   input = subjects_of([parsed("0.123456789"), parsed("3"), parsed("2.71828")])
   group = Group(input, [2, 1])
   expect group.supplied == [parsed("2.71828"), exact(3, 5)]
-  expect group.seen == Searched.of([input[2], input[1]])
+  expect group.seen.values == [input[2].seen, exact(3, 5)]
 }
 
 test "a group's coefficients become a row of the whole input, and back" {

@@ -8,7 +8,7 @@ import ./outcome { as_relation, confirm_row }
 import ./plain_pslq
 import ./reach { digits_covered }
 import ./step { groups_by_size }
-import ./subject { Searched, Subject }
+import ./subject { Subject }
 
 // This is `search_all` with every search run in full. It has no second look and no coarse one, it
 // doesn't combine near misses, and it doesn't search the whole numbers apart. So the two only agree
@@ -27,7 +27,7 @@ pub fn plain_linear(take subjects: List<Subject>) -> List<Finding> {
 // Returns what one search finds, and the number to set aside.
 fn plain_step(subjects: [Subject]) -> (Finding, Int?) {
   numbers = Group.of_all(subjects)
-  seen = Searched.of(subjects)
+  seen = numbers.seen
   ending = plain_pslq.propose(seen.values)
   coefficients = ending.candidate.coefficients
   all = List.filled_by(subjects.size, i => i)

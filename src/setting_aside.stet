@@ -115,6 +115,6 @@ fn carry_out(plan: [List<Int>], input: [Subject]) -> (List<Step?>, List<List<Int
 
 // Returns the positions that may be kept after each of the next steps.
 fn guess_ahead(input: [Subject], kept: [Int]) -> List<List<Int>> {
-  gone = Searched.of(kept.map(i => input[i])).guess_set_aside(lookahead).map(at => kept[at])
+  gone = Searched.of(input, kept).guess_set_aside(lookahead).map(at => kept[at])
   List.filled_by(gone.size, k => kept.filter(i => not gone[..=k].has(i)))
 }

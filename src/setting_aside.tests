@@ -29,7 +29,7 @@ test "guesses are usually right" {
   for seed in 0..20 {
     all_of = subjects_of(much_related(u64(seed), 18, 5, 40))
     first = brief_step(Group.of_all(all_of)) else panic("the relations are small")
-    right += Int(Searched.of(all_of).guess_set_aside(1).first() == first.set_aside)
+    right += Int(Group.of_all(all_of).seen.guess_set_aside(1).first() == first.set_aside)
   }
 
   expect right >= 18

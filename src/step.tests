@@ -2,7 +2,6 @@ import random
 import ./interval { power_of_ten }
 import ./plain_steps { plain_linear }
 import ./samples { decimal, plant, random_integer, subjects_of }
-import ./subject { Searched }
 
 // The search is most easily misled when a gap has about as many digits as it hides.
 test "nor do two unrelated pairs, wherever the search falls from" {
@@ -36,7 +35,7 @@ test "wherever the full search sees a near miss, the shortcut doesn't say that t
         var values = samples.plant_dense(u64(seed), count, 1, digits, places).values
         values[0].center = values[0].center.add(power_of_ten(places / 5 - 2))
         all_of = subjects_of(values)
-        seen = Searched.of(all_of)
+        seen = Group.of_all(all_of).seen
         is_skipped = shortcut.linear(seen, values) is :nothing(_)
         is_missed = step_from(seen.search(), Group.of_all(all_of)).outcome is :near_miss(_)
         expect not (is_skipped and is_missed)

@@ -74,8 +74,10 @@ fn default_withheld(digits: Size, places: Size) -> Int {
 // The numbers that one search is among. They all have the same number of places.
 pub type Searched { pub readonly values: List<Interval> }
 
-pub fn Searched.of(subjects: [Subject]) -> Searched {
-  Searched { values: at_common_scale(subjects.map(subject => subject.seen)) }
+pub fn Searched.of(subjects: [Subject], positions: [Int]) -> Searched {
+  require every i in positions { 0 <= i < subjects.size }
+
+  Searched { values: at_common_scale(positions.map(i => subjects[i].seen)) }
 }
 
 pub fn Searched.of_powers(subject: Subject, degree: Size) -> Searched {
@@ -120,9 +122,10 @@ pub proof fn powers_ignore_withheld_digits(a: Subject, b: Subject, degree: Size)
   look_alike(a, b)
 }
 
-pub proof fn lists_ignore_withheld_digits(a: [Subject], b: [Subject]) {
+pub proof fn lists_ignore_withheld_digits(a: [Subject], b: [Subject], positions: [Int]) {
   require a.size == b.size, every i in 0..a.size { differ_only_in_withheld(a[i], b[i]) }
-  claim Searched.of(a) == Searched.of(b)
+  require every i in positions { 0 <= i < a.size }
+  claim Searched.of(a, positions) == Searched.of(b, positions)
 
   prove every i in 0..a.size { a[i].seen == b[i].seen } by { look_alike(a[i], b[i]) }
 }
