@@ -7,127 +7,135 @@ import ./samples { plant, positive_root, random_integer, written }
 
 const trilogarithm: [u8] = embed "../examples/trilogarithm.txt"
 const roots: [u8] = embed "../examples/roots.txt"
-const caveat = "This is not proof that no relation exists. More digits may reveal one.\n"
 
-fn with_tool(scene: fn()) { scenarios.run(main, autostart: false, scene) }
+with scenarios
 
-fn refusal(message: Str) -> CommandResult {
+// Runs the command, with this on its standard input.
+pub fn relate(arguments: Str, numbers: Str = "") -> CommandResult {
+  on_new_machine(() => run_command(arguments, input: numbers))
+}
+
+// Runs the command on a file that has these contents.
+pub fn relate_file(arguments: Str, contents: [u8]) -> CommandResult {
+  on_new_machine(() => {
+    write_file("in", contents)
+    run_command("{arguments} in")
+  })
+}
+
+fn on_new_machine(scene: fn() -> CommandResult) -> CommandResult {
+  var done: CommandResult? = none
+  scenarios.run(main, autostart: false, () => { done = scene() })
+  done else panic("the scene didn't run")
+}
+
+// These three give all that a run prints, and its exit code.
+pub fn finds(reports: [Text]) -> CommandResult { CommandResult { stdout: reports.join("\n") } }
+
+pub fn finds_none(reports: [Text]) -> CommandResult {
+  CommandResult { exit_code: 1, stdout: reports.join("\n") }
+}
+
+pub fn refusal(message: Str) -> CommandResult {
   CommandResult { exit_code: 2, stderr: "relate: {message}\n" }
 }
 
-test "a constant known to 200 places is identified" with scenarios {
-  with_tool(() => {
-    write_file("in", trilogarithm)
-    expect run_command("linear in") == CommandResult {
-      stdout: """
-        24*x - 21*zeta3 + 2*pi^2*ln2 - 4*ln2^3 = 0
-          Candidate supported by 199 digits, 40 of them withheld from the search.
+// The rest give each kind of report word for word, and share nothing with report.stet.
+const caveat = "  This is not proof that no relation exists. More digits may reveal one.\n"
 
-        No convincing relation found among x, zeta3, pi^3, pi*ln2^2, ln2^3.
-          The digits ran out at coefficients of about 31 digits.
-          {caveat}
-        """,
-    }
-  })
+pub fn supported(equation: Str, digits: Int, withheld: Int) -> Text {
+  "{equation}\n  Candidate supported by {digits} digits, {withheld} of them withheld from the search.\n"
 }
 
-test "each number is tried for a polynomial" with scenarios {
-  with_tool(() => {
-    write_file("in", roots)
-    expect run_command("polynomial in") == CommandResult {
-      stdout: """
-        a^6 - 9*a^4 - 4*a^3 + 27*a^2 - 36*a - 23 = 0
-          Candidate supported by 199 digits, 40 of them withheld from the search.
+pub fn exactly(equation: Str) -> Text { "{equation}\n  Exact: it involves only whole numbers.\n" }
 
-        No convincing polynomial found for pi, up to degree 12.
-          The digits ran out at coefficients of about 11 digits.
-          {caveat}
-        """,
-    }
-
-    expect run_command("polynomial --degree 5 in").exit_code == 1
-    expect run_command("polynomial", input: "sqrt2/2 = 0.70710678118654752440").stdout
-      .starts_with("2*(sqrt2/2)^2 - 1 = 0\n")
-    expect run_command("polynomial", input: "2r = 2.82842712474619009760").stdout
-      .starts_with("(2r)^2 - 8 = 0\n")
-  })
+pub fn refuted(names: Str, digits: Int) -> Text {
+  "No relation confirmed for {names}.\n"
+    + "  A candidate fits {digits} searched digits, but the withheld digits refute it.\n"
+    + "  Check that the last digits supplied are right.\n{caveat}"
 }
 
-test "a wrong last digit keeps the relation from being shown" with scenarios {
-  with_tool(() => {
-    expect run_command("linear", input: "x = 0.142857142857142857142\n1").stdout
-      == "7*x - 1 = 0\n  Candidate supported by 20 digits, 4 of them withheld from the search.\n"
-    expect run_command("linear -", input: "x = 0.142857142857142857144\n1") == CommandResult {
-      exit_code: 1,
-      stdout: """
-        No relation confirmed for x, 1.
-          A candidate fits 16 searched digits, but the withheld digits refute it.
-          Check that the last digits supplied are right.
-          {caveat}
-        """,
-    }
-  })
+pub fn no_relation(names: Str, reach: Int) -> Text {
+  "No convincing relation found among {names}.\n{ran_out(reach)}{caveat}"
 }
 
-test "too few digits find nothing, and prove nothing" with scenarios {
-  with_tool(() => {
-    expect run_command("linear", input: "3.14\n2.72\n1") == CommandResult {
-      exit_code: 1,
-      stdout: """
-        No convincing relation found among x1, x2, 1.
-          The digits ran out before even the smallest coefficients were covered.
-          {caveat}
-        """,
-    }
-  })
+pub fn no_polynomial(name: Str, degree: Int, reach: Int) -> Text {
+  "No convincing polynomial found for {name}, up to degree {degree}.\n{ran_out(reach)}{caveat}"
 }
 
-test "whole numbers, and names that need parentheses" with scenarios {
-  with_tool(() => {
-    expect run_command("linear", input: "a+b = 6\nc = -10")
-      == CommandResult { stdout: "5*(a+b) + 3*c = 0\n  Exact: it involves only whole numbers.\n" }
-  })
+pub fn no_formula(name: Str, list: Str, reach: Int) -> Text {
+  "No formula found for {name}.\n  Tried {list}.\n{ran_out(reach)}{caveat}"
 }
 
-test "a name that's pasted from a typeset page gets parentheses too" with scenarios {
-  with_tool(() => {
-    expect run_command(
-      "linear",
-      input: "π−3 = 0.141592653589793238\nφ = 0.283185307179586477",
-    ).stdout.starts_with("2*(π−3) - φ = 0\n")
-    expect run_command("polynomial", input: "√2−1 = 0.41421356237309504880").stdout
-      .starts_with("(√2−1)^2 + 2*(√2−1) - 1 = 0\n")
-  })
+fn ran_out(reach: Int) -> Text {
+  match reach {
+    0 => "  The digits ran out before even the smallest coefficients were covered.\n"
+    1 => "  The digits ran out at coefficients of about 1 digit.\n"
+    else => "  The digits ran out at coefficients of about {reach} digits.\n"
+  }
 }
 
-test "a name can't be a different number" with scenarios {
-  with_tool(() => {
-    expect run_command("linear", input: "1 = 3.14159265358979323846\nx = 6.28318530717958647693")
-      == refusal("line 1: the name before = is a different number")
-    expect run_command("linear", input: "pi\n2.5e3 = 3.14159265358979323846")
-      == refusal("line 2: the name before = is a different number")
-    expect run_command("linear", input: "2.5e3 = 2500.00000000000000000000\n1").stdout
-      == "2.5e3 - 2500 = 0\n  Candidate supported by 23 digits, 4 of them withheld from the search.\n"
-    expect run_command(
-      "linear",
-      input: "x = 0.25000000000000000000\n1 = 1.00000000000000000000",
-    ).stdout.starts_with("4*x - 1 = 0\n")
-  })
+test "a constant known to 200 places is identified" {
+  expect relate_file("linear", trilogarithm) == finds([
+    supported("24*x - 21*zeta3 + 2*pi^2*ln2 - 4*ln2^3 = 0", 199, withheld: 40),
+    no_relation("x, zeta3, pi^3, pi*ln2^2, ln2^3", reach: 31),
+  ])
 }
 
-test "--withhold sets how many digits are kept back" with scenarios {
-  with_tool(() => {
-    numbers = "x = 0.142857142857142857142\n1"
-    expect run_command("linear --withhold 15", input: numbers).stdout
-      .contains("15 of them withheld")
-    expect run_command("linear -w 21", input: numbers)
-      == refusal("x has only 21 digits, so --withhold leaves none to search")
-    expect run_command("linear -w 0", input: numbers).exit_code == 2
-    expect run_command("linear -w {Int.max_value()}", input: numbers).stderr.contains("only 21")
-  })
+test "each number is tried for a polynomial" {
+  expect relate_file("polynomial", roots) == finds([
+    supported("a^6 - 9*a^4 - 4*a^3 + 27*a^2 - 36*a - 23 = 0", 199, withheld: 40),
+    no_polynomial("pi", 12, reach: 11),
+  ])
+
+  expect relate_file("polynomial --degree 5", roots).exit_code == 1
+  expect relate("polynomial", "sqrt2/2 = 0.70710678118654752440").stdout
+    .starts_with("2*(sqrt2/2)^2 - 1 = 0\n")
+  expect relate("polynomial", "2r = 2.82842712474619009760").stdout.starts_with("(2r)^2 - 8 = 0\n")
 }
 
-test "withholding less doesn't lose the relations" with scenarios {
+test "a wrong last digit keeps the relation from being shown" {
+  expect relate("linear", "x = 0.142857142857142857142\n1")
+    == finds([supported("7*x - 1 = 0", 20, withheld: 4)])
+  expect relate("linear -", "x = 0.142857142857142857144\n1") == finds_none([refuted("x, 1", 16)])
+}
+
+test "too few digits find nothing, and prove nothing" {
+  expect relate("linear", "3.14\n2.72\n1") == finds_none([no_relation("x1, x2, 1", reach: 0)])
+}
+
+test "whole numbers, and names that need parentheses" {
+  expect relate("linear", "a+b = 6\nc = -10") == finds([exactly("5*(a+b) + 3*c = 0")])
+}
+
+test "a name that's pasted from a typeset page gets parentheses too" {
+  expect relate("linear", "π−3 = 0.141592653589793238\nφ = 0.283185307179586477").stdout
+    .starts_with("2*(π−3) - φ = 0\n")
+  expect relate("polynomial", "√2−1 = 0.41421356237309504880").stdout
+    .starts_with("(√2−1)^2 + 2*(√2−1) - 1 = 0\n")
+}
+
+test "a name can't be a different number" {
+  expect relate("linear", "1 = 3.14159265358979323846\nx = 6.28318530717958647693")
+    == refusal("line 1: the name before = is a different number")
+  expect relate("linear", "pi\n2.5e3 = 3.14159265358979323846")
+    == refusal("line 2: the name before = is a different number")
+  expect relate("linear", "2.5e3 = 2500.00000000000000000000\n1")
+    == finds([supported("2.5e3 - 2500 = 0", 23, withheld: 4)])
+  expect relate("linear", "x = 0.25000000000000000000\n1 = 1.00000000000000000000").stdout
+    .starts_with("4*x - 1 = 0\n")
+}
+
+test "--withhold sets how many digits are kept back" {
+  numbers = "x = 0.142857142857142857142\n1"
+  expect relate("linear --withhold 15", numbers).stdout.contains("15 of them withheld")
+  expect relate("linear -w 21", numbers)
+    == refusal("x has only 21 digits, so --withhold leaves none to search")
+  expect relate("linear -w 0", numbers).exit_code == 2
+  expect relate("linear -w {Int.max_value()}", numbers).stderr.contains("only 21")
+}
+
+test "withholding less doesn't lose the relations" {
   numbers = """
     a = 808865075.4951411705179637765271286868712
     b = -1617730150.990282341035927553054257373742
@@ -135,126 +143,77 @@ test "withholding less doesn't lose the relations" with scenarios {
     d = 1617730150.033425453568984605772749717222
     e = -0.9568723297612601945580435437825405178703
     """
-  with_tool(() => {
-    for withheld in 1..=6 {
-      shown = run_command("linear -w {withheld}", input: numbers).stdout.lines()
-      expect shown.filter(line => line.ends_with(" = 0")) == ["b + c + d + e = 0", "2*a + b = 0"]
-    }
+  for withheld in 1..=6 {
+    shown = relate("linear -w {withheld}", numbers).stdout.lines()
+    expect shown.filter(line => line.ends_with(" = 0")) == ["b + c + d + e = 0", "2*a + b = 0"]
+  }
 
-    unknown = "x = 5662055503.58757013883637458088187875320"
-    expect run_command("identify --withhold 2", input: "{unknown}\n{numbers}") == CommandResult {
-      stdout: """
-        x = -9*a - 9*c + 8*d
-          Candidate supported by 38 digits, 2 of them withheld from the search.
-
-        """,
-    }
-  })
+  unknown = "x = 5662055503.58757013883637458088187875320"
+  expect relate("identify --withhold 2", "{unknown}\n{numbers}")
+    == finds([supported("x = -9*a - 9*c + 8*d", 38, withheld: 2)])
 }
 
-test "bad input is refused" with scenarios {
-  with_tool(() => {
-    expect run_command("linear x") == refusal("\"x\": no such file or folder")
-    expect run_command("linear", input: "1.5") == refusal("linear needs at least two numbers")
-    expect run_command("linear", input: "1\n1e5") == refusal(
-      "line 2: expected a decimal such as -3.14159 or 2.5e-7 (an exponent needs a point before it, and has one to three digits), or a product of the constants in --help, such as pi^2*ln2"
-    )
-    expect run_command("polynomial", input: "# nothing") == refusal("polynomial needs a number")
-    expect run_command("polynomial -d 0", input: "1.5").exit_code == 2
-    write_file("binary", [0xff, 0xfe])
-    expect run_command("linear binary") == refusal("the input isn't UTF-8")
-  })
+test "bad input is refused" {
+  expect relate("linear x") == refusal("\"x\": no such file or folder")
+  expect relate("linear", "1.5") == refusal("linear needs at least two numbers")
+  expect relate("linear", "1\n1e5") == refusal(
+    "line 2: expected a decimal such as -3.14159 or 2.5e-7 (an exponent needs a point before it, and has one to three digits), or a product of the constants in --help, such as pi^2*ln2"
+  )
+  expect relate("polynomial", "# nothing") == refusal("polynomial needs a number")
+  expect relate("polynomial -d 0", "1.5").exit_code == 2
+  expect relate_file("linear", [0xff, 0xfe]) == refusal("the input isn't UTF-8")
 }
 
-test "a later relation is reduced by an earlier one" with scenarios {
+test "a later relation is reduced by an earlier one" {
   numbers = """
     h1 = 1024.348974526580572231592798021748291490146647119740405661686974
     h2 = 32.144760409444467716272330080168059209769508504559297171199973
     h3 = 4.283358575642394689121764543629603222477625026157103816712162
     h4 = 1.036927755143369926331365486457034168057080919501912811974193
     """
-  with_tool(() => {
-    expect run_command("linear", input: numbers) == CommandResult {
-      stdout: """
-        h2 - 31*h4 = 0
-          Candidate supported by 60 digits, 12 of them withheld from the search.
-
-        h1 - 32*h2 + h3 = 0
-          Candidate supported by 61 digits, 12 of them withheld from the search.
-
-        No convincing relation found among h3, h4.
-          The digits ran out at coefficients of about 23 digits.
-          {caveat}
-        """,
-    }
-  })
+  expect relate("linear", numbers) == finds([
+    supported("h2 - 31*h4 = 0", 60, withheld: 12),
+    supported("h1 - 32*h2 + h3 = 0", 61, withheld: 12),
+    no_relation("h3, h4", reach: 23),
+  ])
 }
 
-test "a formula for pi gets its smallest coefficients" with scenarios {
+test "a formula for pi gets its smallest coefficients" {
   numbers = """
     pi = 3.1415926535897932384626433832795028841972
     a2 = 0.4636476090008061162142562314612144020285
     a3 = 0.3217505543966421934014046143586613190208
     a7 = 0.1418970546041639228128516171025530830078
     """
-  with_tool(() => {
-    expect run_command("linear", input: numbers) == CommandResult {
-      stdout: """
-        a2 - a3 - a7 = 0
-          Candidate supported by 39 digits, 8 of them withheld from the search.
-
-        pi - 4*a2 - 4*a3 = 0
-          Candidate supported by 39 digits, 8 of them withheld from the search.
-
-        No convincing relation found among a3, a7.
-          The digits ran out at coefficients of about 15 digits.
-          {caveat}
-        """,
-    }
-  })
+  expect relate("linear", numbers) == finds([
+    supported("a2 - a3 - a7 = 0", 39, withheld: 8),
+    supported("pi - 4*a2 - 4*a3 = 0", 39, withheld: 8),
+    no_relation("a3, a7", reach: 15),
+  ])
 }
 
-test "whole numbers get their smallest relations" with scenarios {
+test "whole numbers get their smallest relations" {
   numbers = """
     a = 6
     b = 10
     c = 15
     """
-  with_tool(() => {
-    expect run_command("linear", input: numbers) == CommandResult {
-      stdout: """
-        3*b - 2*c = 0
-          Exact: it involves only whole numbers.
-
-        5*a - 2*c = 0
-          Exact: it involves only whole numbers.
-
-        """,
-    }
-  })
+  expect relate("linear", numbers) == finds([exactly("3*b - 2*c = 0"), exactly("5*a - 2*c = 0")])
 }
 
-test "a relation that's a fraction of two others is shown in place of one" with scenarios {
+test "a relation that's a fraction of two others is shown in place of one" {
   numbers = """
     a = 75.3982236861550377231034411987080692207321
     b = 56.5486677646162782923275808990310519155490
     c = 40.8407044966673121000143639826335374945632
     """
-  with_tool(() => {
-    expect run_command("linear", input: numbers) == CommandResult {
-      stdout: """
-        3*a - 4*b = 0
-          Candidate supported by 41 digits, 8 of them withheld from the search.
-
-        a + 3*b - 6*c = 0
-          Candidate supported by 41 digits, 8 of them withheld from the search.
-
-        """,
-    }
-  })
+  expect relate("linear", numbers) == finds([
+    supported("3*a - 4*b = 0", 41, withheld: 8),
+    supported("a + 3*b - 6*c = 0", 41, withheld: 8),
+  ])
 }
 
-test "relations of equal size are in the order of their numbers" with scenarios {
+test "relations of equal size are in the order of their numbers" {
   numbers = """
     p1 = 1.6180339887498948482045868343656381177203
     p2 = 2.6180339887498948482045868343656381177203
@@ -262,44 +221,24 @@ test "relations of equal size are in the order of their numbers" with scenarios 
     p4 = 6.8541019662496845446137605030969143531609
     p5 = 11.0901699437494742410229341718281905886015
     """
-  with_tool(() => {
-    expect run_command("linear", input: numbers) == CommandResult {
-      stdout: """
-        p1 + p2 - p3 = 0
-          Candidate supported by 40 digits, 8 of them withheld from the search.
-
-        p2 + p3 - p4 = 0
-          Candidate supported by 40 digits, 8 of them withheld from the search.
-
-        p3 + p4 - p5 = 0
-          Candidate supported by 40 digits, 8 of them withheld from the search.
-
-        No convincing relation found among p4, p5.
-          The digits ran out at coefficients of about 16 digits.
-          {caveat}
-        """,
-    }
-  })
+  expect relate("linear", numbers) == finds([
+    supported("p1 + p2 - p3 = 0", 40, withheld: 8),
+    supported("p2 + p3 - p4 = 0", 40, withheld: 8),
+    supported("p3 + p4 - p5 = 0", 40, withheld: 8),
+    no_relation("p4, p5", reach: 16),
+  ])
 }
 
-test "a relation keeps its digits, though a short number would make it smaller" with scenarios {
+test "a relation keeps its digits, though a short number would make it smaller" {
   numbers = """
     a = 3.1415926535897932384626433832795028841971693993751058209749445923078164062862089986280348253421170680
     b = 314.1592653589793238462643383279502884197169399375105820974944592307816406286208998628034825342117067982
     c = 31.415926535897932384626433832795
     """
-  with_tool(() => {
-    expect run_command("linear", input: numbers) == CommandResult {
-      stdout: """
-        10*a - c = 0
-          Candidate supported by 31 digits, 6 of them withheld from the search.
-
-        100*a - b = 0
-          Candidate supported by 100 digits, 20 of them withheld from the search.
-
-        """,
-    }
-  })
+  expect relate("linear", numbers) == finds([
+    supported("10*a - c = 0", 31, withheld: 6),
+    supported("100*a - b = 0", 100, withheld: 20),
+  ])
 }
 
 const multiples_of_pi = """
@@ -309,56 +248,41 @@ const multiples_of_pi = """
   d = 1.57079632679489661923132169163975144209858469968755291048747
   """
 
-test "a large number beside related ones of different lengths gets an answer" with scenarios {
-  with_tool(() => {
-    rows = run_command("linear", input: multiples_of_pi).stdout
-      .lines()
-      .filter(line => line.ends_with(" = 0"))
-      .map(line => ["a", "b", "c", "d"].map(name => {
-        printed_terms(line).first_where(term => term.1 == name)?.0 else Integer.from_int(0)
-      }))
+test "a large number beside related ones of different lengths gets an answer" {
+  rows = relate("linear", multiples_of_pi).stdout
+    .lines()
+    .filter(line => line.ends_with(" = 0"))
+    .map(line => ["a", "b", "c", "d"].map(name => {
+      printed_terms(line).first_where(term => term.1 == name)?.0 else Integer.from_int(0)
+    }))
 
-    wanted = [[0, 1, 0, -6], [0, 0, 3, -8], [1, 0, 0, -2_000_000_000_000]]
-    expect rows.size == 3 and samples.rank(rows) == 3
-    expect samples.rank(rows + wanted.map(row => samples.integers(row))) == 3
+  wanted = [[0, 1, 0, -6], [0, 0, 3, -8], [1, 0, 0, -2_000_000_000_000]]
+  expect rows.size == 3 and samples.rank(rows) == 3
+  expect samples.rank(rows + wanted.map(row => samples.integers(row))) == 3
 
-    unknown = "x = 1047197551196.93107948754779442650096139905646645836860699165"
-    expect run_command("identify", input: "{unknown}\n{multiples_of_pi}") == CommandResult {
-      stdout: "x = (1 + a)/3\n  Candidate supported by 58 digits, 9 of them withheld from the search.\n",
-    }
+  unknown = "x = 1047197551196.93107948754779442650096139905646645836860699165"
+  expect relate("identify", "{unknown}\n{multiples_of_pi}")
+    == finds([supported("x = (1 + a)/3", 58, withheld: 9)])
 
-    fractions = "3.141592920353982300884955752212389380531\n1.25000000000\n825.0000000000000"
-    expect run_command("linear", input: "{fractions}\n1000000000000000000").stdout.count(" = 0")
-      == 3
-  })
+  fractions = "3.141592920353982300884955752212389380531\n1.25000000000\n825.0000000000000"
+  expect relate("linear", "{fractions}\n1000000000000000000").stdout.count(" = 0") == 3
 }
 
-test "relations come before a near miss that was found first" with scenarios {
+test "relations come before a near miss that was found first" {
   numbers = """
     a = 3.14159265358979323846264338327950288419716939937511
     b = 3.14159265358979323846264338327950288419716939937881
     c = 2.71828182845904523536028747135266249775724709369996
     d = 73.46707644483906041514290463115304047992559712702593
     """
-  with_tool(() => {
-    expect run_command("linear", input: numbers) == CommandResult {
-      stdout: """
-        1000*c - 37*d = 0
-          Candidate supported by 50 digits, 10 of them withheld from the search.
-
-        No relation confirmed for a, b.
-          A candidate fits 40 searched digits, but the withheld digits refute it.
-          Check that the last digits supplied are right.
-          {caveat}
-        No convincing relation found among b, c.
-          The digits ran out at coefficients of about 20 digits.
-          {caveat}
-        """,
-    }
-  })
+  expect relate("linear", numbers) == finds([
+    supported("1000*c - 37*d = 0", 50, withheld: 10),
+    refuted("a, b", 40),
+    no_relation("b, c", reach: 20),
+  ])
 }
 
-test "a near miss at the very edge of the digits is reported" with scenarios {
+test "a near miss at the very edge of the digits is reported" {
   numbers = """
     x = 0.634082311972999202722229803817620258263878807786281934466306
     pi = 3.141592653589793238462643383279502884197169399375105820974945
@@ -366,37 +290,23 @@ test "a near miss at the very edge of the digits is reported" with scenarios {
     ln2 = 0.693147180559945309417232121458176568075500134360255254120680
     zeta3 = 1.202056903159594285399738161511449990764986292340498881792272
     """
-  with_tool(() => {
-    expect run_command("linear", input: numbers) == CommandResult {
-      exit_code: 1,
-      stdout: """
-        No relation confirmed for x, pi, e, ln2, zeta3.
-          A candidate fits 47 searched digits, but the withheld digits refute it.
-          Check that the last digits supplied are right.
-          {caveat}
-        No convincing relation found among x, e, ln2, zeta3.
-          The digits ran out at coefficients of about 11 digits.
-          {caveat}
-        """,
-    }
-  })
+  expect relate("linear", numbers)
+    == finds_none([refuted("x, pi, e, ln2, zeta3", 47), no_relation("x, e, ln2, zeta3", reach: 11)])
 }
 
-test "two nearly equal numbers don't hide a relation between shorter ones" with scenarios {
+test "two nearly equal numbers don't hide a relation between shorter ones" {
   numbers = """
     1
     z = 1.0000000000000000000000000000000000000001414213562373095048801688724210
     a = 3.141592653589793238462643383280
     b = 9.424777960769379715387930149839
     """
-  with_tool(() => {
-    done = run_command("linear", input: numbers)
-    expect done.exit_code == 0 and done.stdout.count(" = 0") == 1
-    expect done.stdout.starts_with("3*a - b = 0\n  Candidate supported by 30 digits, 6 of them")
-  })
+  done = relate("linear", numbers)
+  expect done.exit_code == 0 and done.stdout.count(" = 0") == 1
+  expect done.stdout.starts_with("3*a - b = 0\n  Candidate supported by 30 digits, 6 of them")
 }
 
-test "nor one between a short number and long ones" with scenarios {
+test "nor one between a short number and long ones" {
   numbers = """
     pi = 3.14159265358979323846264338327950288419716939937510582097494459230781640628620899862803482534211706798214808651328230664709384460955058223172535940812848111745028410270193852110555964462294895493038196
     m = 3.14159265358979323846264338327950288419717081358866819406999339399654061598428756829991020229019024466188607724576076875413269499708490987329809442197471202974730902753799437184277228874444605486621338
@@ -404,86 +314,51 @@ test "nor one between a short number and long ones" with scenarios {
     ln2 = 0.69314718055994530941723212145817656807550013436025525412068000949339362196969471560586332699641868754200148102057068573368552023575813055703267075163507596193072757082837143519030703862389167347112335
     x = 2.338081247408171745889647288104
     """
-  with_tool(() => {
-    done = run_command("linear", input: numbers)
-    expect done.exit_code == 0 and done.stdout.count(" = 0") == 1
-    expect done.stdout.starts_with("pi2 + 6*ln2 - 6*x = 0\n")
-  })
+  done = relate("linear", numbers)
+  expect done.exit_code == 0 and done.stdout.count(" = 0") == 1
+  expect done.stdout.starts_with("pi2 + 6*ln2 - 6*x = 0\n")
 }
 
-test "a short number beside two that nearly cancel gets nothing by chance" with scenarios {
+test "a short number beside two that nearly cancel gets nothing by chance" {
   pair = """
     a = 734926383541314085951.964638911975976411890823206973663685490
     b = 734926383541314085955.262345948868450375137397067557330050283
     """
   numbers =
     each("x = 0.0000029775625\n{pair}", "x = 7.154e-7\n1\nzeta20", "x = 7.74240e-10\n1\nzeta30")
-  with_tool(() => {
-    done = run_command("linear", input: numbers)
-    expect done.exit_code == 1 and not done.stdout.contains("refute")
-  })
+  done = relate("linear", numbers)
+  expect done.exit_code == 1 and not done.stdout.contains("refute")
 }
 
-test "with enough digits, it gets its relation" with scenarios {
-  with_tool(() => {
-    expect run_command("linear", input: "x = 0.0000007154715254045971\n1\nzeta20")
-      == CommandResult {
-        stdout: """
-          4*x + 3 - 3*zeta20 = 0
-            Candidate supported by 21 digits, 3 of them withheld from the search.
-
-          No convincing relation found among 1, zeta20.
-            The digits ran out at coefficients of about 79 digits.
-            {caveat}
-          """,
-      }
-  })
+test "with enough digits, it gets its relation" {
+  expect relate("linear", "x = 0.0000007154715254045971\n1\nzeta20") == finds([
+    supported("4*x + 3 - 3*zeta20 = 0", 21, withheld: 3),
+    no_relation("1, zeta20", reach: 79),
+  ])
 }
 
-test "a product stands for a decimal in each command" with scenarios {
-  with_tool(() => {
-    expect run_command("linear", input: "z = zeta4/pi\npi^3\n") == CommandResult {
-      stdout: "90*z - pi^3 = 0\n  Candidate supported by 199 digits, 39 of them withheld from the search.\n",
-    }
+test "a product stands for a decimal in each command" {
+  expect relate("linear", "z = zeta4/pi\npi^3\n")
+    == finds([supported("90*z - pi^3 = 0", 199, withheld: 39)])
 
-    expect run_command("polynomial", input: "sqrt2/sqrt3").stdout
-      .starts_with("3*(sqrt2/sqrt3)^2 - 2 = 0\n")
-    expect run_command("linear -w 200", input: "pi\ne")
-      == refusal("pi has only 200 digits, so --withhold leaves none to search")
-  })
+  expect relate("polynomial", "sqrt2/sqrt3").stdout.starts_with("3*(sqrt2/sqrt3)^2 - 2 = 0\n")
+  expect relate("linear -w 200", "pi\ne")
+    == refusal("pi has only 200 digits, so --withhold leaves none to search")
 }
 
-test "a formula is found from the standard list" with scenarios {
-  numbers = """
-    x = 0.53721319360804020094062322559496582667040249934037817068976193071832408092013839733041235997543967004814697467737115320710395540661047805813283653007359265627073790122413973595273489151239916518421768
-    """
-  with_tool(() => {
-    expect run_command("identify", input: numbers) == CommandResult {
-      stdout: """
-        x = (21*zeta3 - 2*pi^2*ln2 + 4*ln2^3)/24
-          Candidate supported by 200 digits, 40 of them withheld from the search.
-
-        """,
-    }
-  })
+test "a formula is found from the standard list" {
+  numbers = "x = 0.53721319360804020094062322559496582667040249934037817068976193071832408092013839733041235997543967004814697467737115320710395540661047805813283653007359265627073790122413973595273489151239916518421768"
+  expect relate("identify", numbers)
+    == finds([supported("x = (21*zeta3 - 2*pi^2*ln2 + 4*ln2^3)/24", 200, withheld: 40)])
 }
 
-test "24 digits are enough for two of the standard list" with scenarios {
-  numbers = """
-    4.92854773299606427158086
-    """
-  with_tool(() => {
-    expect run_command("identify", input: numbers) == CommandResult {
-      stdout: """
-        x1 = (-35 + 88*pi*sqrt3 - 81*ln3)/72
-          Candidate supported by 23 digits, 4 of them withheld from the search.
-
-        """,
-    }
-  })
+test "24 digits are enough for two of the standard list" {
+  numbers = "4.92854773299606427158086"
+  expect relate("identify", numbers)
+    == finds([supported("x1 = (-35 + 88*pi*sqrt3 - 81*ln3)/72", 23, withheld: 4)])
 }
 
-test "a formula doesn't use a combination of earlier numbers" with scenarios {
+test "a formula doesn't use a combination of earlier numbers" {
   numbers = """
     x = 1.691255845028343181549585096369524673790409244590847423736422
     zeta2
@@ -492,18 +367,11 @@ test "a formula doesn't use a combination of earlier numbers" with scenarios {
     ln2
     ln3
     """
-  with_tool(() => {
-    expect run_command("identify", input: numbers) == CommandResult {
-      stdout: """
-        x = (-1 + 4*zeta2 - 2*ln6 + 2*ln2)/2
-          Candidate supported by 60 digits, 12 of them withheld from the search.
-
-        """,
-    }
-  })
+  expect relate("identify", numbers)
+    == finds([supported("x = (-1 + 4*zeta2 - 2*ln6 + 2*ln2)/2", 60, withheld: 12)])
 }
 
-test "a formula is found from my own list" with scenarios {
+test "a formula is found from my own list" {
   numbers = """
     s = 0.5582373008332086382515173793324727859623592055272961284903219162355951927088939443997049314014782055
     li4 = 0.517479061673899386330758161898862945622377475141379258244319347977008281581864976936485777826560900647722864999993500396
@@ -512,200 +380,115 @@ test "a formula is found from my own list" with scenarios {
     ln2*zeta3
     ln2^4
     """
-  with_tool(() => {
-    write_file("sum.txt", numbers)
-    expect run_command("identify sum.txt") == CommandResult {
-      stdout: """
-        s = (720*li4 + pi^4 - 90*ln2*zeta3 + 30*ln2^4)/720
-          Candidate supported by 99 digits, 20 of them withheld from the search.
-
-        """,
-    }
-  })
+  expect relate_file("identify", numbers)
+    == finds([supported("s = (720*li4 + pi^4 - 90*ln2*zeta3 + 30*ln2^4)/720", 99, withheld: 20)])
 }
 
-test "a near miss is reported if there's no formula" with scenarios {
-  numbers = """
-    x = 0.58224052646501250590265632015968010874419847480612642543434704787317104407168320081684031858791585718564436065048914659918679813682336964237877382572501099299627432228443310037999929159924819835196553
-    """
-  with_tool(() => {
-    expect run_command("identify", input: numbers) == CommandResult {
-      exit_code: 1,
-      stdout: """
-        No relation confirmed for x, pi^2, ln2^2.
-          A candidate fits 159 searched digits, but the withheld digits refute it.
-          Check that the last digits supplied are right.
-          {caveat}
-        """,
-    }
-  })
+test "a near miss is reported if there's no formula" {
+  numbers = "x = 0.58224052646501250590265632015968010874419847480612642543434704787317104407168320081684031858791585718564436065048914659918679813682336964237877382572501099299627432228443310037999929159924819835196553"
+  expect relate("identify", numbers) == finds_none([refuted("x, pi^2, ln2^2", 159)])
 }
 
-test "finding no formula names the whole list" with scenarios {
-  numbers = """
-    x = 0.1234
-    """
-  with_tool(() => {
-    expect run_command("identify", input: numbers) == CommandResult {
-      exit_code: 1,
-      stdout: """
-        No formula found for x.
-          Tried 1, sqrt2, sqrt3, sqrt5, e, gamma, pi, pi*sqrt2, pi*sqrt3, 1/pi, ln2, ln3, pi^2, pi*ln2, ln2^2, catalan, zeta3, pi^3, pi^2*ln2, pi*catalan, ln2^3, pi^4, zeta5.
-          The digits ran out before even the smallest coefficients were covered.
-          {caveat}
-        """,
-    }
-  })
+test "finding no formula names the whole list" {
+  numbers = "x = 0.1234"
+  expect relate("identify", numbers) == finds_none([
+    no_formula(
+      "x",
+      "1, sqrt2, sqrt3, sqrt5, e, gamma, pi, pi*sqrt2, pi*sqrt3, 1/pi, ln2, ln3, pi^2, pi*ln2, ln2^2, catalan, zeta3, pi^3, pi^2*ln2, pi*catalan, ln2^3, pi^4, zeta5",
+      reach: 0,
+    ),
+  ])
 }
 
-test "1 is first on the list, whether or not I give it" with scenarios {
-  with_tool(() => {
-    ones = each("", "1", "1 = 1.000")
-    expect run_command("identify", input: "x = -0.30685281944005469058\nln2\n{ones}").stdout
-      .starts_with("x = -1 + ln2\n")
-    expect run_command("identify", input: "gamma\npi\n{ones}\nln2").stdout == """
-      No formula found for gamma.
-        Tried 1, pi, ln2.
-        The digits ran out at coefficients of about 39 digits.
-        {caveat}
-      """
-    expect run_command("identify", input: "pi\n1").stdout.contains("Tried 1.\n")
-  })
+test "1 is first on the list, whether or not I give it" {
+  ones = each("", "1", "1 = 1.000")
+  expect relate("identify", "x = -0.30685281944005469058\nln2\n{ones}").stdout
+    .starts_with("x = -1 + ln2\n")
+  expect relate("identify", "gamma\npi\n{ones}\nln2")
+    == finds_none([no_formula("gamma", "1, pi, ln2", reach: 39)])
+  expect relate("identify", "pi\n1").stdout.contains("Tried 1.\n")
 }
 
-test "the unknown may be a whole number or a product, and its digits are withheld" with scenarios {
-  with_tool(() => {
-    expect run_command("identify", input: "n = -12")
-      == CommandResult { stdout: "n = -12\n  Exact: it involves only whole numbers.\n" }
-    expect run_command("identify -w 7", input: "zeta4").stdout
-      == "zeta4 = pi^4/90\n  Candidate supported by 198 digits, 7 of them withheld from the search.\n"
-  })
+test "the unknown may be a whole number or a product, and its digits are withheld" {
+  expect relate("identify", "n = -12") == finds([exactly("n = -12")])
+  expect relate("identify -w 7", "zeta4") == finds([supported("zeta4 = pi^4/90", 198, withheld: 7)])
 }
 
-test "identify refuses bad input" with scenarios {
-  with_tool(() => {
-    expect run_command("identify", input: "# nothing") == refusal("identify needs a number")
-    for (numbers, name) in [("e = 2.5", "e"), ("1/pi", "1/pi"), ("1", "1"), ("1 = 1.00\npi", "1")] {
-      expect run_command("identify", input: numbers)
-        == refusal("the unknown is named {name}, like a number on the list")
-    }
+test "identify refuses bad input" {
+  expect relate("identify", "# nothing") == refusal("identify needs a number")
+  for (numbers, name) in [("e = 2.5", "e"), ("1/pi", "1/pi"), ("1", "1"), ("1 = 1.00\npi", "1")] {
+    expect relate("identify", numbers)
+      == refusal("the unknown is named {name}, like a number on the list")
+  }
 
-    expect run_command("identify", input: "e = 2.5\ne")
-      == refusal("line 2: an earlier number has the same name")
-    done = run_command("identify", input: "x = 1.2020569031595942853997\npi^3\nzeta1\n")
-    expect done.exit_code == 2 and done.stdout == "" and done.stderr.starts_with("relate: line 3: ")
-  })
+  expect relate("identify", "e = 2.5\ne") == refusal("line 2: an earlier number has the same name")
+  done = relate("identify", "x = 1.2020569031595942853997\npi^3\nzeta1\n")
+  expect done.exit_code == 2 and done.stdout == "" and done.stderr.starts_with("relate: line 3: ")
 }
 
-test "an unnamed number may have an exponent" with scenarios {
-  numbers = """
-    1.264489267349618680213759577639972945688e-3
-    """
-  with_tool(() => {
-    expect run_command("identify", input: numbers) == CommandResult {
-      stdout: """
-        x1 = (22 - 7*pi)/7
-          Candidate supported by 42 digits, 8 of them withheld from the search.
-
-        """,
-    }
-  })
+test "an unnamed number may have an exponent" {
+  numbers = "1.264489267349618680213759577639972945688e-3"
+  expect relate("identify", numbers) == finds([supported("x1 = (22 - 7*pi)/7", 42, withheld: 8)])
 }
 
-test "an exponent may follow a space, beside the constant e" with scenarios {
+test "an exponent may follow a space, beside the constant e" {
   numbers = """
     gap = 2.6676418906242231236893288649633380405 E-07  # as printed
     pi
     e
     """
-  with_tool(() => {
-    expect run_command("identify --withhold 7", input: numbers) == CommandResult {
-      stdout: """
-        gap = (355 - 113*pi)/113
-          Candidate supported by 44 digits, 7 of them withheld from the search.
-
-        """,
-    }
-  })
+  expect relate("identify --withhold 7", numbers)
+    == finds([supported("gap = (355 - 113*pi)/113", 44, withheld: 7)])
 }
 
-test "polynomials are found for numbers with exponents" with scenarios {
+test "polynomials are found for numbers with exponents" {
   numbers = """
     u = 1.4867677997394958421382933796916132028035361748199e-4
     v = -1.9399484522385712843753699512432885254879709421338E+02
     """
-  with_tool(() => {
-    expect run_command("polynomial", input: numbers) == CommandResult {
-      stdout: """
-        u^2 - 6726*u + 1 = 0
-          Candidate supported by 49 digits, 10 of them withheld from the search.
-
-        v^2 + 194*v + 1 = 0
-          Candidate supported by 48 digits, 9 of them withheld from the search.
-
-        """,
-    }
-  })
+  expect relate("polynomial", numbers) == finds([
+    supported("u^2 - 6726*u + 1 = 0", 49, withheld: 10),
+    supported("v^2 + 194*v + 1 = 0", 48, withheld: 9),
+  ])
 }
 
-test "an exponent may end grouped and continued digits" with scenarios {
+test "an exponent may end grouped and continued digits" {
   numbers = """
     # from a table
     a = 9.7409091034 0024372364 4033268870 \\
       5111249727 5856726854 2169146786e1
     z = 1.082323233711138191516003696541167902774750951918726907682976e0
     """
-  with_tool(() => {
-    write_file("numbers.txt", numbers)
-    expect run_command("linear numbers.txt") == CommandResult {
-      stdout: """
-        a - 90*z = 0
-          Candidate supported by 59 digits, 11 of them withheld from the search.
-
-        """,
-    }
-  })
+  expect relate_file("linear", numbers) == finds([supported("a - 90*z = 0", 59, withheld: 11)])
 }
 
-test "products get their digits from the number written out" with scenarios {
+test "products get their digits from the number written out" {
   numbers = """
     x = 1.5777218104420236166444327830159601782237092386241527759142745731418309191810865219995060715542412721297137679036503183586714031662525039553686405681209466431725709174961502319085611845967194429689282e-30
     zeta99
     """
-  with_tool(() => {
-    expect run_command("identify", input: numbers) == CommandResult {
-      stdout: """
-        x = -1 + zeta99
-          Candidate supported by 229 digits, 40 of them withheld from the search.
-
-        """,
-    }
-  })
+  expect relate("identify", numbers) == finds([supported("x = -1 + zeta99", 229, withheld: 40)])
 }
 
-test "an exponent that moves the point past the last digit adds no digits" with scenarios {
-  with_tool(() => {
-    exponent = each(0, 18, 19, 20, 60, 999)
-    x = "x = 1.4142135623730950488e{exponent}\n"
-    expect run_command("linear", input: "{x}y = 4.2426406871192851464e{exponent}").stdout
-      == "3*x - y = 0\n  Candidate supported by 19 digits, 4 of them withheld from the search.\n"
-    expect run_command("linear", input: "{x}y = 4.2426406871192851469e{exponent}").stdout
-      .starts_with("No relation confirmed for x, y.\n  A candidate fits 15 searched digits")
-    expect run_command("identify -w 6", input: "{x}y = 2.8284271247461900977e{exponent}").stdout
-      == "x = y/2\n  Candidate supported by 18 digits, 6 of them withheld from the search.\n"
-    expect run_command("polynomial -w 20", input: x)
-      == refusal("x has only 20 digits, so --withhold leaves none to search")
-  })
+test "an exponent that moves the point past the last digit adds no digits" {
+  exponent = each(0, 18, 19, 20, 60, 999)
+  x = "x = 1.4142135623730950488e{exponent}\n"
+  expect relate("linear", "{x}y = 4.2426406871192851464e{exponent}")
+    == finds([supported("3*x - y = 0", 19, withheld: 4)])
+  expect relate("linear", "{x}y = 4.2426406871192851469e{exponent}").stdout
+    .starts_with("No relation confirmed for x, y.\n  A candidate fits 15 searched digits")
+  expect relate("identify -w 6", "{x}y = 2.8284271247461900977e{exponent}")
+    == finds([supported("x = y/2", 18, withheld: 6)])
+  expect relate("polynomial -w 20", x)
+    == refusal("x has only 20 digits, so --withhold leaves none to search")
 }
 
-test "nor does it make a number exact" with scenarios {
-  with_tool(() => {
-    expect run_command("linear", input: "1.5e{each(1, 3, 50)}\n3.0e3\n1").exit_code == 1
-    expect run_command("{each("polynomial", "identify")}", input: "1.5e3").exit_code == 1
-  })
+test "nor does it make a number exact" {
+  expect relate("linear", "1.5e{each(1, 3, 50)}\n3.0e3\n1").exit_code == 1
+  expect relate("{each("polynomial", "identify")}", "1.5e3").exit_code == 1
 }
 
-test "among large numbers, an unrelated short one doesn't hide a relation" with scenarios {
+test "among large numbers, an unrelated short one doesn't hide a relation" {
   numbers = """
     x = 6.648874027026524883237947640336382576641e30
     a = 3.141592653589793238462643383279502884197e30
@@ -720,41 +503,30 @@ test "among large numbers, an unrelated short one doesn't hide a relation" with 
     d = 9.712366502573483437835069888641222888165e30
     s = 1.6972599e30
     """
-  with_tool(() => {
-    expect run_command("linear", input: numbers).stdout
-      .starts_with("17*x - 23*a - 15*b = 0\n  Candidate supported by 39 digits")
-    expect run_command("identify", input: list) == CommandResult {
-      stdout: """
-        x = (-31*a + 10*b - 5*c - 13*d)/19
-          Candidate supported by 39 digits, 8 of them withheld from the search.
-
-        """,
-    }
-  })
+  expect relate("linear", numbers).stdout
+    .starts_with("17*x - 23*a - 15*b = 0\n  Candidate supported by 39 digits")
+  expect relate("identify", list)
+    == finds([supported("x = (-31*a + 10*b - 5*c - 13*d)/19", 39, withheld: 8)])
 }
 
-test "each command refuses a bad exponent" with scenarios {
-  with_tool(() => {
-    for (command, numbers, line) in [
-      ("linear", "pi\nx = 1e-5\n", 2),
-      ("polynomial", "a = 1.4142135623730950488e0\n\nb = 1.4142135623730950488e-1000\n", 3),
-      ("identify", "x = 2.6676418906242231236893e-7\n1\npi\npi^2e-3\n", 4),
-    ] {
-      done = run_command(command, input: numbers)
-      expect done.exit_code == 2 and done.stdout == ""
-      expect done.stderr.starts_with("relate: line {line}: expected a decimal")
-    }
-  })
+test "each command refuses a bad exponent" {
+  for (command, numbers, line) in [
+    ("linear", "pi\nx = 1e-5\n", 2),
+    ("polynomial", "a = 1.4142135623730950488e0\n\nb = 1.4142135623730950488e-1000\n", 3),
+    ("identify", "x = 2.6676418906242231236893e-7\n1\npi\npi^2e-3\n", 4),
+  ] {
+    done = relate(command, numbers)
+    expect done.exit_code == 2 and done.stdout == ""
+    expect done.stderr.starts_with("relate: line {line}: expected a decimal")
+  }
 }
 
-test "the help gives the constants, and the list that's really used" with scenarios {
-  with_tool(() => {
-    help = run_command("--help").stdout.words().list().join(" ")
-    expect help.contains("pi, e, gamma, catalan, ln2 to ln999999, sqrt2 to sqrt999999, and zeta2")
-    expect help.contains("may end with an exponent")
-    tried = run_command("identify", input: "0.5").stdout.lines()[1].trim_prefix("  Tried ")
-    expect help.contains("that list is {tried}")
-  })
+test "the help gives the constants, and the list that's really used" {
+  help = relate("--help").stdout.words().list().join(" ")
+  expect help.contains("pi, e, gamma, catalan, ln2 to ln999999, sqrt2 to sqrt999999, and zeta2")
+  expect help.contains("may end with an exponent")
+  tried = relate("identify", "0.5").stdout.lines()[1].trim_prefix("  Tried ")
+  expect help.contains("that list is {tried}")
 }
 
 // Reads "3*a - b + 2 = 0" as a person would, into 3 of "a", -1 of "b" and 2 of "1".
@@ -773,7 +545,7 @@ fn printed_terms(equation: Str) -> List<(Integer, Text)> {
 
 // Returns the equations that a command prints for these numbers, which are called x1, x2 and so on.
 fn printed_equations(command: Str, values: [Interval]) -> List<List<(Integer, Text)>> {
-  done = run_command(command, input: values.map(value => written(value)).join("\n"))
+  done = relate(command, values.map(value => written(value)).join("\n"))
   equations = done.stdout.lines().filter(line => line.ends_with(" = 0"))
   expect done.exit_code == if equations.is_empty() { 1 } else { 0 }
   equations.map(line => printed_terms(line))
@@ -788,24 +560,21 @@ fn have_no_common_factor(terms: [(Integer, Text)]) -> Bool {
 type Few = Int where 2 <= it <= 6
 
 // Moving one number by a few units or more takes it across the edge of what the digits allow.
-test "a printed equation holds of every digit that was written" (seed: u64, count: Few, error: i8)
-    with scenarios {
+test "a printed equation holds of every digit that was written" (seed: u64, count: Few, error: i8) {
   var values = plant(seed, count, 1, 50).values
   values[0].center = values[0].center.add_int(Int(error) / 8)
-  with_tool(() => {
-    equations = printed_equations("linear", values)
-    if Int(error) / 8 == 0 { expect equations.size == 1 }
-    for terms in equations {
-      var sum = Integer.from_int(0), slack = Nat.zero()
-      for (coefficient, name) in terms {
-        position = name.trim_prefix("x").to_int() else panic("not a name")
-        sum = sum.add(coefficient.mul(values[position - 1].center))
-        slack = slack.add(coefficient.magnitude)
-      }
-
-      expect sum.magnitude.compare(slack) <= 0 and have_no_common_factor(terms)
+  equations = printed_equations("linear", values)
+  if Int(error) / 8 == 0 { expect equations.size == 1 }
+  for terms in equations {
+    var sum = Integer.from_int(0), slack = Nat.zero()
+    for (coefficient, name) in terms {
+      position = name.trim_prefix("x").to_int() else panic("not a name")
+      sum = sum.add(coefficient.mul(values[position - 1].center))
+      slack = slack.add(coefficient.magnitude)
     }
-  })
+
+    expect sum.magnitude.compare(slack) <= 0 and have_no_common_factor(terms)
+  }
 }
 
 type UnitsOff = Int where -2 <= it <= 3
@@ -814,7 +583,7 @@ test "a printed polynomial has a root within the last place" (
   seed: u64,
   degree: Few,
   error: UnitsOff,
-) with scenarios {
+) {
   var rng = random.new(seed)
   var planted = List.filled_by(degree + 1, _ => random_integer(edit rng, 2).abs())
   planted[degree] = planted[degree].neg()
@@ -822,14 +591,12 @@ test "a printed polynomial has a root within the last place" (
   // The true root is above this one, by no more than a unit.
   var x = positive_root(planted, 60)
   x.center = x.center.add_int(error)
-  with_tool(() => {
-    equations = printed_equations("polynomial", [x])
-    if error is 0 | 1 { expect equations.size == 1 }
-    for terms in equations {
-      signs = [-1, 1].map(side => sign_at(terms, x.center.add_int(side), x.places))
-      expect signs[0] * signs[1] <= 0 and have_no_common_factor(terms)
-    }
-  })
+  equations = printed_equations("polynomial", [x])
+  if error is 0 | 1 { expect equations.size == 1 }
+  for terms in equations {
+    signs = [-1, 1].map(side => sign_at(terms, x.center.add_int(side), x.places))
+    expect signs[0] * signs[1] <= 0 and have_no_common_factor(terms)
+  }
 }
 
 // Returns the sign of a polynomial in x1, of degree 12 or less, at units / 10^places.
