@@ -44,7 +44,7 @@ test "one relation is set aside, and the rest are bounded" (seed: u64, count: Co
   expect bound.least_norm_but_one() > 15.0
 }
 
-test "a second relation ends it" (seed: u64, count: Count) {
+test "a second relation ends the bound" (seed: u64, count: Count) {
   expect bound_for(plant(seed, count, 1, 200).values + plant(seed +% 1, 3, 1, 200).values) is none
 }
 

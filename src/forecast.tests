@@ -18,7 +18,7 @@ test "searches of random numbers end where they were forecast to" {
   }
 }
 
-test "so do searches of powers" {
+test "searches of powers end where they were forecast to" {
   for seed in 0..60 {
     x = Interval { ..unrelated(u64(seed), 1, 60 + seed)[0], places: 58 + seed + seed % 5 }
     degree = 1 + seed % 13

@@ -5,7 +5,7 @@ fn constant(name: Str, digits: Str) -> Constant {
   Constant { name, value: interval.parse(digits) else panic("not a decimal") }
 }
 
-test "names, comments, groups of digits and continued lines" {
+test "names, comments, groups of digits and continued lines are read" {
   text = "\u{feff}# Constants\r\npi = 3.14159 26535 # grouped\n\n2.718\\\n281\n ln 2=.693\n1"
   expect parse(text) == [
     constant("pi", "3.1415926535"),
@@ -138,7 +138,7 @@ test "a bad exponent is reported with its line" {
   }
 }
 
-test "a name with an exponent has to agree too, unless it isn't a decimal" {
+test "a name with an exponent has to agree with its digits, unless it isn't a decimal" {
   expect parse(
     each("2.5e3 = 2500.000", "-2.5 E-03 = -0.0025", "2.5e3 = 2500", "1.6e3 = 1.5e3")
   ).size == 1

@@ -9,7 +9,7 @@ test "a decimal is uncertain in its last place, and a whole number is exact" {
   expect parse("-12") == interval(-12, 0, 0)
 }
 
-test "anything else is refused" {
+test "text that isn't a plain decimal is refused" {
   expect parse(each("", ".", "-", "--1", "+-1", "1.2.3", "1.-2", "1e5", "1,5", "pi", "٣")) is none
 }
 

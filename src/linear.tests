@@ -68,19 +68,19 @@ test "a short number doesn't hide a relation among long ones" {
   expect found == ["none: x1 x2 x3 x4", "98765 x2, -1 x4", "none: x2 x3"]
 }
 
-test "nor does a short, tiny number that it leaves out" {
+test "a short, tiny number doesn't hide a relation that leaves it out" {
   digits = "0.64138465773057448098677 -0.16682688778851963523342 0.53387749118481170147252"
   values = "{digits} -0.00000000000000020".words().map(each => parsed(each))
   expect outline(values)[0] == "9 x1, 9 x2, -8 x3"
 }
 
-test "nor does a coincidence between two tiny numbers" {
+test "a coincidence between two tiny numbers doesn't hide a relation among long ones" {
   [a, b] = unrelated(1, 2, 50) else panic("two numbers")
   [c, d] = unrelated(2, 2, 6).map(x => Interval { ..x, places: 50 }) else panic("two numbers")
   expect outline([c, d, a, b, scaled(a, 98_765)]).has("98765 x3, -1 x5")
 }
 
-test "nor does a number that's smaller than the others' uncertainty" {
+test "a number that's smaller than the others' uncertainty doesn't hide their relation" {
   places = each(30, 200)
   [a] = unrelated(1, 1, places) else panic("one number")
   tiny = Interval { ..unrelated(2, 1, places)[0], places: 2 * places }

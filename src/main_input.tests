@@ -4,11 +4,11 @@ import ./main { exactly, finds, refusal, relate, relate_file, supported }
 
 with scenarios
 
-test "whole numbers, and names that need parentheses" {
+test "a name with an operator gets parentheses, in a relation among whole numbers" {
   expect relate("linear", "a+b = 6\nc = -10") == finds([exactly("5*(a+b) + 3*c = 0")])
 }
 
-test "a name that's pasted from a typeset page gets parentheses too" {
+test "a name that's pasted from a typeset page gets parentheses" {
   expect relate("linear", "π−3 = 0.141592653589793238\nφ = 0.283185307179586477").stdout
     .starts_with("2*(π−3) - φ = 0\n")
   expect relate("polynomial", "√2−1 = 0.41421356237309504880").stdout
@@ -92,7 +92,7 @@ test "an exponent that moves the point past the last digit adds no digits" {
     == refusal("x has only 20 digits, so --withhold leaves none to search")
 }
 
-test "nor does it make a number exact" {
+test "an exponent doesn't make a number exact" {
   expect relate("linear", "1.5e{each(1, 3, 50)}\n3.0e3\n1").exit_code == 1
   expect relate("{each("polynomial", "identify")}", "1.5e3").exit_code == 1
 }

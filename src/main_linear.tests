@@ -86,7 +86,7 @@ test "two nearly equal numbers don't hide a relation between shorter ones" {
   expect done.stdout.starts_with("3*a - b = 0\n  Candidate supported by 30 digits, 6 of them")
 }
 
-test "nor one between a short number and long ones" {
+test "two nearly equal numbers don't hide a relation between a short number and long ones" {
   numbers = """
     pi = 3.14159265358979323846264338327950288419716939937510582097494459230781640628620899862803482534211706798214808651328230664709384460955058223172535940812848111745028410270193852110555964462294895493038196
     m = 3.14159265358979323846264338327950288419717081358866819406999339399654061598428756829991020229019024466188607724576076875413269499708490987329809442197471202974730902753799437184277228874444605486621338
@@ -110,7 +110,7 @@ test "a short number beside two that nearly cancel gets nothing by chance" {
   expect done.exit_code == 1 and not done.stdout.contains("refute")
 }
 
-test "with enough digits, it gets its relation" {
+test "with enough digits, a number beside two that nearly cancel gets its relation" {
   expect relate("linear", "x = 0.0000007154715254045971\n1\nzeta20") == finds([
     supported("4*x + 3 - 3*zeta20 = 0", 21, withheld: 3),
     no_relation("1, zeta20", reach: 79),

@@ -108,7 +108,7 @@ test "five dense relations among twenty numbers of 200 places are all found" {
   expect_all_found(planted.values, planted.relations)
 }
 
-test "a short copy of one of them doesn't stop the others from being found" {
+test "a short copy of one number doesn't stop dense relations from being found" {
   planted = plant_dense(1, 20, 5, 3, 200)
   short = parsed(written(planted.values[0])[..30])
   rows = planted.relations.map(row => row + integers([0]))
@@ -171,7 +171,12 @@ test "a short stranger doesn't hide a relation, however large the numbers are" (
   expect shown.size == 1 and rank(shown + [planted.relations[0] + integers([0])]) == 1
 }
 
-test "nor a small one among large whole numbers" (seed: u64, extra: Few, digits: Few, length: Few) {
+test "a short stranger doesn't hide a small relation among large whole numbers" (
+  seed: u64,
+  extra: Few,
+  digits: Few,
+  length: Few,
+) {
   set_time_limit(120s)
   var rng = random.new(seed)
   size = 2 * (extra + 2) * digits + 25
@@ -274,7 +279,7 @@ test "relations are found however few digits are withheld" (
 }
 
 // At these gaps, the search now and then meets two relations at once.
-test "even if the search falls to one of them from another" {
+test "with few digits withheld, a relation is found though the search drops to it from another" {
   set_time_limit(120s)
   for seed in 0..200 {
     expect_found_withholding(u64(seed), 9 + seed % 2, 1 + seed % 3, 10 * (seed / 4 % 3), 0)
@@ -460,7 +465,7 @@ test "fifteen digits show a fraction of the gap between numbers that nearly canc
   expect row[2].mul_int(bottom) == row[3].mul_int(-top)
 }
 
-// Each has little room to fall, as a combination nearly cancels just above its uncertainty. But
+// Each has little room to drop, as a combination nearly cancels just above its uncertainty. But
 // that can't explain its other digits.
 test "a relation isn't taken for chance because of a gap that it doesn't need" {
   (numbers, planted) = each(

@@ -31,7 +31,7 @@ test "the polynomial of lowest degree is found" {
   expect find_polynomial(sum, 3) is :no_polynomial("x", 3, _)
 }
 
-test "very large and very small roots" {
+test "the polynomials of very large and very small roots are found" {
   [one, zero, two] = integers([1, 0, 2]) else panic("three numbers")
   huge = power_of_ten(40)
   expect coefficients_of(find_polynomial(root(2, 20, 170), 3)) == [huge.shr(1), zero, one.neg()]
@@ -109,14 +109,14 @@ test "shortcuts don't change what's said of a polynomial" {
   }
 }
 
-test "nor the reach, wherever it falls between two counts of digits" {
+test "shortcuts don't change a polynomial's reach, wherever it is between two counts of digits" {
   for places in 100..140 {
     subject = withhold(named("x", unrelated(1, 1, places)[0]), none)
     expect polynomial_relation(subject, 9) == plain_polynomial(subject, 9)
   }
 }
 
-test "nor is such a polynomial" (seed: u64) {
+test "a polynomial that only the withheld digits could reveal isn't found" (seed: u64) {
   var rng = random.new(seed)
   x = named("x", random_root(edit rng, 3, 12, 150))
   expect polynomial_relation(withhold(x, 30), 3).is_relation()
@@ -124,7 +124,7 @@ test "nor is such a polynomial" (seed: u64) {
 }
 
 // Comparing with the untuned program found these.
-test "the reach of a tiny number and a large one, and near misses at the edge of the reach" {
+test "shortcuts don't change a tiny or large root's reach, or a near miss at the edge of it" {
   x = parsed(
     each(
       "0.0000013634658568287975315505348983417389913826542506983095293582994825192387948892553338692261589914",

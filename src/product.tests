@@ -29,7 +29,7 @@ test "a product that's a round number has just its digits" {
     == parsed("1{"0".repeat(200)}.{"0".repeat(20)}")
 }
 
-test "anything else isn't a product" {
+test "text that breaks the notation isn't a product" {
   expect parse(
     each(
       "",

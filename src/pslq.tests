@@ -55,7 +55,7 @@ test "whole numbers cancel exactly" (seed: u64, count: Count, digits: Digits) {
   expect cancels(search(values).candidate.coefficients, values)
 }
 
-test "a relation that's plain from the start" {
+test "a relation that's plain from the start is found" {
   expect is_same_relation(search([exact(5, 3), exact(-5, 3)]).candidate.coefficients, integers([
     1, 1,
   ]))
@@ -120,7 +120,7 @@ test "the reach never passes the shortest relation" (a: u8, b: u8, c: u16) {
   }
 }
 
-test "a relation among thirty numbers, from 160 places" {
+test "a relation among thirty numbers is found from 160 places" {
   planted = plant(7, 30, 4, 160)
   expect is_same_relation(search(planted.values).candidate.coefficients, planted.coefficients)
 }
@@ -132,12 +132,18 @@ test "each step is the plain search's" (seed: u64, count: LargeCount, spread: u8
   expect search(values) == plain_pslq.search(values)
 }
 
-test "the same, for whole numbers, whose entries of H often tie" (numbers: [i8; 11], count: u8) {
+test "each step is the plain search's for whole numbers, whose entries of H often tie" (
+  numbers: [i8; 11],
+  count: u8,
+) {
   values = numbers[..2 + Int(count) % 10].map(number => exact(Int(number) / 8 * 2 + 1, 0))
   expect search(values) == plain_pslq.search(values)
 }
 
-test "the same, for numbers of very different sizes" (seed: u64, count: Count) {
+test "each step is the plain search's for numbers of very different sizes" (
+  seed: u64,
+  count: Count,
+) {
   values = plant(seed, count, 3, 40, spread: 400).values
   expect search(values) == plain_pslq.search(values)
 }

@@ -24,7 +24,7 @@ test "guessing ahead doesn't change which relations are shown" (
   expect steps.map(step => step.outcome.finding(all_of)) == plain_linear(all_of)
 }
 
-test "guesses are usually right" {
+test "guesses at which number is set aside are usually right" {
   var right = 0
   for seed in 0..20 {
     all_of = subjects_of(much_related(u64(seed), 18, 5, 40))

@@ -128,7 +128,7 @@ test "relations settle in good time, however large one number is" (
 }
 
 // The seeds are fixed, because a rare one is still creeping when it's left alone.
-test "and then no sum or difference is smaller, unless it has too few digits" {
+test "once relations have settled, no sum or difference is smaller unless it has too few digits" {
   set_time_limit(120s)
   for seed in 0..40 {
     (rows, all_of, most) = settled(u64(seed), 4 + seed % 3, 1 + seed / 3 % 2, 10 + seed % 8)

@@ -4,7 +4,7 @@ import ./plain_steps { plain_linear }
 import ./samples { decimal, plant, random_integer, subjects_of }
 
 // The search is most easily misled when a gap has about as many digits as it hides.
-test "nor do two unrelated pairs, wherever the search falls from" {
+test "two unrelated pairs show no relation, wherever the search drops from" {
   set_time_limit(120s)
   for seed in 0..1500 {
     var rng = random.new(u64(seed))
@@ -66,7 +66,7 @@ test "the shortcut's search doesn't notice a wrong withheld digit" {
   expect step_by_shortcut(Group.of_all(all_of), each(true, false))?.outcome is some(:near_miss(_))
 }
 
-test "a number that's a huge combination of the others takes the shortcut too" (seed: u64) {
+test "a number that's a huge combination of the others takes the shortcut" (seed: u64) {
   all_of = subjects_of(plant(seed, 6, 15, 200).values)
   step = step_by_shortcut(Group.of_all(all_of), true)
   expect step?.outcome.finding(all_of) == plain_linear(all_of)[0]
