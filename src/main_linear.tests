@@ -1,6 +1,6 @@
 // What `linear` finds, and what it reports when it finds nothing.
 import server/scenarios
-import ./main { finds, finds_none, no_relation, refuted, relate, relate_file, supported }
+import ./main { exactly, finds, finds_none, no_relation, refuted, relate, relate_file, supported }
 
 with scenarios
 
@@ -74,6 +74,27 @@ test "among large numbers, an unrelated short one doesn't hide a relation" {
     == finds([supported("x = (-31*a + 10*b - 5*c - 13*d)/19", 39, withheld: 8)])
 }
 
+test "a short decimal doesn't hide a relation among large whole numbers" {
+  numbers = """
+    a = 314159265358979323846264338327
+    b = 271828182845904523536028747135
+    c = 1383630308975141696315764126884
+    s = 6.0221e29
+    """
+  expect relate("linear", numbers)
+    == finds([exactly("7*a - 3*b - c = 0"), no_relation("a, b, s", reach: 1)])
+}
+
+test "a wrong digit leaves the relation that doesn't need its number, and one near miss" {
+  numbers = """
+    a = 4.579827970886095075273017574661920553870746871408360671332491
+    b = 32.058795796202665526911123022633443877095228099858524699327434
+    c = 0.915965594177219015054603514932384110774149374281672134666498
+    """
+  expect relate("linear", numbers)
+    == finds([supported("7*a - b = 0", 60, withheld: 12), refuted("a, c", 47)])
+}
+
 test "two nearly equal numbers don't hide a relation between shorter ones" {
   numbers = """
     1
@@ -99,6 +120,23 @@ test "two nearly equal numbers don't hide a relation between a short number and 
   expect done.stdout.starts_with("pi2 + 6*ln2 - 6*x = 0\n")
 }
 
+test "two nearly equal products don't hide a short number's relation with others" {
+  expect relate("linear", "pi\nm = pi*zeta99\ne\nln2\nx = 2.913126292791869670293604") == finds([
+    supported("5*e - 7*ln2 - 3*x = 0", 24, withheld: 5),
+    no_relation("pi, m, e, ln2", reach: 39),
+  ])
+}
+
+// README.md gives this as a limit.
+test "a relation that needs both of two close numbers needs digits well past their gap" {
+  others = "e\npi\npi*zeta60"
+  no_more = no_relation("e, pi, pi*zeta60", reach: 53)
+  expect relate("linear", "x = 2.71828182845904523808518\n{others}")
+    == finds_none([no_relation("x, e, pi, pi*zeta60", reach: 0), no_more])
+  expect relate("linear", "x = 2.7182818284590452380851847\n{others}")
+    == finds([supported("x - e + pi - pi*zeta60 = 0", 25, withheld: 5), no_more])
+}
+
 test "a short number beside two that nearly cancel gets nothing by chance" {
   pair = """
     a = 734926383541314085951.964638911975976411890823206973663685490
@@ -108,6 +146,11 @@ test "a short number beside two that nearly cancel gets nothing by chance" {
     each("x = 0.0000029775625\n{pair}", "x = 7.154e-7\n1\nzeta20", "x = 7.74240e-10\n1\nzeta30")
   done = relate("linear", numbers)
   expect done.exit_code == 1 and not done.stdout.contains("refute")
+}
+
+test "a short number beside two that nearly cancel is set aside, and they're searched again" {
+  expect relate("linear", "x = 7.154e-7\n1\nzeta20")
+    == finds_none([no_relation("x, 1, zeta20", reach: 0), no_relation("1, zeta20", reach: 79)])
 }
 
 test "with enough digits, a number beside two that nearly cancel gets its relation" {

@@ -75,7 +75,8 @@ pub fn Outlook.clearance(self) -> F64 {
 
 // Says whether H looks like that of random numbers. A near miss is a combination that's short,
 // which raises the diagonal's last entry, or one of the usual length whose sum is unusually small.
-// test/near_misses.py and step.tests have inputs whose reports a looser rule would lose.
+// test/near_misses.py, step.tests and polynomial.tests have inputs whose reports a looser rule
+// would lose.
 fn is_ordinary(edit seen: Bound, expected: Forecast) -> Bool {
   (largest, last) = seen.unevenness() else return false
   by_chance = chance_bits / F64(expected.count) - expected.shortest_by_chance()

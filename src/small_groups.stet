@@ -1,5 +1,5 @@
 // Few digits can't support a long list at once, so a number is also searched with 1 and just one or
-// two of the others. Each group is another try for a coincidence, so each has more to show.
+// two of the others.
 part of identify
 
 // The most numbers that a group has, besides the first two.
