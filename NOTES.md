@@ -18,7 +18,7 @@
 ### Input
 - A number that can't be told from zero, such as 0 or 0.001, is refused, and so is a repeated name.
 - A number with no name is x1, x2 and so on by its position, except that a bare 1 is called 1.
-- A tab is refused between groups of digits, and before an exponent.
+- Spaces may come before an exponent's `e`, but not after it. A tab is refused there, as it is between groups of digits.
 - By default, at least one digit is withheld from a decimal that has two significant digits. A large number gives up no more than a fifth of its places, or eight digits if that's more. A `--withhold` that would leave a decimal none is refused.
 - A product is worked out from left to right, so `1/pi*e` is e/pi. Its numbers have no leading zeros, so `ln02` and `pi^01` are refused. It's a decimal even if its value is whole, so a relation with `sqrt4` isn't exact.
 - Every figure that's written counts toward a product's digits, a whole number's too, so 0.050 has four and .050 has three. If an exponent moves the point, the number is written out with a zero before the point only if it's below one. So `.5e-2` has four figures, `0.25e1` has two and `1.5e3` has four. With `e0`, they count as they're written.
